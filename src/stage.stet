@@ -1,0 +1,67 @@
+// The staged folder, as a value in memory. Everything after the scan works on this alone, so no
+// path can lead to the technician's own machine.
+//
+// A path here is absolute, with `/` for the staged folder itself, and has no link, `.` or `..` in
+// it.
+import ./first_line
+
+pub type Entry =
+  | folder
+  | file(File)
+  | link(Text)
+  | special  // A pipe, a socket or a device.
+  | unseen   // What's here and below can't be known.
+
+pub data File { is_executable: Bool, content: Content }
+
+pub type Content =
+  | script(List<u8>)  // The file's bytes, up to the end of its `#!` line.
+  | program
+  | plain_text
+  | other_data
+  | unreadable
+
+pub data Stage { entries: Map<Text, Entry> = Map() }
+
+pub fn Stage.entry(self, path: Str) -> Entry? {
+  if path == "/" { :folder } else { @entries.get(path) }
+}
+
+// How many bytes of a file `content_of` needs. A `#!` may be a whole window late and still be
+// found.
+pub const head_size = 2 * first_line.kernel_window
+
+const elf_magic: [u8] = [0x7f, 'E', 'L', 'F']
+
+pub fn content_of(head: [u8]) -> Content {
+  if first_line.marker_position(head.first_items(first_line.kernel_window)) is some(marker) {
+    line_end = marker + head[marker..].find_or_end('\n')
+    return :script(head.first_items(line_end + 1))
+  }
+
+  if head.starts_with(elf_magic) {
+    :program
+  } else if head.has(0) {
+    :other_data
+  } else {
+    :plain_text
+  }
+}
+
+pub fn child_of(folder: Str, name: Str) -> Text {
+  if folder == "/" { "/{name}" } else { "{folder}/{name}" }
+}
+
+// The root is its own parent, which is what keeps `..` inside the staged folder.
+pub fn parent_of(path: Str) -> Str {
+  (folder, _) = path.cut_last('/')
+  if folder.is_empty() { "/" } else { folder }
+}
+
+expect parent_of("/usr/bin") == "/usr"
+expect parent_of(each("/usr", "/")) == "/"
+
+expect content_of("#!/bin/sh\necho\n") == :script("#!/bin/sh\n".bytes)
+expect content_of("\n#!/bin/sh") == :script("\n#!/bin/sh".bytes)
+expect content_of(each("", "echo\n")) == :plain_text
+expect content_of([1, 0]) == :other_data

@@ -1,0 +1,42 @@
+// What a prediction is made of: the steps that a start would take, and what would stop it.
+import ./first_line { Line }
+import ./lookup { Link }
+
+pub data Chain { steps: List<Step> = [] }
+
+pub type Step = link(Link) | script(Text, Line) | program(Text)
+
+pub type Stop = doomed(Obstacle) | unknown(Doubt)
+
+// `subject` is the path or the name that the cause's `problem` is said of.
+pub data Obstacle { cause: Cause, subject: Text }
+
+pub table Cause    | heading: Str                | problem: Str {
+  no_execute_bit   | "Missing execute bit"       | "has no execute bit"
+  carriage_return  | "Carriage return"           | "has a carriage return in its first line"
+  missing          | "Missing file"              | "doesn't exist"
+  broken_link      | "Broken link"               | "doesn't exist"
+  not_folder       | "File in place of a folder" | "isn't a folder"
+  not_file         | "Not a file"                | "isn't a regular file"
+  name_too_long    | "Name too long"             | "leads to a name of over 255 bytes"
+  circular_links   | "Circular links"            | "leads back to itself"
+  too_many_links   | "Too many links"            | "takes more than 40 links to reach"
+  circular_scripts | "Circular wrappers"         | "is needed to start itself"
+  too_many_scripts | "Too many wrappers"         | "is the sixth script in a row, and Linux allows five"
+  misplaced_line   | "Something before the #!"   | "has a byte-order mark or white space before its #!"
+  no_line          | "No #! line"                | "is text with no #! line"
+  blank_line       | "Empty #! line"             | "names nothing after its #!"
+  long_line        | "#! line too long"          | "names an interpreter that runs past the 256 bytes Linux reads"
+  not_program      | "Not a program"             | "is neither a script nor a program that Linux can load"
+}
+
+pub data Doubt { reason: Reason, subject: Text }
+
+pub table Reason | problem: Str {
+  unseen         | "is filled at boot, or couldn't be examined"
+  unreadable     | "couldn't be read"
+}
+
+pub fn doomed(cause: Cause, subject: Str) -> Stop { :doomed(Obstacle { cause, subject }) }
+
+pub fn unknown(reason: Reason, subject: Str) -> Stop { :unknown(Doubt { reason, subject }) }

@@ -1,0 +1,72 @@
+// Predicts one call of execve: from a file, through the interpreter lines, to a program.
+import ./chain { Chain, doomed, unknown }
+import ./first_line { Line }
+import ./lookup
+import ./stage { File, Stage }
+
+// Linux follows this many `#!` lines in one call.
+const max_scripts = 5
+
+// A file on the way to the program. `called_as` is how it was spelled, and a script has a `line`.
+pub data Loaded { called_as: Text, path: Text, line: Line? }
+
+// Returns the scripts in order, and then the program. Fails with a Stop.
+pub fn execute(stage: Stage, name: Str, edit chain: Chain) -> List<Loaded> {
+  var loaded = List<Loaded>(), called_as = copy name
+  loop {
+    named_by = loaded.last()?.path
+    (path, file) = open(stage, called_as, named_by, edit chain)
+    if loaded.any(earlier => earlier.path == path) { fail doomed(:circular_scripts, path) }
+    if loaded.size > max_scripts { fail doomed(:too_many_scripts, loaded[max_scripts].path) }
+
+    match file.content {
+      :script(head) => {
+        line = read_line(path, head)
+        chain.steps.push(:script(path, line))
+        loaded.push(Loaded { called_as, path, line })
+        called_as = line.interpreter
+      }
+      :program => {
+        chain.steps.push(:program(path))
+        loaded.push(Loaded { called_as, path, line: none })
+        return loaded
+      }
+      :plain_text => fail doomed(:no_line, path)
+      :other_data => fail doomed(:not_program, path)
+      :unreadable => fail unknown(:unreadable, path)
+    }
+  }
+}
+
+// Finds a file that may be executed. `named_by` is the script whose line gave the name, if one did.
+fn open(stage: Stage, name: Str, named_by: Text?, edit chain: Chain) -> (Text, File) {
+  found = lookup.resolve(stage, name)
+  for link in found.links { chain.steps.push(:link(link)) }
+
+  match found.end {
+    :found(path, :file(file)) if file.is_executable => (path, file)
+    :found(path, :file(_)) => fail doomed(:no_execute_bit, path)
+    :found(path, _) => fail doomed(:not_file, path)
+    :missing(gap) => {
+      if named_by is some(script) and name.has('\r') { fail doomed(:carriage_return, script) }
+      fail doomed(if gap.is_link_target { :broken_link } else { :missing }, gap.wanted)
+    }
+    :not_folder(path) => fail doomed(:not_folder, path)
+    :circular(circle) => fail doomed(:circular_links, circle.link)
+    :too_many_links => fail doomed(:too_many_links, name)
+    :name_too_long => fail doomed(:name_too_long, name)
+    :unseen(path) => fail unknown(:unseen, path)
+  }
+}
+
+fn read_line(path: Str, head: [u8]) -> Line {
+  first_line.parse(head) catch flaw {
+    fail match flaw {
+      :misplaced => doomed(:misplaced_line, path)
+      :blank => doomed(:blank_line, path)
+      // With old Mac line endings, the whole file is one line.
+      :too_long if head.has('\r') and not head.has('\n') => doomed(:carriage_return, path)
+      :too_long => doomed(:long_line, path)
+    }
+  }
+}

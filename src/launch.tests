@@ -1,0 +1,86 @@
+import ./chain { Cause, Reason }
+import ./first_line { Line }
+import ./lookup { Link }
+import ./stage { Entry, File }
+import ./staging { link, program, script, stage_of, without_execute_bit }
+
+// Predicts the script /start, in a system with a shell and these other entries.
+fn prediction(text: Str, entries: [(Str, Entry)] = []) -> Prediction {
+  base: List<(Str, Entry)> = [("/start", script(text)), ("/bin/sh", program())]
+  predict(stage_of(base + entries), "/start")
+}
+
+fn Prediction.is_doomed_by(self, cause: Cause, subject: Str) -> Bool {
+  @stop is some(:doomed(obstacle)) and obstacle.cause == cause and obstacle.subject == subject
+}
+
+fn Prediction.is_unknown_by(self, reason: Reason, subject: Str) -> Bool {
+  @stop is some(:unknown(doubt)) and doubt.reason == reason and doubt.subject == subject
+}
+
+test "the chain goes through links and wrappers to a program" {
+  result = prediction("#!/py -u\n", [("/py", link("opt/py")), ("/opt/py", script("#!bin/sh\n"))])
+  expect result.stop is none
+  expect result.chain.steps == [
+    :script("/start", Line { interpreter: "/py", argument: "-u" }),
+    :link(Link { path: "/py", target: "opt/py" }),
+    :script("/opt/py", Line { interpreter: "bin/sh" }),
+    :program("/bin/sh"),
+  ]
+}
+
+test "every file in the chain needs an execute bit" {
+  path = each("/start", "/wrapper", "/bin/sh")
+  entries = [(path, without_execute_bit(script("#!/bin/sh\n")))]
+  expect prediction("#!/wrapper\n", [("/wrapper", script("#!/bin/sh\n"))] + entries)
+    .is_doomed_by(:no_execute_bit, path)
+}
+
+test "a carriage return is blamed on the file that holds it" {
+  text =
+    each("#!/bin/sh\r\n", "#!/bin/sh -e\r\n", "#!/bin/sh \r\n", "#!/bin/sh" + "\rls".repeat(99))
+  expect prediction(text).is_doomed_by(:carriage_return, "/start")
+  expect prediction("#!/w\n", [("/w", script(text))]).is_doomed_by(:carriage_return, "/w")
+}
+
+test "a carriage return does no harm further down, or in a name that exists" {
+  expect prediction("#!/bin/sh\nls\r\n").stop is none
+  expect prediction("#!/bin/sh\r\n", [("/bin/sh\r", link("sh"))]).stop is none
+}
+
+test "an interpreter has to be a program that's there" {
+  data_file = Entry.file(File { is_executable: true, content: :other_data })
+  expect prediction("#!/opt/py\n").is_doomed_by(:missing, "/opt/py")
+  expect prediction("#!/py\n", [("/py", link("py3"))]).is_doomed_by(:broken_link, "/py3")
+  expect prediction("#!/py\n", [("/py", link("py"))]).is_doomed_by(:circular_links, "/py")
+  expect prediction("#!/py\n", [("/py", each(Entry.folder, :special))])
+    .is_doomed_by(:not_file, "/py")
+  expect prediction("#!/py\n", [("/py", script("ls\n"))]).is_doomed_by(:no_line, "/py")
+  expect prediction("#!/py\n", [("/py", data_file)]).is_doomed_by(:not_program, "/py")
+  expect prediction("#!/bin/sh/\n").is_doomed_by(:not_folder, "/bin/sh")
+}
+
+test "a first line has to be well formed" {
+  expect prediction("\u{feff}#!/bin/sh\n").is_doomed_by(:misplaced_line, "/start")
+  expect prediction("#!\n").is_doomed_by(:blank_line, "/start")
+  expect prediction("#!" + "/".repeat(250) + "bin/sh\n").is_doomed_by(:long_line, "/start")
+}
+
+test "wrappers may not form a circle" {
+  expect prediction("#!/start\n").is_doomed_by(:circular_scripts, "/start")
+  expect prediction("#!/a\n", [("/a", script("#!/b\n")), ("/b", script("#!/a\n"))])
+    .is_doomed_by(:circular_scripts, "/a")
+}
+
+test "five scripts in a row start, and six don't" {
+  var staged = stage_of([("/0", program())])
+  for count in 1..=6 { staged.entries["/{count}"] = script("#!/{count - 1}\n") }
+  expect predict(staged, "/5").stop is none
+  expect predict(staged, "/6").is_doomed_by(:too_many_scripts, "/1")
+}
+
+test "what can't be seen isn't guessed" {
+  locked = Entry.file(File { is_executable: true, content: :unreadable })
+  expect prediction("#!/py\n", [("/py", locked)]).is_unknown_by(:unreadable, "/py")
+  expect prediction("#!/run/py\n", [("/run", :unseen)]).is_unknown_by(:unseen, "/run")
+}

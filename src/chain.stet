@@ -33,7 +33,7 @@ pub table Cause    | heading: Str                | problem: Str {
 pub data Doubt { reason: Reason, subject: Text }
 
 pub table Reason | problem: Str {
-  unseen         | "is filled at boot, or couldn't be examined"
+  filled_at_boot | "is filled at boot"
   unreadable     | "couldn't be read"
 }
 

@@ -2,7 +2,7 @@
 import ./chain { Chain, doomed, unknown }
 import ./first_line { Line }
 import ./lookup
-import ./stage { File, Stage }
+import ./stage { File, Stage, is_filled_at_boot }
 
 // Linux follows this many `#!` lines in one call.
 const max_scripts = 5
@@ -55,7 +55,8 @@ fn open(stage: Stage, name: Str, named_by: Text?, edit chain: Chain) -> (Text, F
     :circular(circle) => fail doomed(:circular_links, circle.link)
     :too_many_links => fail doomed(:too_many_links, name)
     :name_too_long => fail doomed(:name_too_long, name)
-    :unseen(path) => fail unknown(:unseen, path)
+    :unseen(path) if is_filled_at_boot(path) => fail unknown(:filled_at_boot, path)
+    :unseen(path) => fail unknown(:unreadable, path)
   }
 }
 

@@ -82,5 +82,6 @@ test "five scripts in a row start, and six don't" {
 test "what can't be seen isn't guessed" {
   locked = Entry.file(File { is_executable: true, content: :unreadable })
   expect prediction("#!/py\n", [("/py", locked)]).is_unknown_by(:unreadable, "/py")
-  expect prediction("#!/run/py\n", [("/run", :unseen)]).is_unknown_by(:unseen, "/run")
+  expect prediction("#!/run/py\n", [("/run", :unseen)]).is_unknown_by(:filled_at_boot, "/run")
+  expect prediction("#!/opt/py\n", [("/opt", :unseen)]).is_unknown_by(:unreadable, "/opt")
 }

@@ -48,6 +48,9 @@ pub fn content_of(head: [u8]) -> Content {
   }
 }
 
+// The running system mounts other things over these, so what's staged in them doesn't count.
+pub fn is_filled_at_boot(folder: Str) -> Bool { folder is "/dev" | "/proc" | "/run" | "/sys" }
+
 pub fn child_of(folder: Str, name: Str) -> Text {
   if folder == "/" { "/{name}" } else { "{folder}/{name}" }
 }

@@ -1,0 +1,45 @@
+// Reads the staged folder into memory. It follows no link, and opens only regular files.
+import file_trees { WalkEntry }
+import io
+import system
+import ./stage { Content, Entry, File, Stage }
+
+// Fails only if the folder itself can't be listed. What can't be read below it is marked in the
+// result.
+pub fn read_stage(folder: Path) -> Stage {
+  var staged = Stage {}
+  file_trees.walk_in(io.Folder.open_to_read(folder), found => {
+    if found.event is :leaving(..) { return :enter }
+
+    path = "/" + system.decode_file_name(found.relative_path)
+    entry = read_entry(found, path) catch _ { :unseen }
+    staged.entries[path] = entry
+    if entry is :folder { :enter } else { :skip }
+  })
+
+  staged
+}
+
+fn read_entry(found: WalkEntry, path: Str) -> Entry {
+  :found(kind) = found.event else return :unseen
+  match kind {
+    :folder => if stage.is_filled_at_boot(path) { :unseen } else { :folder }
+    :link => :link(system.decode_file_name(file_trees.link_target_of(found)))
+    :file => {
+      metadata = file_trees.metadata_of(found) else return :unseen
+      content = read_content(found) catch _ { :unreadable }
+
+      // Root may execute a file that anyone may.
+      :file(File { is_executable: (metadata.mode & 0o111) != 0, content })
+    }
+    :pipe | :socket | :char_device | :block_device => :special
+    :unknown => :unseen
+  }
+}
+
+fn read_content(found: WalkEntry) -> Content {
+  file = file_trees.open_entry(found) else return :unreadable
+  var head = [u8(0); stage.head_size]
+  size = file.read_at(0, edit head)
+  stage.content_of(head[..size])
+}

@@ -1,0 +1,41 @@
+import file_details
+import system { FakeDisk }
+import ./staging { link, script, without_execute_bit }
+
+with Fs, Disk, FileInfo, FileControl = FakeDisk.new()
+
+test "files, modes, folders and links are read as they're stored" {
+  Fs.files["root/etc/start"] = "#!/bin/sh\necho\n".bytes
+  Fs.files["root/etc/stop"] = "#!/bin/sh\n".bytes
+  file_details.chmod("root/etc/start", each(0o744, 0o654, 0o645))
+  file_details.make_symlink("/outside", "root/bin")
+  file_details.make_pipe("root/pipe", 0o755)
+  Fs.files["/outside/sh"] = []
+
+  expect read_stage("root").entries == Map.of_pairs<Text, Entry>([
+    ("/bin", link("/outside")),
+    ("/etc", :folder),
+    ("/etc/start", script("#!/bin/sh\n")),
+    ("/etc/stop", without_execute_bit(script("#!/bin/sh\n"))),
+    ("/pipe", :special),
+  ])
+}
+
+test "what can't be read, or is covered at boot, is marked" {
+  for path in ["secret", "private/start", "run/start"] { Fs.files["root/" + path] = [] }
+  file_details.chmod("root/secret", 0o100)
+  file_details.chmod("root/private", 0)
+
+  expect read_stage("root").entries == Map.of_pairs<Text, Entry>([
+    ("/private", :unseen),
+    ("/run", :unseen),
+    ("/secret", :file(File { is_executable: true, content: :unreadable })),
+  ])
+}
+
+test "a staged folder that can't be listed is a failure" {
+  Fs.files["root/start"] = []
+  file_details.chmod("root", 0)
+  expect read_stage("root") fails io.Error { reason: :denied, .. }
+  expect read_stage("absent") fails io.Error { reason: :missing, .. }
+}

@@ -1,0 +1,35 @@
+import ./staging { link, program, script, stage_of, without_execute_bit }
+
+fn kiosk() -> Stage {
+  stage_of([
+    ("/etc/rc.local", script("start-kiosk\n")),
+    ("/etc/rc/S1", link("../init/net")),
+    ("/etc/rc/S2", link("/etc/init/net")),
+    ("/etc/rc/S3", link("../init/gone")),
+    ("/etc/init/net", without_execute_bit(script("#!/bin/sh\n"))),
+    ("/etc/motd", without_execute_bit(script("Welcome\n"))),
+    ("/etc/mtab", link("/proc/mounts")),
+    ("/etc/shadow", :file(File { is_executable: false, content: :unreadable })),
+    ("/bin/sh", program()),
+    ("/proc", :unseen),
+    ("/root", :unseen),
+  ])
+}
+
+test "a script has a #! line or is executable text, and links don't count it twice" {
+  expect take_census(kiosk(), ["/"]) == Census {
+    scripts: ["/etc/init/net", "/etc/rc.local"],
+    broken_links: ["/etc/rc/S3"],
+    unreadable: ["/etc/shadow", "/root"],
+  }
+}
+
+test "a folder's scripts include those that its links lead to" {
+  expect take_census(kiosk(), ["etc/rc/", "/etc/rc"])
+    == Census { scripts: ["/etc/init/net"], broken_links: ["/etc/rc/S3"], unreadable: [] }
+}
+
+test "a file that's named is judged whatever it is, even if it's missing" {
+  expect take_census(kiosk(), ["/etc/motd", "/etc/rc/S1", "/etc/rc/S3", "/typo"]).scripts
+    == ["/etc/init/net", "/etc/motd", "/etc/rc/S3", "/typo"]
+}

@@ -1,0 +1,109 @@
+// Words a survey for the technician.
+import system
+import ./chain { Cause, Step, Stop }
+import ./survey { Finding, Survey }
+
+pub fn render(survey: Survey, shows_all: Bool) -> Text {
+  var page = Page {}
+  page.add(summary(survey.findings))
+  for cause in causes_by_count(survey.findings) {
+    page.add_findings(cause.heading, survey.findings, finding => finding.is_doomed_by(cause))
+  }
+
+  page.add_findings("Can't tell", survey.findings, finding => finding.is_unknown())
+  page.add_paths("Broken links that may have been scripts", survey.broken_links)
+  page.add_paths("Unreadable, and may hide scripts", survey.unreadable)
+  if shows_all {
+    page.add_findings("Will start", survey.findings, finding => finding.starts())
+  }
+
+  page.text
+}
+
+fn summary(findings: [Finding]) -> Text {
+  if findings.is_empty() { return "No scripts were found." }
+
+  starting = findings.count(finding => finding.starts()).with_commas()
+  doomed = findings.count(finding => finding.is_doomed()).with_commas()
+  unknown = findings.count(finding => finding.is_unknown())
+  rest = if unknown == 0 { "" } else { ", {unknown.with_commas()} unknown" }
+  "{findings.size.with_noun("script")}: {starting} will start, {doomed} won't{rest}."
+}
+
+fn causes_by_count(findings: [Finding]) -> List<Cause> {
+  Cause.all.sorted_by(cause => -findings.count(finding => finding.is_doomed_by(cause)))
+}
+
+type Page { text: Text = "" }
+
+// Every line comes through here, so that no staged name can forge a line or steer the terminal.
+fn Page.add(edit self, line: Str) {
+  @text.add(escaped(line))
+  @text.push('\n')
+}
+
+fn Page.add_heading(edit self, heading: Str) {
+  @add("")
+  @add("== {heading} ==")
+}
+
+fn Page.add_paths(edit self, heading: Str, paths: [Text]) {
+  if paths.is_empty() { return }
+  @add_heading("{heading} ({paths.size.with_commas()})")
+  for path in paths { @add(path) }
+}
+
+fn Page.add_findings(edit self, heading: Str, findings: [Finding], belongs: fn(Finding) -> Bool) {
+  count = findings.count(belongs)
+  if count == 0 { return }
+
+  @add_heading("{heading} ({count.with_commas()})")
+  for finding in findings {
+    if not belongs(finding) { continue }
+    @add(finding.script)
+    for step in finding.prediction.chain.steps { @add("    {describe_step(step)}") }
+    if finding.prediction.stop is some(stop) { @add("    {describe_stop(stop)}") }
+  }
+}
+
+fn describe_step(step: Step) -> Text {
+  match step {
+    :link(link) => "{link.path} is a link to {link.target}"
+    :script(path, line) =>
+      "{path} begins #!{line.interpreter}{line.argument.map(word => " {word}") else ""}"
+    :program(path) => "{path} is a program"
+  }
+}
+
+fn describe_stop(stop: Stop) -> Text {
+  match stop {
+    :doomed(obstacle) => "FAILS: {obstacle.subject} {obstacle.cause.problem}"
+    :unknown(doubt) => "UNKNOWN: {doubt.subject} {doubt.reason.problem}"
+  }
+}
+
+// Spells out the bytes that a terminal would hide or obey.
+fn escaped(line: Str) -> Text {
+  var shown = ""
+  for char in line.chars {
+    match char {
+      '\\' => shown.add(`\\`)
+      '\r' => shown.add(`\r`)
+      '\n' => shown.add(`\n`)
+      '\t' => shown.add(`\t`)
+      _ if char.is_unsafe_to_print() => for byte in system.raw_name_bytes("{char}") {
+        shown.add(`\x` + byte.hex(2))
+      }
+      else => shown.push_char(char)
+    }
+  }
+
+  shown
+}
+
+expect escaped("café\r\n\u{1b}\\") == `café\r\n\x1b\\`
+expect escaped(system.decode_file_name(['a', 0xff])) == `a\xff`
+
+test "nothing that's unsafe to print gets through" (name: List<u8>) {
+  for char in escaped(system.decode_file_name(name)).chars { expect not char.is_unsafe_to_print() }
+}

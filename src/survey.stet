@@ -1,0 +1,43 @@
+// Judges every script in the stage.
+import ./census { take_census }
+import ./chain { Cause }
+import ./launch { Prediction }
+import ./stage { Stage }
+
+pub data Finding { script: Text, prediction: Prediction }
+
+pub data Survey { findings: List<Finding>, broken_links: List<Text>, unreadable: List<Text> }
+
+pub fn take_survey(stage: Stage, places: [Text]) -> Survey {
+  census = take_census(stage, places)
+  findings =
+    census.scripts.map(script => Finding { script, prediction: launch.predict(stage, script) })
+  Survey { findings, broken_links: census.broken_links, unreadable: census.unreadable }
+}
+
+pub fn Finding.starts(self) -> Bool { @prediction.stop is none }
+
+pub fn Finding.is_doomed(self) -> Bool { @prediction.stop is some(:doomed(_)) }
+
+pub fn Finding.is_unknown(self) -> Bool { @prediction.stop is some(:unknown(_)) }
+
+pub fn Finding.is_doomed_by(self, cause: Cause) -> Bool {
+  @prediction.stop is some(:doomed(obstacle)) and obstacle.cause == cause
+}
+
+pub table Outcome | exit_code: u8 {
+  all_start       | 0
+  some_doomed     | 1
+  incomplete      | 3
+}
+
+pub fn Survey.outcome(self) -> Outcome {
+  // The all-clear is given just when every script starts and nothing was left unjudged.
+  claim (result == :all_start)
+    == (@findings.all(finding => finding.prediction.stop is none)
+      and @broken_links.size + @unreadable.size == 0)
+
+  if @findings.any(finding => finding.is_doomed()) { return :some_doomed }
+  if @findings.any(finding => finding.is_unknown()) { return :incomplete }
+  if @broken_links.is_empty() and @unreadable.is_empty() { :all_start } else { :incomplete }
+}

@@ -1,0 +1,85 @@
+// Works out what GNU env would run, given the words from a `#!` line.
+
+// Where the C library looks when there's no PATH.
+const fallback_path = "/bin:/usr/bin"
+
+pub data Command { name: Text, arguments: List<Text>, search_path: Text, uses_split: Bool = false }
+
+pub type Problem =
+  | no_command  // env would take the script itself for its command.
+  | unclosed_quote
+  | not_understood  // It may well work, but this module can't say.
+
+pub fn parse(words: [Text], search_path: Str) -> Command {
+  var command = Command { name: "", arguments: words, search_path }
+  command.take_options()
+  loop {
+    word = command.take_word()
+    (variable, some(value)) = word.cut('=') else return Command { ..command, name: word }
+    if variable == "PATH" { command.search_path = value }
+  }
+}
+
+// Returns the text that an option such as `-S python3 -u` asks env to split into words.
+pub fn text_to_split(word: Str) -> Str? {
+  word.strip_prefix("-S") else word.strip_prefix("-vS") else word.strip_prefix("--split-string=")
+}
+
+fn Command.take_word(edit self) -> Text {
+  if @arguments.is_empty() { fail Problem.no_command }
+  @arguments.remove(0)
+}
+
+fn Command.take_options(edit self) {
+  while @arguments.first()?.starts_with("-") else false {
+    option = @take_word()
+    if text_to_split(option) is some(text) {
+      @arguments = split(text) + @arguments
+      @uses_split = true
+      continue
+    }
+
+    match option {
+      "--" => return
+      "-" => {
+        @search_path = fallback_path
+        return
+      }
+      "-i" | "--ignore-environment" => @search_path = fallback_path
+      "-u" | "--unset" => if @take_word() == "PATH" { @search_path = fallback_path }
+      "-v" | "--debug" => {}
+      else => fail Problem.not_understood
+    }
+  }
+}
+
+fn split(text: Str) -> List<Text> {
+  var words = List<Text>(), word: Text? = none, quote: Char? = none
+  for char in text.chars {
+    // Variables depend on the environment at boot, and escapes are too rare to model.
+    if char == '\\' or (char == '$' and quote != '\'') { fail Problem.not_understood }
+    if quote is none {
+      if char is ' ' | '\t'..='\r' {
+        if word.take() is some(finished) { words.push(finished) }
+        continue
+      }
+
+      if char == '#' and word is none { return words }
+    }
+
+    var grown = word.take() else ""
+    if quote == char {
+      quote = none
+    } else if quote is none and char is '"' | '\'' {
+      quote = char
+    } else {
+      grown.push_char(char)
+    }
+
+    word = grown
+  }
+
+  if quote is not none { fail Problem.unclosed_quote }
+  if word is some(finished) { words.push(finished) }
+  words
+}

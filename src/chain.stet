@@ -4,30 +4,40 @@ import ./lookup { Link }
 
 pub data Chain { steps: List<Step> = [] }
 
-pub type Step = link(Link) | script(Text, Line) | program(Text)
+pub type Step =
+  | link(Link)
+  | script(Text, Line)
+  | program(Text)
+  | search(name: Text, search_path: Text)
+  | attempt(Text)
+  | passed_over(Obstacle)
 
 pub type Stop = doomed(Obstacle) | unknown(Doubt)
 
 // `subject` is the path or the name that the cause's `problem` is said of.
 pub data Obstacle { cause: Cause, subject: Text }
 
-pub table Cause    | heading: Str                | problem: Str {
-  no_execute_bit   | "Missing execute bit"       | "has no execute bit"
-  carriage_return  | "Carriage return"           | "has a carriage return in its first line"
-  missing          | "Missing file"              | "doesn't exist"
-  broken_link      | "Broken link"               | "doesn't exist"
-  not_folder       | "File in place of a folder" | "isn't a folder"
-  not_file         | "Not a file"                | "isn't a regular file"
-  name_too_long    | "Name too long"             | "leads to a name of over 255 bytes"
-  circular_links   | "Circular links"            | "leads back to itself"
-  too_many_links   | "Too many links"            | "takes more than 40 links to reach"
-  circular_scripts | "Circular wrappers"         | "is needed to start itself"
-  too_many_scripts | "Too many wrappers"         | "is the sixth script in a row, and Linux allows five"
-  misplaced_line   | "Something before the #!"   | "has a byte-order mark or white space before its #!"
-  no_line          | "No #! line"                | "is text with no #! line"
-  blank_line       | "Empty #! line"             | "names nothing after its #!"
-  long_line        | "#! line too long"          | "names an interpreter that runs past the 256 bytes Linux reads"
-  not_program      | "Not a program"             | "is neither a script nor a program that Linux can load"
+pub table Cause      | heading: Str                | problem: Str {
+  no_execute_bit     | "Missing execute bit"       | "has no execute bit"
+  carriage_return    | "Carriage return"           | "has a carriage return in its first line"
+  missing            | "Missing file"              | "doesn't exist"
+  broken_link        | "Broken link"               | "doesn't exist"
+  not_folder         | "File in place of a folder" | "isn't a folder"
+  not_file           | "Not a file"                | "isn't a regular file"
+  name_too_long      | "Name too long"             | "leads to a name of over 255 bytes"
+  circular_links     | "Circular links"            | "leads back to itself"
+  too_many_links     | "Too many links"            | "takes more than 40 links to reach"
+  circular_scripts   | "Circular wrappers"         | "is needed to start itself"
+  too_many_scripts   | "Too many wrappers"         | "is the sixth script in a row, and Linux allows five"
+  misplaced_line     | "Something before the #!"   | "has a byte-order mark or white space before its #!"
+  no_line            | "No #! line"                | "is text with no #! line"
+  blank_line         | "Empty #! line"             | "names nothing after its #!"
+  long_line          | "#! line too long"          | "names an interpreter that runs past the 256 bytes Linux reads"
+  not_program        | "Not a program"             | "is neither a script nor a program that Linux can load"
+  not_on_search_path | "Not on the search path"    | "is in no folder of the search path"
+  joined_words       | "Several words for env"     | "gives env several words, which Linux passes as one"
+  no_command         | "No command for env"        | "gives env no command, so env starts the script again"
+  unclosed_quote     | "Unclosed quote"            | "gives env a quote that's never closed"
 }
 
 pub data Doubt { reason: Reason, subject: Text }
@@ -35,6 +45,9 @@ pub data Doubt { reason: Reason, subject: Text }
 pub table Reason | problem: Str {
   filled_at_boot | "is filled at boot"
   unreadable     | "couldn't be read"
+  env_syntax     | "gives env an option, an escape or a variable that the survey doesn't follow"
+  small_env      | "needs env -S, which BusyBox may not have"
+  shell_fallback | "has no #! line, and only some C libraries let env pass it to /bin/sh"
 }
 
 pub fn doomed(cause: Cause, subject: Str) -> Stop { :doomed(Obstacle { cause, subject }) }

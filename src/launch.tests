@@ -1,13 +1,14 @@
-import ./chain { Cause, Reason }
+import ./chain { Cause, Obstacle, Reason }
 import ./first_line { Line }
 import ./lookup { Link }
 import ./stage { Entry, File }
 import ./staging { link, program, script, stage_of, without_execute_bit }
 
-// Predicts the script /start, in a system with a shell and these other entries.
+// Predicts the script /start, in a system with a shell, env and these other entries. env searches
+// /a and /b.
 fn prediction(text: Str, entries: [(Str, Entry)] = []) -> Prediction {
-  base: List<(Str, Entry)> = [("/start", script(text)), ("/bin/sh", program())]
-  predict(stage_of(base + entries), "/start")
+  base: List<(Str, Entry)> = [("/start", script(text)), ("/bin/sh", program()), ("/env", program())]
+  predict(stage_of(base + entries), "/a:/b", "/start")
 }
 
 fn Prediction.is_doomed_by(self, cause: Cause, subject: Str) -> Bool {
@@ -75,8 +76,8 @@ test "wrappers may not form a circle" {
 test "five scripts in a row start, and six don't" {
   var staged = stage_of([("/0", program())])
   for count in 1..=6 { staged.entries["/{count}"] = script("#!/{count - 1}\n") }
-  expect predict(staged, "/5").stop is none
-  expect predict(staged, "/6").is_doomed_by(:too_many_scripts, "/1")
+  expect predict(staged, "", "/5").stop is none
+  expect predict(staged, "", "/6").is_doomed_by(:too_many_scripts, "/1")
 }
 
 test "what can't be seen isn't guessed" {
@@ -84,4 +85,65 @@ test "what can't be seen isn't guessed" {
   expect prediction("#!/py\n", [("/py", locked)]).is_unknown_by(:unreadable, "/py")
   expect prediction("#!/run/py\n", [("/run", :unseen)]).is_unknown_by(:filled_at_boot, "/run")
   expect prediction("#!/opt/py\n", [("/opt", :unseen)]).is_unknown_by(:unreadable, "/opt")
+}
+
+test "env passes over what's missing or can't be executed, and takes the first that starts" {
+  unusable = each(without_execute_bit(program()), :folder, link("gone"), script("#!/bin/sh\r\n"))
+  result = prediction("#!/env py\n", [("/a/py", unusable), ("/b/py", program())])
+  expect result.stop is none
+  expect result.chain.steps.last() == :program("/b/py")
+}
+
+test "when nothing on the search path starts, the first thing that's there is blamed" {
+  expect prediction("#!/env py\n").is_doomed_by(:not_on_search_path, "py")
+  expect prediction("#!/env py\n", [("/a/py", script("#!/gone\n")), ("/b/py", :folder)])
+    .is_doomed_by(:missing, "/gone")
+
+  result = prediction("#!/env py\n", [("/a", link("gone")), ("/b/py", :folder)])
+  expect result.is_doomed_by(:not_file, "/b/py")
+  expect result.chain.steps[2..] == [
+    :search("py", "/a:/b"),
+    :attempt("/b/py"),
+    :passed_over(Obstacle { cause: :not_file, subject: "/b/py" }),
+  ]
+}
+
+test "a circle on the search path hides a good program behind it" {
+  expect prediction("#!/env py\n", [("/a/py", link("py")), ("/b/py", program())])
+    .is_doomed_by(:circular_links, "/a/py")
+  expect prediction("#!/env py\n", [("/a/py", script("#!/env py\n")), ("/b/py", program())])
+    .is_doomed_by(:circular_scripts, "/a/py")
+}
+
+test "a wrapper may call env again with another search path" {
+  wrapper = script("#!/env -S PATH=/b py\n")
+  expect prediction("#!/env py\n", [("/a/py", wrapper), ("/b/py", program())]).stop is none
+  expect prediction("#!/env -S /env PATH=/bin sh\n").stop is none
+  expect prediction("#!/env -S /env sh\n").is_doomed_by(:not_on_search_path, "sh")
+}
+
+test "mistakes in a line for env are named" {
+  python = [("/a/py", program())]
+  expect prediction(each("#!/env py\r\n", "#!/env /a/py\r\n", "#!/env py -u\r\n"), python)
+    .is_doomed_by(:carriage_return, "/start")
+  expect prediction("#!/env " + each("py -u", "/a/py -u", "LANG=C py", "-i py") + "\n", python)
+    .is_doomed_by(:joined_words, "/start")
+  expect prediction(each("#!/env\n", "#!/env /env\n")).is_doomed_by(:no_command, "/start")
+  expect prediction("#!/env -S 'py\n", python).is_doomed_by(:unclosed_quote, "/start")
+  expect prediction("#!/env -S py -u\r\n", python).stop is none
+}
+
+test "env is known by its name, even as a link or a wrapper" {
+  env_entry = each(link("/bin/busybox"), script("#!/bin/busybox env\n"))
+  entries = [("/bin/env", env_entry), ("/bin/busybox", program())]
+  expect prediction("#!/bin/env py\n", entries).is_doomed_by(:not_on_search_path, "py")
+  expect prediction("#!/bin/env -S /bin/sh\n", entries).is_unknown_by(:small_env, "/start")
+}
+
+test "what depends on the kiosk's env isn't guessed" {
+  expect prediction("#!/env -S -C /bin ./sh\n").is_unknown_by(:env_syntax, "/start")
+  expect prediction("#!/env py\n", [("/a/py", script("ls\n"))])
+    .is_unknown_by(:shell_fallback, "/a/py")
+  expect prediction("#!/env py\n", [("/a", :unseen), ("/b/py", program())])
+    .is_unknown_by(:unreadable, "/a")
 }

@@ -1,4 +1,4 @@
-// willstart STAGE [PLACE...]
+// willstart STAGE [PLACE...] [--path FOLDERS] [--all]
 //
 // Reads the staged folder, surveys it in memory, and prints the report.
 import cli
@@ -11,10 +11,14 @@ import ./survey
 data Options {
   stage: cli.File,     // the folder that will become the system's root
   places: List<Text>,  // judge only these scripts and folders, such as /etc/init.d
-  all: Bool,           // also show the chains of the scripts that will start
+  // the folders that env searches at boot, with colons between them
+  search_path: Text = "/usr/local/sbin:/usr/local/bin:/usr/sbin:/usr/bin:/sbin:/bin",
+  all: Bool,  // also show the chains of the scripts that will start
 }
 
-Options is cli.Cli { stage as "STAGE", places as "PLACE", all as "-a --all" }
+Options is cli.Cli {
+  stage as "STAGE", places as "PLACE", search_path as "-p --path FOLDERS", all as "-a --all"
+}
 
 const no_report: u8 = 2
 
@@ -25,7 +29,7 @@ fn main() -> u8 {
   }
 
   places: List<Text> = if options.places.is_empty() { ["/"] } else { options.places }
-  result = survey.take_survey(staged, places)
+  result = survey.take_survey(staged, places, options.search_path)
   io.with_stdout(add => add(report.render(result, options.all))) catch e {
     return io.report(no_report, "willstart: the report is incomplete: {e}")
   }

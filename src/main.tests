@@ -63,6 +63,15 @@ test "places narrow the survey, and --all shows what starts" with scenarios {
   })
 }
 
+test "env searches the path that's given" with scenarios {
+  with_stage([("/a", "#!/bin/env py\n"), ("/bin/env", elf), ("/opt/py", elf)], () => {
+    expect run_command("stage --path /bin:/opt").exit_code == 0
+    expect run_command("stage").stdout.contains(
+      `env looks for "py" in /usr/local/sbin:/usr/local/bin:/usr/sbin:/usr/bin:/sbin:/bin`
+    )
+  })
+}
+
 test "what can't be judged withholds the all-clear" with scenarios {
   with_stage([("/a", "#!/run/sh\n"), ("/run/sh", elf)], () => {
     expect run_command("stage") == CommandResult {

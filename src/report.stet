@@ -1,6 +1,6 @@
 // Words a survey for the technician.
 import system
-import ./chain { Cause, Step, Stop }
+import ./chain { Cause, Obstacle, Step, Stop }
 import ./survey { Finding, Survey }
 
 pub fn render(survey: Survey, shows_all: Bool) -> Text {
@@ -72,12 +72,17 @@ fn describe_step(step: Step) -> Text {
     :script(path, line) =>
       "{path} begins #!{line.interpreter}{line.argument.map(word => " {word}") else ""}"
     :program(path) => "{path} is a program"
+    :search(name, search_path) => "env looks for \"{name}\" in {search_path}"
+    :attempt(path) => "env tries {path}"
+    :passed_over(obstacle) => "env moves on, since {describe_obstacle(obstacle)}"
   }
 }
 
+fn describe_obstacle(obstacle: Obstacle) -> Text { "{obstacle.subject} {obstacle.cause.problem}" }
+
 fn describe_stop(stop: Stop) -> Text {
   match stop {
-    :doomed(obstacle) => "FAILS: {obstacle.subject} {obstacle.cause.problem}"
+    :doomed(obstacle) => "FAILS: {describe_obstacle(obstacle)}"
     :unknown(doubt) => "UNKNOWN: {doubt.subject} {doubt.reason.problem}"
   }
 }

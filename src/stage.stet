@@ -61,6 +61,12 @@ pub fn parent_of(path: Str) -> Str {
   if folder.is_empty() { "/" } else { folder }
 }
 
+pub fn name_of(path: Str) -> Str {
+  (whole, name) = path.cut_last('/')
+  name else whole
+}
+
+expect name_of(each("/usr/bin/env", "env")) == "env"
 expect parent_of("/usr/bin") == "/usr"
 expect parent_of(each("/usr", "/")) == "/"
 

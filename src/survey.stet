@@ -8,10 +8,13 @@ pub data Finding { script: Text, prediction: Prediction }
 
 pub data Survey { findings: List<Finding>, broken_links: List<Text>, unreadable: List<Text> }
 
-pub fn take_survey(stage: Stage, places: [Text]) -> Survey {
+pub fn take_survey(stage: Stage, places: [Text], search_path: Str) -> Survey {
   census = take_census(stage, places)
-  findings =
-    census.scripts.map(script => Finding { script, prediction: launch.predict(stage, script) })
+  findings = census.scripts.map(script => Finding {
+    script,
+    prediction: launch.predict(stage, search_path, script),
+  })
+
   Survey { findings, broken_links: census.broken_links, unreadable: census.unreadable }
 }
 

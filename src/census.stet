@@ -45,7 +45,7 @@ fn is_script(file: File) -> Bool {
   match file.content {
     :script(_) => true
     :plain_text => file.is_executable
-    :program | :other_data | :unreadable => false
+    :program(_) | :other_data | :unreadable => false
   }
 }
 

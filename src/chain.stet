@@ -8,6 +8,7 @@ pub type Step =
   | link(Link)
   | script(Text, Line)
   | program(Text)
+  | loader(Text)
   | search(name: Text, search_path: Text)
   | attempt(Text)
   | passed_over(Obstacle)
@@ -33,7 +34,9 @@ pub table Cause      | heading: Str                | problem: Str {
   no_line            | "No #! line"                | "is text with no #! line"
   blank_line         | "Empty #! line"             | "names nothing after its #!"
   long_line          | "#! line too long"          | "names an interpreter that runs past the 256 bytes Linux reads"
-  not_program        | "Not a program"             | "is neither a script nor a program that Linux can load"
+  not_program        | "Not a program"             | "is neither a script nor a whole ELF program"
+  missing_loader     | "Missing loader"            | "doesn't exist"
+  bad_loader         | "Damaged loader"            | "isn't a program, so it can't be a loader"
   not_on_search_path | "Not on the search path"    | "is in no folder of the search path"
   joined_words       | "Several words for env"     | "gives env several words, which Linux passes as one"
   no_command         | "No command for env"        | "gives env no command, so env starts the script again"

@@ -14,7 +14,7 @@ pub data Loaded { called_as: Text, path: Text, line: Line? }
 pub fn execute(stage: Stage, name: Str, edit chain: Chain) -> List<Loaded> {
   var loaded = List<Loaded>(), called_as = copy name
   loop {
-    named_by = loaded.last()?.path
+    named_by: Source = if loaded.last() is some(script) { :line_of(script.path) } else { :caller }
     (path, file) = open(stage, called_as, named_by, edit chain)
     if loaded.any(earlier => earlier.path == path) { fail doomed(:circular_scripts, path) }
     if loaded.size > max_scripts { fail doomed(:too_many_scripts, loaded[max_scripts].path) }
@@ -26,8 +26,9 @@ pub fn execute(stage: Stage, name: Str, edit chain: Chain) -> List<Loaded> {
         loaded.push(Loaded { called_as, path, line })
         called_as = line.interpreter
       }
-      :program => {
+      :program(program) => {
         chain.steps.push(:program(path))
+        if program.loader is some(loader) { check_loader(stage, loader, edit chain) }
         loaded.push(Loaded { called_as, path, line: none })
         return loaded
       }
@@ -38,8 +39,24 @@ pub fn execute(stage: Stage, name: Str, edit chain: Chain) -> List<Loaded> {
   }
 }
 
-// Finds a file that may be executed. `named_by` is the script whose line gave the name, if one did.
-fn open(stage: Stage, name: Str, named_by: Text?, edit chain: Chain) -> (Text, File) {
+// The kernel opens a dynamic program's loader too, and fails the whole call without it.
+fn check_loader(stage: Stage, name: Str, edit chain: Chain) {
+  steps_before = chain.steps.size
+  chain.steps.push(:loader(name))
+  (path, file) = open(stage, name, :program, edit chain)
+  match file.content {
+    // Nearly every program has a loader, so one that works is left out of the chain.
+    :program(_) => chain.steps.truncate(steps_before)
+    :unreadable => fail unknown(:unreadable, path)
+    :script(_) | :plain_text | :other_data => fail doomed(:bad_loader, path)
+  }
+}
+
+// Where the name of a file came from.
+type Source = caller | line_of(Text) | program
+
+// Finds a file that may be executed.
+fn open(stage: Stage, name: Str, named_by: Source, edit chain: Chain) -> (Text, File) {
   found = lookup.resolve(stage, name)
   for link in found.links { chain.steps.push(:link(link)) }
 
@@ -47,9 +64,10 @@ fn open(stage: Stage, name: Str, named_by: Text?, edit chain: Chain) -> (Text, F
     :found(path, :file(file)) if file.is_executable => (path, file)
     :found(path, :file(_)) => fail doomed(:no_execute_bit, path)
     :found(path, _) => fail doomed(:not_file, path)
-    :missing(gap) => {
-      if named_by is some(script) and name.has('\r') { fail doomed(:carriage_return, script) }
-      fail doomed(if gap.is_link_target { :broken_link } else { :missing }, gap.wanted)
+    :missing(gap) => fail match named_by {
+      :line_of(script) if name.has('\r') => doomed(:carriage_return, script)
+      :program => doomed(:missing_loader, gap.wanted)
+      else => doomed(if gap.is_link_target { :broken_link } else { :missing }, gap.wanted)
     }
     :not_folder(path) => fail doomed(:not_folder, path)
     :circular(circle) => fail doomed(:circular_links, circle.link)

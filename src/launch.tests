@@ -147,3 +147,14 @@ test "what depends on the kiosk's env isn't guessed" {
   expect prediction("#!/env py\n", [("/a", :unseen), ("/b/py", program())])
     .is_unknown_by(:unreadable, "/a")
 }
+
+test "a dynamic program needs a loader that may be executed" {
+  python = [("/py", program("/ld"))]
+  expect prediction("#!/py\n", python + [("/ld", program())]).stop is none
+  expect prediction("#!/py\n", python).is_doomed_by(:missing_loader, "/ld")
+  expect prediction("#!/py\n", python + [("/ld", without_execute_bit(program()))])
+    .is_doomed_by(:no_execute_bit, "/ld")
+  expect prediction("#!/py\n", python + [("/ld", script("#!/bin/sh\n"))])
+    .is_doomed_by(:bad_loader, "/ld")
+  expect prediction("#!/env py\n", [("/a/py", program("/ld")), ("/b/py", program())]).stop is none
+}

@@ -2,13 +2,12 @@
 import file_details
 import system
 import server/scenarios { CommandResult, run_command, start_command, write_file }
-
-const elf = "\u{7f}ELF"
+import ./staging { elf_bytes }
 
 // Runs the scene on a machine whose folder `stage` has a shell, and these files with execute bits.
-fn with_stage(files: [(Str, Str)], scene: fn()) {
+fn with_stage(files: [(Str, [u8])], scene: fn()) {
   scenarios.run(main, autostart: false, () => {
-    add_executable("stage/bin/sh", elf)
+    add_executable("stage/bin/sh", elf_bytes())
     for (path, text) in files { add_executable("stage" + path, text) }
     scene()
   })
@@ -20,14 +19,14 @@ fn add_executable(path: Str, contents: [u8]) {
 }
 
 test "doomed scripts are grouped by cause, commonest first" with scenarios {
-  files = [
+  files: List<(Str, [u8])> = [
     ("/a", "#!/bin/sh\r\n"),
     ("/b", "#!/wrap -x\n"),
     ("/wrap", "#!/bin/bash\n"),
     ("/ok", "#!/bin/sh\n"),
   ]
   with_stage(files, () => {
-    write_file("/bin/bash", elf)  // The technician's own machine has one, which is no help.
+    write_file("/bin/bash", elf_bytes())  // The technician's own machine has one, which is no help.
     expect run_command("stage") == CommandResult {
       exit_code: 1,
       stdout: """
@@ -64,16 +63,19 @@ test "places narrow the survey, and --all shows what starts" with scenarios {
 }
 
 test "env searches the path that's given" with scenarios {
-  with_stage([("/a", "#!/bin/env py\n"), ("/bin/env", elf), ("/opt/py", elf)], () => {
-    expect run_command("stage --path /bin:/opt").exit_code == 0
-    expect run_command("stage").stdout.contains(
-      `env looks for "py" in /usr/local/sbin:/usr/local/bin:/usr/sbin:/usr/bin:/sbin:/bin`
-    )
-  })
+  with_stage(
+    [("/a", "#!/bin/env py\n"), ("/bin/env", elf_bytes()), ("/opt/py", elf_bytes())],
+    () => {
+      expect run_command("stage --path /bin:/opt").exit_code == 0
+      expect run_command("stage").stdout.contains(
+        `env looks for "py" in /usr/local/sbin:/usr/local/bin:/usr/sbin:/usr/bin:/sbin:/bin`
+      )
+    },
+  )
 }
 
 test "what can't be judged withholds the all-clear" with scenarios {
-  with_stage([("/a", "#!/run/sh\n"), ("/run/sh", elf)], () => {
+  with_stage([("/a", "#!/run/sh\n"), ("/run/sh", elf_bytes())], () => {
     expect run_command("stage") == CommandResult {
       exit_code: 3,
       stdout: """

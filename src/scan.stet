@@ -2,6 +2,7 @@
 import file_trees { WalkEntry }
 import io
 import system
+import ./elf
 import ./stage { Content, Entry, File, Stage }
 
 // Fails only if the folder itself can't be listed. What can't be read below it is marked in the
@@ -41,5 +42,10 @@ fn read_content(found: WalkEntry) -> Content {
   file = file_trees.open_entry(found) else return :unreadable
   var head = [u8(0); stage.head_size]
   size = file.read_at(0, edit head)
+  if head.starts_with(elf.magic) {
+    found_program = elf.read_program(file.size(), (at, count) => file.read_exact(at, count))
+    if found_program is some(program) { return :program(program) }
+  }
+
   stage.content_of(head[..size])
 }

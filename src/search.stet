@@ -52,10 +52,10 @@ fn is_at_attempt(chain: Chain) -> Bool {
 // The search goes on after ENOENT, ENOTDIR and EACCES, even if they're about the interpreter of the
 // file that it tried. Any other error ends it.
 table is_passed_over(cause: Cause) -> Bool {
-  :missing or :broken_link or :carriage_return => true
-  :not_folder                                  => true
-  :no_execute_bit or :not_file                 => true
-  else                                         => false
+  :missing or :missing_loader or :broken_link or :carriage_return => true
+  :not_folder                  => true
+  :no_execute_bit or :not_file => true
+  else                         => false
 }
 
 fn has_name(stage: Stage, folder: Str, name: Str) -> Bool {

@@ -3,6 +3,7 @@
 //
 // A path here is absolute, with `/` for the staged folder itself, and has no link, `.` or `..` in
 // it.
+import ./elf
 import ./first_line
 
 pub type Entry =
@@ -16,7 +17,7 @@ pub data File { is_executable: Bool, content: Content }
 
 pub type Content =
   | script(List<u8>)  // The file's bytes, up to the end of its `#!` line.
-  | program
+  | program(elf.Program)
   | plain_text
   | other_data
   | unreadable
@@ -31,21 +32,14 @@ pub fn Stage.entry(self, path: Str) -> Entry? {
 // found.
 pub const head_size = 2 * first_line.kernel_window
 
-const elf_magic: [u8] = [0x7f, 'E', 'L', 'F']
-
+// Sorts a file that isn't an ELF program.
 pub fn content_of(head: [u8]) -> Content {
   if first_line.marker_position(head.first_items(first_line.kernel_window)) is some(marker) {
     line_end = marker + head[marker..].find_or_end('\n')
     return :script(head.first_items(line_end + 1))
   }
 
-  if head.starts_with(elf_magic) {
-    :program
-  } else if head.has(0) {
-    :other_data
-  } else {
-    :plain_text
-  }
+  if head.has(0) or head.starts_with(elf.magic) { :other_data } else { :plain_text }
 }
 
 // The running system mounts other things over these, so what's staged in them doesn't count.

@@ -33,8 +33,14 @@ ln -s ../../../../../../../../../../bin/dash stage/bin/sh
 expect_exit 1 "$PROGRAM" stage
 expect_text out "FAILS: /bin/dash doesn't exist"
 
-# A stage may be named by a link, and a pipe in it doesn't block the survey.
+# A real program needs its loader staged too.
 cp /bin/sh stage/bin/dash
+expect_exit 1 "$PROGRAM" stage
+expect_text out 'Missing loader (1)'
+loader=$(sed -n 's/.*it needs the loader //p' out)
+cp -L --parents "$loader" stage
+
+# A stage may be named by a link, and a pipe in it doesn't block the survey.
 mkfifo stage/etc/pipe
 ln -s stage alias
 expect_exit 0 "$PROGRAM" alias

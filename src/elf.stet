@@ -1,0 +1,86 @@
+// Reads just enough of an ELF file to tell whether it's a whole program, and which loader it needs.
+import cursor { ByteOrder }
+import system
+
+pub const magic: [u8] = [0x7f, 'E', 'L', 'F']
+
+// These limits are Linux's.
+const max_table_bytes = 65_536
+const max_loader_bytes = 4096
+
+// A static program has no loader.
+pub data Program { loader: Text? = none }
+
+// The positions of the fields that matter, in the file's header and then in a segment's.
+table Class | word_size: Int | table_at: Int | entry_size_at: Int | entry_size: Int | offset_at: Int
+    | length_at: Int {
+  narrow | 4 | 28 | 42 | 32 | 4 | 16
+  wide   | 8 | 32 | 54 | 56 | 8 | 32
+}
+
+const header_size = 64  // A narrow header is shorter, but a segment's header has to follow it.
+const executable_file = 2
+const shared_file = 3
+const loaded_segment = 1
+const loader_segment = 3
+
+// `read_exact` takes an offset and a size that lie inside the file. Returns none for anything but a
+// whole program.
+pub fn read_program<E>(file_size: Int, read_exact: fn(Int, Int) -> List<u8>? fails E) -> Program? {
+  if file_size < header_size { return none }
+  header = try read_exact(0, header_size)
+  if not header.starts_with(magic) { return none }
+
+  class: Class = match try header.get(4) {
+    1 => :narrow
+    2 => :wide
+    else => return none
+  }
+
+  order: ByteOrder = match try header.get(5) {
+    1 => :little
+    2 => :big
+    else => return none
+  }
+
+  kind = try number(header, 16, 2, order)
+  if kind != executable_file and kind != shared_file { return none }
+  if number(header, class.entry_size_at, 2, order) != class.entry_size { return none }
+
+  table_offset = try number(header, class.table_at, class.word_size, order)
+  table_size = class.entry_size * try number(header, class.entry_size_at + 2, 2, order)
+  if not 0 < table_size <= max_table_bytes or table_offset > file_size - table_size { return none }
+
+  var program = Program {}
+  segments = try read_exact(table_offset, table_size)
+  for segment in segments.chunks(class.entry_size) {
+    segment_kind = try number(segment, 0, 4, order)
+    if segment_kind != loaded_segment and segment_kind != loader_segment { continue }
+
+    // A copy that was cut short crashes as soon as it touches what's gone.
+    offset = try number(segment, class.offset_at, class.word_size, order)
+    length = try number(segment, class.length_at, class.word_size, order)
+    if length > 0 and offset > file_size - length { return none }
+
+    if segment_kind == loader_segment and program.loader is none {
+      if not 2 <= length <= max_loader_bytes { return none }
+      name = try read_exact(offset, length)
+      if name.last() != 0 { return none }
+      program.loader = system.decode_file_name(name[..name.find_or_end(0)])
+    }
+  }
+
+  program
+}
+
+// Returns none if the number is too large to be a position in any file.
+fn number(bytes: [u8], at: Int, size: Int, order: ByteOrder) -> Size? {
+  field = try bytes.slice(at, at + size)
+  var value: Size = 0
+  for index in 0..field.size {
+    byte = field[if order == :big { index } else { field.size - 1 - index }]
+    value = try Size.of(i128(value) * 256 + i128(byte))
+  }
+
+  value
+}

@@ -1,0 +1,28 @@
+import ./staging { elf_bytes }
+
+// A read outside the file panics here, which fails the test.
+fn program_in(bytes: [u8]) -> Program? {
+  read_program(bytes.size, (at, size) => copy bytes[at..at + size])
+}
+
+test "the loader is found in each width and byte order" {
+  loader = each<Str?>(none, "/lib/ld.so")
+  expect program_in(elf_bytes(loader, each(true, false), each(true, false))) == Program { loader }
+}
+
+test "a program that was cut short isn't one" {
+  whole = elf_bytes(each<Str?>(none, "/lib/ld.so"))
+  for size in 0..whole.size { expect program_in(whole[..size]) is none }
+}
+
+test "an object file or a core dump isn't a program" {
+  var bytes = elf_bytes()
+  bytes[16] = each(1, 4)
+  expect program_in(bytes) is none
+}
+
+test "damage never leads to a read outside the file" (changes: List<(u8, u8)>, is_wide: Bool) {
+  var bytes = elf_bytes("/lib/ld.so", is_wide)
+  for (position, byte) in changes { bytes[Int(position) % bytes.size] = byte }
+  _ = program_in(bytes)
+}

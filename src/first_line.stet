@@ -4,7 +4,7 @@ import system
 // How many bytes of a file the kernel looks at.
 pub const kernel_window = 256
 
-const blanks = ascii_set(" \t")
+pub const blanks = ascii_set(" \t")
 const white_space = ascii_set(" \t\r\n")
 const byte_order_mark: [u8] = [0xef, 0xbb, 0xbf]
 

@@ -17,7 +17,7 @@ pub fn execute(stage: Stage, name: Str, edit chain: Chain) -> List<Loaded> {
     named_by: Source = if loaded.last() is some(script) { :line_of(script.path) } else { :caller }
     (path, file) = open(stage, called_as, named_by, edit chain)
     if loaded.any(earlier => earlier.path == path) { fail doomed(:circular_scripts, path) }
-    if loaded.size > max_scripts { fail doomed(:too_many_scripts, loaded[max_scripts].path) }
+    check_depth(loaded)
 
     match file.content {
       :script(head) => {
@@ -32,11 +32,20 @@ pub fn execute(stage: Stage, name: Str, edit chain: Chain) -> List<Loaded> {
         loaded.push(Loaded { called_as, path, line: none })
         return loaded
       }
+      :rewritten => {
+        loaded.push(Loaded { called_as, path, line: none })
+        check_depth(loaded)
+        return loaded
+      }
       :plain_text => fail doomed(:no_line, path)
       :other_data => fail doomed(:not_program, path)
       :unreadable => fail unknown(:unreadable, path)
     }
   }
+}
+
+fn check_depth(scripts: [Loaded]) {
+  if scripts.size > max_scripts { fail doomed(:too_many_scripts, scripts[max_scripts].path) }
 }
 
 // The kernel opens a dynamic program's loader too, and fails the whole call without it.
@@ -48,7 +57,7 @@ fn check_loader(stage: Stage, name: Str, edit chain: Chain) {
     // Nearly every program has a loader, so one that works is left out of the chain.
     :program(_) => chain.steps.truncate(steps_before)
     :unreadable => fail unknown(:unreadable, path)
-    :script(_) | :plain_text | :other_data => fail doomed(:bad_loader, path)
+    :script(_) | :rewritten | :plain_text | :other_data => fail doomed(:bad_loader, path)
   }
 }
 

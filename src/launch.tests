@@ -75,7 +75,10 @@ test "wrappers may not form a circle" {
 
 test "five scripts in a row start, and six don't" {
   var staged = stage_of([("/0", program())])
-  for count in 1..=6 { staged.entries["/{count}"] = script("#!/{count - 1}\n") }
+  for count in 1..=6 {
+    staging.add_entry(edit staged, "/{count}", script("#!/{count - 1}\n"))
+  }
+
   expect predict(staged, "", "/5").stop is none
   expect predict(staged, "", "/6").is_doomed_by(:too_many_scripts, "/1")
 }

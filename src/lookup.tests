@@ -61,7 +61,10 @@ test "a circle has the same name wherever it's entered" {
 
 test "forty links are followed, and no more" {
   var staged = stage_of([("/0", program())])
-  for count in 1..=41 { staged.entries["/{count}"] = link("{count - 1}") }
+  for count in 1..=41 {
+    staging.add_entry(edit staged, "/{count}", link("{count - 1}"))
+  }
+
   expect resolve(staged, "/40").end == :found("/0", program())
   expect resolve(staged, "/41").end == :too_many_links
 }

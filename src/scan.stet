@@ -8,17 +8,17 @@ import ./stage { Content, Entry, File, Stage }
 // Fails only if the folder itself can't be listed. What can't be read below it is marked in the
 // result.
 pub fn read_stage(folder: Path) -> Stage {
-  var staged = Stage {}
+  var entries = Map<Text, Entry>()
   file_trees.walk_in(io.Folder.open_to_read(folder), found => {
     if found.event is :leaving(..) { return :enter }
 
     path = "/" + system.decode_file_name(found.relative_path)
     entry = read_entry(found, path) catch _ { :unseen }
-    staged.entries[path] = entry
+    entries[path] = entry
     if entry is :folder { :enter } else { :skip }
   })
 
-  staged
+  Stage { entries: Frozen.of(entries) }
 }
 
 fn read_entry(found: WalkEntry, path: Str) -> Entry {

@@ -1,6 +1,6 @@
 import file_details
 import system { FakeDisk }
-import ./staging { link, script, without_execute_bit }
+import ./staging { link, script, stage_of, without_execute_bit }
 
 with Fs, Disk, FileInfo, FileControl = FakeDisk.new()
 
@@ -12,7 +12,7 @@ test "files, modes, folders and links are read as they're stored" {
   file_details.make_pipe("root/pipe", 0o755)
   Fs.files["/outside/sh"] = []
 
-  expect read_stage("root").entries == Map.of_pairs<Text, Entry>([
+  expect read_stage("root") == stage_of([
     ("/bin", link("/outside")),
     ("/etc", :folder),
     ("/etc/start", script("#!/bin/sh\n")),
@@ -26,7 +26,7 @@ test "what can't be read, or is covered at boot, is marked" {
   file_details.chmod("root/secret", 0o100)
   file_details.chmod("root/private", 0)
 
-  expect read_stage("root").entries == Map.of_pairs<Text, Entry>([
+  expect read_stage("root") == stage_of([
     ("/private", :unseen),
     ("/run", :unseen),
     ("/secret", :file(File { is_executable: true, content: :unreadable })),

@@ -5,6 +5,7 @@
 // it.
 import ./elf
 import ./first_line
+import ./repair { Repair }
 
 pub type Entry =
   | folder
@@ -21,11 +22,22 @@ pub type Content =
   | plain_text
   | other_data
   | unreadable
+  | rewritten  // A script whose line a repair has pointed at a working program.
 
-pub data Stage { entries: Map<Text, Entry> = Map() }
+// `entries` is the folder as it was found, and `repairs` are supposed to have been made to it.
+pub data Stage { entries: Frozen<Map<Text, Entry>>, repairs: List<Repair> = [] }
 
 pub fn Stage.entry(self, path: Str) -> Entry? {
-  if path == "/" { :folder } else { @entries.get(path) }
+  if path == "/" { return :folder }
+
+  var entry: Entry? = @entries.get(path)
+  for repair in @repairs { entry = repair.apply(path, entry) }
+  entry
+}
+
+// This is cheap, since the two stages share their entries.
+pub fn Stage.after(self, repairs: [Repair]) -> Stage {
+  Stage { ..self, repairs: @repairs + repairs }
 }
 
 // How many bytes of a file `content_of` needs. A `#!` may be a whole window late and still be

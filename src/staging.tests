@@ -4,17 +4,21 @@ import ./stage { Entry, File, Stage, content_of, parent_of }
 
 // The folders above each entry are added too.
 pub fn stage_of(entries: [(Str, Entry)]) -> Stage {
-  var staged = Stage {}
+  var staged = Map<Text, Entry>()
   for (path, entry) in entries {
-    staged.entries[path] = entry
+    staged[path] = entry
     var folder = parent_of(path)
     while folder != "/" {
-      staged.entries[folder] = :folder
+      staged[folder] = :folder
       folder = parent_of(folder)
     }
   }
 
-  staged
+  Stage { entries: Frozen.of(staged) }
+}
+
+pub fn add_entry(edit staged: Stage, path: Str, entry: Entry) {
+  staged.entries.edit_value(entries => entries[path] = entry)
 }
 
 pub fn program(loader: Str? = none) -> Entry {

@@ -1,0 +1,55 @@
+// The repairs that a technician can make, and what each would do to the stage. None is ever made
+// for real.
+import ./elf { Program }
+import ./first_line
+import ./stage { Content, Entry, File, content_of }
+
+pub data Repair { action: Action, path: Text }
+
+// The smaller jobs come first. The report puts the path between `before` and `after`.
+pub table Action    | before: Str                           | after: Str {
+  make_executable   | "make "                               | " executable"
+  convert_line_ends | "convert "                            | " to Unix line endings"
+  trim_start        | "remove what comes before the #! in " | ""
+  add_split         | "add -S after env in "                | ""
+  put_program       | "put a working program at "           | ""
+  rewrite_line      | "give "                               | " a #! line that names a working program"
+}
+
+// Returns what `path` would hold after the repair, if it holds `entry` now.
+pub fn Repair.apply(self, path: Str, take entry: Entry?) -> Entry? {
+  if @action == :put_program {
+    if path == @path {
+      return :file(File { is_executable: true, content: :program(Program {}) })
+    }
+
+    return if entry is none and @path.starts_with(path + "/") { :folder } else { entry }
+  }
+
+  if path == @path and entry is some(:file(file)) { :file(edited(file, @action)) } else { entry }
+}
+
+fn edited(file: File, action: Action) -> File {
+  match (action, file.content) {
+    (:make_executable, _) => File { ..file, is_executable: true }
+    (:rewrite_line, _) => File { ..file, content: :rewritten }
+    (:convert_line_ends, :script(head)) => File {
+      ..file,
+      content: content_of(head.replace("\r", "\n")),
+    }
+    (:trim_start, :script(head)) => File { ..file, content: trimmed(head) }
+    (:add_split, :script(head)) => File { ..file, content: with_split(head) }
+    else => file
+  }
+}
+
+fn trimmed(head: [u8]) -> Content {
+  content_of(head[first_line.marker_position(head) else panic("a script has a marker")..])
+}
+
+fn with_split(head: [u8]) -> Content {
+  name_start = head.skip(2, first_line.blanks)
+  name_size = head[name_start..].find_in(first_line.blanks) else return :script(head)
+  name_end = name_start + name_size
+  content_of(concat([head[..name_end], " -S", head[name_end..]]))
+}

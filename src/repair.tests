@@ -1,0 +1,25 @@
+import ./staging { link, program, script, stage_of, without_execute_bit }
+
+fn repaired(action: Action, entry: Entry) -> Entry? {
+  stage_of([("/file", entry)]).after([Repair { action, path: "/file" }]).entry("/file")
+}
+
+test "each edit mends its own fault" {
+  expect repaired(:make_executable, without_execute_bit(program())) == program()
+  expect repaired(:convert_line_ends, script(each("#!/sh\r\n", "#!/sh\rls\r"))) == script("#!/sh\n")
+  expect repaired(:trim_start, script("\u{feff}\n#!/sh\n")) == script("#!/sh\n")
+  expect repaired(:add_split, script("#! /env py -u\n")) == script("#! /env -S py -u\n")
+  expect repaired(:put_program, link("file")) == program()
+}
+
+test "an edit leaves other faults as they are" {
+  expect repaired(:trim_start, script("\n#!/sh\r\n")) == script("#!/sh\r\n")
+  expect repaired(:rewrite_line, without_execute_bit(script("#!\n")))
+    == :file(File { is_executable: false, content: :rewritten })
+}
+
+test "a new program brings the folders above it, and nothing else" {
+  staged = stage_of([]).after([Repair { action: :put_program, path: "/opt/bin/py" }])
+  expect staged.entry(each("/opt", "/opt/bin")) == :folder
+  expect staged.entry(each("/op", "/opt/bin/p", "/opt/bin/py/x")) is none
+}

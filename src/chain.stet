@@ -16,7 +16,8 @@ pub type Step =
 pub type Stop = doomed(Obstacle) | unknown(Doubt)
 
 // `subject` is the path or the name that the cause's `problem` is said of.
-pub data Obstacle { cause: Cause, subject: Text }
+// `vacancy` is where a working program would clear the obstacle, if what's wanted isn't there.
+pub data Obstacle { cause: Cause, subject: Text, vacancy: Text? = none }
 
 pub table Cause      | heading: Str                | problem: Str {
   no_execute_bit     | "Missing execute bit"       | "has no execute bit"
@@ -29,7 +30,7 @@ pub table Cause      | heading: Str                | problem: Str {
   circular_links     | "Circular links"            | "leads back to itself"
   too_many_links     | "Too many links"            | "takes more than 40 links to reach"
   circular_scripts   | "Circular wrappers"         | "is needed to start itself"
-  too_many_scripts   | "Too many wrappers"         | "is the sixth script in a row, and Linux allows five"
+  too_many_scripts   | "Too many wrappers"         | "leads to a sixth script in a row, and Linux allows five"
   misplaced_line     | "Something before the #!"   | "has a byte-order mark or white space before its #!"
   no_line            | "No #! line"                | "is text with no #! line"
   blank_line         | "Empty #! line"             | "names nothing after its #!"
@@ -53,6 +54,13 @@ pub table Reason | problem: Str {
   shell_fallback | "has no #! line, and only some C libraries let env pass it to /bin/sh"
 }
 
-pub fn doomed(cause: Cause, subject: Str) -> Stop { :doomed(Obstacle { cause, subject }) }
+pub fn doomed(cause: Cause, subject: Str, vacancy: Str? = none) -> Stop {
+  :doomed(Obstacle { cause, subject, vacancy })
+}
+
+// A circle is blamed on its first script by name, so that all who enter it share one repair.
+pub fn circle_of(scripts: [Text]) -> Stop {
+  doomed(:circular_scripts, scripts.min() else panic("a circle has a script"))
+}
 
 pub fn unknown(reason: Reason, subject: Str) -> Stop { :unknown(Doubt { reason, subject }) }

@@ -1,5 +1,5 @@
 // Predicts one call of execve: from a file, through the interpreter lines, to a program.
-import ./chain { Chain, doomed, unknown }
+import ./chain { Chain, circle_of, doomed, unknown }
 import ./first_line { Line }
 import ./lookup
 import ./stage { File, Stage, is_filled_at_boot }
@@ -16,7 +16,10 @@ pub fn execute(stage: Stage, name: Str, edit chain: Chain) -> List<Loaded> {
   loop {
     named_by: Source = if loaded.last() is some(script) { :line_of(script.path) } else { :caller }
     (path, file) = open(stage, called_as, named_by, edit chain)
-    if loaded.any(earlier => earlier.path == path) { fail doomed(:circular_scripts, path) }
+    if loaded.find_where(earlier => earlier.path == path) is some(start) {
+      fail circle_of(loaded[start..].map(script => script.path))
+    }
+
     check_depth(loaded)
 
     match file.content {
@@ -45,7 +48,9 @@ pub fn execute(stage: Stage, name: Str, edit chain: Chain) -> List<Loaded> {
 }
 
 fn check_depth(scripts: [Loaded]) {
-  if scripts.size > max_scripts { fail doomed(:too_many_scripts, scripts[max_scripts].path) }
+  if scripts.size > max_scripts {
+    fail doomed(:too_many_scripts, scripts[max_scripts - 1].path)
+  }
 }
 
 // The kernel opens a dynamic program's loader too, and fails the whole call without it.
@@ -75,11 +80,15 @@ fn open(stage: Stage, name: Str, named_by: Source, edit chain: Chain) -> (Text, 
     :found(path, _) => fail doomed(:not_file, path)
     :missing(gap) => fail match named_by {
       :line_of(script) if name.has('\r') => doomed(:carriage_return, script)
-      :program => doomed(:missing_loader, gap.wanted)
-      else => doomed(if gap.is_link_target { :broken_link } else { :missing }, gap.wanted)
+      :program => doomed(:missing_loader, gap.wanted, found.end.vacancy())
+      else => doomed(
+        if gap.is_link_target { :broken_link } else { :missing },
+        gap.wanted,
+        found.end.vacancy(),
+      )
     }
     :not_folder(path) => fail doomed(:not_folder, path)
-    :circular(circle) => fail doomed(:circular_links, circle.link)
+    :circular(circle) => fail doomed(:circular_links, circle.link, found.end.vacancy())
     :too_many_links => fail doomed(:too_many_links, name)
     :name_too_long => fail doomed(:name_too_long, name)
     :unseen(path) if is_filled_at_boot(path) => fail unknown(:filled_at_boot, path)

@@ -1,6 +1,6 @@
 // Predicts whether one script will start: the kernel's part, and then env's, for as long as they
 // take turns.
-import ./chain { Chain, Stop, doomed, unknown }
+import ./chain { Chain, Stop, circle_of, doomed, unknown }
 import ./env
 import ./kernel { Loaded }
 import ./lookup
@@ -24,7 +24,10 @@ fn launch(stage: Stage, search_path: Str, script: Str, edit chain: Chain) {
   var earlier = List<EnvCall>()
   while next is some(call) {
     // env replaces itself, so Linux would let this go round for ever.
-    if earlier.has(call) { fail doomed(:circular_scripts, call.script) }
+    if earlier.find(call) is some(start) {
+      fail circle_of(earlier[start..].map(turn => turn.script))
+    }
+
     earlier.push(call)
     next = run_env(stage, call, edit chain)
   }
@@ -93,7 +96,11 @@ fn execute_command(
   }
 
   search.execute(stage, command.name, command.search_path, edit chain)
-    else fail call.mistake_in_line() else doomed(:not_on_search_path, command.name)
+    else fail call.mistake_in_line() else doomed(
+      :not_on_search_path,
+      command.name,
+      search.vacancy(stage, command.name, command.search_path),
+    )
 }
 
 // When env can't use its argument, this finds the usual reasons in how the line was written.

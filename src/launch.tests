@@ -80,7 +80,7 @@ test "five scripts in a row start, and six don't" {
   }
 
   expect predict(staged, "", "/5").stop is none
-  expect predict(staged, "", "/6").is_doomed_by(:too_many_scripts, "/1")
+  expect predict(staged, "", "/6").is_doomed_by(:too_many_scripts, "/2")
 }
 
 test "what can't be seen isn't guessed" {

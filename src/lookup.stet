@@ -30,6 +30,15 @@ pub data Circle {
   could_be_file: Bool,  // A file in place of `link` would end the lookup.
 }
 
+// Returns the path at which a new file would have been found.
+pub fn End.vacancy(self) -> Text? {
+  match self {
+    :missing(gap) if gap.could_be_file => gap.wanted
+    :circular(circle) if circle.could_be_file => circle.link
+    else => none
+  }
+}
+
 // What's left to resolve. `end_of_link` follows the names that a link's target added.
 type Pending = name(Text) | end_of_link
 

@@ -37,14 +37,17 @@ test "doomed scripts are grouped by cause, commonest first" with scenarios {
             /b begins #!/wrap -x
             /wrap begins #!/bin/bash
             FAILS: /bin/bash doesn't exist
+            NEEDS: put a working program at /bin/bash
         /wrap
             /wrap begins #!/bin/bash
             FAILS: /bin/bash doesn't exist
+            NEEDS: put a working program at /bin/bash
 
         == Carriage return (1) ==
         /a
             /a begins #!/bin/sh\\r
             FAILS: /a has a carriage return in its first line
+            NEEDS: convert /a to Unix line endings
 
         """,
     }

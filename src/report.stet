@@ -1,6 +1,7 @@
 // Words a survey for the technician.
 import system
 import ./chain { Cause, Obstacle, Step, Stop }
+import ./repair { Repair }
 import ./survey { Finding, Survey }
 
 pub fn render(survey: Survey, shows_all: Bool) -> Text {
@@ -63,6 +64,9 @@ fn Page.add_findings(edit self, heading: Str, findings: [Finding], belongs: fn(F
     @add(finding.script)
     for step in finding.prediction.chain.steps { @add("    {describe_step(step)}") }
     if finding.prediction.stop is some(stop) { @add("    {describe_stop(stop)}") }
+    if finding.needs is some(repairs) {
+      @add("    NEEDS: " + repairs.map(describe_repair).join("; "))
+    }
   }
 }
 
@@ -80,6 +84,10 @@ fn describe_step(step: Step) -> Text {
 }
 
 fn describe_obstacle(obstacle: Obstacle) -> Text { "{obstacle.subject} {obstacle.cause.problem}" }
+
+fn describe_repair(repair: Repair) -> Text {
+  "{repair.action.before}{repair.path}{repair.action.after}"
+}
 
 fn describe_stop(stop: Stop) -> Text {
   match stop {

@@ -44,6 +44,13 @@ pub fn attempt(stage: Stage, path: Str, edit chain: Chain) -> List<Loaded> {
   }
 }
 
+// Returns where to put a command that's in no folder. /usr/bin is best, as lines without env name
+// it too.
+pub fn vacancy(stage: Stage, name: Str, search_path: Str) -> Text? {
+  folders = search_path.split(':').list().sorted_by(folder => folder != "/usr/bin")
+  folders.filter_map(folder => lookup.resolve(stage, "/{folder}/{name}").end.vacancy()).first()
+}
+
 // Whether no `#!` line has been followed since env's latest attempt began.
 fn is_at_attempt(chain: Chain) -> Bool {
   chain.steps.last_where(step => step is :attempt(_) | :script(_, _)) is some(:attempt(_))

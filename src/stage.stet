@@ -30,7 +30,7 @@ pub data Stage { entries: Frozen<Map<Text, Entry>>, repairs: List<Repair> = [] }
 pub fn Stage.entry(self, path: Str) -> Entry? {
   if path == "/" { return :folder }
 
-  var entry: Entry? = @entries.get(path)
+  var entry: Entry? = copy @entries.get(path)
   for repair in @repairs { entry = repair.apply(path, entry) }
   entry
 }

@@ -2,20 +2,26 @@
 import ./census { take_census }
 import ./chain { Cause }
 import ./launch { Prediction }
+import ./remedy
+import ./repair { Repair }
 import ./stage { Stage }
 
-pub data Finding { script: Text, prediction: Prediction }
+// `needs` holds repairs that together get the script to start, if it's doomed and some were found.
+pub data Finding { script: Text, prediction: Prediction, needs: List<Repair>? }
 
 pub data Survey { findings: List<Finding>, broken_links: List<Text>, unreadable: List<Text> }
 
 pub fn take_survey(stage: Stage, places: [Text], search_path: Str) -> Survey {
   census = take_census(stage, places)
-  findings = census.scripts.map(script => Finding {
-    script,
-    prediction: launch.predict(stage, search_path, script),
-  })
-
+  findings = census.scripts.map(script => judge(stage, search_path, script))
   Survey { findings, broken_links: census.broken_links, unreadable: census.unreadable }
+}
+
+fn judge(stage: Stage, search_path: Str, script: Str) -> Finding {
+  prediction = launch.predict(stage, search_path, script)
+  is_doomed = prediction.stop is some(:doomed(_))
+  needs = if is_doomed { remedy.repairs_needed(stage, search_path, script) } else { none }
+  Finding { script, prediction, needs }
 }
 
 pub fn Finding.starts(self) -> Bool { @prediction.stop is none }

@@ -1,0 +1,60 @@
+// Proposes repairs for a doomed script. A proposal is only a guess until a new prediction bears it
+// out.
+import ./chain { Chain, Obstacle }
+import ./launch { predict }
+import ./repair { Action, Repair }
+import ./stage { Stage }
+
+// Returns repairs that together get the script to start, in the order that its obstacles are met.
+// Returns none if no such list was found, as when a repair uncovers something that can't be seen.
+pub fn repairs_needed(stage: Stage, search_path: Str, script: Str) -> List<Repair>? {
+  var repairs = List<Repair>()
+  loop {
+    prediction = predict(stage.after(repairs), search_path, script)
+    stop = prediction.stop else return without_spares(stage, search_path, script, repairs)
+    :doomed(obstacle) = stop else return none
+    repair = try (repair_for(obstacle) else last_resort(prediction.chain))
+    if repairs.has(repair) { return none }
+    repairs.push(repair)
+  }
+}
+
+// A later repair may make an earlier one pointless, as when it replaces the same file.
+fn without_spares(
+  stage: Stage,
+  search_path: Str,
+  script: Str,
+  take repairs: List<Repair>,
+) -> List<Repair> {
+  for index in reverse 0..repairs.size {
+    fewer = repairs[..index] + repairs[index + 1..]
+    if predict(stage.after(fewer), search_path, script).stop is none { repairs = fewer }
+  }
+
+  repairs
+}
+
+pub fn repair_for(obstacle: Obstacle) -> Repair? {
+  action: Action = match obstacle.cause {
+    :no_execute_bit => :make_executable
+    :carriage_return => :convert_line_ends
+    :misplaced_line => :trim_start
+    :joined_words => :add_split
+    :not_program | :bad_loader => :put_program
+    :no_line | :blank_line | :long_line | :no_command | :unclosed_quote => :rewrite_line
+    :circular_scripts | :too_many_scripts => :rewrite_line
+    :missing | :missing_loader | :broken_link | :circular_links | :not_on_search_path => {
+      return Repair { action: :put_program, path: try obstacle.vacancy }
+    }
+    // Other things may rely on what's in the way here, so it's left alone.
+    :not_folder | :not_file | :name_too_long | :too_many_links => return none
+  }
+
+  Repair { action, path: obstacle.subject }
+}
+
+// If the obstacle can't be cleared, the line that led to it can go another way.
+fn last_resort(chain: Chain) -> Repair? {
+  :script(path, _) = try chain.steps.last_where(step => step is :script(_, _)) else return none
+  Repair { action: :rewrite_line, path }
+}

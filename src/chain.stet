@@ -2,7 +2,8 @@
 import ./first_line { Line }
 import ./lookup { Link }
 
-pub data Chain { steps: List<Step> = [] }
+// `visited` has every link, file and missing path that the outcome depended on, shown or not.
+pub data Chain { steps: List<Step> = [], visited: List<Text> = [] }
 
 pub type Step =
   | link(Link)

@@ -73,6 +73,7 @@ type Source = caller | line_of(Text) | program
 fn open(stage: Stage, name: Str, named_by: Source, edit chain: Chain) -> (Text, File) {
   found = lookup.resolve(stage, name)
   for link in found.links { chain.steps.push(:link(link)) }
+  chain.visited.append(found.visited())
 
   match found.end {
     :found(path, :file(file)) if file.is_executable => (path, file)

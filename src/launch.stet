@@ -87,12 +87,10 @@ fn execute_command(
   edit chain: Chain,
 ) -> List<Loaded> {
   if command.name.has('/') {
-    if lookup.resolve(stage, command.name).end is :missing(_)
-        and call.mistake_in_line() is some(stop) {
-      fail stop
+    return search.attempt(stage, command.name, edit chain) catch stop {
+      is_absent = lookup.resolve(stage, command.name).end is :missing(_)
+      fail if is_absent { call.mistake_in_line() else stop } else { stop }
     }
-
-    return search.attempt(stage, command.name, edit chain)
   }
 
   search.execute(stage, command.name, command.search_path, edit chain)

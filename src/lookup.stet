@@ -30,6 +30,18 @@ pub data Circle {
   could_be_file: Bool,  // A file in place of `link` would end the lookup.
 }
 
+// Returns the links that were followed, and the path where the lookup ended or was heading.
+pub fn Lookup.visited(self) -> List<Text> {
+  var paths = @links.map(link => link.path)
+  match @end {
+    :found(path, _) | :not_folder(path) | :unseen(path) => paths.push(path)
+    :missing(gap) => paths.push(gap.wanted)
+    :circular(_) | :too_many_links | :name_too_long => {}
+  }
+
+  paths
+}
+
 // Returns the path at which a new file would have been found.
 pub fn End.vacancy(self) -> Text? {
   match self {

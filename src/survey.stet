@@ -2,6 +2,7 @@
 import ./census { take_census }
 import ./chain { Cause }
 import ./launch { Prediction }
+import ./ranking { Credit }
 import ./remedy
 import ./repair { Repair }
 import ./stage { Stage }
@@ -9,12 +10,18 @@ import ./stage { Stage }
 // `needs` holds repairs that together get the script to start, if it's doomed and some were found.
 pub data Finding { script: Text, prediction: Prediction, needs: List<Repair>? }
 
-pub data Survey { findings: List<Finding>, broken_links: List<Text>, unreadable: List<Text> }
+pub data Survey {
+  findings: List<Finding>,
+  credits: List<Credit>,
+  broken_links: List<Text>,
+  unreadable: List<Text>,
+}
 
 pub fn take_survey(stage: Stage, places: [Text], search_path: Str) -> Survey {
   census = take_census(stage, places)
   findings = census.scripts.map(script => judge(stage, search_path, script))
-  Survey { findings, broken_links: census.broken_links, unreadable: census.unreadable }
+  credits = ranking.rank_repairs(stage, search_path, findings)
+  Survey { findings, credits, broken_links: census.broken_links, unreadable: census.unreadable }
 }
 
 fn judge(stage: Stage, search_path: Str, script: Str) -> Finding {

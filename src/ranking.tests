@@ -1,0 +1,141 @@
+import ./repair { Action }
+import ./stage { Entry }
+import ./staging { link, program, script, stage_of, without_execute_bit }
+
+fn ranking(entries: [(Str, Entry)]) -> List<Credit> {
+  survey.take_survey(stage_of(entries), ["/etc"], "/a:/b").credits
+}
+
+fn credit(
+  action: Action,
+  path: Str,
+  revived: [Text] = [],
+  harmed: [Text] = [],
+  helped: [Text] = [],
+) -> Credit {
+  Credit { repair: Repair { action, path }, revived, harmed, helped }
+}
+
+test "a repair isn't credited with a script that has another obstacle" {
+  expect ranking([
+    ("/sh", without_execute_bit(program())),
+    ("/etc/1", script("#!/sh\n")),
+    ("/etc/2", script("#!/sh\r\n")),
+  ])
+    == [
+      credit(:make_executable, "/sh", revived: ["/etc/1"], helped: ["/etc/2"]),
+      credit(:convert_line_ends, "/etc/2", helped: ["/etc/2"]),
+    ]
+}
+
+test "a repair is credited with scripts that asked for another" {
+  expect ranking([
+    ("/env", program()),
+    ("/etc/1", script("#!/env py\n")),
+    ("/etc/2", script("#!/b/py\n")),
+    ("/etc/3", script("#!/b/../sh\n")),  // This one only lacks the folder.
+    ("/sh", program()),
+  ])[..2]
+    == [
+      credit(:put_program, "/b/py", revived: ["/etc/1", "/etc/2", "/etc/3"]),
+      credit(:put_program, "/a/py", revived: ["/etc/1"]),
+    ]
+}
+
+test "a later file on the search path is offered if it's easier to mend" {
+  ranked = ranking([
+    ("/env", program()),
+    ("/a/py", without_execute_bit(script("#!/gone\n"))),
+    ("/b/py", without_execute_bit(program())),
+    ("/etc/1", script("#!/env py\n")),
+  ])
+  expect ranked[0] == credit(:make_executable, "/b/py", revived: ["/etc/1"])
+}
+
+test "a repair that would stop a working script says so" {
+  ranked = ranking([
+    ("/env", program()),
+    ("/a/py", without_execute_bit(script("#!\n"))),
+    ("/b/py", program()),
+    ("/etc/1", script("#!/env py\n")),
+    ("/etc/2", script("#!/a/py\n")),
+  ])
+  expect ranked.has(credit(:make_executable, "/a/py", harmed: ["/etc/1"], helped: ["/etc/2"]))
+}
+
+// The rest tests random stages, with so few names that chains often meet.
+table Spot  | path: Str {
+  one       | "/etc/1"
+  two       | "/etc/2"
+  three     | "/etc/3"
+  first_py  | "/a/py"
+  second_py | "/b/py"
+  loader    | "/ld"
+  env       | "/env"
+}
+
+type Name = spot(Spot) | past_folder(Spot) | by_env | by_env_joined | by_env_split(Spot)
+
+type Thing =
+  | script(Name)
+  | dos_script(Name)
+  | late_script(Name)
+  | link(Spot)
+  | program
+  | dynamic
+  | text
+  | folder
+
+fn spelled(name: Name) -> Text {
+  match name {
+    :spot(spot) => spot.path
+    :past_folder(spot) => "/a/..{spot.path}"
+    :by_env => "/env py"
+    :by_env_joined => "/env py -u"
+    :by_env_split(spot) => "/env -S {spot.path}"
+  }
+}
+
+fn random_stage(things: [(Spot, Thing, Bool)]) -> Stage {
+  var entries: List<(Str, Entry)> = [("/etc", :folder), ("/env", program())]
+  for (spot, thing, lacks_bit) in things {
+    entry = match thing {
+      :script(name) => script("#!{spelled(name)}\n")
+      :dos_script(name) => script("#!{spelled(name)}\r\n")
+      :late_script(name) => script("\n#!{spelled(name)}\n")
+      :link(target) => link(target.path)
+      :program => program()
+      :dynamic => program("/ld")
+      :text => script("ls\n")
+      :folder => Entry.folder
+    }
+
+    entries.push(
+      (spot.path, if lacks_bit and entry is :file(_) { without_execute_bit(entry) } else { entry })
+    )
+  }
+
+  stage_of(entries)
+}
+
+test "credits match trying every repair on every script" (things: List<(Spot, Thing, Bool)>) {
+  staged = random_stage(things)
+  result = survey.take_survey(staged, ["/"], "/a:/b")
+  for ranked in result.credits {
+    var revived = List<Text>(), harmed = List<Text>()
+    for finding in result.findings {
+      before = predict(staged, "/a:/b", finding.script).stop
+      after = predict(staged.after([ranked.repair]), "/a:/b", finding.script).stop
+      if before is some(:doomed(_)) and after is none { revived.push(finding.script) }
+      if before is none and after is not none { harmed.push(finding.script) }
+    }
+
+    expect (ranked.revived, ranked.harmed) == (revived, harmed)
+  }
+
+  for finding in result.findings {
+    repairs = finding.needs else continue
+    expect predict(staged.after(repairs), "/a:/b", finding.script).stop is none
+    for repair in repairs { expect result.credits.any(ranked => ranked.repair == repair) }
+  }
+}

@@ -18,7 +18,7 @@ fn add_executable(path: Str, contents: [u8]) {
   file_details.chmod(system.any_path(path), 0o755)
 }
 
-test "doomed scripts are grouped by cause, commonest first" with scenarios {
+test "repairs are ranked, and doomed scripts are grouped by cause" with scenarios {
   files: List<(Str, [u8])> = [
     ("/a", "#!/bin/sh\r\n"),
     ("/b", "#!/wrap -x\n"),
@@ -31,6 +31,13 @@ test "doomed scripts are grouped by cause, commonest first" with scenarios {
       exit_code: 1,
       stdout: """
         4 scripts: 1 will start, 3 won't.
+
+        == Repairs, by how many scripts each brings back alone ==
+        2  put a working program at /bin/bash
+             brings back /b
+             brings back /wrap
+        1  convert /a to Unix line endings
+             brings back /a
 
         == Missing file (2) ==
         /b
@@ -51,6 +58,17 @@ test "doomed scripts are grouped by cause, commonest first" with scenarios {
 
         """,
     }
+  })
+}
+
+test "a repair's line says what it wouldn't finish, and what it would stop" with scenarios {
+  with_stage([("/etc/a", "#!/a/sh\n"), ("/etc/b", "#!/env sh\n"), ("/env", elf_bytes())], () => {
+    write_file("stage/a/sh", "#!\n")
+    expect run_command("stage /etc --path /a:/bin").stdout.contains("""
+      0  make /a/sh executable
+           BUT STOPS /etc/b
+           is one of several repairs for 1 script
+      """)
   })
 }
 

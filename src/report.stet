@@ -1,12 +1,14 @@
 // Words a survey for the technician.
 import system
 import ./chain { Cause, Obstacle, Step, Stop }
+import ./ranking { Credit }
 import ./repair { Repair }
 import ./survey { Finding, Survey }
 
 pub fn render(survey: Survey, shows_all: Bool) -> Text {
   var page = Page {}
   page.add(summary(survey.findings))
+  page.add_credits(survey.credits)
   for cause in causes_by_count(survey.findings) {
     page.add_findings(cause.heading, survey.findings, finding => finding.is_doomed_by(cause))
   }
@@ -52,6 +54,21 @@ fn Page.add_paths(edit self, heading: Str, paths: [Text]) {
   if paths.is_empty() { return }
   @add_heading("{heading} ({paths.size.with_commas()})")
   for path in paths { @add(path) }
+}
+
+fn Page.add_credits(edit self, credits: [Credit]) {
+  best = credits.first() else return
+  width = "{best.revived.size}".size
+  margin = " ".repeat(width + 4)
+  @add_heading("Repairs, by how many scripts each brings back alone")
+  for credit in credits {
+    @add("{"{credit.revived.size}".pad_start(width)}  {describe_repair(credit.repair)}")
+    for script in credit.revived { @add("{margin}brings back {script}") }
+    for script in credit.harmed { @add("{margin}BUT STOPS {script}") }
+    if not credit.helped.is_empty() {
+      @add("{margin}is one of several repairs for {credit.helped.size.with_noun("script")}")
+    }
+  }
 }
 
 fn Page.add_findings(edit self, heading: Str, findings: [Finding], belongs: fn(Finding) -> Bool) {

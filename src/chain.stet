@@ -7,6 +7,7 @@ pub data Chain { steps: List<Step> = [], visited: List<Text> = [] }
 
 pub type Step =
   | link(Link)
+  | hard_link(path: Text, first_name: Text)
   | script(Text, Line)
   | program(Text)
   | loader(Text)

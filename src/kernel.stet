@@ -74,6 +74,10 @@ fn open(stage: Stage, name: Str, named_by: Source, edit chain: Chain) -> (Text, 
   found = lookup.resolve(stage, name)
   for link in found.links { chain.steps.push(:link(link)) }
   chain.visited.append(found.visited())
+  if found.end is :found(path, :file(file)) and file.first_name is some(first_name) {
+    chain.steps.push(:hard_link(path, first_name))
+    chain.visited.push(first_name)
+  }
 
   match found.end {
     :found(path, :file(file)) if file.is_executable => (path, file)

@@ -16,7 +16,7 @@ pub data Credit {
 pub fn rank_repairs(stage: Stage, search_path: Str, findings: [Finding]) -> List<Credit> {
   visitors = visitors_by_path(findings)
   var credits = List<Credit>()
-  for repair, needed_by in proposals(findings) {
+  for repair, needed_by in proposals(stage, findings) {
     affected = affected_by(repair, visitors)
     credit = assess(stage, search_path, repair, findings, affected, needed_by)
     if credit.revived.size + credit.helped.size > 0 { credits.push(credit) }
@@ -35,7 +35,7 @@ pub fn rank_repairs(stage: Stage, search_path: Str, findings: [Finding]) -> List
 }
 
 // Returns every repair worth trying, with the scripts that need it along with others.
-fn proposals(findings: [Finding]) -> Map<Repair, List<Text>> {
+fn proposals(stage: Stage, findings: [Finding]) -> Map<Repair, List<Text>> {
   var proposed = Map<Repair, List<Text>>()
   for finding in findings {
     if not finding.is_doomed() { continue }
@@ -48,7 +48,7 @@ fn proposals(findings: [Finding]) -> Map<Repair, List<Text>> {
 
     // A later file on the search path may be easier to mend than the first.
     for step in finding.prediction.chain.steps {
-      if step is :passed_over(obstacle) and remedy.repair_for(obstacle) is some(repair) {
+      if step is :passed_over(obstacle) and remedy.repair_for(stage, obstacle) is some(repair) {
         _ = proposed.get_or_insert(repair, [])
       }
     }

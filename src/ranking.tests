@@ -1,5 +1,5 @@
 import ./repair { Action }
-import ./stage { Entry }
+import ./stage { Entry, File }
 import ./staging { link, program, script, stage_of, without_execute_bit }
 
 fn ranking(entries: [(Str, Entry)]) -> List<Credit> {
@@ -61,6 +61,16 @@ test "a repair that would stop a working script says so" {
     ("/etc/2", script("#!/a/py\n")),
   ])
   expect ranked.has(credit(:make_executable, "/a/py", harmed: ["/etc/1"], helped: ["/etc/2"]))
+}
+
+test "one execute bit serves all of a file's hard links" {
+  :file(shell) = without_execute_bit(program()) else panic("a program is a file")
+  expect ranking([
+    ("/ash", :file(shell)),
+    ("/sh", :file(File { ..shell, first_name: "/ash" })),
+    ("/etc/1", script("#!/sh\n")),
+    ("/etc/2", script("#!/ash\n")),
+  ]) == [credit(:make_executable, "/ash", revived: ["/etc/1", "/etc/2"])]
 }
 
 // The rest tests random stages, with so few names that chains often meet.

@@ -2,7 +2,7 @@
 // out.
 import ./chain { Chain, Obstacle }
 import ./launch { predict }
-import ./repair { Action, Repair }
+import ./repair { Action, Repair, repair_of }
 import ./stage { Stage }
 
 // Returns repairs that together get the script to start, in the order that its obstacles are met.
@@ -13,7 +13,7 @@ pub fn repairs_needed(stage: Stage, search_path: Str, script: Str) -> List<Repai
     prediction = predict(stage.after(repairs), search_path, script)
     stop = prediction.stop else return without_spares(stage, search_path, script, repairs)
     :doomed(obstacle) = stop else return none
-    repair = try (repair_for(obstacle) else last_resort(prediction.chain))
+    repair = try (repair_for(stage, obstacle) else last_resort(stage, prediction.chain))
     if repairs.has(repair) { return none }
     repairs.push(repair)
   }
@@ -34,7 +34,7 @@ fn without_spares(
   repairs
 }
 
-pub fn repair_for(obstacle: Obstacle) -> Repair? {
+pub fn repair_for(stage: Stage, obstacle: Obstacle) -> Repair? {
   action: Action = match obstacle.cause {
     :no_execute_bit => :make_executable
     :carriage_return => :convert_line_ends
@@ -44,17 +44,17 @@ pub fn repair_for(obstacle: Obstacle) -> Repair? {
     :no_line | :blank_line | :long_line | :no_command | :unclosed_quote => :rewrite_line
     :circular_scripts | :too_many_scripts => :rewrite_line
     :missing | :missing_loader | :broken_link | :circular_links | :not_on_search_path => {
-      return Repair { action: :put_program, path: try obstacle.vacancy }
+      return repair_of(stage, :put_program, try obstacle.vacancy)
     }
     // Other things may rely on what's in the way here, so it's left alone.
     :not_folder | :not_file | :name_too_long | :too_many_links => return none
   }
 
-  Repair { action, path: obstacle.subject }
+  repair_of(stage, action, obstacle.subject)
 }
 
 // If the obstacle can't be cleared, the line that led to it can go another way.
-fn last_resort(chain: Chain) -> Repair? {
+fn last_resort(stage: Stage, chain: Chain) -> Repair? {
   :script(path, _) = try chain.steps.last_where(step => step is :script(_, _)) else return none
-  Repair { action: :rewrite_line, path }
+  repair_of(stage, :rewrite_line, path)
 }

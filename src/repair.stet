@@ -2,7 +2,7 @@
 // for real.
 import ./elf { Program }
 import ./first_line
-import ./stage { Content, Entry, File, content_of }
+import ./stage { Content, Entry, File, Stage, content_of }
 
 pub data Repair { action: Action, path: Text }
 
@@ -16,6 +16,11 @@ pub table Action    | before: Str                           | after: Str {
   rewrite_line      | "give "                               | " a #! line that names a working program"
 }
 
+// One change to a file is one repair, whichever of the file's names it was proposed for.
+pub fn repair_of(stage: Stage, action: Action, path: Str) -> Repair {
+  Repair { action, path: if action == :put_program { path } else { stage.first_name(path) } }
+}
+
 // Returns what `path` would hold after the repair, if it holds `entry` now.
 pub fn Repair.apply(self, path: Str, take entry: Entry?) -> Entry? {
   if @action == :put_program {
@@ -26,7 +31,12 @@ pub fn Repair.apply(self, path: Str, take entry: Entry?) -> Entry? {
     return if entry is none and @path.starts_with(path + "/") { :folder } else { entry }
   }
 
-  if path == @path and entry is some(:file(file)) { :file(edited(file, @action)) } else { entry }
+  // The other repairs change a file in place, so they show under each of its hard links.
+  if entry is some(:file(file)) and (file.first_name else path) == @path {
+    return :file(edited(file, @action))
+  }
+
+  entry
 }
 
 fn edited(file: File, action: Action) -> File {

@@ -90,6 +90,7 @@ fn Page.add_findings(edit self, heading: Str, findings: [Finding], belongs: fn(F
 fn describe_step(step: Step) -> Text {
   match step {
     :link(link) => "{link.path} is a link to {link.target}"
+    :hard_link(path, first_name) => "{path} is the same file as {first_name}"
     :script(path, line) =>
       "{path} begins #!{line.interpreter}{line.argument.map(word => " {word}") else ""}"
     :program(path) => "{path} is a program"

@@ -5,15 +5,18 @@ import system
 import ./elf
 import ./stage { Content, Entry, File, Stage }
 
+// The first path of each file that has hard links, by its device and inode.
+type FirstNames = Map<(Int, Int), Text>
+
 // Fails only if the folder itself can't be listed. What can't be read below it is marked in the
 // result.
 pub fn read_stage(folder: Path) -> Stage {
-  var entries = Map<Text, Entry>()
+  var entries = Map<Text, Entry>(), first_names = FirstNames()
   file_trees.walk_in(io.Folder.open_to_read(folder), found => {
     if found.event is :leaving(..) { return :enter }
 
     path = "/" + system.decode_file_name(found.relative_path)
-    entry = read_entry(found, path) catch _ { :unseen }
+    entry = read_entry(found, path, edit first_names) catch _ { :unseen }
     entries[path] = entry
     if entry is :folder { :enter } else { :skip }
   })
@@ -21,7 +24,7 @@ pub fn read_stage(folder: Path) -> Stage {
   Stage { entries: Frozen.of(entries) }
 }
 
-fn read_entry(found: WalkEntry, path: Str) -> Entry {
+fn read_entry(found: WalkEntry, path: Str, edit first_names: FirstNames) -> Entry {
   :found(kind) = found.event else return :unseen
   match kind {
     :folder => if stage.is_filled_at_boot(path) { :unseen } else { :folder }
@@ -30,8 +33,12 @@ fn read_entry(found: WalkEntry, path: Str) -> Entry {
       metadata = file_trees.metadata_of(found) else return :unseen
       content = read_content(found) catch _ { :unreadable }
 
+      identity = (metadata.device, metadata.inode)
+      first_name: Text? = copy first_names.get(identity)
+      if first_name is none and metadata.links > 1 { first_names[identity] = path }
+
       // Root may execute a file that anyone may.
-      :file(File { is_executable: (metadata.mode & 0o111) != 0, content })
+      :file(File { is_executable: (metadata.mode & 0o111) != 0, content, first_name })
     }
     :pipe | :socket | :char_device | :block_device => :special
     :unknown => :unseen

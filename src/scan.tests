@@ -33,6 +33,13 @@ test "what can't be read, or is covered at boot, is marked" {
   ])
 }
 
+test "a hard link knows the file's first name" {
+  Fs.files["root/b"] = []
+  file_details.make_hard_link("root/b", "root/a")
+  staged = read_stage("root")
+  expect staged.first_name(each("/a", "/b")) == "/a"
+}
+
 test "a staged folder that can't be listed is a failure" {
   Fs.files["root/start"] = []
   file_details.chmod("root", 0)

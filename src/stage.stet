@@ -14,7 +14,8 @@ pub type Entry =
   | special  // A pipe, a socket or a device.
   | unseen   // What's here and below can't be known.
 
-pub data File { is_executable: Bool, content: Content }
+// `first_name` is set if this is a hard link to a file that the scan had already met.
+pub data File { is_executable: Bool, content: Content, first_name: Text? = none }
 
 pub type Content =
   | script(List<u8>)  // The file's bytes, up to the end of its `#!` line.
@@ -33,6 +34,11 @@ pub fn Stage.entry(self, path: Str) -> Entry? {
   var entry: Entry? = copy @entries.get(path)
   for repair in @repairs { entry = repair.apply(path, entry) }
   entry
+}
+
+// Returns the one name by which all of a file's hard links are known.
+pub fn Stage.first_name(self, path: Str) -> Text {
+  if @entries.get(path) is some(:file(file)) { file.first_name else path } else { path }
 }
 
 // This is cheap, since the two stages share their entries.

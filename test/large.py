@@ -1,0 +1,56 @@
+#!/usr/bin/env python3
+"""Surveys stages that are far larger or more tangled than a kiosk's, and checks the counts."""
+import os, re, shutil, subprocess, time
+
+TRUE = open(shutil.which("true"), "rb").read()
+LOADER = re.search(rb"/lib[^\0]*/ld-[^\0]*", TRUE).group().decode()
+
+
+def put(stage, path, contents, mode=0o755):
+    os.makedirs(os.path.dirname(stage + path), exist_ok=True)
+    with open(stage + path, "wb") as file:
+        file.write(contents)
+    os.chmod(stage + path, mode)
+
+
+def new_stage(name):
+    put(name, LOADER, open(LOADER, "rb").read())
+    for program in ["/usr/bin/env", "/usr/bin/sh"]:
+        put(name, program, TRUE)
+    return name
+
+
+def expect(stage, summary, best_repair):
+    began = time.monotonic()
+    run = subprocess.run([os.environ["PROGRAM"], stage], capture_output=True, text=True, timeout=120)
+    print(f"{stage}: {time.monotonic() - began:.1f} s")
+    lines = run.stdout.split("\n", 4)
+    assert (run.returncode, lines[0], lines[3]) == (1, summary, best_repair), (lines[:4], run.stderr)
+    shutil.rmtree(stage)
+
+
+# Most of these scripts need a repair of their own, so there are about as many repairs as scripts.
+stage = new_stage("wide")
+for n in range(10_000):
+    put(stage, f"/etc/{n % 100}/fine{n}", b"#!/usr/bin/env sh\n")
+    put(stage, f"/etc/{n % 100}/shared{n}", b"#!/usr/bin/env python\n")
+    put(stage, f"/etc/{n % 100}/own{n}", b"#!/opt/%d/python\n" % n)
+    put(stage, f"/etc/{n % 100}/dos{n}", b"#!/usr/bin/env sh\r\n", 0o644)
+expect(stage, "40,000 scripts: 10,000 will start, 30,000 won't.", "10000  put a working program at /usr/bin/python")
+
+# Linux sets no limit on wrappers that go through env.
+stage = new_stage("ring")
+for n in range(200):
+    put(stage, f"/usr/bin/w{n}", b"#!/usr/bin/env w%d\n" % ((n + 1) % 200))
+expect(stage, "200 scripts: 0 will start, 200 won't.", "200  give /usr/bin/w0 a #! line that names a working program")
+
+# Each repair here uncovers another obstacle.
+stage = new_stage("ladder")
+put(stage, "/usr/bin/w0", TRUE)
+for n in range(1, 51):
+    put(stage, f"/usr/bin/w{n}", b"#!/usr/bin/env w%d\n" % (n - 1), 0o644)
+expect(stage, "50 scripts: 0 will start, 50 won't.", "1  make /usr/bin/w1 executable")
+
+stage = new_stage("deep")
+put(stage, "/d" * 500 + "/start", b"#!/usr/bin/python\n")
+expect(stage, "1 script: 0 will start, 1 won't.", "1  put a working program at /usr/bin/python")

@@ -12,6 +12,26 @@ pub data Loaded { called_as: Text, path: Text, line: Line? }
 
 // Returns the scripts in order, and then the program. Fails with a Stop.
 pub fn execute(stage: Stage, name: Str, edit chain: Chain) -> List<Loaded> {
+  // Nothing starts unless every file on the way is in the stage and has an execute bit.
+  claim if succeeds {
+    every file in result { is_executable(stage, file.path) }
+  }
+
+  // The way begins at the name, follows each line, and ends at a program.
+  claim if succeeds { 1 <= result.size <= 6 and result[0].called_as == name }
+  claim if succeeds {
+    every index in 1..result.size {
+      result[index - 1].line?.interpreter == result[index].called_as
+    }
+  }
+
+  claim if succeeds {
+    every file in result { leads_to(stage, file.called_as, file.path) }
+  }
+
+  claim if succeeds { is_program(stage, result[result.size - 1].path) }
+  claim terminates
+
   var loaded = List<Loaded>(), called_as = copy name
   loop {
     named_by: Source = if loaded.last() is some(script) { :line_of(script.path) } else { :caller }
@@ -47,6 +67,18 @@ pub fn execute(stage: Stage, name: Str, edit chain: Chain) -> List<Loaded> {
   }
 }
 
+spec fn leads_to(stage: Stage, name: Str, path: Str) -> Bool {
+  lookup.resolve(stage, name).end is :found(found, _) and found == path
+}
+
+spec fn is_executable(stage: Stage, path: Str) -> Bool {
+  stage.entry(path) is some(:file(file)) and file.is_executable
+}
+
+spec fn is_program(stage: Stage, path: Str) -> Bool {
+  stage.entry(path) is some(:file(file)) and file.content is :program(_) | :rewritten
+}
+
 fn check_depth(scripts: [Loaded]) {
   if scripts.size > max_scripts {
     fail doomed(:too_many_scripts, scripts[max_scripts - 1].path)
@@ -71,6 +103,12 @@ type Source = caller | line_of(Text) | program
 
 // Finds a file that may be executed.
 fn open(stage: Stage, name: Str, named_by: Source, edit chain: Chain) -> (Text, File) {
+  claim if succeeds {
+    stage.entry(result.0) == :file(result.1)
+      and result.1.is_executable
+      and leads_to(stage, name, result.0)
+  }
+
   found = lookup.resolve(stage, name)
   for link in found.links { chain.steps.push(:link(link)) }
   chain.visited.append(found.visited())

@@ -62,8 +62,9 @@ pub fn resolve(stage: Stage, path: Str) -> Lookup {
 }
 
 fn walk(stage: Stage, path: Str, edit links: List<Link>) -> End {
-  // What's found is in the stage, and is never a link.
-  claim if result is :found(at, entry) { stage.entry(at) == entry and entry is not :link(_) }
+  // A file that's found is in the stage, and a lookup never stops at a link.
+  claim if result is :found(at, :file(file)) { stage.entry(at) == :file(file) }
+  claim result is not :found(_, :link(_))
   claim terminates
 
   if path.is_empty() {

@@ -8,12 +8,16 @@ import ./survey { Finding }
 pub data Credit {
   repair: Repair,
   revived: List<Text>,  // Doomed now, and start after this repair alone.
-  // Start now, and wouldn't after it, as when it uncovers a bad file on the search path.
-  harmed: List<Text>,
-  helped: List<Text>,  // Need this repair, and others too.
+  harmed: List<Text>,   // Start now, and wouldn't after it.
+  helped: List<Text>,   // Need this repair, and others too.
 }
 
 pub fn rank_repairs(stage: Stage, search_path: Str, findings: [Finding]) -> List<Credit> {
+  claim every credit in result { is_earned(stage, search_path, findings, credit) }
+  claim every index in 1..result.size {
+    result[index - 1].revived.size >= result[index].revived.size
+  }
+
   visitors = visitors_by_path(findings)
   var credits = List<Credit>()
   for repair, needed_by in proposals(stage, findings) {
@@ -32,6 +36,16 @@ pub fn rank_repairs(stage: Stage, search_path: Str, findings: [Finding]) -> List
     )
   )
   credits
+}
+
+// Every script in the credit was found doomed, and starts once that one repair is made.
+pub spec fn is_earned(stage: Stage, search_path: Str, findings: [Finding], credit: Credit) -> Bool {
+  every script in credit.revived {
+    predict(stage.after([credit.repair]), search_path, script).stop is none
+      and any finding in findings {
+        finding.script == script and finding.prediction.stop is some(:doomed(_))
+      }
+  }
 }
 
 // Returns every repair worth trying, with the scripts that need it along with others.
@@ -90,6 +104,8 @@ fn assess(
   affected: [Size],
   needed_by: [Text],
 ) -> Credit {
+  claim is_earned(stage, search_path, findings, result)
+
   repaired = stage.after([repair])
   var revived = List<Text>(), harmed = List<Text>()
   for index in affected {

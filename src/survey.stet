@@ -17,14 +17,32 @@ pub data Survey {
   unreadable: List<Text>,
 }
 
-pub fn take_survey(stage: Stage, places: [Text], search_path: Str) -> Survey {
+pub fn take_survey(stage: Stage, places: [Text], search_path: Str) -> Survey uses nothing {
+  // Every script is judged, on the stage as it is.
+  claim result.findings.map(finding => finding.script) == take_census(stage, places).scripts
+  claim every finding in result.findings {
+    finding.prediction == launch.predict(stage, search_path, finding.script)
+  }
+
+  claim every credit in result.credits {
+    ranking.is_earned(stage, search_path, result.findings, credit)
+  }
+
   census = take_census(stage, places)
-  findings = census.scripts.map(script => judge(stage, search_path, script))
+  var findings = List<Finding>()
+  for done, script in census.scripts {
+    invariant findings.map(finding => finding.script) == census.scripts[..done]
+
+    findings.push(judge(stage, search_path, script))
+  }
+
   credits = ranking.rank_repairs(stage, search_path, findings)
   Survey { findings, credits, broken_links: census.broken_links, unreadable: census.unreadable }
 }
 
 fn judge(stage: Stage, search_path: Str, script: Str) -> Finding {
+  claim result.script == script and result.prediction == launch.predict(stage, search_path, script)
+
   prediction = launch.predict(stage, search_path, script)
   is_doomed = prediction.stop is some(:doomed(_))
   needs = if is_doomed { remedy.repairs_needed(stage, search_path, script) } else { none }

@@ -124,7 +124,11 @@ def survey(system):
         if heading.startswith("Repairs"):
             repairs = dict(re.findall(r"^ *\d+  (.*)\n((?: +[a-zA-Z].*\n)*)", body, re.M))
         for script, chain in re.findall(r"^(/.*)\n((?:    .*\n)+)", body, re.M):
+            assert script not in scripts and script in chain, run.stdout
             scripts[script] = (heading.rsplit(" (")[0], chain)
+    staged = [path.decode() for path, (kind, text, mode) in system.items()
+              if kind == "script" and (b"#!" in text or mode == 0o755)]
+    assert sorted(scripts) == sorted(staged), run.stdout
     return run.stdout, scripts, repairs
 
 

@@ -20,3 +20,31 @@
 5. Repairs that bring back more scripts come first.
 6. Every doomed script is shown once, under its cause, with the chain that led there.
 7. A circular chain is reported, and never hangs the survey.
+
+## Other rules
+- A script is a file that begins with `#!`, even behind a byte-order mark or white space, or a text
+  file with an execute bit, or any file that's named as a PLACE.
+- A link to a script counts as that script, once, under the script's own path. In a PLACE, links to
+  files are followed, and links to folders aren't searched.
+- A broken link is listed but isn't counted as a script. Name it as a PLACE to get its chain and its
+  repair.
+- Scripts are started directly, as systemd does it. So one with no `#!` line fails, although a shell
+  would have run it.
+- The limits are those of Linux 5.1 and later: 256 bytes of first line, five scripts in a row, and
+  40 links in a path.
+- A script is grouped under the first obstacle that it meets. On the search path, that's the obstacle
+  of the first file by that name, unless a later one ends the search.
+- A carriage return in the interpreter's argument dooms the script, though a few interpreters, such
+  as Perl, put up with it. After `env -S` it's only white space.
+- Any interpreter whose name or link target is `env` is taken to act as GNU's does. The survey
+  follows `-S` with quotes, `-i`, `-u`, `-v` and `NAME=VALUE`. Other options, escapes and variables
+  make the script unknown. So do `-S` with a link to BusyBox, and a command that has no `#!` line.
+- /dev, /proc, /run and /sys are filled at boot, so they aren't read, and a chain into one is unknown.
+- "A working program" is one that starts and needs nothing else. Every other repair edits a file in
+  place, so it reaches all of the file's hard links, and is listed under the first of their names.
+- A command that's nowhere on the search path is proposed for /usr/bin if that's searched, or else
+  for the first folder that could hold it.
+- Among repairs that bring back as many scripts, those that stop fewer come first, then those that
+  more scripts need along with others, then the smaller jobs.
+- In the report, a backslash, a control character or a byte that isn't UTF-8 is shown as an escape,
+  such as `\r` or `\xff`.

@@ -39,7 +39,8 @@
 - Any interpreter whose name or link target is `env` is taken to act as GNU's does. The survey
   follows `-S` with quotes, `-i`, `-u`, `-v` and `NAME=VALUE`. Other options, escapes and variables
   make the script unknown. So do `-S` with a link to BusyBox, and a command that has no `#!` line.
-- /dev, /proc, /run and /sys are filled at boot, so they aren't read, and a chain into one is unknown.
+- /dev, /proc, /run and /sys are filled at boot, so they aren't read, and a chain into one is unknown,
+  even if the stage has no such folder.
 - "A working program" is one that starts and needs nothing else. Every other repair edits a file in
   place, so it reaches all of the file's hard links, and is listed under the first of their names.
 - A command that's nowhere on the search path is proposed for /usr/bin if that's searched, or else

@@ -1,3 +1,4 @@
+import ./chain
 import ./repair { Action }
 import ./stage { Entry, File }
 import ./staging { link, program, script, stage_of, without_execute_bit }
@@ -71,6 +72,13 @@ test "one execute bit serves all of a file's hard links" {
     ("/etc/1", script("#!/sh\n")),
     ("/etc/2", script("#!/ash\n")),
   ]) == [credit(:make_executable, "/ash", revived: ["/etc/1", "/etc/2"])]
+}
+
+test "no program is proposed for a folder that's filled at boot, even if that isn't staged" {
+  folder = each("/dev", "/proc", "/run", "/sys")
+  result = survey.take_survey(stage_of([("/etc/1", script("#!{folder}/sh\n"))]), ["/etc"], "")
+  expect result.findings[0].prediction.stop == chain.unknown(:filled_at_boot, folder)
+  expect result.credits == []
 }
 
 // The rest tests random stages, with so few names that chains often meet.

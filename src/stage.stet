@@ -32,6 +32,7 @@ pub fn Stage.entry(self, path: Str) -> Entry? {
   if path == "/" { return :folder }
 
   var entry: Entry? = copy @entries.get(path)
+  if entry is none and is_filled_at_boot(path) { return :unseen }
   for repair in @repairs { entry = repair.apply(path, entry) }
   entry
 }
@@ -60,7 +61,8 @@ pub fn content_of(head: [u8]) -> Content {
   if head.has(0) or head.starts_with(elf.magic) { :other_data } else { :plain_text }
 }
 
-// The running system mounts other things over these, so what's staged in them doesn't count.
+// The running system mounts other things over these, so what's staged in them doesn't count. Nor
+// does it matter if they aren't staged at all.
 pub fn is_filled_at_boot(folder: Str) -> Bool { folder is "/dev" | "/proc" | "/run" | "/sys" }
 
 pub fn child_of(folder: Str, name: Str) -> Text {

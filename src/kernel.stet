@@ -1,5 +1,5 @@
 // Predicts one call of execve: from a file, through the interpreter lines, to a program.
-import ./chain { Chain, circle_of, doomed, unknown }
+import ./chain { Chain, Obstacle, circle_of, doomed, unknown }
 import ./first_line { Line }
 import ./lookup
 import ./stage { File, Stage, is_filled_at_boot }
@@ -145,7 +145,8 @@ fn read_line(path: Str, head: [u8]) -> Line {
       :misplaced => doomed(:misplaced_line, path)
       :blank => doomed(:blank_line, path)
       // With old Mac line endings, the whole file is one line.
-      :too_long if head.has('\r') and not head.has('\n') => doomed(:carriage_return, path)
+      :too_long if head.has('\r') and not head.has('\n') =>
+        :doomed(Obstacle { cause: :carriage_return, subject: path, is_overlong: true })
       :too_long => doomed(:long_line, path)
     }
   }

@@ -118,6 +118,11 @@ test "a circle on the search path hides a good program behind it" {
     .is_doomed_by(:circular_scripts, "/a/py")
 }
 
+test "so does a long script with old Mac line endings, whose line Linux can't read" {
+  entries = [("/a/py", script("#!/bin/sh" + "\rls".repeat(99))), ("/b/py", program())]
+  expect prediction("#!/env py\n", entries).is_doomed_by(:carriage_return, "/a/py")
+}
+
 test "a wrapper may call env again with another search path" {
   wrapper = script("#!/env -S PATH=/b py\n")
   expect prediction("#!/env py\n", [("/a/py", wrapper), ("/b/py", program())]).stop is none

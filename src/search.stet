@@ -15,7 +15,7 @@ pub fn execute(stage: Stage, name: Str, search_path: Str, edit chain: Chain) -> 
     steps_before = chain.steps.size
     return attempt(stage, candidate, edit chain) catch stop {
       :doomed(obstacle) = stop else fail stop
-      if not is_passed_over(obstacle.cause) { fail stop }
+      if obstacle.is_overlong or not is_passed_over(obstacle.cause) { fail stop }
       if has_name(stage, folder, name) {
         chain.steps.push(:passed_over(obstacle))
         if first_obstacle is none { first_obstacle = obstacle }

@@ -38,7 +38,8 @@
   as Perl, put up with it. After `env -S` it's only white space.
 - Any interpreter whose name or link target is `env` is taken to act as GNU's does. The survey
   follows `-S` with quotes, `-i`, `-u`, `-v` and `NAME=VALUE`. Other options, escapes and variables
-  make the script unknown. So do `-S` with a link to BusyBox, and a command that has no `#!` line.
+  make the script unknown. So do `-S` with a link to BusyBox, a command that has no `#!` line, and
+  an `env` that's a script whose own line goes through `env`.
 - /dev, /proc, /run and /sys are filled at boot, so they aren't read, and a chain into one is unknown,
   even if the stage has no such folder.
 - "A working program" is one that starts and needs nothing else. Every other repair edits a file in

@@ -54,6 +54,7 @@ pub table Reason | problem: Str {
   unreadable     | "couldn't be read"
   env_syntax     | "gives env an option, an escape or a variable that the survey doesn't follow"
   small_env      | "needs env -S, which BusyBox may not have"
+  wrapped_env    | "is a script in place of env, and is itself started through env"
   shell_fallback | "has no #! line, and only some C libraries let env pass it to /bin/sh"
 }
 

@@ -39,15 +39,30 @@ fn env_call_by_line(loaded: [Loaded], search_path: Str) -> EnvCall? {
     script = loaded[index - 1].path
     argument = loaded[index - 1].line?.argument
     if is_env(loaded[index]) {
+      check_env_wrapper(loaded[index..])
       words: List<Text> = if argument is some(word) { [word] } else { [] }
       return EnvCall { script, words, search_path, is_busybox: is_busybox(loaded) }
     }
 
-    // The kernel passes a carriage return on in an argument, and the interpreter then rejects it.
-    if argument is some(word) and word.has('\r') { fail doomed(:carriage_return, script) }
+    check_argument(loaded[index - 1])
   }
 
   none
+}
+
+// `files` begins with env. If that's a wrapper, its own line has to work before it can act as env.
+fn check_env_wrapper(files: [Loaded]) {
+  for index in 1..files.size {
+    if is_env(files[index]) { fail unknown(:wrapped_env, files[0].path) }
+    check_argument(files[index - 1])
+  }
+}
+
+// The kernel passes a carriage return on in an argument, and the interpreter then rejects it.
+fn check_argument(script: Loaded) {
+  if script.line?.argument is some(word) and word.has('\r') {
+    fail doomed(:carriage_return, script.path)
+  }
 }
 
 // Either name will do, since env may be a link to BusyBox, or a wrapper around a multi-call
@@ -72,6 +87,7 @@ fn run_env(stage: Stage, call: EnvCall, edit chain: Chain) -> EnvCall? {
   loaded = execute_command(stage, call, command, edit chain)
   if not is_env(loaded[0]) { return env_call_by_line(loaded, command.search_path) }
 
+  check_env_wrapper(loaded)
   EnvCall {
     script: call.script,
     words: command.arguments,

@@ -148,6 +148,15 @@ test "env is known by its name, even as a link or a wrapper" {
   expect prediction("#!/bin/env -S /bin/sh\n", entries).is_unknown_by(:small_env, "/start")
 }
 
+test "a wrapper in place of env has to start too" {
+  text = each("#!/bin/env /bin/sh\n", "#!/env -S /bin/env /bin/sh\n")
+  expect prediction(text, [("/bin/env", script("#!/bin/sh -e\n"))]).stop is none
+  expect prediction(text, [("/bin/env", script("#!/bin/sh -e\r\n"))])
+    .is_doomed_by(:carriage_return, "/bin/env")
+  expect prediction(text, [("/bin/env", script("#!/env gone\n"))])
+    .is_unknown_by(:wrapped_env, "/bin/env")
+}
+
 test "what depends on the kiosk's env isn't guessed" {
   expect prediction("#!/env -S -C /bin ./sh\n").is_unknown_by(:env_syntax, "/start")
   expect prediction("#!/env py\n", [("/a/py", script("ls\n"))])

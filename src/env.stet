@@ -46,7 +46,13 @@ fn Command.take_options(edit self) {
         return
       }
       "-i" | "--ignore-environment" => @search_path = fallback_path
-      "-u" | "--unset" => if @take_word() == "PATH" { @search_path = fallback_path }
+      "-u" | "--unset" => {
+        variable = @take_word()
+
+        // env rejects such a name, unless another option spares it from unsetting anything.
+        if variable.is_empty() or variable.has('=') { fail Problem.not_understood }
+        if variable == "PATH" { @search_path = fallback_path }
+      }
       "-v" | "--debug" => {}
       else => fail Problem.not_understood
     }

@@ -32,4 +32,5 @@ test "a line may leave env with no command" {
 
 test "what isn't modeled isn't guessed" {
   expect command_for(each(`-S ${HOME}/sh`, `-S a\_b`, "-S -C /opt sh")) fails :not_understood
+  expect command_for(each("-S -u A=B sh", "-S -u '' sh")) fails :not_understood
 }

@@ -23,7 +23,8 @@
 
 ## Other rules
 - A script is a file that begins with `#!`, even behind a byte-order mark or white space, or a text
-  file with an execute bit, or any file that's named as a PLACE.
+  file with an execute bit, or any file that's named as a PLACE. The `#!` has to be in the first 256
+  bytes. A script that's saved as UTF-16 is doomed, and no repair of it is proposed.
 - A link to a script counts as that script, once, under the script's own path. In a PLACE, links to
   files are followed, and links to folders aren't searched.
 - A broken link is listed but isn't counted as a script. Name it as a PLACE to get its chain and its

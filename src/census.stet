@@ -43,7 +43,7 @@ pub fn take_census(stage: Stage, places: [Text]) -> Census {
 // Text with an execute bit is meant to be started, even if its `#!` line was forgotten.
 fn is_script(file: File) -> Bool {
   match file.content {
-    :script(_) | :rewritten => true
+    :script(_) | :utf16_script | :rewritten => true
     :plain_text => file.is_executable
     :program(_) | :other_data | :unreadable => false
   }

@@ -35,6 +35,7 @@ pub table Cause      | heading: Str                | problem: Str {
   circular_scripts   | "Circular wrappers"         | "is needed to start itself"
   too_many_scripts   | "Too many wrappers"         | "leads to a sixth script in a row, and Linux allows five"
   misplaced_line     | "Something before the #!"   | "has a byte-order mark or white space before its #!"
+  utf16              | "Saved as UTF-16"           | "is saved as UTF-16, in which Linux sees no #!"
   no_line            | "No #! line"                | "is text with no #! line"
   blank_line         | "Empty #! line"             | "names nothing after its #!"
   long_line          | "#! line too long"          | "names an interpreter that runs past the 256 bytes Linux reads"

@@ -22,6 +22,11 @@ pub fn marker_position(head: [u8]) -> Size? {
   if head[at..].starts_with("#!") { at } else { none }
 }
 
+// Some Windows tools save text this way, in either byte order.
+pub fn has_utf16_marker(head: [u8]) -> Bool {
+  head.starts_with([0xff, 0xfe, '#', 0, '!', 0]) or head.starts_with([0xfe, 0xff, 0, '#', 0, '!'])
+}
+
 // `head` is the start of a file: all of it, its whole first line, or at least the kernel's window.
 pub fn parse(head: [u8]) -> Line {
   window = head.first_items(kernel_window).strip_prefix("#!") else fail Flaw.misplaced

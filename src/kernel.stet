@@ -60,6 +60,7 @@ pub fn execute(stage: Stage, name: Str, edit chain: Chain) -> List<Loaded> {
         check_depth(loaded)
         return loaded
       }
+      :utf16_script => fail doomed(:utf16, path)
       :plain_text => fail doomed(:no_line, path)
       :other_data => fail doomed(:not_program, path)
       :unreadable => fail unknown(:unreadable, path)
@@ -94,7 +95,8 @@ fn check_loader(stage: Stage, name: Str, edit chain: Chain) {
     // Nearly every program has a loader, so one that works is left out of the chain.
     :program(_) => chain.steps.truncate(steps_before)
     :unreadable => fail unknown(:unreadable, path)
-    :script(_) | :rewritten | :plain_text | :other_data => fail doomed(:bad_loader, path)
+    :script(_) | :rewritten | :utf16_script | :plain_text | :other_data =>
+      fail doomed(:bad_loader, path)
   }
 }
 

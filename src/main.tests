@@ -112,6 +112,25 @@ test "what can't be judged withholds the all-clear" with scenarios {
   })
 }
 
+test "a script that was saved as UTF-16 isn't missed" with scenarios {
+  with_stage(
+    [("/a", concat([[0xff, 0xfe], "#!/bin/sh\n".bytes.flat_map(byte => [byte, 0])]))],
+    () => {
+      expect run_command("stage") == CommandResult {
+        exit_code: 1,
+        stdout: """
+          1 script: 0 will start, 1 won't.
+
+          == Saved as UTF-16 (1) ==
+          /a
+              FAILS: /a is saved as UTF-16, in which Linux sees no #!
+
+          """,
+      }
+    },
+  )
+}
+
 test "a stage that isn't a folder gives no report" with scenarios {
   with_stage([], () => {
     expect run_command("x")

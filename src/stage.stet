@@ -20,6 +20,7 @@ pub data File { is_executable: Bool, content: Content, first_name: Text? = none 
 pub type Content =
   | script(List<u8>)  // The file's bytes, up to the end of its `#!` line.
   | program(elf.Program)
+  | utf16_script
   | plain_text
   | other_data
   | unreadable
@@ -58,6 +59,7 @@ pub fn content_of(head: [u8]) -> Content {
     return :script(head.first_items(line_end + 1))
   }
 
+  if first_line.has_utf16_marker(head) { return :utf16_script }
   if head.has(0) or head.starts_with(elf.magic) { :other_data } else { :plain_text }
 }
 
@@ -86,5 +88,7 @@ expect parent_of(each("/usr", "/")) == "/"
 
 expect content_of("#!/bin/sh\necho\n") == :script("#!/bin/sh\n".bytes)
 expect content_of("\n#!/bin/sh") == :script("\n#!/bin/sh".bytes)
+expect content_of([0xff, 0xfe, '#', 0, '!', 0, '/', 0]) == :utf16_script
+expect content_of([0xfe, 0xff, 0, '#', 0, '!', 0, '/']) == :utf16_script
 expect content_of(each("", "echo\n")) == :plain_text
 expect content_of([1, 0]) == :other_data

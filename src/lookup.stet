@@ -1,6 +1,9 @@
 // Resolves a path inside the stage, one name at a time, as the kernel will once the stage is its
 // root.
+part proofs/lookup
+
 import system
+import ./linux_paths { Walk, entry_at, path_of, resolved, walked }
 import ./stage { Entry, Stage, child_of, parent_of }
 
 // These two limits are Linux's.
@@ -56,13 +59,42 @@ type Pending = name(Text) | end_of_link
 
 // A relative path starts at the root, which is the working folder at boot.
 pub fn resolve(stage: Stage, path: Str) -> Lookup {
+  // Unless it reports a circle, it follows the links that Linux would, and ends as Linux would.
+  claim result.end is :circular(_) or is_same_walk(result.links, result.end, resolved(stage, path))
+  tested claim if result.end is :circular(_) {
+    resolved(stage, path).end == :failed(:too_many_links)
+  }
+
+  claim if result.end is :found(at, entry) {
+    entry_at(stage, at) == entry and entry is not :link(_)
+  }
+
+  claim every link in result.links { entry_at(stage, link.path) == :link(link.target) }
+  claim terminates
+
   var links = List<Link>()
   end = walk(stage, path, edit links)
   Lookup { links, end }
 }
 
+spec fn is_same_walk(links: [Link], end: End, walk: Walk) -> Bool {
+  links.map(link => link.path.bytes) == walk.links and match end {
+    :found(path, _) => walk.end == :found(path.bytes)
+    :missing(_) => walk.end == :failed(:no_entry)
+    :not_folder(_) => walk.end == :failed(:not_folder)
+    :circular(_) | :too_many_links => walk.end == :failed(:too_many_links)
+    :name_too_long => walk.end == :failed(:name_too_long)
+    :unseen(_) => walk.end == :failed(:unseen)
+  }
+}
+
 fn walk(stage: Stage, path: Str, edit links: List<Link>) -> End {
-  // A file that's found is in the stage, and a lookup never stops at a link.
+  proved require links.is_empty()
+  claim result is :circular(_) or is_same_walk(links, result, resolved(stage, path))
+  claim every link in links { entry_at(stage, link.path) == :link(link.target) }
+
+  // What's found is in the stage, and a lookup never stops at a link.
+  claim if result is :found(at, entry) { entry_at(stage, at) == entry }
   claim if result is :found(at, :file(file)) { stage.entry(at) == :file(file) }
   claim result is not :found(_, :link(_))
   claim terminates
@@ -72,8 +104,16 @@ fn walk(stage: Stage, path: Str, edit links: List<Link>) -> End {
   }
 
   var here = "/", pending = names_in(path), open_links = List<Text>()
+  spec var folders: [[u8]] = []
   while pending.pop() is some(next) {
     decreases (max_links - links.size, pending.size)
+    invariant here == path_of(folders) and are_folders(stage, folders)
+    invariant every waiting in pending {
+      if waiting is :name(name) { not name.has('/') }
+    }
+
+    invariant resolved(stage, path)
+      == walked(stage, folders, names_of(pending), links.map(link => link.path.bytes))
 
     :name(name) = next else {
       _ = open_links.pop()
@@ -83,14 +123,20 @@ fn walk(stage: Stage, path: Str, edit links: List<Link>) -> End {
     if name is "" | "." { continue }
     if name == ".." {
       here = copy parent_of(here)
+      proof parent_is_one_up(stage, folders)
+      spec folders = folders[..max(folders.size - 1, 0)]
       continue
     }
 
     if is_too_long(name) { return :name_too_long }
     child = child_of(here, name)
+    prove child == path_of(folders + [name.bytes])
     entry = stage.entry(child) else return :missing(gap_at(child, pending, open_links))
     match entry {
-      :folder => here = child
+      :folder => {
+        here = child
+        spec folders = folders + [name.bytes]
+      }
       :unseen => return :unseen(child)
       :file(_) | :special => return if has_names(pending) {
         :not_folder(child)
@@ -107,21 +153,38 @@ fn walk(stage: Stage, path: Str, edit links: List<Link>) -> End {
         links.push(Link { path: child, target })
         open_links.push(child)
         pending.push(:end_of_link)
+        proof names_of_joined(pending, names_in(target))
         pending.append(names_in(target))
-        if target.starts_with("/") { here = "/" }
+        if target.starts_with("/") {
+          here = "/"
+          spec folders = []
+        }
       }
     }
   }
 
+  prove folders[..folders.size] == folders
+  prove entry_at(stage, path_of(folders)) == :folder
   :found(here, :folder)
 }
 
 // The first name comes last, to be popped first. Empty names are kept, since `file/` is an error.
 fn names_in(path: Str) -> List<Pending> {
-  path.split('/').map(name => Pending.name(name)).reversed()
+  claim names_of(result) == path.parts('/')
+  claim every waiting in result {
+    if waiting is :name(name) { not name.has('/') }
+  }
+
+  pending = path.split('/').map(name => Pending.name(name)).reversed()
+  proof names_of_reversed(pending, path.parts('/'))
+  pending
 }
 
-fn has_names(pending: [Pending]) -> Bool { pending.any(next => next is :name(_)) }
+fn has_names(pending: [Pending]) -> Bool {
+  claim result == (names_of(pending).size > 0)
+
+  pending.any(next => next is :name(_))
+}
 
 fn is_too_long(name: Str) -> Bool { system.raw_name_bytes(name).size > max_name_bytes }
 

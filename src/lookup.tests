@@ -68,3 +68,26 @@ test "forty links are followed, and no more" {
   expect resolve(staged, "/40").end == :found("/0", program())
   expect resolve(staged, "/41").end == :too_many_links
 }
+
+table Name | text: Str {
+  a        | "a"
+  b        | "b"
+  c        | "c"
+  up       | ".."
+  empty    | ""
+}
+
+type Names = List<Name> where 1 <= it.size <= 3
+
+fn spelled(names: [Name]) -> Text { names.map(name => name.text).join("/") }
+
+// This puts resolve's tested claim to work, on stages that are full of circles.
+test "a circle of links is one that Linux would give up on" (targets: [Names; 4], path: Names) {
+  var staged = stage_of([("/c/c", program())])
+  for index, at in ["/a", "/b", "/c/a", "/c/b"] {
+    staging.add_entry(edit staged, at, link(spelled(targets[index])))
+  }
+
+  found = resolve(staged, spelled(path))
+  if found.end is :circular(circle) { expect found.links.any(link => link.path == circle.link) }
+}

@@ -1,5 +1,6 @@
 // Reads a script's `#!` line the way that Linux 5.1 and later do.
 import system
+import ./linux_lines
 
 // How many bytes of a file the kernel looks at.
 pub const kernel_window = 256
@@ -29,6 +30,9 @@ pub fn has_utf16_marker(head: [u8]) -> Bool {
 
 // `head` is the start of a file: all of it, its whole first line, or at least the kernel's window.
 pub fn parse(head: [u8]) -> Line {
+  claim succeeds == linux_lines.has_line(head)
+  claim if succeeds { linux_lines.is_line_of(head, result) }
+
   window = head.first_items(kernel_window).strip_prefix("#!") else fail Flaw.misplaced
   words = line_in(window)
   name_start = words.skip(0, blanks)

@@ -4,7 +4,8 @@
 // A path here is absolute, with `/` for the staged folder itself, and has no link, `.` or `..` in
 // it.
 import ./elf
-import ./first_line
+import ./first_line { Line }
+import ./linux_lines { has_line, is_line_of }
 import ./repair { Repair }
 
 pub type Entry =
@@ -54,6 +55,17 @@ pub const head_size = 2 * first_line.kernel_window
 
 // Sorts a file that isn't an ELF program.
 pub fn content_of(head: [u8]) -> Content {
+  // What's kept of a script has the same line as the file does.
+  claim if result is :script(kept) { kept.is_prefix_of(head) and has_line(kept) == has_line(head) }
+  claim if result is :script(kept) {
+    every line: Line { is_line_of(kept, line) == is_line_of(head, line) }
+  }
+
+  // No file with a `#!` near its start is taken for something else.
+  claim every at in 0..255 {
+    if has_marker_at(head, at) { result is :script(_) }
+  }
+
   if first_line.marker_position(head.first_items(first_line.kernel_window)) is some(marker) {
     line_end = marker + head[marker..].find_or_end('\n')
     return :script(head.first_items(line_end + 1))
@@ -61,6 +73,13 @@ pub fn content_of(head: [u8]) -> Content {
 
   if first_line.has_utf16_marker(head) { return :utf16_script }
   if head.has(0) or head.starts_with(elf.magic) { :other_data } else { :plain_text }
+}
+
+spec fn has_marker_at(head: [u8], at: Int) -> Bool {
+  start = if head.starts_with([0xef, 0xbb, 0xbf]) { 3 } else { 0 }
+  start <= at
+    and appears_at(head, "#!", at)
+    and every index in start..at { head[index] is ' ' | '\t' | '\r' | '\n' }
 }
 
 // The running system mounts other things over these, so what's staged in them doesn't count. Nor

@@ -1,6 +1,9 @@
 // What a prediction is made of: the steps that a start would take, and what would stop it.
 import ./first_line { Line }
+import ./linux_lines { is_line_of }
+import ./linux_paths { Error, entry_at }
 import ./lookup { Link }
+import ./stage { Stage }
 
 // `visited` has every link, file and missing path that the outcome depended on, shown or not.
 pub data Chain { steps: List<Step> = [], visited: List<Text> = [] }
@@ -69,3 +72,53 @@ pub fn circle_of(scripts: [Text]) -> Stop {
 }
 
 pub fn unknown(reason: Reason, subject: Str) -> Stop { :unknown(Doubt { reason, subject }) }
+
+// The rest is for claims.
+
+// The links, scripts and programs that the steps name.
+pub spec fn trail_of(steps: [Step]) -> [[u8]] {
+  steps.flat_map(step => match step {
+    :link(link) => [link.path.bytes]
+    :script(path, _) | :program(path) => [path.bytes]
+    else => []
+  })
+}
+
+// What the steps say of links, scripts and programs is so in the stage.
+pub spec fn are_true(stage: Stage, steps: [Step]) -> Bool {
+  every step in steps { is_true(stage, step) }
+}
+
+spec fn is_true(stage: Stage, step: Step) -> Bool {
+  match step {
+    :link(link) => entry_at(stage, link.path) == :link(link.target)
+    :hard_link(path, first_name) =>
+      entry_at(stage, path) is some(:file(file)) and file.first_name == first_name
+    :script(path, line) => entry_at(stage, path) is some(:file(file))
+      and file.content is :script(head)
+      and is_line_of(head, line)
+    :program(path) => entry_at(stage, path) is some(:file(file)) and file.content is :program(_)
+    else => true
+  }
+}
+
+// The survey stops at such a circle as soon as it closes, where Linux goes round until it gives up.
+pub spec fn is_circle(stop: Stop) -> Bool {
+  stop is :doomed(obstacle) and obstacle.cause is :circular_links | :circular_scripts
+}
+
+// The error that execve gives for what stops it, or none if only env or an interpreter would mind.
+pub spec fn error_for(stop: Stop) -> Error? {
+  :doomed(obstacle) = stop else return :unseen
+  if obstacle.is_overlong { return :bad_format }
+  match obstacle.cause {
+    :missing | :broken_link | :missing_loader | :carriage_return => :no_entry
+    :not_folder => :not_folder
+    :no_execute_bit | :not_file => :denied
+    :name_too_long => :name_too_long
+    :circular_links | :too_many_links | :circular_scripts | :too_many_scripts => :too_many_links
+    :misplaced_line | :utf16 | :no_line | :blank_line | :long_line | :not_program => :bad_format
+    :bad_loader => :bad_loader
+    :not_on_search_path | :joined_words | :no_command | :unclosed_quote => none
+  }
+}

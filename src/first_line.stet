@@ -32,6 +32,8 @@ pub fn has_utf16_marker(head: [u8]) -> Bool {
 pub fn parse(head: [u8]) -> Line {
   claim succeeds == linux_lines.has_line(head)
   claim if succeeds { linux_lines.is_line_of(head, result) }
+  claim never panics
+  claim terminates
 
   window = head.first_items(kernel_window).strip_prefix("#!") else fail Flaw.misplaced
   words = line_in(window)

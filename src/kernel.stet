@@ -1,6 +1,10 @@
 // Predicts one call of execve: from a file, through the interpreter lines, to a program.
-import ./chain { Chain, Obstacle, circle_of, doomed, unknown }
+import ./chain {
+  Chain, Obstacle, are_true, circle_of, doomed, error_for, is_circle, trail_of, unknown,
+}
 import ./first_line { Line }
+import ./linux_exec { execve, loader_error, loading, opened }
+import ./linux_paths { entry_at, resolved }
 import ./lookup
 import ./stage { File, Stage, is_filled_at_boot }
 
@@ -12,6 +16,22 @@ pub data Loaded { called_as: Text, path: Text, line: Line? }
 
 // Returns the scripts in order, and then the program. Fails with a Stop.
 pub fn execute(stage: Stage, name: Str, edit chain: Chain) -> List<Loaded> {
+  spec call = execve(stage, name)
+
+  // Linux loads the same files, or else refuses with the error that the stop stands for.
+  claim if succeeds { call.outcome == :loaded(as_modeled(result)) }
+  claim if fails stop and not is_circle(stop) {
+    call.outcome is :refused(error) and error_for(stop) == error
+  }
+
+  // The chain gains each link and file that Linux passes, in order, and nothing that's untrue.
+  claim if succeeds or (fails stop and not is_circle(stop)) {
+    trail_of(chain.steps) == trail_of(old chain.steps) + call.trail
+  }
+
+  claim (old chain.steps).is_prefix_of(chain.steps)
+  claim if are_true(stage, old chain.steps) { are_true(stage, chain.steps) }
+
   // Nothing starts unless every file on the way is in the stage and has an execute bit.
   claim if succeeds {
     every file in result { is_executable(stage, file.path) }
@@ -33,7 +53,13 @@ pub fn execute(stage: Stage, name: Str, edit chain: Chain) -> List<Loaded> {
   claim terminates
 
   var loaded = List<Loaded>(), called_as = copy name
+  spec var trail: [[u8]] = []
   loop {
+    invariant execve(stage, name) == loading(stage, called_as, as_modeled(loaded), trail)
+    invariant trail_of(chain.steps) == trail_of(old chain.steps) + trail
+    invariant (old chain.steps).is_prefix_of(chain.steps)
+    invariant if are_true(stage, old chain.steps) { are_true(stage, chain.steps) }
+
     named_by: Source = if loaded.last() is some(script) { :line_of(script.path) } else { :caller }
     (path, file) = open(stage, called_as, named_by, edit chain)
     if loaded.find_where(earlier => earlier.path == path) is some(start) {
@@ -46,6 +72,7 @@ pub fn execute(stage: Stage, name: Str, edit chain: Chain) -> List<Loaded> {
       :script(head) => {
         line = read_line(path, head)
         chain.steps.push(:script(path, line))
+        spec trail = trail + resolved(stage, called_as).links + [path.bytes]
         loaded.push(Loaded { called_as, path, line })
         called_as = line.interpreter
       }
@@ -68,6 +95,14 @@ pub fn execute(stage: Stage, name: Str, edit chain: Chain) -> List<Loaded> {
   }
 }
 
+pub spec fn as_modeled(files: [Loaded]) -> [linux_exec.Loaded] {
+  files.map(file => linux_exec.Loaded {
+    called_as: file.called_as,
+    path: file.path,
+    line: file.line,
+  })
+}
+
 spec fn leads_to(stage: Stage, name: Str, path: Str) -> Bool {
   lookup.resolve(stage, name).end is :found(found, _) and found == path
 }
@@ -88,6 +123,19 @@ fn check_depth(scripts: [Loaded]) {
 
 // The kernel opens a dynamic program's loader too, and fails the whole call without it.
 fn check_loader(stage: Stage, name: Str, edit chain: Chain) {
+  claim if succeeds {
+    loader_error(stage, name) is none and chain.steps == old chain.steps
+  }
+
+  claim if fails stop and not is_circle(stop) {
+    loader_error(stage, name) is some(error)
+      and error_for(stop) == error
+      and trail_of(chain.steps) == trail_of(old chain.steps) + resolved(stage, name).links
+  }
+
+  claim (old chain.steps).is_prefix_of(chain.steps)
+  claim if are_true(stage, old chain.steps) { are_true(stage, chain.steps) }
+
   steps_before = chain.steps.size
   chain.steps.push(:loader(name))
   (path, file) = open(stage, name, :program, edit chain)
@@ -111,8 +159,32 @@ fn open(stage: Stage, name: Str, named_by: Source, edit chain: Chain) -> (Text, 
       and leads_to(stage, name, result.0)
   }
 
+  claim if succeeds {
+    opened(stage, name) returns (path, file)
+      and path == result.0
+      and file == result.1
+      and entry_at(stage, path) == :file(file)
+  }
+
+  claim if fails stop and not is_circle(stop) {
+    opened(stage, name) fails error and error_for(stop) == error
+  }
+
+  claim if succeeds or (fails stop and not is_circle(stop)) {
+    trail_of(chain.steps) == trail_of(old chain.steps) + resolved(stage, name).links
+  }
+
+  claim (old chain.steps).is_prefix_of(chain.steps)
+  claim if are_true(stage, old chain.steps) { are_true(stage, chain.steps) }
+
   found = lookup.resolve(stage, name)
-  for link in found.links { chain.steps.push(:link(link)) }
+  for done, link in found.links {
+    invariant trail_of(chain.steps)
+      == trail_of(old chain.steps) + found.links[..done].map(passed => passed.path.bytes)
+
+    chain.steps.push(:link(link))
+  }
+
   chain.visited.append(found.visited())
   if found.end is :found(path, :file(file)) and file.first_name is some(first_name) {
     chain.steps.push(:hard_link(path, first_name))

@@ -8,6 +8,9 @@ pub spec type Error =
   | not_folder      // ENOTDIR
   | too_many_links  // ELOOP
   | name_too_long   // ENAMETOOLONG
+  | denied          // EACCES
+  | bad_format      // ENOEXEC
+  | bad_loader      // ELIBBAD
   | unseen
 
 pub spec type End = found([u8]) | failed(Error)
@@ -59,5 +62,6 @@ pub spec fn path_of(names: [[u8]]) -> [u8] {
 
 // Only text that a program could hold can name something in the stage.
 pub spec fn entry_at(stage: Stage, path: [u8]) -> Entry? {
-  if path.size <= 1 << 48 and is_utf8(path) { stage.entry(path) } else { none }
+  if path.size <= 1 << 48 and is_utf8(path) and stage.entry(path) returns entry { return entry }
+  none
 }

@@ -1,6 +1,6 @@
 // Resolves a path inside the stage, one name at a time, as the kernel will once the stage is its
 // root.
-part proofs/lookup
+part proofs/lookup, proofs/link_circles
 
 import system
 import ./linux_paths { Walk, entry_at, path_of, resolved, walked }
@@ -59,12 +59,8 @@ type Pending = name(Text) | end_of_link
 
 // A relative path starts at the root, which is the working folder at boot.
 pub fn resolve(stage: Stage, path: Str) -> Lookup {
-  // Unless it reports a circle, it follows the links that Linux would, and ends as Linux would.
-  claim result.end is :circular(_) or is_same_walk(result.links, result.end, resolved(stage, path))
-  tested claim if result.end is :circular(_) {
-    resolved(stage, path).end == :failed(:too_many_links)
-  }
-
+  // It ends as Linux would. It follows the same links too, but stops as soon as a circle closes.
+  claim is_same_walk(result.links, result.end, resolved(stage, path))
   claim if result.end is :found(at, entry) {
     entry_at(stage, at) == entry and entry is not :link(_)
   }
@@ -78,7 +74,7 @@ pub fn resolve(stage: Stage, path: Str) -> Lookup {
 }
 
 spec fn is_same_walk(links: [Link], end: End, walk: Walk) -> Bool {
-  links.map(link => link.path.bytes) == walk.links and match end {
+  (end is :circular(_) or links.map(link => link.path.bytes) == walk.links) and match end {
     :found(path, _) => walk.end == :found(path.bytes)
     :missing(_) => walk.end == :failed(:no_entry)
     :not_folder(_) => walk.end == :failed(:not_folder)
@@ -90,7 +86,7 @@ spec fn is_same_walk(links: [Link], end: End, walk: Walk) -> Bool {
 
 fn walk(stage: Stage, path: Str, edit links: List<Link>) -> End {
   proved require links.is_empty()
-  claim result is :circular(_) or is_same_walk(links, result, resolved(stage, path))
+  claim is_same_walk(links, result, resolved(stage, path))
   claim every link in links { entry_at(stage, link.path) == :link(link.target) }
 
   // What's found is in the stage, and a lookup never stops at a link.
@@ -105,6 +101,7 @@ fn walk(stage: Stage, path: Str, edit links: List<Link>) -> End {
 
   var here = "/", pending = names_in(path), open_links = List<Text>()
   spec var folders: [[u8]] = []
+  proof names_pushed(stage, open_links, folders, [], [], pending)
   while pending.pop() is some(next) {
     decreases (max_links - links.size, pending.size)
     invariant here == path_of(folders) and are_folders(stage, folders)
@@ -112,6 +109,7 @@ fn walk(stage: Stage, path: Str, edit links: List<Link>) -> End {
       if waiting is :name(name) { not name.has('/') }
     }
 
+    invariant links.size <= 40 and are_open(stage, open_links, folders, [], pending)
     invariant resolved(stage, path)
       == walked(stage, folders, names_of(pending), links.map(link => link.path.bytes))
 
@@ -120,6 +118,7 @@ fn walk(stage: Stage, path: Str, edit links: List<Link>) -> End {
       continue
     }
 
+    proof stay_open(stage, open_links, folders, name, [], pending)
     if name is "" | "." { continue }
     if name == ".." {
       here = copy parent_of(here)
@@ -145,16 +144,35 @@ fn walk(stage: Stage, path: Str, edit links: List<Link>) -> End {
       }
       :link(target) => {
         if open_links.find(child) is some(start) {
+          proof {
+            circle_runs_out(stage, open_links, folders, name, [], pending)
+            more_names_run_out(stage, folders, [name], names_of(pending), 40, 40 - links.size)
+            running_out_fails(
+              stage,
+              folders,
+              [name.bytes] + names_of(pending),
+              links.map(link => link.path.bytes),
+            )
+          }
+
           link = open_links[start..].min() else panic("the circle holds the link that was found")
           return :circular(Circle { link, could_be_file: not has_names(pending) })
         }
 
         if links.size >= max_links { return :too_many_links }
+        proof link_opens(stage, folders, name)
+        spec followed = links.map(link => link.path.bytes) + [child.bytes]
         links.push(Link { path: child, target })
+        prove links.map(link => link.path.bytes) == followed
         open_links.push(child)
         pending.push(:end_of_link)
         proof names_of_joined(pending, names_in(target))
+        spec from = if target.starts_with("/") { [] } else { folders }
+        proof names_pushed(stage, open_links, from, [], pending, names_in(target))
+        spec names = target.parts('/') + names_of(pending)
+        prove resolved(stage, path) == walked(stage, from, names, followed)
         pending.append(names_in(target))
+        prove names_of(pending) == names
         if target.starts_with("/") {
           here = "/"
           spec folders = []

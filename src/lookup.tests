@@ -81,8 +81,7 @@ type Names = List<Name> where 1 <= it.size <= 3
 
 fn spelled(names: [Name]) -> Text { names.map(name => name.text).join("/") }
 
-// This puts resolve's tested claim to work, on stages that are full of circles.
-test "a circle of links is one that Linux would give up on" (targets: [Names; 4], path: Names) {
+test "a circle is named after a link that was followed" (targets: [Names; 4], path: Names) {
   var staged = stage_of([("/c/c", program())])
   for index, at in ["/a", "/b", "/c/a", "/c/b"] {
     staging.add_entry(edit staged, at, link(spelled(targets[index])))

@@ -1,4 +1,6 @@
 // Predicts one call of execve: from a file, through the interpreter lines, to a program.
+part proofs/kernel
+
 import ./chain {
   Chain, Obstacle, are_true, circle_of, doomed, error_for, is_circle, trail_of, unknown,
 }
@@ -20,9 +22,7 @@ pub fn execute(stage: Stage, name: Str, edit chain: Chain) -> List<Loaded> {
 
   // Linux loads the same files, or else refuses with the error that the stop stands for.
   claim if succeeds { call.outcome == :loaded(as_modeled(result)) }
-  claim if fails stop and not is_circle(stop) {
-    call.outcome is :refused(error) and error_for(stop) == error
-  }
+  claim if fails stop { call.outcome is :refused(error) and error_for(stop) == error }
 
   // The chain gains each link and file that Linux passes, in order, and nothing that's untrue.
   claim if succeeds or (fails stop and not is_circle(stop)) {
@@ -56,6 +56,7 @@ pub fn execute(stage: Stage, name: Str, edit chain: Chain) -> List<Loaded> {
   spec var trail: [[u8]] = []
   loop {
     invariant execve(stage, name) == loading(stage, called_as, as_modeled(loaded), trail)
+    invariant is_way_to(stage, as_modeled(loaded), called_as)
     invariant trail_of(chain.steps) == trail_of(old chain.steps) + trail
     invariant (old chain.steps).is_prefix_of(chain.steps)
     invariant if are_true(stage, old chain.steps) { are_true(stage, chain.steps) }
@@ -63,6 +64,8 @@ pub fn execute(stage: Stage, name: Str, edit chain: Chain) -> List<Loaded> {
     named_by: Source = if loaded.last() is some(script) { :line_of(script.path) } else { :caller }
     (path, file) = open(stage, called_as, named_by, edit chain)
     if loaded.find_where(earlier => earlier.path == path) is some(start) {
+      spec way = as_modeled(loaded)
+      proof circle_is_refused(stage, way, called_as, start, called_as, start, way, trail)
       fail circle_of(loaded[start..].map(script => script.path))
     }
 
@@ -127,10 +130,12 @@ fn check_loader(stage: Stage, name: Str, edit chain: Chain) {
     loader_error(stage, name) is none and chain.steps == old chain.steps
   }
 
+  claim if fails stop {
+    loader_error(stage, name) is some(error) and error_for(stop) == error
+  }
+
   claim if fails stop and not is_circle(stop) {
-    loader_error(stage, name) is some(error)
-      and error_for(stop) == error
-      and trail_of(chain.steps) == trail_of(old chain.steps) + resolved(stage, name).links
+    trail_of(chain.steps) == trail_of(old chain.steps) + resolved(stage, name).links
   }
 
   claim (old chain.steps).is_prefix_of(chain.steps)
@@ -166,9 +171,7 @@ fn open(stage: Stage, name: Str, named_by: Source, edit chain: Chain) -> (Text, 
       and entry_at(stage, path) == :file(file)
   }
 
-  claim if fails stop and not is_circle(stop) {
-    opened(stage, name) fails error and error_for(stop) == error
-  }
+  claim if fails stop { opened(stage, name) fails error and error_for(stop) == error }
 
   claim if succeeds or (fails stop and not is_circle(stop)) {
     trail_of(chain.steps) == trail_of(old chain.steps) + resolved(stage, name).links

@@ -3,21 +3,40 @@
 // Where the C library looks when there's no PATH.
 const fallback_path = "/bin:/usr/bin"
 
-pub data Command { name: Text, arguments: List<Text>, search_path: Text, uses_split: Bool = false }
+// `search_path` is set if the words replace the one that env was started with.
+pub data Command {
+  name: Text,
+  arguments: List<Text>,
+  search_path: Text? = none,
+  uses_split: Bool = false,
+}
 
 pub type Problem =
   | no_command  // env would take the script itself for its command.
   | unclosed_quote
   | not_understood  // It may well work, but this module can't say.
 
-pub fn parse(words: [Text], search_path: Str) -> Command {
-  var command = Command { name: "", arguments: words, search_path }
+pub fn parse(words: [Text]) -> Command {
+  // So env can't start itself for ever with the words from one line.
+  claim if succeeds { length_of(result.arguments) < length_of(words) }
+  claim terminates
+
+  var command = Command { name: "", arguments: words }
   command.take_options()
   loop {
+    decreases command.arguments.size
+    invariant length_of(command.arguments) <= length_of(words)
+
     word = command.take_word()
     (variable, some(value)) = word.cut('=') else return Command { ..command, name: word }
     if variable == "PATH" { command.search_path = value }
   }
+}
+
+pub spec fn length_of(words: [Text]) -> Int {
+  claim result >= 0
+
+  words.sum(word => word.size + 1)
 }
 
 // Returns the text that an option such as `-S python3 -u` asks env to split into words.
@@ -26,12 +45,21 @@ pub fn text_to_split(word: Str) -> Str? {
 }
 
 fn Command.take_word(edit self) -> Text {
+  claim if succeeds {
+    length_of(@arguments) + result.size + 1 == length_of(old @arguments)
+  }
+
   if @arguments.is_empty() { fail Problem.no_command }
   @arguments.remove(0)
 }
 
 fn Command.take_options(edit self) {
+  claim if succeeds { length_of(@arguments) <= length_of(old @arguments) }
+
   while @arguments.first()?.starts_with("-") else false {
+    decreases length_of(@arguments)
+    invariant length_of(@arguments) <= length_of(old @arguments)
+
     option = @take_word()
     if text_to_split(option) is some(text) {
       @arguments = split(text) + @arguments
@@ -60,8 +88,12 @@ fn Command.take_options(edit self) {
 }
 
 fn split(text: Str) -> List<Text> {
+  claim if succeeds { length_of(result) <= text.size + 1 }
+
   var words = List<Text>(), word: Text? = none, quote: Char? = none
   for char in text.chars {
+    invariant length_of(words) + (word?.size else 0) + _rest.size <= text.size
+
     // Variables depend on the environment at boot, and escapes are too rare to model.
     if char == '\\' or (char == '$' and quote != '\'') { fail Problem.not_understood }
     if quote is none {

@@ -75,7 +75,7 @@ fn is_busybox(loaded: [Loaded]) -> Bool { loaded.any(file => name_of(file.path) 
 
 // Returns the next call of env, or none if a program is reached.
 fn run_env(stage: Stage, call: EnvCall, edit chain: Chain) -> EnvCall? {
-  command = env.parse(call.words, call.search_path) catch problem {
+  command = env.parse(call.words) catch problem {
     fail call.mistake_in_line() else match problem {
       :no_command => doomed(:no_command, call.script)
       :unclosed_quote => doomed(:unclosed_quote, call.script)
@@ -84,14 +84,15 @@ fn run_env(stage: Stage, call: EnvCall, edit chain: Chain) -> EnvCall? {
   }
 
   if command.uses_split and call.is_busybox { fail unknown(:small_env, call.script) }
-  loaded = execute_command(stage, call, command, edit chain)
-  if not is_env(loaded[0]) { return env_call_by_line(loaded, command.search_path) }
+  search_path = command.search_path else call.search_path
+  loaded = execute_command(stage, call, command.name, search_path, edit chain)
+  if not is_env(loaded[0]) { return env_call_by_line(loaded, search_path) }
 
   check_env_wrapper(loaded)
   EnvCall {
     script: call.script,
     words: command.arguments,
-    search_path: command.search_path,
+    search_path,
     is_busybox: is_busybox(loaded),
   }
 }
@@ -99,22 +100,19 @@ fn run_env(stage: Stage, call: EnvCall, edit chain: Chain) -> EnvCall? {
 fn execute_command(
   stage: Stage,
   call: EnvCall,
-  command: env.Command,
+  name: Str,
+  search_path: Str,
   edit chain: Chain,
 ) -> List<Loaded> {
-  if command.name.has('/') {
-    return search.attempt(stage, command.name, edit chain) catch stop {
-      is_absent = lookup.resolve(stage, command.name).end is :missing(_)
+  if name.has('/') {
+    return search.attempt(stage, name, edit chain) catch stop {
+      is_absent = lookup.resolve(stage, name).end is :missing(_)
       fail if is_absent { call.mistake_in_line() else stop } else { stop }
     }
   }
 
-  search.execute(stage, command.name, command.search_path, edit chain)
-    else fail call.mistake_in_line() else doomed(
-      :not_on_search_path,
-      command.name,
-      search.vacancy(stage, command.name, command.search_path),
-    )
+  search.execute(stage, name, search_path, edit chain) else fail call.mistake_in_line()
+    else doomed(:not_on_search_path, name, search.vacancy(stage, name, search_path))
 }
 
 // When env can't use its argument, this finds the usual reasons in how the line was written.

@@ -1,22 +1,48 @@
 // Predicts execvp, by which env finds its command on the search path.
-import ./chain { Cause, Chain, Obstacle, Stop, unknown }
-import ./kernel { Loaded }
+import ./chain { Cause, Chain, Obstacle, Stop, are_true, is_circle, trail_of, unknown }
+import ./kernel { Loaded, as_modeled }
+import ./linux_exec { execve }
+import ./linux_search { holds, moves_on, searched }
 import ./lookup
 import ./stage { Stage, child_of }
 
 // Returns none if no folder has anything by that name. Fails with a Stop if some do, but none
 // starts.
 pub fn execute(stage: Stage, name: Str, search_path: Str, edit chain: Chain) -> List<Loaded>? {
+  spec call = searched(stage, name, search_path.parts(':'), [])
+
+  // It loads what execvp would, and finds nothing if execvp wouldn't.
+  claim if succeeds and result is some(loaded) {
+    call.outcome == :loaded(as_modeled(loaded))
+  } else {
+    call.outcome is :refused(_)
+  }
+
+  claim if call.outcome is :refused(:unseen) { fails :unknown(_) }
+  claim if succeeds or (fails stop and not is_circle(stop)) {
+    trail_of(chain.steps) == trail_of(old chain.steps) + call.trail
+  }
+
+  claim if are_true(stage, old chain.steps) { are_true(stage, chain.steps) }
+  claim terminates
+
   chain.steps.push(:search(name, search_path))
   var first_obstacle: Obstacle? = none
+  spec var trail: [[u8]] = []
   for folder in search_path.split(':') {
+    invariant searched(stage, name, search_path.parts(':'), [])
+      == searched(stage, name, _rest.remaining(), trail)
+    invariant trail_of(chain.steps) == trail_of(old chain.steps) + trail
+    invariant if are_true(stage, old chain.steps) { are_true(stage, chain.steps) }
+
     // An empty folder means the working folder.
     candidate = if folder.is_empty() { "./{name}" } else { "{folder}/{name}" }
     steps_before = chain.steps.size
     return attempt(stage, candidate, edit chain) catch stop {
       :doomed(obstacle) = stop else fail stop
-      if obstacle.is_overlong or not is_passed_over(obstacle.cause) { fail stop }
+      if not is_passed_over(obstacle) { fail stop }
       if has_name(stage, folder, name) {
+        spec trail = trail + execve(stage, candidate).trail
         chain.steps.push(:passed_over(obstacle))
         if first_obstacle is none { first_obstacle = obstacle }
       } else {
@@ -32,6 +58,25 @@ pub fn execute(stage: Stage, name: Str, search_path: Str, edit chain: Chain) -> 
 
 // Tries one path, which is all that env does for a name that has a slash.
 pub fn attempt(stage: Stage, path: Str, edit chain: Chain) -> List<Loaded> {
+  spec call = execve(stage, path)
+  claim if succeeds {
+    call.outcome == :loaded(as_modeled(result))
+  } else {
+    call.outcome is :refused(_)
+  }
+
+  claim if fails stop {
+    moves_on(call.outcome) == (stop is :doomed(obstacle) and is_passed_over(obstacle))
+  }
+
+  claim if call.outcome is :refused(:unseen) { fails :unknown(_) }
+  claim if succeeds or (fails stop and not is_circle(stop)) {
+    trail_of(chain.steps) == trail_of(old chain.steps) + call.trail
+  }
+
+  claim (old chain.steps).is_prefix_of(chain.steps)
+  claim if are_true(stage, old chain.steps) { are_true(stage, chain.steps) }
+
   chain.steps.push(:attempt(path))
   kernel.execute(stage, path, edit chain) catch stop {
     // glibc hands the file to /bin/sh, and musl doesn't. If a later file lacks the line, sh would
@@ -58,14 +103,18 @@ fn is_at_attempt(chain: Chain) -> Bool {
 
 // The search goes on after ENOENT, ENOTDIR and EACCES, even if they're about the interpreter of the
 // file that it tried. Any other error ends it.
-table is_passed_over(cause: Cause) -> Bool {
-  :missing or :missing_loader or :broken_link or :carriage_return => true
-  :not_folder                  => true
-  :no_execute_bit or :not_file => true
-  else                         => false
+fn is_passed_over(obstacle: Obstacle) -> Bool {
+  not obstacle.is_overlong and match obstacle.cause {
+    :missing | :missing_loader | :broken_link | :carriage_return => true
+    :not_folder => true
+    :no_execute_bit | :not_file => true
+    else => false
+  }
 }
 
 fn has_name(stage: Stage, folder: Str, name: Str) -> Bool {
+  claim result == holds(stage, folder, name)
+
   :found(path, :folder) = lookup.resolve(stage, "/{folder}").end else return false
   stage.entry(child_of(path, name)) is not none
 }

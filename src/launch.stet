@@ -1,8 +1,12 @@
 // Predicts whether one script will start: the kernel's part, and then env's, for as long as they
 // take turns.
-import ./chain { Chain, Stop, circle_of, doomed, unknown }
+part proofs/launch
+
+import ./chain { Chain, Stop, are_true, circle_of, doomed, is_circle, trail_of, unknown }
 import ./env
-import ./kernel { Loaded }
+import ./kernel { Loaded, as_modeled }
+import ./linux_search { execvp }
+import ./linux_start { EnvStart, Next, Turns, after_lines, env_turn, progress, starts }
 import ./lookup
 import ./search
 import ./stage { Stage, name_of }
@@ -11,30 +15,88 @@ import ./stage { Stage, name_of }
 pub data Prediction { chain: Chain, stop: Stop? }
 
 pub fn predict(stage: Stage, search_path: Str, script: Str) -> Prediction {
+  // A script is said to start just when it would, by way of links, wrappers, env and the loader.
+  claim (result.stop is none) == starts(stage, search_path, script)
+
+  // The chain has each link, script and program that the start would pass, in order, and no others.
+  claim is_whole_chain(stage, search_path, script, result.chain.steps, result.stop)
+  claim are_true(stage, result.chain.steps)
+
   var chain = Chain {}
   launch(stage, search_path, script, edit chain) catch stop { return Prediction { chain, stop } }
   Prediction { chain, stop: none }
+}
+
+// The steps go as far as the start does, and if that's into what can't be seen, nothing is guessed.
+// It says nothing of a circle's steps, which end where the circle closes.
+spec fn is_whole_chain(
+  stage: Stage,
+  search_path: Str,
+  script: Str,
+  steps: [chain.Step],
+  stop: Stop?,
+) -> Bool {
+  (stop is some(reason) and is_circle(reason)) or any turns: Turns {
+    end = progress(stage, search_path, script, turns.count)
+    end.next is not :env(_)
+      and trail_of(steps) == end.trail
+      and (end.next is not :unseen or stop is some(:unknown(_)))
+  }
 }
 
 // A start of env. `script` is the one whose line the words came from.
 data EnvCall { script: Text, words: List<Text>, search_path: Text, is_busybox: Bool }
 
 fn launch(stage: Stage, search_path: Str, script: Str, edit chain: Chain) {
+  proved require chain.steps.is_empty()
+  claim succeeds == starts(stage, search_path, script)
+  claim if succeeds {
+    is_whole_chain(stage, search_path, script, chain.steps, none)
+  }
+
+  claim if fails stop {
+    is_whole_chain(stage, search_path, script, chain.steps, stop)
+  }
+
+  claim are_true(stage, chain.steps)
+
+  proof ends_at(stage, search_path, script, 0)
   var next = env_call_by_line(kernel.execute(stage, script, edit chain), search_path)
   var earlier = List<EnvCall>()
   while next is some(call) {
+    spec now = progress(stage, search_path, script, earlier.size)
+
+    invariant now.next == next_of(next) and now.trail == trail_of(chain.steps)
+    invariant every turn, made in earlier {
+      progress(stage, search_path, script, turn).next == :env(start_of(made))
+    }
+
+    invariant are_true(stage, chain.steps)
+
     // env replaces itself, so Linux would let this go round for ever.
     if earlier.find(call) is some(start) {
+      prove every turns: Turns {
+        progress(stage, search_path, script, turns.count).next is :env(_)
+      } by {
+        circle_goes_on(stage, search_path, script, start, earlier.size, turns.count)
+      }
+
       fail circle_of(earlier[start..].map(turn => turn.script))
     }
 
     earlier.push(call)
+    proof ends_at(stage, search_path, script, earlier.size)
     next = run_env(stage, call, edit chain)
   }
+
+  proof ends_at(stage, search_path, script, earlier.size)
 }
 
 // Returns the call of env that one of these files' lines makes, or none if the program is reached.
 fn env_call_by_line(loaded: [Loaded], search_path: Str) -> EnvCall? {
+  claim after_lines(as_modeled(loaded), search_path)
+    == if succeeds { next_of(result) } else { :stopped }
+
   for index in 1..loaded.size {
     script = loaded[index - 1].path
     argument = loaded[index - 1].line?.argument
@@ -52,6 +114,8 @@ fn env_call_by_line(loaded: [Loaded], search_path: Str) -> EnvCall? {
 
 // `files` begins with env. If that's a wrapper, its own line has to work before it can act as env.
 fn check_env_wrapper(files: [Loaded]) {
+  claim succeeds == linux_start.is_plain_wrapper(as_modeled(files))
+
   for index in 1..files.size {
     if is_env(files[index]) { fail unknown(:wrapped_env, files[0].path) }
     check_argument(files[index - 1])
@@ -75,6 +139,15 @@ fn is_busybox(loaded: [Loaded]) -> Bool { loaded.any(file => name_of(file.path) 
 
 // Returns the next call of env, or none if a program is reached.
 fn run_env(stage: Stage, call: EnvCall, edit chain: Chain) -> EnvCall? {
+  spec turn = env_turn(stage, start_of(call))
+  claim if succeeds { turn.next == next_of(result) } else { turn.next is :stopped | :unseen }
+  claim if turn.next is :unseen { fails :unknown(_) }
+  claim if succeeds or (fails stop and not is_circle(stop)) {
+    trail_of(chain.steps) == trail_of(old chain.steps) + turn.trail
+  }
+
+  claim if are_true(stage, old chain.steps) { are_true(stage, chain.steps) }
+
   command = env.parse(call.words) catch problem {
     fail call.mistake_in_line() else match problem {
       :no_command => doomed(:no_command, call.script)
@@ -104,6 +177,20 @@ fn execute_command(
   search_path: Str,
   edit chain: Chain,
 ) -> List<Loaded> {
+  spec made = execvp(stage, name, search_path)
+  claim if succeeds {
+    made.outcome == :loaded(as_modeled(result))
+  } else {
+    made.outcome is :refused(_)
+  }
+
+  claim if made.outcome is :refused(:unseen) { fails :unknown(_) }
+  claim if succeeds or (fails stop and not is_circle(stop)) {
+    trail_of(chain.steps) == trail_of(old chain.steps) + made.trail
+  }
+
+  claim if are_true(stage, old chain.steps) { are_true(stage, chain.steps) }
+
   if name.has('/') {
     return search.attempt(stage, name, edit chain) catch stop {
       is_absent = lookup.resolve(stage, name).end is :missing(_)

@@ -97,6 +97,8 @@ pub fn parent_of(path: Str) -> Str {
 }
 
 pub fn name_of(path: Str) -> Str {
+  claim not result.has('/') and (path == result or path.ends_with("/" + result))
+
   (whole, name) = path.cut_last('/')
   name else whole
 }

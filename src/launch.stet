@@ -1,12 +1,15 @@
 // Predicts whether one script will start: the kernel's part, and then env's, for as long as they
 // take turns.
-part proofs/launch
+part proofs/launch, proofs/env_starts
 
 import ./chain { Chain, Stop, are_true, circle_of, doomed, is_circle, trail_of, unknown }
 import ./env
+import ./first_line { Line }
 import ./kernel { Loaded, as_modeled }
+import ./linux_exec
+import ./linux_paths { entry_at, resolved }
 import ./linux_search { execvp }
-import ./linux_start { EnvStart, Next, Turns, after_lines, env_turn, progress, starts }
+import ./linux_start { EnvStart, Next, Turns, after_lines, command_in, env_turn, progress, starts }
 import ./lookup
 import ./search
 import ./stage { Stage, name_of }
@@ -21,6 +24,7 @@ pub fn predict(stage: Stage, search_path: Str, script: Str) -> Prediction {
   // The chain has each link, script and program that the start would pass, in order, and no others.
   claim is_whole_chain(stage, search_path, script, result.chain.steps, result.stop)
   claim are_true(stage, result.chain.steps)
+  claim terminates
 
   var chain = Chain {}
   launch(stage, search_path, script, edit chain) catch stop { return Prediction { chain, stop } }
@@ -59,10 +63,12 @@ fn launch(stage: Stage, search_path: Str, script: Str, edit chain: Chain) {
   }
 
   claim are_true(stage, chain.steps)
+  claim terminates
 
   proof ends_at(stage, search_path, script, 0)
   var next = env_call_by_line(kernel.execute(stage, script, edit chain), search_path)
   var earlier = List<EnvCall>()
+  spec possible = possible_starts(stage, search_path)
   while next is some(call) {
     spec now = progress(stage, search_path, script, earlier.size)
 
@@ -72,6 +78,10 @@ fn launch(stage: Stage, search_path: Str, script: Str, edit chain: Chain) {
     }
 
     invariant are_true(stage, chain.steps)
+    invariant earlier.all_distinct(made => start_of(made))
+    invariant every made in earlier { possible.has(start_of(made)) }
+    invariant earlier.size <= possible.size
+    decreases possible.size - earlier.size
 
     // env replaces itself, so Linux would let this go round for ever.
     if earlier.find(call) is some(start) {
@@ -84,7 +94,9 @@ fn launch(stage: Stage, search_path: Str, script: Str, edit chain: Chain) {
       fail circle_of(earlier[start..].map(turn => turn.script))
     }
 
+    proof every_turn_is_possible(stage, search_path, script, earlier.size)
     earlier.push(call)
+    proof pigeonhole(earlier, made => start_of(made), possible)
     proof ends_at(stage, search_path, script, earlier.size)
     next = run_env(stage, call, edit chain)
   }

@@ -25,9 +25,7 @@ pub spec fn loading(stage: Stage, name: [u8], scripts: [Loaded], earlier: [[u8]]
   last = Loaded { called_as: name, path, line: none }
   match file.content {
     :script(head) => {
-      line = first_line.parse(head) catch _ {
-        return Call { trail, outcome: :refused(:bad_format) }
-      }
+      line = line_in(head) else return Call { trail, outcome: :refused(:bad_format) }
 
       loading(stage, line.interpreter, scripts + [Loaded { ..last, line }], trail + [path])
     }
@@ -43,6 +41,11 @@ pub spec fn loading(stage: Stage, name: [u8], scripts: [Loaded], earlier: [[u8]]
     :utf16_script | :plain_text | :other_data => Call { trail, outcome: :refused(:bad_format) }
     :unreadable => Call { trail, outcome: :refused(:unseen) }
   }
+}
+
+pub spec fn line_in(head: [u8]) -> Line? {
+  if head.size <= 1 << 48 and first_line.parse(head) returns line { return line }
+  none
 }
 
 // Only a regular file that has an execute bit can be opened to execute.

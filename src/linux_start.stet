@@ -56,7 +56,8 @@ pub spec fn env_turn(stage: Stage, start: EnvStart) -> Progress {
 }
 
 pub spec fn command_in(words: [Text]) -> env.Command? {
-  if words.size <= 1 << 48 and env.parse(words) returns command { return command }
+  fits = words.size <= 1 << 48 and every word in words { word.size <= 1 << 48 }
+  if fits and env.parse(words) returns command { return command }
   none
 }
 

@@ -31,6 +31,9 @@ pub type Content =
 pub data Stage { entries: Frozen<Map<Text, Entry>>, repairs: List<Repair> = [] }
 
 pub fn Stage.entry(self, path: Str) -> Entry? {
+  // No repair adds a script.
+  claim if result is some(:file(file)) and file.content is :script(_) { @entries.has(path) }
+
   if path == "/" { return :folder }
 
   var entry: Entry? = copy @entries.get(path)

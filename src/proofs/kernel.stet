@@ -6,8 +6,7 @@ spec fn is_loaded(stage: Stage, script: linux_exec.Loaded) -> Bool {
   opened(stage, script.called_as) returns (path, file)
     and path == script.path
     and file.content is :script(head)
-    and first_line.parse(head) returns line
-    and script.line == line
+    and script.line == linux_exec.line_in(head)
 }
 
 // Each script names the next, and the last one names `next`.

@@ -1,6 +1,7 @@
 // Decides which of the stage's files are scripts to judge.
-import ./lookup
-import ./stage { File, Stage, is_filled_at_boot, parent_of }
+import ./linux_paths { entry_at, resolved }
+import ./lookup { End }
+import ./stage { Entry, File, Stage, is_below, is_filled_at_boot, parent_of }
 
 // Each list is sorted. A script that links lead to is there once, under its own path.
 pub data Census {
@@ -11,19 +12,49 @@ pub data Census {
 
 // Each place is a folder to search, or a file that's a script whatever it holds.
 pub fn take_census(stage: Stage, places: [Text]) -> Census {
-  var scripts = Set<Text>(), folders = Set<Text>()
-  for place in places {
-    match lookup.resolve(stage, place).end {
-      :found(path, :folder) => folders.add(path)
-      :found(path, _) => scripts.add(path)
-      else => scripts.add(place)
+  // Nothing below a place is missed, and nor is a place that isn't a folder.
+  claim every path, entry in stage.entries {
+    if is_surveyed(stage, places, path) {
+      match due_for(stage, path, entry) {
+        :script(due) => any script in result.scripts { script == due }
+        :unreadable(due) => any hidden in result.unreadable { hidden == due }
+        :broken_link => result.broken_links.has(path)
+        :nothing | :into_unseen => true
+      }
     }
   }
 
-  var broken_links = Set<Text>(), unreadable = Set<Text>()
-  for path, _ in stage.entries {
+  claim every place in places {
+    if script_named(stage, place) is some(due) {
+      any script in result.scripts { script == due }
+    }
+  }
+
+  // Each script is there once, and only for one of those reasons.
+  claim result.scripts.all_distinct(script => script)
+  claim every script in result.scripts { is_due(stage, places, script) }
+  claim terminates
+
+  (named, folders) = sort_places(stage, places)
+  spec at_first = named
+  var scripts = named, broken_links = Set<Text>(), unreadable = Set<Text>()
+  for path, entry in stage.entries {
+    invariant every script in at_first { scripts.has(script) }
+    invariant every script in scripts { is_due(stage, places, script) }
+    invariant every done, stored in stage.entries {
+      if not _rest.has(done) and is_surveyed(stage, places, done) {
+        match due_for(stage, done, stored) {
+          :script(due) => any script in scripts { script == due }
+          :unreadable(due) => any hidden in unreadable { hidden == due }
+          :broken_link => broken_links.has(done)
+          :nothing | :into_unseen => true
+        }
+      }
+    }
+
+    prove is_below_any(path, folders) == is_surveyed(stage, places, path)
     if not is_below_any(path, folders) { continue }
-    match lookup.resolve(stage, path).end {
+    match end_of(stage, path, entry) {
       :found(target, :file(file)) if file.content is :unreadable => unreadable.add(target)
       :found(target, :file(file)) => if is_script(file) { scripts.add(target) }
       :found(_, _) => {}
@@ -34,9 +65,60 @@ pub fn take_census(stage: Stage, places: [Text]) -> Census {
   }
 
   Census {
-    scripts: scripts.keys().sorted(),
-    broken_links: broken_links.keys().sorted(),
-    unreadable: unreadable.keys().sorted(),
+    scripts: in_order(scripts),
+    broken_links: in_order(broken_links),
+    unreadable: in_order(unreadable),
+  }
+}
+
+// Returns the places that are scripts, and then those that are folders.
+fn sort_places(stage: Stage, places: [Text]) -> (Set<Text>, Set<Text>) {
+  claim every place in places {
+    if script_named(stage, place) is some(due) {
+      any script in result.0 { script == due }
+    }
+  }
+
+  claim every place in places {
+    if folder_named(stage, place) is some(due) {
+      any folder in result.1 { folder == due }
+    }
+  }
+
+  claim every script in result.0 {
+    any place in places { script_named(stage, place) == script.bytes }
+  }
+
+  claim every folder in result.1 {
+    any place in places { folder_named(stage, place) == folder.bytes }
+  }
+
+  var scripts = Set<Text>(), folders = Set<Text>()
+  for place in places {
+    match lookup.resolve(stage, place).end {
+      :found(path, :folder) => folders.add(path)
+      :found(path, _) => scripts.add(path)
+      else => scripts.add(place)
+    }
+  }
+
+  (scripts, folders)
+}
+
+fn in_order(paths: Set<Text>) -> List<Text> {
+  claim result.all_distinct(path => path)
+  claim every path in paths { result.has(path) }
+  claim every path in result { paths.has(path) }
+
+  paths.keys().sorted()
+}
+
+// A stored path has no link above it, so only a link needs looking up.
+fn end_of(stage: Stage, path: Str, entry: Entry) -> End {
+  match entry {
+    :link(_) => lookup.resolve(stage, path).end
+    :unseen => :unseen(path)
+    else => :found(path, entry)
   }
 }
 
@@ -50,11 +132,71 @@ fn is_script(file: File) -> Bool {
 }
 
 fn is_below_any(path: Str, folders: Set<Text>) -> Bool {
+  claim result == any folder in folders { is_below(path, folder) }
+  claim terminates
+
   var above = path
   while above != "/" {
+    decreases if above == "/" { 0 } else { above.size + 1 }
+    invariant every folder in folders { is_below(path, folder) == is_below(above, folder) }
+
     above = parent_of(above)
     if folders.has(above) { return true }
   }
 
   false
+}
+
+// The rest is for claims.
+
+pub spec fn is_surveyed(stage: Stage, places: [Text], path: [u8]) -> Bool {
+  any place in places {
+    folder_named(stage, place) is some(folder) and is_below(path, folder)
+  }
+}
+
+spec fn folder_named(stage: Stage, place: [u8]) -> [u8]? {
+  :found(path) = resolved(stage, place).end else return none
+  if entry_at(stage, path) == :folder { path } else { none }
+}
+
+spec fn script_named(stage: Stage, place: [u8]) -> [u8]? {
+  :found(path) = resolved(stage, place).end else return place
+  if entry_at(stage, path) == :folder { none } else { path }
+}
+
+// What the census has to list for one entry. A link into the unseen is only tested.
+spec type Due = script([u8]) | unreadable([u8]) | broken_link | into_unseen | nothing
+
+// A link counts as what it leads to.
+spec fn due_for(stage: Stage, path: [u8], entry: Entry) -> Due {
+  if entry is not :link(_) { return due_at(path, entry) }
+  match resolved(stage, path).end {
+    :found(target) => due_at(target, entry_at(stage, target) else :special)
+    :failed(:unseen) => :into_unseen
+    :failed(_) => :broken_link
+  }
+}
+
+spec fn due_at(path: [u8], entry: Entry) -> Due {
+  match entry {
+    _ if looks_like_script(entry) => :script(path)
+    :file(file) if file.content is :unreadable => :unreadable(path)
+    :unseen if path != "/dev" and path != "/proc" and path != "/run" and path != "/sys" =>
+      :unreadable(path)
+    else => :nothing
+  }
+}
+
+pub spec fn looks_like_script(entry: Entry) -> Bool {
+  entry is :file(file)
+    and (file.content is :script(_) | :utf16_script | :rewritten
+      or file.is_executable and file.content is :plain_text)
+}
+
+spec fn is_due(stage: Stage, places: [Text], script: [u8]) -> Bool {
+  (any place in places { script_named(stage, place) == script })
+    or any path, entry in stage.entries {
+      is_surveyed(stage, places, path) and due_for(stage, path, entry) == :script(script)
+    }
 }

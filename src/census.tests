@@ -33,3 +33,15 @@ test "a file that's named is judged whatever it is, even if it's missing" {
   expect take_census(kiosk(), ["/etc/motd", "/etc/rc/S1", "/etc/rc/S3", "/typo"]).scripts
     == ["/etc/init/net", "/etc/motd", "/etc/rc/S3", "/typo"]
 }
+
+test "a link that leads out of a place to something unreadable withholds the all-clear" {
+  var staged = kiosk()
+  staging.add_entry(edit staged, "/etc/rc/S4", link("/root/start"))
+  staging.add_entry(edit staged, "/etc/rc/S5", link("../shadow"))
+  expect take_census(staged, ["/etc/rc"]).unreadable == ["/etc/shadow", "/root"]
+}
+
+test "a place doesn't take in a folder whose name only begins the same way" {
+  staged = stage_of([("/rc/a", script("#!/sh\n")), ("/rc.d/b", script("#!/sh\n"))])
+  expect take_census(staged, ["/rc"]).scripts == ["/rc/a"]
+}

@@ -62,7 +62,7 @@ pub fn resolve(stage: Stage, path: Str) -> Lookup {
   // It ends as Linux would. It follows the same links too, but stops as soon as a circle closes.
   claim is_same_walk(result.links, result.end, resolved(stage, path))
   claim if result.end is :found(at, entry) {
-    entry_at(stage, at) == entry and entry is not :link(_)
+    entry_at(stage, at) == entry and entry is :folder | :file(_) | :special
   }
 
   claim every link in result.links { entry_at(stage, link.path) == :link(link.target) }
@@ -92,7 +92,7 @@ fn walk(stage: Stage, path: Str, edit links: List<Link>) -> End {
   // What's found is in the stage, and a lookup never stops at a link.
   claim if result is :found(at, entry) { entry_at(stage, at) == entry }
   claim if result is :found(at, :file(file)) { stage.entry(at) == :file(file) }
-  claim result is not :found(_, :link(_))
+  claim result is not :found(_, :link(_) | :unseen)
   claim terminates
 
   if path.is_empty() {

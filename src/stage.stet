@@ -95,8 +95,19 @@ pub fn child_of(folder: Str, name: Str) -> Text {
 
 // The root is its own parent, which is what keeps `..` inside the staged folder.
 pub fn parent_of(path: Str) -> Str {
-  (folder, _) = path.cut_last('/')
-  if folder.is_empty() { "/" } else { folder }
+  claim result == "/" or result.size < path.size
+  claim every folder: Text {
+    if path != "/" {
+      is_below(path, folder) == (folder == result or is_below(result, folder))
+    }
+  }
+
+  (folder, name) = path.cut_last('/')
+  if folder.is_empty() or name is none { "/" } else { folder }
+}
+
+pub spec fn is_below(path: [u8], folder: [u8]) -> Bool {
+  path != "/" and (folder == "/" or folder.size > 0 and path.starts_with(folder + "/"))
 }
 
 pub fn name_of(path: Str) -> Str {
@@ -108,7 +119,7 @@ pub fn name_of(path: Str) -> Str {
 
 expect name_of(each("/usr/bin/env", "env")) == "env"
 expect parent_of("/usr/bin") == "/usr"
-expect parent_of(each("/usr", "/")) == "/"
+expect parent_of(each("/usr", "/", "usr")) == "/"
 
 expect content_of("#!/bin/sh\necho\n") == :script("#!/bin/sh\n".bytes)
 expect content_of("\n#!/bin/sh") == :script("\n#!/bin/sh".bytes)

@@ -1,7 +1,8 @@
 // Judges every script in the stage.
-import ./census { take_census }
+import ./census { is_surveyed, looks_like_script, take_census }
 import ./chain { Cause }
 import ./launch { Prediction }
+import ./linux_start { starts }
 import ./ranking { Credit }
 import ./remedy
 import ./repair { Repair }
@@ -24,6 +25,18 @@ pub fn take_survey(stage: Stage, places: [Text], search_path: Str) -> Survey use
     finding.prediction == launch.predict(stage, search_path, finding.script)
   }
 
+  // So no script file below a place goes unjudged, and none is said to start unless it would.
+  claim every path, entry in stage.entries {
+    if looks_like_script(entry) and is_surveyed(stage, places, path) {
+      any finding in result.findings {
+        finding.script == path
+          and (finding.prediction.stop is none) == starts(stage, search_path, path)
+      }
+    }
+  }
+
+  claim result.broken_links == take_census(stage, places).broken_links
+  claim result.unreadable == take_census(stage, places).unreadable
   claim every credit in result.credits {
     ranking.is_earned(stage, search_path, result.findings, credit)
   }
@@ -70,6 +83,9 @@ pub fn Survey.outcome(self) -> Outcome {
   claim (result == :all_start)
     == (@findings.all(finding => finding.prediction.stop is none)
       and @broken_links.size + @unreadable.size == 0)
+
+  claim (result == :some_doomed)
+    == @findings.any(finding => finding.prediction.stop is some(:doomed(_)))
 
   if @findings.any(finding => finding.is_doomed()) { return :some_doomed }
   if @findings.any(finding => finding.is_unknown()) { return :incomplete }

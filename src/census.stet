@@ -59,7 +59,7 @@ pub fn take_census(stage: Stage, places: [Text]) -> Census {
       :found(target, :file(file)) => if is_script(file) { scripts.add(target) }
       :found(_, _) => {}
       :unseen(target) => if not is_filled_at_boot(target) { unreadable.add(target) }
-      :missing(_) | :not_folder(_) | :circular(_) | :too_many_links | :name_too_long =>
+      :missing(_) | :not_folder(_) | :circular(_) | :too_many_links(_) | :name_too_long =>
         broken_links.add(path)
     }
   }

@@ -209,7 +209,7 @@ fn open(stage: Stage, name: Str, named_by: Source, edit chain: Chain) -> (Text, 
     }
     :not_folder(path) => fail doomed(:not_folder, path)
     :circular(circle) => fail doomed(:circular_links, circle.link, found.end.vacancy())
-    :too_many_links => fail doomed(:too_many_links, name)
+    :too_many_links(_) => fail doomed(:too_many_links, name)
     :name_too_long => fail doomed(:name_too_long, name)
     :unseen(path) if is_filled_at_boot(path) => fail unknown(:filled_at_boot, path)
     :unseen(path) => fail unknown(:unreadable, path)

@@ -18,7 +18,7 @@ pub type End =
   | missing(Gap)
   | not_folder(Text)
   | circular(Circle)
-  | too_many_links
+  | too_many_links(Text)  // The link that was one too many.
   | name_too_long
   | unseen(Text)
 
@@ -37,9 +37,9 @@ pub data Circle {
 pub fn Lookup.visited(self) -> List<Text> {
   var paths = @links.map(link => link.path)
   match @end {
-    :found(path, _) | :not_folder(path) | :unseen(path) => paths.push(path)
+    :found(path, _) | :not_folder(path) | :too_many_links(path) | :unseen(path) => paths.push(path)
     :missing(gap) => paths.push(gap.wanted)
-    :circular(_) | :too_many_links | :name_too_long => {}
+    :circular(_) | :name_too_long => {}
   }
 
   paths
@@ -78,7 +78,7 @@ spec fn is_same_walk(links: [Link], end: End, walk: Walk) -> Bool {
     :found(path, _) => walk.end == :found(path.bytes)
     :missing(_) => walk.end == :failed(:no_entry)
     :not_folder(_) => walk.end == :failed(:not_folder)
-    :circular(_) | :too_many_links => walk.end == :failed(:too_many_links)
+    :circular(_) | :too_many_links(_) => walk.end == :failed(:too_many_links)
     :name_too_long => walk.end == :failed(:name_too_long)
     :unseen(_) => walk.end == :failed(:unseen)
   }
@@ -159,7 +159,7 @@ fn walk(stage: Stage, path: Str, edit links: List<Link>) -> End {
           return :circular(Circle { link, could_be_file: not has_names(pending) })
         }
 
-        if links.size >= max_links { return :too_many_links }
+        if links.size >= max_links { return :too_many_links(child) }
         proof link_opens(stage, folders, name)
         spec followed = links.map(link => link.path.bytes) + [child.bytes]
         links.push(Link { path: child, target })

@@ -66,7 +66,7 @@ test "forty links are followed, and no more" {
   }
 
   expect resolve(staged, "/40").end == :found("/0", program())
-  expect resolve(staged, "/41").end == :too_many_links
+  expect resolve(staged, "/41").end == :too_many_links("/1")
 }
 
 table Name | text: Str {

@@ -74,6 +74,17 @@ test "one execute bit serves all of a file's hard links" {
   ]) == [credit(:make_executable, "/ash", revived: ["/etc/1", "/etc/2"])]
 }
 
+test "a repair is credited with a script whose 41st link it replaces" {
+  var staged =
+    stage_of([("/etc/1", script("#!/0\n")), ("/etc/2", script("#!/40\n")), ("/0", link("0"))])
+  for count in 1..=40 {
+    staging.add_entry(edit staged, "/{count}", link("{count - 1}"))
+  }
+
+  expect survey.take_survey(staged, ["/etc"], "").credits[0]
+    == credit(:put_program, "/0", revived: ["/etc/1", "/etc/2"])
+}
+
 test "no program is proposed for a folder that's filled at boot, even if that isn't staged" {
   folder = each("/dev", "/proc", "/run", "/sys")
   result = survey.take_survey(stage_of([("/etc/1", script("#!{folder}/sh\n"))]), ["/etc"], "")

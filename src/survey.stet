@@ -25,6 +25,13 @@ pub fn take_survey(stage: Stage, places: [Text], search_path: Str) -> Survey use
     finding.prediction == launch.predict(stage, search_path, finding.script)
   }
 
+  // The repairs that a script needs are enough, and none of them is spare.
+  claim every finding in result.findings {
+    if finding.needs is some(repairs) {
+      remedy.are_needed(stage, search_path, finding.script, repairs)
+    }
+  }
+
   // So no script file below a place goes unjudged, and none is said to start unless it would.
   claim every path, entry in stage.entries {
     if looks_like_script(entry) and is_surveyed(stage, places, path) {
@@ -55,6 +62,9 @@ pub fn take_survey(stage: Stage, places: [Text], search_path: Str) -> Survey use
 
 fn judge(stage: Stage, search_path: Str, script: Str) -> Finding {
   claim result.script == script and result.prediction == launch.predict(stage, search_path, script)
+  claim if result.needs is some(repairs) {
+    result.is_doomed() and remedy.are_needed(stage, search_path, script, repairs)
+  }
 
   prediction = launch.predict(stage, search_path, script)
   is_doomed = prediction.stop is some(:doomed(_))

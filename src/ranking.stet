@@ -1,8 +1,8 @@
 // Credits each repair with the scripts that it would bring back alone, and ranks the repairs.
 import ./launch { predict }
-import ./remedy
+import ./remedy { starts_after }
 import ./repair { Repair }
-import ./stage { Stage, parent_of }
+import ./stage { Stage, is_below, parent_of }
 import ./survey { Finding }
 
 pub data Credit {
@@ -18,11 +18,38 @@ pub fn rank_repairs(stage: Stage, search_path: Str, findings: [Finding]) -> List
     result[index - 1].revived.size >= result[index].revived.size
   }
 
+  claim every credit in result { is_full_account(stage, search_path, findings, credit) }
+
+  // Every repair that a script needs is ranked, once.
+  claim every finding in findings {
+    every repair in needs_of(finding) {
+      if needs_of(finding).size > 1 or starts_after(stage, search_path, finding.script, [repair]) {
+        any credit in result { credit.repair == repair }
+      }
+    }
+  }
+
+  claim result.all_distinct(credit => credit.repair)
+  claim terminates
+
   visitors = visitors_by_path(findings)
+  proposed = proposals(stage, findings)
   var credits = List<Credit>()
-  for repair, needed_by in proposals(stage, findings) {
-    affected = affected_by(repair, visitors)
-    credit = assess(stage, search_path, repair, findings, affected, needed_by)
+  for repair, demand in proposed {
+    invariant every credit in credits { not _rest.has(credit.repair) }
+    invariant every finding in findings {
+      every needed in needs_of(finding) {
+        if not _rest.has(needed)
+            and (needs_of(finding).size > 1
+              or starts_after(stage, search_path, finding.script, [needed])) {
+          any credit in credits { credit.repair == needed }
+        }
+      }
+    }
+
+    affected = affected_by(repair, visitors, demand.sole)
+    credit = assess(stage, search_path, repair, findings, affected, demand.helped)
+    prove is_full_account(stage, search_path, findings, credit)
     if credit.revived.size + credit.helped.size > 0 { credits.push(credit) }
   }
 
@@ -48,22 +75,114 @@ pub spec fn is_earned(stage: Stage, search_path: Str, findings: [Finding], credi
   }
 }
 
-// Returns every repair worth trying, with the scripts that need it along with others.
-fn proposals(stage: Stage, findings: [Finding]) -> Map<Repair, List<Text>> {
-  var proposed = Map<Repair, List<Text>>()
-  for finding in findings {
+// No script is listed twice, none is wrongly said to be stopped, and none is left out of either
+// list if the repair concerns it. That a repair changes nothing for the rest is only tested.
+pub spec fn is_full_account(
+  stage: Stage,
+  search_path: Str,
+  findings: [Finding],
+  credit: Credit,
+) -> Bool {
+  has_no_false_harm(stage, search_path, findings, credit)
+    and (has_no_repeats(credit) or not findings.all_distinct(finding => finding.script))
+    and every finding in findings {
+      if concerns(credit.repair, finding) { is_accounted_for(stage, search_path, finding, credit) }
+    }
+}
+
+spec fn has_no_false_harm(
+  stage: Stage,
+  search_path: Str,
+  findings: [Finding],
+  credit: Credit,
+) -> Bool {
+  every script in credit.harmed {
+    not starts_after(stage, search_path, script, [credit.repair])
+      and any finding in findings { finding.script == script and finding.prediction.stop is none }
+  }
+}
+
+spec fn has_no_repeats(credit: Credit) -> Bool {
+  credit.revived.all_distinct(script => script) and credit.harmed.all_distinct(script => script)
+}
+
+spec fn is_accounted_for(stage: Stage, search_path: Str, finding: Finding, credit: Credit) -> Bool {
+  if starts_after(stage, search_path, finding.script, [credit.repair]) {
+    finding.prediction.stop is not some(:doomed(_)) or credit.revived.has(finding.script)
+  } else {
+    finding.prediction.stop is not none or credit.harmed.has(finding.script)
+  }
+}
+
+// The repair is all that the script needs, or changes a path that its prediction looked at.
+spec fn concerns(repair: Repair, finding: Finding) -> Bool {
+  needs_of(finding) == [repair]
+    or any path in finding.prediction.chain.visited { changes(repair, path) }
+}
+
+spec fn changes(repair: Repair, path: [u8]) -> Bool {
+  path != "/"
+    and (path == repair.path or repair.action == :put_program and is_below(repair.path, path))
+}
+
+pub spec fn needs_of(finding: Finding) -> [Repair] {
+  if finding.prediction.stop is some(:doomed(_)) { finding.needs else [] } else { [] }
+}
+
+data Demand {
+  sole: List<Size> = [],    // The positions of the findings that need just this repair.
+  helped: List<Text> = [],  // The scripts that need it along with others.
+}
+
+spec fn is_demanded(
+  proposed: Map<Repair, Demand>,
+  index: Int,
+  finding: Finding,
+  repair: Repair,
+) -> Bool {
+  proposed.get(repair) is some(demand)
+    and if needs_of(finding).size > 1 {
+      demand.helped.has(finding.script)
+    } else {
+      demand.sole.has(index)
+    }
+}
+
+spec fn are_demanded(proposed: Map<Repair, Demand>, findings: [Finding], count: Int) -> Bool {
+  every index, finding in findings {
+    every repair in needs_of(finding) {
+      index >= count or is_demanded(proposed, index, finding, repair)
+    }
+  }
+}
+
+// Returns every repair worth trying.
+fn proposals(stage: Stage, findings: [Finding]) -> Map<Repair, Demand> {
+  claim are_demanded(result, findings, findings.size)
+
+  var proposed = Map<Repair, Demand>()
+  for index, finding in findings {
+    invariant are_demanded(proposed, findings, index)
+
     if not finding.is_doomed() { continue }
     if finding.needs is some(repairs) {
-      for repair in repairs {
-        edit needed_by = proposed.get_or_insert(repair, [])
-        if repairs.size > 1 { needed_by.push(finding.script) }
+      for done, repair in repairs {
+        invariant are_demanded(proposed, findings, index)
+        invariant every earlier in repairs[..done] {
+          is_demanded(proposed, index, finding, earlier)
+        }
+
+        edit demand = proposed.get_or_insert(repair, Demand {})
+        if repairs.size > 1 { demand.helped.push(finding.script) } else { demand.sole.push(index) }
       }
     }
 
     // A later file on the search path may be easier to mend than the first.
     for step in finding.prediction.chain.steps {
+      invariant are_demanded(proposed, findings, index + 1)
+
       if step is :passed_over(obstacle) and remedy.repair_for(stage, obstacle) is some(repair) {
-        _ = proposed.get_or_insert(repair, [])
+        _ = proposed.get_or_insert(repair, Demand {})
       }
     }
   }
@@ -73,6 +192,12 @@ fn proposals(stage: Stage, findings: [Finding]) -> Map<Repair, List<Text>> {
 
 // Maps each path to the positions of the findings that depend on it.
 fn visitors_by_path(findings: [Finding]) -> Map<Text, List<Size>> {
+  claim every index, finding in findings {
+    every path in finding.prediction.chain.visited {
+      result.get(path) is some(indexes) and indexes.has(index)
+    }
+  }
+
   var visitors = Map<Text, List<Size>>()
   for index, finding in findings {
     for path in finding.prediction.chain.visited { visitors.get_or_insert(path, []).push(index) }
@@ -83,9 +208,29 @@ fn visitors_by_path(findings: [Finding]) -> Map<Text, List<Size>> {
 
 // Trying every repair on every script would take quadratic time. A repair can only matter to those
 // that visited its path, or that wanted a folder which it makes.
-fn affected_by(repair: Repair, visitors: Map<Text, List<Size>>) -> List<Size> {
-  var affected = List<Size>(), path = repair.path[..]
+fn affected_by(repair: Repair, visitors: Map<Text, List<Size>>, sole: [Size]) -> List<Size> {
+  claim every path, indexes in visitors {
+    if changes(repair, path) {
+      every index in indexes { result.has(index) }
+    }
+  }
+
+  claim every index in sole { result.has(index) }
+  claim result.all_distinct(index => index)
+
+  var affected = copy sole, path = repair.path[..]
   while path != "/" {
+    decreases if path == "/" { 0 } else { path.size + 1 }
+    invariant repair.action == :put_program or path == repair.path
+    invariant every index in sole { affected.has(index) }
+    invariant every visited, indexes in visitors {
+      if changes(repair, visited)
+          and visited != path
+          and not (repair.action == :put_program and is_below(path, visited)) {
+        every index in indexes { affected.has(index) }
+      }
+    }
+
     if visitors.get(path) is some(indexes) { affected.extend(indexes) }
     if repair.action != :put_program { break }
     path = parent_of(path)
@@ -105,14 +250,32 @@ fn assess(
   needed_by: [Text],
 ) -> Credit {
   claim is_earned(stage, search_path, findings, result)
+  claim result.repair == repair and result.helped == needed_by
+  claim has_no_false_harm(stage, search_path, findings, result)
+  claim every index in affected {
+    index < findings.size and is_accounted_for(stage, search_path, findings[index], result)
+  }
+
+  claim if affected.all_distinct(index => index)
+      and findings.all_distinct(finding => finding.script) {
+    has_no_repeats(result)
+  }
 
   repaired = stage.after([repair])
   var revived = List<Text>(), harmed = List<Text>()
-  for index in affected {
+  for done, index in affected {
+    invariant every script in revived {
+      any at in affected[..done] { findings.get(at)?.script == script }
+    }
+
+    invariant every script in harmed {
+      any at in affected[..done] { findings.get(at)?.script == script }
+    }
+
     finding = findings[index]
-    starts_after = predict(repaired, search_path, finding.script).stop is none
-    if finding.is_doomed() and starts_after { revived.push(finding.script) }
-    if finding.starts() and not starts_after { harmed.push(finding.script) }
+    would_start = predict(repaired, search_path, finding.script).stop is none
+    if finding.is_doomed() and would_start { revived.push(finding.script) }
+    if finding.starts() and not would_start { harmed.push(finding.script) }
   }
 
   Credit { repair, revived, harmed, helped: needed_by }

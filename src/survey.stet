@@ -28,7 +28,7 @@ pub fn take_survey(stage: Stage, places: [Text], search_path: Str) -> Survey use
   // The repairs that a script needs are enough, and none of them is spare.
   claim every finding in result.findings {
     if finding.needs is some(repairs) {
-      remedy.are_needed(stage, search_path, finding.script, repairs)
+      finding.is_doomed() and remedy.are_needed(stage, search_path, finding.script, repairs)
     }
   }
 
@@ -40,6 +40,25 @@ pub fn take_survey(stage: Stage, places: [Text], search_path: Str) -> Survey use
           and (finding.prediction.stop is none) == starts(stage, search_path, path)
       }
     }
+  }
+
+  // A script that needs just one repair is brought back by it in the ranking.
+  claim every finding in result.findings {
+    if finding.needs is some([repair]) {
+      any credit in result.credits {
+        credit.repair == repair and credit.revived.has(finding.script)
+      }
+    }
+  }
+
+  claim every credit in result.credits {
+    ranking.is_full_account(stage, search_path, result.findings, credit)
+  }
+
+  // The order is by how many scripts are brought back, and no script counts twice.
+  claim every credit in result.credits { credit.revived.all_distinct(script => script) }
+  claim every index in 1..result.credits.size {
+    result.credits[index - 1].revived.size >= result.credits[index].revived.size
   }
 
   claim result.broken_links == take_census(stage, places).broken_links
@@ -56,12 +75,21 @@ pub fn take_survey(stage: Stage, places: [Text], search_path: Str) -> Survey use
     findings.push(judge(stage, search_path, script))
   }
 
+  prove every script in census.scripts {
+    any finding in findings { finding.script == script }
+  }
+
+  prove every finding in findings {
+    (finding.prediction.stop is none) == starts(stage, search_path, finding.script)
+  }
+
   credits = ranking.rank_repairs(stage, search_path, findings)
   Survey { findings, credits, broken_links: census.broken_links, unreadable: census.unreadable }
 }
 
 fn judge(stage: Stage, search_path: Str, script: Str) -> Finding {
   claim result.script == script and result.prediction == launch.predict(stage, search_path, script)
+  claim (result.prediction.stop is none) == starts(stage, search_path, script)
   claim if result.needs is some(repairs) {
     result.is_doomed() and remedy.are_needed(stage, search_path, script, repairs)
   }

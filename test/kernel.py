@@ -3,16 +3,19 @@
 
 Each system is built twice. The copy in stage/ is surveyed. The copy in live/ has its own location
 in front of every absolute path, and its scripts are really started. Then each ranked repair is
-really made, to see which scripts come back.
+really made, to see which scripts come back, and so is each script's list of needs. Every chain is
+compared, line by line, with the one that chains.py works out.
 
 Usage: kernel.py [number of systems]
 """
-import collections, errno, os, random, re, shutil, subprocess, sys
+import collections, errno, functools, os, random, re, shutil, subprocess, sys
+import chains
 
 PROGRAM = os.environ["PROGRAM"]
 LIVE = os.path.abspath("live").encode()
 TRUE, ENV = (open(shutil.which(name), "rb").read() for name in ("true", "env"))
 LOADER = re.search(rb"/lib[^\0]*/ld-[^\0]*", TRUE).group()
+BASE = {b"/true": ("program", TRUE, 0o755), b"/env": ("program", ENV, 0o755)}
 SPOTS = [b"/s/1", b"/s/2", b"/s/3", b"/s/4", b"/a/py", b"/b/py", b"/a/sh", b"/b/sh"]
 
 ERRORS = {
@@ -94,8 +97,7 @@ def put(top, root, path, entry):
 
 def build(top, root, system):
     shutil.rmtree(top, ignore_errors=True)
-    base = {b"/true": ("program", TRUE, 0o755), b"/env": ("program", ENV, 0o755)}
-    for path, entry in {**base, **system}.items():
+    for path, entry in {**BASE, **system}.items():
         put(top, root, path, entry)
 
 
@@ -144,8 +146,18 @@ def start(script, should_start):
         return error.errno
 
 
+def shown_lines(chain):
+    """Leaves out the needs, and the words that follow the name of what's blamed."""
+    lines = [line[4:] for line in chain.splitlines() if not line.startswith("    NEEDS: ")]
+    return [re.sub(r"^((?:FAILS:|UNKNOWN:|env moves on, since) \S+) .*", r"\1", line) for line in lines]
+
+
 def check(label, system, tally):
     report, scripts, repairs = survey(system)
+    for script, (heading, chain) in scripts.items():
+        expected = chains.expected({**BASE, **system}, script, "/a:/b")
+        assert (heading, shown_lines(chain)) == expected, f"{label}: {script} should be {expected}\n{report}"
+
     known = {script: found for script, found in scripts.items() if found[0] != "Can't tell"}
     build(LIVE, LIVE, system)
     for script, (heading, chain) in known.items():
@@ -164,11 +176,18 @@ def check(label, system, tally):
             assert (outcome == "started") == should_start, f"{label}: {words}: {script} {outcome}\n{report}"
         tally[words.split()[0]] += 1
 
+    for script, (heading, chain) in known.items():
+        for needs in re.findall(r"^    NEEDS: (.*; .*)", chain, re.M):
+            build(LIVE, LIVE, functools.reduce(after_repair, needs.split("; "), system))
+            assert start(script, True) == "started", f"{label}: {script} needs more\n{report}"
+            tally["several needs"] += 1
+
 
 tally = collections.Counter()
 check("the limits", system_at_the_limits(), tally)
 for seed in range(int(sys.argv[1]) if len(sys.argv) > 1 else 60):
     check(f"seed {seed}", random_system(random.Random(seed)), tally)
 print(dict(tally))
-for kind in ["Will start", "Broken link", "Circular wrappers", "make", "convert", "remove", "add", "put", "give"]:
+for kind in ["Will start", "Broken link", "Circular wrappers", "make", "convert", "remove", "add", "put", "give",
+             "several needs"]:
     assert tally[kind] > 0, f"no system had the case {kind}"

@@ -62,12 +62,15 @@ fn Command.take_options(edit self) {
 
     option = @take_word()
     if text_to_split(option) is some(text) {
-      @arguments = split(text) + @arguments
+      // With nothing joined to it, the option takes the next word.
+      words = if option is "-S" | "-vS" { split(@take_word()) } else { split(text) }
+      @arguments = words + @arguments
       @uses_split = true
       continue
     }
 
     match option {
+      "--" if @arguments.first() == "-" => {}
       "--" => return
       "-" => {
         @search_path = fallback_path

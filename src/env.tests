@@ -13,10 +13,16 @@ test "-S splits at white space, and keeps quoted words together" {
   expect command_for("-S python3\r").name == "python3"
 }
 
+test "a second -S splits the word that follows it" {
+  expect command_for(each("-S -S 'py -u'", "-S -vS 'py -u'")).name == "py"
+  expect command_for("-S -S 'X=a b' py").name == "b"
+}
+
 test "options and assignments may change the search path" {
   expect command_for("-S -u HOME -- LANG=C sh").search_path is none
   expect command_for("-S -i PATH=/a:/b sh").search_path == "/a:/b"
-  expect command_for(each("-S -i sh", "-S - sh", "-S -u PATH sh")).search_path == "/bin:/usr/bin"
+  expect command_for(each("-S -i sh", "-S - sh", "-S -- - sh", "-S -u PATH sh")).search_path
+    == "/bin:/usr/bin"
   expect command_for("-S sh PATH=/a").search_path is none
 }
 

@@ -1,5 +1,5 @@
 import ./chain
-import ./repair { Action }
+import ./repair { Action, repair_of }
 import ./stage { Entry, File }
 import ./staging { link, program, script, stage_of, without_execute_bit }
 
@@ -160,11 +160,45 @@ test "credits match trying every repair on every script" (things: List<(Spot, Th
     }
 
     expect (ranked.revived, ranked.harmed) == (revived, harmed)
+    expect ranked.helped
+      == result.findings
+        .filter(
+          finding => finding.needs is some(needs) and needs.size > 1 and needs.has(ranked.repair)
+        )
+        .map(finding => finding.script)
   }
 
   for finding in result.findings {
     repairs = finding.needs else continue
     expect predict(staged.after(repairs), "/a:/b", finding.script).stop is none
     for repair in repairs { expect result.credits.any(ranked => ranked.repair == repair) }
+  }
+}
+
+const repair_paths: List<Text> = Spot.all.map(spot => spot.path) + ["/a/new", "/a/py/new", "/b"]
+
+// The claims on credits leave this out, and `affected_by` relies on it.
+test "a repair changes nothing for a script that it isn't tried on" (
+  things: List<(Spot, Thing, Bool)>,
+  has_hard_link: Bool,
+) {
+  var staged = random_stage(things)
+  if has_hard_link and staged.entry("/a/py") is some(:file(file)) {
+    staging.add_entry(edit staged, "/etc/3", :file(File { ..file, first_name: "/a/py" }))
+  }
+
+  findings = survey.take_survey(staged, ["/"], "/a:/b").findings
+  visitors = visitors_by_path(findings)
+  for action in Action.all {
+    for path in repair_paths {
+      if staged.entry(path) == :folder { continue }
+      repair = repair_of(staged, action, path)
+      affected = affected_by(repair, visitors, [])
+      for index, finding in findings {
+        if affected.has(index) { continue }
+        stop = predict(staged.after([repair]), "/a:/b", finding.script).stop
+        expect (stop is none) == finding.starts()
+      }
+    }
   }
 }

@@ -34,6 +34,9 @@ fn summary(findings: [Finding]) -> Text {
 }
 
 fn causes_by_count(findings: [Finding]) -> List<Cause> {
+  // Each cause gets one section, so no doomed script is left out or shown twice.
+  claim every cause: Cause { result.count_of(cause) == 1 }
+
   Cause.all.sorted_by(cause => -findings.count(finding => finding.is_doomed_by(cause)))
 }
 
@@ -139,3 +142,5 @@ expect escaped(system.decode_file_name(['a', 0xff])) == `a\xff`
 test "nothing that's unsafe to print gets through" (name: List<u8>) {
   for char in escaped(system.decode_file_name(name)).chars { expect not char.is_unsafe_to_print() }
 }
+
+expect Cause.all.all(cause => Cause.all.count(other => other.heading == cause.heading) == 1)

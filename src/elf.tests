@@ -26,3 +26,8 @@ test "damage never leads to a read outside the file" (changes: List<(u8, u8)>, i
   for (position, byte) in changes { bytes[Int(position) % bytes.size] = byte }
   _ = program_in(bytes)
 }
+
+test "a loader's name has 1 to 4,095 bytes" {
+  expect program_in(elf_bytes("x".repeat(each(1, 4095)))) is not none
+  expect program_in(elf_bytes("x".repeat(each(0, 4096)))) is none
+}

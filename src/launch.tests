@@ -175,3 +175,19 @@ test "a dynamic program needs a loader that may be executed" {
     .is_doomed_by(:bad_loader, "/ld")
   expect prediction("#!/env py\n", [("/a/py", program("/ld")), ("/b/py", program())]).stop is none
 }
+
+test "a loader that can't be read isn't guessed" {
+  locked = Entry.file(File { is_executable: true, content: :unreadable })
+  expect prediction("#!/py\n", [("/py", program("/ld")), ("/ld", locked)])
+    .is_unknown_by(:unreadable, "/ld")
+}
+
+test "an empty folder on the search path is the root" {
+  text = "#!/env -S PATH=" + each("", ":/a", "/a:", "/a::/b") + " py\n"
+  expect prediction(text, [("/py", program())]).chain.steps.last() == :program("/py")
+}
+
+test "a name that's too long ends env's search" {
+  entries = [("/a/py", link("x".repeat(256))), ("/b/py", program())]
+  expect prediction("#!/env py\n", entries).is_doomed_by(:name_too_long, "/a/py")
+}

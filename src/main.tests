@@ -112,6 +112,50 @@ test "what can't be judged withholds the all-clear" with scenarios {
   })
 }
 
+test "so does a broken link or an unreadable file, which is listed" with scenarios {
+  with_stage([("/a", "#!/bin/sh\n")], () => {
+    summary = "1 script: 1 will start, 0 won't.\n\n"
+    listing = if each(true, false) {
+      file_details.make_symlink("gone", "stage/b")
+      "== Broken links that may have been scripts (1) ==\n/b\n"
+    } else {
+      write_file("stage/b", "#!/gone\n")
+      file_details.chmod("stage/b", 0)
+      "== Unreadable, and may hide scripts (1) ==\n/b\n"
+    }
+
+    expect run_command("stage") == CommandResult { exit_code: 3, stdout: summary + listing }
+  })
+}
+
+test "a chain shows links, hard links, the loader and each of env's attempts" with scenarios {
+  files: List<(Str, [u8])> = [
+    ("/start", "#!/bin/env py\n"),
+    ("/bin/env", elf_bytes()),
+    ("/a/python", elf_bytes("/lib/ld")),
+  ]
+  with_stage(files, () => {
+    file_details.make_hard_link("stage/a/python", "stage/bin/python")
+    file_details.make_symlink("python", "stage/bin/py")
+    expect run_command("stage --path /a:/bin").stdout.ends_with("""
+      == Missing loader (1) ==
+      /start
+          /start begins #!/bin/env py
+          /bin/env is a program
+          env looks for "py" in /a:/bin
+          env tries /bin/py
+          /bin/py is a link to python
+          /bin/python is the same file as /a/python
+          /bin/python is a program
+          it needs the loader /lib/ld
+          env moves on, since /lib/ld doesn't exist
+          FAILS: /lib/ld doesn't exist
+          NEEDS: put a working program at /lib/ld
+
+      """)
+  })
+}
+
 test "a script that was saved as UTF-16 isn't missed" with scenarios {
   with_stage(
     [("/a", concat([[0xff, 0xfe], "#!/bin/sh\n".bytes.flat_map(byte => [byte, 0])]))],

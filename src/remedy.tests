@@ -66,3 +66,7 @@ test "a repair that a later one makes pointless is dropped" {
 test "nothing is promised if what's behind an obstacle can't be seen" {
   expect needs(without_execute_bit(script("#!/run/py\n")), [("/run", :unseen)]) is none
 }
+
+test "the search for repairs ends if one doesn't clear its obstacle" {
+  expect needs(script("#!/env -S /env 'py -u'\n")) is none
+}

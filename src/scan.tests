@@ -1,6 +1,7 @@
 import file_details
 import system { FakeDisk }
-import ./staging { link, script, stage_of, without_execute_bit }
+import ./survey
+import ./staging { elf_bytes, link, script, stage_of, without_execute_bit }
 
 with Fs, Disk, FileInfo, FileControl = FakeDisk.new()
 
@@ -45,4 +46,16 @@ test "a staged folder that can't be listed is a failure" {
   file_details.chmod("root", 0)
   expect read_stage("root") fails io.Error { reason: :denied, .. }
   expect read_stage("absent") fails io.Error { reason: :missing, .. }
+}
+
+test "a failing disk never hides a doomed script behind the all-clear" {
+  Fs.files["root/bin/sh"] = elf_bytes()
+  Fs.files["root/etc/fine"] = "#!/bin/sh\n".bytes
+  Fs.files["root/etc/rc/doomed"] = "#!/bin/gone\n".bytes
+  file_details.chmod("root/bin/sh", 0o755)
+  file_details.chmod("root/etc/fine", 0o755)
+  simulate(() => {
+    staged = read_stage("root") catch _ { return }  // Then there's no report at all.
+    expect survey.take_survey(staged, ["/"], "").outcome() != :all_start
+  })
 }

@@ -58,7 +58,6 @@ fn Command.take_options(edit self) {
 
   while @arguments.first()?.starts_with("-") else false {
     decreases length_of(@arguments)
-    invariant length_of(@arguments) <= length_of(old @arguments)
 
     option = @take_word()
     if text_to_split(option) is some(text) {

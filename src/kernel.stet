@@ -56,10 +56,10 @@ pub fn execute(stage: Stage, name: Str, edit chain: Chain) -> List<Loaded> {
   spec var trail: [[u8]] = []
   loop {
     invariant execve(stage, name) == loading(stage, called_as, as_modeled(loaded), trail)
-    invariant is_way_to(stage, as_modeled(loaded), called_as)
     invariant trail_of(chain.steps) == trail_of(old chain.steps) + trail
-    invariant (old chain.steps).is_prefix_of(chain.steps)
-    invariant if are_true(stage, old chain.steps) { are_true(stage, chain.steps) }
+
+    // This is what makes a script that's met again a true circle.
+    invariant is_way_to(stage, as_modeled(loaded), called_as)
 
     named_by: Source = if loaded.last() is some(script) { :line_of(script.path) } else { :caller }
     (path, file) = open(stage, called_as, named_by, edit chain)

@@ -221,8 +221,6 @@ fn affected_by(repair: Repair, visitors: Map<Text, List<Size>>, sole: [Size]) ->
   var affected = copy sole, path = repair.path[..]
   while path != "/" {
     decreases if path == "/" { 0 } else { path.size + 1 }
-    invariant repair.action == :put_program or path == repair.path
-    invariant every index in sole { affected.has(index) }
     invariant every visited, indexes in visitors {
       if changes(repair, visited)
           and visited != path

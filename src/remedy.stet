@@ -23,7 +23,6 @@ pub fn repairs_needed(stage: Stage, search_path: Str, script: Str) -> List<Repai
       repairs.is_empty() or repairs == [repair] and not starts_after(stage, search_path, script, [])
     }
 
-    prove if repairs.is_empty() { identical(stage.after(repairs), stage) }
     prediction = predict(stage.after(repairs), search_path, script)
     prove if repairs.is_empty() { prediction.stop == predict(stage, search_path, script).stop }
     stop = prediction.stop else return without_spares(stage, search_path, script, repairs)

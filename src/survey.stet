@@ -32,7 +32,7 @@ pub fn take_survey(stage: Stage, places: [Text], search_path: Str) -> Survey use
     }
   }
 
-  // So no script file below a place goes unjudged, and none is said to start unless it would.
+  // No script file below a place goes unjudged, and each is said to start just if it would.
   claim every path, entry in stage.entries {
     if looks_like_script(entry) and is_surveyed(stage, places, path) {
       any finding in result.findings {

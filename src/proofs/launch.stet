@@ -30,11 +30,12 @@ proof fn end_decides(stage: Stage, search_path: [u8], script: [u8], end: Int) {
 
   claim starts(stage, search_path, script) == (last.next is :started)
 
-  prove progress(stage, search_path, script, Turns { count: end }.count) == last
   prove every turns: Turns {
     if progress(stage, search_path, script, turns.count).next is :started { last.next is :started }
   } by {
     count = max(turns.count, 0)
+
+    // Whichever of the two comes first is final, so they agree.
     if count <= end {
       end_is_final(stage, search_path, script, count, end)
     } else {

@@ -58,7 +58,6 @@ proof fn more_names_run_out(
       budget - move.cost,
       less - move.cost,
     )
-    prove move.names + (names + more)[1..] == move.names + names[1..] + more
   }
 }
 
@@ -83,7 +82,6 @@ proof fn path_splits(names: [[u8]]) {
   claim path_of(names).parts('/') == [""] + names
 
   front = names[..names.size - 1]
-  parts_join(front.flat_map(name => "/" + name), '/', names[names.size - 1])
   if names.size > 1 { path_splits(front) }
 }
 
@@ -132,9 +130,7 @@ proof fn stay_open(
   if move_by(stage, folders, name) is some(move) and pending.last() is some(next) {
     below = pending[..pending.size - 1]
     if next is :name(later) {
-      prove [name] + rest + [later.bytes] == [name] + (rest + [later.bytes])
       stay_open(stage, links, folders, name, rest + [later.bytes], below)
-      prove move.names + rest + [later.bytes] == move.names + (rest + [later.bytes])
     } else {
       stay_open(stage, links[..links.size - 1], folders, name, rest, below)
       prove every budget in -1..=40 {
@@ -164,8 +160,6 @@ proof fn names_pushed(
   if names.last() is some(:name(name)) {
     front = names[..names.size - 1]
     names_pushed(stage, links, folders, above + [name.bytes], pending, front)
-    prove (pending + names)[..pending.size + names.size - 1] == pending + front
-    prove above + [name.bytes] + names_of(front) == above + names_of(names)
   }
 }
 
@@ -200,7 +194,6 @@ proof fn circle_runs_out(
 
   below = pending[..pending.size - 1]
   if pending[pending.size - 1] is :name(later) {
-    prove [name] + rest + [later.bytes] == [name] + (rest + [later.bytes])
     circle_runs_out(stage, links, folders, name, rest + [later.bytes], below)
   } else if links[links.size - 1] == path_of(folders + [name]) {
     link_opens(stage, folders, name)

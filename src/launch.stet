@@ -9,7 +9,9 @@ import ./kernel { Loaded, as_modeled }
 import ./linux_exec
 import ./linux_paths { entry_at, resolved }
 import ./linux_search { execvp }
-import ./linux_start { EnvStart, Next, Turns, after_lines, command_in, env_turn, progress, starts }
+import ./linux_start {
+  EnvStart, Next, Turns, after_lines, command_in, env_turn, meets_unseen, progress, starts,
+}
 import ./lookup
 import ./search
 import ./stage { Stage, name_of }
@@ -20,6 +22,7 @@ pub data Prediction { chain: Chain, stop: Stop? }
 pub fn predict(stage: Stage, search_path: Str, script: Str) -> Prediction {
   // A script is said to start just when it would, by way of links, wrappers, env and the loader.
   claim (result.stop is none) == starts(stage, search_path, script)
+  claim if meets_unseen(stage, search_path, script) { result.stop is some(:unknown(_)) }
 
   // The chain has each link, script and program that the start would pass, in order, and no others.
   claim is_whole_chain(stage, search_path, script, result.chain.steps, result.stop)
@@ -31,8 +34,8 @@ pub fn predict(stage: Stage, search_path: Str, script: Str) -> Prediction {
   Prediction { chain, stop: none }
 }
 
-// The steps go as far as the start does, and if that's into what can't be seen, nothing is guessed.
-// It says nothing of a circle's steps, which end where the circle closes.
+// The steps go as far as the start does. This says nothing of a circle's steps, which end where the
+// circle closes.
 spec fn is_whole_chain(
   stage: Stage,
   search_path: Str,
@@ -42,9 +45,7 @@ spec fn is_whole_chain(
 ) -> Bool {
   (stop is some(reason) and is_circle(reason)) or any turns: Turns {
     end = progress(stage, search_path, script, turns.count)
-    end.next is not :env(_)
-      and trail_of(steps) == end.trail
-      and (end.next is not :unseen or stop is some(:unknown(_)))
+    end.next is not :env(_) and trail_of(steps) == end.trail
   }
 }
 
@@ -54,6 +55,7 @@ data EnvCall { script: Text, words: List<Text>, search_path: Text, is_busybox: B
 fn launch(stage: Stage, search_path: Str, script: Str, edit chain: Chain) {
   proved require chain.steps.is_empty()
   claim succeeds == starts(stage, search_path, script)
+  claim if meets_unseen(stage, search_path, script) { fails :unknown(_) }
   claim if succeeds {
     is_whole_chain(stage, search_path, script, chain.steps, none)
   }

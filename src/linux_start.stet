@@ -26,6 +26,12 @@ pub spec fn starts(stage: Stage, search_path: [u8], script: [u8]) -> Bool {
   }
 }
 
+pub spec fn meets_unseen(stage: Stage, search_path: [u8], script: [u8]) -> Bool {
+  any turns: Turns {
+    progress(stage, search_path, script, turns.count).next is :unseen
+  }
+}
+
 pub spec fn progress(stage: Stage, search_path: [u8], script: [u8], turns: Int) -> Progress {
   if turns <= 0 {
     call = execve(stage, script)

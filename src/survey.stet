@@ -61,6 +61,14 @@ pub fn take_survey(stage: Stage, places: [Text], search_path: Str) -> Survey use
     result.credits[index - 1].revived.size >= result.credits[index].revived.size
   }
 
+  // What the other modules prove of these holds for the survey too.
+  claim every finding in result.findings {
+    if finding.is_doomed() {
+      finding.needs == remedy.repairs_needed(stage, search_path, finding.script)
+    }
+  }
+
+  claim result.credits == ranking.rank_repairs(stage, search_path, result.findings)
   claim result.broken_links == take_census(stage, places).broken_links
   claim result.unreadable == take_census(stage, places).unreadable
   claim every credit in result.credits {
@@ -90,6 +98,10 @@ pub fn take_survey(stage: Stage, places: [Text], search_path: Str) -> Survey use
 fn judge(stage: Stage, search_path: Str, script: Str) -> Finding {
   claim result.script == script and result.prediction == launch.predict(stage, search_path, script)
   claim (result.prediction.stop is none) == starts(stage, search_path, script)
+  claim if result.is_doomed() {
+    result.needs == remedy.repairs_needed(stage, search_path, script)
+  }
+
   claim if result.needs is some(repairs) {
     result.is_doomed() and remedy.are_needed(stage, search_path, script, repairs)
   }

@@ -29,9 +29,11 @@ proof fn end_decides(stage: Stage, search_path: [u8], script: [u8], end: Int) {
   require end >= 0, last.next is not :env(_)
 
   claim starts(stage, search_path, script) == (last.next is :started)
+  claim meets_unseen(stage, search_path, script) == (last.next is :unseen)
 
   prove every turns: Turns {
-    if progress(stage, search_path, script, turns.count).next is :started { last.next is :started }
+    next = progress(stage, search_path, script, turns.count).next
+    next is :env(_) or next == last.next
   } by {
     count = max(turns.count, 0)
 
@@ -49,7 +51,11 @@ proof fn ends_at(stage: Stage, search_path: Str, script: Str, turns: Int) {
 
   require turns >= 0
 
-  claim if end.next is not :env(_) { starts(stage, search_path, script) == (end.next is :started) }
+  claim if end.next is not :env(_) {
+    starts(stage, search_path, script) == (end.next is :started)
+      and meets_unseen(stage, search_path, script) == (end.next is :unseen)
+  }
+
   claim progress(stage, search_path, script, Turns { count: turns }.count) == end
 
   if end.next is not :env(_) { end_decides(stage, search_path, script, turns) }

@@ -8,6 +8,9 @@
   its first line is followed. An `exec` further down isn't.
 - **Who starts the scripts?** It's taken to be root, in the folder `/`, as at boot. So any one
   execute bit will do, and owners and folders' modes don't matter.
+- **Should a link into /dev, /proc, /run or /sys withhold the all-clear?** It doesn't today, since
+  nearly every system has some, such as /etc/mtab. So a startup script that's a link into /run is
+  judged only if it's named as a PLACE, and is then unknown.
 
 ## Rules that must always hold
 1. The survey runs nothing and changes nothing.
@@ -37,14 +40,19 @@
   of the first file by that name, unless a later one ends the search.
 - A carriage return in the interpreter's argument dooms the script, though a few interpreters, such
   as Perl, put up with it. After `env -S` it's only white space.
+- With old Mac line endings, a script's first line may be too long for Linux. That ends env's search,
+  though other carriage returns don't.
 - Any interpreter whose name or link target is `env` is taken to act as GNU's does. The survey
   follows `-S` with quotes, `-i`, `-u`, `-v` and `NAME=VALUE`. Other options, escapes and variables
-  make the script unknown. So do `-S` with a link to BusyBox, a command that has no `#!` line, and
-  an `env` that's a script whose own line goes through `env`.
+  make the script unknown. So do `-u` with a name that's empty or has `=`, `-S` with a link to
+  BusyBox, a command that has no `#!` line, and an `env` that's a script whose own line goes through
+  `env`.
 - /dev, /proc, /run and /sys are filled at boot, so they aren't read, and a chain into one is unknown,
   even if the stage has no such folder.
 - "A working program" is one that starts and needs nothing else. Every other repair edits a file in
   place, so it reaches all of the file's hard links, and is listed under the first of their names.
+- A NEEDS list has nothing spare, but it needn't be the shortest one. BUT STOPS also names a script
+  that would become unknown.
 - A command that's nowhere on the search path is proposed for /usr/bin if that's searched, or else
   for the first folder that could hold it.
 - Among repairs that bring back as many scripts, those that stop fewer come first, then those that

@@ -72,27 +72,61 @@ Mending the shell isn't credited with `/etc/sound`, since that has a carriage re
 
 ## What's proved
 
+The claims compare the survey with a plain model of Linux, in src/linux_*.stet. Below, "would" means
+"does in that model". The model knows nothing but the stage as it was scanned, and it counts a start
+that NOTES.md says isn't followed as no start.
+
 - The survey runs no program, writes no file and reads only below `STAGE`. The build and the runtime
   enforce that. All that comes after the scan works on a copy in memory.
-- When the kernel's part of a start is predicted to succeed, every script on the way and the program
-  at its end are in the stage and have an execute bit, and each is where the line before it leads.
-- Following links and `#!` lines always ends. That a circle through `env` ends is only tested.
-- A repair is credited with a script only if that's predicted to fail now, and to start after this
-  repair alone.
-- Repairs that are credited with more scripts come first.
-- Every script that's found gets a prediction, and the outcome is the all-clear just when they all
-  start and nothing was left unjudged.
+- **Paths.** A path leads to the file that it would with the stage as the root, or fails with the
+  same error. Neither `..` nor a link gets out.
+- **Lines.** A `#!` line is accepted just when Linux would find an interpreter in the file's bytes.
+  The interpreter is that word, and the argument is the rest of the line as far as Linux reads, give
+  or take blanks at its end.
+- **Predictions.** A script is said to start just when it would: through links, wrappers, `env` and
+  its search path, to a program and any loader that it names, all with execute bits. A start that
+  runs into something unreadable, or filled at boot, is unknown.
+- **Causes.** When one call of execve is predicted to fail, its cause stands for the error that
+  Linux would give. Which of the causes for that error is named, and what's blamed, is only tested.
+- **Chains.** A chain has the links, scripts and programs that the start would pass, in order, and no
+  others. It leaves out a loader that works, and folders of the search path that lack the command.
+  What it says of each link and line is so in the stage. For a circle, only that last part is proved.
+- **Circles.** Every prediction ends, even in a circle through `env`, and a script that's doomed by
+  a circle wouldn't start.
+- **Finding scripts.** No file with a `#!` in its first 256 bytes, behind nothing but a UTF-8
+  byte-order mark and white space, is taken for anything else. Every script below a place is judged,
+  once, as is each script that a link there leads to, and each place that isn't a folder. Nothing
+  else is. Broken links and unreadable files there are listed.
+- **The outcome** is the all-clear just when every script that's found starts, and nothing is listed
+  as broken or unreadable. It's "some won't" just when one is doomed.
+- **NEEDS.** A script would start after the repairs that it needs, and not if any one is left out. If
+  the repair of its reported obstacle is enough, that's the list.
+- **Credit.** A repair is credited with a script only if that's predicted to fail now, and to start
+  after this repair alone. BUT STOPS names only scripts that start now and wouldn't after it. Each
+  prediction notes the paths that it looked at, and neither list misses a script that noted the
+  repair's path. Every repair in a NEEDS list is ranked, once, and is credited with each script that
+  needs nothing else.
+- **Order.** Repairs that are credited with more scripts come first, and no script counts twice.
 
 ## What's only tested
 
-- That the predictions match Linux. test/kernel.py builds random systems, really starts their
-  scripts with this machine's kernel and `env`, and then really makes each ranked repair.
-- That a repair gets all the credit it's due, and names the scripts that it would stop.
-- Reading the disk, finding the scripts, reading their lines and programs' headers, and the report.
-- Size: test/large.py surveys 40,000 scripts, which takes about a second.
+- That the model matches Linux. test/kernel.py builds random systems, really starts their scripts
+  with this machine's kernel and `env`, and then really makes each ranked repair and NEEDS list.
+- How `env` reads its words, which the model takes from the code. test/env.py compares 1,000 random
+  lines with the real `env`.
+- What a repair would do to the stage, which the model takes from the code too.
+- That a repair changes nothing for the other scripts, and the count of those that it only helps.
+- That the search for a script's NEEDS ends, and finds a list where several repairs are needed.
+- A circle's chain, and the steps that tell of hard links, the loader and `env`'s attempts.
+  test/kernel.py compares each chain in its reports, line by line, with one from test/chains.py.
+- Reading the disk, even a failing one, and programs' headers. Telling text and UTF-16 scripts from
+  other data. That a link to something below an unreadable folder is listed.
+- The report's text, that it shows each doomed script once, and the exit codes.
+- Size: test/large.py surveys 40,000 scripts, which takes a second or two.
 
 ## What it doesn't check
 
 A script "starts" once its interpreter is loaded. The survey doesn't look at the rest of the script,
 at shared libraries other than the loader, or at whether a program suits the kiosk's processor. Nor
-does it know about `noexec` mounts, `binfmt_misc` or security modules. NOTES.md has the finer rules.
+does it know about `noexec` mounts, `binfmt_misc`, security modules or Linux's limit of 4,096 bytes
+on a whole path. NOTES.md has the finer rules.

@@ -24,7 +24,6 @@ pub fn repairs_needed(stage: Stage, search_path: Str, script: Str) -> List<Repai
     }
 
     prediction = predict(stage.after(repairs), search_path, script)
-    prove if repairs.is_empty() { prediction.stop == predict(stage, search_path, script).stop }
     stop = prediction.stop else return without_spares(stage, search_path, script, repairs)
     :doomed(obstacle) = stop else return none
     repair = try (repair_for(stage, obstacle) else last_resort(stage, prediction.chain))

@@ -165,9 +165,9 @@ proof fn every_turn_is_possible(stage: Stage, given: [u8], script: [u8], turns: 
       turn_is_possible(stage, given, start)
     }
   } else {
-    // The first start of env comes from a staged line, with the given search path.
     loading_is_staged(stage, script, [], [])
     if linux_exec.execve(stage, script).outcome is :loaded(files) {
+      // The first start of env comes from a staged line, with the given search path.
       lines_are_possible(stage, given, files, given)
     }
   }

@@ -44,6 +44,11 @@ test "a carriage return is blamed on the file that holds it" {
   expect prediction("#!/w\n", [("/w", script(text))]).is_doomed_by(:carriage_return, "/w")
 }
 
+test "a carriage return dooms a script even if env -S takes it for white space" {
+  text = "#!/env -S /bin/sh -e" + each("\r\n", "\rls\r")
+  expect prediction(text).is_doomed_by(:carriage_return, "/start")
+}
+
 test "a carriage return does no harm further down, or in a name that exists" {
   expect prediction("#!/bin/sh\nls\r\n").stop is none
   expect prediction("#!/bin/sh\r\n", [("/bin/sh\r", link("sh"))]).stop is none

@@ -21,6 +21,11 @@ test "each repair uncovers the next obstacle" {
   ]
 }
 
+test "adding -S doesn't stand in for converting a script's line endings" {
+  expect needs(script("#!/env sh -e\r\n"), [("/a/sh", program())])
+    == [(:convert_line_ends, "/start"), (:add_split, "/start")]
+}
+
 test "a missing program is put where the links lead" {
   entries = [("/bin", link("usr/bin")), ("/usr/bin/py", link("py3"))]
   expect needs(script("#!/bin/py\n"), entries) == [(:put_program, "/usr/bin/py3")]

@@ -6,6 +6,9 @@
   for neither repair, and the report lists all that it needs.
 - **How far is a wrapper followed?** A wrapper is an interpreter that is itself a script, and only
   its first line is followed. An `exec` further down isn't.
+- **Should a carriage return doom a script whose interpreter would put up with it?** It does today.
+  `#!/usr/bin/perl -w` and `#!/usr/bin/env -S python3` do run with Windows line endings, so they're
+  false alarms, but the same lines with `sh` don't. The alternative is a list of tolerant interpreters.
 - **Who starts the scripts?** It's taken to be root, in the folder `/`, as at boot. So any one
   execute bit will do, and owners and folders' modes don't matter.
 - **Should a link into /dev, /proc, /run or /sys withhold the all-clear?** It doesn't today, since
@@ -38,8 +41,7 @@
   40 links in a path.
 - A script is grouped under the first obstacle that it meets. On the search path, that's the obstacle
   of the first file by that name, unless a later one ends the search.
-- A carriage return in the interpreter's argument dooms the script, though a few interpreters, such
-  as Perl, put up with it. After `env -S` it's only white space.
+- A carriage return in the interpreter's argument dooms the script, even after `env -S`.
 - With old Mac line endings, a script's first line may be too long for Linux. That ends env's search,
   though other carriage returns don't.
 - Any interpreter whose name or link target is `env` is taken to act as GNU's does. The survey

@@ -170,6 +170,11 @@ fn run_env(stage: Stage, call: EnvCall, edit chain: Chain) -> EnvCall? {
     }
   }
 
+  // -S takes a carriage return for white space, but the interpreter meets the ones that follow.
+  if command.uses_split and call.words.any(word => word.has('\r')) {
+    fail doomed(:carriage_return, call.script)
+  }
+
   if command.uses_split and call.is_busybox { fail unknown(:small_env, call.script) }
   search_path = command.search_path else call.search_path
   loaded = execute_command(stage, call, command.name, search_path, edit chain)
@@ -219,7 +224,7 @@ fn execute_command(
 // When env can't use its argument, this finds the usual reasons in how the line was written.
 fn EnvCall.mistake_in_line(self) -> Stop? {
   [word] = @words else return none
-  if env.text_to_split(word) is not none { return none }
   if word.has('\r') { return doomed(:carriage_return, @script) }
+  if env.text_to_split(word) is not none { return none }
   if word.has(' ') or word.has('\t') { doomed(:joined_words, @script) } else { none }
 }

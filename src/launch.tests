@@ -45,7 +45,7 @@ test "a carriage return is blamed on the file that holds it" {
 }
 
 test "a carriage return dooms a script even if env -S takes it for white space" {
-  text = "#!/env -S /bin/sh -e" + each("\r\n", "\rls\r")
+  text = "#!/env -S /bin/sh -e" + each("\r\n", "\rls\r", "\recho $HOME\r")
   expect prediction(text).is_doomed_by(:carriage_return, "/start")
 }
 
@@ -143,7 +143,7 @@ test "mistakes in a line for env are named" {
     .is_doomed_by(:joined_words, "/start")
   expect prediction(each("#!/env\n", "#!/env /env\n")).is_doomed_by(:no_command, "/start")
   expect prediction("#!/env -S 'py\n", python).is_doomed_by(:unclosed_quote, "/start")
-  expect prediction("#!/env -S py -u\r\n", python).stop is none
+  expect prediction("#!/env -S py -u\n", python).stop is none
 }
 
 test "env is known by its name, even as a link or a wrapper" {

@@ -47,7 +47,10 @@ pub spec fn progress(stage: Stage, search_path: [u8], script: [u8], turns: Int) 
 
 pub spec fn env_turn(stage: Stage, start: EnvStart) -> Progress {
   command = command_in(start.words) else return Progress { trail: [], next: :stopped }
-  if command.uses_split and start.is_busybox { return Progress { trail: [], next: :stopped } }
+  has_carriage_return = any word in start.words { word.has('\r') }
+  if command.uses_split and (has_carriage_return or start.is_busybox) {
+    return Progress { trail: [], next: :stopped }
+  }
 
   search_path = if command.search_path is some(given) { given.bytes } else { start.search_path }
   call = execvp(stage, command.name, search_path)

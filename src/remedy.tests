@@ -22,8 +22,10 @@ test "each repair uncovers the next obstacle" {
 }
 
 test "adding -S doesn't stand in for converting a script's line endings" {
-  expect needs(script("#!/env sh -e\r\n"), [("/a/sh", program())])
-    == [(:convert_line_ends, "/start"), (:add_split, "/start")]
+  start = script("#!/env sh -e\r\n")
+  edits: List<(Action, Text)> = [(:convert_line_ends, "/start"), (:add_split, "/start")]
+  expect needs(start, [("/a/sh", program())]) == edits
+  expect needs(start) == edits + [(:put_program, "/a/sh")]
 }
 
 test "a missing program is put where the links lead" {
@@ -63,9 +65,6 @@ test "a line is rewritten when no program could go where it points" {
 test "a repair that a later one makes pointless is dropped" {
   junk = Entry.file(File { is_executable: false, content: :other_data })
   expect needs(script("#!/py\n"), [("/py", junk)]) == [(:put_program, "/py")]
-
-  // With -S, env takes the carriage return for white space.
-  expect needs(script("#!/env py -u\r\n")) == [(:add_split, "/start"), (:put_program, "/a/py")]
 }
 
 test "nothing is promised if what's behind an obstacle can't be seen" {

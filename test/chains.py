@@ -128,6 +128,8 @@ class Tracer:
             if not name:
                 raise Stop("No command for env", path)
             if name.startswith("-S"):
+                if "\r" in name:
+                    raise Stop("Carriage return", path)
                 words = shlex.split(name[2:])
                 search_path = words.pop(0)[len("PATH="):] if "=" in words[0] else search_path
                 name = words[0]

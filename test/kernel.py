@@ -84,6 +84,10 @@ def system_at_the_limits():
 def put(top, root, path, entry):
     kind, contents, mode = entry
     contents = contents if kind == "program" else contents.replace(b"@", root)
+    if root and kind == "script":
+        # `true` never reads its script, so `-S gone` stands in for a shell that trips over the line
+        # endings. shell.py tries a real one.
+        contents = re.sub(rb"-S .*\r\n", b"-S gone\n", contents)
     os.makedirs(os.path.dirname(top + path), exist_ok=True)
     if kind == "folder":
         os.mkdir(top + path)

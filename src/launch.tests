@@ -153,6 +153,11 @@ test "env is known by its name, even as a link or a wrapper" {
   expect prediction("#!/bin/env -S /bin/sh\n", entries).is_unknown_by(:small_env, "/start")
 }
 
+test "BusyBox is known by the name that Yocto gives it" {
+  entries = [("/bin/env", link("busybox.nosuid")), ("/bin/busybox.nosuid", program())]
+  expect prediction("#!/bin/env -S /bin/sh\n", entries).is_unknown_by(:small_env, "/start")
+}
+
 test "a wrapper in place of env has to start too" {
   text = each("#!/bin/env /bin/sh\n", "#!/env -S /bin/env /bin/sh\n")
   expect prediction(text, [("/bin/env", script("#!/bin/sh -e\n"))]).stop is none

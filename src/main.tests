@@ -156,6 +156,14 @@ test "a chain shows links, hard links, the loader and each of env's attempts" wi
   })
 }
 
+test "env -S gets no all-clear if env is a hard link to BusyBox" with scenarios {
+  with_stage([("/start", "#!/bin/env -S sh -e\n"), ("/bin/busybox", elf_bytes())], () => {
+    file_details.make_hard_link("stage/bin/busybox", "stage/bin/env")
+    expect run_command("stage").stdout
+      .ends_with("UNKNOWN: /start needs env -S, which BusyBox may not have\n")
+  })
+}
+
 test "a script that was saved as UTF-16 isn't missed" with scenarios {
   with_stage(
     [("/a", concat([[0xff, 0xfe], "#!/bin/sh\n".bytes.flat_map(byte => [byte, 0])]))],

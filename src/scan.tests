@@ -41,6 +41,44 @@ test "a hard link knows the file's first name" {
   expect staged.first_name(each("/a", "/b")) == "/a"
 }
 
+type Route = symbolic_link | hard_link | link_to_hard_link | wrapper_around_hard_link
+
+test "env -S is relied on just if env isn't BusyBox, however that's installed" {
+  (name, is_busybox) = each(
+    ("busybox", true),
+    ("busybox.nosuid", true),
+    ("busybox-armv7l", true),
+    ("coreutils", false),
+    ("env.coreutils", false),
+  )
+
+  // The scan meets /a before the other names, and /z after them.
+  target = "/{each("a", "z")}/{name}"
+  stored = system.any_path("root" + target)
+  Fs.files["root" + target] = elf_bytes()
+  Fs.files["root/bin/sh"] = elf_bytes()
+  Fs.files["root/etc/split"] = "#!/bin/env -S sh -e\n".bytes
+  Fs.files["root/etc/joined"] = "#!/bin/env sh -e\n".bytes
+  file_details.make_hard_link(stored, "root/bin/ash")
+  match each(Route.all) {
+    :symbolic_link => file_details.make_symlink(system.any_path(target), "root/bin/env")
+    :hard_link => file_details.make_hard_link(stored, "root/bin/env")
+    :link_to_hard_link => file_details.make_symlink("ash", "root/bin/env")
+    :wrapper_around_hard_link => {
+      Fs.files["root/bin/env"] = "#!/bin/ash env\n".bytes
+      file_details.chmod("root/bin/env", 0o755)
+    }
+  }
+
+  for path in [target, "/bin/sh", "/etc/split", "/etc/joined"] {
+    file_details.chmod(system.any_path("root" + path), 0o755)
+  }
+
+  result = survey.take_survey(read_stage("root"), ["/etc"], "/bin")
+  expect result.findings.count(finding => finding.starts()) == if is_busybox { 0 } else { 1 }
+  expect result.credits.is_empty() == is_busybox
+}
+
 test "a staged folder that can't be listed is a failure" {
   Fs.files["root/start"] = []
   file_details.chmod("root", 0)

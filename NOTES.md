@@ -49,6 +49,8 @@
   make the script unknown. So do `-u` with a name that's empty or has `=`, `-S` with a link to
   BusyBox, a command that has no `#!` line, and an `env` that's a script whose own line goes through
   `env`.
+- BusyBox is any file with a name that begins with `busybox`, under all of its hard links. A copy
+  under another name isn't recognized.
 - /dev, /proc, /run and /sys are filled at boot, so they aren't read, and a chain into one is unknown,
   even if the stage has no such folder.
 - "A working program" is one that starts and needs nothing else. Every other repair edits a file in

@@ -14,7 +14,7 @@ import ./stage { File, Stage, is_filled_at_boot }
 const max_scripts = 5
 
 // A file on the way to the program. `called_as` is how it was spelled, and a script has a `line`.
-pub data Loaded { called_as: Text, path: Text, line: Line? }
+pub data Loaded { called_as: Text, path: Text, line: Line?, is_busybox: Bool }
 
 // Returns the scripts in order, and then the program. Fails with a Stop.
 pub fn execute(stage: Stage, name: Str, edit chain: Chain) -> List<Loaded> {
@@ -71,22 +71,23 @@ pub fn execute(stage: Stage, name: Str, edit chain: Chain) -> List<Loaded> {
 
     check_depth(loaded)
 
+    is_busybox = file.is_busybox
     match file.content {
       :script(head) => {
         line = read_line(path, head)
         chain.steps.push(:script(path, line))
         spec trail = trail + resolved(stage, called_as).links + [path.bytes]
-        loaded.push(Loaded { called_as, path, line })
+        loaded.push(Loaded { called_as, path, line, is_busybox })
         called_as = line.interpreter
       }
       :program(program) => {
         chain.steps.push(:program(path))
         if program.loader is some(loader) { check_loader(stage, loader, edit chain) }
-        loaded.push(Loaded { called_as, path, line: none })
+        loaded.push(Loaded { called_as, path, line: none, is_busybox })
         return loaded
       }
       :rewritten => {
-        loaded.push(Loaded { called_as, path, line: none })
+        loaded.push(Loaded { called_as, path, line: none, is_busybox })
         check_depth(loaded)
         return loaded
       }
@@ -103,6 +104,7 @@ pub spec fn as_modeled(files: [Loaded]) -> [linux_exec.Loaded] {
     called_as: file.called_as,
     path: file.path,
     line: file.line,
+    is_busybox: file.is_busybox,
   })
 }
 

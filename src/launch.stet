@@ -117,7 +117,7 @@ fn env_call_by_line(loaded: [Loaded], search_path: Str) -> EnvCall? {
     if is_env(loaded[index]) {
       check_env_wrapper(loaded[index..])
       words: List<Text> = if argument is some(word) { [word] } else { [] }
-      return EnvCall { script, words, search_path, is_busybox: is_busybox(loaded) }
+      return EnvCall { script, words, search_path, is_busybox: is_busybox(loaded[index..]) }
     }
 
     check_argument(loaded[index - 1])
@@ -149,7 +149,7 @@ fn is_env(file: Loaded) -> Bool {
   name_of(file.called_as) == "env" or name_of(file.path) == "env"
 }
 
-fn is_busybox(loaded: [Loaded]) -> Bool { loaded.any(file => name_of(file.path) == "busybox") }
+fn is_busybox(loaded: [Loaded]) -> Bool { loaded.any(file => file.is_busybox) }
 
 // Returns the next call of env, or none if a program is reached.
 fn run_env(stage: Stage, call: EnvCall, edit chain: Chain) -> EnvCall? {

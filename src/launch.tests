@@ -158,6 +158,11 @@ test "BusyBox is known by the name that Yocto gives it" {
   expect prediction("#!/bin/env -S /bin/sh\n", entries).is_unknown_by(:small_env, "/start")
 }
 
+test "a script's own name says nothing of its env" {
+  entries = [("/busybox-httpd", script("#!/env -S /bin/sh\n"))]
+  expect prediction("#!/busybox-httpd\n", entries).stop is none
+}
+
 test "a wrapper in place of env has to start too" {
   text = each("#!/bin/env /bin/sh\n", "#!/env -S /bin/env /bin/sh\n")
   expect prediction(text, [("/bin/env", script("#!/bin/sh -e\n"))]).stop is none

@@ -5,7 +5,7 @@ import ./first_line { Line }
 import ./linux_paths { Error, entry_at, resolved }
 import ./stage { File, Stage }
 
-pub spec data Loaded { called_as: [u8], path: [u8], line: Line? }
+pub spec data Loaded { called_as: [u8], path: [u8], line: Line?, is_busybox: Bool }
 
 // A call that works has loaded some scripts, and then a program.
 pub spec type Outcome = loaded([Loaded]) | refused(Error)
@@ -22,7 +22,7 @@ pub spec fn loading(stage: Stage, name: [u8], scripts: [Loaded], earlier: [[u8]]
   (path, file) = opened(stage, name) catch error { return Call { trail, outcome: :refused(error) } }
   if scripts.size > 5 { return Call { trail, outcome: :refused(:too_many_links) } }
 
-  last = Loaded { called_as: name, path, line: none }
+  last = Loaded { called_as: name, path, line: none, is_busybox: file.is_busybox }
   match file.content {
     :script(head) => {
       line = line_in(head) else return Call { trail, outcome: :refused(:bad_format) }

@@ -102,7 +102,7 @@ pub spec fn into_env(
   require 0 <= at < files.size
 
   if not is_plain_wrapper(files[at..]) { return :stopped }
-  is_busybox = any file in files { is_named(file.path, "busybox") }
+  is_busybox = any file in files[at..] { file.is_busybox }
   :env(EnvStart { script, words, search_path, is_busybox })
 }
 

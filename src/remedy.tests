@@ -71,6 +71,10 @@ test "nothing is promised if what's behind an obstacle can't be seen" {
   expect needs(without_execute_bit(script("#!/run/py\n")), [("/run", :unseen)]) is none
 }
 
+test "nor is env -S promised of a BusyBox that has yet to be put in place" {
+  expect needs(script("#!/a/env -S sh\n"), [("/a/env", link("busybox"))]) is none
+}
+
 test "the search for repairs ends if one doesn't clear its obstacle" {
   expect needs(script("#!/env -S /env 'py -u'\n")) is none
 }

@@ -2,7 +2,7 @@
 // for real.
 import ./elf { Program }
 import ./first_line
-import ./stage { Content, Entry, File, Stage, content_of }
+import ./stage { Content, Entry, File, Stage, content_of, has_busybox_name }
 
 pub data Repair { action: Action, path: Text }
 
@@ -25,7 +25,11 @@ pub fn repair_of(stage: Stage, action: Action, path: Str) -> Repair {
 pub fn Repair.apply(self, path: Str, take entry: Entry?) -> Entry? {
   if @action == :put_program {
     if path == @path {
-      return :file(File { is_executable: true, content: :program(Program {}) })
+      return :file(File {
+        is_executable: true,
+        content: :program(Program {}),
+        is_busybox: has_busybox_name(path),
+      })
     }
 
     return if entry is none and @path.starts_with(path + "/") { :folder } else { entry }

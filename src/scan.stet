@@ -21,7 +21,7 @@ pub fn read_stage(folder: Path) -> Stage {
     if entry is :folder { :enter } else { :skip }
   })
 
-  Stage { entries: Frozen.of(entries) }
+  Stage(entries)
 }
 
 fn read_entry(found: WalkEntry, path: Str, edit first_names: FirstNames) -> Entry {

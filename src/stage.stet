@@ -15,8 +15,12 @@ pub type Entry =
   | special  // A pipe, a socket or a device.
   | unseen   // What's here and below can't be known.
 
-// `first_name` is set if this is a hard link to a file that the scan had already met.
-pub data File { is_executable: Bool, content: Content, first_name: Text? = none }
+pub data File {
+  is_executable: Bool,
+  content: Content,
+  first_name: Text? = none,  // Set if this is a hard link to a file that the scan had already met.
+  is_busybox: Bool = false,  // This name of the file, or another, is one of BusyBox's.
+}
 
 pub type Content =
   | script(List<u8>)  // The file's bytes, up to the end of its `#!` line.
@@ -29,6 +33,23 @@ pub type Content =
 
 // `entries` is the folder as it was found, and `repairs` are supposed to have been made to it.
 pub data Stage { entries: Frozen<Map<Text, Entry>>, repairs: List<Repair> = [] }
+
+// BusyBox is often installed as hard links, and its own name may be any one of them.
+pub fn Stage.new(take entries: Map<Text, Entry>) -> Stage {
+  var busyboxes = Set<Text>()
+  for path, entry in entries {
+    if entry is :file(file) and has_busybox_name(path) { busyboxes.add(file.first_name else path) }
+  }
+
+  for path, edit entry in entries {
+    if edit entry is :file(file) { file.is_busybox = busyboxes.has(file.first_name else path) }
+  }
+
+  Stage { entries: Frozen.of(entries) }
+}
+
+// Some systems add a suffix, as in busybox.nosuid.
+pub fn has_busybox_name(path: Str) -> Bool { name_of(path).starts_with("busybox") }
 
 pub fn Stage.entry(self, path: Str) -> Entry? {
   // No repair adds a script.

@@ -14,7 +14,7 @@ pub fn stage_of(entries: [(Str, Entry)]) -> Stage {
     }
   }
 
-  Stage { entries: Frozen.of(staged) }
+  Stage(staged)
 }
 
 pub fn add_entry(edit staged: Stage, path: Str, entry: Entry) {

@@ -96,12 +96,12 @@ proof fn loading_is_staged(stage: Stage, name: [u8], scripts: [linux_exec.Loaded
   }
 
   if scripts.size <= 5
-      and linux_exec.opened(stage, name) returns (path, _)
+      and linux_exec.opened(stage, name) returns (path, file)
       and line_at(stage, path) is some(line) {
     loading_is_staged(
       stage,
       line.interpreter,
-      scripts + [linux_exec.Loaded { called_as: name, path, line }],
+      scripts + [linux_exec.Loaded { called_as: name, path, line, is_busybox: file.is_busybox }],
       trail + resolved(stage, name).links + [path],
     )
   }

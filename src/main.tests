@@ -164,6 +164,23 @@ test "env -S gets no all-clear if env is a hard link to BusyBox" with scenarios 
   })
 }
 
+test "a program for another processor than its loader's doesn't start" with scenarios {
+  var arm_program = elf_bytes("/lib/ld")
+  arm_program[18] = 183
+  with_stage([("/start", "#!/py\n"), ("/py", arm_program), ("/lib/ld", elf_bytes())], () => {
+    expect run_command("stage").stdout.ends_with("""
+      == Wrong processor (1) ==
+      /start
+          /start begins #!/py
+          /py is a program
+          it needs the loader /lib/ld
+          FAILS: /py is for another kind of processor than its loader
+          NEEDS: put a working program at /py
+
+      """)
+  })
+}
+
 test "a script that was saved as UTF-16 isn't missed" with scenarios {
   with_stage(
     [("/a", concat([[0xff, 0xfe], "#!/bin/sh\n".bytes.flat_map(byte => [byte, 0])]))],

@@ -79,6 +79,18 @@ test "env -S is relied on just if env isn't BusyBox, however that's installed" {
   expect result.credits.is_empty() == is_busybox
 }
 
+test "a program starts just if its loader has the same width, byte order and processor" {
+  py = (each(true, false), each(true, false), each(8, 62, 183))
+  loader = (each(true, false), each(true, false), each(8, 62, 183))
+  Fs.files["root/start"] = "#!/py\n".bytes
+  Fs.files["root/py"] = elf_bytes("/ld", py.0, py.1, py.2)
+  Fs.files["root/ld"] = elf_bytes(none, loader.0, loader.1, loader.2)
+  for name in ["start", "py", "ld"] { file_details.chmod("root/{name}", 0o755) }
+
+  expect survey.take_survey(read_stage("root"), ["/"], "").outcome()
+    == if py == loader { :all_start } else { :some_doomed }
+}
+
 test "a staged folder that can't be listed is a failure" {
   Fs.files["root/start"] = []
   file_details.chmod("root", 0)

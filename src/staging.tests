@@ -37,11 +37,16 @@ pub fn without_execute_bit(entry: Entry) -> Entry {
 }
 
 // The bytes of a program with one segment, which names the loader if there is one.
-pub fn elf_bytes(loader: Str? = none, is_wide: Bool = true, is_big: Bool = false) -> List<u8> {
+pub fn elf_bytes(
+  loader: Str? = none,
+  is_wide: Bool = true,
+  is_big: Bool = false,
+  processor: Int = 62,
+) -> List<u8> {
   (word, header_size, entry_size) = if is_wide { (8, 64, 56) } else { (4, 52, 32) }
   body = concat([loader else "code", [0]])
   var bytes = concat(["\u{7f}ELF", [u8(word / 4), if is_big { 2 } else { 1 }, 1], [0; 9]])
-  file_header = [(2, 2), (62, 2), (1, 4), (0, word), (header_size, word), (0, word), (0, 4)]
+  file_header = [(2, 2), (processor, 2), (1, 4), (0, word), (header_size, word), (0, word), (0, 4)]
   counts = [(header_size, 2), (entry_size, 2), (1, 2), (0, 6)]
   segment = [
     (if loader is none { 1 } else { 3 }, 4),

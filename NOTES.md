@@ -53,6 +53,8 @@
   under another name isn't recognized.
 - /dev, /proc, /run and /sys are filled at boot, so they aren't read, and a chain into one is unknown,
   even if the stage has no such folder.
+- A program and its loader have to be for the same processor, width and byte order. If they aren't,
+  the program is blamed.
 - "A working program" is one that starts and needs nothing else. Every other repair edits a file in
   place, so it reaches all of the file's hard links, and is listed under the first of their names.
 - A NEEDS list has nothing spare, but it needn't be the shortest one. BUT STOPS also names a script

@@ -84,8 +84,9 @@ that NOTES.md says isn't followed as no start.
   The interpreter is that word, and the argument is the rest of the line as far as Linux reads, give
   or take blanks at its end.
 - **Predictions.** A script is said to start just when it would: through links, wrappers, `env` and
-  its search path, to a program and any loader that it names, all with execute bits. A start that
-  runs into something unreadable, or filled at boot, is unknown.
+  its search path, to a program and any loader that it names, all with execute bits. The loader
+  has to be for the program's processor. A start that runs into something unreadable, or filled at
+  boot, is unknown.
 - **Causes.** When one call of execve is predicted to fail, its cause stands for the error that
   Linux would give. Which of the causes for that error is named, and what's blamed, is only tested.
 - **Chains.** A chain has the links, scripts and programs that the start would pass, in order, and no

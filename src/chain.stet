@@ -45,6 +45,7 @@ pub table Cause      | heading: Str                | problem: Str {
   not_program        | "Not a program"             | "is neither a script nor a whole ELF program"
   missing_loader     | "Missing loader"            | "doesn't exist"
   bad_loader         | "Damaged loader"            | "isn't a program, so it can't be a loader"
+  wrong_processor    | "Wrong processor"           | "is for another kind of processor than its loader"
   not_on_search_path | "Not on the search path"    | "is in no folder of the search path"
   joined_words       | "Several words for env"     | "gives env several words, which Linux passes as one"
   no_command         | "No command for env"        | "gives env no command, so env starts the script again"
@@ -118,7 +119,7 @@ pub spec fn error_for(stop: Stop) -> Error? {
     :name_too_long => :name_too_long
     :circular_links | :too_many_links | :circular_scripts | :too_many_scripts => :too_many_links
     :misplaced_line | :utf16 | :no_line | :blank_line | :long_line | :not_program => :bad_format
-    :bad_loader => :bad_loader
+    :bad_loader | :wrong_processor => :bad_loader
     :not_on_search_path | :joined_words | :no_command | :unclosed_quote => none
   }
 }

@@ -8,8 +8,10 @@ pub const magic: [u8] = [0x7f, 'E', 'L', 'F']
 const max_table_bytes = 65_536
 const max_loader_bytes = 4096
 
-// A static program has no loader.
-pub data Program { loader: Text? = none }
+// A static program has no loader. One that a repair supposes has no machine, and suits any.
+pub data Program { loader: Text? = none, machine: Machine? = none }
+
+pub data Machine { word_size: Int, order: ByteOrder, processor: Int }
 
 // The positions of the fields that matter, in the file's header and then in a segment's.
 table Class | word_size: Int | table_at: Int | entry_size_at: Int | entry_size: Int | offset_at: Int
@@ -51,7 +53,8 @@ pub fn read_program<E>(file_size: Int, read_exact: fn(Int, Int) -> List<u8>? fai
   table_size = class.entry_size * try number(header, class.entry_size_at + 2, 2, order)
   if not 0 < table_size <= max_table_bytes or table_offset > file_size - table_size { return none }
 
-  var program = Program {}
+  processor = try number(header, 18, 2, order)
+  var program = Program { machine: Machine { word_size: class.word_size, order, processor } }
   segments = try read_exact(table_offset, table_size)
   for segment in segments.chunks(class.entry_size) {
     segment_kind = try number(segment, 0, 4, order)

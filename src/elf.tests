@@ -5,9 +5,12 @@ fn program_in(bytes: [u8]) -> Program? {
   read_program(bytes.size, (at, size) => copy bytes[at..at + size])
 }
 
-test "the loader is found in each width and byte order" {
+test "the loader and the processor are found in each width and byte order" {
   loader = each<Str?>(none, "/lib/ld.so")
-  expect program_in(elf_bytes(loader, each(true, false), each(true, false))) == Program { loader }
+  word_size = each(4, 8)
+  order = each<ByteOrder>(:little, :big)
+  expect program_in(elf_bytes(loader, word_size == 8, order == :big, 0x102))
+    == Program { loader, machine: Machine { word_size, order, processor: 0x102 } }
 }
 
 test "a program that was cut short isn't one" {

@@ -4,6 +4,7 @@ part proofs/kernel
 import ./chain {
   Chain, Obstacle, are_true, circle_of, doomed, error_for, is_circle, trail_of, unknown,
 }
+import ./elf { Machine }
 import ./first_line { Line }
 import ./linux_exec { execve, loader_error, loading, opened }
 import ./linux_paths { entry_at, resolved }
@@ -82,7 +83,10 @@ pub fn execute(stage: Stage, name: Str, edit chain: Chain) -> List<Loaded> {
       }
       :program(program) => {
         chain.steps.push(:program(path))
-        if program.loader is some(loader) { check_loader(stage, loader, edit chain) }
+        if program.loader is some(loader) {
+          check_loader(stage, loader, path, program.machine, edit chain)
+        }
+
         loaded.push(Loaded { called_as, path, line: none, is_busybox })
         return loaded
       }
@@ -127,13 +131,13 @@ fn check_depth(scripts: [Loaded]) {
 }
 
 // The kernel opens a dynamic program's loader too, and fails the whole call without it.
-fn check_loader(stage: Stage, name: Str, edit chain: Chain) {
+fn check_loader(stage: Stage, name: Str, program: Str, machine: Machine?, edit chain: Chain) {
   claim if succeeds {
-    loader_error(stage, name) is none and chain.steps == old chain.steps
+    loader_error(stage, name, machine) is none and chain.steps == old chain.steps
   }
 
   claim if fails stop {
-    loader_error(stage, name) is some(error) and error_for(stop) == error
+    loader_error(stage, name, machine) is some(error) and error_for(stop) == error
   }
 
   claim if fails stop and not is_circle(stop) {
@@ -147,6 +151,10 @@ fn check_loader(stage: Stage, name: Str, edit chain: Chain) {
   chain.steps.push(:loader(name))
   (path, file) = open(stage, name, :program, edit chain)
   match file.content {
+    // The program is blamed, since others may need the loader as it is.
+    :program(loader)
+      if machine is not none and loader.machine is not none and loader.machine != machine =>
+        fail doomed(:wrong_processor, program)
     // Nearly every program has a loader, so one that works is left out of the chain.
     :program(_) => chain.steps.truncate(steps_before)
     :unreadable => fail unknown(:unreadable, path)

@@ -1,6 +1,7 @@
 // What Linux does in one call of execve. This is a plain model for claims, after fs/exec.c. It's
 // never built, and it mustn't share helpers or limits with the kernel module. It does read lines by
 // `first_line.parse`, which is proved against a file's bytes.
+import ./elf { Machine }
 import ./first_line { Line }
 import ./linux_paths { Error, entry_at, resolved }
 import ./stage { File, Stage }
@@ -30,7 +31,7 @@ pub spec fn loading(stage: Stage, name: [u8], scripts: [Loaded], earlier: [[u8]]
       loading(stage, line.interpreter, scripts + [Loaded { ..last, line }], trail + [path])
     }
     :program(program) => if program.loader is some(loader)
-        and loader_error(stage, loader) is some(error) {
+        and loader_error(stage, loader, program.machine) is some(error) {
       Call { trail: trail + [path] + resolved(stage, loader).links, outcome: :refused(error) }
     } else {
       Call { trail: trail + [path], outcome: :loaded(scripts + [last]) }
@@ -58,10 +59,14 @@ pub spec fn opened(stage: Stage, name: [u8]) -> ([u8], File) fails Error {
   }
 }
 
-pub spec fn loader_error(stage: Stage, name: [u8]) -> Error? {
+// The kiosk's processor isn't known, but it can't suit both of two files that disagree.
+pub spec fn loader_error(stage: Stage, name: [u8], machine: Machine?) -> Error? {
   (_, file) = opened(stage, name) catch error { return error }
   match file.content {
-    :program(_) => none
+    :program(loader) => match (machine, loader.machine) {
+      (some(wanted), some(found)) if wanted != found => :bad_loader
+      else => none
+    }
     :unreadable => :unseen
     else => :bad_loader
   }

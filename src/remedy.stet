@@ -88,7 +88,7 @@ pub fn repair_for(stage: Stage, obstacle: Obstacle) -> Repair? {
     :carriage_return => :convert_line_ends
     :misplaced_line => :trim_start
     :joined_words => :add_split
-    :not_program | :bad_loader => :put_program
+    :not_program | :bad_loader | :wrong_processor => :put_program
     :no_line | :blank_line | :long_line | :no_command | :unclosed_quote => :rewrite_line
     :circular_scripts | :too_many_scripts => :rewrite_line
     :missing | :missing_loader | :broken_link | :circular_links | :not_on_search_path => {

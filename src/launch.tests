@@ -95,6 +95,12 @@ test "what can't be seen isn't guessed" {
   expect prediction("#!/opt/py\n", [("/opt", :unseen)]).is_unknown_by(:unreadable, "/opt")
 }
 
+test "what's filled at boot is unknown even if the stage has a link there" {
+  entries = [("/run", link("var/run")), ("/var/run/sh", program())]
+  expect prediction(each("#!/run/sh\n", "#!/run/py\n"), entries)
+    .is_unknown_by(:filled_at_boot, "/run")
+}
+
 test "env passes over what's missing or can't be executed, and takes the first that starts" {
   unusable = each(without_execute_bit(program()), :folder, link("gone"), script("#!/bin/sh\r\n"))
   result = prediction("#!/env py\n", [("/a/py", unusable), ("/b/py", program())])

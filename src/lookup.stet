@@ -66,6 +66,10 @@ pub fn resolve(stage: Stage, path: Str) -> Lookup {
   }
 
   claim every link in result.links { entry_at(stage, link.path) == :link(link.target) }
+
+  // Whatever is staged where the running system mounts its own, it's never followed or found.
+  claim every link in result.links { link.path is not "/dev" | "/proc" | "/run" | "/sys" }
+  claim if result.end is :found(at, _) { at is not "/dev" | "/proc" | "/run" | "/sys" }
   claim terminates
 
   var links = List<Link>()

@@ -52,7 +52,7 @@
 - BusyBox is any file with a name that begins with `busybox`, under all of its hard links. A copy
   under another name isn't recognized.
 - /dev, /proc, /run and /sys are filled at boot, so they aren't read, and a chain into one is unknown,
-  even if the stage has no such folder.
+  even if the stage has nothing there, or a link.
 - A program and its loader have to be for the same processor, width and byte order. If they aren't,
   the program is blamed.
 - "A working program" is one that starts and needs nothing else. Every other repair edits a file in

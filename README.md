@@ -79,7 +79,8 @@ that NOTES.md says isn't followed as no start.
 - The survey runs no program, writes no file and reads only below `STAGE`. The build and the runtime
   enforce that. All that comes after the scan works on a copy in memory.
 - **Paths.** A path leads to the file that it would with the stage as the root, or fails with the
-  same error. Neither `..` nor a link gets out.
+  same error. Neither `..` nor a link gets out, and nothing that's staged at /dev, /proc, /run or
+  /sys is found or followed.
 - **Lines.** A `#!` line is accepted just when Linux would find an interpreter in the file's bytes.
   The interpreter is that word, and the argument is the rest of the line as far as Linux reads, give
   or take blanks at its end.

@@ -56,9 +56,9 @@ pub fn Stage.entry(self, path: Str) -> Entry? {
   claim if result is some(:file(file)) and file.content is :script(_) { @entries.has(path) }
 
   if path == "/" { return :folder }
+  if is_filled_at_boot(path) { return :unseen }
 
   var entry: Entry? = copy @entries.get(path)
-  if entry is none and is_filled_at_boot(path) { return :unseen }
   for repair in @repairs { entry = repair.apply(path, entry) }
   entry
 }

@@ -186,6 +186,11 @@ test "what depends on the kiosk's env isn't guessed" {
     .is_unknown_by(:unreadable, "/a")
 }
 
+test "another spelling of -S isn't taken for a mistake" {
+  expect prediction("#!/env " + each("-iS ", "--split=") + "/bin/sh -e\n")
+    .is_unknown_by(:env_syntax, "/start")
+}
+
 test "a dynamic program needs a loader that may be executed" {
   python = [("/py", program("/ld"))]
   expect prediction("#!/py\n", python + [("/ld", program())]).stop is none

@@ -4,7 +4,7 @@
 Each command is a copy of echo, so a script has started just if its own path is printed last. As in
 kernel.py, @ stands for the root of the copy that's surveyed, or of the one that's started.
 """
-import collections, os, random, re, shutil, subprocess
+import collections, itertools, os, random, re, shutil, subprocess
 
 LIVE = os.path.abspath("live")
 ECHO, ENV = (open(shutil.which(name), "rb").read() for name in ("echo", "env"))
@@ -22,6 +22,13 @@ def random_line(rng):
     words = rng.choices(OPTIONS, k=rng.randrange(4)) + [rng.choice(COMMANDS)] + rng.choice([[], [], ["x"], ["#x"]])
     split = rng.choice(["-S "] * 5 + ["-S", "-vS ", "--split-string=", ""])
     return "#!@/env " + split + rng.choice([" ", " ", "\t", "  "]).join(words) + "\n"
+
+
+def first_option_lines():
+    """Every cluster of up to three of env's short options, and every start of its long name for -S."""
+    clusters = ["-" + "".join(letters) for size in (1, 2, 3) for letters in itertools.product("iv0uS", repeat=size)]
+    starts = ["--split-string"[:size] + end for size in range(2, 15) for end in ("=", "")]
+    return [f"#!@/env {option} @/b/in-b x\n" for option in clusters + starts]
 
 
 def build(top, root, scripts):
@@ -44,7 +51,7 @@ def starts(script, should_start):
 
 
 rng = random.Random(1)
-lines = ["#!@/env -S PATH=@/old:@/a behind-mac\n"] + [random_line(rng) for _ in range(1000)]
+lines = ["#!@/env -S PATH=@/old:@/a behind-mac\n"] + [random_line(rng) for _ in range(1000)] + first_option_lines()
 # The live copy's lines are longer, and have to fit in what Linux reads too.
 scripts = {f"/s/{n}": line for n, line in enumerate(lines) if len(line.replace("@", LIVE)) <= 256}
 build("stage", "", scripts)

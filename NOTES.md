@@ -45,10 +45,10 @@
 - With old Mac line endings, a script's first line may be too long for Linux. That ends env's search,
   though other carriage returns don't.
 - Any interpreter whose name or link target is `env` is taken to act as GNU's does. The survey
-  follows `-S` with quotes, `-i`, `-u`, `-v` and `NAME=VALUE`. Other options, escapes and variables
-  make the script unknown. So do `-u` with a name that's empty or has `=`, `-S` with a link to
-  BusyBox, a command that has no `#!` line, and an `env` that's a script whose own line goes through
-  `env`.
+  follows `-S` with quotes, `-i`, `-u`, `-v` and `NAME=VALUE`. Other options or spellings, such as
+  `-iS`, make the script unknown. So do escapes, variables, `-u` with a name that's empty or has `=`,
+  `-S` with a link to BusyBox, a command that has no `#!` line, and an `env` that's a script whose
+  own line goes through `env`.
 - BusyBox is any file with a name that begins with `busybox`, under all of its hard links. A copy
   under another name isn't recognized.
 - /dev, /proc, /run and /sys are filled at boot, so they aren't read, and a chain into one is unknown,

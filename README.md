@@ -115,7 +115,7 @@ that NOTES.md says isn't followed as no start.
 - That the model matches Linux. test/kernel.py builds random systems, really starts their scripts
   with this machine's kernel and `env`, and then really makes each ranked repair and NEEDS list.
 - How `env` reads its words, which the model takes from the code. test/env.py compares 1,000 random
-  lines with the real `env`.
+  lines, and each spelling of `-S`, with the real `env`.
 - What a repair would do to the stage, which the model takes from the code too.
 - That a repair changes nothing for the other scripts, and the count of those that it only helps.
 - That the search for a script's NEEDS ends, and finds a list where several repairs are needed.

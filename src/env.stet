@@ -3,6 +3,9 @@
 // Where the C library looks when there's no PATH.
 const fallback_path = "/bin:/usr/bin"
 
+// The short options that take no value, and still let env run a command.
+const flags = ascii_set("iv")
+
 // `search_path` is set if the words replace the one that env was started with.
 pub data Command {
   name: Text,
@@ -39,8 +42,19 @@ pub spec fn length_of(words: [Text]) -> Int {
   words.sum(word => word.size + 1)
 }
 
+// Whether the word is any spelling of -S, even one that isn't followed here, as in
+// `-iS python3 -u`.
+pub fn asks_to_split(word: Str) -> Bool {
+  if word.starts_with("--") {
+    (option, text) = word.cut('=')
+    return text is not none and option != "--" and "--split-string".starts_with(option)
+  }
+
+  word.starts_with("-") and word.get(word.skip(1, flags)) == 'S'
+}
+
 // Returns the text that an option such as `-S python3 -u` asks env to split into words.
-pub fn text_to_split(word: Str) -> Str? {
+fn text_to_split(word: Str) -> Str? {
   word.strip_prefix("-S") else word.strip_prefix("-vS") else word.strip_prefix("--split-string=")
 }
 

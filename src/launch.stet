@@ -225,6 +225,6 @@ fn execute_command(
 fn EnvCall.mistake_in_line(self) -> Stop? {
   [word] = @words else return none
   if word.has('\r') { return doomed(:carriage_return, @script) }
-  if env.text_to_split(word) is not none { return none }
+  if env.asks_to_split(word) { return none }
   if word.has(' ') or word.has('\t') { doomed(:joined_words, @script) } else { none }
 }

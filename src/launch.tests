@@ -186,6 +186,12 @@ test "what depends on the kiosk's env isn't guessed" {
     .is_unknown_by(:unreadable, "/a")
 }
 
+test "a command whose #! line Linux can't use may be run by the shell all the same" {
+  line = each("\u{feff}#!/bin/sh\n", "\n#!/bin/sh\n", "#!\n", "#!" + "/".repeat(250) + "bin/sh\n")
+  expect prediction(each("#!/env py\n", "#!/env /a/py\n"), [("/a/py", script(line))])
+    .is_unknown_by(:shell_fallback, "/a/py")
+}
+
 test "another spelling of -S isn't taken for a mistake" {
   expect prediction("#!/env " + each("-iS ", "--split=") + "/bin/sh -e\n")
     .is_unknown_by(:env_syntax, "/start")

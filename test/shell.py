@@ -15,6 +15,8 @@ PROGRAMS = {"/env": ENV, "/bin/sh": SH, LOADER: open(LOADER, "rb").read()}
 LINES = ["#!@/bin/sh", "#!@/bin/sh -e", "#!@/env sh", "#!@/env sh -e", "#!@/env @/bin/sh", "#!@/env -S sh",
          "#!@/env -S sh -e", "#!@/env -vS X=1 sh -e", "#!@/env --split-string=sh -e", "#!@/env -S @/env sh",
          "#!@/env -S sh # a remark"]
+# Linux can't use these. Whether env then turns to /bin/sh depends on the kiosk's C library.
+UNUSABLE = ["", "#!", "#! \t", "\n#!@/bin/sh", " #!@/bin/sh", "\ufeff#!@/bin/sh", "#!" + "/" * 260 + "@/bin/sh"]
 ENDINGS = ["\n", "\r\n", "\r"]
 
 
@@ -36,10 +38,12 @@ def runs(script):
         return False
 
 
-scripts = {}
-for n, (line, ending) in enumerate(itertools.product(LINES, ENDINGS)):
+scripts, doubtful = {}, set()
+for n, (line, ending) in enumerate(itertools.product(LINES + UNUSABLE, ENDINGS)):
     scripts[f"/bin/w{n}"] = f"{line}\n\necho ran\n".replace("\n", ending)
     scripts[f"/s/w{n}"] = f"#!@/env w{n}\n"
+    if line in UNUSABLE:
+        doubtful.add(f"/s/w{n}")
 build("stage", "", scripts)
 build(LIVE, LIVE, scripts)
 run = subprocess.run([os.environ["PROGRAM"], "stage", "--all", "--path", "/bin"], capture_output=True, text=True)
@@ -49,7 +53,8 @@ tally, wrong = collections.Counter(), []
 for heading, body in re.findall(r"^== (.*) \([\d,]+\) ==\n((?:.+\n)+)", run.stdout, re.M):
     for script in re.findall(r"^/.*", body, re.M):
         tally[heading] += 1
-        if runs(script) != (heading == "Will start"):
+        is_right = script in doubtful if heading == "Can't tell" else runs(script) == (heading == "Will start")
+        if not is_right:
             wrong.append(f"{heading}: {script}, by {scripts[script.replace('/s/', '/bin/')]!r}")
 print(dict(tally))
 assert not wrong, f"{len(wrong)} are wrong:\n" + "\n".join(wrong)

@@ -47,8 +47,10 @@
 - Any interpreter whose name or link target is `env` is taken to act as GNU's does. The survey
   follows `-S` with quotes, `-i`, `-u`, `-v` and `NAME=VALUE`. Other options or spellings, such as
   `-iS`, make the script unknown. So do escapes, variables, `-u` with a name that's empty or has `=`,
-  `-S` with a link to BusyBox, a command that has no `#!` line, and an `env` that's a script whose
-  own line goes through `env`.
+  `-S` with a link to BusyBox, and an `env` that's a script whose own line goes through `env`.
+- If env's command has no `#!` line, or one that's misplaced, empty or too long, the script is unknown,
+  since glibc then runs the command with /bin/sh. If it's the command's interpreter that Linux can't
+  read, the script is doomed, even though /bin/sh might manage in its place.
 - BusyBox is any file with a name that begins with `busybox`, under all of its hard links. A copy
   under another name isn't recognized.
 - /dev, /proc, /run and /sys are filled at boot, so they aren't read, and a chain into one is unknown,

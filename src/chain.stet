@@ -60,7 +60,7 @@ pub table Reason | problem: Str {
   env_syntax     | "gives env an option, an escape or a variable that the survey doesn't follow"
   small_env      | "needs env -S, which BusyBox may not have"
   wrapped_env    | "is a script in place of env, and is itself started through env"
-  shell_fallback | "has no #! line, and only some C libraries let env pass it to /bin/sh"
+  shell_fallback | "has no usable #! line, and only some C libraries let env pass it to /bin/sh"
 }
 
 pub fn doomed(cause: Cause, subject: Str, vacancy: Str? = none) -> Stop {

@@ -79,9 +79,11 @@ pub fn attempt(stage: Stage, path: Str, edit chain: Chain) -> List<Loaded> {
 
   chain.steps.push(:attempt(path))
   kernel.execute(stage, path, edit chain) catch stop {
-    // glibc hands the file to /bin/sh, and musl doesn't. If a later file lacks the line, sh would
-    // get a script that isn't its own.
-    if stop is :doomed(obstacle) and obstacle.cause == :no_line and is_at_attempt(chain) {
+    // glibc hands a file with no usable line to /bin/sh, and musl doesn't. If the flaw is in a
+    // later file, sh would get a script that isn't its own.
+    if stop is :doomed(obstacle)
+        and obstacle.cause is :no_line | :misplaced_line | :blank_line | :long_line
+        and is_at_attempt(chain) {
       fail unknown(:shell_fallback, obstacle.subject)
     }
 

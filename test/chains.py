@@ -6,6 +6,7 @@ import re, shlex
 
 PASSED_OVER = {"Missing file", "Broken link", "Missing loader", "Carriage return", "File in place of a folder",
                "Missing execute bit", "Not a file"}
+NO_USABLE_LINE = {"No #! line", "Something before the #!", "Empty #! line", "#! line too long"}
 
 
 class Stop(Exception):
@@ -93,7 +94,7 @@ class Tracer:
         try:
             return self.execve(path)
         except Stop as stop:
-            if stop.args[0] == "No #! line" and not any(" begins " in line for line in self.lines[before:]):
+            if stop.args[0] in NO_USABLE_LINE and not any(" begins " in line for line in self.lines[before:]):
                 raise Stop("Can't tell", stop.args[1])
             raise
 

@@ -41,6 +41,7 @@
   40 links in a path.
 - A script is grouped under the first obstacle that it meets. On the search path, that's the obstacle
   of the first file by that name, unless a later one ends the search.
+- If a folder is missing, the report names the whole path that was wanted below it, as far as any `..`.
 - A carriage return in the interpreter's argument dooms the script, even after `env -S`.
 - With old Mac line endings, a script's first line may be too long for Linux. That ends env's search,
   though other carriage returns don't.

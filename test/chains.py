@@ -2,7 +2,7 @@
 
 It's written from NOTES.md, and knows just the kinds of line that those systems have.
 """
-import re, shlex
+import itertools, re, shlex
 
 PASSED_OVER = {"Missing file", "Broken link", "Missing loader", "Carriage return", "File in place of a folder",
                "Missing execute bit", "Not a file"}
@@ -26,15 +26,16 @@ class Tracer:
     def look_up(self, name):
         links = []
 
-        def walk(here, path, open_links, is_last):
+        def walk(here, path, open_links, later):
             names = path.split("/")
             here = "" if path.startswith("/") else here
-            for left, part in zip(reversed(range(len(names))), names):
-                child = here + "/" + part
+            for index, part in enumerate(names):
+                child, rest = here + "/" + part, names[index + 1:] + later
                 if part in ("", ".", ".."):
                     here = here.rpartition("/")[0] if part == ".." else here
                 elif child not in self.files:
-                    raise Stop("Broken link" if open_links else "Missing file", child)
+                    below = [name for name in itertools.takewhile("..".__ne__, rest) if name not in ("", ".")]
+                    raise Stop("Broken link" if open_links else "Missing file", "/".join([child] + below))
                 elif self.files[child][0] == "link":
                     if child in open_links:
                         raise Stop("Circular links", min(open_links[open_links.index(child):]))
@@ -42,14 +43,14 @@ class Tracer:
                         raise Stop("Too many links", name)
                     links.append(child)
                     self.lines.append(f"{child} is a link to {self.files[child][1]}")
-                    here = walk(here, self.files[child][1], open_links + [child], is_last and not left)
-                elif self.files[child][0] != "folder" and (left or not is_last):
+                    here = walk(here, self.files[child][1], open_links + [child], rest)
+                elif self.files[child][0] != "folder" and rest:
                     raise Stop("File in place of a folder", child)
                 else:
                     here = child
             return here
 
-        return walk("", name, [], True)
+        return walk("", name, [], [])
 
     def open(self, name):
         path = self.look_up(name)

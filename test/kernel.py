@@ -71,7 +71,7 @@ def random_system(rng):
 
 def system_at_the_limits():
     lines = {b"/s/depth0": b"#!true\n", b"/s/40": b"#!link39\n", b"/s/41": b"#!link40\n",
-             b"/s/unended": b"#!env ./true ", b"/s/zero": b"#!true\0junk\n"}
+             b"/s/unended": b"#!env ./true ", b"/s/zero": b"#!true\0junk\n", b"/s/no_folder": b"#!gone/bin/./sh\n"}
     lines.update({b"/s/depth%d" % n: b"#!s/depth%d\n" % (n - 1) for n in range(1, 7)})
     for slashes in range(246, 252):
         for index, ending in enumerate([b"", b"\n", b" -x\n"]):
@@ -85,9 +85,9 @@ def put(top, root, path, entry):
     kind, contents, mode = entry
     contents = contents if kind == "program" else contents.replace(b"@", root)
     if root and kind == "script":
-        # `true` never reads its script, so `-S gone` stands in for a shell that trips over the line
+        # `true` never reads its script, so `-S absent` stands in for a shell that trips over the line
         # endings. shell.py tries a real one.
-        contents = re.sub(rb"-S .*\r\n", b"-S gone\n", contents)
+        contents = re.sub(rb"-S .*\r\n", b"-S absent\n", contents)
     os.makedirs(os.path.dirname(top + path), exist_ok=True)
     if kind == "folder":
         os.mkdir(top + path)

@@ -87,7 +87,7 @@ that NOTES.md says isn't followed as no start.
 - **Predictions.** A script is said to start just when it would: through links, wrappers, `env` and
   its search path, to a program and any loader that it names, all with execute bits. The loader
   has to be for the program's processor. A start that runs into something unreadable, or filled at
-  boot, is unknown.
+  boot, is unknown. A script that Linux itself would refuse, before any `env` runs, is doomed.
 - **Causes.** When one call of execve is predicted to fail, its cause stands for the error that
   Linux would give. Which of the causes for that error is named, and what's blamed, is only tested.
 - **Chains.** A chain has the links, scripts and programs that the start would pass, in order, and no
@@ -116,6 +116,9 @@ that NOTES.md says isn't followed as no start.
   with this machine's kernel and `env`, and then really makes each ranked repair and NEEDS list.
 - How `env` reads its words, which the model takes from the code. test/env.py compares 1,000 random
   lines, and each spelling of `-S`, with the real `env`.
+- Whether a start that stops at `env`, or at a carriage return in an argument, is called doomed or
+  unknown. test/shell.py runs each kind of line and line ending with a real shell.
+- Which files are BusyBox, which the model takes from the code.
 - What a repair would do to the stage, which the model takes from the code too.
 - That a repair changes nothing for the other scripts, and the count of those that it only helps.
 - That the search for a script's NEEDS ends, and finds a list where several repairs are needed.

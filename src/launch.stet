@@ -24,6 +24,9 @@ pub fn predict(stage: Stage, search_path: Str, script: Str) -> Prediction {
   claim (result.stop is none) == starts(stage, search_path, script)
   claim if meets_unseen(stage, search_path, script) { result.stop is some(:unknown(_)) }
 
+  // If Linux itself would refuse the script, that's never passed off as unknown.
+  claim if is_refused(stage, script) { result.stop is some(:doomed(_)) }
+
   // The chain has each link, script and program that the start would pass, in order, and no others.
   claim is_whole_chain(stage, search_path, script, result.chain.steps, result.stop)
   claim are_true(stage, result.chain.steps)
@@ -32,6 +35,10 @@ pub fn predict(stage: Stage, search_path: Str, script: Str) -> Prediction {
   var chain = Chain {}
   launch(stage, search_path, script, edit chain) catch stop { return Prediction { chain, stop } }
   Prediction { chain, stop: none }
+}
+
+spec fn is_refused(stage: Stage, script: Str) -> Bool {
+  linux_exec.execve(stage, script).outcome is :refused(error) and error != :unseen
 }
 
 // The steps go as far as the start does. This says nothing of a circle's steps, which end where the
@@ -56,6 +63,7 @@ fn launch(stage: Stage, search_path: Str, script: Str, edit chain: Chain) {
   proved require chain.steps.is_empty()
   claim succeeds == starts(stage, search_path, script)
   claim if meets_unseen(stage, search_path, script) { fails :unknown(_) }
+  claim if is_refused(stage, script) { fails :doomed(_) }
   claim if succeeds {
     is_whole_chain(stage, search_path, script, chain.steps, none)
   }

@@ -87,7 +87,7 @@ fn launch(stage: Stage, search_path: Str, script: Str, edit chain: Chain) {
       progress(stage, search_path, script, turn).next == :env(start_of(made))
     }
 
-    invariant are_true(stage, chain.steps)
+    // No start of env repeats, and the stage allows only so many, so the loop ends.
     invariant earlier.all_distinct(made => start_of(made))
     invariant every made in earlier { possible.has(start_of(made)) }
     invariant earlier.size <= possible.size

@@ -5,31 +5,11 @@
   said to start, and a repair is credited with it, though its interpreter would stop at once for
   want of libc. The alternative is to model the loader's search, with its cache and each program's
   own paths.
-- **Which processor has the kiosk?** The survey isn't told. So a program for the wrong one is caught
-  only if its loader is missing or doesn't match it, and a static one is said to start. The
-  alternative is an option that names the processor.
-- **What does a repair's count assume?** "Clears that script's last obstacle" is read as: the script
-  fails today, and starts after this one repair and no other. A script with two obstacles counts
-  for neither repair, and the report lists all that it needs.
-- **How far is a wrapper followed?** A wrapper is an interpreter that is itself a script, and only
-  its first line is followed. An `exec` further down isn't.
-- **Should a carriage return doom a script whose interpreter would put up with it?** It does today.
-  `#!/usr/bin/perl -w` and `#!/usr/bin/env -S python3` do run with Windows line endings, so they're
-  false alarms, but the same lines with `sh` don't. The alternative is a list of tolerant
-  interpreters.
-- **Who starts the scripts?** It's taken to be root, in the folder `/`, as at boot. So any one
-  execute bit will do, and owners and folders' modes don't matter.
-- **Should a link into /dev, /proc, /run or /sys withhold the all-clear?** It doesn't today, since
-  nearly every system has some, such as /etc/mtab. So a startup script that's a link into /run is
-  judged only if it's named as a PLACE, and is then unknown.
 - **Should a link to a folder be searched?** It isn't today, unless it's named as a PLACE. So if
   /etc/init.d is a link to /opt/init, a survey of /etc passes over those scripts and says nothing.
   The alternative is to follow such links, which could take in much of the system.
 - **Should finding no scripts give the all-clear?** It does today, even for an empty folder. The
   alternative is exit code 3.
-- **Does Linux's limit of 4,096 bytes on a path matter?** A script that lies deeper is said to
-  start, though it could only be started through a link or from a folder near it. The alternative is
-  to doom it.
 
 ## Rules that must always hold
 1. The survey runs nothing and changes nothing.
@@ -49,17 +29,24 @@
   bytes. A script that's saved as UTF-16 is doomed, and no repair of it is proposed.
 - A link to a script counts as that script, once, under the script's own path. In a PLACE, links to
   files are followed, and links to folders aren't searched.
+- A link into /dev, /proc, /run or /sys doesn't withhold the all-clear, since nearly every system
+  has some, such as /etc/mtab. It's judged only if it's named as a PLACE, and is then unknown.
 - A broken link is listed but isn't counted as a script. Name it as a PLACE to get its chain and its
   repair. A PLACE that leads nowhere counts as one script for each way that it's spelled.
 - Scripts are started directly, as systemd does it. So one with no `#!` line fails, although a shell
   would have run it.
+- Scripts are started by root, in the folder `/`, as at boot. So any one execute bit will do, and
+  owners and folders' modes don't matter.
+- A wrapper is an interpreter that is itself a script. Only its first line is followed, and not an
+  `exec` further down.
 - The limits are those of Linux 5.1 and later: 256 bytes of first line, five scripts in a row, and
-  40 links in a path.
+  40 links in a path. The limit of 4,096 bytes on a whole path isn't applied.
 - A script is grouped under the first obstacle that it meets. On the search path, that's the
   obstacle of the first file by that name, unless a later one ends the search.
 - If a folder is missing, the report names the whole path that was wanted below it, as far as any
   `..`.
-- A carriage return in the interpreter's argument dooms the script, even after `env -S`.
+- A carriage return in the interpreter's argument dooms the script, even after `env -S`, and even
+  if the interpreter would put up with it, as Perl does.
 - With old Mac line endings, a script's first line may be too long for Linux. That ends env's
   search, though other carriage returns don't.
 - Any interpreter whose name or link target is `env` is taken to act as GNU's does. The survey
@@ -74,7 +61,8 @@
 - /dev, /proc, /run and /sys are filled at boot, so they aren't read, and a chain into one is
   unknown, even if the stage has nothing there, or a link.
 - A program and its loader have to be for the same processor, width and byte order. If they aren't,
-  the program is blamed.
+  the program is blamed. The kiosk's own processor isn't known, so a static program suits any.
+- A script with two obstacles counts for neither repair, and the report lists all that it needs.
 - "A working program" is one that starts and needs nothing else. Every other repair edits a file in
   place, so it reaches all of the file's hard links, and is listed under the first of their names.
 - A NEEDS list has nothing spare, but it needn't be the shortest one. BUT STOPS also names a script

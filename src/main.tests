@@ -76,10 +76,21 @@ test "places narrow the survey, and --all shows what starts" with scenarios {
   with_stage([("/etc/ok", "#!/bin/sh\n"), ("/bad", "#!/gone\n")], () => {
     expect run_command("stage /etc")
       == CommandResult { stdout: "1 script: 1 will start, 0 won't.\n" }
-    expect run_command("stage /bin") == CommandResult { stdout: "No scripts were found.\n" }
+    expect run_command("stage /bin")
+      == CommandResult { exit_code: 3, stdout: "No scripts were found.\n" }
     expect run_command("stage /etc --all").stdout.ends_with(
       "== Will start (1) ==\n/etc/ok\n    /etc/ok begins #!/bin/sh\n    /bin/sh is a program\n"
     )
+  })
+}
+
+test "finding no scripts withholds the all-clear" with scenarios {
+  scenarios.run(main, autostart: false, () => {
+    nothing = CommandResult { exit_code: 3, stdout: "No scripts were found.\n" }
+    write_file("kiosk/etc/motd", "hello\n")
+    expect run_command("kiosk") == nothing
+    write_file("kiosk/opt/start", "#!/bin/sh\n")
+    expect run_command("kiosk /etc") == nothing
   })
 }
 

@@ -129,9 +129,10 @@ pub table Outcome | exit_code: u8 {
 }
 
 pub fn Survey.outcome(self) -> Outcome {
-  // The all-clear is given just when every script starts and nothing was left unjudged.
+  // The all-clear is given just when there are scripts, all start, and nothing was left unjudged.
   claim (result == :all_start)
-    == (@findings.all(finding => finding.prediction.stop is none)
+    == (@findings.size > 0
+      and @findings.all(finding => finding.prediction.stop is none)
       and @broken_links.size + @unreadable.size == 0)
 
   claim (result == :some_doomed)

@@ -8,8 +8,6 @@
 - **Should a link to a folder be searched?** It isn't today, unless it's named as a PLACE. So if
   /etc/init.d is a link to /opt/init, a survey of /etc passes over those scripts and says nothing.
   The alternative is to follow such links, which could take in much of the system.
-- **Should finding no scripts give the all-clear?** It does today, even for an empty folder. The
-  alternative is exit code 3.
 
 ## Rules that must always hold
 1. The survey runs nothing and changes nothing.

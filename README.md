@@ -16,10 +16,10 @@ folder. Then it groups the doomed scripts by cause, and ranks the repairs.
 
 | Exit code | Meaning |
 |-|-|
-| 0 | Every script that was found will start |
+| 0 | Scripts were found, and every one will start |
 | 1 | Some won't |
 | 2 | There's no report: the arguments were wrong, or the stage couldn't be read |
-| 3 | None is known to fail, but there's a broken link, an unreadable file or a script it can't judge |
+| 3 | None is known to fail, but none was found, or there's a broken link, an unreadable file or a script it can't judge |
 
 ## An example
 
@@ -99,8 +99,8 @@ that NOTES.md says isn't followed as no start.
   byte-order mark and white space, is taken for anything else. Every script below a place is judged,
   once, as is each script that a link there leads to, and each place that isn't a folder. Nothing
   else is. Broken links and unreadable files there are listed.
-- **The outcome** is the all-clear just when every script that's found starts, and nothing is listed
-  as broken or unreadable. It's "some won't" just when one is doomed.
+- **The outcome** is the all-clear just when at least one script is found, every one starts, and
+  nothing is listed as broken or unreadable. It's "some won't" just when one is doomed.
 - **NEEDS.** A script would start after the repairs that it needs, and not if any one is left out. If
   the repair of its reported obstacle is enough, that's the list.
 - **Credit.** A repair is credited with a script only if that's predicted to fail now, and to start

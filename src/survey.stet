@@ -139,6 +139,6 @@ pub fn Survey.outcome(self) -> Outcome {
     == @findings.any(finding => finding.prediction.stop is some(:doomed(_)))
 
   if @findings.any(finding => finding.is_doomed()) { return :some_doomed }
-  if @findings.any(finding => finding.is_unknown()) { return :incomplete }
+  if @findings.is_empty() or @findings.any(finding => finding.is_unknown()) { return :incomplete }
   if @broken_links.is_empty() and @unreadable.is_empty() { :all_start } else { :incomplete }
 }

@@ -94,6 +94,50 @@ test "finding no scripts withholds the all-clear" with scenarios {
   })
 }
 
+test "a missing place counts once, however it's spelled" with scenarios {
+  scenarios.run(main, autostart: false, () => {
+    write_file("kiosk/etc/motd", "hello\n")
+    expect run_command("kiosk /etc/start /etc//start") == CommandResult {
+      exit_code: 1,
+      stdout: """
+        1 script: 0 will start, 1 won't.
+
+        == Repairs, by how many scripts each brings back alone ==
+        1  put a working program at /etc/start
+             brings back /etc/start
+
+        == Missing file (1) ==
+        /etc/start
+            FAILS: /etc/start doesn't exist
+            NEEDS: put a working program at /etc/start
+
+        """,
+    }
+
+    expect run_command("kiosk opt/./slides /opt//slides ./opt/slides /etc/start") == CommandResult {
+      exit_code: 1,
+      stdout: """
+        2 scripts: 0 will start, 2 won't.
+
+        == Repairs, by how many scripts each brings back alone ==
+        1  put a working program at /etc/start
+             brings back /etc/start
+        1  put a working program at /opt/slides
+             brings back /opt/slides
+
+        == Missing file (2) ==
+        /etc/start
+            FAILS: /etc/start doesn't exist
+            NEEDS: put a working program at /etc/start
+        /opt/slides
+            FAILS: /opt/slides doesn't exist
+            NEEDS: put a working program at /opt/slides
+
+        """,
+    }
+  })
+}
+
 test "env searches the path that's given" with scenarios {
   with_stage(
     [("/a", "#!/bin/env py\n"), ("/bin/env", elf_bytes()), ("/opt/py", elf_bytes())],

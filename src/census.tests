@@ -45,3 +45,41 @@ test "a place doesn't take in a folder whose name only begins the same way" {
   staged = stage_of([("/rc/a", script("#!/sh\n")), ("/rc.d/b", script("#!/sh\n"))])
   expect take_census(staged, ["/rc"]).scripts == ["/rc/a"]
 }
+
+type Padding = slash | dot_step
+
+// Writes each name after a slash and its padding. The first slash may be left out.
+fn padded(names: [Str], paddings: [List<Padding>], is_absolute: Bool) -> Text {
+  var place = ""
+  for index, name in names {
+    if index > 0 or is_absolute { place.add("/") }
+    for padding in paddings.get(index) else [] {
+      place.add(if padding == :slash { "/" } else { "./" })
+    }
+
+    place.add(name)
+  }
+
+  place
+}
+
+test "every spelling of a place is one script" (spellings: List<(List<List<Padding>>, Bool)>) {
+  place = each(
+    "/etc/rc.local",
+    "/etc/gone",
+    "/etc/rc/S3",
+    "/run/start",
+    "/root/start",
+    "/.gone./...",
+    "/../etc/../gone",
+    "/etc/gone/",
+    "/etc/rc.local/",
+    "/etc/rc.local/.",
+  )
+
+  names = place[1..].split('/').list()
+  places = spellings.map(((paddings, is_absolute)) => padded(names, paddings, is_absolute))
+  expect take_census(kiosk(), places + [place]).scripts == [place]
+}
+
+test "an empty place isn't taken for the root" { expect take_census(kiosk(), [""]).scripts == [""] }

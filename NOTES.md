@@ -30,7 +30,10 @@
 - A link into /dev, /proc, /run or /sys doesn't withhold the all-clear, since nearly every system
   has some, such as /etc/mtab. It's judged only if it's named as a PLACE, and is then unknown.
 - A broken link is listed but isn't counted as a script. Name it as a PLACE to get its chain and its
-  repair. A PLACE that leads nowhere counts as one script for each way that it's spelled.
+  repair.
+- A PLACE that leads nowhere counts as one script. It's shown with a leading slash, and without
+  doubled slashes or `./` steps. Spellings that still differ, by `..`, a final `/` or `/.`, or a
+  link on the way, are separate places. An empty PLACE is missing, and isn't the root.
 - Scripts are started directly, as systemd does it. So one with no `#!` line fails, although a shell
   would have run it.
 - Scripts are started by root, in the folder `/`, as at boot. So any one execute bit will do, and

@@ -126,6 +126,7 @@ that NOTES.md says isn't followed as no start.
   test/kernel.py compares each chain in its reports, line by line, with one from test/chains.py.
 - Reading the disk, even a failing one, and programs' headers. Telling text and UTF-16 scripts from
   other data. That a link to something below an unreadable folder is listed.
+- That the spellings of a place that leads nowhere count as one script.
 - The report's text, that it shows each doomed script once, and the exit codes.
 - Size: test/large.py surveys 40,000 scripts, which takes a second or two.
 

@@ -98,11 +98,25 @@ fn sort_places(stage: Stage, places: [Text]) -> (Set<Text>, Set<Text>) {
     match lookup.resolve(stage, place).end {
       :found(path, :folder) => folders.add(path)
       :found(path, _) => scripts.add(path)
-      else => scripts.add(place)
+      else => scripts.add(plain_spelling(place))
     }
   }
 
   (scripts, folders)
+}
+
+// A final slash or dot stays, as does `..`, since each asks for a folder. An empty place isn't the
+// root.
+fn plain_spelling(place: Str) -> Text {
+  if place.is_empty() { return "" }
+
+  names = place.split('/').list()
+  var plain = ""
+  for index, name in names {
+    if name is not "" | "." or index == names.size - 1 { plain.add("/{name}") }
+  }
+
+  plain
 }
 
 fn in_order(paths: Set<Text>) -> List<Text> {
@@ -160,9 +174,13 @@ spec fn folder_named(stage: Stage, place: [u8]) -> [u8]? {
   if entry_at(stage, path) == :folder { path } else { none }
 }
 
-spec fn script_named(stage: Stage, place: [u8]) -> [u8]? {
-  :found(path) = resolved(stage, place).end else return place
-  if entry_at(stage, path) == :folder { none } else { path }
+spec fn script_named(stage: Stage, place: Str) -> [u8]? {
+  if resolved(stage, place).end is :found(path) {
+    return if entry_at(stage, path) == :folder { none } else { path }
+  }
+
+  if plain_spelling(place) returns plain { return plain.bytes }
+  none
 }
 
 // What the census has to list for one entry. A link into the unseen is only tested.

@@ -138,6 +138,31 @@ test "a missing place counts once, however it's spelled" with scenarios {
   })
 }
 
+test "a script behind a link to a folder is judged, once" with scenarios {
+  with_stage([("/opt/init/kiosk", "#!/bin/sh\r\n")], () => {
+    write_file("stage/etc/motd", "hello\n")
+    file_details.make_symlink("/opt/init", "stage/etc/init.d")
+    file_details.make_symlink("/etc", "stage/opt/init/again")
+    expect run_command("stage /etc") == CommandResult {
+      exit_code: 1,
+      stdout: """
+        1 script: 0 will start, 1 won't.
+
+        == Repairs, by how many scripts each brings back alone ==
+        1  convert /opt/init/kiosk to Unix line endings
+             brings back /opt/init/kiosk
+
+        == Carriage return (1) ==
+        /opt/init/kiosk
+            /opt/init/kiosk begins #!/bin/sh\\r
+            FAILS: /opt/init/kiosk has a carriage return in its first line
+            NEEDS: convert /opt/init/kiosk to Unix line endings
+
+        """,
+    }
+  })
+}
+
 test "env searches the path that's given" with scenarios {
   with_stage(
     [("/a", "#!/bin/env py\n"), ("/bin/env", elf_bytes()), ("/opt/py", elf_bytes())],

@@ -12,7 +12,7 @@ pub data Census {
 
 // Each place is a folder to search, or a file that's a script whatever it holds.
 pub fn take_census(stage: Stage, places: [Text]) -> Census {
-  // Nothing below a place is missed, and nor is a place that isn't a folder.
+  // Nothing in a place is missed, even behind links, and nor is a place that isn't a folder.
   claim every path, entry in stage.entries {
     if is_surveyed(stage, places, path) {
       match due_for(stage, path, entry) {
@@ -164,9 +164,28 @@ fn is_below_any(path: Str, folders: Set<Text>) -> Bool {
 // The rest is for claims.
 
 pub spec fn is_surveyed(stage: Stage, places: [Text], path: [u8]) -> Bool {
-  any place in places {
-    folder_named(stage, place) is some(folder) and is_below(path, folder)
+  any hops: Hops { is_reached(stage, places, path, hops.count) }
+}
+
+spec data Hops { count: Int }
+
+// The path is below a place, or below a folder that this many links lead to, each below the last.
+spec fn is_reached(stage: Stage, places: [Text], path: [u8], hops: Int) -> Bool {
+  decreases max(hops, 0)
+
+  if hops <= 0 {
+    return any place in places { leads_above(stage, place, path) }
   }
+
+  any link, entry in stage.entries {
+    entry is :link(_)
+      and leads_above(stage, link, path)
+      and is_reached(stage, places, link, hops - 1)
+  }
+}
+
+spec fn leads_above(stage: Stage, name: [u8], path: [u8]) -> Bool {
+  folder_named(stage, name) is some(folder) and is_below(path, folder)
 }
 
 spec fn folder_named(stage: Stage, place: [u8]) -> [u8]? {

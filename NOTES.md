@@ -5,9 +5,6 @@
   said to start, and a repair is credited with it, though its interpreter would stop at once for
   want of libc. The alternative is to model the loader's search, with its cache and each program's
   own paths.
-- **Should a link to a folder be searched?** It isn't today, unless it's named as a PLACE. So if
-  /etc/init.d is a link to /opt/init, a survey of /etc passes over those scripts and says nothing.
-  The alternative is to follow such links, which could take in much of the system.
 
 ## Rules that must always hold
 1. The survey runs nothing and changes nothing.
@@ -16,17 +13,20 @@
 3. A script that Linux would refuse to start is never said to start. What can't be seen is
    reported as unknown, and isn't guessed.
 4. A repair is credited with a script only if the script fails now, and starts after that repair
-   alone.
+   alone. It's credited with each script once.
 5. Repairs that bring back more scripts come first.
 6. Every doomed script is shown once, under its cause, with the chain that led there.
 7. A circular chain is reported, and never hangs the survey.
+8. The all-clear means that at least one script was found, and that no script in a place, even
+   behind a link to a folder, was passed over.
 
 ## Other rules
 - A script is a file that begins with `#!`, even behind a byte-order mark or white space, or a text
   file with an execute bit, or any file that's named as a PLACE. The `#!` has to be in the first 256
   bytes. A script that's saved as UTF-16 is doomed, and no repair of it is proposed.
-- A link to a script counts as that script, once, under the script's own path. In a PLACE, links to
-  files are followed, and links to folders aren't searched.
+- A link to a script counts as that script, once, under the script's own path.
+- In a PLACE, each folder that a link leads to is searched as if it had been named too. So a link to
+  `/` takes in the whole system.
 - A link into /dev, /proc, /run or /sys doesn't withhold the all-clear, since nearly every system
   has some, such as /etc/mtab. It's judged only if it's named as a PLACE, and is then unknown.
 - A broken link is listed but isn't counted as a script. Name it as a PLACE to get its chain and its

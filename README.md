@@ -9,7 +9,8 @@ folder. Then it groups the doomed scripts by cause, and ranks the repairs.
 
 - `STAGE` is the folder that will become the system's root. It's only read.
 - A `PLACE` narrows the survey to a script or a folder in it, such as `/etc/init.d`. A whole system
-  has many `#!` files that nothing ever starts, so this is usually what you want.
+  has many `#!` files that nothing ever starts, so this is usually what you want. Links in it are
+  followed, to scripts and to folders.
 - `--path` is the search path at boot. The default is systemd's,
   `/usr/local/sbin:/usr/local/bin:/usr/sbin:/usr/bin:/sbin:/bin`.
 - `--all` also shows the chains of the scripts that will start.
@@ -97,8 +98,9 @@ that NOTES.md says isn't followed as no start.
   a circle wouldn't start.
 - **Finding scripts.** No file with a `#!` in its first 256 bytes, behind nothing but a UTF-8
   byte-order mark and white space, is taken for anything else. Every script below a place is judged,
-  once, as is each script that a link there leads to, and each place that isn't a folder. Nothing
-  else is. Broken links and unreadable files there are listed.
+  once, as is each script that a link there leads to, and each place that isn't a folder. A folder
+  that a link there leads to counts as a place too. Nothing else is judged. Broken links and
+  unreadable files there are listed.
 - **The outcome** is the all-clear just when at least one script is found, every one starts, and
   nothing is listed as broken or unreadable. It's "some won't" just when one is doomed.
 - **NEEDS.** A script would start after the repairs that it needs, and not if any one is left out. If

@@ -1,4 +1,6 @@
 // Decides which of the stage's files are scripts to judge.
+part proofs/census
+
 import ./linux_paths { entry_at, resolved }
 import ./lookup { End }
 import ./stage { Entry, File, Stage, is_below, is_filled_at_boot, parent_of }
@@ -35,9 +37,9 @@ pub fn take_census(stage: Stage, places: [Text]) -> Census {
   claim every script in result.scripts { is_due(stage, places, script) }
   claim terminates
 
-  (named, folders) = sort_places(stage, places)
-  spec at_first = named
-  var scripts = named, broken_links = Set<Text>(), unreadable = Set<Text>()
+  folders = folders_to_search(stage, places)
+  var scripts = named_scripts(stage, places), broken_links = Set<Text>(), unreadable = Set<Text>()
+  spec at_first = scripts
   for path, entry in stage.entries {
     invariant every script in at_first { scripts.has(script) }
     invariant every script in scripts { is_due(stage, places, script) }
@@ -71,38 +73,28 @@ pub fn take_census(stage: Stage, places: [Text]) -> Census {
   }
 }
 
-// Returns the places that are scripts, and then those that are folders.
-fn sort_places(stage: Stage, places: [Text]) -> (Set<Text>, Set<Text>) {
+// Returns the places that aren't folders.
+fn named_scripts(stage: Stage, places: [Text]) -> Set<Text> {
   claim every place in places {
     if script_named(stage, place) is some(due) {
-      any script in result.0 { script == due }
+      any script in result { script == due }
     }
   }
 
-  claim every place in places {
-    if folder_named(stage, place) is some(due) {
-      any folder in result.1 { folder == due }
-    }
-  }
-
-  claim every script in result.0 {
+  claim every script in result {
     any place in places { script_named(stage, place) == script.bytes }
   }
 
-  claim every folder in result.1 {
-    any place in places { folder_named(stage, place) == folder.bytes }
-  }
-
-  var scripts = Set<Text>(), folders = Set<Text>()
+  var scripts = Set<Text>()
   for place in places {
     match lookup.resolve(stage, place).end {
-      :found(path, :folder) => folders.add(path)
+      :found(_, :folder) => {}
       :found(path, _) => scripts.add(path)
       else => scripts.add(plain_spelling(place))
     }
   }
 
-  (scripts, folders)
+  scripts
 }
 
 // A final slash or dot stays, as does `..`, since each asks for a folder. An empty place isn't the
@@ -117,6 +109,83 @@ fn plain_spelling(place: Str) -> Text {
   }
 
   plain
+}
+
+// Returns the folders that the places lead to. Each link below one is followed as a place is.
+fn folders_to_search(stage: Stage, places: [Text]) -> Set<Text> {
+  claim every path: Text {
+    is_surveyed(stage, places, path) == any folder in result { is_below(path, folder) }
+  }
+
+  claim terminates
+
+  var folders = Set<Text>(), pending = places.map(place => place[..])
+  var unfollowed = links_by_folder(stage)
+  while pending.pop() is some(name) {
+    decreases (unfollowed.size, pending.size)
+    invariant are_links_below(stage, unfollowed)
+    invariant every waiting in pending { is_followed(stage, places, waiting) }
+    invariant every folder in folders { is_searched(stage, places, folder) }
+    invariant every folder in folders { not unfollowed.has(folder) }
+    invariant every place in places { pending.has(place) or is_taken_in(stage, place, folders) }
+    invariant every link, entry in stage.entries {
+      if entry is :link(_) {
+        is_listed(unfollowed, link) or pending.has(link) or is_taken_in(stage, link, folders)
+      }
+    }
+
+    :found(folder, :folder) = lookup.resolve(stage, name).end else continue
+    proof following_searches(stage, places, name, folder)
+    folders.add(folder)
+    if unfollowed.swap_remove(folder) is some(links) { pending.append(links) }
+  }
+
+  proof nothing_is_left(stage, places, folders)
+  folders
+}
+
+// Lists each link under every folder that's above it.
+fn links_by_folder(stage: Stage) -> Map<Text, List<Str>> {
+  claim are_links_below(stage, result)
+  claim every link, entry in stage.entries {
+    if entry is :link(_) { is_listed(result, link) }
+  }
+
+  claim terminates
+
+  var links = Map<Text, List<Str>>()
+  for path, entry in stage.entries {
+    invariant are_links_below(stage, links)
+    invariant every link, stored in stage.entries {
+      if stored is :link(_) and not _rest.has(link) { is_listed(links, link) }
+    }
+
+    if entry is not :link(_) { continue }
+    var above = path[..]
+    spec before = links
+    while above != "/" {
+      decreases if above == "/" { 0 } else { above.size + 1 }
+      invariant are_links_below(stage, links)
+      invariant every link: Text {
+        if is_listed(before, link) { is_listed(links, link) }
+      }
+
+      invariant every folder: Text {
+        if is_below(above, folder) { is_below(path, folder) }
+      }
+
+      invariant every folder: Text {
+        if is_below(path, folder) and not is_below(above, folder) {
+          links.get(folder) is some(below) and below.has(path)
+        }
+      }
+
+      above = parent_of(above)
+      links.get_or_insert(above, []).push(path)
+    }
+  }
+
+  links
 }
 
 fn in_order(paths: Set<Text>) -> List<Text> {

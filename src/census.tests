@@ -83,3 +83,33 @@ test "every spelling of a place is one script" (spellings: List<(List<List<Paddi
 }
 
 test "an empty place isn't taken for the root" { expect take_census(kiosk(), [""]).scripts == [""] }
+
+test "a folder that a link leads to is searched as a place is" {
+  var staged = kiosk()
+  staging.add_entry(edit staged, "/boot", :folder)
+  staging.add_entry(edit staged, "/boot/rc", link(each("/etc/rc", "../../etc/init/../rc/")))
+  expect take_census(staged, ["/boot"]) == take_census(staged, ["/etc/rc"])
+  staging.add_entry(edit staged, "/etc/rc/top", link(each("/", "../../..")))
+  expect take_census(staged, ["/boot"]) == take_census(staged, ["/"])
+}
+
+test "links to folders are followed further than one path's 40 links" {
+  var staged = stage_of([("/100/start", script("#!/sh\n")), ("/101/other", script("#!/sh\n"))])
+  for count in reverse 0..100 {
+    staging.add_entry(edit staged, "/{count}", :folder)
+    staging.add_entry(edit staged, "/{count}/next", link("/{count + 1}"))
+  }
+
+  expect take_census(staged, ["/0"]).scripts == ["/100/start"]
+}
+
+test "a link to a folder that's filled at boot is passed over, but not one that's unreadable" {
+  staged = stage_of([
+    ("/etc/run", link(each("/run", "/run/init"))),
+    ("/etc/home", link("/root")),
+    ("/run/init/start", script("#!/sh\n")),
+    ("/root", :unseen),
+  ])
+  expect take_census(staged, ["/etc"])
+    == Census { scripts: [], broken_links: [], unreadable: ["/root"] }
+}

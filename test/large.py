@@ -20,9 +20,9 @@ def new_stage(name):
     return name
 
 
-def expect(stage, summary, best_repair):
+def expect(stage, summary, best_repair, places=()):
     began = time.monotonic()
-    run = subprocess.run([os.environ["PROGRAM"], stage], capture_output=True, text=True, timeout=120)
+    run = subprocess.run([os.environ["PROGRAM"], stage, *places], capture_output=True, text=True, timeout=120)
     print(f"{stage}: {time.monotonic() - began:.1f} s")
     lines = run.stdout.split("\n", 4)
     assert (run.returncode, lines[0], lines[3]) == (1, summary, best_repair), (lines[:4], run.stderr)
@@ -50,6 +50,14 @@ put(stage, "/usr/bin/w0", TRUE)
 for n in range(1, 51):
     put(stage, f"/usr/bin/w{n}", b"#!/usr/bin/env w%d\n" % (n - 1), 0o644)
 expect(stage, "50 scripts: 0 will start, 50 won't.", "1  make /usr/bin/w1 executable")
+
+# Each folder is reached only by a link in the one before it.
+stage = new_stage("trail")
+put(stage, "/opt/10000/start", b"#!/usr/bin/python\n")
+for n in range(10_000):
+    os.makedirs(f"{stage}/opt/{n}")
+    os.symlink(f"../{n + 1}", f"{stage}/opt/{n}/next")
+expect(stage, "1 script: 0 will start, 1 won't.", "1  put a working program at /usr/bin/python", ["/opt/0"])
 
 stage = new_stage("deep")
 put(stage, "/d" * 500 + "/start", b"#!/usr/bin/python\n")

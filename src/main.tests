@@ -261,6 +261,24 @@ test "a program for another processor than its loader's doesn't start" with scen
   })
 }
 
+// /bin/sh needs libc.so.6, which is nowhere yet.
+fn with_dynamic_shell(scene: fn()) {
+  files: List<(Str, [u8])> = [("/etc/a", "#!/bin/sh\n"), ("/etc/b", "#!/bin/sh\r\n")]
+  with_stage(files, () => {
+    add_executable("stage/bin/sh", elf_bytes("/lib/ld", libraries: ["libc.so.6"]))
+    add_executable("stage/lib/ld", elf_bytes(kind: :library))
+    scene()
+  })
+}
+
+test "an interpreter that lacks a library doesn't start" with scenarios {
+  with_dynamic_shell(() => {
+    result = run_command("stage /etc/a")
+    expect result.exit_code == 1
+    expect result.stdout.contains("== Missing library (1) ==\n/etc/a\n")
+  })
+}
+
 test "a script that was saved as UTF-16 isn't missed" with scenarios {
   with_stage(
     [("/a", concat([[0xff, 0xfe], "#!/bin/sh\n".bytes.flat_map(byte => [byte, 0])]))],

@@ -40,6 +40,11 @@ expect_text out 'Missing loader (1)'
 loader=$(sed -n 's/.*it needs the loader //p' out)
 cp -L --parents "$loader" stage
 
+# And its libraries.
+expect_exit 1 "$PROGRAM" stage
+expect_text out 'Missing library (1)'
+cp -L --parents $(ldd /bin/sh | sed -n 's/.* => \(.*\) (.*/\1/p') stage
+
 # A stage may be named by a link, and a pipe in it doesn't block the survey.
 mkfifo stage/etc/pipe
 ln -s stage alias

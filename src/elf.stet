@@ -1,4 +1,5 @@
-// Reads just enough of an ELF file to tell whether it's a whole program, and which loader it needs.
+// Reads just enough of an ELF file to tell whether it's a whole program, and which loader and
+// libraries it needs.
 import cursor { ByteOrder }
 import system
 
@@ -6,10 +7,15 @@ pub const magic: [u8] = [0x7f, 'E', 'L', 'F']
 
 // These limits are Linux's.
 const max_table_bytes = 65_536
-const max_loader_bytes = 4096
+const max_path_bytes = 4096
 
 // A static program has no loader. One that a repair supposes has no machine, and suits any.
-pub data Program { loader: Text? = none, machine: Machine? = none }
+pub data Program {
+  loader: Text? = none,
+  machine: Machine? = none,
+  libraries: List<Text> = [],
+  is_library: Bool = false,  // A loader would accept this file as one.
+}
 
 pub data Machine { word_size: Int, order: ByteOrder, processor: Int }
 
@@ -24,7 +30,21 @@ const header_size = 64  // A narrow header is shorter, but a segment's header ha
 const executable_file = 2
 const shared_file = 3
 const loaded_segment = 1
+const dynamic_segment = 2
 const loader_segment = 3
+
+const last_tag = 0
+const library_tag = 1
+const names_tag = 5
+const flags_tag = 0x6fff_fffb
+const executable_flag = 0x800_0000
+const tags_per_read = 256
+
+// A part of the file. It has no `address` if that's too large for a program's.
+data Segment { offset: Size, length: Size, address: Size? }
+
+// What the dynamic segment says. Each library's name is at an offset from `names_address`.
+data Tags { libraries: List<Size> = [], names_address: Size? = none, is_executable: Bool = false }
 
 // `read_exact` takes an offset and a size that lie inside the file. Returns none for anything but a
 // whole program.
@@ -55,25 +75,83 @@ pub fn read_program<E>(file_size: Int, read_exact: fn(Int, Int) -> List<u8>? fai
 
   processor = try number(header, 18, 2, order)
   var program = Program { machine: Machine { word_size: class.word_size, order, processor } }
+  var loaded = List<Segment>(), dynamic: Segment? = none
   segments = try read_exact(table_offset, table_size)
   for segment in segments.chunks(class.entry_size) {
     segment_kind = try number(segment, 0, 4, order)
-    if segment_kind != loaded_segment and segment_kind != loader_segment { continue }
+    if not [loaded_segment, dynamic_segment, loader_segment].has(segment_kind) { continue }
 
     // A copy that was cut short crashes as soon as it touches what's gone.
     offset = try number(segment, class.offset_at, class.word_size, order)
     length = try number(segment, class.length_at, class.word_size, order)
     if length > 0 and offset > file_size - length { return none }
 
+    address = number(segment, class.offset_at + class.word_size, class.word_size, order)
+    if segment_kind == loaded_segment { loaded.push(Segment { offset, length, address }) }
+    if segment_kind == dynamic_segment { dynamic = Segment { offset, length, address } }
     if segment_kind == loader_segment and program.loader is none {
-      if not 2 <= length <= max_loader_bytes { return none }
+      if not 2 <= length <= max_path_bytes { return none }
       name = try read_exact(offset, length)
       if name.last() != 0 { return none }
       program.loader = system.decode_file_name(name[..name.find_or_end(0)])
     }
   }
 
+  program.is_library = kind == shared_file
+  if dynamic is some(segment) {
+    tags = try read_tags(segment, class.word_size, order, read_exact)
+    for offset in tags.libraries {
+      program.libraries.push(try read_name(loaded, (try tags.names_address) + offset, read_exact))
+    }
+
+    // Most programs are shared files too, as are the debugging symbols that are split off a
+    // library.
+    if tags.is_executable or segment.length == 0 { program.is_library = false }
+  }
+
   program
+}
+
+fn read_tags<E>(
+  segment: Segment,
+  word_size: Int,
+  order: ByteOrder,
+  read_exact: fn(Int, Int) -> List<u8>? fails E,
+) -> Tags? {
+  var tags = Tags {}
+  tag_size = 2 * word_size
+  block_size = tags_per_read * tag_size
+  for done in 0..segment.length by block_size {
+    block = try read_exact(segment.offset + done, min(block_size, segment.length - done))
+    for entry in block.chunks(tag_size) {
+      tag = number(entry, 0, word_size, order)
+      value = number(entry, word_size, word_size, order)
+      if tag == last_tag { return tags }
+      if tag == library_tag { tags.libraries.push(try value) }
+      if tag == names_tag { tags.names_address = value }
+      if tag == flags_tag { tags.is_executable = ((try value) & executable_flag) != 0 }
+    }
+  }
+
+  tags
+}
+
+// Returns the name that would be at this address once the file is loaded.
+fn read_name<E>(
+  loaded: [Segment],
+  address: Int,
+  read_exact: fn(Int, Int) -> List<u8>? fails E,
+) -> Text? {
+  for segment in loaded {
+    skipped = address - (segment.address else continue)
+    if not 0 <= skipped < segment.length { continue }
+
+    bytes = try read_exact(segment.offset + skipped, min(max_path_bytes, segment.length - skipped))
+    size = try bytes.find(0)
+    return if size == 0 { none } else { system.decode_file_name(bytes[..size]) }
+  }
+
+  none
 }
 
 // Returns none if the number is too large to be a position in any file.

@@ -3,12 +3,13 @@
 // `first_line.parse`, which is proved against a file's bytes.
 import ./elf { Machine }
 import ./first_line { Line }
+import ./linux_libraries { library_error }
 import ./linux_paths { Error, entry_at, resolved }
 import ./stage { File, Stage }
 
 pub spec data Loaded { called_as: [u8], path: [u8], line: Line?, is_busybox: Bool }
 
-// A call that works has loaded some scripts, and then a program.
+// A call that works has loaded some scripts, and then a program with its libraries.
 pub spec type Outcome = loaded([Loaded]) | refused(Error)
 
 // `trail` has the path of each link, script and program that was followed, in order.
@@ -33,6 +34,8 @@ pub spec fn loading(stage: Stage, name: [u8], scripts: [Loaded], earlier: [[u8]]
     :program(program) => if program.loader is some(loader)
         and loader_error(stage, loader, program.machine) is some(error) {
       Call { trail: trail + [path] + resolved(stage, loader).links, outcome: :refused(error) }
+    } else if library_error(stage, program) is some(error) {
+      Call { trail: trail + [path], outcome: :refused(error) }
     } else {
       Call { trail: trail + [path], outcome: :loaded(scripts + [last]) }
     }

@@ -11,6 +11,7 @@ pub spec type Error =
   | denied          // EACCES
   | bad_format      // ENOEXEC
   | bad_loader      // ELIBBAD
+  | no_library      // execve works, but the loader gives up.
   | unseen
 
 pub spec type End = found([u8]) | failed(Error)

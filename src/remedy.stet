@@ -4,7 +4,7 @@ import ./chain { Chain, Obstacle }
 import ./launch { predict }
 import ./linux_start { starts }
 import ./repair { Action, Repair, repair_of }
-import ./stage { Stage }
+import ./stage { Stage, with_repairs }
 
 // Returns repairs that together get the script to start, in the order that its obstacles are met.
 // Returns none if no such list was found, as when a repair uncovers something that can't be seen.
@@ -45,7 +45,7 @@ pub spec fn are_needed(stage: Stage, search_path: Str, script: Str, repairs: [Re
 
 pub spec fn starts_after(stage: Stage, search_path: [u8], script: [u8], repairs: [Repair]) -> Bool {
   stage.repairs.size + repairs.size <= 1 << 48
-    and starts(Stage { ..stage, repairs: stage.repairs + repairs }, search_path, script)
+    and starts(with_repairs(stage, repairs), search_path, script)
 }
 
 // A later repair may make an earlier one pointless, as when it replaces the same file.

@@ -32,7 +32,28 @@ pub type Content =
   | rewritten  // A script whose line a repair has pointed at a working program.
 
 // `entries` is the folder as it was found, and `repairs` are supposed to have been made to it.
-pub data Stage { entries: Frozen<Map<Text, Entry>>, repairs: List<Repair> = [] }
+pub type Stage {
+  pub readonly entries: Frozen<Map<Text, Entry>>,
+  pub readonly repairs: List<Repair> = [],
+  catalog: Frozen<Catalog>,
+}
+  claim is_catalog_of(@catalog, @entries)
+
+// What a search of the whole stage would find. `hidden` is the first entry that couldn't be read.
+data Catalog { paths_by_name: Map<Text, List<Text>>, hidden: Text? }
+
+spec fn is_catalog_of(catalog: Catalog, entries: Map<Text, Entry>) -> Bool {
+  opaque
+
+  (every name, paths in catalog.paths_by_name {
+    every path in paths { entries.has(path) and name_of(path) == name }
+  })
+    and (every path, _ in entries {
+      catalog.paths_by_name.get(name_of(path)) is some(paths) and paths.has(path)
+    })
+    and (catalog.hidden is not none)
+      == any path, entry in entries { entry is :unseen and not is_filled_at_boot(path) }
+}
 
 // BusyBox is often installed as hard links, and its own name may be any one of them.
 pub fn Stage.new(take entries: Map<Text, Entry>) -> Stage {
@@ -45,7 +66,28 @@ pub fn Stage.new(take entries: Map<Text, Entry>) -> Stage {
     if edit entry is :file(file) { file.is_busybox = busyboxes.has(file.first_name else path) }
   }
 
-  Stage { entries: Frozen.of(entries) }
+  catalog = catalog_of(entries)
+  Stage { entries: Frozen.of(entries), catalog: Frozen.of(catalog) }
+}
+
+fn catalog_of(entries: Map<Text, Entry>) -> Catalog {
+  claim is_catalog_of(result, entries)
+
+  var paths_by_name = Map<Text, List<Text>>(), hidden: Text? = none
+  for path, entry in entries {
+    invariant every name, paths in paths_by_name {
+      every listed in paths { entries.has(listed) and name_of(listed) == name }
+    }
+
+    invariant every done, _ in entries {
+      _rest.has(done) or paths_by_name.get(name_of(done)) is some(paths) and paths.has(done)
+    }
+
+    paths_by_name.get_or_insert(name_of(path), []).push(path)
+    if hidden is none and entry is :unseen and not is_filled_at_boot(path) { hidden = path }
+  }
+
+  Catalog { paths_by_name, hidden }
 }
 
 // Some systems add a suffix, as in busybox.nosuid.
@@ -68,9 +110,40 @@ pub fn Stage.first_name(self, path: Str) -> Text {
   if @entries.get(path) is some(:file(file)) { file.first_name else path } else { path }
 }
 
+// Returns each path that ends in this name, and that was scanned or has been repaired.
+pub fn Stage.paths_named(self, name: Str) -> List<Text> {
+  claim every path: Text {
+    result.has(path)
+      == (name_of(path) == name
+        and (@entries.has(path) or any repair in @repairs { repair.path == path }))
+  }
+
+  var paths: List<Text> = copy (@catalog.paths_by_name.get(name) else [])
+  for repair in @repairs {
+    if name_of(repair.path) == name { paths.push(repair.path) }
+  }
+
+  paths
+}
+
+// Returns something that the scan couldn't look into, other than what's filled at boot.
+pub fn Stage.hidden_path(self) -> Text? {
+  claim (result is not none)
+    == any path, entry in @entries { entry is :unseen and not is_filled_at_boot(path) }
+
+  @catalog.hidden
+}
+
 // This is cheap, since the two stages share their entries.
 pub fn Stage.after(self, repairs: [Repair]) -> Stage {
   Stage { ..self, repairs: @repairs + repairs }
+}
+
+// The same for claims, which can't suppose that a call returns.
+pub spec fn with_repairs(stage: Stage, repairs: [Repair]) -> Stage {
+  require stage.repairs.size + repairs.size <= 1 << 48
+
+  Stage { ..stage, repairs: stage.repairs + repairs }
 }
 
 // How many bytes of a file `content_of` needs. A `#!` may be a whole window late and still be

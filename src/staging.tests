@@ -18,7 +18,9 @@ pub fn stage_of(entries: [(Str, Entry)]) -> Stage {
 }
 
 pub fn add_entry(edit staged: Stage, path: Str, entry: Entry) {
-  staged.entries.edit_value(entries => entries[path] = entry)
+  var entries: Map<Text, Entry> = copy staged.entries
+  entries[path] = entry
+  staged = Stage(entries)
 }
 
 pub fn program(loader: Str? = none) -> Entry {

@@ -1,10 +1,7 @@
 # Notes
 
 ## Open questions about the spec
-- **Should an interpreter's shared libraries be checked?** Only its loader is today. So a script is
-  said to start, and a repair is credited with it, though its interpreter would stop at once for
-  want of libc. The alternative is to model the loader's search, with its cache and each program's
-  own paths.
+None.
 
 ## Rules that must always hold
 1. The survey runs nothing and changes nothing.
@@ -19,6 +16,7 @@
 7. A circular chain is reported, and never hangs the survey.
 8. The all-clear means that at least one script was found, and that no script in a place, even
    behind a link to a folder, was passed over.
+9. A script is never said to start if a library that its start needs is nowhere in the stage.
 
 ## Other rules
 - A script is a file that begins with `#!`, even behind a byte-order mark or white space, or a text
@@ -63,6 +61,15 @@
   unknown, even if the stage has nothing there, or a link.
 - A program and its loader have to be for the same processor, width and byte order. If they aren't,
   the program is blamed. The kiosk's own processor isn't known, so a static program suits any.
+- A library is a whole ELF shared object. An executable isn't one, even if it's position-independent,
+  and nor is a file of debugging symbols. A program whose list of libraries is damaged isn't a
+  program. The loader's own list isn't read, unless it's named as a library too.
+- A library's path is taken as it's written, from `/`, so `$ORIGIN` in it is just a folder's name.
+- A library's name that leads into /dev, /proc, /run or /sys is unknown, but those folders aren't
+  taken to hold any other library. One that's surely missing dooms a script, even if another is
+  unknown.
+- A program's libraries are checked after its loader, and before it can mind its argument. If every
+  copy of a library lacks something, the chain follows one of them.
 - A script with two obstacles counts for neither repair, and the report lists all that it needs.
 - "A working program" is one that starts and needs nothing else. Every other repair edits a file in
   place, so it reaches all of the file's hard links, and is listed under the first of their names.

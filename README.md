@@ -28,7 +28,7 @@ This stages an x86-64 machine's own shell, with three faults.
 
 ```sh
 mkdir -p kiosk/bin kiosk/etc
-cp -L --parents /lib64/ld-linux-x86-64.so.2 kiosk
+cp -L --parents /lib64/ld-linux-x86-64.so.2 /lib/x86_64-linux-gnu/libc.so.6 kiosk
 install -m 644 /bin/sh kiosk/bin/dash
 ln -s /bin/dash kiosk/bin/sh
 printf '#!/bin/sh\n' > kiosk/etc/network
@@ -70,6 +70,19 @@ out/willstart kiosk /etc
 ```
 
 Mending the shell isn't credited with `/etc/sound`, since that has a carriage return too.
+
+## Shared libraries
+
+Each program in a chain, `env` included, needs the shared libraries that it names, and those that
+they name. A library is present if a file or link of that name, anywhere in the stage, leads to a
+library for the program's processor. It needs no execute bit. Of several, any one whose own needs are
+met will do, and libraries may need each other. A name with a slash is a path.
+
+A missing one dooms the script, and `env`'s search doesn't go on past that program. If something
+unreadable could be the library or hold it, the script is unknown.
+
+The stage can't settle where the loader will look, so **a library in a folder that the loader doesn't
+search still counts as present.**
 
 ## What's proved
 
@@ -135,6 +148,6 @@ that NOTES.md says isn't followed as no start.
 ## What it doesn't check
 
 A script "starts" once its interpreter is loaded. The survey doesn't look at the rest of the script,
-at shared libraries other than the loader, or at whether a program suits the kiosk's processor. Nor
-does it know about `noexec` mounts, `binfmt_misc`, security modules or Linux's limit of 4,096 bytes
-on a whole path. NOTES.md has the finer rules.
+at a library's symbols or their versions, at libraries that a program opens as it runs, or at whether
+a program suits the kiosk's processor. Nor does it know about `noexec` mounts, `binfmt_misc`,
+security modules or Linux's limit of 4,096 bytes on a whole path. NOTES.md has the finer rules.

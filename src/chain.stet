@@ -3,9 +3,10 @@ import ./first_line { Line }
 import ./linux_lines { is_line_of }
 import ./linux_paths { Error, entry_at }
 import ./lookup { Link }
-import ./stage { Stage }
+import ./stage { Stage, is_filled_at_boot }
 
-// `visited` has every link, file and missing path that the outcome depended on, shown or not.
+// `visited` has every link, file, missing path and library's name that the outcome depended on,
+// shown or not.
 pub data Chain { steps: List<Step> = [], visited: List<Text> = [] }
 
 pub type Step =
@@ -14,6 +15,7 @@ pub type Step =
   | script(Text, Line)
   | program(Text)
   | loader(Text)
+  | library(needed_by: Text, name: Text)
   | search(name: Text, search_path: Text)
   | attempt(Text)
   | passed_over(Obstacle)
@@ -46,6 +48,7 @@ pub table Cause      | heading: Str                | problem: Str {
   missing_loader     | "Missing loader"            | "doesn't exist"
   bad_loader         | "Damaged loader"            | "isn't a program, so it can't be a loader"
   wrong_processor    | "Wrong processor"           | "is for another kind of processor than its loader"
+  missing_library    | "Missing library"           | "isn't staged as a library for this processor"
   not_on_search_path | "Not on the search path"    | "is in no folder of the search path"
   joined_words       | "Several words for env"     | "gives env several words, which Linux passes as one"
   no_command         | "No command for env"        | "gives env no command, so env starts the script again"
@@ -73,6 +76,14 @@ pub fn circle_of(scripts: [Text]) -> Stop {
 }
 
 pub fn unknown(reason: Reason, subject: Str) -> Stop { :unknown(Doubt { reason, subject }) }
+
+// Why what's at this path can't be seen.
+pub fn doubt_at(path: Str) -> Doubt {
+  Doubt {
+    reason: if is_filled_at_boot(path) { :filled_at_boot } else { :unreadable },
+    subject: path,
+  }
+}
 
 // The rest is for claims.
 
@@ -120,6 +131,7 @@ pub spec fn error_for(stop: Stop) -> Error? {
     :circular_links | :too_many_links | :circular_scripts | :too_many_scripts => :too_many_links
     :misplaced_line | :utf16 | :no_line | :blank_line | :long_line | :not_program => :bad_format
     :bad_loader | :wrong_processor => :bad_loader
+    :missing_library => :no_library
     :not_on_search_path | :joined_words | :no_command | :unclosed_quote => none
   }
 }

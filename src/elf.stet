@@ -17,6 +17,10 @@ pub data Program {
   is_library: Bool = false,  // A loader would accept this file as one.
 }
 
+pub fn Program.suits(self, machine: Machine?) -> Bool {
+  machine is none or @machine is none or @machine == machine
+}
+
 pub data Machine { word_size: Int, order: ByteOrder, processor: Int }
 
 // The positions of the fields that matter, in the file's header and then in a segment's.

@@ -1,15 +1,18 @@
-// Predicts one call of execve: from a file, through the interpreter lines, to a program.
+// Predicts one call of execve: from a file, through the interpreter lines, to a program and
+// its libraries.
 part proofs/kernel
 
 import ./chain {
-  Chain, Obstacle, are_true, circle_of, doomed, error_for, is_circle, trail_of, unknown,
+  Chain, Obstacle, Stop, are_true, circle_of, doomed, doubt_at, error_for, is_circle, trail_of,
+  unknown,
 }
 import ./elf { Machine }
 import ./first_line { Line }
+import ./libraries
 import ./linux_exec { execve, loader_error, loading, opened }
 import ./linux_paths { entry_at, resolved }
 import ./lookup
-import ./stage { File, Stage, is_filled_at_boot }
+import ./stage { File, Stage }
 
 // Linux follows this many `#!` lines in one call.
 const max_scripts = 5
@@ -87,6 +90,7 @@ pub fn execute(stage: Stage, name: Str, edit chain: Chain) -> List<Loaded> {
           check_loader(stage, loader, path, program.machine, edit chain)
         }
 
+        libraries.check(stage, path, program, edit chain)
         loaded.push(Loaded { called_as, path, line: none, is_busybox })
         return loaded
       }
@@ -152,9 +156,7 @@ fn check_loader(stage: Stage, name: Str, program: Str, machine: Machine?, edit c
   (path, file) = open(stage, name, :program, edit chain)
   match file.content {
     // The program is blamed, since others may need the loader as it is.
-    :program(loader)
-      if machine is not none and loader.machine is not none and loader.machine != machine =>
-        fail doomed(:wrong_processor, program)
+    :program(loader) if not loader.suits(machine) => fail doomed(:wrong_processor, program)
     // Nearly every program has a loader, so one that works is left out of the chain.
     :program(_) => chain.steps.truncate(steps_before)
     :unreadable => fail unknown(:unreadable, path)
@@ -221,8 +223,7 @@ fn open(stage: Stage, name: Str, named_by: Source, edit chain: Chain) -> (Text, 
     :circular(circle) => fail doomed(:circular_links, circle.link, found.end.vacancy())
     :too_many_links(_) => fail doomed(:too_many_links, name)
     :name_too_long => fail doomed(:name_too_long, name)
-    :unseen(path) if is_filled_at_boot(path) => fail unknown(:filled_at_boot, path)
-    :unseen(path) => fail unknown(:unreadable, path)
+    :unseen(path) => fail Stop.unknown(doubt_at(path))
   }
 }
 

@@ -2,7 +2,7 @@ import ./chain { Cause, Obstacle, Reason }
 import ./first_line { Line }
 import ./lookup { Link }
 import ./stage { Entry, File }
-import ./staging { link, program, script, stage_of, without_execute_bit }
+import ./staging { library, link, program, program_needing, script, stage_of, without_execute_bit }
 
 // Predicts the script /start, in a system with a shell, env and these other entries. env searches
 // /a and /b.
@@ -212,6 +212,20 @@ test "a loader that can't be read isn't guessed" {
   locked = Entry.file(File { is_executable: true, content: :unreadable })
   expect prediction("#!/py\n", [("/py", program("/ld")), ("/ld", locked)])
     .is_unknown_by(:unreadable, "/ld")
+}
+
+test "a missing library ends env's search" {
+  entries = [("/a/py", program_needing(["libz"])), ("/b/py", program())]
+  expect prediction("#!/env py\n", entries).is_doomed_by(:missing_library, "libz")
+  expect prediction("#!/env py\n", entries + [("/libz", library())]).stop is none
+}
+
+test "each program in a chain needs its libraries, before it can mind a carriage return" {
+  entries = [
+    (each("/env", "/bin/sh"), program_needing(["libc"])),
+    ("/a/py", script("#!/bin/sh -e\r\n")),
+  ]
+  expect prediction("#!/env py\n", entries).is_doomed_by(:missing_library, "libc")
 }
 
 test "an empty folder on the search path is the root" {

@@ -95,7 +95,7 @@ pub fn repair_for(stage: Stage, obstacle: Obstacle) -> Repair? {
       return repair_of(stage, :put_program, try obstacle.vacancy)
     }
     // A new first line wouldn't be enough, since the whole file has to be saved again.
-    :utf16 => return none
+    :utf16 | :missing_library => return none
     // Other things may rely on what's in the way here, so it's left alone.
     :not_folder | :not_file | :name_too_long | :too_many_links => return none
   }

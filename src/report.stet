@@ -98,6 +98,7 @@ fn describe_step(step: Step) -> Text {
       "{path} begins #!{line.interpreter}{line.argument.map(word => " {word}") else ""}"
     :program(path) => "{path} is a program"
     :loader(name) => "it needs the loader {name}"
+    :library(needed_by, name) => "{needed_by} needs the library {name}"
     :search(name, search_path) => "env looks for \"{name}\" in {search_path}"
     :attempt(path) => "env tries {path}"
     :passed_over(obstacle) => "env moves on, since {describe_obstacle(obstacle)}"

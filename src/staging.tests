@@ -27,6 +27,14 @@ pub fn program(loader: Str? = none) -> Entry {
   :file(File { is_executable: true, content: :program(Program { loader }) })
 }
 
+pub fn program_needing(libraries: [Text]) -> Entry {
+  :file(File { is_executable: true, content: :program(Program { libraries }) })
+}
+
+pub fn library(libraries: [Text] = []) -> Entry {
+  :file(File { is_executable: false, content: :program(Program { libraries, is_library: true }) })
+}
+
 pub fn script(text: Str) -> Entry {
   :file(File { is_executable: true, content: content_of(text) })
 }

@@ -5,12 +5,12 @@ Each command is a copy of echo, so a script has started just if its own path is 
 kernel.py, @ stands for the root of the copy that's surveyed, or of the one that's started.
 """
 import collections, itertools, os, random, re, shutil, subprocess
+from host import RUNTIME
 
 LIVE = os.path.abspath("live")
 ECHO, ENV = (open(shutil.which(name), "rb").read() for name in ("echo", "env"))
-LOADER = re.search(rb"/lib[^\0]*/ld-[^\0]*", ECHO).group().decode()
 PROGRAMS = {"/env": ENV, "/a/in-a": ECHO, "/b/in-b": ECHO, "/a/two words": ECHO, "/a/behind-mac": ECHO,
-            "/old/behind-mac": b"#!/bin/sh" + b"\rls" * 99, LOADER: open(LOADER, "rb").read()}
+            "/old/behind-mac": b"#!/bin/sh" + b"\rls" * 99, **RUNTIME}
 
 OPTIONS = ["-i", "-", "--", "-- -", "-v", "-u X", "-u PATH", "--unset PATH", "-u A=B", "-u ''", "--ignore-environment",
            "-S", "-vS", "-S'-i'", "X=1", "'X=a b'", "PATH=@/b", "PATH=", "PATH=@/old:@/a", "@/env", "#", "''"]

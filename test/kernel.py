@@ -10,6 +10,7 @@ Usage: kernel.py [number of systems]
 """
 import collections, errno, functools, os, random, re, shutil, subprocess, sys
 import chains
+from host import RUNTIME
 
 PROGRAM = os.environ["PROGRAM"]
 LIVE = os.path.abspath("live").encode()
@@ -121,7 +122,7 @@ def after_repair(system, words):
 
 def survey(system):
     """Returns each script's heading and chain, and each repair's scripts."""
-    build(b"stage", b"", {**system, LOADER: ("program", open(LOADER, "rb").read(), 0o755)})
+    build(b"stage", b"", {**system, **{path.encode(): ("program", file, 0o755) for path, file in RUNTIME.items()}})
     run = subprocess.run([PROGRAM, "stage", "--all", "--path", "/a:/b"], capture_output=True, text=True)
     assert run.returncode in (0, 1, 3) and not run.stderr, run
     scripts, repairs = {}, {}

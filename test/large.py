@@ -1,9 +1,9 @@
 #!/usr/bin/env python3
 """Surveys stages that are far larger or more tangled than a kiosk's, and checks the counts."""
-import os, re, shutil, subprocess, time
+import os, shutil, subprocess, time
+from host import RUNTIME
 
 TRUE = open(shutil.which("true"), "rb").read()
-LOADER = re.search(rb"/lib[^\0]*/ld-[^\0]*", TRUE).group().decode()
 
 
 def put(stage, path, contents, mode=0o755):
@@ -14,7 +14,8 @@ def put(stage, path, contents, mode=0o755):
 
 
 def new_stage(name):
-    put(name, LOADER, open(LOADER, "rb").read())
+    for path, contents in RUNTIME.items():
+        put(name, path, contents)
     for program in ["/usr/bin/env", "/usr/bin/sh"]:
         put(name, program, TRUE)
     return name

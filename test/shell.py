@@ -6,11 +6,11 @@ doomed mustn't. Each is tried by itself, and as a wrapper on env's search path. 
 stands for the root of the copy that's surveyed, or of the one that's started.
 """
 import collections, itertools, os, re, shutil, subprocess
+from host import RUNTIME
 
 LIVE = os.path.abspath("live")
 SH, ENV = (open(shutil.which(name), "rb").read() for name in ("sh", "env"))
-LOADER = re.search(rb"/lib[^\0]*/ld-[^\0]*", SH).group().decode()
-PROGRAMS = {"/env": ENV, "/bin/sh": SH, LOADER: open(LOADER, "rb").read()}
+PROGRAMS = {"/env": ENV, "/bin/sh": SH, **RUNTIME}
 
 LINES = ["#!@/bin/sh", "#!@/bin/sh -e", "#!@/env sh", "#!@/env sh -e", "#!@/env @/bin/sh", "#!@/env -S sh",
          "#!@/env -S sh -e", "#!@/env -vS X=1 sh -e", "#!@/env --split-string=sh -e", "#!@/env -S @/env sh",

@@ -1,0 +1,72 @@
+// Ties the offers, and the names that they leave unmet, to the model's supplies.
+part of libraries
+
+// The offer has just the libraries that the stage has by that name.
+spec fn is_offer_for(stage: Stage, machine: Machine?, name: Str, offer: Offer) -> Bool {
+  (every found in offer.copies { is_copy(stage, machine, name, found) })
+    and (every path: Text {
+      if is_place_for(stage, name, path) and library_at(stage, machine, path) is some(library) {
+        any found in offer.copies { found.needs == library.libraries }
+      }
+    })
+    and (offer.doubt is not none) == may_be_hidden(stage, name)
+}
+
+spec fn is_copy(stage: Stage, machine: Machine?, name: Str, found: Binary) -> Bool {
+  is_place_for(stage, name, found.path)
+    and library_at(stage, machine, found.path) is some(library)
+    and found.needs == library.libraries
+}
+
+// There's an offer for each name that the program or any copy needs.
+spec fn are_offers_for(stage: Stage, program: Program, offers: Offers) -> Bool {
+  (every name in program.libraries { offers.has(name) })
+    and (every name, offer in offers { is_offer_for(stage, program.machine, name, offer) })
+    and every _, offer in offers {
+      every found in offer.copies {
+        every name in found.needs { offers.has(name) }
+      }
+    }
+}
+
+spec fn is_served(offer: Offer, supply: Supply, is_hopeful: Bool) -> Bool {
+  is_hopeful and offer.doubt is not none or any found in offer.copies {
+    every name in found.needs { supply.names.has(name) }
+  }
+}
+
+spec fn is_closed(offers: Offers, supply: Supply, is_hopeful: Bool) -> Bool {
+  every name, offer in offers {
+    if supply.names.has(name) { is_served(offer, supply, is_hopeful) }
+  }
+}
+
+spec fn are_ruled_out(offers: Offers, unmet: Set<Text>, is_hopeful: Bool) -> Bool {
+  every supply: Supply {
+    if is_closed(offers, supply, is_hopeful) {
+      every name in unmet { not supply.names.has(name) }
+    }
+  }
+}
+
+// No supply could have an unmet name, and the other names are met without them.
+spec fn are_unmet(offers: Offers, unmet: Set<Text>, is_hopeful: Bool) -> Bool {
+  are_ruled_out(offers, unmet, is_hopeful)
+    and every name, offer in offers { unmet.has(name) or offer.is_met(unmet, is_hopeful) }
+}
+
+proof fn unmet_decides(
+  stage: Stage,
+  program: Program,
+  offers: Offers,
+  unmet: Set<Text>,
+  is_hopeful: Bool,
+) {
+  require are_offers_for(stage, program, offers), are_unmet(offers, unmet, is_hopeful)
+  claim is_supplied(stage, program, is_hopeful)
+    == every name in program.libraries { not unmet.has(name) }
+}
+
+spec fn adds_only_libraries(before: [Step], after: [Step]) -> Bool {
+  before.is_prefix_of(after) and every step in after[before.size..] { step is :library(_, _) }
+}

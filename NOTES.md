@@ -71,8 +71,12 @@ None.
 - A program's libraries are checked after its loader, and before it can mind its argument. If every
   copy of a library lacks something, the chain follows one of them.
 - A script with two obstacles counts for neither repair, and the report lists all that it needs.
-- "A working program" is one that starts and needs nothing else. Every other repair edits a file in
-  place, so it reaches all of the file's hard links, and is listed under the first of their names.
+- "A working program" is one that starts and needs nothing else. It can serve as a library, as a
+  loader does.
+- A library that's added needs nothing else, and suits any processor. If it's named by a path, it
+  goes where that leads, in place of any file there. Otherwise it mends no link and no path.
+- Every other repair edits a file in place, so it reaches all of the file's hard links, and is listed
+  under the first of their names.
 - A NEEDS list has nothing spare, but it needn't be the shortest one. BUT STOPS also names a script
   that would become unknown.
 - A command that's nowhere on the search path is proposed for /usr/bin if that's searched, or else

@@ -79,7 +79,8 @@ library for the program's processor. It needs no execute bit. Of several, any on
 met will do, and libraries may need each other. A name with a slash is a path.
 
 A missing one dooms the script, and `env`'s search doesn't go on past that program. If something
-unreadable could be the library or hold it, the script is unknown.
+unreadable could be the library or hold it, the script is unknown. The repair `add the library NAME`
+means one that needs nothing else.
 
 The stage can't settle where the loader will look, so **a library in a folder that the loader doesn't
 search still counts as present.**

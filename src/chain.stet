@@ -23,8 +23,9 @@ pub type Step =
 pub type Stop = doomed(Obstacle) | unknown(Doubt)
 
 // `subject` is the path or the name that the cause's `problem` is said of.
-// `vacancy` is where a working program would clear the obstacle, if what's wanted isn't there.
-// `is_overlong` marks a carriage return that made the line too long for Linux to follow at all.
+// `vacancy` is where a new program or library would clear the obstacle, if what's wanted isn't
+// there. `is_overlong` marks a carriage return that made the line too long for Linux to follow at
+// all.
 pub data Obstacle { cause: Cause, subject: Text, vacancy: Text? = none, is_overlong: Bool = false }
 
 pub table Cause      | heading: Str                | problem: Str {

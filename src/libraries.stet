@@ -5,7 +5,7 @@ part proofs/libraries
 import ./chain { Chain, Doubt, Step, Stop, are_true, doomed, doubt_at, error_for, trail_of }
 import ./elf { Machine, Program }
 import ./linux_libraries {
-  Supply, covers, is_hidden, is_place_for, is_present, is_supplied, is_whole, library_at,
+  Supply, covers, is_added, is_hidden, is_place_for, is_present, is_supplied, is_whole, library_at,
   library_error, may_be_hidden,
 }
 import ./lookup
@@ -42,11 +42,20 @@ pub fn check(stage: Stage, path: Str, program: Program, edit chain: Chain) {
   missing = unmet_names(offers, is_hopeful: true)
   proof unmet_decides(stage, program, offers, missing, true)
   if program.libraries.any(name => missing.has(name)) {
-    fail doomed(:missing_library, trace_blame(start, offers, missing, Set(), edit chain.steps))
+    name = trace_blame(start, offers, missing, Set(), edit chain.steps)
+    fail doomed(:missing_library, name, vacancy(stage, name))
   }
 
   name = trace_blame(start, offers, unsure, missing, edit chain.steps)
   fail Stop.unknown(offers[name].doubt else panic("only a doubt can make a name unsure"))
+}
+
+// Returns where a library by this name would go. One that's named by a path replaces any file
+// there.
+fn vacancy(stage: Stage, name: Str) -> Text? {
+  if not name.has('/') { return name }
+  end = lookup.resolve(stage, name).end
+  if end is :found(path, :file(_)) { path } else { end.vacancy() }
 }
 
 // Looks for each library that the program names, and each that any copy of those names.
@@ -90,6 +99,10 @@ fn look_for(stage: Stage, machine: Machine?, name: Str, edit visited: List<Text>
 
   if not is_path {
     visited.push(name)
+    if stage.repairs.any(repair => repair.action == :add_library and repair.path == name) {
+      offer.copies.push(Binary { path: name, needs: [] })
+    }
+
     if offer.doubt is none { offer.doubt = stage.hidden_path().map(doubt_at) }
   }
 

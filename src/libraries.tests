@@ -18,14 +18,14 @@ test "the chain leads past a circle of libraries to the one that's missing" {
   entries = [("/lib/a", link("a.1")), ("/lib/a.1", library(["b"])), ("/b", library(["a", "z"]))]
   (steps, stop) = verdict(["a"], entries)
   expect steps == [:library("/py", "a"), :library("/lib/a", "b"), :library("/b", "z")]
-  expect stop == doomed(:missing_library, "z")
+  expect stop == doomed(:missing_library, "z", vacancy: "z")
   expect verdict(["a"], entries + [("/z", library(["a"]))]) == ([], none)
 }
 
 test "only a library by that very name will do" {
   entry = each(Entry.folder, :special, program(), script("ls\n"), link("gone"), link("z"))
   expect verdict(["z"], [("/lib/z", entry), ("/lib/libz", library()), ("/lib/z.1", library())]).1
-    == doomed(:missing_library, "z")
+    == doomed(:missing_library, "z", vacancy: "z")
 }
 
 test "a name with a slash is a path" {
@@ -46,7 +46,7 @@ test "a library that something unreadable could be, or hold, isn't guessed" {
 test "what's unreadable makes no difference if it couldn't help" {
   expect verdict(["z"], [("/a/z", locked()), ("/b/z", library()), ("/root", :unseen)]).1 is none
   expect verdict(["y", "z"], [("/y", locked()), ("/run", :unseen)]).1
-    == doomed(:missing_library, "z")
+    == doomed(:missing_library, "z", vacancy: "z")
 }
 
 type Name = a | b | c | d

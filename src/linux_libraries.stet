@@ -31,11 +31,17 @@ pub spec fn is_whole(stage: Stage, machine: Machine?, supply: Supply, is_hopeful
 
 // Some library by that name needs nothing beyond the supply.
 pub spec fn is_present(stage: Stage, machine: Machine?, name: Str, supply: Supply) -> Bool {
-  any path: Text {
+  is_added(stage, name) or any path: Text {
     is_place_for(stage, name, path)
       and library_at(stage, machine, path) is some(library)
       and covers(supply, library)
   }
+}
+
+// A repair that gives a path puts its library there, where it's found as any other is.
+pub spec fn is_added(stage: Stage, name: Str) -> Bool {
+  not name.has('/')
+    and any repair in stage.repairs { repair.action == :add_library and repair.path == name }
 }
 
 pub spec fn may_be_hidden(stage: Stage, name: Str) -> Bool {

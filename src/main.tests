@@ -271,11 +271,92 @@ fn with_dynamic_shell(scene: fn()) {
   })
 }
 
+const without_libc = """
+  2 scripts: 0 will start, 2 won't.
+
+  == Repairs, by how many scripts each brings back alone ==
+  1  add the library libc.so.6
+       brings back /etc/a
+       is one of several repairs for 1 script
+  0  convert /etc/b to Unix line endings
+       is one of several repairs for 1 script
+
+  == Carriage return (1) ==
+  /etc/b
+      /etc/b begins #!/bin/sh\\r
+      FAILS: /etc/b has a carriage return in its first line
+      NEEDS: convert /etc/b to Unix line endings; add the library libc.so.6
+
+  == Missing library (1) ==
+  /etc/a
+      /etc/a begins #!/bin/sh
+      /bin/sh is a program
+      /bin/sh needs the library libc.so.6
+      FAILS: libc.so.6 isn't staged as a library for this processor
+      NEEDS: add the library libc.so.6
+
+  """
+
 test "an interpreter that lacks a library doesn't start" with scenarios {
   with_dynamic_shell(() => {
-    result = run_command("stage /etc/a")
-    expect result.exit_code == 1
-    expect result.stdout.contains("== Missing library (1) ==\n/etc/a\n")
+    expect run_command("stage /etc") == CommandResult { exit_code: 1, stdout: without_libc }
+  })
+}
+
+test "a link anywhere will do, if it leads to a library for the same processor" with scenarios {
+  with_dynamic_shell(() => {
+    write_file("stage/opt/lib/README", "")
+    file_details.make_symlink("/opt/lib/libc-2.so", "stage/opt/lib/libc.so.6")
+    expect run_command("stage /etc").stdout == without_libc
+
+    unsuitable: List<List<u8>> = [
+      "hello\n".bytes,
+      elf_bytes(processor: 183, kind: :library),
+      elf_bytes(is_wide: false, kind: :library),
+      elf_bytes(is_big: true, kind: :library),
+      elf_bytes(kind: :movable),
+    ]
+    for contents in unsuitable {
+      write_file("stage/opt/lib/libc-2.so", contents)
+      expect run_command("stage /etc") == CommandResult { exit_code: 1, stdout: without_libc }
+    }
+
+    write_file("stage/opt/lib/libc-2.so", elf_bytes(kind: :library))
+    expect run_command("stage /etc").stdout.starts_with("2 scripts: 1 will start, 1 won't.")
+    expect run_command("stage /etc/a").exit_code == 0
+  })
+}
+
+test "a library's own needs count, and libraries may need each other" with scenarios {
+  files: List<(Str, [u8])> = [
+    ("/etc/a", "#!/usr/bin/env py\n"),
+    ("/usr/bin/env", elf_bytes()),
+    ("/usr/bin/py", elf_bytes()),
+    ("/usr/local/bin/py", elf_bytes(libraries: ["libpy.so"])),
+    ("/lib/libpy.so", elf_bytes(libraries: ["libz.so.1"], kind: :library)),
+  ]
+  with_stage(files, () => {
+    report = run_command("stage /etc").stdout
+    expect report.contains("1  add the library libz.so.1\n     brings back /etc/a\n")
+    expect report.ends_with("""
+          /usr/local/bin/py is a program
+          /usr/local/bin/py needs the library libpy.so
+          /lib/libpy.so needs the library libz.so.1
+          FAILS: libz.so.1 isn't staged as a library for this processor
+          NEEDS: add the library libz.so.1
+
+      """)
+
+    write_file("stage/lib/libz.so.1", elf_bytes(libraries: ["libpy.so"], kind: :library))
+    expect run_command("stage /etc").exit_code == 0
+  })
+}
+
+test "a missing loader takes one repair, though libc names it as a library" with scenarios {
+  with_dynamic_shell(() => {
+    write_file("stage/lib/libc.so.6", elf_bytes(libraries: ["ld"], kind: :library))
+    io.remove("stage/lib/ld")
+    expect run_command("stage /etc/a").stdout.ends_with("NEEDS: put a working program at /lib/ld\n")
   })
 }
 

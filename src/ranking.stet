@@ -2,7 +2,7 @@
 import ./launch { predict }
 import ./remedy { starts_after }
 import ./repair { Repair }
-import ./stage { Stage, is_below, parent_of }
+import ./stage { Stage, is_below, name_of, parent_of }
 import ./survey { Finding }
 
 pub data Credit {
@@ -122,7 +122,9 @@ spec fn concerns(repair: Repair, finding: Finding) -> Bool {
 
 spec fn changes(repair: Repair, path: [u8]) -> Bool {
   path != "/"
-    and (path == repair.path or repair.action == :put_program and is_below(repair.path, path))
+    and (path == repair.path
+      or repair.action.adds_file()
+        and (is_below(repair.path, path) or path == name_of(repair.path)))
 }
 
 pub spec fn needs_of(finding: Finding) -> [Repair] {
@@ -207,7 +209,7 @@ fn visitors_by_path(findings: [Finding]) -> Map<Text, List<Size>> {
 }
 
 // Trying every repair on every script would take quadratic time. A repair can only matter to those
-// that visited its path, or that wanted a folder which it makes.
+// that visited its path, or that wanted a folder which it makes, or a library by its file's name.
 fn affected_by(repair: Repair, visitors: Map<Text, List<Size>>, sole: [Size]) -> List<Size> {
   claim every path, indexes in visitors {
     if changes(repair, path) {
@@ -219,18 +221,22 @@ fn affected_by(repair: Repair, visitors: Map<Text, List<Size>>, sole: [Size]) ->
   claim result.all_distinct(index => index)
 
   var affected = copy sole, path = repair.path[..]
+  if repair.action.adds_file() and visitors.get(name_of(path)) is some(indexes) {
+    affected.extend(indexes)
+  }
+
   while path != "/" {
     decreases if path == "/" { 0 } else { path.size + 1 }
     invariant every visited, indexes in visitors {
       if changes(repair, visited)
           and visited != path
-          and not (repair.action == :put_program and is_below(path, visited)) {
+          and not (repair.action.adds_file() and is_below(path, visited)) {
         every index in indexes { affected.has(index) }
       }
     }
 
     if visitors.get(path) is some(indexes) { affected.extend(indexes) }
-    if repair.action != :put_program { break }
+    if not repair.action.adds_file() { break }
     path = parent_of(path)
   }
 

@@ -1,7 +1,7 @@
 import ./chain
 import ./repair { Action, repair_of }
 import ./stage { Entry, File }
-import ./staging { link, program, script, stage_of, without_execute_bit }
+import ./staging { library, link, program, program_needing, script, stage_of, without_execute_bit }
 
 fn ranking(entries: [(Str, Entry)]) -> List<Credit> {
   survey.take_survey(stage_of(entries), ["/etc"], "/a:/b").credits
@@ -92,6 +92,17 @@ test "no program is proposed for a folder that's filled at boot, even if that is
   expect result.credits == []
 }
 
+test "a library at a path serves those that need it by name, but not the other way round" {
+  ranked = ranking([
+    ("/a/py", program_needing(["z"])),
+    ("/b/py", program_needing(["lib/z"])),
+    ("/etc/1", script("#!/a/py\n")),
+    ("/etc/2", script("#!/b/py\n")),
+  ])
+  expect ranked.map(credit => (credit.repair.library else "", credit.revived))
+    == [("lib/z", ["/etc/1", "/etc/2"]), ("z", ["/etc/1"])]
+}
+
 // The rest tests random stages, with so few names that chains often meet.
 table Spot  | path: Str {
   one       | "/etc/1"
@@ -105,6 +116,8 @@ table Spot  | path: Str {
 
 type Name = spot(Spot) | past_folder(Spot) | by_env | by_env_joined | by_env_split(Spot)
 
+type Need = by_name(Spot) | by_path(Spot)
+
 type Thing =
   | script(Name)
   | dos_script(Name)
@@ -112,6 +125,8 @@ type Thing =
   | link(Spot)
   | program
   | dynamic
+  | linked(Need, Need)
+  | library(Need?)
   | text
   | folder
 
@@ -125,6 +140,13 @@ fn spelled(name: Name) -> Text {
   }
 }
 
+fn needed_as(need: Need) -> Text {
+  match need {
+    :by_name(spot) => name_of(spot.path)
+    :by_path(spot) => spot.path
+  }
+}
+
 fn random_stage(things: [(Spot, Thing, Bool)]) -> Stage {
   var entries: List<(Str, Entry)> = [("/etc", :folder), ("/env", program())]
   for (spot, thing, lacks_bit) in things {
@@ -135,6 +157,9 @@ fn random_stage(things: [(Spot, Thing, Bool)]) -> Stage {
       :link(target) => link(target.path)
       :program => program()
       :dynamic => program("/ld")
+      :linked(first, second) => program_needing([needed_as(first), needed_as(second)])
+      :library(some(need)) => library([needed_as(need)])
+      :library(none) => library()
       :text => script("ls\n")
       :folder => Entry.folder
     }
@@ -175,7 +200,8 @@ test "credits match trying every repair on every script" (things: List<(Spot, Th
   }
 }
 
-const repair_paths: List<Text> = Spot.all.map(spot => spot.path) + ["/a/new", "/a/py/new", "/b"]
+const repair_paths: List<Text> =
+  Spot.all.map(spot => spot.path) + ["/a/new", "/a/py/new", "/b", "/c/ld", "ld", "py"]
 
 // The claims on credits leave this out, and `affected_by` relies on it.
 test "a repair changes nothing for a script that it isn't tried on" (

@@ -94,8 +94,11 @@ pub fn repair_for(stage: Stage, obstacle: Obstacle) -> Repair? {
     :missing | :missing_loader | :broken_link | :circular_links | :not_on_search_path => {
       return repair_of(stage, :put_program, try obstacle.vacancy)
     }
+    :missing_library => {
+      return Repair { action: :add_library, path: try obstacle.vacancy, library: obstacle.subject }
+    }
     // A new first line wouldn't be enough, since the whole file has to be saved again.
-    :utf16 | :missing_library => return none
+    :utf16 => return none
     // Other things may rely on what's in the way here, so it's left alone.
     :not_folder | :not_file | :name_too_long | :too_many_links => return none
   }

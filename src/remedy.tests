@@ -1,5 +1,5 @@
 import ./stage { Entry, File }
-import ./staging { link, program, script, stage_of, without_execute_bit }
+import ./staging { link, program, program_needing, script, stage_of, without_execute_bit }
 
 // What the script /start needs, in a system with env and these other entries.
 fn needs(
@@ -60,6 +60,16 @@ test "a chain that's too long is cut at its fifth script" {
 test "a line is rewritten when no program could go where it points" {
   text = each("#!/\n", "#!/env/py\n", "#!/gone/\n", "#!/gone/../env\n")
   expect needs(script(text)) == [(:rewrite_line, "/start")]
+}
+
+test "each missing library is needed, and one that's named by a path goes where that leads" {
+  entries = [("/py", program_needing(["z", "/lib/y", "y"])), ("/lib", link("usr/lib"))]
+  expect needs(script("#!/py\n"), entries) == [(:add_library, "z"), (:add_library, "/usr/lib/y")]
+}
+
+test "no library is proposed for a path that couldn't hold one" {
+  entries = [("/py", program_needing([each("/env/z", "/gone/z/", "/")]))]
+  expect needs(script("#!/py\n"), entries) == [(:rewrite_line, "/start")]
 }
 
 test "a repair that a later one makes pointless is dropped" {

@@ -4,7 +4,9 @@ import ./elf { Program }
 import ./first_line
 import ./stage { Content, Entry, File, Stage, content_of, has_busybox_name }
 
-pub data Repair { action: Action, path: Text }
+// A library that's added has the name that it's needed by as its `library`. If that has no slash,
+// it may go anywhere, and the name is its `path` too.
+pub data Repair { action: Action, path: Text, library: Text? = none }
 
 // The smaller jobs come first. The report puts the path between `before` and `after`.
 pub table Action    | before: Str                           | after: Str {
@@ -12,22 +14,27 @@ pub table Action    | before: Str                           | after: Str {
   convert_line_ends | "convert "                            | " to Unix line endings"
   trim_start        | "remove what comes before the #! in " | ""
   add_split         | "add -S after env in "                | ""
+  add_library       | "add the library "                    | ""
   put_program       | "put a working program at "           | ""
   rewrite_line      | "give "                               | " a #! line that names a working program"
 }
 
+// The other actions change a file in place.
+pub fn Action.adds_file(self) -> Bool { self is :add_library | :put_program }
+
 // One change to a file is one repair, whichever of the file's names it was proposed for.
 pub fn repair_of(stage: Stage, action: Action, path: Str) -> Repair {
-  Repair { action, path: if action == :put_program { path } else { stage.first_name(path) } }
+  Repair { action, path: if action.adds_file() { path } else { stage.first_name(path) } }
 }
 
 // Returns what `path` would hold after the repair, if it holds `entry` now.
 pub fn Repair.apply(self, path: Str, take entry: Entry?) -> Entry? {
-  if @action == :put_program {
+  if @action.adds_file() {
     if path == @path {
+      // A program may be wanted as a loader, which libc names as a library too.
       return :file(File {
-        is_executable: true,
-        content: :program(Program {}),
+        is_executable: @action == :put_program,
+        content: :program(Program { is_library: true }),
         is_busybox: has_busybox_name(path),
       })
     }
@@ -35,7 +42,7 @@ pub fn Repair.apply(self, path: Str, take entry: Entry?) -> Entry? {
     return if entry is none and @path.starts_with(path + "/") { :folder } else { entry }
   }
 
-  // The other repairs change a file in place, so they show under each of its hard links.
+  // A change in place shows under each of the file's hard links.
   if entry is some(:file(file)) and (file.first_name else path) == @path {
     return :file(edited(file, @action))
   }

@@ -1,4 +1,4 @@
-import ./staging { link, program, script, stage_of, without_execute_bit }
+import ./staging { library, link, program, script, stage_of, without_execute_bit }
 
 fn repaired(action: Action, entry: Entry) -> Entry? {
   stage_of([("/file", entry)]).after([Repair { action, path: "/file" }]).entry("/file")
@@ -9,7 +9,9 @@ test "each edit mends its own fault" {
   expect repaired(:convert_line_ends, script(each("#!/sh\r\n", "#!/sh\rls\r"))) == script("#!/sh\n")
   expect repaired(:trim_start, script("\u{feff}\n#!/sh\n")) == script("#!/sh\n")
   expect repaired(:add_split, script("#! /env py -u\n")) == script("#! /env -S py -u\n")
-  expect repaired(:put_program, link("file")) == program()
+  expect repaired(:add_library, link("file")) == library()
+  expect repaired(:put_program, link("file"))
+    == :file(File { is_executable: true, content: :program(Program { is_library: true }) })
 }
 
 test "an edit leaves other faults as they are" {

@@ -108,7 +108,7 @@ fn describe_step(step: Step) -> Text {
 fn describe_obstacle(obstacle: Obstacle) -> Text { "{obstacle.subject} {obstacle.cause.problem}" }
 
 fn describe_repair(repair: Repair) -> Text {
-  "{repair.action.before}{repair.path}{repair.action.after}"
+  "{repair.action.before}{repair.library else repair.path}{repair.action.after}"
 }
 
 fn describe_stop(stop: Stop) -> Text {

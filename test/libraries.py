@@ -3,7 +3,8 @@
 
 Each name is staged at most once, in a folder that the loader is told to search, so the survey's rule
 should be exact. The paths in a script or a program are relative, so one copy serves both for the
-survey and for really starting the scripts.
+survey and for really starting the scripts. Each ranked repair is really made, and so is each
+script's list of needs.
 
 Usage: libraries.py [number of systems]
 """
@@ -62,9 +63,18 @@ def build(system):
 
 
 def starting():
-    settings = {"PATH": "a:b", "LD_LIBRARY_PATH": ":".join(FOLDERS)}
+    settings = {"PATH": "a:b", "LD_LIBRARY_PATH": ":".join(["added"] + FOLDERS)}
     return {"/" + script for script in SCRIPTS
             if subprocess.run([script], cwd="stage", env=settings, capture_output=True, timeout=30).returncode == 0}
+
+
+def starting_after(system, repairs):
+    build(system)
+    for words in repairs:
+        name = words.removeprefix("add the library ")
+        path = os.path.realpath("stage/" + (name if "/" in name else "added/" + name))
+        put("", path, linked("-shared"))
+    return starting()
 
 
 def check(label, system, tally):
@@ -78,6 +88,17 @@ def check(label, system, tally):
                         for script in SCRIPTS}, f"{label}: {started} start\n{run.stdout}{run.stderr}"
     tally.update(headings.values())
 
+    for words, effects in re.findall(r"^ *\d+  (.*)\n((?: +[a-zA-Z].*\n)*)", run.stdout, re.M):
+        revived = set(re.findall(r"brings back (.*)", effects))
+        assert starting_after(system, [words]) == started | revived, f"{label}: {words}\n{run.stdout}"
+        tally["by path" if "/" in words else "by name"] += 1
+
+    needs = re.findall(r"^(/.*)\n(?:    .*\n)*?    NEEDS: (.*)", run.stdout, re.M)
+    assert len(needs) == len(SCRIPTS) - len(started), f"{label}\n{run.stdout}"
+    for script, repairs in needs:
+        assert script in starting_after(system, repairs.split("; ")), f"{label}: {script} needs more\n{run.stdout}"
+        tally["several needs"] += "; " in repairs
+
 
 put("build", "main.c", b"int main(void) { return 0; }\n")
 for name in NAMES:
@@ -87,5 +108,5 @@ tally = collections.Counter()
 for seed in range(int(sys.argv[1]) if len(sys.argv) > 1 else 80):
     check(f"seed {seed}", random_system(random.Random(seed)), tally)
 print(dict(tally))
-for kind in ["Will start", "Missing library"]:
+for kind in ["Will start", "Missing library", "by name", "by path", "several needs"]:
     assert tally[kind] > 0, f"no system had the case {kind}"

@@ -9,10 +9,12 @@ spec fn is_offer_for(stage: Stage, machine: Machine?, name: Str, offer: Offer) -
         any found in offer.copies { found.needs == library.libraries }
       }
     })
+    and (not is_added(stage, name) or any found in offer.copies { found.needs.is_empty() })
     and (offer.doubt is not none) == may_be_hidden(stage, name)
 }
 
 spec fn is_copy(stage: Stage, machine: Machine?, name: Str, found: Binary) -> Bool {
+  if is_added(stage, name) and found.needs.is_empty() { return true }
   is_place_for(stage, name, found.path)
     and library_at(stage, machine, found.path) is some(library)
     and found.needs == library.libraries

@@ -1,8 +1,8 @@
 # willstart
 
 Predicts which scripts in a staged Linux system will fail to start, without running any. It follows
-each script's `#!` line through links, wrapper scripts and `env`'s search path, all inside the staged
-folder. Then it groups the doomed scripts by cause, and ranks the repairs.
+each script's `#!` line through links, wrapper scripts and `env`'s search path, all inside the
+staged folder. Then it groups the doomed scripts by cause, and ranks the repairs.
 
     stet release -o out/willstart
     out/willstart STAGE [PLACE...] [--path FOLDERS] [--all]
@@ -75,15 +75,15 @@ Mending the shell isn't credited with `/etc/sound`, since that has a carriage re
 
 Each program in a chain, `env` included, needs the shared libraries that it names, and those that
 they name. A library is present if a file or link of that name, anywhere in the stage, leads to a
-library for the program's processor. It needs no execute bit. Of several, any one whose own needs are
-met will do, and libraries may need each other. A name with a slash is a path.
+library for the program's processor. It needs no execute bit. Of several, any one whose own needs
+are met will do, and libraries may need each other. A name with a slash is a path.
 
 A missing one dooms the script, and `env`'s search doesn't go on past that program. If something
 unreadable could be the library or hold it, the script is unknown. The repair `add the library NAME`
 means one that needs nothing else.
 
-The stage can't settle where the loader will look, so **a library in a folder that the loader doesn't
-search still counts as present.**
+The stage can't settle where the loader will look, so **a library in a folder that the loader
+doesn't search still counts as present.**
 
 ## What's proved
 
@@ -103,11 +103,16 @@ that NOTES.md says isn't followed as no start.
   its search path, to a program and any loader that it names, all with execute bits. The loader
   has to be for the program's processor. A start that runs into something unreadable, or filled at
   boot, is unknown. A script that Linux itself would refuse, before any `env` runs, is doomed.
+- **Libraries.** No start gets past a program unless its libraries are present, by the rule above,
+  and a program that has them isn't stopped for one. The start is unknown if only something unseen
+  could supply them. If nothing could, `env` searches no further. The search for them always ends.
 - **Causes.** When one call of execve is predicted to fail, its cause stands for the error that
-  Linux would give. Which of the causes for that error is named, and what's blamed, is only tested.
-- **Chains.** A chain has the links, scripts and programs that the start would pass, in order, and no
-  others. It leaves out a loader that works, and folders of the search path that lack the command.
-  What it says of each link and line is so in the stage. For a circle, only that last part is proved.
+  Linux would give, or for a missing library. Which of the causes for that error is named, and
+  what's blamed, is only tested.
+- **Chains.** A chain has the links, scripts and programs that the start would pass, in order, and
+  no others. It leaves out a loader or libraries that work, and folders of the search path that lack
+  the command. What it says of each link and line is so in the stage. For a circle, only that last
+  part is proved.
 - **Circles.** Every prediction ends, even in a circle through `env`, and a script that's doomed by
   a circle wouldn't start.
 - **Finding scripts.** No file with a `#!` in its first 256 bytes, behind nothing but a UTF-8
@@ -117,8 +122,8 @@ that NOTES.md says isn't followed as no start.
   unreadable files there are listed.
 - **The outcome** is the all-clear just when at least one script is found, every one starts, and
   nothing is listed as broken or unreadable. It's "some won't" just when one is doomed.
-- **NEEDS.** A script would start after the repairs that it needs, and not if any one is left out. If
-  the repair of its reported obstacle is enough, that's the list.
+- **NEEDS.** A script would start after the repairs that it needs, and not if any one is left out.
+  If the repair of its reported obstacle is enough, that's the list.
 - **Credit.** A repair is credited with a script only if that's predicted to fail now, and to start
   after this repair alone. BUT STOPS names only scripts that start now and wouldn't after it. Each
   prediction notes the paths that it looked at, and neither list misses a script that noted the
@@ -130,6 +135,7 @@ that NOTES.md says isn't followed as no start.
 
 - That the model matches Linux. test/kernel.py builds random systems, really starts their scripts
   with this machine's kernel and `env`, and then really makes each ranked repair and NEEDS list.
+  test/libraries.py does the same with the real loader, and libraries that gcc links.
 - How `env` reads its words, which the model takes from the code. test/env.py compares 1,000 random
   lines, and each spelling of `-S`, with the real `env`.
 - Whether a start that stops at `env`, or at a carriage return in an argument, is called doomed or
@@ -140,8 +146,9 @@ that NOTES.md says isn't followed as no start.
 - That the search for a script's NEEDS ends, and finds a list where several repairs are needed.
 - A circle's chain, and the steps that tell of hard links, the loader and `env`'s attempts.
   test/kernel.py compares each chain in its reports, line by line, with one from test/chains.py.
-- Reading the disk, even a failing one, and programs' headers. Telling text and UTF-16 scripts from
-  other data. That a link to something below an unreadable folder is listed.
+- Which library is blamed, and the steps that lead to it.
+- Reading the disk, even a failing one, and programs' headers and lists of libraries. Telling text
+  and UTF-16 scripts from other data. That a link to something below an unreadable folder is listed.
 - That the spellings of a place that leads nowhere count as one script.
 - The report's text, that it shows each doomed script once, and the exit codes.
 - Size: test/large.py surveys 40,000 scripts, which takes a second or two.
@@ -149,6 +156,7 @@ that NOTES.md says isn't followed as no start.
 ## What it doesn't check
 
 A script "starts" once its interpreter is loaded. The survey doesn't look at the rest of the script,
-at a library's symbols or their versions, at libraries that a program opens as it runs, or at whether
-a program suits the kiosk's processor. Nor does it know about `noexec` mounts, `binfmt_misc`,
-security modules or Linux's limit of 4,096 bytes on a whole path. NOTES.md has the finer rules.
+at a library's symbols or their versions, at libraries that a program opens as it runs, or at
+whether a program suits the kiosk's processor. Nor does it know about `noexec` mounts,
+`binfmt_misc`, security modules or Linux's limit of 4,096 bytes on a whole path. NOTES.md has the
+finer rules.

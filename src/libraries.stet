@@ -9,7 +9,7 @@ import ./linux_libraries {
   library_error, may_be_hidden,
 }
 import ./lookup
-import ./stage { Stage, name_of }
+import ./stage { Stage, libraries_in, name_of }
 
 // A program or a library, at the path where it was found, and the libraries that it names.
 data Binary { path: Text, needs: List<Text> }
@@ -29,7 +29,17 @@ pub fn check(stage: Stage, path: Str, program: Program, edit chain: Chain) {
     library_error(stage, program) is some(error) and error_for(stop) == error
   }
 
-  claim adds_only_libraries(old chain.steps, chain.steps)
+  claim (old chain.steps).is_prefix_of(chain.steps)
+  claim trail_of(chain.steps) == trail_of(old chain.steps)
+  claim if are_true(stage, old chain.steps) { are_true(stage, chain.steps) }
+
+  // However the search goes, it never passes a program that names a library which is nowhere.
+  claim if succeeds and stage.repairs.is_empty() {
+    every name in program.libraries {
+      name.has('/') or any staged, _ in stage.entries { name_of(staged) == name }
+    }
+  }
+
   claim terminates
 
   offers = gather_offers(stage, program, edit chain.visited)
@@ -64,12 +74,27 @@ fn gather_offers(stage: Stage, program: Program, edit visited: List<Text>) -> Of
   claim terminates
 
   var offers = Offers(), pending = copy program.libraries
+  spec possible = program.libraries + staged_needs(stage)
   while pending.pop() is some(name) {
+    decreases (possible.size - offers.size, pending.size)
+    invariant every done, offer in offers { is_offer_for(stage, program.machine, done, offer) }
+    invariant are_in_hand(program.libraries, offers, pending)
+    invariant every _, offer in offers {
+      every found in offer.copies { are_in_hand(found.needs, offers, pending) }
+    }
+
+    // No name is looked for twice, and the stage holds only so many, so the loop ends.
+    invariant every waiting in pending { possible.has(waiting) }
+    invariant every done, _ in offers { possible.has(done) }
+    invariant offers.size <= possible.size
+
     if offers.has(name) { continue }
 
     offer = look_for(stage, program.machine, name, edit visited)
-    for found in offer.copies { pending.extend(found.needs) }
+    proof needs_are_staged(stage, program.machine, name, offer)
+    pending.append(offer.copies.flat_map(found => found.needs))
     offers[name] = offer
+    proof pigeonhole(offers.keys(), done => done, possible)
   }
 
   offers
@@ -81,7 +106,13 @@ fn look_for(stage: Stage, machine: Machine?, name: Str, edit visited: List<Text>
   var offer = Offer {}
   is_path = name.has('/')
   paths: List<Text> = if is_path { [name] } else { stage.paths_named(name) }
-  for path in paths {
+  proof places_are_named(stage, name, paths)
+  for done, path in paths {
+    invariant every known in offer.copies { is_copy(stage, machine, name, known) }
+    invariant every earlier in paths[..done] { is_offered(stage, machine, earlier, offer) }
+    invariant (offer.doubt is not none)
+      == any earlier in paths[..done] { is_hidden(stage, earlier) }
+
     found = lookup.resolve(stage, path)
     visited.append(found.visited())
     match found.end {
@@ -118,18 +149,35 @@ fn unmet_names(offers: Offers, is_hopeful: Bool) -> Set<Text> {
   var unmet = Set<Text>()
   names = offers.keys()
   loop {
+    decreases offers.size - unmet.size
+    invariant are_ruled_out(offers, unmet, is_hopeful)
+    invariant every name in unmet { offers.has(name) }
+    invariant unmet.size <= offers.size
+
     size_before = unmet.size
 
     // What a library needs was mostly gathered after it, so this order takes few passes.
-    for name in reverse names {
+    for at, name in reverse names {
+      invariant are_ruled_out(offers, unmet, is_hopeful)
+      invariant every ruled_out in unmet { offers.has(ruled_out) }
+      invariant unmet.size >= size_before
+      invariant if unmet.size == size_before {
+        every done in names[at..] {
+          unmet.has(done) or can_be_met(offers[done], unmet, is_hopeful)
+        }
+      }
+
       if not offers[name].is_met(unmet, is_hopeful) { unmet.add(name) }
     }
 
+    proof pigeonhole(unmet.keys(), name => name, names)
     if unmet.size == size_before { return unmet }
   }
 }
 
 fn Offer.is_met(self, unmet: Set<Text>, is_hopeful: Bool) -> Bool {
+  claim result == can_be_met(self, unmet, is_hopeful)
+
   is_hopeful and @doubt is not none or @copies.any(found => not found.needs_any(unmet))
 }
 
@@ -150,6 +198,7 @@ fn trace_blame(
   var need = first_need([program], unmet, unmet.size, hopeless) else panic("the program lacks one")
   loop {
     decreases need.position
+    invariant adds_only_libraries(old steps, steps)
 
     name = unmet.key_at(need.position)
     steps.push(:library(need.needed_by, name))

@@ -5,6 +5,8 @@ import ./linux_paths { Error, entry_at, resolved }
 import ./stage { Stage }
 
 pub spec fn library_error(stage: Stage, program: Program) -> Error? {
+  opaque
+
   if is_supplied(stage, program, false) { return none }
   if is_supplied(stage, program, true) { :unseen } else { :no_library }
 }

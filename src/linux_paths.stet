@@ -63,6 +63,7 @@ pub spec fn path_of(names: [[u8]]) -> [u8] {
 
 // Only text that a program could hold can name something in the stage.
 pub spec fn entry_at(stage: Stage, path: [u8]) -> Entry? {
+  if path == "/" { return :folder }
   if path.size <= 1 << 48 and is_utf8(path) and stage.entry(path) returns entry { return entry }
   none
 }

@@ -94,8 +94,16 @@ fn catalog_of(entries: Map<Text, Entry>) -> Catalog {
 pub fn has_busybox_name(path: Str) -> Bool { name_of(path).starts_with("busybox") }
 
 pub fn Stage.entry(self, path: Str) -> Entry? {
+  claim if path == "/" { result == :folder }
+  claim if is_filled_at_boot(path) { result == :unseen }
+
   // No repair adds a script.
   claim if result is some(:file(file)) and file.content is :script(_) { @entries.has(path) }
+
+  // Nor does any add a need for a library.
+  claim if result is some(entry) and libraries_in(entry).size > 0 {
+    @entries.get(path) is some(stored) and libraries_in(stored) == libraries_in(entry)
+  }
 
   if path == "/" { return :folder }
   if is_filled_at_boot(path) { return :unseen }
@@ -103,6 +111,10 @@ pub fn Stage.entry(self, path: Str) -> Entry? {
   var entry: Entry? = copy @entries.get(path)
   for repair in @repairs { entry = repair.apply(path, entry) }
   entry
+}
+
+pub spec fn libraries_in(entry: Entry) -> [Text] {
+  if entry is :file(file) and file.content is :program(program) { program.libraries } else { [] }
 }
 
 // Returns the one name by which all of a file's hard links are known.

@@ -52,6 +52,23 @@ for n in range(1, 51):
     put(stage, f"/usr/bin/w{n}", b"#!/usr/bin/env w%d\n" % (n - 1), 0o644)
 expect(stage, "50 scripts: 0 will start, 50 won't.", "1  make /usr/bin/w1 executable")
 
+# Every library here needs the next two, so there are far more ways through them than libraries.
+stage = new_stage("lattice")
+with open("empty.c", "w") as file:
+    file.write("int main(void) { return 0; }\n")
+for stub in ["libA000.so", "libB000.so"]:
+    subprocess.run(["gcc", "-shared", "empty.c", "-o", stub], check=True)
+subprocess.run("gcc -shared empty.c -o both -L. -Wl,--no-as-needed -lA000 -lB000".split(), check=True)
+both = open("both", "rb").read()
+put(stage, "/usr/bin/python", both)
+for n in range(999):
+    for side in "AB":
+        put(stage, f"/lib/lib{side}{n:03}.so", both.replace(b"000.so", b"%03d.so" % (n + 1)), 0o644)
+put(stage, "/lib/libA999.so", both, 0o644)
+for n in range(50):
+    put(stage, f"/etc/{n}", b"#!/usr/bin/python\n")
+expect(stage, "50 scripts: 0 will start, 50 won't.", "50  add the library libB999.so")
+
 # Each folder is reached only by a link in the one before it.
 stage = new_stage("trail")
 put(stage, "/opt/10000/start", b"#!/usr/bin/python\n")

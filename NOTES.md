@@ -61,9 +61,9 @@ None.
   unknown, even if the stage has nothing there, or a link.
 - A program and its loader have to be for the same processor, width and byte order. If they aren't,
   the program is blamed. The kiosk's own processor isn't known, so a static program suits any.
-- A library is a whole ELF shared object. An executable isn't one, even if it's position-independent,
-  and nor is a file of debugging symbols. A program whose list of libraries is damaged isn't a
-  program. The loader's own list isn't read, unless it's named as a library too.
+- A library is a whole ELF shared object. An executable isn't one, even if it's
+  position-independent, and nor is a file of debugging symbols. A program whose list of libraries is
+  damaged isn't a program. The loader's own list counts only if it's named as a library too.
 - A library's path is taken as it's written, from `/`, so `$ORIGIN` in it is just a folder's name.
 - A library's name that leads into /dev, /proc, /run or /sys is unknown, but those folders aren't
   taken to hold any other library. One that's surely missing dooms a script, even if another is
@@ -75,8 +75,8 @@ None.
   loader does.
 - A library that's added needs nothing else, and suits any processor. If it's named by a path, it
   goes where that leads, in place of any file there. Otherwise it mends no link and no path.
-- Every other repair edits a file in place, so it reaches all of the file's hard links, and is listed
-  under the first of their names.
+- Every other repair edits a file in place, so it reaches all of the file's hard links, and is
+  listed under the first of their names.
 - A NEEDS list has nothing spare, but it needn't be the shortest one. BUT STOPS also names a script
   that would become unknown.
 - A command that's nowhere on the search path is proposed for /usr/bin if that's searched, or else

@@ -150,9 +150,9 @@ fn unmet_names(offers: Offers, is_hopeful: Bool) -> Set<Text> {
   names = offers.keys()
   loop {
     decreases offers.size - unmet.size
+
+    // No supply of libraries could have had a name that's been ruled out.
     invariant are_ruled_out(offers, unmet, is_hopeful)
-    invariant every name in unmet { offers.has(name) }
-    invariant unmet.size <= offers.size
 
     size_before = unmet.size
 
@@ -198,7 +198,6 @@ fn trace_blame(
   var need = first_need([program], unmet, unmet.size, hopeless) else panic("the program lacks one")
   loop {
     decreases need.position
-    invariant adds_only_libraries(old steps, steps)
 
     name = unmet.key_at(need.position)
     steps.push(:library(need.needed_by, name))

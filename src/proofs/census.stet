@@ -35,8 +35,6 @@ spec fn is_taken_in(stage: Stage, name: [u8], folders: Set<Text>) -> Bool {
 proof fn reached_is_surveyed(stage: Stage, places: [Text], path: [u8], hops: Int) {
   require is_reached(stage, places, path, hops)
   claim is_surveyed(stage, places, path)
-
-  prove is_reached(stage, places, path, Hops { count: hops }.count)
 }
 
 proof fn following_searches(stage: Stage, places: [Text], name: Str, folder: [u8]) {
@@ -46,13 +44,10 @@ proof fn following_searches(stage: Stage, places: [Text], name: Str, folder: [u8
   prove every path: Text {
     if is_below(path, folder) { is_surveyed(stage, places, path) }
   } by {
-    if places.has(name) {
-      reached_is_surveyed(stage, places, path, 0)
-    } else {
+    if not places.has(name) {
       prove every hops: Hops {
         if is_reached(stage, places, name, hops.count) { is_surveyed(stage, places, path) }
       } by {
-        prove is_reached(stage, places, name, max(hops.count, 0))
         reached_is_surveyed(stage, places, path, max(hops.count, 0) + 1)
       }
     }

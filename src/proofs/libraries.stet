@@ -114,7 +114,6 @@ proof fn unmet_decides(
   }
 
   prove is_whole(stage, program.machine, rest, is_hopeful)
-  prove covers(rest, program) == every name in program.libraries { not unmet.has(name) }
   prove every supply: Supply {
     if is_whole(stage, program.machine, supply, is_hopeful) {
       is_closed(offers, supply, is_hopeful)

@@ -63,23 +63,26 @@ fn padded(names: [Str], paddings: [List<Padding>], is_absolute: Bool) -> Text {
   place
 }
 
-test "every spelling of a place is one script" (spellings: List<(List<List<Padding>>, Bool)>) {
-  place = each(
-    "/etc/rc.local",
-    "/etc/gone",
-    "/etc/rc/S3",
-    "/run/start",
-    "/root/start",
-    "/.gone./...",
-    "/../etc/../gone",
-    "/etc/gone/",
-    "/etc/rc.local/",
-    "/etc/rc.local/.",
-  )
+const plain_places: List<Text> = [
+  "/etc/rc.local",
+  "/etc/gone",
+  "/etc/rc/S3",
+  "/run/start",
+  "/root/start",
+  "/.gone./...",
+  "/../etc/../gone",
+  "/etc/gone/",
+  "/etc/rc.local/",
+  "/etc/rc.local/.",
+]
 
-  names = place[1..].split('/').list()
-  places = spellings.map(((paddings, is_absolute)) => padded(names, paddings, is_absolute))
-  expect take_census(kiosk(), places + [place]).scripts == [place]
+test "every spelling of a place is one script" (spellings: List<(List<List<Padding>>, Bool)>) {
+  staged = kiosk()
+  for place in plain_places {
+    names = place[1..].split('/').list()
+    places = spellings.map(((paddings, is_absolute)) => padded(names, paddings, is_absolute))
+    expect take_census(staged, places + [place]).scripts == [place]
+  }
 }
 
 test "an empty place isn't taken for the root" { expect take_census(kiosk(), [""]).scripts == [""] }

@@ -57,7 +57,7 @@ test "the blame follows real needs to a name that's missing or in doubt" (
   needs: List<Name>,
   things: List<(Name, Thing)>,
 ) {
-  var staged = stage_of([])
+  var entries = Map<Text, Entry>()
   for index, (name, thing) in things {
     entry = match thing {
       :library(wanted) => library(wanted.map(other => other.name))
@@ -66,10 +66,11 @@ test "the blame follows real needs to a name that's missing or in doubt" (
       :text => script("ls\n")
     }
 
-    staging.add_entry(edit staged, "/{index}", :folder)
-    staging.add_entry(edit staged, "/{index}/{name.name}", entry)
+    entries["/{index}"] = :folder
+    entries["/{index}/{name.name}"] = entry
   }
 
+  staged = Stage(entries)
   libraries: List<Text> = needs.map(name => name.name)
   var made = Chain {}
   check(staged, "/py", Program { libraries }, edit made) catch stop {

@@ -1,7 +1,11 @@
 # Notes
 
 ## Open questions about the spec
-None.
+- Should a missing EnvironmentFile= without a `-` doom its service? systemd refuses to start one,
+  but the ticket says to skip a missing file, so it's skipped.
+- Should `service.d` and `NAME-.service.d` drop-ins, BindsTo= and Type= count? systemd heeds them,
+  and refuses a second ExecStart= unless Type=oneshot. The ticket doesn't name them, so they aren't
+  looked at.
 
 ## Rules that must always hold
 1. The survey runs nothing and changes nothing.
@@ -17,6 +21,10 @@ None.
 8. The all-clear means that at least one script was found, and that no script in a place, even
    behind a link to a folder, was passed over.
 9. A script is never said to start if a library that its start needs is nowhere in the stage.
+10. With `--boot`, the all-clear means that no service that's pulled in was passed over, and that
+    each one's commands will start with its own PATH.
+11. A repair is credited with a service only if all of its commands start after that repair alone.
+12. Units, their links and their commands are resolved inside the stage, and nothing is run.
 
 ## Other rules
 - A script is a file that begins with `#!`, even behind a byte-order mark or white space, or a text
@@ -85,3 +93,38 @@ None.
   more scripts need along with others, then the smaller jobs.
 - In the report, a backslash, a control character or a byte that isn't UTF-8 is shown as an escape,
   such as `\r` or `\xff`.
+
+### With `--boot`
+- A default.target that's a broken link, or linked to /dev/null, is refused as a missing one is. One
+  that's unreadable, or may be in an unreadable folder, is listed.
+- An entry of NAME.wants or NAME.requires counts by its name alone, wherever it leads. It isn't a
+  Wants=, so a service that it names and that has no entry is doomed.
+- In those folders and in NAME.d, names that begin with a dot are left out. A drop-in that's a broken
+  link, or linked to /dev/null, is empty, and still hides a later one of its name.
+- Within one unit folder, an instance's drop-in hides its template's, and a unit's hides its alias's.
+- An alias's target is looked up afresh by its name, and the alias's folders count even if nothing
+  pulls it in by that name. A broken link isn't an alias. A link to a file elsewhere keeps its name.
+- A service is a "Missing unit" too if its entry is a folder, or its aliases go round in a circle.
+  Another kind of unit with such an entry, or a broken link, is listed as a broken link.
+- An empty unit file isn't taken for a link to /dev/null.
+- A template that's pulled in as `a@.service` takes the instance of the unit that pulls it in, or
+  else that unit's name.
+- A service that's pulled in by a name with a `%` is unknown. Another kind of unit is listed as
+  unreadable, if any entry could be the one that's meant.
+- If one of the four unit folders can't be read, it's listed, and every service that it could
+  change is unknown. A unit or a folder that leads to something filled at boot counts as unreadable.
+- A lone `;` separates commands on one line. After `@`, the second word isn't an argument.
+- A first word such as `bin/start` is doomed, with no repair, since systemd refuses a relative path.
+  A command with a quote that's never closed is unknown, and so is a service with a damaged
+  `[Section]` line.
+- If no file on `--path` by a command's name has an execute bit, the first file or broken link of
+  that name is blamed.
+- A command that's just env, with nothing for it to run, starts.
+- A `%` or a `$` matters in the first word, in env's words as far as its command, and in a folder of
+  PATH that env's search gets to. It doesn't in the value of another variable. None is expanded.
+- An EnvironmentFile= that's unreadable or filled at boot, or has a `%`, a `$` or a wildcard in its
+  path, leaves PATH unknown unless a later one sets it. That matters only if env searches PATH.
+- A service with no ExecStart=, with a root of its own or with an unreadable drop-in is unknown even
+  if one of its commands is doomed.
+- `--all` shows the chain of each command of a service that will start.
+- Repairs are for commands. None is supposed to change a unit or an environment file.

@@ -1,0 +1,54 @@
+fn settings(text: Str) -> List<Text> {
+  parse("/a", text).settings
+    .map(setting => "{setting.origin.line} [{setting.section}] {setting.key}={setting.value}")
+}
+
+test "a setting has its section and its line, with any kind of line ending" {
+  lines = ["\u{feff}[Unit]", "Wants = a b ", "", "junk", " [Service] ", "\tA=b=c", "B="]
+  expect settings(lines.join(each("\n", "\r\n", "\r")))
+    == ["2 [Unit] Wants=a b", "6 [Service] A=b=c", "7 [Service] B="]
+}
+
+test "a comment takes a whole line, and is never continued" {
+  expect settings("[S]\n# A=1\n  ; B=2 \\\nC=3 # 4\n") == ["4 [S] C=3 # 4"]
+}
+
+test "a backslash continues a line, even past a comment" {
+  expect settings("[S]\r\nA=1\\\r\n# 2 \\\r\n3 \\\r\n\r\nB=4\\") == ["2 [S] A=1 3", "6 [S] B=4"]
+  expect settings("[S]\nA=1\\\n[T]\nB=2\n") == ["2 [S] A=1 [T]", "4 [S] B=2"]
+}
+
+test "a backslash that's escaped, or isn't last, doesn't" {
+  expect settings("[S]\nA=\\\\\nB=\\ \nC=\n") == [`2 [S] A=\\`, `3 [S] B=\`, "4 [S] C="]
+}
+
+test "a header has to end with its bracket" {
+  expect parse("/a", each("[Service\n", "[Service] # note\n")).is_damaged
+  expect not parse("/a", "[Service]\r\nA=[\r\n").is_damaged
+}
+
+fn words(value: Str) -> List<Text> { split(value).words.map(word => word.text) }
+
+test words {
+  " a \t b "                  => ["a", "b"]
+  `"a b" 'c "d' e" f"g ""`    => ["a b", `c "d`, "e fg", ""]
+  `a\sb '\'' \x2d\101\u00e9`  => ["a b", "'", "-Aé"]
+  `\\ \U000000e9 \t`          => [`\`, "é", "\t"]
+  `\d a\ b \x0 \x00 \777 \u1` => [`\d`, `a\ b`, `\x0`, `\x00`, `\777`, `\u1`]
+}
+
+test "a quote that's never closed ends the words" {
+  expect split(`a "b c`)
+    == Words { words: [Word { text: "a", is_plain: true }], has_open_quote: true }
+}
+
+test "any word can be quoted, whatever its bytes" (name: List<u8>) {
+  text = system.decode_file_name(name)
+  quoted = text.replace(`\`, `\\`).replace(`"`, `\"`)
+  expect words(`a "` + quoted + `" b`) == ["a", text, "b"]
+}
+
+test "no text is too odd to read" (text: Text) {
+  for setting in parse("/a", text).settings { expect not setting.value.has('\n') }
+  expect split(text).words.size <= text.size
+}

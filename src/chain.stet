@@ -4,6 +4,7 @@ import ./linux_lines { is_line_of }
 import ./linux_paths { Error, entry_at }
 import ./lookup { Link }
 import ./stage { Stage, is_filled_at_boot }
+import ./unit_file { Origin }
 
 // `visited` has every link, file, missing path and library's name that the outcome depended on,
 // shown or not.
@@ -19,6 +20,7 @@ pub type Step =
   | search(name: Text, search_path: Text)
   | attempt(Text)
   | passed_over(Obstacle)
+  | command(Origin, word: Text)
 
 pub type Stop = doomed(Obstacle) | unknown(Doubt)
 
@@ -54,6 +56,7 @@ pub table Cause      | heading: Str                | problem: Str {
   joined_words       | "Several words for env"     | "gives env several words, which Linux passes as one"
   no_command         | "No command for env"        | "gives env no command, so env starts the script again"
   unclosed_quote     | "Unclosed quote"            | "gives env a quote that's never closed"
+  relative_command   | "Relative command"          | "is a relative path, which systemd refuses"
 }
 
 pub data Doubt { reason: Reason, subject: Text }
@@ -65,6 +68,8 @@ pub table Reason | problem: Str {
   small_env      | "needs env -S, which BusyBox may not have"
   wrapped_env    | "is a script in place of env, and is itself started through env"
   shell_fallback | "has no usable #! line, and only some C libraries let env pass it to /bin/sh"
+  unit_syntax    | "has a quote or a bracket that's never closed"
+  placeholder    | "has a % or a $, which the survey doesn't expand"
 }
 
 pub fn doomed(cause: Cause, subject: Str, vacancy: Str? = none) -> Stop {
@@ -134,5 +139,6 @@ pub spec fn error_for(stop: Stop) -> Error? {
     :bad_loader | :wrong_processor => :bad_loader
     :missing_library => :no_library
     :not_on_search_path | :joined_words | :no_command | :unclosed_quote => none
+    :relative_command => none
   }
 }

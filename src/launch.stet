@@ -76,7 +76,14 @@ fn launch(stage: Stage, search_path: Str, script: Str, edit chain: Chain) {
   claim terminates
 
   proof ends_at(stage, search_path, script, 0)
-  var next = env_call_by_line(kernel.execute(stage, script, edit chain), search_path)
+  follow_lines(stage, search_path, kernel.execute(stage, script, edit chain), edit chain)
+}
+
+// Goes on from the files that one call of execve has loaded, through any env that a line names.
+pub fn follow_lines(stage: Stage, search_path: Str, loaded: [Loaded], edit chain: Chain) {
+  spec script = loaded[0].called_as[..]
+
+  var next = env_call_by_line(loaded, search_path)
   var earlier = List<EnvCall>()
   spec possible = possible_starts(stage, search_path)
   while next is some(call) {
@@ -135,7 +142,7 @@ fn env_call_by_line(loaded: [Loaded], search_path: Str) -> EnvCall? {
 }
 
 // `files` begins with env. If that's a wrapper, its own line has to work before it can act as env.
-fn check_env_wrapper(files: [Loaded]) {
+pub fn check_env_wrapper(files: [Loaded]) {
   claim succeeds == linux_start.is_plain_wrapper(as_modeled(files))
 
   for index in 1..files.size {
@@ -153,11 +160,11 @@ fn check_argument(script: Loaded) {
 
 // Either name will do, since env may be a link to BusyBox, or a wrapper around a multi-call
 // program.
-fn is_env(file: Loaded) -> Bool {
+pub fn is_env(file: Loaded) -> Bool {
   name_of(file.called_as) == "env" or name_of(file.path) == "env"
 }
 
-fn is_busybox(loaded: [Loaded]) -> Bool { loaded.any(file => file.is_busybox) }
+pub fn is_busybox(loaded: [Loaded]) -> Bool { loaded.any(file => file.is_busybox) }
 
 // Returns the next call of env, or none if a program is reached.
 fn run_env(stage: Stage, call: EnvCall, edit chain: Chain) -> EnvCall? {

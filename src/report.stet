@@ -102,6 +102,7 @@ fn describe_step(step: Step) -> Text {
     :search(name, search_path) => "env looks for \"{name}\" in {search_path}"
     :attempt(path) => "env tries {path}"
     :passed_over(obstacle) => "env moves on, since {describe_obstacle(obstacle)}"
+    :command(origin, word) => "{origin.file} line {origin.line} starts {word}"
   }
 }
 

@@ -114,7 +114,7 @@ fn is_passed_over(obstacle: Obstacle) -> Bool {
   }
 }
 
-fn has_name(stage: Stage, folder: Str, name: Str) -> Bool {
+pub fn has_name(stage: Stage, folder: Str, name: Str) -> Bool {
   claim result == holds(stage, folder, name)
 
   :found(path, :folder) = lookup.resolve(stage, "/{folder}").end else return false

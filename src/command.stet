@@ -1,0 +1,142 @@
+// Predicts whether one of a service's commands will start.
+import ./chain { Chain, Doubt, Stop, doomed, unknown }
+import ./env
+import ./kernel { Loaded }
+import ./launch { Prediction }
+import ./lookup
+import ./search
+import ./stage { Stage }
+import ./unit_file { Origin }
+
+// `word` is the first one, without its prefixes.
+pub data Command {
+  origin: Origin,
+  word: Text,
+  arguments: List<Text> = [],
+  has_open_quote: Bool = false,
+}
+
+// The PATH that a service sets for itself.
+pub type OwnPath = unset | set(Text) | unknown(Doubt)
+
+// Stands in a chain for a PATH that's unknown.
+const unknown_path = "$PATH"
+
+// systemd looks for a first word on `search_path`, whatever PATH the service sets for env.
+pub fn predict(stage: Stage, search_path: Str, own_path: OwnPath, command: Command) -> Prediction {
+  prediction = predict_as_written(stage, search_path, path_for_env(search_path, own_path), command)
+  guessed = guessed_path(prediction.chain) else return prediction
+  stop = if own_path is :unknown(doubt) and guessed == unknown_path {
+    Stop.unknown(doubt)
+  } else {
+    unknown(:placeholder, "PATH={guessed}")
+  }
+
+  Prediction { ..prediction, stop }
+}
+
+fn path_for_env(search_path: Str, own_path: OwnPath) -> Text {
+  match own_path {
+    :unset => search_path
+    :set(path) => path
+    :unknown(_) => unknown_path
+  }
+}
+
+// Returns a PATH that env searched as far as a folder with a placeholder.
+fn guessed_path(chain: Chain) -> Text? {
+  if not chain.visited.any(path => has_placeholder(path)) { return none }
+  for step in chain.steps {
+    if step is :search(_, search_path) and has_placeholder(search_path) { return search_path }
+  }
+
+  none
+}
+
+// A specifier or a variable, which may stand for anything.
+pub fn has_placeholder(text: Str) -> Bool { text.has('%') or text.has('$') }
+
+// This takes each folder of `env_path` literally.
+fn predict_as_written(
+  stage: Stage,
+  search_path: Str,
+  env_path: Str,
+  command: Command,
+) -> Prediction {
+  var chain = Chain { steps: [:command(command.origin, command.word)] }
+  follow(stage, search_path, env_path, command, edit chain) catch stop {
+    return Prediction { chain, stop }
+  }
+
+  Prediction { chain, stop: none }
+}
+
+fn follow(stage: Stage, search_path: Str, env_path: Str, command: Command, edit chain: Chain) {
+  file = command.origin.file
+  if command.has_open_quote { fail unknown(:unit_syntax, file) }
+
+  first = locate(stage, command.word, search_path, edit chain)
+  var loaded = kernel.execute(stage, first, edit chain), path = copy env_path
+
+  // env is given only the words that are sure, so it runs out of them if it needs another.
+  vague_at = command.arguments.find_where(word => is_vague(word))
+  var words = copy command.arguments[..vague_at else command.arguments.size]
+  while launch.is_env(loaded[0]) {
+    launch.check_env_wrapper(loaded)
+    wanted = env.parse(words) catch problem {
+      match problem {
+        :no_command if vague_at is some(at) => fail unknown(:placeholder, command.arguments[at])
+        :no_command => return  // It just prints its variables.
+        :unclosed_quote => fail doomed(:unclosed_quote, file)
+        :not_understood => fail unknown(:env_syntax, file)
+      }
+    }
+
+    if wanted.uses_split and launch.is_busybox(loaded) { fail unknown(:small_env, file) }
+    if wanted.search_path is some(given) { path = given }
+    loaded = execute_for_env(stage, wanted.name, path, edit chain)
+    words = wanted.arguments
+  }
+
+  launch.follow_lines(stage, path, loaded, edit chain)
+}
+
+// A placeholder in a variable's value can't change which word is env's command.
+fn is_vague(word: Str) -> Bool {
+  has_placeholder(if word.starts_with("-") { word } else { word.cut('=').0 })
+}
+
+fn execute_for_env(stage: Stage, name: Str, search_path: Str, edit chain: Chain) -> List<Loaded> {
+  if has_placeholder(name) { fail unknown(:placeholder, name) }
+  if name.has('/') { return search.attempt(stage, name, edit chain) }
+  search.execute(stage, name, search_path, edit chain)
+    else fail doomed(:not_on_search_path, name, search.vacancy(stage, name, search_path))
+}
+
+// Returns the path that a first word stands for. Unlike env, systemd settles on the first file with
+// an execute bit, even if that then fails. If there's none, this returns the path to blame.
+fn locate(stage: Stage, word: Str, search_path: Str, edit chain: Chain) -> Text {
+  if has_placeholder(word) { fail unknown(:placeholder, word) }
+  if word.starts_with("/") { return word }
+  if word.has('/') { fail doomed(:relative_command, word) }
+
+  var blamed: Text? = none
+  for folder in search_path.split(':') {
+    path = "/{folder}/{word}"
+    found = lookup.resolve(stage, path)
+    chain.visited.append(found.visited())
+    match found.end {
+      :unseen(_) => return path
+      :found(_, :file(file)) => {
+        if file.is_executable { return path }
+        if file.first_name is some(first_name) { chain.visited.push(first_name) }
+      }
+      :found(_, _) => continue
+      else => if not search.has_name(stage, folder, word) { continue }
+    }
+
+    if blamed is none { blamed = path }
+  }
+
+  blamed else fail doomed(:not_on_search_path, word, search.vacancy(stage, word, search_path))
+}

@@ -70,6 +70,9 @@ pub table Reason | problem: Str {
   shell_fallback | "has no usable #! line, and only some C libraries let env pass it to /bin/sh"
   unit_syntax    | "has a quote or a bracket that's never closed"
   placeholder    | "has a % or a $, which the survey doesn't expand"
+  wildcard       | "has a wildcard, which the survey doesn't expand"
+  no_start       | "has no ExecStart="
+  own_root       | "has RootDirectory= or RootImage=, which the survey doesn't follow"
 }
 
 pub fn doomed(cause: Cause, subject: Str, vacancy: Str? = none) -> Stop {

@@ -23,6 +23,16 @@ pub fn add_entry(edit staged: Stage, path: Str, entry: Entry) {
   staged = Stage(entries)
 }
 
+// A stage with text files. Any other file in it can't be read.
+pub data Config { texts: List<(Text, Text)> = [], entries: List<(Text, Entry)> = [] }
+
+pub fn Config.stage(self) -> Stage {
+  files = @texts.map(((path, text)) => (path[..], without_execute_bit(script(text))))
+  stage_of(files + @entries.map(((path, entry)) => (path[..], entry)))
+}
+
+pub fn Config.read(self, path: Str) -> Text? { @texts.last_where(((file, _)) => file == path)?.1 }
+
 pub fn program(loader: Str? = none) -> Entry {
   :file(File { is_executable: true, content: :program(Program { loader }) })
 }

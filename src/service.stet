@@ -1,0 +1,130 @@
+// Works out a service's commands and its PATH from its settings, and predicts whether it will
+// start.
+import ./chain { Chain, Doubt, Stop, unknown }
+import ./command { Command, OwnPath, has_placeholder }
+import ./environment_file
+import ./launch { Prediction }
+import ./reading
+import ./stage { Stage }
+import ./unit_file { Setting, Word }
+
+pub data Service { name: Text, plan: Plan }
+
+pub type Plan =
+  | run(commands: List<Command>, own_path: OwnPath)
+  | stopped(Chain, Stop)  // Its unit settles it, whatever is repaired.
+
+// In the order that they're run.
+const command_keys: List<Text> = ["ExecCondition", "ExecStartPre", "ExecStart", "ExecStartPost"]
+
+const prefixes = ascii_set("@-:+!")
+const wildcards = ascii_set("*?[")
+
+pub fn unknown_plan(doubt: Doubt) -> Plan { :stopped(Chain {}, :unknown(doubt)) }
+
+// `settings` are those of the unit's file, and then those of its drop-ins.
+pub fn plan_of(stage: Stage, name: Str, settings: [Setting], read: fn(Str) -> Text?) -> Plan {
+  if ["RootDirectory", "RootImage"].any(key => not in_force(settings, key).is_empty()) {
+    return unknown_plan(Doubt { reason: :own_root, subject: name })
+  }
+
+  if in_force(settings, "ExecStart").flat_map(commands_in).is_empty() {
+    return unknown_plan(Doubt { reason: :no_start, subject: name })
+  }
+
+  commands = command_keys.flat_map(key => in_force(settings, key).flat_map(commands_in))
+  :run(commands, own_path(stage, settings, read))
+}
+
+// An empty value clears the ones before it.
+fn in_force(settings: [Setting], key: Str) -> List<Setting> {
+  var kept = List<Setting>()
+  for setting in settings {
+    if setting.section != "Service" or setting.key != key { continue }
+    if setting.value.is_empty() { kept.clear() } else { kept.push(setting) }
+  }
+
+  kept
+}
+
+// Leaves out those that the service can do without.
+fn commands_in(setting: Setting) -> List<Command> {
+  line = unit_file.split(setting.value)
+  var commands = List<Command>()
+  groups = line.words.split_where(word => word.is_plain and word.text == ";").list()
+  for index, words in groups {
+    has_open_quote = line.has_open_quote and index == groups.size - 1
+    if words.is_empty() and not has_open_quote { continue }
+
+    first = words.first()?.text else setting.value
+    prefix = first[..first.skip(0, prefixes)]
+    if prefix.has('-') and setting.key != "ExecStart" { continue }
+
+    // After @, the second word is the name that the program is told it has.
+    arguments = words[min(if prefix.has('@') { 2 } else { 1 }, words.size)..]
+    commands.push(Command {
+      origin: setting.origin,
+      word: first[prefix.size..],
+      arguments: arguments.map(word => word.text),
+      has_open_quote,
+    })
+  }
+
+  commands
+}
+
+// Files override Environment=, wherever they're named.
+fn own_path(stage: Stage, settings: [Setting], read: fn(Str) -> Text?) -> OwnPath {
+  var path = OwnPath.unset
+  for setting in in_force(settings, "Environment") {
+    for word in unit_file.split(setting.value).words {
+      (variable, value) = word.text.cut('=')
+      if variable == "PATH" and value is some(folders) { path = :set(folders) }
+      if variable.has('%') {
+        path = :unknown(Doubt { reason: :placeholder, subject: word.text })
+      }
+    }
+  }
+
+  for setting in in_force(settings, "EnvironmentFile") {
+    if path_from_file(stage, setting.value.trim_prefix("-"), read) is some(given) { path = given }
+  }
+
+  path
+}
+
+fn path_from_file(stage: Stage, file: Str, read: fn(Str) -> Text?) -> OwnPath? {
+  if has_placeholder(file) {
+    return :unknown(Doubt { reason: :placeholder, subject: file })
+  }
+
+  // systemd ignores a relative path.
+  if not file.starts_with("/") or file == "/dev/null" { return none }
+  if file.find_in(wildcards) is not none {
+    return :unknown(Doubt { reason: :wildcard, subject: file })
+  }
+
+  match reading.read_at(stage, file, read) {
+    :text(_, text) => :set(try environment_file.path_in(text))
+    :unseen(doubt) => :unknown(doubt)
+    :nothing => none
+  }
+}
+
+// The chain is that of the first doomed command, or else of the first unknown one. If all start, it
+// has them all.
+pub fn predict(stage: Stage, search_path: Str, service: Service) -> Prediction {
+  match service.plan {
+    :run(commands, own_path) =>
+      combined(commands.map(each => command.predict(stage, search_path, own_path, each)))
+    :stopped(chain, stop) => Prediction { chain, stop }
+  }
+}
+
+fn combined(predictions: [Prediction]) -> Prediction {
+  visited = predictions.flat_map(prediction => prediction.chain.visited)
+  shown = predictions.first_where(prediction => prediction.stop is some(:doomed(_)))
+    else predictions.first_where(prediction => prediction.stop is not none)
+  steps = shown?.chain.steps else predictions.flat_map(prediction => prediction.chain.steps)
+  Prediction { chain: Chain { steps, visited }, stop: shown?.stop }
+}

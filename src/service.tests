@@ -1,0 +1,105 @@
+import ./chain { doomed, doubt_at }
+import ./staging { Config, link, program }
+
+// The plan for a unit that has these lines after `[Service]`.
+fn plan(lines: [Str], config: Config = Config {}) -> Plan {
+  settings = unit_file.parse("/unit", "[Service]\n" + lines.join("\n")).settings
+  plan_of(config.stage(), "a.service", settings, path => config.read(path))
+}
+
+fn commands(lines: [Str]) -> List<Text> {
+  :run(found, _) = plan(lines) else panic("the service has commands")
+  found.map(each => "{each.origin.line} {each.word} [{each.arguments.join(",")}]")
+}
+
+test "commands are in the order that they're run, and an empty value clears its own kind" {
+  expect commands([
+    "ExecStartPost=/post",
+    "ExecStart=/old",
+    "ExecStartPre=/pre a 'b c'",
+    "ExecStart=",
+    "ExecStart=/start",
+    "ExecStop=/stop",
+    "ExecCondition=/if",
+    "ExecStartPre=/pre2",
+    "[Install]",
+    "ExecStart=/elsewhere",
+  ]) == ["8 /if []", "4 /pre [a,b c]", "9 /pre2 []", "6 /start []", "2 /post []"]
+}
+
+test "prefixes are dropped, and only ExecStart= counts if it's marked -" {
+  key = each("ExecCondition", "ExecStartPre", "ExecStartPost")
+  expect commands(["ExecStart=-:!!/a", "{key}=+-/b", `ExecStart="@/c d" name e`])
+    == ["2 /a []", "4 /c d [e]"]
+}
+
+test "a lone semicolon separates commands" {
+  expect commands([`ExecStartPre=/a b; ; -/c ; /d ";" e ;`, "ExecStart=/f"])
+    == ["2 /a [b;]", "2 /d [;,e]", "3 /f []"]
+}
+
+test "a service is unknown if it has no ExecStart=, or has a root of its own" {
+  expect plan(["ExecStartPre=/gone", each("", "ExecStart=;", "ExecStart=/a\nExecStart=")])
+    == unknown_plan(Doubt { reason: :no_start, subject: "a.service" })
+
+  key = each("RootDirectory", "RootImage")
+  expect plan(["ExecStart=/gone", "{key}=/root"])
+    == unknown_plan(Doubt { reason: :own_root, subject: "a.service" })
+  expect commands(["ExecStart=/a", "{key}=/root", "{key}="]) == ["2 /a []"]
+}
+
+fn path_of(lines: Str) -> OwnPath {
+  config = Config {
+    texts: [("/one", "PATH=/1"), ("/two", "PATH=/2"), ("/other", "A=1")],
+    entries: [("/to_one", link("one")), ("/null", link("/dev/null")), ("/secret", program())],
+  }
+
+  :run(_, path) = plan(["ExecStart=/a", lines], config) else panic("the service has commands")
+  path
+}
+
+test path_of {
+  `Environment=PATH=/a "PATH=/b c" MYPATH=/d PATH`              => :set("/b c")
+  "Environment=PATH=/a\nEnvironment=\nEnvironment=A=%i"         => :unset
+  "EnvironmentFile=-/to_one\nEnvironment=PATH=/a"               => :set("/1")
+  "EnvironmentFile=/one\nEnvironmentFile=/two"                  => :set("/2")
+  "EnvironmentFile=/one\nEnvironmentFile=\nEnvironment=PATH=/a" => :set("/a")
+  "EnvironmentFile=/one\nEnvironmentFile=/secret"               => :unknown(doubt_at("/secret"))
+  "EnvironmentFile=-/run/a"                                     => :unknown(doubt_at("/run"))
+  "EnvironmentFile=/secret\nEnvironmentFile=/one"               => :set("/1")
+}
+
+test "an environment file that's missing, or says nothing of PATH, is skipped" {
+  file = each("/gone", "-/gone", "/other", "/null", "/dev/null", "one", "/")
+  expect path_of("Environment=PATH=/a\nEnvironmentFile={file}") == :set("/a")
+}
+
+test "PATH is unknown if a placeholder or a wildcard could set it" {
+  line = each("EnvironmentFile=-/etc/%i", "EnvironmentFile=/o*", "Environment=%i")
+  expect path_of("Environment=PATH=/a\n{line}") is :unknown(_)
+}
+
+fn prediction(lines: [Str]) -> Prediction {
+  staged = staging.stage_of([("/ok", program())])
+  predict(staged, "/", Service { name: "a.service", plan: plan(lines) })
+}
+
+fn Prediction.words(self) -> List<Text> {
+  @chain.steps.filter_map(step => if step is :command(_, word) { copy word } else { none })
+}
+
+test "the first doomed command is shown, or else the first unknown one, or else all" {
+  doomed_one = prediction(["ExecStart=/run/a ; /ok ; /b ; /c"])
+  expect (doomed_one.words(), doomed_one.stop) == (["/b"], doomed(:missing, "/b", "/b"))
+
+  unknown_one = prediction(["ExecStart=/ok ; /run/a ; /%i"])
+  expect (unknown_one.words(), unknown_one.stop) == (["/run/a"], unknown(:filled_at_boot, "/run"))
+
+  fine = prediction(["ExecStart=/ok", "ExecStartPre=ok"])
+  expect fine.words() == ["ok", "/ok"] and fine.stop is none
+}
+
+test "a command with a quote that's never closed is unknown" {
+  line = each(`ExecStart="/ok`, "ExecStart=/ok it's", "ExecStart=/ok ; '")
+  expect prediction([line]).stop == unknown(:unit_syntax, "/unit")
+}

@@ -2,17 +2,13 @@ import ./chain { Cause }
 import ./first_line { Line }
 import ./lookup { Link }
 import ./stage { Entry }
-import ./staging { link, program, script, stage_of, without_execute_bit }
-
-const origin = Origin { file: "/unit", line: 2 }
+import ./staging { command_of, link, origin, program, script, stage_of, without_execute_bit }
 
 // Predicts a command in a system with /env, the script /app and these other entries. The search
 // path is /a and /b.
 fn prediction(line: Str, entries: [(Str, Entry)] = [], own_path: OwnPath = :unset) -> Prediction {
   base: List<(Str, Entry)> = [("/env", program()), ("/app", script("#!/env py\n"))]
-  words: List<Text> = line.split(' ').map(word => copy word)
-  command = Command { origin, word: words[0], arguments: words[1..] }
-  predict(stage_of(base + entries), "/a:/b", own_path, command)
+  predict(stage_of(base + entries), "/a:/b", own_path, command_of(line))
 }
 
 fn Prediction.is_doomed_by(self, cause: Cause, subject: Str) -> Bool {

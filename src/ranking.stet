@@ -1,5 +1,5 @@
 // Credits each repair with the scripts that it would bring back alone, and ranks the repairs.
-import ./launch { predict }
+import ./job { Job, predict }
 import ./remedy { starts_after }
 import ./repair { Repair }
 import ./stage { Stage, is_below, name_of, parent_of }
@@ -7,9 +7,9 @@ import ./survey { Finding }
 
 pub data Credit {
   repair: Repair,
-  revived: List<Text>,  // Doomed now, and start after this repair alone.
-  harmed: List<Text>,   // Start now, and wouldn't after it.
-  helped: List<Text>,   // Need this repair, and others too.
+  revived: List<Job>,  // Doomed now, and start after this repair alone.
+  harmed: List<Job>,   // Start now, and wouldn't after it.
+  helped: List<Job>,   // Need this repair, and others too.
 }
 
 pub fn rank_repairs(stage: Stage, search_path: Str, findings: [Finding]) -> List<Credit> {
@@ -23,7 +23,7 @@ pub fn rank_repairs(stage: Stage, search_path: Str, findings: [Finding]) -> List
   // Every repair that a script needs is ranked, once.
   claim every finding in findings {
     every repair in needs_of(finding) {
-      if needs_of(finding).size > 1 or starts_after(stage, search_path, finding.script, [repair]) {
+      if needs_of(finding).size > 1 or starts_after(stage, search_path, finding.job, [repair]) {
         any credit in result { credit.repair == repair }
       }
     }
@@ -41,7 +41,7 @@ pub fn rank_repairs(stage: Stage, search_path: Str, findings: [Finding]) -> List
       every needed in needs_of(finding) {
         if not _rest.has(needed)
             and (needs_of(finding).size > 1
-              or starts_after(stage, search_path, finding.script, [needed])) {
+              or starts_after(stage, search_path, finding.job, [needed])) {
           any credit in credits { credit.repair == needed }
         }
       }
@@ -67,10 +67,10 @@ pub fn rank_repairs(stage: Stage, search_path: Str, findings: [Finding]) -> List
 
 // Every script in the credit was found doomed, and starts once that one repair is made.
 pub spec fn is_earned(stage: Stage, search_path: Str, findings: [Finding], credit: Credit) -> Bool {
-  every script in credit.revived {
-    predict(stage.after([credit.repair]), search_path, script).stop is none
+  every job in credit.revived {
+    predict(stage.after([credit.repair]), search_path, job).stop is none
       and any finding in findings {
-        finding.script == script and finding.prediction.stop is some(:doomed(_))
+        finding.job == job and finding.prediction.stop is some(:doomed(_))
       }
   }
 }
@@ -84,7 +84,7 @@ pub spec fn is_full_account(
   credit: Credit,
 ) -> Bool {
   has_no_false_harm(stage, search_path, findings, credit)
-    and (has_no_repeats(credit) or not findings.all_distinct(finding => finding.script))
+    and (has_no_repeats(credit) or not findings.all_distinct(finding => finding.job))
     and every finding in findings {
       if concerns(credit.repair, finding) { is_accounted_for(stage, search_path, finding, credit) }
     }
@@ -96,21 +96,21 @@ spec fn has_no_false_harm(
   findings: [Finding],
   credit: Credit,
 ) -> Bool {
-  every script in credit.harmed {
-    not starts_after(stage, search_path, script, [credit.repair])
-      and any finding in findings { finding.script == script and finding.prediction.stop is none }
+  every job in credit.harmed {
+    not starts_after(stage, search_path, job, [credit.repair])
+      and any finding in findings { finding.job == job and finding.prediction.stop is none }
   }
 }
 
 spec fn has_no_repeats(credit: Credit) -> Bool {
-  credit.revived.all_distinct(script => script) and credit.harmed.all_distinct(script => script)
+  credit.revived.all_distinct(job => job) and credit.harmed.all_distinct(job => job)
 }
 
 spec fn is_accounted_for(stage: Stage, search_path: Str, finding: Finding, credit: Credit) -> Bool {
-  if starts_after(stage, search_path, finding.script, [credit.repair]) {
-    finding.prediction.stop is not some(:doomed(_)) or credit.revived.has(finding.script)
+  if starts_after(stage, search_path, finding.job, [credit.repair]) {
+    finding.prediction.stop is not some(:doomed(_)) or credit.revived.has(finding.job)
   } else {
-    finding.prediction.stop is not none or credit.harmed.has(finding.script)
+    finding.prediction.stop is not none or credit.harmed.has(finding.job)
   }
 }
 
@@ -132,8 +132,8 @@ pub spec fn needs_of(finding: Finding) -> [Repair] {
 }
 
 data Demand {
-  sole: List<Size> = [],    // The positions of the findings that need just this repair.
-  helped: List<Text> = [],  // The scripts that need it along with others.
+  sole: List<Size> = [],   // The positions of the findings that need just this repair.
+  helped: List<Job> = [],  // The scripts that need it along with others.
 }
 
 spec fn is_demanded(
@@ -144,7 +144,7 @@ spec fn is_demanded(
 ) -> Bool {
   proposed.get(repair) is some(demand)
     and if needs_of(finding).size > 1 {
-      demand.helped.has(finding.script)
+      demand.helped.has(finding.job)
     } else {
       demand.sole.has(index)
     }
@@ -175,7 +175,7 @@ fn proposals(stage: Stage, findings: [Finding]) -> Map<Repair, Demand> {
         }
 
         edit demand = proposed.get_or_insert(repair, Demand {})
-        if repairs.size > 1 { demand.helped.push(finding.script) } else { demand.sole.push(index) }
+        if repairs.size > 1 { demand.helped.push(finding.job) } else { demand.sole.push(index) }
       }
     }
 
@@ -251,7 +251,7 @@ fn assess(
   repair: Repair,
   findings: [Finding],
   affected: [Size],
-  needed_by: [Text],
+  needed_by: [Job],
 ) -> Credit {
   claim is_earned(stage, search_path, findings, result)
   claim result.repair == repair and result.helped == needed_by
@@ -260,26 +260,25 @@ fn assess(
     index < findings.size and is_accounted_for(stage, search_path, findings[index], result)
   }
 
-  claim if affected.all_distinct(index => index)
-      and findings.all_distinct(finding => finding.script) {
+  claim if affected.all_distinct(index => index) and findings.all_distinct(finding => finding.job) {
     has_no_repeats(result)
   }
 
   repaired = stage.after([repair])
-  var revived = List<Text>(), harmed = List<Text>()
+  var revived = List<Job>(), harmed = List<Job>()
   for done, index in affected {
-    invariant every script in revived {
-      any at in affected[..done] { findings.get(at)?.script == script }
+    invariant every job in revived {
+      any at in affected[..done] { findings.get(at)?.job == job }
     }
 
-    invariant every script in harmed {
-      any at in affected[..done] { findings.get(at)?.script == script }
+    invariant every job in harmed {
+      any at in affected[..done] { findings.get(at)?.job == job }
     }
 
     finding = findings[index]
-    would_start = predict(repaired, search_path, finding.script).stop is none
-    if finding.is_doomed() and would_start { revived.push(finding.script) }
-    if finding.starts() and not would_start { harmed.push(finding.script) }
+    would_start = predict(repaired, search_path, finding.job).stop is none
+    if finding.is_doomed() and would_start { revived.push(finding.job) }
+    if finding.starts() and not would_start { harmed.push(finding.job) }
   }
 
   Credit { repair, revived, harmed, helped: needed_by }

@@ -1,5 +1,7 @@
 import ./chain
+import ./command { OwnPath }
 import ./repair { Action, repair_of }
+import ./service { Service }
 import ./stage { Entry, File }
 import ./staging { library, link, program, program_needing, script, stage_of, without_execute_bit }
 
@@ -14,8 +16,15 @@ fn credit(
   harmed: [Text] = [],
   helped: [Text] = [],
 ) -> Credit {
-  Credit { repair: Repair { action, path }, revived, harmed, helped }
+  Credit {
+    repair: Repair { action, path },
+    revived: revived.map(job_named),
+    harmed: harmed.map(job_named),
+    helped: helped.map(job_named),
+  }
 }
+
+fn job_named(path: Text) -> Job { :script(path) }
 
 test "a repair isn't credited with a script that has another obstacle" {
   expect ranking([
@@ -99,8 +108,21 @@ test "a library at a path serves those that need it by name, but not the other w
     ("/etc/1", script("#!/a/py\n")),
     ("/etc/2", script("#!/b/py\n")),
   ])
-  expect ranked.map(credit => (credit.repair.library else "", credit.revived))
-    == [("lib/z", ["/etc/1", "/etc/2"]), ("z", ["/etc/1"])]
+  expect ranked.map(
+    credit => (credit.repair.library else "", credit.revived.map(job => copy job.name()))
+  ) == [("lib/z", ["/etc/1", "/etc/2"]), ("z", ["/etc/1"])]
+}
+
+test "a repair is credited with a service only if all of its commands then start" {
+  units = [["/a", "/a"], ["/a", "/b"], ["/a", "/run/b"]].map(lines => Service {
+    name: lines[1],
+    plan: :run(lines.map(line => staging.command_of(line)), :unset),
+  })
+
+  ranked = survey.take_survey(stage_of([]), [], "", units).credits
+  expect ranked.map(credit => (credit.repair.path, credit.revived.size, credit.helped.size))
+    == [("/a", 1, 1), ("/b", 0, 1)]
+  expect ranked[0].revived[0].name() == "/a"
 }
 
 // The rest tests random stages, with so few names that chains often meet.
@@ -172,16 +194,30 @@ fn random_stage(things: [(Spot, Thing, Bool)]) -> Stage {
   stage_of(entries)
 }
 
+// Each service's commands meet the spots by another route.
+fn services() -> List<Service> {
+  plans: List<([Text], OwnPath)> = [
+    (["/etc/1", "/etc/2"], :unset),
+    (["py"], :unset),
+    (["/env py", "/etc/3"], :set("/b:$PATH")),
+  ]
+
+  plans.map(((lines, own_path)) => Service {
+    name: lines[0],
+    plan: :run(lines.map(staging.command_of), own_path),
+  })
+}
+
 test "credits match trying every repair on every script" (things: List<(Spot, Thing, Bool)>) {
   staged = random_stage(things)
-  result = survey.take_survey(staged, ["/"], "/a:/b")
+  result = survey.take_survey(staged, ["/"], "/a:/b", services())
   for ranked in result.credits {
-    var revived = List<Text>(), harmed = List<Text>()
+    var revived = List<Job>(), harmed = List<Job>()
     for finding in result.findings {
-      before = predict(staged, "/a:/b", finding.script).stop
-      after = predict(staged.after([ranked.repair]), "/a:/b", finding.script).stop
-      if before is some(:doomed(_)) and after is none { revived.push(finding.script) }
-      if before is none and after is not none { harmed.push(finding.script) }
+      before = predict(staged, "/a:/b", finding.job).stop
+      after = predict(staged.after([ranked.repair]), "/a:/b", finding.job).stop
+      if before is some(:doomed(_)) and after is none { revived.push(finding.job) }
+      if before is none and after is not none { harmed.push(finding.job) }
     }
 
     expect (ranked.revived, ranked.harmed) == (revived, harmed)
@@ -190,12 +226,12 @@ test "credits match trying every repair on every script" (things: List<(Spot, Th
         .filter(
           finding => finding.needs is some(needs) and needs.size > 1 and needs.has(ranked.repair)
         )
-        .map(finding => finding.script)
+        .map(finding => finding.job)
   }
 
   for finding in result.findings {
     repairs = finding.needs else continue
-    expect predict(staged.after(repairs), "/a:/b", finding.script).stop is none
+    expect predict(staged.after(repairs), "/a:/b", finding.job).stop is none
     for repair in repairs { expect result.credits.any(ranked => ranked.repair == repair) }
   }
 }
@@ -213,7 +249,7 @@ test "a repair changes nothing for a script that it isn't tried on" (
     staging.add_entry(edit staged, "/etc/3", :file(File { ..file, first_name: "/a/py" }))
   }
 
-  findings = survey.take_survey(staged, ["/"], "/a:/b").findings
+  findings = survey.take_survey(staged, ["/"], "/a:/b", services()).findings
   visitors = visitors_by_path(findings)
   for action in Action.all {
     for path in repair_paths {
@@ -222,7 +258,7 @@ test "a repair changes nothing for a script that it isn't tried on" (
       affected = affected_by(repair, visitors, [])
       for index, finding in findings {
         if affected.has(index) { continue }
-        stop = predict(staged.after([repair]), "/a:/b", finding.script).stop
+        stop = predict(staged.after([repair]), "/a:/b", finding.job).stop
         expect (stop is none) == finding.starts()
       }
     }

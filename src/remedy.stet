@@ -1,30 +1,29 @@
 // Proposes repairs for a doomed script. A proposal is only a guess until a new prediction bears it
 // out.
 import ./chain { Chain, Obstacle }
-import ./launch { predict }
-import ./linux_start { starts }
+import ./job { Job, predict, starts }
 import ./repair { Action, Repair, repair_of }
 import ./stage { Stage, with_repairs }
 
 // Returns repairs that together get the script to start, in the order that its obstacles are met.
 // Returns none if no such list was found, as when a repair uncovers something that can't be seen.
-pub fn repairs_needed(stage: Stage, search_path: Str, script: Str) -> List<Repair>? {
-  claim if result is some(repairs) { are_needed(stage, search_path, script, repairs) }
+pub fn repairs_needed(stage: Stage, search_path: Str, job: Job) -> List<Repair>? {
+  claim if result is some(repairs) { are_needed(stage, search_path, job, repairs) }
 
   // If clearing the obstacle that's reported is enough, that's all that it needs.
-  spec first = obvious_repair(stage, predict(stage, search_path, script).stop)
-  claim if first is some(repair) and starts_after(stage, search_path, script, [repair]) {
+  spec first = obvious_repair(stage, predict(stage, search_path, job).stop)
+  claim if first is some(repair) and starts_after(stage, search_path, job, [repair]) {
     result is some(repairs) and repairs == [repair]
   }
 
   var repairs = List<Repair>()
   loop {
-    invariant if first is some(repair) and starts_after(stage, search_path, script, [repair]) {
-      repairs.is_empty() or repairs == [repair] and not starts_after(stage, search_path, script, [])
+    invariant if first is some(repair) and starts_after(stage, search_path, job, [repair]) {
+      repairs.is_empty() or repairs == [repair] and not starts_after(stage, search_path, job, [])
     }
 
-    prediction = predict(stage.after(repairs), search_path, script)
-    stop = prediction.stop else return without_spares(stage, search_path, script, repairs)
+    prediction = predict(stage.after(repairs), search_path, job)
+    stop = prediction.stop else return without_spares(stage, search_path, job, repairs)
     :doomed(obstacle) = stop else return none
     repair = try (repair_for(stage, obstacle) else last_resort(stage, prediction.chain))
     if repairs.has(repair) { return none }
@@ -37,46 +36,46 @@ spec fn obvious_repair(stage: Stage, stop: chain.Stop?) -> Repair? {
 }
 
 // The script starts after these repairs, and not if any one of them is left out.
-pub spec fn are_needed(stage: Stage, search_path: Str, script: Str, repairs: [Repair]) -> Bool {
-  starts_after(stage, search_path, script, repairs) and every index in 0..repairs.size {
-    not starts_after(stage, search_path, script, repairs.without(index))
+pub spec fn are_needed(stage: Stage, search_path: Str, job: Job, repairs: [Repair]) -> Bool {
+  starts_after(stage, search_path, job, repairs) and every index in 0..repairs.size {
+    not starts_after(stage, search_path, job, repairs.without(index))
   }
 }
 
-pub spec fn starts_after(stage: Stage, search_path: [u8], script: [u8], repairs: [Repair]) -> Bool {
+pub spec fn starts_after(stage: Stage, search_path: Str, job: Job, repairs: [Repair]) -> Bool {
   stage.repairs.size + repairs.size <= 1 << 48
-    and starts(with_repairs(stage, repairs), search_path, script)
+    and starts(with_repairs(stage, repairs), search_path, job)
 }
 
 // A later repair may make an earlier one pointless, as when it replaces the same file.
 fn without_spares(
   stage: Stage,
   search_path: Str,
-  script: Str,
+  job: Job,
   take repairs: List<Repair>,
 ) -> List<Repair> {
-  proved require starts_after(stage, search_path, script, repairs)
-  claim are_needed(stage, search_path, script, result)
-  claim if are_needed(stage, search_path, script, old repairs) { result == old repairs }
+  proved require starts_after(stage, search_path, job, repairs)
+  claim are_needed(stage, search_path, job, result)
+  claim if are_needed(stage, search_path, job, old repairs) { result == old repairs }
   claim terminates
 
   // Dropping one may make another pointless that wasn't before, so each search starts again.
-  while last_spare(stage, search_path, script, repairs) is some(index) { repairs.remove(index) }
+  while last_spare(stage, search_path, job, repairs) is some(index) { repairs.remove(index) }
   repairs
 }
 
-fn last_spare(stage: Stage, search_path: Str, script: Str, repairs: [Repair]) -> Size? {
+fn last_spare(stage: Stage, search_path: Str, job: Job, repairs: [Repair]) -> Size? {
   claim if result is some(index) {
-    index < repairs.size and starts_after(stage, search_path, script, repairs.without(index))
+    index < repairs.size and starts_after(stage, search_path, job, repairs.without(index))
   } else {
     every index in 0..repairs.size {
-      not starts_after(stage, search_path, script, repairs.without(index))
+      not starts_after(stage, search_path, job, repairs.without(index))
     }
   }
 
   for index in reverse 0..repairs.size {
     fewer = repairs[..index] + repairs[index + 1..]
-    if predict(stage.after(fewer), search_path, script).stop is none { return index }
+    if predict(stage.after(fewer), search_path, job).stop is none { return index }
   }
 
   none

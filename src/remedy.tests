@@ -8,7 +8,7 @@ fn needs(
   search_path: Str = "/a",
 ) -> List<(Action, Text)>? {
   base: List<(Str, Entry)> = [("/start", start), ("/env", program())]
-  repairs = try repairs_needed(stage_of(base + entries), search_path, "/start")
+  repairs = try repairs_needed(stage_of(base + entries), search_path, :script("/start"))
   repairs.map(repair => (repair.action, repair.path))
 }
 
@@ -54,7 +54,7 @@ test "a chain that's too long is cut at its fifth script" {
     staging.add_entry(edit staged, "/{count}", script("#!/{count - 1}\n"))
   }
 
-  expect repairs_needed(staged, "", "/6") == [Repair { action: :rewrite_line, path: "/2" }]
+  expect repairs_needed(staged, "", :script("/6")) == [Repair { action: :rewrite_line, path: "/2" }]
 }
 
 test "a line is rewritten when no program could go where it points" {

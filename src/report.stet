@@ -66,8 +66,8 @@ fn Page.add_credits(edit self, credits: [Credit]) {
   @add_heading("Repairs, by how many scripts each brings back alone")
   for credit in credits {
     @add("{"{credit.revived.size}".pad_start(width)}  {describe_repair(credit.repair)}")
-    for script in credit.revived { @add("{margin}brings back {script}") }
-    for script in credit.harmed { @add("{margin}BUT STOPS {script}") }
+    for job in credit.revived { @add("{margin}brings back {job.name()}") }
+    for job in credit.harmed { @add("{margin}BUT STOPS {job.name()}") }
     if not credit.helped.is_empty() {
       @add("{margin}is one of several repairs for {credit.helped.size.with_noun("script")}")
     }
@@ -81,7 +81,7 @@ fn Page.add_findings(edit self, heading: Str, findings: [Finding], belongs: fn(F
   @add_heading("{heading} ({count.with_commas()})")
   for finding in findings {
     if not belongs(finding) { continue }
-    @add(finding.script)
+    @add(finding.job.name())
     for step in finding.prediction.chain.steps { @add("    {describe_step(step)}") }
     if finding.prediction.stop is some(stop) { @add("    {describe_stop(stop)}") }
     if finding.needs is some(repairs) {

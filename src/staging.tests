@@ -1,6 +1,8 @@
 // Builds small stages for the other tests.
+import ./command { Command }
 import ./elf { Program }
 import ./stage { Entry, File, Stage, content_of, parent_of }
+import ./unit_file { Origin }
 
 // The folders above each entry are added too.
 pub fn stage_of(entries: [(Str, Entry)]) -> Stage {
@@ -32,6 +34,13 @@ pub fn Config.stage(self) -> Stage {
 }
 
 pub fn Config.read(self, path: Str) -> Text? { @texts.last_where(((file, _)) => file == path)?.1 }
+
+pub const origin = Origin { file: "/unit", line: 2 }
+
+pub fn command_of(line: Text) -> Command {
+  words: List<Text> = line.split(' ').map(word => copy word)
+  Command { origin, word: words[0], arguments: words[1..] }
+}
 
 pub fn program(loader: Str? = none) -> Entry {
   :file(File { is_executable: true, content: :program(Program { loader }) })

@@ -1,15 +1,17 @@
-// Judges every script in the stage.
+// Judges every script in the given places, and the given services.
 import ./census { is_surveyed, looks_like_script, take_census }
 import ./chain { Cause }
+import ./job { Job, predict, starts }
 import ./launch { Prediction }
-import ./linux_start { starts }
+import ./linux_start
 import ./ranking { Credit }
 import ./remedy
 import ./repair { Repair }
+import ./service { Service }
 import ./stage { Stage }
 
 // `needs` holds repairs that together get the script to start, if it's doomed and some were found.
-pub data Finding { script: Text, prediction: Prediction, needs: List<Repair>? }
+pub data Finding { job: Job, prediction: Prediction, needs: List<Repair>? }
 
 pub data Survey {
   findings: List<Finding>,
@@ -18,17 +20,23 @@ pub data Survey {
   unreadable: List<Text>,
 }
 
-pub fn take_survey(stage: Stage, places: [Text], search_path: Str) -> Survey uses nothing {
-  // Every script is judged, on the stage as it is.
-  claim result.findings.map(finding => finding.script) == take_census(stage, places).scripts
+pub fn take_survey(
+  stage: Stage,
+  places: [Text],
+  search_path: Str,
+  services: [Service] = [],
+) -> Survey uses nothing {
+  // Every script is judged, and then every service, on the stage as it is.
+  claim result.findings.map(finding => finding.job)
+    == jobs_of(take_census(stage, places).scripts, services)
   claim every finding in result.findings {
-    finding.prediction == launch.predict(stage, search_path, finding.script)
+    finding.prediction == predict(stage, search_path, finding.job)
   }
 
   // The repairs that a script needs are enough, and none of them is spare.
   claim every finding in result.findings {
     if finding.needs is some(repairs) {
-      finding.is_doomed() and remedy.are_needed(stage, search_path, finding.script, repairs)
+      finding.is_doomed() and remedy.are_needed(stage, search_path, finding.job, repairs)
     }
   }
 
@@ -36,8 +44,8 @@ pub fn take_survey(stage: Stage, places: [Text], search_path: Str) -> Survey use
   claim every path, entry in stage.entries {
     if looks_like_script(entry) and is_surveyed(stage, places, path) {
       any finding in result.findings {
-        finding.script == path
-          and (finding.prediction.stop is none) == starts(stage, search_path, path)
+        finding.job == :script(path)
+          and (finding.prediction.stop is none) == linux_start.starts(stage, search_path, path)
       }
     }
   }
@@ -45,9 +53,7 @@ pub fn take_survey(stage: Stage, places: [Text], search_path: Str) -> Survey use
   // A script that needs just one repair is brought back by it in the ranking.
   claim every finding in result.findings {
     if finding.needs is some([repair]) {
-      any credit in result.credits {
-        credit.repair == repair and credit.revived.has(finding.script)
-      }
+      any credit in result.credits { credit.repair == repair and credit.revived.has(finding.job) }
     }
   }
 
@@ -56,7 +62,7 @@ pub fn take_survey(stage: Stage, places: [Text], search_path: Str) -> Survey use
   }
 
   // The order is by how many scripts are brought back, and no script counts twice.
-  claim every credit in result.credits { credit.revived.all_distinct(script => script) }
+  claim every credit in result.credits { credit.revived.all_distinct(job => job) }
   claim every index in 1..result.credits.size {
     result.credits[index - 1].revived.size >= result.credits[index].revived.size
   }
@@ -64,7 +70,7 @@ pub fn take_survey(stage: Stage, places: [Text], search_path: Str) -> Survey use
   // What the other modules prove of these holds for the survey too.
   claim every finding in result.findings {
     if finding.is_doomed() {
-      finding.needs == remedy.repairs_needed(stage, search_path, finding.script)
+      finding.needs == remedy.repairs_needed(stage, search_path, finding.job)
     }
   }
 
@@ -76,40 +82,45 @@ pub fn take_survey(stage: Stage, places: [Text], search_path: Str) -> Survey use
   }
 
   census = take_census(stage, places)
+  jobs = jobs_of(census.scripts, services)
   var findings = List<Finding>()
-  for done, script in census.scripts {
-    invariant findings.map(finding => finding.script) == census.scripts[..done]
+  for done, job in jobs {
+    invariant findings.map(finding => finding.job) == jobs[..done]
 
-    findings.push(judge(stage, search_path, script))
+    findings.push(judge(stage, search_path, job))
   }
 
   prove every script in census.scripts {
-    any finding in findings { finding.script == script }
+    any finding in findings { finding.job == :script(script) }
   }
 
   prove every finding in findings {
-    (finding.prediction.stop is none) == starts(stage, search_path, finding.script)
+    (finding.prediction.stop is none) == starts(stage, search_path, finding.job)
   }
 
   credits = ranking.rank_repairs(stage, search_path, findings)
   Survey { findings, credits, broken_links: census.broken_links, unreadable: census.unreadable }
 }
 
-fn judge(stage: Stage, search_path: Str, script: Str) -> Finding {
-  claim result.script == script and result.prediction == launch.predict(stage, search_path, script)
-  claim (result.prediction.stop is none) == starts(stage, search_path, script)
+fn jobs_of(scripts: [Text], services: [Service]) -> List<Job> {
+  scripts.map(path => Job.script(path)) + services.map(unit => Job.service(Frozen.of(unit)))
+}
+
+fn judge(stage: Stage, search_path: Str, job: Job) -> Finding {
+  claim result.job == job and result.prediction == predict(stage, search_path, job)
+  claim (result.prediction.stop is none) == starts(stage, search_path, job)
   claim if result.is_doomed() {
-    result.needs == remedy.repairs_needed(stage, search_path, script)
+    result.needs == remedy.repairs_needed(stage, search_path, job)
   }
 
   claim if result.needs is some(repairs) {
-    result.is_doomed() and remedy.are_needed(stage, search_path, script, repairs)
+    result.is_doomed() and remedy.are_needed(stage, search_path, job, repairs)
   }
 
-  prediction = launch.predict(stage, search_path, script)
+  prediction = predict(stage, search_path, job)
   is_doomed = prediction.stop is some(:doomed(_))
-  needs = if is_doomed { remedy.repairs_needed(stage, search_path, script) } else { none }
-  Finding { script, prediction, needs }
+  needs = if is_doomed { remedy.repairs_needed(stage, search_path, job) } else { none }
+  Finding { job, prediction, needs }
 }
 
 pub fn Finding.starts(self) -> Bool { @prediction.stop is none }

@@ -103,6 +103,8 @@ fn describe_step(step: Step) -> Text {
     :attempt(path) => "env tries {path}"
     :passed_over(obstacle) => "env moves on, since {describe_obstacle(obstacle)}"
     :command(origin, word) => "{origin.file} line {origin.line} starts {word}"
+    :pull(file, some(line), name) => "{file} line {line} pulls in {name}"
+    :pull(entry, none, name) => "{entry} pulls in {name}"
   }
 }
 

@@ -58,6 +58,7 @@ pub table Cause      | heading: Str                | problem: Str {
   no_command         | "No command for env"        | "gives env no command, so env starts the script again"
   unclosed_quote     | "Unclosed quote"            | "gives env a quote that's never closed"
   relative_command   | "Relative command"          | "is a relative path, which systemd refuses"
+  missing_unit       | "Missing unit"              | "has no unit file"
 }
 
 pub data Doubt { reason: Reason, subject: Text }
@@ -143,6 +144,6 @@ pub spec fn error_for(stop: Stop) -> Error? {
     :bad_loader | :wrong_processor => :bad_loader
     :missing_library => :no_library
     :not_on_search_path | :joined_words | :no_command | :unclosed_quote => none
-    :relative_command => none
+    :relative_command | :missing_unit => none
   }
 }

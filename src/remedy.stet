@@ -101,7 +101,7 @@ pub fn repair_for(stage: Stage, obstacle: Obstacle) -> Repair? {
     // Other things may rely on what's in the way here, so it's left alone.
     :not_folder | :not_file | :name_too_long | :too_many_links => return none
     // No repair edits a unit.
-    :relative_command => return none
+    :relative_command | :missing_unit => return none
   }
 
   repair_of(stage, action, obstacle.subject)

@@ -23,8 +23,8 @@ pub type UnitFolders {
 pub data Located { name: Text, home: Home, doubt: Doubt? = none }
 
 pub type Home =
-  | entry(Text)         // It leads to a file, or to something that can't be seen.
-  | broken(List<Link>)  // It has an entry, which leads to no file.
+  | entry(Text)               // It leads to a file, or to something that can't be seen.
+  | broken(Text, List<Link>)  // It leads to no file.
   | masked
   | absent
 
@@ -55,31 +55,38 @@ pub fn UnitFolders.hidden(self) -> List<Hidden> {
 
 pub fn UnitFolders.locate(self, name: Str) -> Located {
   var current = copy name, passed = Set<Text>(), doubt: Doubt? = none
+  var first_alias: Text? = none
   while not passed.has(current) {
     passed.add(current)
     match @look_up(current, edit doubt) {
-      :alias(target) => current = target
+      :alias(entry, target) => {
+        if first_alias is none { first_alias = entry }
+        current = target
+      }
       :home(home) => return Located { name: current, home, doubt }
     }
   }
 
-  Located { name, home: :broken([]), doubt }
+  // The aliases go round in a circle.
+  Located { name, home: :broken(first_alias else panic("a circle has an alias"), []), doubt }
 }
 
-type Meaning = alias(Text) | home(Home)
+type Meaning = alias(entry: Text, target: Text) | home(Home)
 
 fn UnitFolders.look_up(self, name: Str, edit doubt: Doubt?) -> Meaning {
   for entry_name in with_template(name) {
     path = @first_entry(entry_name, edit doubt) else continue
     found = lookup.resolve(@stage, path)
-    if found.end is not :found(_, :file(_)) | :unseen(_) { return :home(:broken(found.links)) }
+    if found.end is not :found(_, :file(_)) | :unseen(_) {
+      return :home(:broken(path, found.links))
+    }
 
     target = @other_unit(found, entry_name)
       else return :home(if reading.is_null(found) { :masked } else { :entry(path) })
 
     // An instance that's linked to its own template just falls back on it.
     meant = with_instance(target, instance_of(name) else "")
-    if meant != name { return :alias(meant) }
+    if meant != name { return :alias(path, meant) }
   }
 
   :home(:absent)

@@ -75,7 +75,7 @@ test "an entry that leads to no file is broken, and hides a later one" {
     ("{etc}/b.service", link("{usr}/a.service")),
     ("{usr}/b.service", file()),
   ])
-  expect units.locate("a.service") is Located { name: "a.service", home: :broken(_), .. }
+  expect units.locate("a.service") is Located { name: "a.service", home: :broken(_, _), .. }
 }
 
 test "an unreadable folder puts in doubt what isn't found before it" {

@@ -1,0 +1,107 @@
+import ./chain { unknown }
+import ./lookup { Link }
+import ./stage { Entry }
+import ./staging { Config, link, program }
+
+const etc = "/etc/systemd/system"
+const usr = "/usr/lib/systemd/system"
+const runs = "[Service]\nExecStart=/start\n"
+
+fn boot_of(config: Config) -> Boot? { find(config.stage(), path => config.read(path)) }
+
+// The boot of a system whose default.target has these lines after `[Unit]`.
+fn boot_with(lines: Str, texts: [(Text, Text)] = [], entries: [(Text, Entry)] = []) -> Boot {
+  first: List<(Text, Text)> = [("{usr}/default.target", "[Unit]\n{lines}\n")]
+  boot_of(Config { texts: first + texts, entries }) else panic("there's a default.target")
+}
+
+fn Boot.names(self) -> List<Text> { @services.map(each => each.name) }
+
+fn Boot.stops(self) -> List<chain.Stop?> {
+  @services.map(each => if each.plan is :stopped(_, stop) { copy stop } else { none })
+}
+
+test "there's no boot unless default.target leads to a file" {
+  entry = each(link("gone.target"), link("/dev/null"), :folder)
+  expect boot_of(Config { entries: [("{etc}/default.target", entry)] }) is none
+  expect boot_of(Config {}) is none
+}
+
+test "one that can't be read, or may be in a folder that can't, is listed" {
+  (path, entry) = each(("{etc}/default.target", program()), ("/etc", Entry.unseen))
+  expect boot_of(Config { entries: [(path, entry)] }) == Boot { unreadable: [path] }
+}
+
+test "units of any kind pull in others, and each service counts once" {
+  found = boot_with(
+    "Wants=z.service a.socket alias.service",
+    [
+      ("{etc}/z.service", "[Unit]\nWants=default.target z.service\n" + runs),
+      ("{etc}/a.socket", "[Unit]\nRequires=b.service gone.mount\n"),
+      ("{etc}/b.service", runs),
+      ("{etc}/c.service", runs),
+      ("{etc}/spare.service", runs),
+      ("{etc}/unused.service.wants/c.service", ""),
+    ],
+    [("{etc}/alias.service", link("z.service")), ("{usr}/unused.service", link("{etc}/b.service"))],
+  )
+  expect found.names() == ["b.service", "c.service", "z.service"]
+  expect found.stops().all(stop => stop is none) and found.broken_links + found.unreadable == []
+}
+
+test "a service with no entry is missing, unless only Wants= names it" {
+  expect boot_with("Wants=a.service") == Boot {}
+  expect boot_with("Wants=a.service\nRequires=a.service\nWants=a.service").services[0].plan
+    == missing("a.service", [:pull("{usr}/default.target", 3, "a.service")])
+
+  entry = "{etc}/default.target.{each("wants", "requires")}/a.service"
+  expect boot_with("Wants=a.service", [(entry, runs)]).services[0].plan
+    == missing("a.service", [:pull(entry, none, "a.service")])
+}
+
+test "a broken link dooms a service, and is listed for another kind of unit" {
+  entries = ["a.service", "b.target"].map(name => ("{etc}/{name}", link("gone")))
+  found = boot_with("Wants=a.service b.target", [], entries)
+  expect found.broken_links == ["{etc}/b.target"]
+  expect found.services[0].plan == missing("a.service", [
+    :pull("{usr}/default.target", 2, "a.service"),
+    :link(Link { path: "{etc}/a.service", target: "gone" }),
+  ])
+}
+
+test "a masked service is left out, even if it's required" {
+  texts = [("{usr}/a.service", "[Unit]\nRequires=b.service\n" + runs)]
+  expect boot_with("Requires=a.service", texts, [("{etc}/a.service", link("/dev/null"))]) == Boot {}
+}
+
+test "what's unreadable makes a service unknown, and is listed for another kind of unit" {
+  (suffix, entry) = each(("", program()), (".d", Entry.unseen), (".d/1.conf", program()))
+  names = ["a.service", "b.target"]
+  found = boot_with(
+    "Wants=a.service b.target",
+    names.map(name => ("{usr}/{name}", copy runs)),
+    names.map(name => ("{etc}/{name}{suffix}", entry)),
+  )
+  expect found.stops() == [unknown(:unreadable, "{etc}/a.service{suffix}")]
+  expect found.unreadable == ["{etc}/b.target{suffix}"]
+}
+
+test "a folder that could pull in more is listed, even for a service" {
+  entries = [("{etc}/a.service.wants", each(Entry.unseen, link("/run/wants")))]
+  found = boot_with("Wants=a.service", [("{etc}/a.service", runs)], entries)
+  expect found.stops() == [none] and found.unreadable == ["{etc}/a.service.wants"]
+}
+
+test "an unreadable unit folder is listed, and could change any service but a broken one" {
+  entries = [("/lib", Entry.unseen), ("{etc}/c.service", link("gone"))]
+  found = boot_with("Requires=a.service b.service c.service", [("{etc}/a.service", runs)], entries)
+  hidden = unknown(:unreadable, "/lib")
+  expect found.stops() == [hidden, hidden, doomed(:missing_unit, "c.service")]
+  expect found.unreadable == ["/lib"]
+}
+
+test "a name with a placeholder isn't passed over" {
+  found = boot_with("Wants=a@%H.service b@%H.target", [("{etc}/b@.target", "")])
+  expect found.stops() == [unknown(:placeholder, "a@%H.service")]
+  expect found.unreadable == ["b@%H.target"]
+}

@@ -394,3 +394,178 @@ test "a reader that goes away ends the tool with 141" with scenarios {
     expect process.wait_for_exit(1m) == 141
   })
 }
+
+// The rest is about --boot.
+const etc = "/etc/systemd/system"
+const usr = "/usr/lib/systemd/system"
+
+test "only what's pulled in is surveyed" with scenarios {
+  scenarios.run(main, autostart: false, () => {
+    write_file(
+      "kiosk{etc}/default.target",
+      "[Unit]\nWants=kiosk.service display-manager.service\nRequires=data.mount\n",
+    )
+    write_file(
+      "kiosk{etc}/kiosk.service",
+      "[Unit]\nDescription=Kiosk\n\n"
+        + "[Service]\nExecStart=/opt/kiosk/start --full\nExecStop=/opt/kiosk/stop\n",
+    )
+    write_file(
+      "kiosk{etc}/spare.service",
+      "[Service]\nExecStart=/opt/spare\n[Install]\nWantedBy=default.target\n",
+    )
+    write_file("kiosk/opt/junk.pl", "#!perl\n")
+    expect run_command("kiosk --boot") == CommandResult {
+      exit_code: 1,
+      stdout: """
+        1 script: 0 will start, 1 won't.
+
+        == Repairs, by how many scripts each brings back alone ==
+        1  put a working program at /opt/kiosk/start
+             brings back kiosk.service
+
+        == Missing file (1) ==
+        kiosk.service
+            /etc/systemd/system/kiosk.service line 5 starts /opt/kiosk/start
+            FAILS: /opt/kiosk/start doesn't exist
+            NEEDS: put a working program at /opt/kiosk/start
+
+        """,
+    }
+  })
+}
+
+test "a service shows its first doomed command, and needs them all" with scenarios {
+  scenarios.run(main, autostart: false, () => {
+    write_file("kiosk{etc}/default.target", "[Unit]\nWants=sound.service\nWants=kiosk.service\n")
+    write_file(
+      "kiosk{etc}/kiosk.service",
+      "[Service]\nExecStart=/opt/start\n"
+        + "ExecStartPre=-/opt/optional\nExecStartPre=+/opt/calibrate\n",
+    )
+    write_file("kiosk{etc}/sound.service", "[Service]\nExecStart=-/opt/start sound\n")
+    expect run_command("kiosk --boot") == CommandResult {
+      exit_code: 1,
+      stdout: """
+        2 scripts: 0 will start, 2 won't.
+
+        == Repairs, by how many scripts each brings back alone ==
+        1  put a working program at /opt/start
+             brings back sound.service
+             is one of several repairs for 1 script
+        0  put a working program at /opt/calibrate
+             is one of several repairs for 1 script
+
+        == Missing file (2) ==
+        kiosk.service
+            /etc/systemd/system/kiosk.service line 4 starts /opt/calibrate
+            FAILS: /opt/calibrate doesn't exist
+            NEEDS: put a working program at /opt/calibrate; put a working program at /opt/start
+        sound.service
+            /etc/systemd/system/sound.service line 2 starts /opt/start
+            FAILS: /opt/start doesn't exist
+            NEEDS: put a working program at /opt/start
+
+        """,
+    }
+  })
+}
+
+test "drop-ins are read as systemd reads them" with scenarios {
+  scenarios.run(main, autostart: false, () => {
+    write_file("kiosk{usr}/default.target", "[Unit]\nWants=kiosk.service\n")
+    write_file("kiosk{usr}/kiosk.service", "[Service]\nExecStart=/opt/old\n")
+    write_file("kiosk{usr}/kiosk.service.d/10-first.conf", "[Service]\nExecStartPre=/opt/early\n")
+    write_file("kiosk{usr}/kiosk.service.d/20-local.conf", "[Service]\nExecStartPost=/opt/hidden\n")
+    write_file(
+      "kiosk{etc}/kiosk.service.d/20-local.conf",
+      "[Service]\r\n# ExecStartPost=/opt/comment\r\nExecStartPre=\r\n"
+        + "ExecStart=\r\nExecStart=\"/opt/new start\" \\\r\n  --full\r\n",
+    )
+    write_file("kiosk{etc}/kiosk.service.d/30-notes.txt", "[Service]\nExecStartPost=/opt/notes\n")
+    expect run_command("kiosk --boot") == CommandResult {
+      exit_code: 1,
+      stdout: """
+        1 script: 0 will start, 1 won't.
+
+        == Repairs, by how many scripts each brings back alone ==
+        1  put a working program at /opt/new start
+             brings back kiosk.service
+
+        == Missing file (1) ==
+        kiosk.service
+            /etc/systemd/system/kiosk.service.d/20-local.conf line 5 starts /opt/new start
+            FAILS: /opt/new start doesn't exist
+            NEEDS: put a working program at /opt/new start
+
+        """,
+    }
+  })
+}
+
+test "instances fall back on their template, and a required unit has to be there" with scenarios {
+  scenarios.run(main, autostart: false, () => {
+    write_file("kiosk{usr}/default.target", "[Unit]\nWants=show.target\n")
+    write_file(
+      "kiosk{usr}/show.target",
+      "[Unit]\n"
+        + "Wants=screen@left.service screen@right.service default.target\nRequires=touch.service\n",
+    )
+    write_file("kiosk{usr}/screen@.service", "[Service]\nExecStart=/opt/vendor %i\n")
+    write_file(
+      "kiosk{etc}/screen@.service",
+      "[Unit]\nRequires=show.target\n[Service]\nExecStart=/opt/screen %i\n",
+    )
+    expect run_command("kiosk --boot") == CommandResult {
+      exit_code: 1,
+      stdout: """
+        3 scripts: 0 will start, 3 won't.
+
+        == Repairs, by how many scripts each brings back alone ==
+        2  put a working program at /opt/screen
+             brings back screen@left.service
+             brings back screen@right.service
+
+        == Missing file (2) ==
+        screen@left.service
+            /etc/systemd/system/screen@.service line 4 starts /opt/screen
+            FAILS: /opt/screen doesn't exist
+            NEEDS: put a working program at /opt/screen
+        screen@right.service
+            /etc/systemd/system/screen@.service line 4 starts /opt/screen
+            FAILS: /opt/screen doesn't exist
+            NEEDS: put a working program at /opt/screen
+
+        == Missing unit (1) ==
+        touch.service
+            /usr/lib/systemd/system/show.target line 3 pulls in touch.service
+            FAILS: touch.service has no unit file
+
+        """,
+    }
+  })
+}
+
+test "a boot that starts nothing gets no all-clear" with scenarios {
+  scenarios.run(main, autostart: false, () => {
+    write_file(
+      "kiosk{etc}/default.target",
+      "[Unit]\nDescription=Nothing\n[Install]\nWants=kiosk.service\n",
+    )
+    write_file("kiosk{etc}/kiosk.service", "[Service]\nExecStart=/opt/start\n")
+    write_file("kiosk/opt/start", "#!/bin/sh\n")
+    expect run_command("kiosk --boot")
+      == CommandResult { exit_code: 3, stdout: "No scripts were found.\n" }
+  })
+}
+
+test "there's no report without a default.target" with scenarios {
+  scenarios.run(main, autostart: false, () => {
+    write_file("kiosk{etc}/kiosk.service", "[Service]\nExecStart=/opt/start\n")
+    write_file("kiosk/etc/rc.local", "#!/bin/sh\n")
+    expect run_command("kiosk --boot") == CommandResult {
+      exit_code: 2,
+      stderr: "willstart: the stage has no default.target to boot from\n",
+    }
+  })
+}

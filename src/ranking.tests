@@ -1,3 +1,4 @@
+import ./boot { Boot }
 import ./chain
 import ./command { OwnPath }
 import ./repair { Action, repair_of }
@@ -119,7 +120,7 @@ test "a repair is credited with a service only if all of its commands then start
     plan: :run(lines.map(line => staging.command_of(line)), :unset),
   })
 
-  ranked = survey.take_survey(stage_of([]), [], "", units).credits
+  ranked = survey.take_survey(stage_of([]), [], "", Boot { services: units }).credits
   expect ranked.map(credit => (credit.repair.path, credit.revived.size, credit.helped.size))
     == [("/a", 1, 1), ("/b", 0, 1)]
   expect ranked[0].revived[0].name() == "/a"
@@ -210,7 +211,7 @@ fn services() -> List<Service> {
 
 test "credits match trying every repair on every script" (things: List<(Spot, Thing, Bool)>) {
   staged = random_stage(things)
-  result = survey.take_survey(staged, ["/"], "/a:/b", services())
+  result = survey.take_survey(staged, ["/"], "/a:/b", Boot { services: services() })
   for ranked in result.credits {
     var revived = List<Job>(), harmed = List<Job>()
     for finding in result.findings {
@@ -249,7 +250,7 @@ test "a repair changes nothing for a script that it isn't tried on" (
     staging.add_entry(edit staged, "/etc/3", :file(File { ..file, first_name: "/a/py" }))
   }
 
-  findings = survey.take_survey(staged, ["/"], "/a:/b", services()).findings
+  findings = survey.take_survey(staged, ["/"], "/a:/b", Boot { services: services() }).findings
   visitors = visitors_by_path(findings)
   for action in Action.all {
     for path in repair_paths {

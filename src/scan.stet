@@ -24,6 +24,12 @@ pub fn read_stage(folder: Path) -> Stage {
   Stage(entries)
 }
 
+// Reads a whole file, by its own path in the stage. Like the scan, this follows no link.
+pub fn read_text(folder: Path, path: Str) -> Text? {
+  bytes = io.Folder.open_to_read(folder).read(path.trim_prefix("/")) catch _ { return none }
+  system.decode_file_name(bytes)
+}
+
 fn read_entry(found: WalkEntry, path: Str, edit first_names: FirstNames) -> Entry {
   :found(kind) = found.event else return :unseen
   match kind {

@@ -1,4 +1,5 @@
-// Judges every script in the given places, and the given services.
+// Judges every script in the given places, and every service that's started at boot.
+import ./boot { Boot }
 import ./census { is_surveyed, looks_like_script, take_census }
 import ./chain { Cause }
 import ./job { Job, predict, starts }
@@ -20,15 +21,11 @@ pub data Survey {
   unreadable: List<Text>,
 }
 
-pub fn take_survey(
-  stage: Stage,
-  places: [Text],
-  search_path: Str,
-  services: [Service] = [],
-) -> Survey uses nothing {
+pub fn take_survey(stage: Stage, places: [Text], search_path: Str, boot: Boot = Boot {}) -> Survey
+    uses nothing {
   // Every script is judged, and then every service, on the stage as it is.
   claim result.findings.map(finding => finding.job)
-    == jobs_of(take_census(stage, places).scripts, services)
+    == jobs_of(take_census(stage, places).scripts, boot.services)
   claim every finding in result.findings {
     finding.prediction == predict(stage, search_path, finding.job)
   }
@@ -75,14 +72,14 @@ pub fn take_survey(
   }
 
   claim result.credits == ranking.rank_repairs(stage, search_path, result.findings)
-  claim result.broken_links == take_census(stage, places).broken_links
-  claim result.unreadable == take_census(stage, places).unreadable
+  claim result.broken_links == joined(take_census(stage, places).broken_links, boot.broken_links)
+  claim result.unreadable == joined(take_census(stage, places).unreadable, boot.unreadable)
   claim every credit in result.credits {
     ranking.is_earned(stage, search_path, result.findings, credit)
   }
 
   census = take_census(stage, places)
-  jobs = jobs_of(census.scripts, services)
+  jobs = jobs_of(census.scripts, boot.services)
   var findings = List<Finding>()
   for done, job in jobs {
     invariant findings.map(finding => finding.job) == jobs[..done]
@@ -99,7 +96,17 @@ pub fn take_survey(
   }
 
   credits = ranking.rank_repairs(stage, search_path, findings)
-  Survey { findings, credits, broken_links: census.broken_links, unreadable: census.unreadable }
+  Survey {
+    findings,
+    credits,
+    broken_links: joined(census.broken_links, boot.broken_links),
+    unreadable: joined(census.unreadable, boot.unreadable),
+  }
+}
+
+fn joined(first: [Text], second: [Text]) -> List<Text> {
+  known = Set.of(first)
+  first + second.filter(path => not known.has(path))
 }
 
 fn jobs_of(scripts: [Text], services: [Service]) -> List<Job> {

@@ -1,6 +1,6 @@
-// Finds the services that systemd will start at boot.
+// Finds the services and the rc scripts that systemd will start at boot.
 import ./chain { Chain, Step, doomed }
-import ./reading { Listing }
+import ./reading { Hidden, Listing }
 import ./service { Plan, Service, unknown_plan }
 import ./stage { Stage }
 import ./unit { Pull, Unit }
@@ -10,22 +10,47 @@ import ./unit_name { is_service }
 // Each list is sorted.
 pub data Boot {
   services: List<Service> = [],
-  broken_links: List<Text> = [],  // These and the next may have pulled in services.
+  places: List<Text> = [],
+  broken_links: List<Text> = [],  // These and the next may have started more.
   unreadable: List<Text> = [],
 }
 
 // Returns none if there's no default.target. `read` fetches a file's text by its own path.
 pub fn find(stage: Stage, read: fn(Str) -> Text?) -> Boot? {
-  folders = UnitFolders(stage, Listing(stage))
+  listing = Listing(stage)
+  (places, hidden_folders) = rc_places(stage, listing)
+  folders = UnitFolders(stage, listing)
   first = folders.locate("default.target")
   if first.home is not :entry(_) and first.doubt is none { return none }
 
   units = pulled_in(folders, first, read)
   Boot {
     services: services_among(folders, units, read),
+    places,
     broken_links: broken_links_among(units),
-    unreadable: unreadable_among(folders, units),
+    unreadable: unreadable_among(units, folders.hidden() + hidden_folders),
   }
+}
+
+// Returns the scripts, and the folders that may have held more.
+fn rc_places(stage: Stage, listing: Listing) -> (List<Text>, List<Hidden>) {
+  var places = List<Text>(), hidden_folders = List<Hidden>()
+  if listing.list(stage, "/etc") is :names(_, names) and names.has("rc.local") {
+    places.push("/etc/rc.local")
+  }
+
+  for level in 2..=5 {
+    folder = "/etc/rc{level}.d"
+    match listing.list(stage, folder) {
+      :names(_, names) => for name in names {
+        if name.starts_with("S") { places.push("{folder}/{name}") }
+      }
+      :unseen(hidden) => hidden_folders.push(hidden)
+      :nothing => {}
+    }
+  }
+
+  (places, hidden_folders)
 }
 
 type Units = Map<Text, Unit>
@@ -102,8 +127,8 @@ fn broken_links_among(units: Units) -> List<Text> {
   paths.keys().sorted()
 }
 
-fn unreadable_among(folders: UnitFolders, units: Units) -> List<Text> {
-  var paths = Set.of(folders.hidden().map(hidden => hidden.path))
+fn unreadable_among(units: Units, hidden_folders: [Hidden]) -> List<Text> {
+  var paths = Set.of(hidden_folders.map(hidden => hidden.path))
   for name, loaded in units {
     paths.extend(loaded.hidden_pulls.map(hidden => hidden.path))
     if is_service(name) { continue }

@@ -105,3 +105,16 @@ test "a name with a placeholder isn't passed over" {
   expect found.stops() == [unknown(:placeholder, "a@%H.service")]
   expect found.unreadable == ["b@%H.target"]
 }
+
+test "rc.local and the S entries of four rc folders are places" {
+  places = ["/etc/rc.local", "/etc/rc2.d/S01a", "/etc/rc5.d/S"]
+  others = ["/etc/rc1.d/S01a", "/etc/rc2.d/K01a", "/etc/rc3.d/s01a", "/etc/rc6.d/S01a"]
+  entries = (places[..] + others).map(path => (copy path, link("gone")))
+  expect boot_with("", [], entries) == Boot { places: places.map(path => copy path) }
+}
+
+test "an rc folder may be a link, and is listed if it can't be read" {
+  entries = [("/etc/rc2.d", link("/rc")), ("/etc/rc3.d", Entry.unseen)]
+  expect boot_with("", [("/rc/S01a", "")], entries.map(((path, entry)) => (copy path, entry)))
+    == Boot { places: ["/etc/rc2.d/S01a"], unreadable: ["/etc/rc3.d"] }
+}

@@ -33,6 +33,7 @@ fn main() -> u8 {
   if options.boot {
     at_boot = boot.find(staged, path => scan.read_text(folder, path))
       else return io.report(no_report, "willstart: the stage has no default.target to boot from")
+    places.extend(at_boot.places)
   } else if places.is_empty() {
     places = ["/"]
   }

@@ -2,6 +2,7 @@
 import file_details
 import system
 import server/scenarios { CommandResult, run_command, start_command, write_file }
+import ./stage { parent_of }
 import ./staging { elf_bytes }
 
 // Runs the scene on a machine whose folder `stage` has a shell, and these files with execute bits.
@@ -567,5 +568,79 @@ test "there's no report without a default.target" with scenarios {
       exit_code: 2,
       stderr: "willstart: the stage has no default.target to boot from\n",
     }
+  })
+}
+
+test "rc.local and the places that are given come before the services" with scenarios {
+  scenarios.run(main, autostart: false, () => {
+    write_file("kiosk{etc}/default.target", "[Unit]\nWants=kiosk.service\n")
+    write_file("kiosk{etc}/kiosk.service", "[Service]\nExecStart=/opt/start\n")
+    write_file("kiosk/etc/rc.local", "#!/bin/sh\n")
+    expect run_command("kiosk /opt/start --boot") == CommandResult {
+      exit_code: 1,
+      stdout: """
+        3 scripts: 0 will start, 3 won't.
+
+        == Repairs, by how many scripts each brings back alone ==
+        2  put a working program at /opt/start
+             brings back /opt/start
+             brings back kiosk.service
+        0  make /etc/rc.local executable
+             is one of several repairs for 1 script
+        0  put a working program at /bin/sh
+             is one of several repairs for 1 script
+
+        == Missing file (2) ==
+        /opt/start
+            FAILS: /opt/start doesn't exist
+            NEEDS: put a working program at /opt/start
+        kiosk.service
+            /etc/systemd/system/kiosk.service line 2 starts /opt/start
+            FAILS: /opt/start doesn't exist
+            NEEDS: put a working program at /opt/start
+
+        == Missing execute bit (1) ==
+        /etc/rc.local
+            FAILS: /etc/rc.local has no execute bit
+            NEEDS: make /etc/rc.local executable; put a working program at /bin/sh
+
+        """,
+    }
+  })
+}
+
+fn add_link(path: Str, target: Str) {
+  io.make_folders(system.any_path("stage" + parent_of(path)))
+  file_details.make_symlink(system.any_path(target), system.any_path("stage" + path))
+}
+
+test "an rc folder's S entries are judged as named places, and its others aren't" with scenarios {
+  with_stage([], () => {
+    write_file("stage{etc}/default.target", "[Unit]\n")
+    add_link("/etc/rc2.d/K01old", "../init.d/old")
+    add_link("/etc/rc2.d/S99kiosk", "../init.d/kiosk")
+    expect run_command("stage --boot") == CommandResult {
+      exit_code: 1,
+      stdout: """
+        1 script: 0 will start, 1 won't.
+
+        == Repairs, by how many scripts each brings back alone ==
+        1  put a working program at /etc/init.d/kiosk
+             brings back /etc/rc2.d/S99kiosk
+
+        == Broken link (1) ==
+        /etc/rc2.d/S99kiosk
+            /etc/rc2.d/S99kiosk is a link to ../init.d/kiosk
+            FAILS: /etc/init.d/kiosk doesn't exist
+            NEEDS: put a working program at /etc/init.d/kiosk
+
+        """,
+    }
+
+    io.remove("stage/etc/rc2.d/S99kiosk")
+    add_link("/etc/rc2.d/S99kiosk", "/run/kiosk")
+    result = run_command("stage --boot")
+    expect result.exit_code == 3
+    expect result.stdout.starts_with("1 script: 0 will start, 0 won't, 1 unknown.")
   })
 }

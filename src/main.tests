@@ -644,3 +644,172 @@ test "an rc folder's S entries are judged as named places, and its others aren't
     expect result.stdout.starts_with("1 script: 0 will start, 0 won't, 1 unknown.")
   })
 }
+
+// Runs the scene on a stage that has env too, and whose default.target wants these services. Each
+// has the lines that follow its `[Service]`.
+fn with_services(services: [(Str, Str)], scene: fn()) {
+  with_stage([("/usr/bin/env", elf_bytes())], () => {
+    names = services.map(((name, _)) => name).join(" ")
+    write_file("stage{etc}/default.target", "[Unit]\nWants={names}\n")
+    for (name, lines) in services { write_file("stage{etc}/{name}", "[Service]\n{lines}\n") }
+    scene()
+  })
+}
+
+test "env searches each service's own PATH" with scenarios {
+  own = "ExecStart=/opt/app\nEnvironment=\"PATH=/opt/venv/bin:/usr/bin\""
+  with_services([("a.service", own), ("b.service", "ExecStart=/opt/app")], () => {
+    add_executable("stage/opt/app", "#!/usr/bin/env py\n")
+    add_executable("stage/opt/venv/bin/py", elf_bytes())
+    expect run_command("stage --boot") == CommandResult {
+      exit_code: 1,
+      stdout: """
+        2 scripts: 1 will start, 1 won't.
+
+        == Repairs, by how many scripts each brings back alone ==
+        1  put a working program at /usr/bin/py
+             brings back b.service
+
+        == Not on the search path (1) ==
+        b.service
+            /etc/systemd/system/b.service line 2 starts /opt/app
+            /opt/app begins #!/usr/bin/env py
+            /usr/bin/env is a program
+            env looks for "py" in /usr/local/sbin:/usr/local/bin:/usr/sbin:/usr/bin:/sbin:/bin
+            FAILS: py is in no folder of the search path
+            NEEDS: put a working program at /usr/bin/py
+
+        """,
+    }
+
+    write_file("stage{etc}/a.service", "[Service]\n{own}\nEnvironmentFile=/etc/kiosk.env\n")
+    write_file("/etc/kiosk.env", `PATH="/usr/bin"`)  // The technician's own isn't read.
+    expect run_command("stage --boot").stdout.starts_with("2 scripts: 1 will start, 1 won't.")
+
+    write_file("stage/etc/kiosk.env", `PATH="/usr/bin"`)
+    expect run_command("stage --boot").stdout.contains("""
+      2  put a working program at /usr/bin/py
+           brings back a.service
+           brings back b.service
+      """)
+
+    file_details.chmod("stage/etc/kiosk.env", 0)
+    expect run_command("stage --boot").stdout.ends_with("""
+      env looks for "py" in $PATH
+          UNKNOWN: /etc/kiosk.env couldn't be read
+
+      """)
+  })
+}
+
+test "an alias is one unit, and a masked one is left out" with scenarios {
+  with_stage([], () => {
+    add_link("/lib", "usr/lib")
+    add_link("{etc}/default.target", "/lib/systemd/system/graphical.target")
+    add_link("{etc}/display-manager.service", "/lib/systemd/system/lightdm.service")
+    add_link("{etc}/old.service", "/dev/null")
+    for name in ["lightdm.service", "old.service"] {
+      add_link("{etc}/graphical.target.wants/{name}", "/lib/systemd/system/{name}")
+    }
+
+    write_file("stage{usr}/graphical.target", "[Unit]\nWants=display-manager.service\n")
+    write_file("stage{usr}/lightdm.service", "[Service]\nExecStart=/bin/sh\n")
+    expect run_command("stage --boot --all") == CommandResult {
+      stdout: """
+        1 script: 1 will start, 0 won't.
+
+        == Will start (1) ==
+        lightdm.service
+            /usr/lib/systemd/system/lightdm.service line 2 starts /bin/sh
+            /bin/sh is a program
+
+        """,
+    }
+
+    io.remove("stage/usr/lib/systemd/system/lightdm.service")
+    expect run_command("stage --boot") == CommandResult {
+      exit_code: 1,
+      stdout: """
+        2 scripts: 0 will start, 2 won't.
+
+        == Missing unit (2) ==
+        display-manager.service
+            /usr/lib/systemd/system/graphical.target line 2 pulls in display-manager.service
+            /etc/systemd/system/display-manager.service is a link to /lib/systemd/system/lightdm.service
+            /lib is a link to usr/lib
+            FAILS: display-manager.service has no unit file
+        lightdm.service
+            /etc/systemd/system/graphical.target.wants/lightdm.service pulls in lightdm.service
+            FAILS: lightdm.service has no unit file
+
+        """,
+    }
+  })
+}
+
+test "a word with no slash means the first file with an execute bit" with scenarios {
+  with_services([("a.service", "ExecStart=show --full")], () => {
+    write_file("stage/usr/local/bin/show", "#!/gone\n")
+    add_executable("stage/usr/bin/show", elf_bytes())
+    expect run_command("stage --boot").exit_code == 0
+
+    add_executable("stage/usr/local/bin/show", "#!/gone\n")
+    result = run_command("stage --boot")
+    expect result.exit_code == 1 and result.stdout.contains("FAILS: /gone doesn't exist")
+  })
+}
+
+test "env is followed to its command, whatever comes after that" with scenarios {
+  with_services([("b.service", "ExecStart=/usr/bin/env MODE=1 node app.js $FLAGS")], () => {
+    expect run_command("stage --boot").exit_code == 1
+    add_executable("stage/usr/bin/node", elf_bytes())
+    expect run_command("stage --boot").exit_code == 0
+  })
+}
+
+test "a service with an unknown command can be doomed, but not brought back" with scenarios {
+  with_services([("a.service", "ExecStartPre=/run/setup\nExecStart=/opt/start")], () => {
+    expect run_command("stage --boot") == CommandResult {
+      exit_code: 1,
+      stdout: """
+        1 script: 0 will start, 1 won't.
+
+        == Missing file (1) ==
+        a.service
+            /etc/systemd/system/a.service line 3 starts /opt/start
+            FAILS: /opt/start doesn't exist
+
+        """,
+    }
+
+    add_executable("stage/opt/start", elf_bytes())
+    expect run_command("stage --boot").exit_code == 3
+  })
+}
+
+test "a specifier makes a service unknown only if it's in the way" with scenarios {
+  (line, exit_code) = each(("/opt/%i/start", 3), ("/opt/start %i", 0))
+  with_stage([("/opt/start", elf_bytes())], () => {
+    write_file("stage{etc}/default.target", "[Unit]\nWants=b@1.service\n")
+    write_file("stage{etc}/b@.service", "[Service]\nExecStart={line}\n")
+    expect run_command("stage --boot").exit_code == exit_code
+  })
+}
+
+test "an unreadable or broken target withholds the all-clear, and is listed once" with scenarios {
+  with_services([("a.service", "ExecStart=/bin/sh"), ("b.target", "")], () => {
+    heading = if each(true, false) {
+      file_details.chmod("stage/etc/systemd/system/b.target", 0)
+      "Unreadable, and may hide scripts"
+    } else {
+      io.remove("stage/etc/systemd/system/b.target")
+      add_link("{etc}/b.target", "gone.target")
+      "Broken links that may have been scripts"
+    }
+
+    expect run_command(each("stage --boot", "stage /etc --boot")) == CommandResult {
+      exit_code: 3,
+      stdout: "1 script: 1 will start, 0 won't.\n\n== {heading} (1) ==\n{etc}/b.target\n",
+    }
+  })
+}

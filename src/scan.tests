@@ -1,5 +1,6 @@
 import file_details
 import system { FakeDisk }
+import ./boot
 import ./survey
 import ./staging { elf_bytes, link, script, stage_of, without_execute_bit }
 
@@ -107,5 +108,24 @@ test "a failing disk never hides a doomed script behind the all-clear" {
   simulate(() => {
     staged = read_stage("root") catch _ { return }  // Then there's no report at all.
     expect survey.take_survey(staged, ["/"], "").outcome() != :all_start
+  })
+}
+
+test "nor does it hide a doomed service" {
+  units = "root/etc/systemd/system"
+  Fs.files["root/bin/env"] = elf_bytes()
+  Fs.files["root/bin/sh"] = elf_bytes()
+  Fs.files["root/etc/path"] = "PATH=/gone\n".bytes
+  Fs.files["{units}/default.target"] = "[Unit]\nWants=fine.service\n".bytes
+  Fs.files["{units}/fine.service"] = "[Service]\nExecStart=/bin/sh\n".bytes
+  Fs.files["{units}/default.target.wants/more.target"] = []
+  Fs.files["{units}/more.target"] = "[Unit]\nWants=a.service\n".bytes
+  Fs.files["{units}/a.service"] = "[Service]\nExecStart=env sh\n".bytes
+  Fs.files["{units}/a.service.d/1.conf"] = "[Service]\nEnvironmentFile=-/etc/path\n".bytes
+  for name in ["env", "sh"] { file_details.chmod("root/bin/{name}", 0o755) }
+  simulate(() => {
+    staged = read_stage("root") catch _ { return }
+    at_boot = boot.find(staged, path => read_text("root", path)) else return
+    expect survey.take_survey(staged, [], "/bin", at_boot).outcome() != :all_start
   })
 }

@@ -1,0 +1,211 @@
+#!/usr/bin/env python3
+"""Checks --boot against a plain model of systemd's units, and the real kernel and env.
+
+The model works from the settings that were drawn, and never reads a unit's text. Each service's
+commands are really started, with its own PATH, in a copy of the system that has its own location in
+front of every absolute path. Then each ranked repair is really made, to see which come back.
+
+Usage: boot.py [number of systems]
+"""
+import collections, os, random, re, shutil, subprocess, sys
+from host import RUNTIME
+
+LIVE = os.path.abspath("live")
+TRUE, ENV = (open(shutil.which(name), "rb").read() for name in ("true", "env"))
+FOLDERS = ["/etc/systemd/system", "/usr/local/lib/systemd/system", "/usr/lib/systemd/system"]
+TARGETS = ["default.target", "more.target"]
+SERVICES = ["a.service", "b.service", "c.service"]
+PULLED = TARGETS + SERVICES + ["t@1.service", "t@2.service"]
+NAMES = TARGETS + SERVICES + ["t@.service", "t@1.service"]
+KEYS = ["ExecCondition", "ExecStartPre", "ExecStart", "ExecStartPost"]
+ENVIRONMENT_FILES = {"/etc/one": "~/c", "/etc/two": "~/b:~/c"}
+
+# In a path, ~ stands for the root. Files map each path to (contents, mode), and units map each path
+# to a list of settings, or to a link's target.
+
+
+def random_files(rng):
+    files = {"/env": (ENV, 0o755), "/true": (TRUE, 0o755)}
+    for path in ["/a/py", "/b/py", "/c/py", "/a/show", "/b/show", "/app"]:
+        lines = ["#!~/true\n", "#!~/gone\n", "#!~/true\r\n"] + ["#!~/env py\n"] * (0 if "py" in path else 3)
+        if rng.random() < 0.7:
+            files[path] = (rng.choice([TRUE, TRUE] + lines), rng.choice([0o755] * 4 + [0o644]))
+    return files
+
+
+def random_settings(rng, is_file):
+    def command():
+        words = ["~/app", "show -x", "~/true", "~/true", "~/env py", "~/env A=1 show", "~/env PATH=~/c ~/app"]
+        return rng.choice(["", "", "-", "+", "!!"]) + rng.choice(words)
+
+    return [("ExecStart", command())] * is_file + [rng.choice([
+        (rng.choice(["Wants", "Wants", "Requires"]), " ".join(rng.sample(PULLED, rng.randrange(4)))),
+        (rng.choice(KEYS), rng.choice([command()] * 3 + [""])),
+        ("Environment", rng.choice(["PATH=~/c", "A=1 PATH=~/b:~/a", "A=1", ""])),
+        ("EnvironmentFile", rng.choice(["/etc/one", "-/etc/two", "-/etc/gone", ""])),
+    ]) for _ in range(rng.randrange(4))]
+
+
+def random_units(rng):
+    units = {FOLDERS[2] + "/default.target": [("Wants", " ".join(rng.sample(PULLED, 3)))]}
+    for folder in FOLDERS:
+        for name in NAMES:
+            path = f"{folder}/{name}"
+            others = [other for kind in (TARGETS, SERVICES) if name in kind for other in kind if other != name]
+            links = ["/dev/null"] + [f"{FOLDERS[2]}/{other}" for other in others] * 2
+            if path not in units and rng.random() < (0.8 if folder == FOLDERS[2] else 0.2):
+                units[path] = rng.choice(links) if rng.random() < 0.25 else random_settings(rng, True)
+            if rng.random() < 0.3:
+                units[f"{path}.d/{rng.choice('12')}.conf"] = random_settings(rng, False)
+            if rng.random() < 0.15:
+                units[f"{path}.{rng.choice(['wants', 'requires'])}/{rng.choice(PULLED)}"] = "nowhere"
+    return units
+
+
+def unit_text(rng, settings):
+    lines = []
+    for key, value in settings:
+        is_pull = key in ("Wants", "Requires")
+        words = value.replace("~", "").split()
+        if not is_pull and key != "EnvironmentFile":
+            words = [rng.choice(["%s", '"%s"', "'%s'"]) % word for word in words]
+        lines += ["[Install]", "Wants=c.service", "[Unit]" if is_pull else "[Service]", "# ExecStart=/comment",
+                  key + rng.choice(["=", " = "]) + rng.choice([" ", " \\\n  ", "\\\n; note\n"]).join(words)]
+    return "\n".join(lines).replace("\n", rng.choice(["\n", "\r\n"]))
+
+
+def with_template(name):
+    return [name, "t@.service"] if "@" in name else [name]
+
+
+def locate(units, name, passed=()):
+    """Returns the unit's own name, and its settings or else "masked", "broken" or "absent"."""
+    paths = [f"{folder}/{entry}" for entry in with_template(name) for folder in FOLDERS]
+    entry = end = next((units[path] for path in paths if path in units), "absent")
+    for _ in range(40):
+        end = units.get(end, end) if isinstance(end, str) else end
+    if entry == "absent" or isinstance(entry, list):
+        return name, entry
+    if entry == "/dev/null":
+        return name, "masked"
+    if name in passed or isinstance(end, str) and end != "/dev/null":
+        return name, "broken"
+    return locate(units, os.path.basename(entry), (*passed, name))
+
+
+def in_folders(units, name, suffix):
+    names = with_template(name) + [other for other in NAMES if other != name == locate(units, other)[0]]
+    return [path for folder in FOLDERS for each in names for path in units
+            if os.path.dirname(path) == f"{folder}/{each}.{suffix}"]
+
+
+def in_force(settings, key):
+    values = [value for each, value in settings if each == key]
+    return values[len(values) - values[::-1].index(""):] if "" in values else values
+
+
+def services_of(units):
+    """Maps each service to its settings, or to none if it's missing."""
+    pending, loaded, services = [("default.target", True)], set(), {}
+    while pending:
+        pulled, is_needed = pending.pop()
+        name, settings = locate(units, pulled)
+        if settings == "broken" or settings == "absent" and is_needed:
+            services[name] = None
+        if isinstance(settings, str) or name in loaded:
+            continue
+        loaded.add(name)
+        drop_ins = {os.path.basename(path): units[path] for path in reversed(in_folders(units, name, "d"))}
+        services[name] = settings = settings + sum((drop_ins[file] for file in sorted(drop_ins)), [])
+        pending += [(word, key == "Requires") for key, value in settings if key in ("Wants", "Requires")
+                    for word in value.split()]
+        pending += [(os.path.basename(path), True) for suffix in ("wants", "requires")
+                    for path in in_folders(units, name, suffix)]
+    return {name: settings for name, settings in services.items() if name.endswith(".service")}
+
+
+def command_starts(line, path):
+    first, *arguments = line.lstrip("-+!").replace("~", LIVE).split()
+    candidates = [first] if "/" in first else [f"{LIVE}/a/{first}", f"{LIVE}/b/{first}"]
+    try:
+        file = next(each for each in candidates if os.path.exists(each) and os.stat(each).st_mode & 0o111)
+        return subprocess.run([file, *arguments], env={"PATH": path.replace("~", LIVE)},
+                              capture_output=True, timeout=30).returncode == 0
+    except (StopIteration, OSError):
+        return False
+
+
+def verdict(settings):
+    if settings is None:
+        return "Missing unit"
+    if not in_force(settings, "ExecStart"):
+        return "Can't tell"
+    paths = ["~/a:~/b"] + re.findall(r"PATH=(\S+)", " ".join(in_force(settings, "Environment")))
+    paths += filter(None, (ENVIRONMENT_FILES.get(file.lstrip("-")) for file in in_force(settings, "EnvironmentFile")))
+    lines = [line for key in KEYS for line in in_force(settings, key) if key == "ExecStart" or line[0] != "-"]
+    return "Will start" if all(command_starts(line, paths[-1]) for line in lines) else "Doomed"
+
+
+def build(top, root, files):
+    shutil.rmtree(top, ignore_errors=True)
+    for path, (contents, mode) in files.items():
+        os.makedirs(os.path.dirname(top + path), exist_ok=True)
+        if mode is None:
+            os.symlink(contents, top + path)
+            continue
+        with open(top + path, "wb") as file:
+            file.write(contents if isinstance(contents, bytes) else contents.replace("~", root).encode())
+        os.chmod(top + path, mode)
+
+
+def after_repair(files, words):
+    path = re.search(r"/\S*", words).group()
+    contents, mode = files.get(path, (None, None))
+    return {**files, path: (TRUE, 0o755) if words.startswith("put ") else (contents, 0o755)
+            if words.startswith("make ") else (contents.replace("\r", ""), mode)}
+
+
+def check(seed, tally):
+    rng = random.Random(seed)
+    files, units = random_files(rng), random_units(rng)
+    build("stage", "", {
+        **files,
+        **{path: (contents, 0o755) for path, contents in RUNTIME.items()},
+        **{path: (f'A=1\nPATH="{value}"\n', 0o644) for path, value in ENVIRONMENT_FILES.items()},
+        **{path: (unit, None) if isinstance(unit, str) else (unit_text(rng, unit), 0o644)
+           for path, unit in units.items()},
+    })
+    run = subprocess.run([os.environ["PROGRAM"], "stage", "--boot", "--all", "--path", "/a:/b"],
+                         capture_output=True, text=True)
+    context = f"seed {seed}\n{run.stdout}{run.stderr}"
+    assert (run.returncode == 2) == isinstance(locate(units, "default.target")[1], str), context
+
+    reported, repairs = {}, {}
+    for heading, body in re.findall(r"^== (.*?)(?: \(\d+\))? ==\n((?:.+\n)*)", run.stdout, re.M):
+        if heading.startswith("Repairs"):
+            repairs = dict(re.findall(r"^ *\d+  (.*)\n((?: +[a-zA-Z].*\n)*)", body, re.M))
+        for name in re.findall(r"^\S+\.service$", body, re.M):
+            reported[name] = heading if heading in ("Will start", "Can't tell", "Missing unit") else "Doomed"
+
+    services = services_of(units)
+    build(LIVE, LIVE, files)
+    expected = {name: verdict(settings) for name, settings in services.items()}
+    assert reported == expected, f"expected {expected}, {context}"
+    assert run.returncode != 0 or set(expected.values()) == {"Will start"}, context
+    tally.update(expected.values())
+
+    for words, effects in repairs.items():
+        build(LIVE, LIVE, after_repair(files, words))
+        for name, settings in services.items():
+            should_start = f"brings back {name}\n" in effects or (
+                expected[name] == "Will start" and f"BUT STOPS {name}\n" not in effects)
+            assert (verdict(settings) == "Will start") == should_start, f"{words}: {name}, {context}"
+        tally[words.split()[0]] += 1
+
+
+tally = collections.Counter()
+for seed in range(int(sys.argv[1]) if len(sys.argv) > 1 else 150):
+    check(seed, tally)
+print(dict(tally))
+for kind in ["Will start", "Doomed", "Can't tell", "Missing unit", "put", "make", "convert"]:
+    assert tally[kind] > 0, f"no system had the case {kind}"

@@ -98,7 +98,7 @@ fn target_of(units: UnitFolders, name: Str, pulled_by: Str) -> Located {
     return units.locate(with_instance(name, instance_of(pulled_by) else stem_of(pulled_by)))
   }
 
-  matters = is_service(name) or units.entry_names().any(entry => could_mean(name, entry))
+  matters = is_service(name) or could_have_entry(units, name)
   Located {
     name,
     home: :absent,
@@ -108,9 +108,11 @@ fn target_of(units: UnitFolders, name: Str, pulled_by: Str) -> Located {
 
 const vague_from = ascii_set("%$@")
 
-// Whether a name with a placeholder could turn out to be this entry's, or one of its instances.
-fn could_mean(name: Str, entry: Str) -> Bool {
+// Whether a name with a placeholder could turn out to be that of an entry, or of its instance.
+fn could_have_entry(units: UnitFolders, name: Str) -> Bool {
   kind = kind_of(name)
-  entry.starts_with(name[..name.find_in(vague_from) else name.size])
-    and (kind.is_empty() or has_placeholder(kind) or kind == kind_of(entry))
+  units.has_entry_like(
+    name[..name.find_in(vague_from) else name.size],
+    if kind.is_empty() or has_placeholder(kind) { none } else { kind },
+  )
 }

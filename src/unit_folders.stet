@@ -16,6 +16,7 @@ pub type UnitFolders {
   pub readonly stage: Stage,
   listing: Listing,
   folders: List<Contents>,
+  names_by_kind: Map<Text, List<Text>> = Map(),
   aliases: Map<Text, List<Text>> = Map(),  // The names of links, by the unit that they lead to.
 }
 
@@ -30,8 +31,14 @@ pub type Home =
 
 pub fn UnitFolders.new(stage: Stage, take listing: Listing) -> UnitFolders {
   folders = searched.map(path => listing.list(stage, path))
+  var names = Set<Text>()
+  for folder in folders {
+    if folder is :names(_, own) { names.extend(own) }
+  }
+
   var units = UnitFolders { stage, listing, folders }
-  for name in units.entry_names() {
+  for name in names {
+    units.names_by_kind.get_or_insert(kind_of(name), []).push(name)
     own_name = units.locate(name).name
     if own_name != name { units.aliases.get_or_insert(own_name, []).push(name) }
   }
@@ -39,13 +46,11 @@ pub fn UnitFolders.new(stage: Stage, take listing: Listing) -> UnitFolders {
   units
 }
 
-pub fn UnitFolders.entry_names(self) -> Set<Text> {
-  var all = Set<Text>()
-  for folder in @folders {
-    if folder is :names(_, names) { all.extend(names) }
-  }
-
-  all
+// If there's no `kind`, any will do.
+pub fn UnitFolders.has_entry_like(self, prefix: Str, kind: Str?) -> Bool {
+  @names_by_kind.any((own_kind, names) => {
+    (kind is none or kind == own_kind) and names.any(name => name.starts_with(prefix))
+  })
 }
 
 // Those of the four folders that can't be seen.

@@ -80,3 +80,17 @@ expect(stage, "1 script: 0 will start, 1 won't.", "1  put a working program at /
 stage = new_stage("deep")
 put(stage, "/d" * 500 + "/start", b"#!/usr/bin/python\n")
 expect(stage, "1 script: 0 will start, 1 won't.", "1  put a working program at /usr/bin/python")
+
+# Each service pulls in the next by its alias, and an instance that names a device.
+stage = new_stage("boot")
+units = "/etc/systemd/system"
+put(stage, f"{units}/default.target", b"[Unit]\nWants=s0.service\n", 0o644)
+put(stage, f"{units}/t@.service", b"[Unit]\nRequires=dev-%i.device\n[Service]\nExecStart=env sh %i\n", 0o644)
+put(stage, "/etc/variables", b"PATH=/usr/bin\n", 0o644)
+for n in range(10_000):
+    put(stage, f"{units}/s{n}.service", b"[Unit]\nWants=alias%d.service t@%d.service\n[Service]\n"
+        b"ExecStart=env python\nEnvironmentFile=/etc/variables\n" % ((n + 1) % 10_000, n), 0o644)
+    os.symlink(f"s{n}.service", f"{stage}{units}/alias{n}.service")
+    if n % 2:
+        put(stage, f"{units}/alias{n}.service.d/own.conf", b"[Service]\nExecStartPre=/opt/%d\n" % n, 0o644)
+expect(stage, "20,000 scripts: 10,000 will start, 10,000 won't.", "5000  put a working program at /usr/bin/python", ["--boot"])

@@ -17,6 +17,8 @@ pub data Boot {
 
 // Returns none if there's no default.target. `read` fetches a file's text by its own path.
 pub fn find(stage: Stage, read: fn(Str) -> Text?) -> Boot? {
+  claim if result is some(boot) { boot.services.all_distinct(each => each.name) }
+
   listing = Listing(stage)
   (places, hidden_folders) = rc_places(stage, listing)
   folders = UnitFolders(stage, listing)
@@ -57,8 +59,19 @@ type Units = Map<Text, Unit>
 
 // Returns the units by their own names.
 fn pulled_in(folders: UnitFolders, first: Located, read: fn(Str) -> Text?) -> Units {
+  // The search doesn't stop until it has every unit that any of them pulls in.
+  claim result.has(first.name)
+  claim every _, loaded in result {
+    every pull in loaded.pulls { result.has(pull.target.name) }
+  }
+
   var units = Units(), pending: List<Located> = [first]
   while pending.pop() is some(located) {
+    invariant is_in_hand(first.name, units, pending)
+    invariant every _, done in units {
+      every pull in done.pulls { is_in_hand(pull.target.name, units, pending) }
+    }
+
     if units.has(located.name) { continue }
     loaded = unit.load(folders, located, read)
     pending.append(loaded.pulls.map(pull => pull.target))
@@ -68,10 +81,37 @@ fn pulled_in(folders: UnitFolders, first: Located, read: fn(Str) -> Text?) -> Un
   units
 }
 
+spec fn is_in_hand(name: Str, units: Units, pending: [Located]) -> Bool {
+  units.has(name) or any waiting in pending { waiting.name == name }
+}
+
 fn services_among(folders: UnitFolders, units: Units, read: fn(Str) -> Text?) -> List<Service> {
+  // A service is left out just if it's surely masked, or is surely absent and only wanted.
+  claim every name, loaded in units {
+    if name.ends_with(".service") and not is_dispensable(units, name, loaded.located) {
+      any each in result { each.name == name }
+    }
+  }
+
+  claim every each in result {
+    units.get(each.name) is some(loaded) and not is_dispensable(units, each.name, loaded.located)
+  }
+
+  claim result.all_distinct(each => each.name)
+
+  // None is judged by its commands unless all of its settings were read.
+  claim every each in result {
+    if each.plan is :run(_, _) {
+      units.get(each.name) is some(loaded) and loaded.hidden_settings.is_empty()
+    }
+  }
+
   reasons = reasons_for(units)
   var services = List<Service>()
   for name, loaded in units {
+    invariant services.all_distinct(each => each.name)
+    invariant every each in services { not _rest.has(each.name) }
+
     if not is_service(name) { continue }
     plan = plan_for(folders, loaded, reasons[name], read) else continue
     services.push(Service { name, plan })
@@ -81,11 +121,41 @@ fn services_among(folders: UnitFolders, units: Units, read: fn(Str) -> Text?) ->
   services
 }
 
+spec fn is_dispensable(units: Units, name: Str, located: Located) -> Bool {
+  located.doubt is none
+    and (located.home is :masked or located.home is :absent and is_only_wanted(units, name))
+}
+
+spec fn is_only_wanted(units: Units, name: Str) -> Bool {
+  every _, loaded in units {
+    every pull in loaded.pulls { pull.target.name != name or pull.is_optional }
+  }
+}
+
 // Picks one pull of each unit to show. It's a Wants= only if they all are.
 fn reasons_for(units: Units) -> Map<Text, Pull> {
+  claim every name, reason in result { reason.is_optional == is_only_wanted(units, name) }
+
   var reasons = Map<Text, Pull>()
   for _, loaded in units {
-    for pull in loaded.pulls {
+    invariant every wanted, reason in reasons {
+      reason.is_optional or not is_only_wanted(units, wanted)
+    }
+
+    invariant every done, other in units { _rest.has(done) or are_noted(reasons, other.pulls) }
+
+    spec before = reasons
+    for at, pull in loaded.pulls {
+      invariant every wanted, reason in reasons {
+        reason.is_optional or not is_only_wanted(units, wanted)
+      }
+
+      invariant every _, other in units {
+        if are_noted(before, other.pulls) { are_noted(reasons, other.pulls) }
+      }
+
+      invariant are_noted(reasons, loaded.pulls[..at])
+
       edit reason = reasons.get_or_insert(pull.target.name, pull)
       if reason.is_optional and not pull.is_optional { reason = pull }
     }
@@ -94,8 +164,19 @@ fn reasons_for(units: Units) -> Map<Text, Pull> {
   reasons
 }
 
+spec fn are_noted(reasons: Map<Text, Pull>, pulls: [Pull]) -> Bool {
+  every pull in pulls {
+    reasons.get(pull.target.name) is some(reason) and (pull.is_optional or not reason.is_optional)
+  }
+}
+
 // Returns none if systemd would do without the service.
 fn plan_for(folders: UnitFolders, loaded: Unit, reason: Pull, read: fn(Str) -> Text?) -> Plan? {
+  claim (result is none)
+    == (loaded.located.doubt is none
+      and (loaded.located.home is :masked or loaded.located.home is :absent and reason.is_optional))
+  claim if result is some(:run(_, _)) { loaded.hidden_settings.is_empty() }
+
   located = loaded.located
   if located.doubt is some(doubt) { return unknown_plan(doubt) }
   match located.home {

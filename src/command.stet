@@ -1,8 +1,11 @@
 // Predicts whether one of a service's commands will start.
-import ./chain { Chain, Doubt, Stop, doomed, unknown }
+import ./chain { Chain, Doubt, Stop, are_true, doomed, unknown }
 import ./env
-import ./kernel { Loaded }
+import ./kernel { Loaded, are_loaded, as_modeled }
 import ./launch { Prediction }
+import ./linux_command { command_starts, file_for, first_executable, is_expanded, is_unsure, runs }
+import ./linux_exec { execve }
+import ./linux_search { execvp }
 import ./lookup
 import ./search
 import ./stage { Stage }
@@ -24,6 +27,17 @@ const unknown_path = "$PATH"
 
 // systemd looks for a first word on `search_path`, whatever PATH the service sets for env.
 pub fn predict(stage: Stage, search_path: Str, own_path: OwnPath, command: Command) -> Prediction {
+  claim (result.stop is none) == starts(stage, search_path, own_path, command)
+
+  // Only a PATH with a placeholder can keep a command that would start from being said to.
+  claim if would_start(stage, search_path, own_path, command) and result.stop is not none {
+    result.stop is some(:unknown(_))
+      and any step in result.chain.steps { step is :search(_, path) and is_expanded(path) }
+  }
+
+  claim are_true(stage, result.chain.steps)
+  claim terminates
+
   prediction = predict_as_written(stage, search_path, path_for_env(search_path, own_path), command)
   guessed = guessed_path(prediction.chain) else return prediction
   stop = if own_path is :unknown(doubt) and guessed == unknown_path {
@@ -33,6 +47,34 @@ pub fn predict(stage: Stage, search_path: Str, own_path: OwnPath, command: Comma
   }
 
   Prediction { ..prediction, stop }
+}
+
+// It would start, and not by a guess at its PATH. What counts as a guess is only tested.
+pub spec fn starts(stage: Stage, search_path: Str, own_path: OwnPath, command: Command) -> Bool {
+  would_start(stage, search_path, own_path, command)
+    and not is_guess(stage, search_path, own_path, command)
+}
+
+pub spec fn would_start(
+  stage: Stage,
+  search_path: Str,
+  own_path: OwnPath,
+  command: Command,
+) -> Bool {
+  match own_path {
+    :unset => command_starts(stage, search_path, search_path, command)
+    :set(path) => command_starts(stage, search_path, path, command)
+    :unknown(_) => command_starts(stage, search_path, unknown_path, command)
+  }
+}
+
+spec fn is_guess(stage: Stage, search_path: Str, own_path: OwnPath, command: Command) -> Bool {
+  env_path = path_for_env(search_path, own_path)
+  if predict_as_written(stage, search_path, env_path, command) returns prediction {
+    return guessed_path(prediction.chain) is not none
+  }
+
+  true
 }
 
 fn path_for_env(search_path: Str, own_path: OwnPath) -> Text {
@@ -63,6 +105,9 @@ fn predict_as_written(
   env_path: Str,
   command: Command,
 ) -> Prediction {
+  claim (result.stop is none) == command_starts(stage, search_path, env_path, command)
+  claim are_true(stage, result.chain.steps)
+
   var chain = Chain { steps: [:command(command.origin, command.word)] }
   follow(stage, search_path, env_path, command, edit chain) catch stop {
     return Prediction { chain, stop }
@@ -72,6 +117,10 @@ fn predict_as_written(
 }
 
 fn follow(stage: Stage, search_path: Str, env_path: Str, command: Command, edit chain: Chain) {
+  claim succeeds == command_starts(stage, search_path, env_path, command)
+  claim if are_true(stage, old chain.steps) { are_true(stage, chain.steps) }
+  claim terminates
+
   file = command.origin.file
   if command.has_open_quote { fail unknown(:unit_syntax, file) }
 
@@ -82,6 +131,12 @@ fn follow(stage: Stage, search_path: Str, env_path: Str, command: Command, edit 
   vague_at = command.arguments.find_where(word => is_vague(word))
   var words = copy command.arguments[..vague_at else command.arguments.size]
   while launch.is_env(loaded[0]) {
+    decreases env.length_of(words)
+    invariant are_loaded(stage, loaded)
+    invariant command_starts(stage, search_path, env_path, command)
+      == runs(stage, :loaded(as_modeled(loaded)), words, vague_at is not none, path)
+    invariant if are_true(stage, old chain.steps) { are_true(stage, chain.steps) }
+
     launch.check_env_wrapper(loaded)
     wanted = env.parse(words) catch problem {
       match problem {
@@ -103,10 +158,20 @@ fn follow(stage: Stage, search_path: Str, env_path: Str, command: Command, edit 
 
 // A placeholder in a variable's value can't change which word is env's command.
 fn is_vague(word: Str) -> Bool {
+  claim result == is_unsure(word)
+
   has_placeholder(if word.starts_with("-") { word } else { word.cut('=').0 })
 }
 
 fn execute_for_env(stage: Stage, name: Str, search_path: Str, edit chain: Chain) -> List<Loaded> {
+  spec outcome = execvp(stage, name, search_path).outcome
+  claim succeeds == (not is_expanded(name) and outcome is :loaded(_))
+  claim if succeeds {
+    outcome == :loaded(as_modeled(result)) and are_loaded(stage, result)
+  }
+
+  claim if are_true(stage, old chain.steps) { are_true(stage, chain.steps) }
+
   if has_placeholder(name) { fail unknown(:placeholder, name) }
   if name.has('/') { return search.attempt(stage, name, edit chain) }
   search.execute(stage, name, search_path, edit chain)
@@ -116,12 +181,24 @@ fn execute_for_env(stage: Stage, name: Str, search_path: Str, edit chain: Chain)
 // Returns the path that a first word stands for. Unlike env, systemd settles on the first file with
 // an execute bit, even if that then fails. If there's none, this returns the path to blame.
 fn locate(stage: Stage, word: Str, search_path: Str, edit chain: Chain) -> Text {
+  claim if file_for(stage, word, search_path) is some(path) {
+    succeeds and result == path
+  } else {
+    fails or execve(stage, result).outcome is :refused(_)
+  }
+
+  claim chain.steps == old chain.steps
+
   if has_placeholder(word) { fail unknown(:placeholder, word) }
   if word.starts_with("/") { return word }
   if word.has('/') { fail doomed(:relative_command, word) }
 
   var blamed: Text? = none
   for folder in search_path.split(':') {
+    invariant first_executable(stage, word, search_path.parts(':'))
+      == first_executable(stage, word, _rest.remaining())
+    invariant if blamed is some(earlier) { execve(stage, earlier).outcome is :refused(_) }
+
     path = "/{folder}/{word}"
     found = lookup.resolve(stage, path)
     chain.visited.append(found.visited())

@@ -26,6 +26,6 @@ pub fn predict(stage: Stage, search_path: Str, job: Job) -> Prediction {
 pub spec fn starts(stage: Stage, search_path: Str, job: Job) -> Bool {
   match job {
     :script(path) => linux_start.starts(stage, search_path, path)
-    :service(unit) => service.predict(stage, search_path, unit).stop is none
+    :service(unit) => service.starts(stage, search_path, unit)
   }
 }

@@ -107,6 +107,11 @@ pub fn execute(stage: Stage, name: Str, edit chain: Chain) -> List<Loaded> {
   }
 }
 
+// Linux would load just these files, if it were given the first one's name.
+pub spec fn are_loaded(stage: Stage, files: [Loaded]) -> Bool {
+  files.size > 0 and execve(stage, files[0].called_as).outcome == :loaded(as_modeled(files))
+}
+
 pub spec fn as_modeled(files: [Loaded]) -> [linux_exec.Loaded] {
   files.map(file => linux_exec.Loaded {
     called_as: file.called_as,

@@ -5,7 +5,7 @@ part proofs/launch, proofs/env_starts
 import ./chain { Chain, Stop, are_true, circle_of, doomed, is_circle, trail_of, unknown }
 import ./env
 import ./first_line { Line }
-import ./kernel { Loaded, as_modeled }
+import ./kernel { Loaded, are_loaded, as_modeled }
 import ./linux_exec
 import ./linux_paths { entry_at, resolved }
 import ./linux_search { execvp }
@@ -81,15 +81,35 @@ fn launch(stage: Stage, search_path: Str, script: Str, edit chain: Chain) {
 
 // Goes on from the files that one call of execve has loaded, through any env that a line names.
 pub fn follow_lines(stage: Stage, search_path: Str, loaded: [Loaded], edit chain: Chain) {
-  spec script = loaded[0].called_as[..]
+  proved require are_loaded(stage, loaded)
 
+  spec script = loaded[0].called_as[..]
+  claim succeeds == starts(stage, search_path, script)
+  claim if meets_unseen(stage, search_path, script) { fails :unknown(_) }
+
+  // A chain that begins with that call is made whole.
+  spec is_from_start = trail_of(old chain.steps) == linux_exec.execve(stage, script).trail
+  claim if is_from_start and succeeds {
+    is_whole_chain(stage, search_path, script, chain.steps, none)
+  }
+
+  claim if is_from_start and fails stop {
+    is_whole_chain(stage, search_path, script, chain.steps, stop)
+  }
+
+  claim if are_true(stage, old chain.steps) { are_true(stage, chain.steps) }
+  claim terminates
+
+  proof ends_at(stage, search_path, script, 0)
   var next = env_call_by_line(loaded, search_path)
   var earlier = List<EnvCall>()
   spec possible = possible_starts(stage, search_path)
   while next is some(call) {
     spec now = progress(stage, search_path, script, earlier.size)
 
-    invariant now.next == next_of(next) and now.trail == trail_of(chain.steps)
+    invariant now.next == next_of(next)
+    invariant if is_from_start { now.trail == trail_of(chain.steps) }
+    invariant if are_true(stage, old chain.steps) { are_true(stage, chain.steps) }
     invariant every turn, made in earlier {
       progress(stage, search_path, script, turn).next == :env(start_of(made))
     }

@@ -69,6 +69,7 @@ pub fn rank_repairs(stage: Stage, search_path: Str, findings: [Finding]) -> List
 pub spec fn is_earned(stage: Stage, search_path: Str, findings: [Finding], credit: Credit) -> Bool {
   every job in credit.revived {
     predict(stage.after([credit.repair]), search_path, job).stop is none
+      and starts_after(stage, search_path, job, [credit.repair])
       and any finding in findings {
         finding.job == job and finding.prediction.stop is some(:doomed(_))
       }

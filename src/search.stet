@@ -1,6 +1,6 @@
 // Predicts execvp, by which env finds its command on the search path.
 import ./chain { Cause, Chain, Obstacle, Stop, are_true, is_circle, trail_of, unknown }
-import ./kernel { Loaded, as_modeled }
+import ./kernel { Loaded, are_loaded, as_modeled }
 import ./linux_exec { execve }
 import ./linux_search { holds, moves_on, searched }
 import ./lookup
@@ -13,7 +13,7 @@ pub fn execute(stage: Stage, name: Str, search_path: Str, edit chain: Chain) -> 
 
   // It loads what execvp would, and finds nothing if execvp wouldn't.
   claim if succeeds and result is some(loaded) {
-    call.outcome == :loaded(as_modeled(loaded))
+    call.outcome == :loaded(as_modeled(loaded)) and are_loaded(stage, loaded)
   } else {
     call.outcome is :refused(_)
   }
@@ -60,7 +60,7 @@ pub fn execute(stage: Stage, name: Str, search_path: Str, edit chain: Chain) -> 
 pub fn attempt(stage: Stage, path: Str, edit chain: Chain) -> List<Loaded> {
   spec call = execve(stage, path)
   claim if succeeds {
-    call.outcome == :loaded(as_modeled(result))
+    call.outcome == :loaded(as_modeled(result)) and are_loaded(stage, result)
   } else {
     call.outcome is :refused(_)
   }

@@ -114,6 +114,15 @@ fn path_from_file(stage: Stage, file: Str, read: fn(Str) -> Text?) -> OwnPath? {
 // The chain is that of the first doomed command, or else of the first unknown one. If all start, it
 // has them all.
 pub fn predict(stage: Stage, search_path: Str, service: Service) -> Prediction {
+  claim (result.stop is none) == starts(stage, search_path, service)
+
+  // One doomed command dooms it, whatever the others are.
+  claim if service.plan is :run(commands, own_path) {
+    (result.stop is some(:doomed(_))) == any each in commands {
+      command.predict(stage, search_path, own_path, each).stop is some(:doomed(_))
+    }
+  }
+
   match service.plan {
     :run(commands, own_path) =>
       combined(commands.map(each => command.predict(stage, search_path, own_path, each)))
@@ -121,7 +130,16 @@ pub fn predict(stage: Stage, search_path: Str, service: Service) -> Prediction {
   }
 }
 
+pub spec fn starts(stage: Stage, search_path: Str, service: Service) -> Bool {
+  service.plan is :run(commands, own_path)
+    and every each in commands { command.starts(stage, search_path, own_path, each) }
+}
+
 fn combined(predictions: [Prediction]) -> Prediction {
+  claim (result.stop is none) == predictions.all(prediction => prediction.stop is none)
+  claim (result.stop is some(:doomed(_)))
+    == predictions.any(prediction => prediction.stop is some(:doomed(_)))
+
   visited = predictions.flat_map(prediction => prediction.chain.visited)
   shown = predictions.first_where(prediction => prediction.stop is some(:doomed(_)))
     else predictions.first_where(prediction => prediction.stop is not none)

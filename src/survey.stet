@@ -2,6 +2,7 @@
 import ./boot { Boot }
 import ./census { is_surveyed, looks_like_script, take_census }
 import ./chain { Cause }
+import ./command
 import ./job { Job, predict, starts }
 import ./launch { Prediction }
 import ./linux_start
@@ -9,7 +10,7 @@ import ./ranking { Credit }
 import ./remedy
 import ./repair { Repair }
 import ./service { Service }
-import ./stage { Stage }
+import ./stage { Stage, with_repairs }
 
 // `needs` holds repairs that together get the script to start, if it's doomed and some were found.
 pub data Finding { job: Job, prediction: Prediction, needs: List<Repair>? }
@@ -47,6 +48,25 @@ pub fn take_survey(stage: Stage, places: [Text], search_path: Str, boot: Boot = 
     }
   }
 
+  // No service goes unjudged, and each is said to start only if all of its commands would.
+  claim every unit in boot.services {
+    any finding in result.findings {
+      finding.job is :service(judged)
+        and judged == unit
+        and (finding.prediction.stop is not none or all_commands_start(stage, search_path, unit))
+    }
+  }
+
+  // A repair is credited with a service only if all of its commands would start after it.
+  claim every credit in result.credits {
+    every job in credit.revived {
+      if job is :service(unit) {
+        remedy.starts_after(stage, search_path, job, [credit.repair])
+          and all_commands_start(with_repairs(stage, [credit.repair]), search_path, unit)
+      }
+    }
+  }
+
   // A script that needs just one repair is brought back by it in the ranking.
   claim every finding in result.findings {
     if finding.needs is some([repair]) {
@@ -59,7 +79,10 @@ pub fn take_survey(stage: Stage, places: [Text], search_path: Str, boot: Boot = 
   }
 
   // The order is by how many scripts are brought back, and no script counts twice.
-  claim every credit in result.credits { credit.revived.all_distinct(job => job) }
+  claim if boot.services.all_distinct(unit => unit.name) {
+    every credit in result.credits { credit.revived.all_distinct(job => job) }
+  }
+
   claim every index in 1..result.credits.size {
     result.credits[index - 1].revived.size >= result.credits[index].revived.size
   }
@@ -105,8 +128,16 @@ pub fn take_survey(stage: Stage, places: [Text], search_path: Str, boot: Boot = 
 }
 
 fn joined(first: [Text], second: [Text]) -> List<Text> {
+  claim first.is_prefix_of(result) and every path in second { result.has(path) }
+  claim every path in result[first.size..] { second.has(path) and not first.has(path) }
+
   known = Set.of(first)
   first + second.filter(path => not known.has(path))
+}
+
+spec fn all_commands_start(stage: Stage, search_path: Str, unit: Service) -> Bool {
+  unit.plan is :run(commands, own_path)
+    and every each in commands { command.would_start(stage, search_path, own_path, each) }
 }
 
 fn jobs_of(scripts: [Text], services: [Service]) -> List<Job> {

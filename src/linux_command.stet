@@ -1,0 +1,86 @@
+// What happens when systemd starts one of a service's commands. This is a plain model for claims.
+// It's never built, and it mustn't share helpers with the command module. It does read env's words
+// by `env.parse`, which is only tested.
+import ./command { Command }
+import ./env
+import ./linux_exec { Outcome, execve }
+import ./linux_paths { entry_at, resolved }
+import ./linux_search { execvp }
+import ./linux_start { command_in, is_env, is_plain_wrapper, starts }
+import ./stage { Stage }
+
+// systemd looks for the first word on `search_path`, and env for its command on `env_path`.
+pub spec fn command_starts(
+  stage: Stage,
+  search_path: [u8],
+  env_path: [u8],
+  command: Command,
+) -> Bool {
+  opaque
+
+  sure = command.arguments.find_where(word => is_unsure(word)) else command.arguments.size
+  not command.has_open_quote
+    and file_for(stage, command.word, search_path) is some(path)
+    and runs(
+      stage,
+      execve(stage, path).outcome,
+      command.arguments[..sure],
+      sure < command.arguments.size,
+      env_path,
+    )
+}
+
+pub spec fn file_for(stage: Stage, word: [u8], search_path: [u8]) -> [u8]? {
+  if is_expanded(word) { return none }
+  if word.starts_with("/") { return word }
+  if word.has('/') { none } else { first_executable(stage, word, search_path.parts(':')) }
+}
+
+// There's no answer past something that can't be seen.
+pub spec fn first_executable(stage: Stage, name: [u8], folders: [[u8]]) -> [u8]? {
+  decreases folders.size
+
+  path = "/" + (try folders.first()) + "/" + name
+  match resolved(stage, path).end {
+    :found(at) if entry_at(stage, at) is some(:file(file)) and file.is_executable => path
+    :failed(:unseen) => none
+    else => first_executable(stage, name, folders[1..])
+  }
+}
+
+// `outcome` is that of a call of execve with these words. If `has_more`, others follow them, which
+// could be anything.
+pub spec fn runs(
+  stage: Stage,
+  outcome: Outcome,
+  words: [Text],
+  has_more: Bool,
+  env_path: [u8],
+) -> Bool {
+  decreases env.length_of(words)
+
+  :loaded(files) = outcome else return false
+  first = files.first() else return false
+  if not is_env(first) { return starts(stage, env_path, first.called_as) }
+  if not is_plain_wrapper(files) { return false }
+
+  wanted = command_in(words) else return not has_more and name_no_command(words)
+  if is_expanded(wanted.name) or wanted.uses_split and files.any(file => file.is_busybox) {
+    return false
+  }
+
+  path = if wanted.search_path is some(given) { given.bytes } else { env_path }
+  runs(stage, execvp(stage, wanted.name, path).outcome, wanted.arguments, has_more, path)
+}
+
+spec fn name_no_command(words: [Text]) -> Bool {
+  fits = words.size <= 1 << 48 and every word in words { word.size <= 1 << 48 }
+  fits and env.parse(words) fails :no_command
+}
+
+pub spec fn is_expanded(text: [u8]) -> Bool { text.has('%') or text.has('$') }
+
+// Whatever a variable's value turns out to be, env still takes the word for a variable.
+pub spec fn is_unsure(word: [u8]) -> Bool {
+  is_expanded(if word.starts_with("-") { word } else { word[..word.find('=') else word.size] })
+}

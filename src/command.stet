@@ -132,10 +132,8 @@ fn follow(stage: Stage, search_path: Str, env_path: Str, command: Command, edit 
   var words = copy command.arguments[..vague_at else command.arguments.size]
   while launch.is_env(loaded[0]) {
     decreases env.length_of(words)
-    invariant are_loaded(stage, loaded)
     invariant command_starts(stage, search_path, env_path, command)
       == runs(stage, :loaded(as_modeled(loaded)), words, vague_at is not none, path)
-    invariant if are_true(stage, old chain.steps) { are_true(stage, chain.steps) }
 
     launch.check_env_wrapper(loaded)
     wanted = env.parse(words) catch problem {

@@ -109,7 +109,6 @@ pub fn follow_lines(stage: Stage, search_path: Str, loaded: [Loaded], edit chain
 
     invariant now.next == next_of(next)
     invariant if is_from_start { now.trail == trail_of(chain.steps) }
-    invariant if are_true(stage, old chain.steps) { are_true(stage, chain.steps) }
     invariant every turn, made in earlier {
       progress(stage, search_path, script, turn).next == :env(start_of(made))
     }

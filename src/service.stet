@@ -1,6 +1,6 @@
 // Works out a service's commands and its PATH from its settings, and predicts whether it will
 // start.
-import ./chain { Chain, Doubt, Stop, unknown }
+import ./chain { Chain, Doubt, Stop, are_true, unknown }
 import ./command { Command, OwnPath, has_placeholder }
 import ./environment_file
 import ./launch { Prediction }
@@ -122,6 +122,8 @@ pub fn predict(stage: Stage, search_path: Str, service: Service) -> Prediction {
       command.predict(stage, search_path, own_path, each).stop is some(:doomed(_))
     }
   }
+
+  claim if service.plan is :run(_, _) { are_true(stage, result.chain.steps) }
 
   match service.plan {
     :run(commands, own_path) =>

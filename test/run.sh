@@ -64,6 +64,22 @@ expect_text out '/etc/\xff begins #!/bin/\xfe'
 ln -s sh "stage/bin/$(printf '\376')"
 expect_exit 0 "$PROGRAM" stage "/etc/$odd"
 
+# Nor do units and environment files lead out of the stage, and a service isn't run either.
+units=stage/etc/systemd/system
+expect_exit 2 "$PROGRAM" stage --boot
+expect_text err default.target
+mkdir -p "$units/default.target.wants"
+touch "$units/default.target" "$units/default.target.wants/a.service"
+printf '[Service]\nExecStart=/etc/start\nEnvironmentFile=/etc/pipe\n' > outside
+ln -s "$PWD/outside" "$units/a.service"
+expect_exit 1 "$PROGRAM" stage --boot
+expect_text out 'Missing unit (1)'
+ln -sf "../../../../../../$odd" "$units/a.service"
+mv outside "stage/$odd"
+expect_exit 0 "$PROGRAM" stage --boot --all
+expect_text out '/\xff line 2 starts /etc/start'
+test ! -e ran
+
 expect_exit 2 "$PROGRAM" missing
 expect_text err 'no such file or folder'
 

@@ -106,6 +106,7 @@
   pulls it in by that name. A broken link isn't an alias. A link to a file elsewhere keeps its name.
 - A service is a "Missing unit" too if its entry is a folder, or its aliases go round in a circle.
   Another kind of unit with such an entry, or a broken link, is listed as a broken link.
+- A missing unit's chain shows one thing that pulls it in, which is a Wants= only if they all are.
 - An empty unit file isn't taken for a link to /dev/null.
 - A template that's pulled in as `a@.service` takes the instance of the unit that pulls it in, or
   else that unit's name.
@@ -115,8 +116,8 @@
   change is unknown. A unit or a folder that leads to something filled at boot counts as unreadable.
 - A lone `;` separates commands on one line. After `@`, the second word isn't an argument.
 - A first word such as `bin/start` is doomed, with no repair, since systemd refuses a relative path.
-  A command with a quote that's never closed is unknown, and so is a service with a damaged
-  `[Section]` line.
+  A command with a quote that's never closed is unknown. A unit with a damaged `[Section]` line
+  counts as unreadable.
 - If no file on `--path` by a command's name has an execute bit, the first file or broken link of
   that name is blamed.
 - A command that's just env, with nothing for it to run, starts.
@@ -124,6 +125,7 @@
   PATH that env's search gets to. It doesn't in the value of another variable. None is expanded.
 - An EnvironmentFile= that's unreadable or filled at boot, or has a `%`, a `$` or a wildcard in its
   path, leaves PATH unknown unless a later one sets it. That matters only if env searches PATH.
+  One with a relative path is skipped, as a missing one is.
 - A service with no ExecStart=, with a root of its own or with an unreadable drop-in is unknown even
   if one of its commands is doomed.
 - `--all` shows the chain of each command of a service that will start.

@@ -5,12 +5,13 @@ each script's `#!` line through links, wrapper scripts and `env`'s search path, 
 staged folder. Then it groups the doomed scripts by cause, and ranks the repairs.
 
     stet release -o out/willstart
-    out/willstart STAGE [PLACE...] [--path FOLDERS] [--all]
+    out/willstart STAGE [PLACE...] [--boot] [--path FOLDERS] [--all]
 
 - `STAGE` is the folder that will become the system's root. It's only read.
 - A `PLACE` narrows the survey to a script or a folder in it, such as `/etc/init.d`. A whole system
   has many `#!` files that nothing ever starts, so this is usually what you want. Links in it are
   followed, to scripts and to folders.
+- `--boot` judges what systemd will start, and only that and any places. See below.
 - `--path` is the search path at boot. The default is systemd's,
   `/usr/local/sbin:/usr/local/bin:/usr/sbin:/usr/bin:/sbin:/bin`.
 - `--all` also shows the chains of the scripts that will start.
@@ -19,7 +20,7 @@ staged folder. Then it groups the doomed scripts by cause, and ranks the repairs
 |-|-|
 | 0 | Scripts were found, and every one will start |
 | 1 | Some won't |
-| 2 | There's no report: the arguments were wrong, or the stage couldn't be read |
+| 2 | There's no report: the arguments were wrong, the stage couldn't be read, or `--boot` found no default.target |
 | 3 | None is known to fail, but none was found, or there's a broken link, an unreadable file or a script it can't judge |
 
 ## An example
@@ -85,6 +86,39 @@ means one that needs nothing else.
 The stage can't settle where the loader will look, so **a library in a folder that the loader
 doesn't search still counts as present.**
 
+## What starts at boot
+
+`--boot` begins at default.target, and follows Wants=, Requires= and the entries of NAME.wants and
+NAME.requires. It looks for units in /etc/systemd/system, /usr/local/lib/systemd/system,
+/usr/lib/systemd/system and /lib/systemd/system, in that order, and heeds templates, aliases, links
+to /dev/null and NAME.d/*.conf. /etc/rc.local and the S entries of /etc/rc2.d to /etc/rc5.d count as
+places.
+
+Each service counts as one script, listed by its name after any paths. It starts only if all of its
+commands do: ExecCondition=, ExecStartPre=, ExecStart= and ExecStartPost=. One that's marked `-` is
+skipped, unless it's an ExecStart=. A first word with no slash means the first file of that name with
+an execute bit on `--path`. env searches the service's own PATH, from EnvironmentFile=, else
+Environment=, else `--path`.
+
+```text
+== Missing file (1) ==
+kiosk.service
+    /etc/systemd/system/kiosk.service line 4 starts /opt/calibrate
+    FAILS: /opt/calibrate doesn't exist
+    NEEDS: put a working program at /opt/calibrate; put a working program at /opt/start
+```
+
+The chain is that of the first doomed command, or else the first unknown one, and NEEDS covers them
+all. A service is unknown if it has no ExecStart=, if it has RootDirectory= or RootImage=, or if its
+answer rests on a `%`, a `$`, or something unreadable or filled at boot. It's a "Missing unit" if its
+entry is a broken link, or if it has none and more than a Wants= names it.
+
+**These aren't looked at:** a command's other arguments, conditions, User=, WorkingDirectory=,
+timers, sockets and users' own units. So a service that only a timer or a socket starts isn't
+judged, and one that a Condition...= line would skip is. Nor are any settings that aren't named
+above, such as Type=, BindsTo= and ExecSearchPath=, units that generators write at boot, or drop-ins
+that are shared by a kind or a prefix, as in `service.d`.
+
 ## What's proved
 
 The claims compare the survey with a plain model of Linux, in src/linux_*.stet. Below, "would" means
@@ -92,7 +126,8 @@ The claims compare the survey with a plain model of Linux, in src/linux_*.stet. 
 that NOTES.md says isn't followed as no start.
 
 - The survey runs no program, writes no file and reads only below `STAGE`. The build and the runtime
-  enforce that. All that comes after the scan works on a copy in memory.
+  enforce that. All that comes after the scan works on a copy in memory, except that `--boot` then
+  reads the text of its units and environment files.
 - **Paths.** A path leads to the file that it would with the stage as the root, or fails with the
   same error. Neither `..` nor a link gets out, and nothing that's staged at /dev, /proc, /run or
   /sys is found or followed.
@@ -112,7 +147,7 @@ that NOTES.md says isn't followed as no start.
 - **Chains.** A chain has the links, scripts and programs that the start would pass, in order, and
   no others. It leaves out a loader or libraries that work, and folders of the search path that lack
   the command. What it says of each link and line is so in the stage. For a circle, only that last
-  part is proved.
+  part is proved, and the same goes for a command's chain.
 - **Circles.** Every prediction ends, even in a circle through `env`, and a script that's doomed by
   a circle wouldn't start.
 - **Finding scripts.** No file with a `#!` in its first 256 bytes, behind nothing but a UTF-8
@@ -120,9 +155,16 @@ that NOTES.md says isn't followed as no start.
   once, as is each script that a link there leads to, and each place that isn't a folder. A folder
   that a link there leads to counts as a place too. Nothing else is judged. Broken links and
   unreadable files there are listed.
+- **Services.** A service is said to start only if each of its commands would, with the PATH that
+  was read for it. It's doomed if any one of them is. A command that would start is said to, unless
+  env searched a PATH that's unknown or has a `%` or a `$`.
+- **Units.** The search for units doesn't stop until it has each one that was found to be pulled in.
+  Each service among them is judged, once, unless it was found to be masked, or absent and named
+  only by Wants=. Finding a unit's file and what it pulls in is only tested.
 - **The outcome** is the all-clear just when at least one script is found, every one starts, and
   nothing is listed as broken or unreadable. It's "some won't" just when one is doomed.
-- **NEEDS.** A script would start after the repairs that it needs, and not if any one is left out.
+- **NEEDS.** Here and below, a service counts as a script, which starts if all of its commands do.
+  A script would start after the repairs that it needs, and not if any one is left out.
   If the repair of its reported obstacle is enough, that's the list.
 - **Credit.** A repair is credited with a script only if that's predicted to fail now, and to start
   after this repair alone. BUT STOPS names only scripts that start now and wouldn't after it. Each
@@ -150,8 +192,16 @@ that NOTES.md says isn't followed as no start.
 - Reading the disk, even a failing one, and programs' headers and lists of libraries. Telling text
   and UTF-16 scripts from other data. That a link to something below an unreadable folder is listed.
 - That the spellings of a place that leads nowhere count as one script.
+- For `--boot`: finding units, their aliases and drop-ins, reading their commands and PATH, what's
+  listed as broken or unreadable, the rc places, and that the search for units ends. test/boot.py
+  compares random systems with a plain model of those rules, really starts their commands, and
+  really makes each ranked repair. Nothing is compared with systemd itself.
+- Whether env's search gets as far as a folder with a `%` or a `$`, which the model takes from the
+  code. Whether a command that wouldn't start is doomed or unknown, which command is shown, and that
+  its chain is whole.
 - The report's text, that it shows each doomed script once, and the exit codes.
-- Size: test/large.py surveys 40,000 scripts, which takes a second or two.
+- Size: test/large.py surveys 40,000 scripts, and a boot of 20,000 services. Each takes about two
+  seconds.
 
 ## What it doesn't check
 

@@ -1,11 +1,12 @@
 # Notes
 
 ## Open questions about the spec
-- Should a missing EnvironmentFile= without a `-` doom its service? systemd refuses to start one,
-  but the ticket says to skip a missing file, so it's skipped.
-- Should `service.d` and `NAME-.service.d` drop-ins, BindsTo= and Type= count? systemd heeds them,
-  and refuses a second ExecStart= unless Type=oneshot. The ticket doesn't name them, so they aren't
-  looked at.
+- Should `bash %h/start.sh` or `bash $SCRIPT` be unknown? The ticket's script is an argument that
+  begins with `/`, so these aren't looked at, and can get the all-clear with the file missing.
+- Could a restored environment file set PATH? Its text isn't known, so it's taken to set none. If
+  the real one does, env may search other folders than the repair's credit supposed.
+- Should `node /opt/app` start if there's only /opt/app.js? node would add the ending, but the
+  ticket follows the path as it's written, so the service is doomed.
 
 ## Rules that must always hold
 1. The survey runs nothing and changes nothing.
@@ -25,6 +26,8 @@
     each one's commands will start with its own PATH.
 11. A repair is credited with a service only if all of its commands start after that repair alone.
 12. Units, their links and their commands are resolved inside the stage, and nothing is run.
+13. A service is never said to start if its script, or an environment file that it must have, is
+    missing from the stage.
 
 ## Other rules
 - A script is a file that begins with `#!`, even behind a byte-order mark or white space, or a text
@@ -90,7 +93,7 @@
 - A command that's nowhere on the search path is proposed for /usr/bin if that's searched, or else
   for the first folder that could hold it.
 - Among repairs that bring back as many scripts, those that stop fewer come first, then those that
-  more scripts need along with others, then the smaller jobs.
+  more scripts need along with others, then the smaller jobs. Restoring a file is the largest.
 - In the report, a backslash, a control character or a byte that isn't UTF-8 is shown as an escape,
   such as `\r` or `\xff`.
 
@@ -122,11 +125,23 @@
   that name is blamed.
 - A command that's just env, with nothing for it to run, starts.
 - A `%` or a `$` matters in the first word, in env's words as far as its command, and in a folder of
-  PATH that env's search gets to. It doesn't in the value of another variable. None is expanded.
+  PATH that env's search gets to. It matters in a script's path too. It doesn't in the value of
+  another variable. None is expanded.
 - An EnvironmentFile= that's unreadable or filled at boot, or has a `%`, a `$` or a wildcard in its
   path, leaves PATH unknown unless a later one sets it. That matters only if env searches PATH.
-  One with a relative path is skipped, as a missing one is.
+  One with a relative path sets no PATH, and nor does a missing one.
+- An EnvironmentFile= with no `-` must be there, unless it's relative or is written as /dev/null.
+  One that begins with a `%` or a `$` isn't taken for relative. A `%`, a `$`, a wildcard or a link
+  to /dev/null makes its service unknown.
+- A script or an environment file that's there counts, even if it can't be read. A wildcard in a
+  script's path is just part of a name.
+- A missing script dooms its service even if the interpreter is unknown. It isn't looked for if
+  env's command can't be told, or if the command has a quote that's never closed.
+- If env's command is env again, the script is that of the last command.
 - A service with no ExecStart=, with a root of its own or with an unreadable drop-in is unknown even
-  if one of its commands is doomed.
-- `--all` shows the chain of each command of a service that will start.
-- Repairs are for commands. None is supposed to change a unit or an environment file.
+  if one of its commands is doomed, or one of its files is missing.
+- `--all` shows the chain of each command of a service that will start, with its script. An
+  environment file that's there isn't shown.
+- A restored file has no execute bit and sets no PATH, so it's no help as a command. In a circle of
+  links, it replaces the first by name. Any repair that puts a file at that path will do as well.
+- No repair is supposed to change a unit, or what an environment file says.

@@ -2,7 +2,7 @@
 import ./first_line { Line }
 import ./linux_lines { is_line_of }
 import ./linux_paths { Error, entry_at }
-import ./lookup { Link }
+import ./lookup { End, Link }
 import ./stage { Stage, is_filled_at_boot }
 import ./unit_file { Origin }
 
@@ -28,8 +28,14 @@ pub type Stop = doomed(Obstacle) | unknown(Doubt)
 // `subject` is the path or the name that the cause's `problem` is said of.
 // `vacancy` is where a new program or library would clear the obstacle, if what's wanted isn't
 // there. `is_overlong` marks a carriage return that made the line too long for Linux to follow at
-// all.
-pub data Obstacle { cause: Cause, subject: Text, vacancy: Text? = none, is_overlong: Bool = false }
+// all. `is_given` marks the lack of a file that a service is given, which needn't be a program.
+pub data Obstacle {
+  cause: Cause,
+  subject: Text,
+  vacancy: Text? = none,
+  is_overlong: Bool = false,
+  is_given: Bool = false,
+}
 
 pub table Cause      | heading: Str                | problem: Str {
   no_execute_bit     | "Missing execute bit"       | "has no execute bit"
@@ -66,6 +72,7 @@ pub data Doubt { reason: Reason, subject: Text }
 pub table Reason | problem: Str {
   filled_at_boot | "is filled at boot"
   unreadable     | "couldn't be read"
+  not_file       | "isn't a regular file"
   env_syntax     | "gives env an option, an escape or a variable that the survey doesn't follow"
   small_env      | "needs env -S, which BusyBox may not have"
   wrapped_env    | "is a script in place of env, and is itself started through env"
@@ -87,6 +94,20 @@ pub fn circle_of(scripts: [Text]) -> Stop {
 }
 
 pub fn unknown(reason: Reason, subject: Str) -> Stop { :unknown(Doubt { reason, subject }) }
+
+// What stops a start if the lookup of `name` ends anywhere but at a file.
+pub fn stop_at(name: Str, end: End) -> Stop {
+  match end {
+    :found(path, _) => doomed(:not_file, path)
+    :missing(gap) =>
+      doomed(if gap.is_link_target { :broken_link } else { :missing }, gap.wanted, end.vacancy())
+    :not_folder(path) => doomed(:not_folder, path)
+    :circular(circle) => doomed(:circular_links, circle.link, end.vacancy())
+    :too_many_links(_) => doomed(:too_many_links, name)
+    :name_too_long => doomed(:name_too_long, name)
+    :unseen(path) => :unknown(doubt_at(path))
+  }
+}
 
 // Why what's at this path can't be seen.
 pub fn doubt_at(path: Str) -> Doubt {

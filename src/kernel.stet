@@ -3,7 +3,7 @@
 part proofs/kernel
 
 import ./chain {
-  Chain, Obstacle, Stop, are_true, circle_of, doomed, doubt_at, error_for, is_circle, trail_of,
+  Chain, Obstacle, Stop, are_true, circle_of, doomed, error_for, is_circle, stop_at, trail_of,
   unknown,
 }
 import ./elf { Machine }
@@ -214,21 +214,11 @@ fn open(stage: Stage, name: Str, named_by: Source, edit chain: Chain) -> (Text, 
   match found.end {
     :found(path, :file(file)) if file.is_executable => (path, file)
     :found(path, :file(_)) => fail doomed(:no_execute_bit, path)
-    :found(path, _) => fail doomed(:not_file, path)
-    :missing(gap) => fail match named_by {
-      :line_of(script) if name.has('\r') => doomed(:carriage_return, script)
-      :program => doomed(:missing_loader, gap.wanted, found.end.vacancy())
-      else => doomed(
-        if gap.is_link_target { :broken_link } else { :missing },
-        gap.wanted,
-        found.end.vacancy(),
-      )
-    }
-    :not_folder(path) => fail doomed(:not_folder, path)
-    :circular(circle) => fail doomed(:circular_links, circle.link, found.end.vacancy())
-    :too_many_links(_) => fail doomed(:too_many_links, name)
-    :name_too_long => fail doomed(:name_too_long, name)
-    :unseen(path) => fail Stop.unknown(doubt_at(path))
+    :missing(_) if named_by is :line_of(script) and name.has('\r') =>
+      fail doomed(:carriage_return, script)
+    :missing(gap) if named_by is :program =>
+      fail doomed(:missing_loader, gap.wanted, found.end.vacancy())
+    else => fail stop_at(name, found.end)
   }
 }
 

@@ -91,7 +91,8 @@ pub fn repair_for(stage: Stage, obstacle: Obstacle) -> Repair? {
     :no_line | :blank_line | :long_line | :no_command | :unclosed_quote => :rewrite_line
     :circular_scripts | :too_many_scripts => :rewrite_line
     :missing | :missing_loader | :broken_link | :circular_links | :not_on_search_path => {
-      return repair_of(stage, :put_program, try obstacle.vacancy)
+      filling: Action = if obstacle.is_given { :restore_file } else { :put_program }
+      return repair_of(stage, filling, try obstacle.vacancy)
     }
     :missing_library => {
       return Repair { action: :add_library, path: try obstacle.vacancy, library: obstacle.subject }

@@ -17,10 +17,11 @@ pub table Action    | before: Str                           | after: Str {
   add_library       | "add the library "                    | ""
   put_program       | "put a working program at "           | ""
   rewrite_line      | "give "                               | " a #! line that names a working program"
+  restore_file      | "restore the file "                   | ""
 }
 
 // The other actions change a file in place.
-pub fn Action.adds_file(self) -> Bool { self is :add_library | :put_program }
+pub fn Action.adds_file(self) -> Bool { self is :add_library | :put_program | :restore_file }
 
 // One change to a file is one repair, whichever of the file's names it was proposed for.
 pub fn repair_of(stage: Stage, action: Action, path: Str) -> Repair {
@@ -31,6 +32,11 @@ pub fn repair_of(stage: Stage, action: Action, path: Str) -> Repair {
 pub fn Repair.apply(self, path: Str, take entry: Entry?) -> Entry? {
   if @action.adds_file() {
     if path == @path {
+      // What a restored file holds isn't known, so no start may rest on it.
+      if @action == :restore_file {
+        return :file(File { is_executable: false, content: :other_data })
+      }
+
       // A program may be wanted as a loader, which libc names as a library too.
       return :file(File {
         is_executable: @action == :put_program,

@@ -20,8 +20,14 @@ test "an edit leaves other faults as they are" {
     == :file(File { is_executable: false, content: :rewritten })
 }
 
-test "a new program brings the folders above it, and nothing else" {
-  staged = stage_of([]).after([Repair { action: :put_program, path: "/opt/bin/py" }])
+test "a restored file is no program" {
+  expect repaired(:restore_file, link("file"))
+    == :file(File { is_executable: false, content: :other_data })
+}
+
+test "a new program or file brings the folders above it, and nothing else" {
+  action: Action = each(:put_program, :restore_file)
+  staged = stage_of([]).after([Repair { action, path: "/opt/bin/py" }])
   expect staged.entry(each("/opt", "/opt/bin")) == :folder
   expect staged.entry(each("/op", "/opt/bin/p", "/opt/bin/py/x")) is none
 }

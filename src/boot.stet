@@ -101,7 +101,7 @@ fn services_among(folders: UnitFolders, units: Units, read: fn(Str) -> Text?) ->
 
   // None is judged by its commands unless all of its settings were read.
   claim every each in result {
-    if each.plan is :run(_, _) {
+    if each.plan is :run(_, _, _) {
       units.get(each.name) is some(loaded) and loaded.hidden_settings.is_empty()
     }
   }
@@ -175,7 +175,7 @@ fn plan_for(folders: UnitFolders, loaded: Unit, reason: Pull, read: fn(Str) -> T
   claim (result is none)
     == (loaded.located.doubt is none
       and (loaded.located.home is :masked or loaded.located.home is :absent and reason.is_optional))
-  claim if result is some(:run(_, _)) { loaded.hidden_settings.is_empty() }
+  claim if result is some(:run(_, _, _)) { loaded.hidden_settings.is_empty() }
 
   located = loaded.located
   if located.doubt is some(doubt) { return unknown_plan(doubt) }

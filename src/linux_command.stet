@@ -84,3 +84,10 @@ pub spec fn is_expanded(text: [u8]) -> Bool { text.has('%') or text.has('$') }
 pub spec fn is_unsure(word: [u8]) -> Bool {
   is_expanded(if word.starts_with("-") { word } else { word[..word.find('=') else word.size] })
 }
+
+// The path leads to a file, which needn't be one that could be executed.
+pub spec fn is_there(stage: Stage, path: [u8]) -> Bool {
+  not is_expanded(path)
+    and resolved(stage, path).end is :found(at)
+    and entry_at(stage, at) is some(:file(_))
+}

@@ -682,7 +682,7 @@ test "env searches each service's own PATH" with scenarios {
         """,
     }
 
-    write_file("stage{etc}/a.service", "[Service]\n{own}\nEnvironmentFile=/etc/kiosk.env\n")
+    write_file("stage{etc}/a.service", "[Service]\n{own}\nEnvironmentFile=-/etc/kiosk.env\n")
     write_file("/etc/kiosk.env", `PATH="/usr/bin"`)  // The technician's own isn't read.
     expect run_command("stage --boot").stdout.starts_with("2 scripts: 1 will start, 1 won't.")
 
@@ -811,5 +811,103 @@ test "an unreadable or broken target withholds the all-clear, and is listed once
       exit_code: 3,
       stdout: "1 script: 1 will start, 0 won't.\n\n== {heading} (1) ==\n{etc}/b.target\n",
     }
+  })
+}
+
+test "a service needs each environment file that isn't marked -, before its commands"
+    with scenarios {
+  scenarios.run(main, autostart: false, () => {
+    write_file("kiosk{etc}/default.target", "[Unit]\nWants=kiosk.service\n")
+    write_file(
+      "kiosk{etc}/kiosk.service",
+      """
+        [Service]
+        ExecStart=/opt/start
+        EnvironmentFile=-/etc/optional.env
+        EnvironmentFile=/etc/kiosk.env
+        EnvironmentFile=/etc/display.env
+        """,
+    )
+    expect run_command("kiosk --boot") == CommandResult {
+      exit_code: 1,
+      stdout: """
+        1 script: 0 will start, 1 won't.
+
+        == Repairs, by how many scripts each brings back alone ==
+        0  put a working program at /opt/start
+             is one of several repairs for 1 script
+        0  restore the file /etc/display.env
+             is one of several repairs for 1 script
+        0  restore the file /etc/kiosk.env
+             is one of several repairs for 1 script
+
+        == Missing file (1) ==
+        kiosk.service
+            /etc/systemd/system/kiosk.service line 4 reads /etc/kiosk.env
+            FAILS: /etc/kiosk.env doesn't exist
+            NEEDS: restore the file /etc/kiosk.env; restore the file /etc/display.env; put a working program at /opt/start
+
+        """,
+    }
+  })
+}
+
+test "an environment file that's cleared or relative isn't needed" with scenarios {
+  scenarios.run(main, autostart: false, () => {
+    write_file("kiosk{etc}/default.target", "[Unit]\nWants=kiosk.service\n")
+    write_file(
+      "kiosk{etc}/kiosk.service",
+      "[Service]\nEnvironmentFile=/etc/old.env\nExecStart=/opt/start\n",
+    )
+    write_file(
+      "kiosk{etc}/kiosk.service.d/local.conf",
+      """
+        [Service]
+        EnvironmentFile=
+        EnvironmentFile=/etc/kiosk.env
+        EnvironmentFile=relative.env
+        """,
+    )
+    write_file("kiosk/etc/kiosk.env", "MODE=full\n")
+    expect run_command("kiosk --boot") == CommandResult {
+      exit_code: 1,
+      stdout: """
+        1 script: 0 will start, 1 won't.
+
+        == Repairs, by how many scripts each brings back alone ==
+        1  put a working program at /opt/start
+             brings back kiosk.service
+
+        == Missing file (1) ==
+        kiosk.service
+            /etc/systemd/system/kiosk.service line 3 starts /opt/start
+            FAILS: /opt/start doesn't exist
+            NEEDS: put a working program at /opt/start
+
+        """,
+    }
+  })
+}
+
+test "a missing environment file is all that stops a service" with scenarios {
+  with_services([("a.service", "EnvironmentFile=/etc/kiosk.env\nExecStart=/opt/start")], () => {
+    add_executable("stage/opt/start", elf_bytes())
+    write_file("/etc/kiosk.env", "")  // The technician's own is no help.
+    result = run_command("stage --boot")
+    expect result.exit_code == 1
+    expect result.stdout.contains(
+      "1  restore the file /etc/kiosk.env\n     brings back a.service\n"
+    )
+
+    write_file("stage/etc/kiosk.env", "")
+    expect run_command("stage --boot").exit_code == 0
+  })
+}
+
+test "a file that's marked - may be missing, or filled at boot" with scenarios {
+  (file, exit_code) = each(("-/etc/kiosk.env", 0), ("/run/kiosk.env", 3), ("-/run/kiosk.env", 0))
+  with_services([("a.service", "EnvironmentFile={file}\nExecStart=/opt/start")], () => {
+    add_executable("stage/opt/start", elf_bytes())
+    expect run_command("stage --boot").exit_code == exit_code
   })
 }

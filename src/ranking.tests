@@ -117,7 +117,7 @@ test "a library at a path serves those that need it by name, but not the other w
 test "a repair is credited with a service only if all of its commands then start" {
   units = [["/a", "/a"], ["/a", "/b"], ["/a", "/run/b"]].map(lines => Service {
     name: lines[1],
-    plan: :run(lines.map(line => staging.command_of(line)), :unset),
+    plan: :run([], lines.map(line => staging.command_of(line)), :unset),
   })
 
   ranked = survey.take_survey(stage_of([]), [], "", Boot { services: units }).credits
@@ -205,7 +205,7 @@ fn services() -> List<Service> {
 
   plans.map(((lines, own_path)) => Service {
     name: lines[0],
-    plan: :run(lines.map(staging.command_of), own_path),
+    plan: :run([], lines.map(staging.command_of), own_path),
   })
 }
 

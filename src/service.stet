@@ -1,18 +1,23 @@
-// Works out a service's commands and its PATH from its settings, and predicts whether it will
-// start.
+// Works out a service's environment files, commands and PATH from its settings, and predicts
+// whether it will start.
 import ./chain { Chain, Doubt, Stop, are_true, unknown }
 import ./command { Command, OwnPath, has_placeholder }
 import ./environment_file
+import ./given_file
 import ./launch { Prediction }
+import ./linux_command { is_there }
 import ./reading
 import ./stage { Stage }
-import ./unit_file { Setting, Word }
+import ./unit_file { Origin, Setting, Word }
 
 pub data Service { name: Text, plan: Plan }
 
 pub type Plan =
-  | run(commands: List<Command>, own_path: OwnPath)
+  | run(files: List<RequiredFile>, commands: List<Command>, own_path: OwnPath)
   | stopped(Chain, Stop)  // Its unit settles it, whatever is repaired.
+
+// An environment file that the service can't start without.
+pub data RequiredFile { origin: Origin, path: Text }
 
 // In the order that they're run.
 const command_keys: List<Text> = ["ExecCondition", "ExecStartPre", "ExecStart", "ExecStartPost"]
@@ -33,7 +38,7 @@ pub fn plan_of(stage: Stage, name: Str, settings: [Setting], read: fn(Str) -> Te
   }
 
   commands = command_keys.flat_map(key => in_force(settings, key).flat_map(commands_in))
-  :run(commands, own_path(stage, settings, read))
+  :run(required_files(settings), commands, own_path(stage, settings, read))
 }
 
 // An empty value clears the ones before it.
@@ -45,6 +50,15 @@ fn in_force(settings: [Setting], key: Str) -> List<Setting> {
   }
 
   kept
+}
+
+// Leaves out those that are marked `-` or are relative. A placeholder may begin an absolute path.
+fn required_files(settings: [Setting]) -> List<RequiredFile> {
+  in_force(settings, "EnvironmentFile")
+    .filter(
+      setting => setting.value.get(0) is some('/' | '%' | '$') and setting.value != "/dev/null"
+    )
+    .map(setting => RequiredFile { origin: setting.origin, path: setting.value })
 }
 
 // Leaves out those that the service can do without.
@@ -100,9 +114,7 @@ fn path_from_file(stage: Stage, file: Str, read: fn(Str) -> Text?) -> OwnPath? {
 
   // systemd ignores a relative path.
   if not file.starts_with("/") or file == "/dev/null" { return none }
-  if file.find_in(wildcards) is not none {
-    return :unknown(Doubt { reason: :wildcard, subject: file })
-  }
+  if has_wildcard(file) { return :unknown(Doubt { reason: :wildcard, subject: file }) }
 
   match reading.read_at(stage, file, read) {
     :text(_, text) => :set(try environment_file.path_in(text))
@@ -111,31 +123,49 @@ fn path_from_file(stage: Stage, file: Str, read: fn(Str) -> Text?) -> OwnPath? {
   }
 }
 
-// The chain is that of the first doomed command, or else of the first unknown one. If all start, it
-// has them all.
+// The chain is that of the first doomed file or command, or else of the first unknown one. If the
+// service starts, it has all of the commands.
 pub fn predict(stage: Stage, search_path: Str, service: Service) -> Prediction {
   claim (result.stop is none) == starts(stage, search_path, service)
 
-  // One doomed command dooms it, whatever the others are.
-  claim if service.plan is :run(commands, own_path) {
-    (result.stop is some(:doomed(_))) == any each in commands {
-      command.predict(stage, search_path, own_path, each).stop is some(:doomed(_))
-    }
+  // One doomed file or command dooms it, whatever the others are.
+  claim if service.plan is :run(files, commands, own_path) {
+    (result.stop is some(:doomed(_)))
+      == ((any file in files { predict_file(stage, file).stop is some(:doomed(_)) })
+        or any each in commands {
+          command.predict(stage, search_path, own_path, each).stop is some(:doomed(_))
+        })
   }
 
-  claim if service.plan is :run(_, _) { are_true(stage, result.chain.steps) }
+  claim if service.plan is :run(_, _, _) { are_true(stage, result.chain.steps) }
 
   match service.plan {
-    :run(commands, own_path) =>
-      combined(commands.map(each => command.predict(stage, search_path, own_path, each)))
+    :run(files, commands, own_path) => combined(
+      files.map(file => predict_file(stage, file))
+        + commands.map(each => command.predict(stage, search_path, own_path, each))
+    )
     :stopped(chain, stop) => Prediction { chain, stop }
   }
 }
 
 pub spec fn starts(stage: Stage, search_path: Str, service: Service) -> Bool {
-  service.plan is :run(commands, own_path)
+  service.plan is :run(files, commands, own_path)
+    and (every file in files { is_there(stage, file.path) and not has_wildcard(file.path) })
     and every each in commands { command.starts(stage, search_path, own_path, each) }
 }
+
+// A file that's there is left out of the chain, as a loader that works is.
+fn predict_file(stage: Stage, file: RequiredFile) -> Prediction {
+  var chain = Chain { steps: [:environment_file(file.origin, file.path)] }
+  if has_wildcard(file.path) {
+    return Prediction { chain, stop: unknown(:wildcard, file.path) }
+  }
+
+  given_file.check(stage, file.path, edit chain) catch stop { return Prediction { chain, stop } }
+  Prediction { chain: Chain { visited: chain.visited }, stop: none }
+}
+
+fn has_wildcard(path: Str) -> Bool { path.find_in(wildcards) is not none }
 
 fn combined(predictions: [Prediction]) -> Prediction {
   claim (result.stop is none) == predictions.all(prediction => prediction.stop is none)

@@ -8,7 +8,7 @@ fn plan(lines: [Str], config: Config = Config {}) -> Plan {
 }
 
 fn commands(lines: [Str]) -> List<Text> {
-  :run(found, _) = plan(lines) else panic("the service has commands")
+  :run(_, found, _) = plan(lines) else panic("the service has commands")
   found.map(each => "{each.origin.line} {each.word} [{each.arguments.join(",")}]")
 }
 
@@ -54,7 +54,7 @@ fn path_of(lines: Str) -> OwnPath {
     entries: [("/to_one", link("one")), ("/null", link("/dev/null")), ("/secret", program())],
   }
 
-  :run(_, path) = plan(["ExecStart=/a", lines], config) else panic("the service has commands")
+  :run(_, _, path) = plan(["ExecStart=/a", lines], config) else panic("the service has commands")
   path
 }
 
@@ -69,7 +69,7 @@ test path_of {
   "EnvironmentFile=/secret\nEnvironmentFile=/one"               => :set("/1")
 }
 
-test "an environment file that's missing, or says nothing of PATH, is skipped" {
+test "an environment file that's missing, or says nothing of PATH, leaves PATH alone" {
   file = each("/gone", "-/gone", "/other", "/null", "/dev/null", "one", "/")
   expect path_of("Environment=PATH=/a\nEnvironmentFile={file}") == :set("/a")
 }
@@ -102,4 +102,29 @@ test "the first doomed command is shown, or else the first unknown one, or else 
 test "a command with a quote that's never closed is unknown" {
   line = each(`ExecStart="/ok`, "ExecStart=/ok it's", "ExecStart=/ok ; '")
   expect prediction([line]).stop == unknown(:unit_syntax, "/unit")
+}
+
+test "an environment file needn't be there if it's marked -, is relative or is /dev/null" {
+  file = each("-/gone", "-/run/a", "-/%i", "-/", "gone", "gone/%i", "/dev/null", "/ok")
+  result = prediction(["EnvironmentFile={file}", "ExecStart=/ok"])
+  expect result.stop is none and result.chain.steps is [:command(_, _), :program(_)]
+}
+
+test "one that the stage can't settle makes the service unknown, unless something dooms it" {
+  (file, stop) = each(
+    ("/run/a", unknown(:filled_at_boot, "/run")),
+    ("/etc/%i", unknown(:placeholder, "/etc/%i")),
+    ("%E/a", unknown(:placeholder, "%E/a")),
+    ("/o*", unknown(:wildcard, "/o*")),
+    ("/", unknown(:not_file, "/")),
+  )
+  expect prediction(["EnvironmentFile={file}", "ExecStart=/ok"]).stop == stop
+  expect prediction(["EnvironmentFile={file}", "ExecStart=/b"]).stop == doomed(:missing, "/b", "/b")
+}
+
+test "the first missing environment file is shown, before any command" {
+  files = ["/run/a", "/ok", "/b", "/c"].map(file => "EnvironmentFile={file}").join("\n")
+  result = prediction(["ExecCondition=/gone", "ExecStart=/ok", files])
+  expect result.chain.steps == [:environment_file(Origin { file: "/unit", line: 6 }, "/b")]
+  expect result.stop is some(:doomed(obstacle)) and obstacle.subject == "/b"
 }

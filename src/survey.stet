@@ -136,7 +136,7 @@ fn joined(first: [Text], second: [Text]) -> List<Text> {
 }
 
 spec fn all_commands_start(stage: Stage, search_path: Str, unit: Service) -> Bool {
-  unit.plan is :run(commands, own_path)
+  unit.plan is :run(_, commands, own_path)
     and every each in commands { command.would_start(stage, search_path, own_path, each) }
 }
 

@@ -70,7 +70,7 @@ expect_exit 2 "$PROGRAM" stage --boot
 expect_text err default.target
 mkdir -p "$units/default.target.wants"
 touch "$units/default.target" "$units/default.target.wants/a.service"
-printf '[Service]\nExecStart=/etc/start\nEnvironmentFile=/etc/pipe\n' > outside
+printf '[Service]\nExecStart=/etc/start\nEnvironmentFile=-/etc/pipe\n' > outside
 ln -s "$PWD/outside" "$units/a.service"
 expect_exit 1 "$PROGRAM" stage --boot
 expect_text out 'Missing unit (1)'
@@ -79,6 +79,12 @@ mv outside "stage/$odd"
 expect_exit 0 "$PROGRAM" stage --boot --all
 expect_text out '/\xff line 2 starts /etc/start'
 test ! -e ran
+echo 'EnvironmentFile=/etc/pipe' >> "stage/$odd"
+expect_exit 3 "$PROGRAM" stage --boot
+expect_text out "UNKNOWN: /etc/pipe isn't a regular file"
+echo 'EnvironmentFile=/../../../../../../etc/passwd' >> "stage/$odd"
+expect_exit 1 "$PROGRAM" stage --boot
+expect_text out "FAILS: /etc/passwd doesn't exist"
 
 expect_exit 2 "$PROGRAM" missing
 expect_text err 'no such file or folder'

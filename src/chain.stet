@@ -21,6 +21,7 @@ pub type Step =
   | attempt(Text)
   | passed_over(Obstacle)
   | command(Origin, word: Text)
+  | given(word: Text, script: Text)
   | environment_file(Origin, path: Text)
   | pull(file: Text, line: Int?, name: Text)  // An entry of a unit's folder has no line.
 

@@ -1,14 +1,18 @@
 // Predicts whether one of a service's commands will start.
 import ./chain { Chain, Doubt, Stop, are_true, doomed, unknown }
 import ./env
+import ./given_file
+import ./interpreter
 import ./kernel { Loaded, are_loaded, as_modeled }
 import ./launch { Prediction }
-import ./linux_command { command_starts, file_for, first_executable, is_expanded, is_unsure, runs }
+import ./linux_command {
+  command_starts, file_for, first_executable, has_its_script, is_expanded, is_unsure, runs,
+}
 import ./linux_exec { execve }
 import ./linux_search { execvp }
 import ./lookup
 import ./search
-import ./stage { Stage }
+import ./stage { Stage, name_of }
 import ./unit_file { Origin }
 
 // `word` is the first one, without its prefixes.
@@ -21,6 +25,10 @@ pub data Command {
 
 // The PATH that a service sets for itself.
 pub type OwnPath = unset | set(Text) | unknown(Doubt)
+
+// A word that systemd or env starts, and its arguments. `later` begins at the first vague one. env
+// is given only the `words` before that, so it runs out of them if it needs another.
+data Call { word: Text, words: List<Text>, later: List<Text> }
 
 // Stands in a chain for a PATH that's unknown.
 const unknown_path = "$PATH"
@@ -38,7 +46,13 @@ pub fn predict(stage: Stage, search_path: Str, own_path: OwnPath, command: Comma
   claim are_true(stage, result.chain.steps)
   claim terminates
 
-  prediction = predict_as_written(stage, search_path, path_for_env(search_path, own_path), command)
+  (as_written, last) =
+    predict_as_written(stage, search_path, path_for_env(search_path, own_path), command)
+  prediction = without_guess(as_written, own_path)
+  if command.has_open_quote { prediction } else { with_script(stage, prediction, last) }
+}
+
+fn without_guess(take prediction: Prediction, own_path: OwnPath) -> Prediction {
   guessed = guessed_path(prediction.chain) else return prediction
   stop = if own_path is :unknown(doubt) and guessed == unknown_path {
     Stop.unknown(doubt)
@@ -47,6 +61,18 @@ pub fn predict(stage: Stage, search_path: Str, own_path: OwnPath, command: Comma
   }
 
   Prediction { ..prediction, stop }
+}
+
+// Goes on from an interpreter to its script. A missing one dooms the command even if the
+// interpreter is unknown.
+fn with_script(stage: Stage, take prediction: Prediction, call: Call) -> Prediction {
+  if prediction.stop is some(:doomed(_)) { return prediction }
+  script = interpreter.script_in(call.word, call.words + call.later) else return prediction
+
+  var further = Prediction { chain: prediction.chain, stop: none }
+  further.chain.steps.push(:given(call.word, script))
+  given_file.check(stage, script, edit further.chain) catch stop { further.stop = stop }
+  if prediction.stop is none or further.stop is some(:doomed(_)) { further } else { prediction }
 }
 
 // It would start, and not by a guess at its PATH. What counts as a guess is only tested.
@@ -70,7 +96,7 @@ pub spec fn would_start(
 
 spec fn is_guess(stage: Stage, search_path: Str, own_path: OwnPath, command: Command) -> Bool {
   env_path = path_for_env(search_path, own_path)
-  if predict_as_written(stage, search_path, env_path, command) returns prediction {
+  if predict_as_written(stage, search_path, env_path, command) returns (prediction, _) {
     return guessed_path(prediction.chain) is not none
   }
 
@@ -98,26 +124,59 @@ fn guessed_path(chain: Chain) -> Text? {
 // A specifier or a variable, which may stand for anything.
 pub fn has_placeholder(text: Str) -> Bool { text.has('%') or text.has('$') }
 
-// This takes each folder of `env_path` literally.
+// Returns the last call too, whose script is still to be checked. This takes each folder of
+// `env_path` literally.
 fn predict_as_written(
   stage: Stage,
   search_path: Str,
   env_path: Str,
   command: Command,
-) -> Prediction {
-  claim (result.stop is none) == command_starts(stage, search_path, env_path, command)
-  claim are_true(stage, result.chain.steps)
+) -> (Prediction, Call) {
+  claim command_starts(stage, search_path, env_path, command)
+    == (result.0.stop is none and is_given_its_script(stage, result.1))
+  claim are_true(stage, result.0.chain.steps)
 
-  var chain = Chain { steps: [:command(command.origin, command.word)] }
-  follow(stage, search_path, env_path, command, edit chain) catch stop {
-    return Prediction { chain, stop }
+  var chain = Chain { steps: [:command(command.origin, command.word)] }, call = first_call(command)
+  follow(stage, search_path, env_path, command, edit call, edit chain) catch stop {
+    return (Prediction { chain, stop }, past_env(call))
   }
 
-  Prediction { chain, stop: none }
+  (Prediction { chain, stop: none }, call)
 }
 
-fn follow(stage: Stage, search_path: Str, env_path: Str, command: Command, edit chain: Chain) {
-  claim succeeds == command_starts(stage, search_path, env_path, command)
+spec fn is_given_its_script(stage: Stage, call: Call) -> Bool {
+  has_its_script(stage, call.word, call.words + call.later)
+}
+
+fn first_call(command: Command) -> Call {
+  sure = command.arguments.find_where(word => is_vague(word)) else command.arguments.size
+  Call { word: command.word, words: command.arguments[..sure], later: command.arguments[sure..] }
+}
+
+// If env itself couldn't be followed, its words may still say what it would start.
+fn past_env(take call: Call) -> Call {
+  while name_of(call.word) == "env" {
+    decreases env.length_of(call.words)
+
+    wanted = env.parse(call.words) catch _ { break }
+    call = Call { ..call, word: wanted.name, words: wanted.arguments }
+  }
+
+  call
+}
+
+// Keeps `call` at the word that's been reached.
+fn follow(
+  stage: Stage,
+  search_path: Str,
+  env_path: Str,
+  command: Command,
+  edit call: Call,
+  edit chain: Chain,
+) {
+  proved require call == first_call(command)
+  claim command_starts(stage, search_path, env_path, command)
+    == (succeeds and is_given_its_script(stage, call))
   claim if are_true(stage, old chain.steps) { are_true(stage, chain.steps) }
   claim terminates
 
@@ -126,29 +185,25 @@ fn follow(stage: Stage, search_path: Str, env_path: Str, command: Command, edit 
 
   first = locate(stage, command.word, search_path, edit chain)
   var loaded = kernel.execute(stage, first, edit chain), path = copy env_path
-
-  // env is given only the words that are sure, so it runs out of them if it needs another.
-  vague_at = command.arguments.find_where(word => is_vague(word))
-  var words = copy command.arguments[..vague_at else command.arguments.size]
   while launch.is_env(loaded[0]) {
-    decreases env.length_of(words)
+    decreases env.length_of(call.words)
     invariant command_starts(stage, search_path, env_path, command)
-      == runs(stage, :loaded(as_modeled(loaded)), words, vague_at is not none, path)
+      == runs(stage, :loaded(as_modeled(loaded)), call.word, call.words, call.later, path)
 
     launch.check_env_wrapper(loaded)
-    wanted = env.parse(words) catch problem {
+    wanted = env.parse(call.words) catch problem {
       match problem {
-        :no_command if vague_at is some(at) => fail unknown(:placeholder, command.arguments[at])
+        :no_command if call.later.first() is some(vague) => fail unknown(:placeholder, vague)
         :no_command => return  // It just prints its variables.
         :unclosed_quote => fail doomed(:unclosed_quote, file)
         :not_understood => fail unknown(:env_syntax, file)
       }
     }
 
+    call = Call { ..call, word: wanted.name, words: wanted.arguments }
     if wanted.uses_split and launch.is_busybox(loaded) { fail unknown(:small_env, file) }
     if wanted.search_path is some(given) { path = given }
-    loaded = execute_for_env(stage, wanted.name, path, edit chain)
-    words = wanted.arguments
+    loaded = execute_for_env(stage, call.word, path, edit chain)
   }
 
   launch.follow_lines(stage, path, loaded, edit chain)

@@ -101,3 +101,53 @@ test "a PATH that isn't known matters only as far as env searches it" {
   expect prediction(each("py", "/env /a/py", "/env PATH=/a /app"), entries, hidden).stop is none
   expect prediction("/gone", entries, hidden).is_doomed_by(:missing, "/gone")
 }
+
+test "an interpreter's chain goes on to its script, which needs no execute bit or line" {
+  result = prediction("sh -u /start -x", [
+    ("/a/sh", program()),
+    ("/start", link("s")),
+    ("/s", without_execute_bit(script("ls\n"))),
+  ])
+  expect result.stop is none
+  expect result.chain.steps == [
+    :command(origin, "sh"),
+    :program("/a/sh"),
+    :given("sh", "/start"),
+    :link(Link { path: "/start", target: "s" }),
+  ]
+}
+
+test "env's command has a script too, however env is reached" {
+  entries = [("/a/sh", program()), ("/a/run", link("/env"))]
+  start = each("/env", "/env -u A B=%i", "/env /env", "run", "/env run", "/env -S")
+  expect prediction("{start} sh /app", entries).stop is none
+  expect prediction("{start} sh /gone $FLAGS", entries).is_doomed_by(:missing, "/gone")
+  expect prediction("{start} sh -u /%i/app", entries).stop == unknown(:placeholder, "/%i/app")
+}
+
+test "only the word as it's written makes an interpreter" {
+  entries = [("/a/sh", link("box")), ("/a/box", program()), ("/a/show", link("sh"))]
+  expect prediction("sh /gone", entries).is_doomed_by(:missing, "/gone")
+  expect prediction("show /gone", entries).stop is none
+  expect prediction("/s /gone", entries + [("/s", script("#!/a/sh\n"))]).stop is none
+}
+
+test "a doomed interpreter is shown before its script" {
+  result = prediction("/sh " + each("/gone", "/run/app", "/app"))
+  expect result.is_doomed_by(:missing, "/sh") and result.chain.steps == [:command(origin, "/sh")]
+}
+
+test "a missing script dooms a command whose interpreter is unknown" {
+  start = each("/run/sh", "/%i/sh", "/env sh", "/run/env /env A=1 sh")
+  own_path = OwnPath.set("%h/bin:/a")
+  expect prediction("{start} /gone", [], own_path).is_doomed_by(:missing, "/gone")
+
+  alone = prediction(start, [], own_path)
+  expect alone.stop is some(:unknown(_))
+  expect prediction("{start} " + each("/app", "/proc/app"), [], own_path) == alone
+}
+
+test "there's no script if env's command can't be told" {
+  line = each("/env $OPTIONS sh /gone", "/env -u %i sh /gone", "/env -C /a sh /gone")
+  expect prediction(line, [("/a/sh", program())]).stop is some(:unknown(_))
+}

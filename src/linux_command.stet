@@ -24,8 +24,9 @@ pub spec fn command_starts(
     and runs(
       stage,
       execve(stage, path).outcome,
+      command.word,
       command.arguments[..sure],
-      sure < command.arguments.size,
+      command.arguments[sure..],
       env_path,
     )
 }
@@ -48,29 +49,34 @@ pub spec fn first_executable(stage: Stage, name: [u8], folders: [[u8]]) -> [u8]?
   }
 }
 
-// `outcome` is that of a call of execve with these words. If `has_more`, others follow them, which
-// could be anything.
+// `outcome` is that of starting `word` with these words, and then the `later` ones, the first of
+// which could stand for anything.
 pub spec fn runs(
   stage: Stage,
   outcome: Outcome,
+  word: [u8],
   words: [Text],
-  has_more: Bool,
+  later: [Text],
   env_path: [u8],
 ) -> Bool {
   decreases env.length_of(words)
 
   :loaded(files) = outcome else return false
   first = files.first() else return false
-  if not is_env(first) { return starts(stage, env_path, first.called_as) }
+  has_script = has_its_script(stage, word, words + later)
+  if not is_env(first) {
+    return starts(stage, env_path, first.called_as) and has_script
+  }
+
   if not is_plain_wrapper(files) { return false }
 
-  wanted = command_in(words) else return not has_more and name_no_command(words)
+  wanted = command_in(words) else return later.size == 0 and name_no_command(words) and has_script
   if is_expanded(wanted.name) or wanted.uses_split and files.any(file => file.is_busybox) {
     return false
   }
 
   path = if wanted.search_path is some(given) { given.bytes } else { env_path }
-  runs(stage, execvp(stage, wanted.name, path).outcome, wanted.arguments, has_more, path)
+  runs(stage, execvp(stage, wanted.name, path).outcome, wanted.name, wanted.arguments, later, path)
 }
 
 spec fn name_no_command(words: [Text]) -> Bool {
@@ -83,6 +89,25 @@ pub spec fn is_expanded(text: [u8]) -> Bool { text.has('%') or text.has('$') }
 // Whatever a variable's value turns out to be, env still takes the word for a variable.
 pub spec fn is_unsure(word: [u8]) -> Bool {
   is_expanded(if word.starts_with("-") { word } else { word[..word.find('=') else word.size] })
+}
+
+pub spec fn has_its_script(stage: Stage, word: [u8], arguments: [Text]) -> Bool {
+  every at in 0..arguments.size {
+    if is_script_at(word, arguments, at) { is_there(stage, arguments[at]) }
+  }
+}
+
+pub spec fn is_script_at(word: [u8], arguments: [Text], at: Int) -> Bool {
+  names_interpreter(word)
+    and 0 <= at < arguments.size
+    and arguments[at].starts_with("/")
+    and every earlier in 0..at { arguments[earlier] == "-u" }
+}
+
+pub spec fn names_interpreter(word: [u8]) -> Bool {
+  name = word[(word.find_last('/') else -1) + 1..]
+  name is "sh" | "bash" | "dash" | "perl" | "node"
+    or name.starts_with("python") and every at in 6..name.size { name[at] is '0'..='9' | '.' }
 }
 
 // The path leads to a file, which needn't be one that could be executed.

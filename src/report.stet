@@ -103,6 +103,7 @@ fn describe_step(step: Step) -> Text {
     :attempt(path) => "env tries {path}"
     :passed_over(obstacle) => "env moves on, since {describe_obstacle(obstacle)}"
     :command(origin, word) => "{origin.file} line {origin.line} starts {word}"
+    :given(word, script) => "{word} is given {script}"
     :environment_file(origin, path) => "{origin.file} line {origin.line} reads {path}"
     :pull(file, some(line), name) => "{file} line {line} pulls in {name}"
     :pull(entry, none, name) => "{entry} pulls in {name}"

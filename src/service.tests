@@ -100,7 +100,7 @@ test "the first doomed command is shown, or else the first unknown one, or else 
 }
 
 test "a command with a quote that's never closed is unknown" {
-  line = each(`ExecStart="/ok`, "ExecStart=/ok it's", "ExecStart=/ok ; '")
+  line = each(`ExecStart="/ok`, "ExecStart=/ok it's", "ExecStart=sh /gone '", "ExecStart=/ok ; '")
   expect prediction([line]).stop == unknown(:unit_syntax, "/unit")
 }
 

@@ -911,3 +911,198 @@ test "a file that's marked - may be missing, or filled at boot" with scenarios {
     expect run_command("stage --boot").exit_code == exit_code
   })
 }
+
+test "a service needs its script as well as its interpreter" with scenarios {
+  scenarios.run(main, autostart: false, () => {
+    write_file("kiosk{etc}/default.target", "[Unit]\nWants=kiosk.service\n")
+    write_file(
+      "kiosk{etc}/kiosk.service",
+      "[Service]\nExecStart=/bin/bash /home/kiosk/start.sh --full\n",
+    )
+    expect run_command("kiosk --boot") == CommandResult {
+      exit_code: 1,
+      stdout: """
+        1 script: 0 will start, 1 won't.
+
+        == Repairs, by how many scripts each brings back alone ==
+        0  put a working program at /bin/bash
+             is one of several repairs for 1 script
+        0  restore the file /home/kiosk/start.sh
+             is one of several repairs for 1 script
+
+        == Missing file (1) ==
+        kiosk.service
+            /etc/systemd/system/kiosk.service line 2 starts /bin/bash
+            FAILS: /bin/bash doesn't exist
+            NEEDS: put a working program at /bin/bash; restore the file /home/kiosk/start.sh
+
+        """,
+    }
+  })
+}
+
+test "a script is the first argument, past any -u, if that's an absolute path" with scenarios {
+  scenarios.run(main, autostart: false, () => {
+    write_file(
+      "kiosk{etc}/default.target",
+      "[Unit]\nWants=a.service b.service c.service d.service\n",
+    )
+    write_file("kiosk{etc}/a.service", "[Service]\nExecStart=/usr/bin/python3.11 -u /opt/app.py\n")
+    write_file(
+      "kiosk{etc}/b.service",
+      "[Service]\nExecStart=/usr/bin/python3.11 -m slides /opt/gone\n",
+    )
+    write_file(
+      "kiosk{etc}/c.service",
+      "[Service]\nExecStart=/usr/bin/python3.11 -u \"/opt/old app.py\"\n",
+    )
+    write_file("kiosk{etc}/d.service", "[Service]\nExecStart=/usr/bin/python3.11 gone.py\n")
+    write_file("kiosk/opt/app.py", "print(1)\r\n")
+    expect run_command("kiosk --boot") == CommandResult {
+      exit_code: 1,
+      stdout: """
+        4 scripts: 0 will start, 4 won't.
+
+        == Repairs, by how many scripts each brings back alone ==
+        3  put a working program at /usr/bin/python3.11
+             brings back a.service
+             brings back b.service
+             brings back d.service
+             is one of several repairs for 1 script
+        0  restore the file /opt/old app.py
+             is one of several repairs for 1 script
+
+        == Missing file (4) ==
+        a.service
+            /etc/systemd/system/a.service line 2 starts /usr/bin/python3.11
+            FAILS: /usr/bin/python3.11 doesn't exist
+            NEEDS: put a working program at /usr/bin/python3.11
+        b.service
+            /etc/systemd/system/b.service line 2 starts /usr/bin/python3.11
+            FAILS: /usr/bin/python3.11 doesn't exist
+            NEEDS: put a working program at /usr/bin/python3.11
+        c.service
+            /etc/systemd/system/c.service line 2 starts /usr/bin/python3.11
+            FAILS: /usr/bin/python3.11 doesn't exist
+            NEEDS: put a working program at /usr/bin/python3.11; restore the file /opt/old app.py
+        d.service
+            /etc/systemd/system/d.service line 2 starts /usr/bin/python3.11
+            FAILS: /usr/bin/python3.11 doesn't exist
+            NEEDS: put a working program at /usr/bin/python3.11
+
+        """,
+    }
+  })
+}
+
+test "only a judged command that's an interpreter has a script" with scenarios {
+  scenarios.run(main, autostart: false, () => {
+    write_file("kiosk{etc}/default.target", "[Unit]\nWants=kiosk.service\n")
+    write_file(
+      "kiosk{etc}/kiosk.service",
+      """
+        [Service]
+        ExecStartPre=-/bin/sh /opt/optional.sh
+        ExecStart=/opt/python-viewer /opt/gone.pdf
+        ExecStop=/bin/sh /opt/stop.sh
+        """,
+    )
+    expect run_command("kiosk --boot") == CommandResult {
+      exit_code: 1,
+      stdout: """
+        1 script: 0 will start, 1 won't.
+
+        == Repairs, by how many scripts each brings back alone ==
+        1  put a working program at /opt/python-viewer
+             brings back kiosk.service
+
+        == Missing file (1) ==
+        kiosk.service
+            /etc/systemd/system/kiosk.service line 3 starts /opt/python-viewer
+            FAILS: /opt/python-viewer doesn't exist
+            NEEDS: put a working program at /opt/python-viewer
+
+        """,
+    }
+  })
+}
+
+test "a script has to be a file, but needs no execute bit or line" with scenarios {
+  with_services([("kiosk.service", "ExecStart=/bin/bash /home/kiosk/start.sh")], () => {
+    add_executable("stage/bin/bash", elf_bytes())
+    expect run_command("stage --boot") == CommandResult {
+      exit_code: 1,
+      stdout: """
+        1 script: 0 will start, 1 won't.
+
+        == Repairs, by how many scripts each brings back alone ==
+        1  restore the file /home/kiosk/start.sh
+             brings back kiosk.service
+
+        == Missing file (1) ==
+        kiosk.service
+            /etc/systemd/system/kiosk.service line 2 starts /bin/bash
+            /bin/bash is a program
+            /bin/bash is given /home/kiosk/start.sh
+            FAILS: /home/kiosk/start.sh doesn't exist
+            NEEDS: restore the file /home/kiosk/start.sh
+
+        """,
+    }
+
+    write_file("stage/home/kiosk/start.sh", "echo hi\n")
+    expect run_command("stage --boot").exit_code == 0
+
+    io.remove("stage/home/kiosk/start.sh")
+    io.make_folders("stage/home/kiosk/start.sh")
+    result = run_command("stage --boot")
+    expect result.exit_code == 3
+    expect result.stdout.ends_with("UNKNOWN: /home/kiosk/start.sh isn't a regular file\n")
+  })
+}
+
+test "one restored file brings back each service whose script leads there" with scenarios {
+  services: List<(Str, Str)> = [
+    ("a.service", "ExecStart=/usr/bin/env MODE=1 node /opt/app.js"),
+    ("b.service", "ExecStart=node /opt/v2/app.js"),
+  ]
+  with_services(services, () => {
+    add_executable("stage/usr/bin/node", elf_bytes())
+    add_link("/opt/app.js", "v2/app.js")
+    expect run_command("stage --boot --path /usr/bin") == CommandResult {
+      exit_code: 1,
+      stdout: """
+        2 scripts: 0 will start, 2 won't.
+
+        == Repairs, by how many scripts each brings back alone ==
+        2  restore the file /opt/v2/app.js
+             brings back a.service
+             brings back b.service
+
+        == Missing file (1) ==
+        b.service
+            /etc/systemd/system/b.service line 2 starts node
+            /usr/bin/node is a program
+            node is given /opt/v2/app.js
+            FAILS: /opt/v2/app.js doesn't exist
+            NEEDS: restore the file /opt/v2/app.js
+
+        == Broken link (1) ==
+        a.service
+            /etc/systemd/system/a.service line 2 starts /usr/bin/env
+            /usr/bin/env is a program
+            env looks for "node" in /usr/bin
+            env tries /usr/bin/node
+            /usr/bin/node is a program
+            node is given /opt/app.js
+            /opt/app.js is a link to v2/app.js
+            FAILS: /opt/v2/app.js doesn't exist
+            NEEDS: restore the file /opt/v2/app.js
+
+        """,
+    }
+
+    write_file("stage{etc}/b.service", "[Service]\nExecStart=node /opt/%i/app.js\n")
+    expect run_command("stage --boot").stdout.contains("== Can't tell (1) ==\nb.service\n")
+  })
+}

@@ -2,7 +2,7 @@ import ./boot { Boot }
 import ./chain
 import ./command { OwnPath }
 import ./repair { Action, repair_of }
-import ./service { Service }
+import ./service { RequiredFile, Service }
 import ./stage { Entry, File }
 import ./staging { library, link, program, program_needing, script, stage_of, without_execute_bit }
 
@@ -126,6 +126,28 @@ test "a repair is credited with a service only if all of its commands then start
   expect ranked[0].revived[0].name() == "/a"
 }
 
+fn service_of(lines: [Text], files: [Text] = [], own_path: OwnPath = :unset) -> Service {
+  required = files.map(path => RequiredFile { origin: staging.origin, path })
+  Service { name: lines[0], plan: :run(required, lines.map(staging.command_of), own_path) }
+}
+
+fn survey_of(units: [Service]) -> survey.Survey {
+  staged = stage_of([("/sh", program()), ("/etc/1", script("#!\n"))])
+  survey.take_survey(staged, [], "", Boot { services: units })
+}
+
+test "restoring a file is the largest job" {
+  ranked = survey_of([service_of(["/sh /a"]), service_of(["/etc/1"])]).credits
+  expect ranked.map(credit => credit.repair.action) == [:rewrite_line, :restore_file]
+}
+
+test "a program will do for a given file, but a restored file won't do for a command" {
+  result = survey_of([service_of(["/sh /a"]), service_of(["/a"], files: ["/a"])])
+  expect result.findings[1].needs == [Repair { action: :put_program, path: "/a" }]
+  expect result.credits.map(credit => (credit.repair.action, credit.revived.size))
+    == [(:put_program, 2), (:restore_file, 1)]
+}
+
 // The rest tests random stages, with so few names that chains often meet.
 table Spot  | path: Str {
   one       | "/etc/1"
@@ -171,7 +193,7 @@ fn needed_as(need: Need) -> Text {
 }
 
 fn random_stage(things: [(Spot, Thing, Bool)]) -> Stage {
-  var entries: List<(Str, Entry)> = [("/etc", :folder), ("/env", program())]
+  var entries: List<(Str, Entry)> = [("/etc", :folder), ("/env", program()), ("/sh", program())]
   for (spot, thing, lacks_bit) in things {
     entry = match thing {
       :script(name) => script("#!{spelled(name)}\n")
@@ -195,18 +217,16 @@ fn random_stage(things: [(Spot, Thing, Bool)]) -> Stage {
   stage_of(entries)
 }
 
-// Each service's commands meet the spots by another route.
+// Each service's commands and files meet the spots by another route.
 fn services() -> List<Service> {
-  plans: List<([Text], OwnPath)> = [
-    (["/etc/1", "/etc/2"], :unset),
-    (["py"], :unset),
-    (["/env py", "/etc/3"], :set("/b:$PATH")),
+  [
+    service_of(["/etc/1", "/etc/2"]),
+    service_of(["py"]),
+    service_of(["/env py", "/etc/3"], own_path: :set("/b:$PATH")),
+    service_of(["/sh /a/py"]),
+    service_of(["/env /sh /b/../etc/1"], files: ["/etc/2"]),
+    service_of(["/env"], files: ["/a/py/new"]),
   ]
-
-  plans.map(((lines, own_path)) => Service {
-    name: lines[0],
-    plan: :run([], lines.map(staging.command_of), own_path),
-  })
 }
 
 test "credits match trying every repair on every script" (things: List<(Spot, Thing, Bool)>) {

@@ -3,7 +3,8 @@
 
 The model works from the settings that were drawn, and never reads a unit's text. Each service's
 commands are really started, with its own PATH, in a copy of the system that has its own location in
-front of every absolute path. Then each ranked repair is really made, to see which come back.
+front of every absolute path. A real shell opens their scripts. Then each ranked repair is really
+made, to see which come back.
 
 Usage: boot.py [number of systems]
 """
@@ -11,7 +12,7 @@ import collections, os, random, re, shutil, subprocess, sys
 from host import RUNTIME
 
 LIVE = os.path.abspath("live")
-TRUE, ENV = (open(shutil.which(name), "rb").read() for name in ("true", "env"))
+TRUE, ENV, SH = (open(shutil.which(name), "rb").read() for name in ("true", "env", "sh"))
 FOLDERS = ["/etc/systemd/system", "/usr/local/lib/systemd/system", "/usr/lib/systemd/system"]
 TARGETS = ["default.target", "more.target"]
 SERVICES = ["a.service", "b.service", "c.service"]
@@ -19,23 +20,32 @@ PULLED = TARGETS + SERVICES + ["t@1.service", "t@2.service"]
 NAMES = TARGETS + SERVICES + ["t@.service", "t@1.service"]
 KEYS = ["ExecCondition", "ExecStartPre", "ExecStart", "ExecStartPost"]
 ENVIRONMENT_FILES = {"/etc/one": "~/c", "/etc/two": "~/b:~/c"}
+GIVEN = ["/opt/one", "/opt/two", "/opt/v2/one"]
 
-# In a path, ~ stands for the root. Files map each path to (contents, mode), and units map each path
-# to a list of settings, or to a link's target.
+# In a path, ~ stands for the root. Files map each path to (contents, mode), where a link has no
+# mode. Units map each path to a list of settings, or to a link's target.
 
 
 def random_files(rng):
     files = {"/env": (ENV, 0o755), "/true": (TRUE, 0o755)}
+    files.update({path: (f'A=1\nPATH="{value}"\n', 0o644) for path, value in ENVIRONMENT_FILES.items()})
     for path in ["/a/py", "/b/py", "/c/py", "/a/show", "/b/show", "/app"]:
         lines = ["#!~/true\n", "#!~/gone\n", "#!~/true\r\n"] + ["#!~/env py\n"] * (0 if "py" in path else 3)
         if rng.random() < 0.7:
             files[path] = (rng.choice([TRUE, TRUE] + lines), rng.choice([0o755] * 4 + [0o644]))
+    for path in ["/a/sh", "/c/sh"]:
+        if rng.random() < 0.9:
+            files[path] = (SH, rng.choice([0o755] * 8 + [0o644]))
+    for path in GIVEN:
+        if rng.random() < 0.75:
+            files[path] = rng.choice([("A=1\n", 0o644)] * 4 + [(link, None) for link in ("one", "v2/one", ".")])
     return files
 
 
 def random_settings(rng, is_file):
     def command():
         words = ["~/app", "show -x", "~/true", "~/true", "~/env py", "~/env A=1 show", "~/env PATH=~/c ~/app"]
+        words += [f"{start} ~{rng.choice(GIVEN)} ~/gone" for start in ("sh", "~/a/sh -u", "~/env A=1 sh", "~/true")]
         return rng.choice(["", "", "-", "+", "!!"]) + rng.choice(words)
 
     return [("ExecStart", command())] * is_file + [rng.choice([
@@ -43,6 +53,7 @@ def random_settings(rng, is_file):
         (rng.choice(KEYS), rng.choice([command()] * 3 + [""])),
         ("Environment", rng.choice(["PATH=~/c", "A=1 PATH=~/b:~/a", "A=1", ""])),
         ("EnvironmentFile", rng.choice(["/etc/one", "-/etc/two", "-/etc/gone", ""])),
+        ("EnvironmentFile", rng.choice(["", "", "-"]) + rng.choice(GIVEN + ["gone", "/dev/null"])),
     ]) for _ in range(rng.randrange(4))]
 
 
@@ -135,6 +146,18 @@ def command_starts(line, path):
         return False
 
 
+def file_verdict(path):
+    return "Will start" if os.path.isfile(path) else "Can't tell" if os.path.exists(path) else "Doomed"
+
+
+def command_verdict(line, path):
+    # Shells differ on a script that's a folder, so this only asks whether the shell starts.
+    given = re.search(r"sh (-u )?~(\S+)", line)
+    if given and file_verdict(LIVE + given[2]) == "Can't tell":
+        return "Can't tell" if command_starts(line[:given.start()] + "sh -c :", path) else "Doomed"
+    return "Will start" if command_starts(line, path) else "Doomed"
+
+
 def verdict(settings):
     if settings is None:
         return "Missing unit"
@@ -143,7 +166,10 @@ def verdict(settings):
     paths = ["~/a:~/b"] + re.findall(r"PATH=(\S+)", " ".join(in_force(settings, "Environment")))
     paths += filter(None, (ENVIRONMENT_FILES.get(file.lstrip("-")) for file in in_force(settings, "EnvironmentFile")))
     lines = [line for key in KEYS for line in in_force(settings, key) if key == "ExecStart" or line[0] != "-"]
-    return "Will start" if all(command_starts(line, paths[-1]) for line in lines) else "Doomed"
+    verdicts = [command_verdict(line, paths[-1]) for line in lines]
+    verdicts += [file_verdict(LIVE + file) for file in in_force(settings, "EnvironmentFile")
+                 if file.startswith("/") and file != "/dev/null"]
+    return min(verdicts, key=["Doomed", "Can't tell", "Will start"].index)
 
 
 def build(top, root, files):
@@ -161,7 +187,9 @@ def build(top, root, files):
 def after_repair(files, words):
     path = re.search(r"/\S*", words).group()
     contents, mode = files.get(path, (None, None))
-    return {**files, path: (TRUE, 0o755) if words.startswith("put ") else (contents, 0o755)
+    if words.startswith("restore "):
+        return {**files, path: ("", 0o644)}
+    return {**files, path: (SH if path.endswith("/sh") else TRUE, 0o755) if words.startswith("put ") else (contents, 0o755)
             if words.startswith("make ") else (contents.replace("\r", ""), mode)}
 
 
@@ -171,7 +199,6 @@ def check(seed, tally):
     build("stage", "", {
         **files,
         **{path: (contents, 0o755) for path, contents in RUNTIME.items()},
-        **{path: (f'A=1\nPATH="{value}"\n', 0o644) for path, value in ENVIRONMENT_FILES.items()},
         **{path: (unit, None) if isinstance(unit, str) else (unit_text(rng, unit), 0o644)
            for path, unit in units.items()},
     })
@@ -207,5 +234,5 @@ tally = collections.Counter()
 for seed in range(int(sys.argv[1]) if len(sys.argv) > 1 else 150):
     check(seed, tally)
 print(dict(tally))
-for kind in ["Will start", "Doomed", "Can't tell", "Missing unit", "put", "make", "convert"]:
+for kind in ["Will start", "Doomed", "Can't tell", "Missing unit", "put", "make", "convert", "restore"]:
     assert tally[kind] > 0, f"no system had the case {kind}"

@@ -94,3 +94,20 @@ for n in range(10_000):
     if n % 2:
         put(stage, f"{units}/alias{n}.service.d/own.conf", b"[Service]\nExecStartPre=/opt/%d\n" % n, 0o644)
 expect(stage, "20,000 scripts: 10,000 will start, 10,000 won't.", "5000  put a working program at /usr/bin/python", ["--boot"])
+
+# Each service has an environment file and a script of its own, and half of each are missing.
+stage = new_stage("given")
+put(stage, f"{units}/default.target", b"[Unit]\n" + b"".join(b"Wants=s%d.service\n" % n for n in range(20_000)), 0o644)
+for n in range(20_000):
+    put(stage, f"{units}/s{n}.service", b"[Service]\nEnvironmentFile=/etc/%d.env\nExecStart=env sh /opt/%d\n" % (n, n), 0o644)
+    if n % 2:
+        put(stage, f"/etc/{n}.env", b"A=1\n", 0o644)
+    if n % 4 < 2:
+        put(stage, f"/opt/{n}", b"", 0o644)
+expect(stage, "20,000 scripts: 5,000 will start, 15,000 won't.", "1  restore the file /etc/0.env", ["--boot"])
+
+stage = new_stage("needy")
+put(stage, f"{units}/default.target", b"[Unit]\nWants=a.service\n", 0o644)
+put(stage, f"{units}/a.service", b"[Service]\n" + b"".join(
+    b"EnvironmentFile=/etc/%d.env\nExecStart=sh /opt/%d\n" % (n, n) for n in range(50)), 0o644)
+expect(stage, "1 script: 0 will start, 1 won't.", "0  restore the file /etc/0.env", ["--boot"])

@@ -65,7 +65,11 @@ fn without_guess(take prediction: Prediction, own_path: OwnPath) -> Prediction {
 
 // Goes on from an interpreter to its script. A missing one dooms the command even if the
 // interpreter is unknown.
-fn with_script(stage: Stage, take prediction: Prediction, call: Call) -> Prediction {
+fn with_script(stage: Stage, prediction: Prediction, call: Call) -> Prediction {
+  claim (result.stop is none) == (prediction.stop is none and is_given_its_script(stage, call))
+  claim if prediction.stop is not none and is_given_its_script(stage, call) { result == prediction }
+  claim if are_true(stage, prediction.chain.steps) { are_true(stage, result.chain.steps) }
+
   if prediction.stop is some(:doomed(_)) { return prediction }
   script = interpreter.script_in(call.word, call.words + call.later) else return prediction
 

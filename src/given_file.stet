@@ -1,12 +1,18 @@
 // Checks a file that a service is given: a script, or an environment file. Nothing executes it, so
 // it only has to be there.
-import ./chain { Chain, Obstacle, Step, Stop, stop_at, unknown }
+import ./chain { Chain, Obstacle, Step, Stop, are_true, stop_at, unknown }
 import ./command { has_placeholder }
+import ./linux_command { is_there, leads_nowhere }
 import ./lookup
 import ./stage { Stage }
 
 // Fails with a Stop.
 pub fn check(stage: Stage, path: Str, edit chain: Chain) {
+  claim succeeds == is_there(stage, path)
+  claim (fails :doomed(_)) == leads_nowhere(stage, path)
+  claim if are_true(stage, old chain.steps) { are_true(stage, chain.steps) }
+  claim terminates
+
   if has_placeholder(path) { fail unknown(:placeholder, path) }
 
   found = lookup.resolve(stage, path)

@@ -1,9 +1,20 @@
 // Finds the script that a command's words give to a well-known interpreter.
+import ./linux_command { is_script_at, names_interpreter }
 import ./stage { name_of }
 
 const version_characters = ascii_set("0123456789.")
 
 pub fn script_in(word: Str, arguments: [Text]) -> Text? {
+  claim every at in 0..arguments.size {
+    if is_script_at(word, arguments, at) { result == arguments[at] }
+  }
+
+  claim if result is some(script) {
+    any at in 0..arguments.size {
+      is_script_at(word, arguments, at) and arguments[at] == script
+    }
+  }
+
   if not is_interpreter(word) { return none }
   first = try arguments.first_where(argument => argument != "-u")
   if first.starts_with("/") { first } else { none }
@@ -11,6 +22,8 @@ pub fn script_in(word: Str, arguments: [Text]) -> Text? {
 
 // This goes by the word as it's written, wherever that leads.
 fn is_interpreter(word: Str) -> Bool {
+  claim result == names_interpreter(word)
+
   name = name_of(word)
   name is "sh" | "bash" | "dash" | "perl" | "node"
     or name.starts_with("python") and name.skip("python".size, version_characters) == name.size

@@ -116,3 +116,7 @@ pub spec fn is_there(stage: Stage, path: [u8]) -> Bool {
     and resolved(stage, path).end is :found(at)
     and entry_at(stage, at) is some(:file(_))
 }
+
+pub spec fn leads_nowhere(stage: Stage, path: [u8]) -> Bool {
+  not is_expanded(path) and resolved(stage, path).end is :failed(error) and error != :unseen
+}

@@ -5,7 +5,7 @@ import ./command { Command, OwnPath, has_placeholder }
 import ./environment_file
 import ./given_file
 import ./launch { Prediction }
-import ./linux_command { is_there }
+import ./linux_command { is_there, leads_nowhere }
 import ./reading
 import ./stage { Stage }
 import ./unit_file { Origin, Setting, Word }
@@ -29,6 +29,15 @@ pub fn unknown_plan(doubt: Doubt) -> Plan { :stopped(Chain {}, :unknown(doubt)) 
 
 // `settings` are those of the unit's file, and then those of its drop-ins.
 pub fn plan_of(stage: Stage, name: Str, settings: [Setting], read: fn(Str) -> Text?) -> Plan {
+  // No environment file that systemd would insist on is left out.
+  claim if result is :run(files, _, _) {
+    every at, setting in settings {
+      if is_insisted_on(settings, at) {
+        any file in files { file.path == setting.value }
+      }
+    }
+  }
+
   if ["RootDirectory", "RootImage"].any(key => not in_force(settings, key).is_empty()) {
     return unknown_plan(Doubt { reason: :own_root, subject: name })
   }
@@ -41,10 +50,36 @@ pub fn plan_of(stage: Stage, name: Str, settings: [Setting], read: fn(Str) -> Te
   :run(required_files(settings), commands, own_path(stage, settings, read))
 }
 
+spec fn is_insisted_on(settings: [Setting], at: Int) -> Bool {
+  stands(settings, "EnvironmentFile", at)
+    and settings[at].value.starts_with("/")
+    and settings[at].value != "/dev/null"
+}
+
+// The setting has this key, and neither it nor a later one is empty.
+spec fn stands(settings: [Setting], key: [u8], at: Int) -> Bool {
+  0 <= at < settings.size
+    and settings[at].section == "Service"
+    and settings[at].key == key
+    and every later in at..settings.size {
+      settings[later].section != "Service"
+        or settings[later].key != key
+        or settings[later].value != ""
+    }
+}
+
 // An empty value clears the ones before it.
 fn in_force(settings: [Setting], key: Str) -> List<Setting> {
+  claim every at, setting in settings {
+    if stands(settings, key, at) { result.has(setting) }
+  }
+
   var kept = List<Setting>()
-  for setting in settings {
+  for done, setting in settings {
+    invariant every at in 0..done {
+      if stands(settings, key, at) { kept.has(settings[at]) }
+    }
+
     if setting.section != "Service" or setting.key != key { continue }
     if setting.value.is_empty() { kept.clear() } else { kept.push(setting) }
   }
@@ -131,10 +166,9 @@ pub fn predict(stage: Stage, search_path: Str, service: Service) -> Prediction {
   // One doomed file or command dooms it, whatever the others are.
   claim if service.plan is :run(files, commands, own_path) {
     (result.stop is some(:doomed(_)))
-      == ((any file in files { predict_file(stage, file).stop is some(:doomed(_)) })
-        or any each in commands {
-          command.predict(stage, search_path, own_path, each).stop is some(:doomed(_))
-        })
+      == ((any file in files { is_missing(stage, file) }) or any each in commands {
+        command.predict(stage, search_path, own_path, each).stop is some(:doomed(_))
+      })
   }
 
   claim if service.plan is :run(_, _, _) { are_true(stage, result.chain.steps) }
@@ -152,6 +186,10 @@ pub spec fn starts(stage: Stage, search_path: Str, service: Service) -> Bool {
   service.plan is :run(files, commands, own_path)
     and (every file in files { is_there(stage, file.path) and not has_wildcard(file.path) })
     and every each in commands { command.starts(stage, search_path, own_path, each) }
+}
+
+spec fn is_missing(stage: Stage, file: RequiredFile) -> Bool {
+  leads_nowhere(stage, file.path) and not has_wildcard(file.path)
 }
 
 // A file that's there is left out of the chain, as a loader that works is.

@@ -5,6 +5,7 @@ import ./chain { Cause }
 import ./command
 import ./job { Job, predict, starts }
 import ./launch { Prediction }
+import ./linux_command { is_there }
 import ./linux_start
 import ./ranking { Credit }
 import ./remedy
@@ -48,21 +49,21 @@ pub fn take_survey(stage: Stage, places: [Text], search_path: Str, boot: Boot = 
     }
   }
 
-  // No service goes unjudged, and each is said to start only if all of its commands would.
+  // No service goes unjudged, and each is said to start only if it has all that it needs.
   claim every unit in boot.services {
     any finding in result.findings {
       finding.job is :service(judged)
         and judged == unit
-        and (finding.prediction.stop is not none or all_commands_start(stage, search_path, unit))
+        and (finding.prediction.stop is not none or has_all_it_needs(stage, search_path, unit))
     }
   }
 
-  // A repair is credited with a service only if all of its commands would start after it.
+  // A repair is credited with a service only if that then has all that it needs.
   claim every credit in result.credits {
     every job in credit.revived {
       if job is :service(unit) {
         remedy.starts_after(stage, search_path, job, [credit.repair])
-          and all_commands_start(with_repairs(stage, [credit.repair]), search_path, unit)
+          and has_all_it_needs(with_repairs(stage, [credit.repair]), search_path, unit)
       }
     }
   }
@@ -135,8 +136,10 @@ fn joined(first: [Text], second: [Text]) -> List<Text> {
   first + second.filter(path => not known.has(path))
 }
 
-spec fn all_commands_start(stage: Stage, search_path: Str, unit: Service) -> Bool {
-  unit.plan is :run(_, commands, own_path)
+// Its environment files are there, and each of its commands would start, with its script.
+spec fn has_all_it_needs(stage: Stage, search_path: Str, unit: Service) -> Bool {
+  unit.plan is :run(files, commands, own_path)
+    and (every file in files { is_there(stage, file.path) })
     and every each in commands { command.would_start(stage, search_path, own_path, each) }
 }
 

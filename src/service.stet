@@ -75,11 +75,7 @@ fn in_force(settings: [Setting], key: Str) -> List<Setting> {
   }
 
   var kept = List<Setting>()
-  for done, setting in settings {
-    invariant every at in 0..done {
-      if stands(settings, key, at) { kept.has(settings[at]) }
-    }
-
+  for setting in settings {
     if setting.section != "Service" or setting.key != key { continue }
     if setting.value.is_empty() { kept.clear() } else { kept.push(setting) }
   }

@@ -108,16 +108,40 @@ kiosk.service
     NEEDS: put a working program at /opt/calibrate; put a working program at /opt/start
 ```
 
-The chain is that of the first doomed command, or else the first unknown one, and NEEDS covers them
-all. A service is unknown if it has no ExecStart=, if it has RootDirectory= or RootImage=, or if its
-answer rests on a `%`, a `$`, or something unreadable or filled at boot. It's a "Missing unit" if its
-entry is a broken link, or if it has none and more than a Wants= names it.
+A service needs two kinds of file too:
 
-**These aren't looked at:** a command's other arguments, conditions, User=, WorkingDirectory=,
-timers, sockets and users' own units. So a service that only a timer or a socket starts isn't
-judged, and one that a Condition...= line would skip is. Nor are any settings that aren't named
-above, such as Type=, BindsTo= and ExecSearchPath=, units that generators write at boot, or drop-ins
-that are shared by a kind or a prefix, as in `service.d`.
+- **Its script.** A command's first word, or env's command, is an interpreter if its last part is
+  `sh`, `bash`, `dash`, `perl`, `node`, or `python` with any digits and dots after it. If its first
+  argument, past any `-u`, begins with `/`, that's its script, which is checked after it. A script
+  needs no execute bit or `#!` line.
+- **Its environment files,** which are checked in order, before any command. An EnvironmentFile=
+  has to be there unless it's marked `-`, is relative or is /dev/null.
+
+If such a path leads nowhere, the service is doomed, and the repair names where the links lead. If
+it leads to anything but a file, or the stage can't settle it, the service is unknown, unless
+something else dooms it.
+
+```text
+== Missing file (1) ==
+kiosk.service
+    /etc/systemd/system/kiosk.service line 2 starts /bin/bash
+    /bin/bash is a program
+    /bin/bash is given /home/kiosk/start.sh
+    FAILS: /home/kiosk/start.sh doesn't exist
+    NEEDS: restore the file /home/kiosk/start.sh
+```
+
+The chain is that of the first doomed file or command, or else the first unknown one, and NEEDS
+covers them all. A service is unknown if it has no ExecStart=, if it has RootDirectory= or
+RootImage=, or if its answer rests on a `%`, a `$`, or something unreadable or filled at boot. It's
+a "Missing unit" if its entry is a broken link, or if it has none and more than a Wants= names it.
+
+**These aren't looked at:** a command's other arguments, such as a script with a relative path or
+one after an option like `-e`. Nor are conditions, User=, WorkingDirectory=, timers, sockets and
+users' own units. So a service that only a timer or a socket starts isn't judged, and one that a
+Condition...= line would skip is. The same goes for any settings that aren't named above, such as
+Type=, BindsTo= and ExecSearchPath=, units that generators write at boot, and drop-ins that are
+shared by a kind or a prefix, as in `service.d`.
 
 ## What's proved
 
@@ -158,14 +182,18 @@ that NOTES.md says isn't followed as no start.
 - **Services.** A service is said to start only if each of its commands would, with the PATH that
   was read for it. It's doomed if any one of them is. A command that would start is said to, unless
   env searched a PATH that's unknown or has a `%` or a `$`.
+- **Given files.** A command counts as starting only if its script, by the rule above, leads to a
+  file in the stage. A service is said to start only if the same goes for each EnvironmentFile=
+  that was read for it, begins with `/`, isn't /dev/null and wasn't cleared. It's doomed if one of
+  those leads nowhere, and has no `%`, `$` or wildcard.
 - **Units.** The search for units doesn't stop until it has each one that was found to be pulled in.
   Each service among them is judged, once, unless it was found to be masked, or absent and named
   only by Wants=. Finding a unit's file and what it pulls in is only tested.
 - **The outcome** is the all-clear just when at least one script is found, every one starts, and
   nothing is listed as broken or unreadable. It's "some won't" just when one is doomed.
-- **NEEDS.** Here and below, a service counts as a script, which starts if all of its commands do.
-  A script would start after the repairs that it needs, and not if any one is left out.
-  If the repair of its reported obstacle is enough, that's the list.
+- **NEEDS.** Here and below, a service counts as a script, which starts if all of its commands do
+  and its environment files are there. A script would start after the repairs that it needs, and not
+  if any one is left out. If the repair of its reported obstacle is enough, that's the list.
 - **Credit.** A repair is credited with a script only if that's predicted to fail now, and to start
   after this repair alone. BUT STOPS names only scripts that start now and wouldn't after it. Each
   prediction notes the paths that it looked at, and neither list misses a script that noted the
@@ -199,8 +227,11 @@ that NOTES.md says isn't followed as no start.
 - Whether env's search gets as far as a folder with a `%` or a `$`, which the model takes from the
   code. Whether a command that wouldn't start is doomed or unknown, which command is shown, and that
   its chain is whole.
+- That a missing script makes its service doomed and not just unknown, and that an environment file
+  that's marked `-`, relative or /dev/null is skipped. The heading, the chain and the repair for
+  either kind of file. test/boot.py has a real shell open the scripts.
 - The report's text, that it shows each doomed script once, and the exit codes.
-- Size: test/large.py surveys 40,000 scripts, and a boot of 20,000 services. Each takes about two
+- Size: test/large.py surveys 40,000 scripts, and boots of 20,000 services. Each takes about two
   seconds.
 
 ## What it doesn't check

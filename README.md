@@ -136,12 +136,12 @@ covers them all. A service is unknown if it has no ExecStart=, if it has RootDir
 RootImage=, or if its answer rests on a `%`, a `$`, or something unreadable or filled at boot. It's
 a "Missing unit" if its entry is a broken link, or if it has none and more than a Wants= names it.
 
-**These aren't looked at:** a command's other arguments, such as a script with a relative path or
-one after an option like `-e`. Nor are conditions, User=, WorkingDirectory=, timers, sockets and
-users' own units. So a service that only a timer or a socket starts isn't judged, and one that a
-Condition...= line would skip is. The same goes for any settings that aren't named above, such as
-Type=, BindsTo= and ExecSearchPath=, units that generators write at boot, and drop-ins that are
-shared by a kind or a prefix, as in `service.d`.
+**These aren't looked at:** a command's other arguments, relative paths among them. So the script of
+`bash start.sh` or `bash -e /start.sh` may be missing unnoticed. Nor are conditions, User=,
+WorkingDirectory=, timers, sockets and users' own units. So a service that only a timer or a socket
+starts isn't judged, and one that a Condition...= line would skip is. Nor are any settings that
+aren't named above, such as Type=, BindsTo= and ExecSearchPath=, units that generators write at
+boot, or drop-ins that are shared by a kind or a prefix, as in `service.d`.
 
 ## What's proved
 

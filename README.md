@@ -149,6 +149,11 @@ The claims compare the survey with a plain model of Linux, in src/linux_*.stet. 
 "does in that model". The model knows nothing but the stage as it was scanned, and it counts a start
 that NOTES.md says isn't followed as no start.
 
+With `--boot`, the proofs take a service's commands, PATH and settings as they were read. Reading
+them from its unit and drop-ins, and passing them on to be judged, is only tested. Whether the units
+that it requires will start is no part of its answer. A service with no ExecStart=, with a root of
+its own or with unreadable settings is unknown, even if a command or a file is missing.
+
 - The survey runs no program, writes no file and reads only below `STAGE`. The build and the runtime
   enforce that. All that comes after the scan works on a copy in memory, except that `--boot` then
   reads the text of its units and environment files.
@@ -170,8 +175,8 @@ that NOTES.md says isn't followed as no start.
   what's blamed, is only tested.
 - **Chains.** A chain has the links, scripts and programs that the start would pass, in order, and
   no others. It leaves out a loader or libraries that work, and folders of the search path that lack
-  the command. What it says of each link and line is so in the stage. For a circle, only that last
-  part is proved, and the same goes for a command's chain.
+  the command. What it says of each link and `#!` line is so in the stage. For a circle, or for a
+  service's commands and files, only that last sentence is proved.
 - **Circles.** Every prediction ends, even in a circle through `env`, and a script that's doomed by
   a circle wouldn't start.
 - **Finding scripts.** No file with a `#!` in its first 256 bytes, behind nothing but a UTF-8
@@ -179,27 +184,29 @@ that NOTES.md says isn't followed as no start.
   once, as is each script that a link there leads to, and each place that isn't a folder. A folder
   that a link there leads to counts as a place too. Nothing else is judged. Broken links and
   unreadable files there are listed.
-- **Services.** A service is said to start only if each of its commands would, with the PATH that
-  was read for it. It's doomed if any one of them is. A command that would start is said to, unless
-  env searched a PATH that's unknown or has a `%` or a `$`.
-- **Given files.** A command counts as starting only if its script, by the rule above, leads to a
-  file in the stage. A service is said to start only if the same goes for each EnvironmentFile=
-  that was read for it, begins with `/`, isn't /dev/null and wasn't cleared. It's doomed if one of
-  those leads nowhere, and has no `%`, `$` or wildcard.
+- **Services.** A service is said to start only if each of its commands would. It's doomed if any
+  one of them is. A command that would start is said to, unless env searched a PATH that's unknown
+  or has a `%` or a `$`.
+- **Given files.** A service is said to start only if its scripts, and the environment files that it
+  must have, lead to files in the stage. That covers just the scripts that the rule above looks at.
+  It's doomed if such an environment file leads nowhere, and has no `%`, `$` or wildcard.
 - **Units.** The search for units doesn't stop until it has each one that was found to be pulled in.
   Each service among them is judged, once, unless it was found to be masked, or absent and named
   only by Wants=. Finding a unit's file and what it pulls in is only tested.
 - **The outcome** is the all-clear just when at least one script is found, every one starts, and
   nothing is listed as broken or unreadable. It's "some won't" just when one is doomed.
-- **NEEDS.** Here and below, a service counts as a script, which starts if all of its commands do
-  and its environment files are there. A script would start after the repairs that it needs, and not
-  if any one is left out. If the repair of its reported obstacle is enough, that's the list.
+- **NEEDS.** Here and below, a service counts as a script. A script would start after the repairs in
+  its NEEDS list, and not if any one is left out. If the repair of its reported obstacle is enough,
+  that's the list. A doomed script may have no list, as when it would still be unknown after its
+  repairs. A restored environment file is taken to set no PATH.
 - **Credit.** A repair is credited with a script only if that's predicted to fail now, and to start
   after this repair alone. BUT STOPS names only scripts that start now and wouldn't after it. Each
   prediction notes the paths that it looked at, and neither list misses a script that noted the
   repair's path. Every repair in a NEEDS list is ranked, once, and is credited with each script that
   needs nothing else.
-- **Order.** Repairs that are credited with more scripts come first, and no script counts twice.
+- **Order.** Repairs that are credited with more scripts come first, and no path or service counts
+  twice for a repair. But a missing script counts once for each place that's a link to it, so one
+  that's linked from all four rc folders counts as four.
 
 ## What's only tested
 
@@ -226,7 +233,7 @@ that NOTES.md says isn't followed as no start.
   really makes each ranked repair. Nothing is compared with systemd itself.
 - Whether env's search gets as far as a folder with a `%` or a `$`, which the model takes from the
   code. Whether a command that wouldn't start is doomed or unknown, which command is shown, and that
-  its chain is whole.
+  its chain is whole. The unit files and line numbers in a chain, and a "Missing unit" chain.
 - That a missing script makes its service doomed and not just unknown, and that an environment file
   that's marked `-`, relative or /dev/null is skipped. The heading, the chain and the repair for
   either kind of file. test/boot.py has a real shell open the scripts.

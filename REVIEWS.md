@@ -64,3 +64,76 @@ These give advice that's wrong or missing:
 - With `WorkingDirectory=/opt`, `env ./ok` is doomed though /opt/ok is there, and the repair is to
   put a program at /ok. `node /opt/app` is doomed though /opt/app.js is there.
 - A Rust file that begins `#![no_std]` is a doomed script, which needs a program at `/[no_std]`.
+
+## 2027-01-08, of 3272be5
+
+The code is as it was for the review above, so that one's bugs and gaps stand. I read it, and tried:
+- Unreadable files and folders: 14 paths on the way of a boot, in three modes each, without root's
+  right to read everything. None gave a wrong all-clear.
+- 13,000 surveys of a stage whose folders and files kept being replaced by pipes and by links to the
+  outside. None hung, left the stage or lost a script.
+- 625 of Debian 12's programs, with their real libraries. All are said to start.
+- About 30 small stages, and 6,000 random environment files. I compared their text with systemd 252,
+  offline, by `systemctl --root` and by calling its `config_parse_environ` and `load_env_file`.
+- A system with 100 snapshots inside it, each with its own libraries. Its 40,000 scripts take 13 s
+  and 1.7 GB, or 0.6 s and 90 MB with the snapshots' programs and libraries removed.
+
+Nothing was really booted.
+
+### Bugs
+
+Each is a false all-clear with `--boot`: "1 script: 1 will start, 0 won't.", and exit 0. NOTES.md's
+rule 10 rules that out. In each, default.target wants k.service, and both are in /etc/systemd/system.
+/opt/ok, /usr/bin/env and /opt/venv/bin/py are programs, and /opt/app begins `#!/usr/bin/env py`.
+
+**1. A unit that systemd refuses for its encoding is said to start.** One accent in a file that's
+saved as Latin-1 or Windows-1252 is enough. k.service is made by
+
+    printf '[Unit]\nDescription=Mus\351e\n[Service]\nExecStart=/opt/ok\n'
+
+- Right: no all-clear, as for a unit with a damaged `[Section]` line. systemd's message says that it's
+  "ignoring assignment", but it gives up on the file. With an `[Install]` section added, `systemctl
+  --root STAGE enable k.service` fails with "Invalid argument". It succeeds if the é is UTF-8, or if
+  the byte is in a comment.
+
+**2. A PATH that systemd throws away is trusted, if Environment= has a shell's escape.** k.service has
+`ExecStart=/opt/app`, and any one of these:
+
+    Environment=TITLE=Main\ Hall PATH=/opt/venv/bin
+    Environment=PATH=/opt/venv/bin:/opt/Main\ Hall/bin
+    Environment=PATH=/opt/venv/bin:\$PATH
+
+- Right: exit 1, under "Not on the search path", as the program says with no such line. For each,
+  systemd logs "Invalid syntax, ignoring" and sets nothing, so env won't find py. It does accept
+  `"TITLE=Main Hall" PATH=/opt/venv/bin`.
+
+**3. An environment file's PATH is continued over a Windows line ending, where systemd ends it.**
+k.service has `EnvironmentFile=/etc/k.env` and `ExecStart=/opt/app`, and /etc/k.env is made by
+
+    printf 'PATH=/usr/bin:\\\r\n/opt/venv/bin\r\n'
+
+- Right: exit 1, under "Not on the search path". systemd reads this as `PATH=/usr/bin:`, and joins
+  the lines only if they have Unix endings.
+
+### Gaps for the owner to decide
+
+I tried each of these. They follow the tickets or NOTES.md, or may depend on systemd's version.
+
+These get the all-clear:
+- `#!/bin/bash -euo pipefail`, `#!/bin/bash -e -u` and `#!/bin/bash # start`. Linux passes the words
+  as one, and the real bash quits before the script's first command. The same slip after env is caught.
+- An environment file that must be there, and has a Latin-1 value or is saved as UTF-16. systemd's
+  reader returns an error for the whole file.
+- A PATH line in an environment file that follows a comment such as `#OPTS=--kiosk \`. systemd 252
+  takes it for part of the comment.
+- A .wants entry that's a copy and not a link, as `cp -L` leaves it. systemctl calls that disabled.
+- An empty unit file with its ExecStart= in a drop-in. systemctl calls that masked.
+- `ExecStart=/usr/bin/nice /gone`, since only env is followed to its command.
+
+These give advice that misleads:
+- With a zero-width or no-break space after a path, as pasted from a web page, the report prints it
+  unescaped. It seems to say that /bin/bash doesn't exist, and to put a program there, though one is.
+- A script with three hard links counts as three, so its repair outranks one that mends two scripts.
+- `Requires=old.service` is a "Missing unit" though /etc/init.d/old is there to generate it from.
+- So is an alias that links into another unit folder than the one that has its target. systemctl
+  accepts that alias.

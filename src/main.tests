@@ -1106,3 +1106,100 @@ test "one restored file brings back each service whose script leads there" with 
     expect run_command("stage --boot").stdout.contains("== Can't tell (1) ==\nb.service\n")
   })
 }
+
+test "a shell that's given several words doesn't start" with scenarios {
+  line = "#!/bin/bash " + each("-euo pipefail", "-e -u", "# start")
+  with_stage([("/bin/bash", elf_bytes()), ("/etc/start", line + "\n")], () => {
+    expect run_command("stage /etc") == CommandResult {
+      exit_code: 1,
+      stdout: """
+        1 script: 0 will start, 1 won't.
+
+        == Repairs, by how many scripts each brings back alone ==
+        1  leave only the shell in the #! line of /etc/start
+             brings back /etc/start
+
+        == Several words for a shell (1) ==
+        /etc/start
+            /etc/start begins {line}
+            /bin/bash is a program
+            FAILS: /etc/start gives its shell several words, which Linux passes as one
+            NEEDS: leave only the shell in the #! line of /etc/start
+
+        """,
+    }
+  })
+}
+
+test "one word will do for a shell, and so will env -S" with scenarios {
+  line = each("#!/bin/bash -eu\n", "#!/bin/bash -eu \n", "#!/usr/bin/env -S bash -euo pipefail\n")
+  with_stage(
+    [("/bin/bash", elf_bytes()), ("/usr/bin/env", elf_bytes()), ("/etc/start", line)],
+    () => { expect run_command("stage /etc").exit_code == 0 },
+  )
+}
+
+test "several words for a shell and Windows line endings take a repair each" with scenarios {
+  with_stage([("/bin/bash", elf_bytes()), ("/etc/a", "#!/bin/bash -e -u\r\n")], () => {
+    expect run_command("stage /etc") == CommandResult {
+      exit_code: 1,
+      stdout: """
+        1 script: 0 will start, 1 won't.
+
+        == Repairs, by how many scripts each brings back alone ==
+        0  convert /etc/a to Unix line endings
+             is one of several repairs for 1 script
+        0  leave only the shell in the #! line of /etc/a
+             is one of several repairs for 1 script
+
+        == Carriage return (1) ==
+        /etc/a
+            /etc/a begins #!/bin/bash -e -u\\r
+            /bin/bash is a program
+            FAILS: /etc/a has a carriage return in its first line
+            NEEDS: convert /etc/a to Unix line endings; leave only the shell in the #! line of /etc/a
+
+        """,
+    }
+  })
+}
+
+test "a shell's own obstacles come before its words" with scenarios {
+  scenarios.run(main, autostart: false, () => {
+    write_file("kiosk/etc/a", "#!/bin/bash -euo pipefail\n")
+    write_file("kiosk/etc/b", "#!/bin/bash -eu \n")
+    write_file("kiosk/etc/c", "#!/usr/bin/perl -w -T\n")
+    expect run_command("kiosk /etc") == CommandResult {
+      exit_code: 1,
+      stdout: """
+        3 scripts: 0 will start, 3 won't.
+
+        == Repairs, by how many scripts each brings back alone ==
+        0  put a working program at /bin/bash
+             is one of several repairs for 2 scripts
+        0  make /etc/a executable
+             is one of several repairs for 1 script
+        0  make /etc/b executable
+             is one of several repairs for 1 script
+        0  make /etc/c executable
+             is one of several repairs for 1 script
+        0  leave only the shell in the #! line of /etc/a
+             is one of several repairs for 1 script
+        0  put a working program at /usr/bin/perl
+             is one of several repairs for 1 script
+
+        == Missing execute bit (3) ==
+        /etc/a
+            FAILS: /etc/a has no execute bit
+            NEEDS: make /etc/a executable; put a working program at /bin/bash; leave only the shell in the #! line of /etc/a
+        /etc/b
+            FAILS: /etc/b has no execute bit
+            NEEDS: make /etc/b executable; put a working program at /bin/bash
+        /etc/c
+            FAILS: /etc/c has no execute bit
+            NEEDS: make /etc/c executable; put a working program at /usr/bin/perl
+
+        """,
+    }
+  })
+}

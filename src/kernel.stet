@@ -18,7 +18,14 @@ import ./stage { File, Stage }
 const max_scripts = 5
 
 // A file on the way to the program. `called_as` is how it was spelled, and a script has a `line`.
-pub data Loaded { called_as: Text, path: Text, line: Line?, is_busybox: Bool }
+pub data Loaded {
+  called_as: Text,
+  path: Text,
+  line: Line?,
+  is_busybox: Bool,
+  // The last file isn't one if it's a script that a repair has rewritten.
+  is_program: Bool = false,
+}
 
 // Returns the scripts in order, and then the program. Fails with a Stop.
 pub fn execute(stage: Stage, name: Str, edit chain: Chain) -> List<Loaded> {
@@ -91,7 +98,7 @@ pub fn execute(stage: Stage, name: Str, edit chain: Chain) -> List<Loaded> {
         }
 
         libraries.check(stage, path, program, edit chain)
-        loaded.push(Loaded { called_as, path, line: none, is_busybox })
+        loaded.push(Loaded { called_as, path, line: none, is_busybox, is_program: true })
         return loaded
       }
       :rewritten => {
@@ -118,6 +125,7 @@ pub spec fn as_modeled(files: [Loaded]) -> [linux_exec.Loaded] {
     path: file.path,
     line: file.line,
     is_busybox: file.is_busybox,
+    is_program: file.is_program,
   })
 }
 

@@ -7,7 +7,13 @@ import ./linux_libraries { library_error }
 import ./linux_paths { Error, entry_at, resolved }
 import ./stage { File, Stage }
 
-pub spec data Loaded { called_as: [u8], path: [u8], line: Line?, is_busybox: Bool }
+pub spec data Loaded {
+  called_as: [u8],
+  path: [u8],
+  line: Line?,
+  is_busybox: Bool,
+  is_program: Bool,
+}
 
 // A call that works has loaded some scripts, and then a program with its libraries.
 pub spec type Outcome = loaded([Loaded]) | refused(Error)
@@ -24,7 +30,8 @@ pub spec fn loading(stage: Stage, name: [u8], scripts: [Loaded], earlier: [[u8]]
   (path, file) = opened(stage, name) catch error { return Call { trail, outcome: :refused(error) } }
   if scripts.size > 5 { return Call { trail, outcome: :refused(:too_many_links) } }
 
-  last = Loaded { called_as: name, path, line: none, is_busybox: file.is_busybox }
+  is_program = file.content is :program(_)
+  last = Loaded { called_as: name, path, line: none, is_busybox: file.is_busybox, is_program }
   match file.content {
     :script(head) => {
       line = line_in(head) else return Call { trail, outcome: :refused(:bad_format) }

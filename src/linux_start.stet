@@ -85,7 +85,7 @@ pub spec fn after_lines(files: [Loaded], search_path: [u8]) -> Next {
       return into_env(files, at, script.path, words_of(script), search_path)
     }
 
-    if passes_carriage_return(script) { return :stopped }
+    if is_rejected(script, files[at]) { return :stopped }
   }
 
   :started
@@ -108,7 +108,7 @@ pub spec fn into_env(
 
 pub spec fn is_plain_wrapper(files: [Loaded]) -> Bool {
   every at in 1..files.size {
-    not is_env(files[at]) and not passes_carriage_return(files[at - 1])
+    not is_env(files[at]) and not is_rejected(files[at - 1], files[at])
   }
 }
 
@@ -116,8 +116,22 @@ pub spec fn words_of(script: Loaded) -> [Text] {
   if script.line?.argument is some(word) { [word] } else { [] }
 }
 
-pub spec fn passes_carriage_return(script: Loaded) -> Bool {
-  script.line?.argument is some(word) and word.has('\r')
+// The interpreter quits at the argument that the script's line gives it.
+pub spec fn is_rejected(script: Loaded, interpreter: Loaded) -> Bool {
+  script.line?.argument is some(word)
+    and (word.has('\r') or is_shell(interpreter) and is_several_words(word))
+}
+
+pub spec fn is_shell(file: Loaded) -> Bool {
+  name = file.called_as
+  file.is_program and (is_named(name, "sh") or is_named(name, "bash") or is_named(name, "dash"))
+}
+
+// It begins as an option or a comment does, and another word begins later.
+pub spec fn is_several_words(argument: [u8]) -> Bool {
+  argument.get(0) is some('-' | '+' | '#') and any at in 1..argument.size {
+    argument[at - 1] is ' ' | '\t' and argument[at] is not ' ' | '\t'
+  }
 }
 
 pub spec fn is_env(file: Loaded) -> Bool {

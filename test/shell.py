@@ -9,12 +9,15 @@ import collections, itertools, os, re, shutil, subprocess
 from host import RUNTIME
 
 LIVE = os.path.abspath("live")
-SH, ENV = (open(shutil.which(name), "rb").read() for name in ("sh", "env"))
-PROGRAMS = {"/env": ENV, "/bin/sh": SH, **RUNTIME}
+SH, BASH, ENV = (open(shutil.which(name), "rb").read() for name in ("sh", "bash", "env"))
+PROGRAMS = {"/env": ENV, "/bin/sh": SH, "/bin/dash": SH, "/bin/bash": BASH, **RUNTIME}
 
 LINES = ["#!@/bin/sh", "#!@/bin/sh -e", "#!@/env sh", "#!@/env sh -e", "#!@/env @/bin/sh", "#!@/env -S sh",
          "#!@/env -S sh -e", "#!@/env -vS X=1 sh -e", "#!@/env --split-string=sh -e", "#!@/env -S @/env sh",
-         "#!@/env -S sh # a remark"]
+         "#!@/env -S sh # a remark", "#!@/env -S bash -euo pipefail"]
+LINES += [f"#!@/bin/{shell} {first}{rest}" for shell in ("sh", "dash", "bash") for first in ("-eu", "+e", "-")
+          for rest in ("", " ", " -u", "\t-u ", " # a remark")]
+LINES += ["#!@/bin/bash -euo pipefail", "#!@/bin/bash --norc -e", "#!@/bin/sh # a remark"]
 # Linux can't use these. Whether env then turns to /bin/sh depends on the kiosk's C library.
 UNUSABLE = ["", "#!", "#! \t", "\n#!@/bin/sh", " #!@/bin/sh", "\ufeff#!@/bin/sh", "#!" + "/" * 260 + "@/bin/sh"]
 ENDINGS = ["\n", "\r\n", "\r"]

@@ -101,7 +101,15 @@ proof fn loading_is_staged(stage: Stage, name: [u8], scripts: [linux_exec.Loaded
     loading_is_staged(
       stage,
       line.interpreter,
-      scripts + [linux_exec.Loaded { called_as: name, path, line, is_busybox: file.is_busybox }],
+      scripts + [
+        linux_exec.Loaded {
+          called_as: name,
+          path,
+          line,
+          is_busybox: file.is_busybox,
+          is_program: false,
+        },
+      ],
       trail + resolved(stage, name).links + [path],
     )
   }

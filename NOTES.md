@@ -28,6 +28,7 @@
 12. Units, their links and their commands are resolved inside the stage, and nothing is run.
 13. A service is never said to start if its script, or an environment file that it must have, is
     missing from the stage.
+14. A script whose shell is given several words, as README.md describes, is never said to start.
 
 ## Other rules
 - A script is a file that begins with `#!`, even behind a byte-order mark or white space, or a text
@@ -57,6 +58,7 @@
   `..`.
 - A carriage return in the interpreter's argument dooms the script, even after `env -S`, and even
   if the interpreter would put up with it, as Perl does.
+- A wrapper that's named as a shell isn't one, so it may be given several words.
 - With old Mac line endings, a script's first line may be too long for Linux. That ends env's
   search, though other carriage returns don't.
 - Any interpreter whose name or link target is `env` is taken to act as GNU's does. The survey

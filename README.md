@@ -72,6 +72,15 @@ out/willstart kiosk /etc
 
 Mending the shell isn't credited with `/etc/sound`, since that has a carriage return too.
 
+## Several words for a shell
+
+Linux passes all that follows the interpreter as one argument, so with `#!/bin/bash -euo pipefail`,
+bash quits before the first command. A script is doomed if its interpreter is a program whose last
+part, as written, is `sh`, `bash` or `dash`, and its argument begins with `-`, `+` or `#` and has a
+space or a tab between words. The shell's own obstacles come first, and so does a carriage return.
+The repair, `leave only the shell in the #! line of FILE`, keeps the line's ending. The options can
+go in a `set` command below it.
+
 ## Shared libraries
 
 Each program in a chain, `env` included, needs the shared libraries that it names, and those that

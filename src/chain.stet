@@ -63,6 +63,7 @@ pub table Cause      | heading: Str                | problem: Str {
   missing_library    | "Missing library"           | "isn't staged as a library for this processor"
   not_on_search_path | "Not on the search path"    | "is in no folder of the search path"
   joined_words       | "Several words for env"     | "gives env several words, which Linux passes as one"
+  shell_words        | "Several words for a shell" | "gives its shell several words, which Linux passes as one"
   no_command         | "No command for env"        | "gives env no command, so env starts the script again"
   unclosed_quote     | "Unclosed quote"            | "gives env a quote that's never closed"
   relative_command   | "Relative command"          | "is a relative path, which systemd refuses"
@@ -166,7 +167,7 @@ pub spec fn error_for(stop: Stop) -> Error? {
     :misplaced_line | :utf16 | :no_line | :blank_line | :long_line | :not_program => :bad_format
     :bad_loader | :wrong_processor => :bad_loader
     :missing_library => :no_library
-    :not_on_search_path | :joined_words | :no_command | :unclosed_quote => none
+    :not_on_search_path | :joined_words | :shell_words | :no_command | :unclosed_quote => none
     :relative_command | :missing_unit => none
   }
 }

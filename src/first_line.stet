@@ -6,6 +6,7 @@ import ./linux_lines
 pub const kernel_window = 256
 
 pub const blanks = ascii_set(" \t")
+pub const line_ends = ascii_set("\r\n")
 const white_space = ascii_set(" \t\r\n")
 const byte_order_mark: [u8] = [0xef, 0xbb, 0xbf]
 

@@ -4,7 +4,7 @@ part proofs/launch, proofs/env_starts
 
 import ./chain { Chain, Stop, are_true, circle_of, doomed, is_circle, trail_of, unknown }
 import ./env
-import ./first_line { Line }
+import ./first_line { Line, blanks }
 import ./kernel { Loaded, are_loaded, as_modeled }
 import ./linux_exec
 import ./linux_paths { entry_at, resolved }
@@ -154,7 +154,7 @@ fn env_call_by_line(loaded: [Loaded], search_path: Str) -> EnvCall? {
       return EnvCall { script, words, search_path, is_busybox: is_busybox(loaded[index..]) }
     }
 
-    check_argument(loaded[index - 1])
+    check_argument(loaded[index - 1], loaded[index])
   }
 
   none
@@ -166,15 +166,28 @@ pub fn check_env_wrapper(files: [Loaded]) {
 
   for index in 1..files.size {
     if is_env(files[index]) { fail unknown(:wrapped_env, files[0].path) }
-    check_argument(files[index - 1])
+    check_argument(files[index - 1], files[index])
   }
 }
 
-// The kernel passes a carriage return on in an argument, and the interpreter then rejects it.
-fn check_argument(script: Loaded) {
-  if script.line?.argument is some(word) and word.has('\r') {
-    fail doomed(:carriage_return, script.path)
-  }
+// The kernel passes the rest of the line on as one argument, which the interpreter may then reject.
+fn check_argument(script: Loaded, interpreter: Loaded) {
+  argument = script.line?.argument else return
+  if argument.has('\r') { fail doomed(:carriage_return, script.path) }
+  if is_shell(interpreter) and is_several_words(argument) { fail doomed(:shell_words, script.path) }
+}
+
+// A wrapper by such a name is passed the argument unread, and may well cope with it.
+fn is_shell(file: Loaded) -> Bool {
+  file.is_program and name_of(file.called_as) is "sh" | "bash" | "dash"
+}
+
+// An argument that begins any other way is the name of a file, which may have blanks in it.
+fn is_several_words(argument: [u8]) -> Bool {
+  claim result == linux_start.is_several_words(argument)
+
+  gap = argument.find_in(blanks) else return false
+  argument[0] is '-' | '+' | '#' and argument.skip(gap, blanks) < argument.size
 }
 
 // Either name will do, since env may be a link to BusyBox, or a wrapper around a multi-call

@@ -54,6 +54,27 @@ test "a carriage return does no harm further down, or in a name that exists" {
   expect prediction("#!/bin/sh\r\n", [("/bin/sh\r", link("sh"))]).stop is none
 }
 
+test "several words for a shell are blamed on the file that holds them" {
+  text = script("#!/bin/sh " + each("-e -u\n", "+e\t-u", "# a remark\n"))
+  (line, path) = each(("#!/w\n", "/w"), ("#!/env w\n", "/a/w"), ("#!/a/env /bin/sh\n", "/a/env"))
+  expect prediction(line, [(path, text), ("/b/w", program())]).is_doomed_by(:shell_words, path)
+}
+
+test "a shell is a program, and is known by its name as that's written" {
+  entries = [
+    ("/a/sh", script("#!/bin/sh\n")),
+    ("/a/zsh", link("/bin/sh")),
+    ("/a/dash", link("/b/box")),
+  ]
+  expect prediction(each("#!/a/sh -e -u\n", "#!/a/zsh -e -u\n"), entries).stop is none
+  expect prediction("#!/a/dash -e -u\n", entries + [("/b/box", program())])
+    .is_doomed_by(:shell_words, "/start")
+}
+
+test "a blank at the end, or in a file's name, doesn't make several words" {
+  expect prediction(each("#!/bin/sh -e ", "#!/bin/sh /my script\n")).stop is none
+}
+
 test "an interpreter has to be a program that's there" {
   data_file = Entry.file(File { is_executable: true, content: :other_data })
   expect prediction("#!/opt/py\n").is_doomed_by(:missing, "/opt/py")

@@ -141,6 +141,18 @@ test "restoring a file is the largest job" {
   expect ranked.map(credit => credit.repair.action) == [:rewrite_line, :restore_file]
 }
 
+test "leaving only the shell comes just after adding -S" {
+  ranked = ranking([
+    ("/env", program()),
+    ("/sh", program()),
+    ("/py", program_needing(["z"])),
+    ("/etc/1", script("#!/py\n")),
+    ("/etc/2", script("#!/sh -e -u\n")),
+    ("/etc/3", script("#!/env /sh -e\n")),
+  ])
+  expect ranked.map(credit => credit.repair.action) == [:add_split, :drop_argument, :add_library]
+}
+
 test "a program will do for a given file, but a restored file won't do for a command" {
   result = survey_of([service_of(["/sh /a"]), service_of(["/a"], files: ["/a"])])
   expect result.findings[1].needs == [Repair { action: :put_program, path: "/a" }]
@@ -159,7 +171,13 @@ table Spot  | path: Str {
   env       | "/env"
 }
 
-type Name = spot(Spot) | past_folder(Spot) | by_env | by_env_joined | by_env_split(Spot)
+type Name =
+  | spot(Spot)
+  | past_folder(Spot)
+  | by_env
+  | by_env_joined
+  | by_env_split(Spot)
+  | shell_words
 
 type Need = by_name(Spot) | by_path(Spot)
 
@@ -182,6 +200,7 @@ fn spelled(name: Name) -> Text {
     :by_env => "/env py"
     :by_env_joined => "/env py -u"
     :by_env_split(spot) => "/env -S {spot.path}"
+    :shell_words => "/sh -e -u"
   }
 }
 

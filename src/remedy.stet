@@ -87,6 +87,7 @@ pub fn repair_for(stage: Stage, obstacle: Obstacle) -> Repair? {
     :carriage_return => :convert_line_ends
     :misplaced_line => :trim_start
     :joined_words => :add_split
+    :shell_words => :drop_argument
     :not_program | :bad_loader | :wrong_processor => :put_program
     :no_line | :blank_line | :long_line | :no_command | :unclosed_quote => :rewrite_line
     :circular_scripts | :too_many_scripts => :rewrite_line

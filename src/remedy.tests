@@ -28,6 +28,10 @@ test "adding -S doesn't stand in for converting a script's line endings" {
   expect needs(start) == edits + [(:put_program, "/a/sh")]
 }
 
+test "a shell that's given a #! line is a wrapper, which may take several words" {
+  expect needs(script("#!/sh -e -u\n"), [("/sh", script("ls\n"))]) == [(:rewrite_line, "/sh")]
+}
+
 test "a missing program is put where the links lead" {
   entries = [("/bin", link("usr/bin")), ("/usr/bin/py", link("py3"))]
   expect needs(script("#!/bin/py\n"), entries) == [(:put_program, "/usr/bin/py3")]

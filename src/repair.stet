@@ -9,15 +9,16 @@ import ./stage { Content, Entry, File, Stage, content_of, has_busybox_name }
 pub data Repair { action: Action, path: Text, library: Text? = none }
 
 // The smaller jobs come first. The report puts the path between `before` and `after`.
-pub table Action    | before: Str                           | after: Str {
-  make_executable   | "make "                               | " executable"
-  convert_line_ends | "convert "                            | " to Unix line endings"
-  trim_start        | "remove what comes before the #! in " | ""
-  add_split         | "add -S after env in "                | ""
-  add_library       | "add the library "                    | ""
-  put_program       | "put a working program at "           | ""
-  rewrite_line      | "give "                               | " a #! line that names a working program"
-  restore_file      | "restore the file "                   | ""
+pub table Action    | before: Str                               | after: Str {
+  make_executable   | "make "                                   | " executable"
+  convert_line_ends | "convert "                                | " to Unix line endings"
+  trim_start        | "remove what comes before the #! in "     | ""
+  add_split         | "add -S after env in "                    | ""
+  drop_argument     | "leave only the shell in the #! line of " | ""
+  add_library       | "add the library "                        | ""
+  put_program       | "put a working program at "               | ""
+  rewrite_line      | "give "                                   | " a #! line that names a working program"
+  restore_file      | "restore the file "                       | ""
 }
 
 // The other actions change a file in place.
@@ -66,6 +67,7 @@ fn edited(file: File, action: Action) -> File {
     }
     (:trim_start, :script(head)) => File { ..file, content: trimmed(head) }
     (:add_split, :script(head)) => File { ..file, content: with_split(head) }
+    (:drop_argument, :script(head)) => File { ..file, content: without_argument(head) }
     else => file
   }
 }
@@ -75,8 +77,20 @@ fn trimmed(head: [u8]) -> Content {
 }
 
 fn with_split(head: [u8]) -> Content {
-  name_start = head.skip(2, first_line.blanks)
-  name_size = head[name_start..].find_in(first_line.blanks) else return :script(head)
-  name_end = name_start + name_size
-  content_of(concat([head[..name_end], " -S", head[name_end..]]))
+  start = argument_start(head) else return :script(head)
+  content_of(concat([head[..start], " -S", head[start..]]))
+}
+
+// The line keeps its ending, whichever kind that is.
+fn without_argument(head: [u8]) -> Content {
+  start = argument_start(head) else return :script(head)
+  size = head[start..].find_in(first_line.line_ends) else head.size - start
+  content_of(concat([head[..start], head[start + size..]]))
+}
+
+// Returns the position of the blank that follows the interpreter's name.
+fn argument_start(head: [u8]) -> Int? {
+  marker = first_line.marker_position(head) else panic("a script has a marker")
+  name_start = head.skip(marker + 2, first_line.blanks)
+  name_start + (try head[name_start..].find_in(first_line.blanks))
 }

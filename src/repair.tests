@@ -9,6 +9,7 @@ test "each edit mends its own fault" {
   expect repaired(:convert_line_ends, script(each("#!/sh\r\n", "#!/sh\rls\r"))) == script("#!/sh\n")
   expect repaired(:trim_start, script("\u{feff}\n#!/sh\n")) == script("#!/sh\n")
   expect repaired(:add_split, script("#! /env py -u\n")) == script("#! /env -S py -u\n")
+  expect repaired(:drop_argument, script("#! /sh\t-e -u\n")) == script("#! /sh\n")
   expect repaired(:add_library, link("file")) == library()
   expect repaired(:put_program, link("file"))
     == :file(File { is_executable: true, content: :program(Program { is_library: true }) })
@@ -16,6 +17,9 @@ test "each edit mends its own fault" {
 
 test "an edit leaves other faults as they are" {
   expect repaired(:trim_start, script("\n#!/sh\r\n")) == script("#!/sh\r\n")
+  (before, after) = each(("", "\r\n"), ("", "\rls -l\r"), ("", ""), ("\u{feff} ", "\n"))
+  expect repaired(:drop_argument, script(before + "#!/sh -e -u" + after))
+    == script(before + "#!/sh" + after)
   expect repaired(:rewrite_line, without_execute_bit(script("#!\n")))
     == :file(File { is_executable: false, content: :rewritten })
 }

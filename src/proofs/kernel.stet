@@ -6,6 +6,7 @@ spec fn is_loaded(stage: Stage, script: linux_exec.Loaded) -> Bool {
   opened(stage, script.called_as) returns (path, file)
     and path == script.path
     and file.is_busybox == script.is_busybox
+    and not script.is_program
     and file.content is :script(head)
     and script.line == linux_exec.line_in(head)
 }

@@ -1203,3 +1203,12 @@ test "a shell's own obstacles come before its words" with scenarios {
     }
   })
 }
+
+test "a line keeps its ending when only the shell is left, however long it was" with scenarios {
+  (ending, more) = each(("\n", ""), ("", ""), ("\r\n", "; convert /a to Unix line endings"))
+  text = "#!/bin/sh # " + "x".repeat(each(300, 499, 500, 9000)) + ending
+  with_stage([("/a", text + if ending.is_empty() { "" } else { "echo '\r'\n" })], () => {
+    expect run_command("stage").stdout
+      .ends_with("NEEDS: leave only the shell in the #! line of /a{more}\n")
+  })
+}

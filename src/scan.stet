@@ -3,6 +3,7 @@ import file_trees { WalkEntry }
 import io
 import system
 import ./elf
+import ./first_line { line_ends }
 import ./stage { Content, Entry, File, Stage }
 
 // The first path of each file that has hard links, by its device and inode.
@@ -60,5 +61,24 @@ fn read_content(found: WalkEntry) -> Content {
     if found_program is some(program) { return :program(program) }
   }
 
-  stage.content_of(head[..size])
+  content = stage.content_of(head[..size])
+
+  // A repair may cut a long line short, and then its ending matters.
+  if content is :script(kept)
+      and kept.find_in(line_ends) is none
+      and next_line_end(file, size) == '\r' {
+    return :script(concat([kept, "\r\n"]))
+  }
+
+  content
+}
+
+fn next_line_end(file: io.File, from: Int) -> u8? {
+  var chunk = [u8(0); 4096], at = from
+  loop {
+    size = file.read_at(at, edit chunk)
+    if chunk[..size].find_in(line_ends) is some(end) { return chunk[end] }
+    if size < chunk.size { return none }
+    at += size
+  }
 }

@@ -23,7 +23,7 @@ pub data File {
 }
 
 pub type Content =
-  | script(List<u8>)  // The file's bytes, up to the end of its `#!` line.
+  | script(List<u8>)  // The file's bytes, up to the end of its `#!` line, which may be cut short.
   | program(elf.Program)
   | utf16_script
   | plain_text

@@ -1212,3 +1212,64 @@ test "a line keeps its ending when only the shell is left, however long it was" 
       .ends_with("NEEDS: leave only the shell in the #! line of /a{more}\n")
   })
 }
+
+const latin1_museum = concat(["Mus", [0xe9], "e"])
+
+test "a unit that isn't UTF-8 is unknown" with scenarios {
+  with_services([("k.service", "")], () => {
+    rest = "\n[Service]\nExecStart=/bin/sh\n"
+    write_file("stage{etc}/k.service", concat(["[Unit]\nDescription=", latin1_museum, rest]))
+    expect run_command("stage --boot") == CommandResult {
+      exit_code: 3,
+      stdout: """
+        1 script: 0 will start, 0 won't, 1 unknown.
+
+        == Can't tell (1) ==
+        k.service
+            UNKNOWN: /etc/systemd/system/k.service isn't UTF-8
+
+        """,
+    }
+
+    line = each(concat(["Description=", "Musée"]), concat(["# ", latin1_museum]))
+    write_file("stage{etc}/k.service", concat(["[Unit]\n", line, rest]))
+    expect run_command("stage --boot").exit_code == 0
+  })
+}
+
+test "a target that isn't UTF-8 is listed as unreadable" with scenarios {
+  with_services([("k.service", "ExecStart=/bin/sh"), ("b.target", "")], () => {
+    write_file("stage{etc}/b.target", concat(["[Unit]\nDescription=", latin1_museum]))
+    result = run_command("stage --boot")
+    expect result.exit_code == 3
+    expect result.stdout.ends_with("== Unreadable, and may hide scripts (1) ==\n{etc}/b.target\n")
+  })
+}
+
+test "an environment file that isn't UTF-8 makes its service unknown, unless it's marked -"
+    with scenarios {
+  with_services([("k.service", "EnvironmentFile=/etc/k.env\nExecStart=/bin/sh")], () => {
+    write_file("stage/etc/k.env", concat(["TITLE=", latin1_museum, "\n"]))
+    expect run_command("stage --boot") == CommandResult {
+      exit_code: 3,
+      stdout: """
+        1 script: 0 will start, 0 won't, 1 unknown.
+
+        == Can't tell (1) ==
+        k.service
+            /etc/systemd/system/k.service line 2 reads /etc/k.env
+            UNKNOWN: /etc/k.env isn't UTF-8
+
+        """,
+    }
+
+    (lines, exit_code) = each(
+      ("EnvironmentFile=-/etc/k.env\nExecStart=/bin/sh", 0),
+      ("EnvironmentFile=-/etc/k.env\nExecStart=env sh", 3),
+      ("EnvironmentFile=/etc/k.env\nExecStart=env gone", 3),
+      ("EnvironmentFile=/etc/k.env\nExecStart=/gone", 1),
+    )
+    write_file("stage{etc}/k.service", "[Service]\n{lines}\n")
+    expect run_command("stage --boot").exit_code == exit_code
+  })
+}

@@ -1,3 +1,4 @@
+import system
 import ./chain { unknown }
 import ./lookup { Link }
 import ./stage { Entry }
@@ -117,4 +118,70 @@ test "an rc folder may be a link, and is listed if it can't be read" {
   entries = [("/etc/rc2.d", link("/rc")), ("/etc/rc3.d", Entry.unseen)]
   expect boot_with("", [("/rc/S01a", "")], entries.map(((path, entry)) => (copy path, entry)))
     == Boot { places: ["/etc/rc2.d/S01a"], unreadable: ["/etc/rc3.d"] }
+}
+
+// What systemd 252 makes of each. No run of those that it refuses adds up to a character.
+table Piece            | bytes: [u8]        | is_accepted: Bool {
+  letter               | "a"                | true
+  accent               | "é"                | true
+  replacement          | "\u{fffd}"         | true
+  like_an_escaped_byte | "\u{10fee9}"       | true
+  latin1               | [0xe9]             | false
+  utf16_mark           | [0xff, 0xfe]       | false
+  cut_short            | [0xe2, 0x82]       | false
+  overlong             | [0xc0, 0xaf]       | false
+  surrogate            | [0xed, 0xa0, 0x80] | false
+  noncharacter         | "\u{fdd0}"         | false
+  last_of_a_plane      | "\u{1ffff}"        | false
+}
+
+// What stops a service that starts only if it has the PATH from /vars. `file` has `more` at its
+// end.
+fn stop_with(file: Str, more: [u8], prefix: Str = "") -> chain.Stop? {
+  texts: List<(Text, Text)> = [
+    ("{etc}/default.target", "[Unit]\nWants=a.service\n"),
+    ("{etc}/a.service", "[Service]\nEnvironmentFile={prefix}/vars\nExecStart=/env py\n"),
+    ("{etc}/a.service.d/1.conf", "[Unit]\n"),
+    ("/vars", "PATH=/opt\n"),
+  ]
+  config = Config {
+    texts: texts.map(
+      ((path, text)) => (
+        path,
+        if path == file { text + system.decode_file_name(more) } else { text },
+      )
+    ),
+    entries: [("/env", program()), ("/opt/py", program())],
+  }
+
+  found = boot_of(config) else panic("there's a default.target")
+  service.predict(config.stage(), "/bin", found.services[0]).stop
+}
+
+test "a file's encoding counts everywhere but in a comment" (pieces: List<Piece>) {
+  file = each("{etc}/a.service", "{etc}/a.service.d/1.conf", "/vars")
+  (before, after, is_comment) = each(
+    ("A=", "\n", false),
+    ("", "=1", false),
+    ("[X-", "]\r\n", false),
+    ("A=1 # ", "\n", false),
+    ("A=1\\\n", "\n", false),
+    ("A='\n# ", "\n'", file != "/vars"),
+    ("A=1\\\n# ", "\n", file != "/vars"),
+    ("# ", "\n", true),
+    (" \t;", "", true),
+  )
+
+  more = concat([before, pieces.flat_map(piece => copy piece.bytes), after])
+  stop = stop_with(file, more, each("", "-"))
+  if is_comment or pieces.all(piece => piece.is_accepted) {
+    expect stop is none
+  } else {
+    expect stop is some(:unknown(doubt)) and doubt.subject == file
+  }
+}
+
+test "an environment file isn't UTF-8 if it has a zero byte, as UTF-16 with no mark does" {
+  stop = stop_with("/vars", concat([each("A=", "# "), [0]]), each("", "-"))
+  expect stop is some(:unknown(doubt)) and doubt.subject == "/vars"
 }

@@ -29,6 +29,8 @@
 13. A service is never said to start if its script, or an environment file that it must have, is
     missing from the stage.
 14. A script whose shell is given several words, as README.md describes, is never said to start.
+15. A service is never said to start on the strength of a setting that systemd throws away for its
+    encoding.
 
 ## Other rules
 - A script is a file that begins with `#!`, even behind a byte-order mark or white space, or a text
@@ -123,6 +125,10 @@
 - A first word such as `bin/start` is doomed, with no repair, since systemd refuses a relative path.
   A command with a quote that's never closed is unknown. A unit with a damaged `[Section]` line
   counts as unreadable.
+- As in systemd, Unicode's noncharacters, such as U+FFFE, aren't UTF-8. Nor is an environment file
+  with a zero byte, even in a comment. A unit that's also damaged is reported as not UTF-8.
+- An environment file that isn't UTF-8 leaves PATH unknown, even if it has no PATH line, unless a
+  later one sets it.
 - If no file on `--path` by a command's name has an execute bit, the first file or broken link of
   that name is blamed.
 - A command that's just env, with nothing for it to run, starts.

@@ -145,6 +145,10 @@ covers them all. A service is unknown if it has no ExecStart=, if it has RootDir
 RootImage=, or if its answer rests on a `%`, a `$`, or something unreadable or filled at boot. It's
 a "Missing unit" if its entry is a broken link, or if it has none and more than a Wants= names it.
 
+systemd refuses a file with bytes that aren't UTF-8, outside a comment. Such a unit or drop-in counts
+as unreadable. Such an environment file makes its service unknown, unless something else dooms it.
+If the file is marked `-`, only the service's PATH is unknown.
+
 **These aren't looked at:** a command's other arguments, relative paths among them. So the script of
 `bash start.sh` or `bash -e /start.sh` may be missing unnoticed. Nor are conditions, User=,
 WorkingDirectory=, timers, sockets and users' own units. So a service that only a timer or a socket

@@ -81,6 +81,7 @@ pub table Reason | problem: Str {
   wrapped_env    | "is a script in place of env, and is itself started through env"
   shell_fallback | "has no usable #! line, and only some C libraries let env pass it to /bin/sh"
   unit_syntax    | "has a quote or a bracket that's never closed"
+  not_utf8       | "isn't UTF-8"
   placeholder    | "has a % or a $, which the survey doesn't expand"
   wildcard       | "has a wildcard, which the survey doesn't expand"
   no_start       | "has no ExecStart="

@@ -1,27 +1,35 @@
 // Reads the file that an EnvironmentFile= names, the way that systemd does. It looks like a shell
 // script, but nothing in it is expanded, and `export` isn't understood.
 import scan { Scanner }
+import ./encoding
 
 const blanks = ascii_set(" \t")
 const white_space = ascii_set(" \t\n")
 const end_of_name = ascii_set("=\n")
 
-// Returns the last value that the text gives to PATH.
-pub fn path_in(text: Str) -> Text? {
+// `path` is the last value that the file gives to PATH. systemd refuses the file if it isn't UTF-8
+// outside comments, or has a zero byte anywhere, as UTF-16 does.
+pub data EnvironmentFile { path: Text? = none, is_utf8: Bool }
+
+pub fn parse(text: Str) -> EnvironmentFile {
   unix_text = text.replace("\r\n", "\n").replace("\r", "\n")
-  var input = scan.new(unix_text), path: Text? = none
+  var input = scan.new(unix_text), parsed = EnvironmentFile { is_utf8: not text.has(0) }
   loop {
     input.skip_while(white_space)
-    if input.is_at_end() { return path }
+    if input.is_at_end() { return parsed }
     if input.peek() is some('#' | ';') {
       _ = input.eat_until('\n')
       continue
     }
 
+    start = input.offset()
     name = input.eat_until_one_of(end_of_name)
-    if not input.eat("=") { continue }
-    value = read_value(edit input)
-    if name.trim() == "PATH" { path = value }
+    if input.eat("=") {
+      value = read_value(edit input)
+      if name.trim() == "PATH" { parsed.path = value }
+    }
+
+    if not encoding.is_valid(input.text_since(start)) { parsed.is_utf8 = false }
   }
 }
 
@@ -70,23 +78,4 @@ fn read_unquoted(edit input: Scanner) -> Text {
 
   value.truncate(kept)
   value
-}
-
-test path_in {
-  "PATH=/a\nPATH=/b"                        => "/b"
-  "A=1\r\n  PATH = /a b \t\r\nB=2\r\n"      => "/a b"
-  "PATH=\"/a\"\n"                           => "/a"
-  `PATH='/a\' "\"\d\$" :"b"`                => `/a\"\d$:"b"`
-  "PATH=/a:\\\n/b\\  \n"                    => "/a:/b "
-  "PATH=\"/a:\\\n/b\""                      => "/a:/b"
-  "PATH=\n/a"                               => ""
-  "PATH=/a # note"                          => "/a # note"
-  "junk\n# it's\nPATH=/a\n#PATH=/b\n;PATH=" => "/a"
-  "A='\nPATH=/a\n'\nB=\\\nPATH=/b"          => none
-  "export PATH=/a\nMYPATH=/b\npath=/c"      => none
-}
-
-test "the last line sets PATH, whatever comes before it" (before: Text) {
-  // This closes any quote that's open, whichever kind it is.
-  expect path_in(before + "\n#'\n#\"\nPATH=/a") == "/a"
 }

@@ -16,8 +16,9 @@ pub type Plan =
   | run(files: List<RequiredFile>, commands: List<Command>, own_path: OwnPath)
   | stopped(Chain, Stop)  // Its unit settles it, whatever is repaired.
 
-// An environment file that the service can't start without.
-pub data RequiredFile { origin: Origin, path: Text }
+// An environment file that the service can't start without. `flaw` is set if it's there, but
+// systemd may refuse what it holds.
+pub data RequiredFile { origin: Origin, path: Text, flaw: Doubt? = none }
 
 // In the order that they're run.
 const command_keys: List<Text> = ["ExecCondition", "ExecStartPre", "ExecStart", "ExecStartPost"]
@@ -47,7 +48,30 @@ pub fn plan_of(stage: Stage, name: Str, settings: [Setting], read: fn(Str) -> Te
   }
 
   commands = command_keys.flat_map(key => in_force(settings, key).flat_map(commands_in))
-  :run(required_files(settings), commands, own_path(stage, settings, read))
+
+  // Files override Environment=, wherever they're named.
+  var files = List<RequiredFile>(), own_path = path_from_settings(settings)
+  named = in_force(settings, "EnvironmentFile")
+  for done, setting in named {
+    invariant every earlier in named[..done] {
+      if is_required(earlier.value) {
+        any file in files { file.path == earlier.value }
+      }
+    }
+
+    from_file = path_from_file(stage, setting.value.trim_prefix("-"), read)
+    if is_required(setting.value) {
+      files.push(RequiredFile {
+        origin: setting.origin,
+        path: setting.value,
+        flaw: flaw_in(from_file),
+      })
+    }
+
+    if from_file is some(given) { own_path = given }
+  }
+
+  :run(files, commands, own_path)
 }
 
 spec fn is_insisted_on(settings: [Setting], at: Int) -> Bool {
@@ -83,13 +107,12 @@ fn in_force(settings: [Setting], key: Str) -> List<Setting> {
   kept
 }
 
-// Leaves out those that are marked `-` or are relative. A placeholder may begin an absolute path.
-fn required_files(settings: [Setting]) -> List<RequiredFile> {
-  in_force(settings, "EnvironmentFile")
-    .filter(
-      setting => setting.value.get(0) is some('/' | '%' | '$') and setting.value != "/dev/null"
-    )
-    .map(setting => RequiredFile { origin: setting.origin, path: setting.value })
+// One that's marked `-` or is relative isn't. A placeholder may begin an absolute path.
+fn is_required(file: Str) -> Bool { file.get(0) is some('/' | '%' | '$') and file != "/dev/null" }
+
+// Of the reasons that a file's PATH may be unknown, only its encoding is a flaw in what it holds.
+fn flaw_in(from_file: OwnPath?) -> Doubt? {
+  if from_file is some(:unknown(doubt)) and doubt.reason == :not_utf8 { doubt } else { none }
 }
 
 // Leaves out those that the service can do without.
@@ -118,8 +141,7 @@ fn commands_in(setting: Setting) -> List<Command> {
   commands
 }
 
-// Files override Environment=, wherever they're named.
-fn own_path(stage: Stage, settings: [Setting], read: fn(Str) -> Text?) -> OwnPath {
+fn path_from_settings(settings: [Setting]) -> OwnPath {
   var path = OwnPath.unset
   for setting in in_force(settings, "Environment") {
     for word in unit_file.split(setting.value).words {
@@ -129,10 +151,6 @@ fn own_path(stage: Stage, settings: [Setting], read: fn(Str) -> Text?) -> OwnPat
         path = :unknown(Doubt { reason: :placeholder, subject: word.text })
       }
     }
-  }
-
-  for setting in in_force(settings, "EnvironmentFile") {
-    if path_from_file(stage, setting.value.trim_prefix("-"), read) is some(given) { path = given }
   }
 
   path
@@ -148,7 +166,14 @@ fn path_from_file(stage: Stage, file: Str, read: fn(Str) -> Text?) -> OwnPath? {
   if has_wildcard(file) { return :unknown(Doubt { reason: :wildcard, subject: file }) }
 
   match reading.read_at(stage, file, read) {
-    :text(_, text) => :set(try environment_file.path_in(text))
+    :text(found, text) => {
+      parsed = environment_file.parse(text)
+      if parsed.is_utf8 {
+        :set(try parsed.path)
+      } else {
+        :unknown(Doubt { reason: :not_utf8, subject: found })
+      }
+    }
     :unseen(doubt) => :unknown(doubt)
     :nothing => none
   }
@@ -181,6 +206,7 @@ pub fn predict(stage: Stage, search_path: Str, service: Service) -> Prediction {
 pub spec fn starts(stage: Stage, search_path: Str, service: Service) -> Bool {
   service.plan is :run(files, commands, own_path)
     and (every file in files { is_there(stage, file.path) and not has_wildcard(file.path) })
+    and (every file in files { file.flaw is none })
     and every each in commands { command.starts(stage, search_path, own_path, each) }
 }
 
@@ -196,6 +222,7 @@ fn predict_file(stage: Stage, file: RequiredFile) -> Prediction {
   }
 
   given_file.check(stage, file.path, edit chain) catch stop { return Prediction { chain, stop } }
+  if file.flaw is some(doubt) { return Prediction { chain, stop: :unknown(doubt) } }
   Prediction { chain: Chain { visited: chain.visited }, stop: none }
 }
 

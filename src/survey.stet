@@ -136,10 +136,10 @@ fn joined(first: [Text], second: [Text]) -> List<Text> {
   first + second.filter(path => not known.has(path))
 }
 
-// Its environment files are there, and each of its commands would start, with its script.
+// Its environment files are there and sound, and each of its commands would start, with its script.
 spec fn has_all_it_needs(stage: Stage, search_path: Str, unit: Service) -> Bool {
   unit.plan is :run(files, commands, own_path)
-    and (every file in files { is_there(stage, file.path) })
+    and (every file in files { is_there(stage, file.path) and file.flaw is none })
     and every each in commands { command.would_start(stage, search_path, own_path, each) }
 }
 

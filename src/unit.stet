@@ -36,7 +36,9 @@ fn Unit.add_file(edit self, units: UnitFolders, path: Str, read: fn(Str) -> Text
     :text(file, text) => {
       parsed = unit_file.parse(file, text)
       @settings.extend(parsed.settings)
-      if parsed.is_damaged {
+      if not parsed.is_utf8 {
+        @hidden_settings.push(hidden_at(path, Doubt { reason: :not_utf8, subject: file }))
+      } else if parsed.is_damaged {
         @hidden_settings.push(hidden_at(path, Doubt { reason: :unit_syntax, subject: file }))
       }
     }

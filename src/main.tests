@@ -1273,3 +1273,62 @@ test "an environment file that isn't UTF-8 makes its service unknown, unless it'
     expect run_command("stage --boot").exit_code == exit_code
   })
 }
+
+test "a word of Environment= with an unknown escape sets nothing, and nor do those after it"
+    with scenarios {
+  scenarios.run(main, autostart: false, () => {
+    write_file(
+      "kiosk{etc}/default.target",
+      "[Unit]\nWants=a.service b.service c.service d.service\n",
+    )
+    write_file(
+      "kiosk{etc}/a.service",
+      "[Service]\nEnvironment=TITLE=Main\\ Hall PATH=/opt/venv/bin\nExecStart=/usr/bin/env py\n",
+    )
+    write_file(
+      "kiosk{etc}/b.service",
+      "[Service]\nEnvironment=PATH=/opt/venv/bin:\\$PATH\nExecStart=/usr/bin/env py\n",
+    )
+    write_file(
+      "kiosk{etc}/c.service",
+      "[Service]\nEnvironment=PATH=/opt/venv/bin TITLE=Main\\ Hall\nExecStart=/usr/bin/env py\n",
+    )
+    write_file(
+      "kiosk{etc}/d.service",
+      "[Service]\nEnvironment=\"TITLE=Main Hall\" GAP=a\\tb PATH=/opt/venv/bin\nExecStart=/usr/bin/env py\n",
+    )
+    expect run_command("kiosk --boot") == CommandResult {
+      exit_code: 1,
+      stdout: """
+        4 scripts: 0 will start, 4 won't.
+
+        == Repairs, by how many scripts each brings back alone ==
+        0  put a working program at /usr/bin/env
+             is one of several repairs for 4 scripts
+        0  put a working program at /opt/venv/bin/py
+             is one of several repairs for 2 scripts
+        0  put a working program at /usr/bin/py
+             is one of several repairs for 2 scripts
+
+        == Missing file (4) ==
+        a.service
+            /etc/systemd/system/a.service line 3 starts /usr/bin/env
+            FAILS: /usr/bin/env doesn't exist
+            NEEDS: put a working program at /usr/bin/env; put a working program at /usr/bin/py
+        b.service
+            /etc/systemd/system/b.service line 3 starts /usr/bin/env
+            FAILS: /usr/bin/env doesn't exist
+            NEEDS: put a working program at /usr/bin/env; put a working program at /usr/bin/py
+        c.service
+            /etc/systemd/system/c.service line 3 starts /usr/bin/env
+            FAILS: /usr/bin/env doesn't exist
+            NEEDS: put a working program at /usr/bin/env; put a working program at /opt/venv/bin/py
+        d.service
+            /etc/systemd/system/d.service line 3 starts /usr/bin/env
+            FAILS: /usr/bin/env doesn't exist
+            NEEDS: put a working program at /usr/bin/env; put a working program at /opt/venv/bin/py
+
+        """,
+    }
+  })
+}

@@ -69,6 +69,63 @@ test path_of {
   "EnvironmentFile=/secret\nEnvironmentFile=/one"               => :set("/1")
 }
 
+// What systemd 252 makes of each in Environment=.
+type Fate = stands_for(Text) | loses_word | loses_rest
+
+const escapes: List<(Text, Fate)> = [
+  (`\s`, :stands_for(" ")),
+  (`\t`, :stands_for("\t")),
+  (`\\`, :stands_for(`\`)),
+  (`\"`, :stands_for(`"`)),
+  (`\'`, :stands_for("'")),
+  (`\101`, :stands_for("A")),
+  (`\xc3\xa9`, :stands_for("é")),
+  (`\u00e9`, :stands_for("é")),
+  (`\U000000e9`, :stands_for("é")),
+  (`\xe9`, :loses_word),
+  (`\351`, :loses_word),
+  (`\ud83d`, :loses_word),
+  (`\ufffe`, :loses_word),
+  (`\ `, :loses_rest),
+  (`\$`, :loses_rest),
+  (`\;`, :loses_rest),
+  (`\é`, :loses_rest),
+  (`\x4`, :loses_rest),
+  (`\x00`, :loses_rest),
+  (`\400`, :loses_rest),
+  (`\u0000`, :loses_rest),
+  (`\U0000d83d`, :loses_rest),
+  (`\U0000fffe`, :loses_rest),
+]
+
+type EscapeIndex = Int where 0 <= it < escapes.size
+data Assignment { is_path: Bool, escape: EscapeIndex? }
+
+test "PATH is the last one that systemd keeps" (settings: List<List<Assignment>>) {
+  quote = each("", "'", `"`)
+  var lines = "", expected = OwnPath.unset
+  for line, assignments in settings {
+    lines.add("\nEnvironment=A=1")
+    var is_lost = false
+    for index, assignment in assignments {
+      var written = "", fate = Fate.stands_for("")
+      if assignment.escape is some(at) {
+        written = escapes[at].0
+        fate = escapes[at].1
+      }
+
+      name = if assignment.is_path { "PATH" } else { "TITLE" }
+      lines.add(" {quote}{name}=/{line}/{index}{written}/bin{quote}")
+      if fate is :loses_rest { is_lost = true }
+      if assignment.is_path and not is_lost and fate is :stands_for(text) {
+        expected = :set("/{line}/{index}{text}/bin")
+      }
+    }
+  }
+
+  expect path_of(lines) == expected
+}
+
 test "an environment file that's missing, or says nothing of PATH, leaves PATH alone" {
   file = each("/gone", "-/gone", "/other", "/null", "/dev/null", "one", "/")
   expect path_of("Environment=PATH=/a\nEnvironmentFile={file}") == :set("/a")

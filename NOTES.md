@@ -30,7 +30,7 @@
     missing from the stage.
 14. A script whose shell is given several words, as README.md describes, is never said to start.
 15. A service is never said to start on the strength of a setting that systemd throws away for its
-    encoding.
+    encoding or its escapes.
 
 ## Other rules
 - A script is a file that begins with `#!`, even behind a byte-order mark or white space, or a text
@@ -127,6 +127,8 @@
   counts as unreadable.
 - As in systemd, Unicode's noncharacters, such as U+FFFE, aren't UTF-8. Nor is an environment file
   with a zero byte, even in a comment. A unit that's also damaged is reported as not UTF-8.
+- A word of Environment= whose escapes make bytes that aren't UTF-8, as `\xe9` does, sets nothing,
+  but the words after it stand. In a command, an unknown escape stays as it's written.
 - An environment file that isn't UTF-8 leaves PATH unknown, even if it has no PATH line, unless a
   later one sets it.
 - If no file on `--path` by a command's name has an execute bit, the first file or broken link of

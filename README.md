@@ -107,7 +107,8 @@ Each service counts as one script, listed by its name after any paths. It starts
 commands do: ExecCondition=, ExecStartPre=, ExecStart= and ExecStartPost=. One that's marked `-` is
 skipped, unless it's an ExecStart=. A first word with no slash means the first file of that name with
 an execute bit on `--path`. env searches the service's own PATH, from EnvironmentFile=, else
-Environment=, else `--path`.
+Environment=, else `--path`. In Environment=, a word with an escape that systemd doesn't know, such
+as `\ ` or `\$`, sets nothing, and nor does the rest of that setting.
 
 ```text
 == Missing file (1) ==

@@ -2,6 +2,7 @@
 // whether it will start.
 import ./chain { Chain, Doubt, Stop, are_true, unknown }
 import ./command { Command, OwnPath, has_placeholder }
+import ./encoding
 import ./environment_file
 import ./given_file
 import ./launch { Prediction }
@@ -145,6 +146,11 @@ fn path_from_settings(settings: [Setting]) -> OwnPath {
   var path = OwnPath.unset
   for setting in in_force(settings, "Environment") {
     for word in unit_file.split(setting.value).words {
+      // systemd gives up on the setting at the first of these, but skips just the word at the
+      // second.
+      if word.has_unknown_escape { break }
+      if not encoding.is_valid(word.text) { continue }
+
       (variable, value) = word.text.cut('=')
       if variable == "PATH" and value is some(folders) { path = :set(folders) }
       if variable.has('%') {

@@ -52,8 +52,9 @@ fn ends_in_escape(line: [u8]) -> Bool {
   (line.size - 1 - last_other) % 2 == 1
 }
 
-// `is_plain` means that the word was written with no quote or escape.
-pub data Word { text: Text, is_plain: Bool }
+// `is_plain` means that the word was written with no quote or escape. An escape that systemd
+// doesn't know stays in `text` as it's written, which is what a command gets.
+pub data Word { text: Text, is_plain: Bool, has_unknown_escape: Bool = false }
 
 // If a quote is never closed, `words` has those that came before it.
 pub data Words { words: List<Word> = [], has_open_quote: Bool = false }
@@ -64,7 +65,7 @@ pub fn split(value: Str) -> Words {
   var words = List<Word>(), at = bytes.skip(0, white_space)
   while at < bytes.size {
     (word, size) = first_word(bytes[at..]) else return Words { words, has_open_quote: true }
-    words.push(Word { text: system.decode_file_name(word), is_plain: word.size == size })
+    words.push(word)
     at = bytes.skip(at + size, white_space)
   }
 
@@ -72,12 +73,14 @@ pub fn split(value: Str) -> Words {
 }
 
 // Returns the word, and how many bytes it was written in.
-fn first_word(bytes: [u8]) -> (List<u8>, Size)? {
-  var word = List<u8>(), quote: u8? = none, at = 0
+fn first_word(bytes: [u8]) -> (Word, Size)? {
+  var word = List<u8>(), quote: u8? = none, at = 0, has_unknown_escape = false
   while bytes.get(at) is some(byte) and not (quote is none and white_space.has(byte)) {
     at += 1
     if byte == '\\' {
-      (meaning, size) = escape(bytes[at..])
+      known = escape(bytes[at..])
+      if known is none { has_unknown_escape = true }
+      (meaning, size) = known else as_written(bytes[at..])
       word.append(meaning)
       at += size
     } else if quote == byte {
@@ -89,22 +92,25 @@ fn first_word(bytes: [u8]) -> (List<u8>, Size)? {
     }
   }
 
-  if quote is none { (word, at) } else { none }
+  if quote is not none { return none }
+  (Word { text: system.decode_file_name(word), is_plain: word.size == at, has_unknown_escape }, at)
 }
 
-// Returns what an escape stands for, and how many of the bytes after its backslash it takes. One
-// that systemd doesn't know stays as it's written.
-fn escape(rest: [u8]) -> (List<u8>, Size) {
-  letter = rest.first() else return (['\\'], 0)
-  meaning = match letter {
+// Returns what an escape stands for, and how many of the bytes after its backslash it takes.
+// Returns none if systemd doesn't know it.
+fn escape(rest: [u8]) -> (List<u8>, Size)? {
+  letter = try rest.first()
+  match letter {
     'x' => coded_byte(rest.slice(1, 3), 16).map(bytes => (bytes, 3))
     '0'..='7' => coded_byte(rest.slice(0, 3), 8).map(bytes => (bytes, 3))
-    'u' => coded_char(rest.slice(1, 5)).map(bytes => (bytes, 5))
+    'u' => short_coded_char(rest.slice(1, 5)).map(bytes => (bytes, 5))
     'U' => coded_char(rest.slice(1, 9)).map(bytes => (bytes, 9))
     else => named_byte(letter).map(byte => (List.filled(1, byte), 1))
   }
+}
 
-  meaning else (['\\', letter], 1)
+fn as_written(rest: [u8]) -> (List<u8>, Size) {
+  if rest.first() is some(letter) { (['\\', letter], 1) } else { (['\\'], 0) }
 }
 
 fn coded_byte(digits: [u8]?, radix: Int) -> List<u8>? {
@@ -112,9 +118,17 @@ fn coded_byte(digits: [u8]?, radix: Int) -> List<u8>? {
   if byte == 0 { none } else { [byte] }
 }
 
+// Unlike \U, \u may stand for a surrogate or a noncharacter.
+fn short_coded_char(digits: [u8]?) -> List<u8>? {
+  code = try u16.of(try (try digits).parse_digits(16))
+  if code == 0 { return none }
+  if Char.of(code) is some(char) { return "{char}".bytes }
+  [0xed, u8(0x80 | ((code >> 6) & 0x3f)), u8(0x80 | (code & 0x3f))]
+}
+
 fn coded_char(digits: [u8]?) -> List<u8>? {
-  code = try u32.of(try (try digits).parse_digits(16))
-  if code == 0 { none } else { "{try Char.of(code)}".bytes }
+  char = try Char.of(try u32.of(try (try digits).parse_digits(16)))
+  if Int(char) == 0 or encoding.is_noncharacter(char) { none } else { "{char}".bytes }
 }
 
 table named_byte(letter: u8) -> u8? {

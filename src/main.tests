@@ -1332,3 +1332,12 @@ test "a word of Environment= with an unknown escape sets nothing, and nor do tho
     }
   })
 }
+
+test "an environment file's PATH isn't continued over a Windows line ending" with scenarios {
+  (ending, exit_code) = each(("\n", 0), ("\r\n", 1))
+  with_services([("k.service", "EnvironmentFile=/etc/k.env\nExecStart=env py")], () => {
+    add_executable("stage/opt/venv/bin/py", elf_bytes())
+    write_file("stage/etc/k.env", "PATH=/usr/bin:\\{ending}/opt/venv/bin{ending}")
+    expect run_command("stage --boot").exit_code == exit_code
+  })
+}

@@ -18,3 +18,21 @@ test "the last line sets PATH, whatever comes before it" (before: Text) {
   // This closes any quote that's open, whichever kind it is.
   expect path_in(before + "\n#'\n#\"\nPATH=/a") == "/a"
 }
+
+// systemd takes a carriage return and a line feed for a line ending each.
+table Ending | text: Str | count: Int {
+  unix       | "\n"      | 1
+  mac        | "\r"      | 1
+  windows    | "\r\n"    | 2
+}
+
+test "a backslash joins two lines just if one character is between them" (endings: List<Ending>) {
+  var text = "PATH=", expected = "", is_ended = false
+  for index, ending in endings {
+    text.add("/{index}:\\{ending.text}")
+    if not is_ended { expected.add("/{index}:") }
+    if ending.count > 1 { is_ended = true }
+  }
+
+  expect path_in(text) == expected
+}

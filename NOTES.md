@@ -129,6 +129,7 @@
   with a zero byte, even in a comment. A unit that's also damaged is reported as not UTF-8.
 - A word of Environment= whose escapes make bytes that aren't UTF-8, as `\xe9` does, sets nothing,
   but the words after it stand. In a command, an unknown escape stays as it's written.
+- In an environment file, unlike a unit, a backslash doesn't continue a line over a Windows ending.
 - An environment file that isn't UTF-8 leaves PATH unknown, even if it has no PATH line, unless a
   later one sets it.
 - If no file on `--path` by a command's name has an execute bit, the first file or broken link of

@@ -12,7 +12,8 @@ const end_of_name = ascii_set("=\n")
 pub data EnvironmentFile { path: Text? = none, is_utf8: Bool }
 
 pub fn parse(text: Str) -> EnvironmentFile {
-  unix_text = text.replace("\r\n", "\n").replace("\r", "\n")
+  // A Windows line ending counts as two, so a backslash doesn't continue a line over it.
+  unix_text = text.replace("\r", "\n")
   var input = scan.new(unix_text), parsed = EnvironmentFile { is_utf8: not text.has(0) }
   loop {
     input.skip_while(white_space)

@@ -1341,3 +1341,31 @@ test "an environment file's PATH isn't continued over a Windows line ending" wit
     expect run_command("stage --boot").exit_code == exit_code
   })
 }
+
+test "a byte-order mark is skipped even if a comment comes before it" with scenarios {
+  scenarios.run(main, autostart: false, () => {
+    write_file("kiosk{etc}/default.target", "# Local change\n\u{feff}[Unit]\nWants=k.service\n")
+    write_file("kiosk{etc}/k.service", "[Service]\nExecStart=/opt/old\n")
+    write_file(
+      "kiosk{etc}/k.service.d/o.conf",
+      "# Local change\n\u{feff}[Service]\r\nExecStart=\r\nExecStart=/opt/new\r\n",
+    )
+    expect run_command("kiosk --boot") == CommandResult {
+      exit_code: 1,
+      stdout: """
+        1 script: 0 will start, 1 won't.
+
+        == Repairs, by how many scripts each brings back alone ==
+        1  put a working program at /opt/new
+             brings back k.service
+
+        == Missing file (1) ==
+        k.service
+            /etc/systemd/system/k.service.d/o.conf line 4 starts /opt/new
+            FAILS: /opt/new doesn't exist
+            NEEDS: put a working program at /opt/new
+
+        """,
+    }
+  })
+}

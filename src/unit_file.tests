@@ -9,6 +9,41 @@ test "a setting has its section and its line, with any kind of line ending" {
     == ["2 [Unit] Wants=a b", "6 [Service] A=b=c", "7 [Service] B="]
 }
 
+table Row   | text: Str {
+  blank     | ""
+  comment   | "# note"
+  header    | "[S]"
+  setting   | "A=1"
+  continued | `B=2\`
+}
+
+test "the first mark that begins a line is skipped, wherever it is" (rows: List<(Row, Bool)>) {
+  var marked = List<Text>(), plain = List<Text>(), is_first = true
+  for (row, has_mark) in rows {
+    // A comment that follows a mark has its own test.
+    mark = if has_mark and row != :comment { "\u{feff}" } else { "" }
+    marked.push(mark + row.text)
+
+    // Any later mark is a character like another.
+    plain.push(if is_first or mark.is_empty() { row.text } else { "?" + row.text })
+    if not mark.is_empty() { is_first = false }
+  }
+
+  ending = each("\n", "\r\n")
+  expect settings(marked.join(ending)).map(line => line.replace("\u{feff}", "?"))
+    == settings(plain.join(ending))
+}
+
+test "a mark counts only at the very start of a line" {
+  expect settings(" \u{feff}[A]\n# \u{feff}\n\u{feff}[S]\nA=\u{feff}") == ["4 [S] A=\u{feff}"]
+}
+
+test "systemd looks for a comment before it skips a mark" {
+  expect settings("\u{feff}# note\n[S]\n\u{feff}[T]\nA=1") == ["4 [S] A=1"]
+  expect settings("\u{feff}# note \\\n[S]\nA=1") == ["3 [] A=1"]
+  expect not parse("/a", system.decode_file_name(concat(["\u{feff}# ", [0xe9]]))).is_utf8
+}
+
 test "a comment takes a whole line, and is never continued" {
   expect settings("[S]\n# A=1\n  ; B=2 \\\nC=3 # 4\n") == ["4 [S] C=3 # 4"]
 }

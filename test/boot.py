@@ -82,6 +82,10 @@ def unit_text(rng, settings):
             words = [rng.choice(["%s", '"%s"', "'%s'"]) % word for word in words]
         lines += ["[Install]", "Wants=c.service", "[Unit]" if is_pull else "[Service]", "# ExecStart=/comment",
                   key + rng.choice(["=", " = "]) + rng.choice([" ", " \\\n  ", "\\\n; note\n"]).join(words)]
+    marked = [at for at, line in enumerate(lines) if not line.startswith("#")]
+    if marked and rng.random() < 0.3:
+        at = rng.choice(marked)
+        lines[at] = "\ufeff" + lines[at]
     return "\n".join(lines).replace("\n", rng.choice(["\n", "\r\n"]))
 
 

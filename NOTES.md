@@ -125,6 +125,8 @@
 - A first word such as `bin/start` is doomed, with no repair, since systemd refuses a relative path.
   A command with a quote that's never closed is unknown. A unit with a damaged `[Section]` line
   counts as unreadable.
+- The first byte-order mark that begins any line of a unit or a drop-in is skipped. As in systemd, a
+  `#` that follows it doesn't begin a comment, so that line has to be UTF-8, and may be continued.
 - As in systemd, Unicode's noncharacters, such as U+FFFE, aren't UTF-8. Nor is an environment file
   with a zero byte, even in a comment. A unit that's also damaged is reported as not UTF-8.
 - A word of Environment= whose escapes make bytes that aren't UTF-8, as `\xe9` does, sets nothing,

@@ -31,12 +31,16 @@ pub fn parse(file: Str, text: Str) -> UnitFile {
   parsed
 }
 
-// Leaves out comments, even in the middle of a continued line.
+// Leaves out comments, even in the middle of a continued line, and the first byte-order mark that
+// begins a line. systemd looks for a comment first, so a # that follows the mark doesn't begin one.
 fn joined_lines(text: Str) -> List<(Int, Text)> {
-  var lines = List<(Int, Text)>(), is_continued = false
+  var lines = List<(Int, Text)>(), is_continued = false, has_seen_mark = false
   unix_text = text.replace("\r\n", "\n").replace("\r", "\n")
-  for index, line in unix_text.lines() {
-    if line.trim_start().get(0) is some('#' | ';') { continue }
+  for index, written in unix_text.split('\n').list() {
+    if written.trim_start().get(0) is some('#' | ';') { continue }
+
+    line = if has_seen_mark { written } else { written.trim_prefix("\u{feff}") }
+    if line.size < written.size { has_seen_mark = true }
     if not is_continued { lines.push((index + 1, "")) }
 
     is_continued = ends_in_escape(line)

@@ -1369,3 +1369,42 @@ test "a byte-order mark is skipped even if a comment comes before it" with scena
     }
   })
 }
+
+test "a missing init script counts once, however many rc folders link to it" with scenarios {
+  scenarios.run(main, autostart: false, () => {
+    write_file("stage{etc}/default.target", "[Unit]\n")
+    for name in ["b", "c", "d"] { add_executable("stage/etc/init.d/{name}", "#!/bin/sh\n") }
+    for level in 2..=5 {
+      for name in ["S01a", "S02b", "S02c", "S02d"] {
+        add_link("/etc/rc{level}.d/{name}", "../init.d/{name[3..]}")
+      }
+    }
+
+    result = run_command("stage --boot")
+    expect result.stdout.starts_with("""
+      4 scripts: 0 will start, 4 won't.
+
+      == Repairs, by how many scripts each brings back alone ==
+      3  put a working program at /bin/sh
+           brings back /etc/init.d/b
+           brings back /etc/init.d/c
+           brings back /etc/init.d/d
+      1  put a working program at /etc/init.d/a
+           brings back /etc/rc2.d/S01a
+
+      """)
+    expect result.stdout.ends_with("""
+      == Broken link (1) ==
+      /etc/rc2.d/S01a
+          /etc/rc2.d/S01a is a link to ../init.d/a
+          FAILS: /etc/init.d/a doesn't exist
+          NEEDS: put a working program at /etc/init.d/a
+
+      """)
+
+    // A place that's named still counts for itself.
+    expect run_command("stage --boot /etc/rc2.d/S01a").stdout.starts_with("4 scripts")
+    expect run_command("stage --boot /etc/rc3.d/S01a").stdout.starts_with("5 scripts")
+    expect run_command("stage /etc/rc2.d/S01a /etc/rc3.d/S01a").stdout.starts_with("2 scripts")
+  })
+}

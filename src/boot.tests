@@ -2,6 +2,7 @@ import system
 import ./chain { unknown }
 import ./lookup { Link }
 import ./stage { Entry }
+import ./survey
 import ./staging { Config, link, program }
 
 const etc = "/etc/systemd/system"
@@ -118,6 +119,69 @@ test "an rc folder may be a link, and is listed if it can't be read" {
   entries = [("/etc/rc2.d", link("/rc")), ("/etc/rc3.d", Entry.unseen)]
   expect boot_with("", [("/rc/S01a", "")], entries.map(((path, entry)) => (copy path, entry)))
     == Boot { places: ["/etc/rc2.d/S01a"], unreadable: ["/etc/rc3.d"] }
+}
+
+type InitScript = a | b | c
+type Level = Int where 2 <= it <= 5
+
+// Each leads from an rc folder to the init scripts.
+table Route     | folder: Str {
+  relative      | "../init.d"
+  absolute      | "/etc/init.d"
+  padded        | "../../../etc//./init.d/."
+  linked_folder | "/opt/init"
+  linked_files  | "/opt"
+}
+
+type Fault = shell | script_link | script_circle | folder(Entry)
+
+test "a script is counted and credited once, whatever rc entries lead to it" (
+  drawn: List<(Level, Route, InitScript)>,
+) {
+  fault: Fault = each(
+    :shell,
+    :script_link,
+    :script_circle,
+    :folder(:folder),
+    :folder(link("/gone")),
+    :folder(link("/gone/../etc")),
+    :folder(link("init.d")),
+    :folder(link("/run/init")),
+    :folder(program()),
+    :folder(:unseen),
+  )
+
+  var entries: List<(Text, Entry)> = [("/opt/init", link("/etc/init.d"))]
+  for name in InitScript.all.map(each => each.name) {
+    entries.push(("/opt/{name}", link("init/{name}")))
+    entries.push(match fault {
+      :shell => ("/etc/init.d/{name}", staging.script("#!/sh\n"))
+      :script_link => ("/etc/init.d/{name}", link("{name}.old"))
+      :script_circle => ("/etc/init.d/{name}", link("/opt/{name}"))
+      :folder(entry) => ("/etc/init.d", entry)
+    })
+  }
+
+  var first_names = Map<InitScript, Text>()
+  for index, (level, route, script) in drawn {
+    path = "/etc/rc{level}.d/S{index}"
+    entries.push((path, link("{route.folder}/{script.name}")))
+    edit first = first_names.get_or_insert(script, path)
+    if path < first { first = path }
+  }
+
+  found = boot_with("", [], entries)
+  result = survey.take_survey(Config { entries }.stage(), found.places, "", found)
+  names = first_names.map((script, first) => if fault is :shell {
+    "/etc/init.d/{script.name}"
+  } else {
+    first
+  })
+
+  expect result.findings.map(finding => copy finding.job.name()) == names.sorted()
+  expect result.credits.all(
+    credit => credit.revived.size == if fault is :shell { names.size } else { 1 }
+  )
 }
 
 // What systemd 252 makes of each. No run of those that it refuses adds up to a character.

@@ -31,6 +31,7 @@
 14. A script whose shell is given several words, as README.md describes, is never said to start.
 15. A service is never said to start on the strength of a setting that systemd throws away for its
     encoding or its escapes.
+16. However many rc entries lead to one script, there or missing, it's counted and credited once.
 
 ## Other rules
 - A script is a file that begins with `#!`, even behind a byte-order mark or white space, or a text
@@ -104,6 +105,9 @@
 ### With `--boot`
 - A default.target that's a broken link, or linked to /dev/null, is refused as a missing one is. One
   that's unreadable, or may be in an unreadable folder, is listed.
+- rc entries, /etc/rc.local among them, count once too if they lead to the same path in a circle of
+  links, below a file, or below a folder that's unreadable or filled at boot. One that's also named
+  as a PLACE, leads nowhere and isn't the first of them counts again, for that PLACE.
 - An entry of NAME.wants or NAME.requires counts by its name alone, wherever it leads. It isn't a
   Wants=, so a service that it names and that has no entry is doomed.
 - In those folders and in NAME.d, names that begin with a dot are left out. A drop-in that's a broken

@@ -101,7 +101,7 @@ doesn't search still counts as present.**
 NAME.requires. It looks for units in /etc/systemd/system, /usr/local/lib/systemd/system,
 /usr/lib/systemd/system and /lib/systemd/system, in that order, and heeds templates, aliases, links
 to /dev/null and NAME.d/*.conf. /etc/rc.local and the S entries of /etc/rc2.d to /etc/rc5.d count as
-places.
+places. Those that lead to the same missing path count as one script, under the first of their names.
 
 Each service counts as one script, listed by its name after any paths. It starts only if all of its
 commands do: ExecCondition=, ExecStartPre=, ExecStart= and ExecStartPost=. One that's marked `-` is

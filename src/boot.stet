@@ -1,5 +1,6 @@
 // Finds the services and the rc scripts that systemd will start at boot.
 import ./chain { Chain, Step, doomed }
+import ./lookup { Destination }
 import ./reading { Hidden, Listing }
 import ./service { Plan, Service, unknown_plan }
 import ./stage { Stage }
@@ -52,7 +53,35 @@ fn rc_places(stage: Stage, listing: Listing) -> (List<Text>, List<Hidden>) {
     }
   }
 
-  (places, hidden_folders)
+  (first_of_each(stage, places), hidden_folders)
+}
+
+// Keeps one entry for each script. The census would merge the others only if the script is there.
+fn first_of_each(stage: Stage, entries: [Text]) -> List<Text> {
+  claim result.all_distinct(kept => lookup.destination(stage, kept))
+  claim every entry in entries {
+    any kept in result {
+      lookup.destination(stage, kept) == lookup.destination(stage, entry)
+    }
+  }
+
+  var kept = List<Text>(), seen = Set<Destination>()
+  for done, entry in entries {
+    invariant kept.all_distinct(each => lookup.destination(stage, each))
+    invariant every each in kept { seen.has(lookup.destination(stage, each)) }
+    invariant every met in seen {
+      any each in kept { lookup.destination(stage, each) == met }
+    }
+
+    invariant every earlier in entries[..done] { seen.has(lookup.destination(stage, earlier)) }
+
+    destination = lookup.destination(stage, entry)
+    if seen.has(destination) { continue }
+    seen.add(destination)
+    kept.push(entry)
+  }
+
+  kept
 }
 
 type Units = Map<Text, Unit>

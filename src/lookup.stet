@@ -72,9 +72,33 @@ pub fn resolve(stage: Stage, path: Str) -> Lookup {
   claim if result.end is :found(at, _) { at is not "/dev" | "/proc" | "/run" | "/sys" }
   claim terminates
 
-  var links = List<Link>()
-  end = walk(stage, path, edit links)
+  var links = List<Link>(), pending = List<Pending>()
+  end = walk(stage, path, edit links, edit pending)
   Lookup { links, end }
+}
+
+// Paths with the same destination mean the same file, even if it can't be reached.
+pub type Destination =
+  | at(Text)                       // It's there, or would be found if it were put there.
+  | past(Text, names: List<Text>)  // The lookup stops short, with these names still to go.
+
+pub fn destination(stage: Stage, path: Str) -> Destination {
+  var links = List<Link>(), pending = List<Pending>()
+  end = walk(stage, path, edit links, edit pending)
+  if end.vacancy() is some(vacancy) { return :at(vacancy) }
+
+  var names = List<Text>()
+  for next in reverse pending {
+    if next is :name(name) and name is not "" | "." { names.push(name) }
+  }
+
+  match end {
+    :found(found, _) => :at(found)
+    :missing(gap) => :past(gap.wanted, names)
+    :circular(circle) => :past(circle.link, names)
+    :not_folder(stop) | :too_many_links(stop) | :unseen(stop) => :past(stop, names)
+    :name_too_long => :past(path, names)
+  }
 }
 
 spec fn is_same_walk(links: [Link], end: End, walk: Walk) -> Bool {
@@ -88,7 +112,8 @@ spec fn is_same_walk(links: [Link], end: End, walk: Walk) -> Bool {
   }
 }
 
-fn walk(stage: Stage, path: Str, edit links: List<Link>) -> End {
+// Leaves in `pending` what it didn't get to.
+fn walk(stage: Stage, path: Str, edit links: List<Link>, edit pending: List<Pending>) -> End {
   proved require links.is_empty()
   claim is_same_walk(links, result, resolved(stage, path))
   claim every link in links { entry_at(stage, link.path) == :link(link.target) }
@@ -103,7 +128,8 @@ fn walk(stage: Stage, path: Str, edit links: List<Link>) -> End {
     return :missing(Gap { wanted: "", is_link_target: false, could_be_file: false })
   }
 
-  var here = "/", pending = names_in(path), open_links = List<Text>()
+  pending = names_in(path)
+  var here = "/", open_links = List<Text>()
   spec var folders: [[u8]] = []
   proof names_pushed(stage, open_links, folders, [], [], pending)
   while pending.pop() is some(next) {

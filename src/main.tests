@@ -1408,3 +1408,18 @@ test "a missing init script counts once, however many rc folders link to it" wit
     expect run_command("stage /etc/rc2.d/S01a /etc/rc3.d/S01a").stdout.starts_with("2 scripts")
   })
 }
+
+test "a script that begins with a specifier or a variable is unknown" with scenarios {
+  script = each("%h/start.sh", "$SCRIPT", `${SCRIPT}`)
+  start = each("/bin/sh", "/bin/sh -u", "env A=1 sh")
+  with_services([("k.service", "ExecStart={start} {script}")], () => {
+    result = run_command("stage --boot")
+    expect result.exit_code == 3
+    expect result.stdout.ends_with(
+      "UNKNOWN: {script} has a % or a $, which the survey doesn't expand\n"
+    )
+
+    io.remove("stage/bin/sh")
+    expect run_command("stage --boot").exit_code == 1
+  })
+}

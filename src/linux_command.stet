@@ -97,10 +97,11 @@ pub spec fn has_its_script(stage: Stage, word: [u8], arguments: [Text]) -> Bool 
   }
 }
 
+// A specifier or a variable may stand for an absolute path.
 pub spec fn is_script_at(word: [u8], arguments: [Text], at: Int) -> Bool {
   names_interpreter(word)
     and 0 <= at < arguments.size
-    and arguments[at].starts_with("/")
+    and arguments[at].get(0) is some('/' | '%' | '$')
     and every earlier in 0..at { arguments[earlier] == "-u" }
 }
 

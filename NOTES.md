@@ -1,10 +1,6 @@
 # Notes
 
 ## Open questions about the spec
-- Should `bash %h/start.sh` or `bash $SCRIPT` be unknown? The ticket's script is an argument that
-  begins with `/`, so these aren't looked at, and can get the all-clear with the file missing.
-- Could a restored environment file set PATH? Its text isn't known, so it's taken to set none. If
-  the real one does, env may search other folders than the repair's credit supposed.
 - Should `node /opt/app` start if there's only /opt/app.js? node would add the ending, but the
   ticket follows the path as it's written, so the service is doomed.
 

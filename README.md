@@ -122,8 +122,8 @@ A service needs two kinds of file too:
 
 - **Its script.** A command's first word, or env's command, is an interpreter if its last part is
   `sh`, `bash`, `dash`, `perl`, `node`, or `python` with any digits and dots after it. If its first
-  argument, past any `-u`, begins with `/`, that's its script, which is checked after it. A script
-  needs no execute bit or `#!` line.
+  argument, past any `-u`, begins with `/`, `%` or `$`, that's its script, which is checked after
+  it. A script needs no execute bit or `#!` line.
 - **Its environment files,** which are checked in order, before any command. An EnvironmentFile=
   has to be there unless it's marked `-`, is relative or is /dev/null.
 

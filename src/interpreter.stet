@@ -4,6 +4,7 @@ import ./stage { name_of }
 
 const version_characters = ascii_set("0123456789.")
 
+// A relative path isn't looked at, but a specifier or a variable may begin an absolute one.
 pub fn script_in(word: Str, arguments: [Text]) -> Text? {
   claim every at in 0..arguments.size {
     if is_script_at(word, arguments, at) { result == arguments[at] }
@@ -17,7 +18,7 @@ pub fn script_in(word: Str, arguments: [Text]) -> Text? {
 
   if not is_interpreter(word) { return none }
   first = try arguments.first_where(argument => argument != "-u")
-  if first.starts_with("/") { first } else { none }
+  if first.get(0) is some('/' | '%' | '$') { first } else { none }
 }
 
 // This goes by the word as it's written, wherever that leads.
@@ -47,5 +48,7 @@ test script_in {
   "sh", ["-u"]             => none
   "sh", ["-e", "/a"]       => none
   "sh", ["a", "/b"]        => none
-  "sh", ["%h/a"]           => none
+  "sh", ["%h/a"]           => "%h/a"
+  "sh", ["-u", "$A", "/b"] => "$A"
+  "sh", ["a/%i"]           => none
 }

@@ -85,7 +85,7 @@ expect(stage, "1 script: 0 will start, 1 won't.", "1  put a working program at /
 stage = new_stage("boot")
 units = "/etc/systemd/system"
 put(stage, f"{units}/default.target", b"[Unit]\nWants=s0.service\n", 0o644)
-put(stage, f"{units}/t@.service", b"[Unit]\nRequires=dev-%i.device\n[Service]\nExecStart=env sh %i\n", 0o644)
+put(stage, f"{units}/t@.service", b"[Unit]\nRequires=dev-%i.device\n[Service]\nExecStart=env sh -c %i\n", 0o644)
 put(stage, "/etc/variables", b"PATH=/usr/bin\n", 0o644)
 for n in range(10_000):
     put(stage, f"{units}/s{n}.service", b"[Unit]\nWants=alias%d.service t@%d.service\n[Service]\n"

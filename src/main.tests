@@ -1423,3 +1423,52 @@ test "a script that begins with a specifier or a variable is unknown" with scena
     expect run_command("stage --boot").exit_code == 1
   })
 }
+
+test "node finds its script once .js is added" with scenarios {
+  scenarios.run(main, autostart: false, () => {
+    write_file(
+      "kiosk{etc}/default.target",
+      "[Unit]\nWants=a.service b.service c.service d.service\n",
+    )
+    write_file("kiosk{etc}/a.service", "[Service]\nExecStart=/usr/bin/node /opt/app\n")
+    write_file("kiosk{etc}/b.service", "[Service]\nExecStart=/usr/bin/node /opt/gone\n")
+    write_file("kiosk{etc}/c.service", "[Service]\nExecStart=/usr/bin/python3 /opt/app\n")
+    write_file("kiosk{etc}/d.service", "[Service]\nExecStart=/usr/bin/node %h/app.js\n")
+    write_file("kiosk/opt/app.js", "console.log(1)\n")
+    expect run_command("kiosk --boot") == CommandResult {
+      exit_code: 1,
+      stdout: """
+        4 scripts: 0 will start, 4 won't.
+
+        == Repairs, by how many scripts each brings back alone ==
+        1  put a working program at /usr/bin/node
+             brings back a.service
+             is one of several repairs for 1 script
+        0  put a working program at /usr/bin/python3
+             is one of several repairs for 1 script
+        0  restore the file /opt/app
+             is one of several repairs for 1 script
+        0  restore the file /opt/gone
+             is one of several repairs for 1 script
+
+        == Missing file (4) ==
+        a.service
+            /etc/systemd/system/a.service line 2 starts /usr/bin/node
+            FAILS: /usr/bin/node doesn't exist
+            NEEDS: put a working program at /usr/bin/node
+        b.service
+            /etc/systemd/system/b.service line 2 starts /usr/bin/node
+            FAILS: /usr/bin/node doesn't exist
+            NEEDS: put a working program at /usr/bin/node; restore the file /opt/gone
+        c.service
+            /etc/systemd/system/c.service line 2 starts /usr/bin/python3
+            FAILS: /usr/bin/python3 doesn't exist
+            NEEDS: put a working program at /usr/bin/python3; restore the file /opt/app
+        d.service
+            /etc/systemd/system/d.service line 2 starts /usr/bin/node
+            FAILS: /usr/bin/node doesn't exist
+
+        """,
+    }
+  })
+}

@@ -6,7 +6,7 @@ import ./env
 import ./linux_exec { Outcome, execve }
 import ./linux_paths { entry_at, resolved }
 import ./linux_search { execvp }
-import ./linux_start { command_in, is_env, is_plain_wrapper, starts }
+import ./linux_start { command_in, is_env, is_named, is_plain_wrapper, starts }
 import ./stage { Stage }
 
 // systemd looks for the first word on `search_path`, and env for its command on `env_path`.
@@ -93,8 +93,14 @@ pub spec fn is_unsure(word: [u8]) -> Bool {
 
 pub spec fn has_its_script(stage: Stage, word: [u8], arguments: [Text]) -> Bool {
   every at in 0..arguments.size {
-    if is_script_at(word, arguments, at) { is_there(stage, arguments[at]) }
+    if is_script_at(word, arguments, at) { finds_script(stage, word, arguments[at]) }
   }
+}
+
+// node tries again with .js on the end.
+pub spec fn finds_script(stage: Stage, word: [u8], path: [u8]) -> Bool {
+  is_there(stage, path)
+    or is_named(word, "node") and leads_nowhere(stage, path) and is_there(stage, path + ".js")
 }
 
 // A specifier or a variable may stand for an absolute path.

@@ -212,7 +212,13 @@ fn needed_as(need: Need) -> Text {
 }
 
 fn random_stage(things: [(Spot, Thing, Bool)]) -> Stage {
-  var entries: List<(Str, Entry)> = [("/etc", :folder), ("/env", program()), ("/sh", program())]
+  var entries: List<(Str, Entry)> = [
+    ("/etc", :folder),
+    ("/env", program()),
+    ("/sh", program()),
+    ("/node", program()),
+    ("/lib/app.js", link("/a/py")),
+  ]
   for (spot, thing, lacks_bit) in things {
     entry = match thing {
       :script(name) => script("#!{spelled(name)}\n")
@@ -245,6 +251,9 @@ fn services() -> List<Service> {
     service_of(["/sh /a/py"]),
     service_of(["/env /sh /b/../etc/1"], files: ["/etc/2"]),
     service_of(["/env"], files: ["/a/py/new"]),
+    service_of(["/node /lib/app"]),
+    service_of(["/node /etc/3"]),
+    service_of(["/sh /etc/3.js"]),
   ]
 }
 
@@ -276,8 +285,8 @@ test "credits match trying every repair on every script" (things: List<(Spot, Th
   }
 }
 
-const repair_paths: List<Text> =
-  Spot.all.map(spot => spot.path) + ["/a/new", "/a/py/new", "/b", "/c/ld", "ld", "py"]
+const repair_paths: List<Text> = Spot.all.map(spot => spot.path)
+  + ["/a/new", "/a/py/new", "/b", "/c/ld", "/etc/3.js", "/lib/app/new", "ld", "py"]
 
 // The claims on credits leave this out, and `affected_by` relies on it.
 test "a repair changes nothing for a script that it isn't tried on" (

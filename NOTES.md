@@ -1,8 +1,7 @@
 # Notes
 
 ## Open questions about the spec
-- Should `node /opt/app` start if there's only /opt/app.js? node would add the ending, but the
-  ticket follows the path as it's written, so the service is doomed.
+None.
 
 ## Rules that must always hold
 1. The survey runs nothing and changes nothing.
@@ -148,6 +147,7 @@
   to /dev/null makes its service unknown.
 - A script or an environment file that's there counts, even if it can't be read. A wildcard in a
   script's path is just part of a name.
+- If node's script is found with `.js` added, the chain gives it by that path.
 - A missing script dooms its service even if the interpreter is unknown. It isn't looked for if
   env's command can't be told, or if the command has a quote that's never closed.
 - If env's command is env again, the script is that of the last command.

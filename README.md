@@ -123,7 +123,8 @@ A service needs two kinds of file too:
 - **Its script.** A command's first word, or env's command, is an interpreter if its last part is
   `sh`, `bash`, `dash`, `perl`, `node`, or `python` with any digits and dots after it. If its first
   argument, past any `-u`, begins with `/`, `%` or `$`, that's its script, which is checked after
-  it. A script needs no execute bit or `#!` line.
+  it. A script needs no execute bit or `#!` line. For node alone, if the path leads nowhere, and
+  leads to a file once `.js` is added, that file is its script. No other ending is tried.
 - **Its environment files,** which are checked in order, before any command. An EnvironmentFile=
   has to be there unless it's marked `-`, is relative or is /dev/null.
 

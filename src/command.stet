@@ -71,9 +71,10 @@ fn with_script(stage: Stage, prediction: Prediction, call: Call) -> Prediction {
   claim if are_true(stage, prediction.chain.steps) { are_true(stage, result.chain.steps) }
 
   if prediction.stop is some(:doomed(_)) { return prediction }
-  script = interpreter.script_in(call.word, call.words + call.later) else return prediction
+  path = interpreter.script_in(call.word, call.words + call.later) else return prediction
 
   var further = Prediction { chain: prediction.chain, stop: none }
+  script = given_file.script_for(stage, call.word, path, edit further.chain.visited)
   further.chain.steps.push(:given(call.word, script))
   given_file.check(stage, script, edit further.chain) catch stop { further.stop = stop }
   if prediction.stop is none or further.stop is some(:doomed(_)) { further } else { prediction }

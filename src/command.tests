@@ -125,6 +125,25 @@ test "env's command has a script too, however env is reached" {
   expect prediction("{start} sh -u /%i/app", entries).stop == unknown(:placeholder, "/%i/app")
 }
 
+test "node's script may end in .js, if its path leads nowhere without that" {
+  start = each("node", "/env node -u")
+  entries = [("/a/node", program()), ("/s.js", link("app"))]
+  result = prediction("{start} /s", entries + each([], [("/s", link("gone"))], [("/s", link("s"))]))
+  expect result.stop is none
+  expect result.chain.steps.last_items(2)
+    == [:given("node", "/s.js"), :link(Link { path: "/s.js", target: "app" })]
+
+  expect prediction("{start} /s", entries + [("/s", :folder)]).stop == unknown(:not_file, "/s")
+  expect prediction("{start} /s", entries + [("/s", :unseen)]).stop == unknown(:unreadable, "/s")
+}
+
+test "no other ending or interpreter will do, and nor will anything but a file" {
+  entries = [("/a/node", program()), ("/a/sh", program())]
+  other = each(("/s.mjs", program()), ("/s.js", Entry.folder), ("/s.js", link("/run/s.js")))
+  expect prediction("node /s", entries + [other]).is_doomed_by(:missing, "/s")
+  expect prediction("sh /s", entries + [("/s.js", program())]).is_doomed_by(:missing, "/s")
+}
+
 test "only the word as it's written makes an interpreter" {
   entries = [("/a/sh", link("box")), ("/a/box", program()), ("/a/show", link("sh"))]
   expect prediction("sh /gone", entries).is_doomed_by(:missing, "/gone")

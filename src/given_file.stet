@@ -2,9 +2,9 @@
 // it only has to be there.
 import ./chain { Chain, Obstacle, Step, Stop, are_true, stop_at, unknown }
 import ./command { has_placeholder }
-import ./linux_command { is_there, leads_nowhere }
+import ./linux_command { finds_script, is_there, leads_nowhere }
 import ./lookup
-import ./stage { Stage }
+import ./stage { Stage, name_of }
 
 // Fails with a Stop.
 pub fn check(stage: Stage, path: Str, edit chain: Chain) {
@@ -27,4 +27,21 @@ pub fn check(stage: Stage, path: Str, edit chain: Chain) {
       fail Stop.doomed(Obstacle { ..obstacle, is_given: true })
     }
   }
+}
+
+// Returns the path that the interpreter `word` opens, if it's given this one. node adds .js to a
+// path that leads nowhere. A repair at either path could change the answer, so both are noted.
+pub fn script_for(stage: Stage, word: Str, path: Str, edit visited: List<Text>) -> Text {
+  claim is_there(stage, result) == finds_script(stage, word, path)
+  claim result == path or is_there(stage, result)
+  claim terminates
+
+  if name_of(word) != "node" or has_placeholder(path) { return path }
+  plain = lookup.resolve(stage, path)
+  if plain.end is :found(_, _) | :unseen(_) { return path }
+
+  longer = path + ".js"
+  found = lookup.resolve(stage, longer)
+  visited.append(plain.visited() + found.visited())
+  if found.end is :found(_, :file(_)) { longer } else { path }
 }

@@ -1472,3 +1472,24 @@ test "node finds its script once .js is added" with scenarios {
     }
   })
 }
+
+test "a script that was saved as UTF-16 with no byte-order mark isn't missed" with scenarios {
+  scenarios.run(main, autostart: false, () => {
+    write_file("kiosk/etc/a", "#\u{0}!\u{0}/\u{0}b\u{0}i\u{0}n\u{0}/\u{0}s\u{0}h\u{0}\n\u{0}")
+    write_file("kiosk/etc/b", "\u{0}#\u{0}!\u{0}/\u{0}b\u{0}i\u{0}n\u{0}/\u{0}s\u{0}h\u{0}\n")
+    write_file("kiosk/etc/notes", "#\u{0} \u{0}n\u{0}o\u{0}t\u{0}e\u{0}s\u{0}\n\u{0}")
+    expect run_command("kiosk") == CommandResult {
+      exit_code: 1,
+      stdout: """
+        2 scripts: 0 will start, 2 won't.
+
+        == Missing execute bit (2) ==
+        /etc/a
+            FAILS: /etc/a has no execute bit
+        /etc/b
+            FAILS: /etc/b has no execute bit
+
+        """,
+    }
+  })
+}

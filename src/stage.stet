@@ -175,6 +175,9 @@ pub fn content_of(head: [u8]) -> Content {
     if has_marker_at(head, at) { result is :script(_) }
   }
 
+  // Nor is one that begins with it in UTF-16, and no other file is taken for such a script.
+  claim (result is :utf16_script) == (begins_as_utf16(head, 0) or begins_as_utf16(head, 1))
+
   if first_line.marker_position(head.first_items(first_line.kernel_window)) is some(marker) {
     line_end = marker + head[marker..].find_or_end('\n')
     return :script(head.first_items(line_end + 1))
@@ -189,6 +192,16 @@ spec fn has_marker_at(head: [u8], at: Int) -> Bool {
   start <= at
     and appears_at(head, "#!", at)
     and every index in start..at { head[index] is ' ' | '\t' | '\r' | '\n' }
+}
+
+// The first characters are `#!`, after any byte-order mark. `high` is where each has its high byte.
+spec fn begins_as_utf16(head: [u8], high: Int) -> Bool {
+  start = if utf16_unit(head, high, 0) == 0xfeff { 2 } else { 0 }
+  utf16_unit(head, high, start) == 0x23 and utf16_unit(head, high, start + 2) == 0x21
+}
+
+spec fn utf16_unit(head: [u8], high: Int, at: Int) -> Int? {
+  256 * Int(try head.get(at + high)) + Int(try head.get(at + 1 - high))
 }
 
 // The running system mounts other things over these, so what's staged in them doesn't count. Nor

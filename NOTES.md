@@ -31,7 +31,8 @@ None.
 ## Other rules
 - A script is a file that begins with `#!`, even behind a byte-order mark or white space, or a text
   file with an execute bit, or any file that's named as a PLACE. The `#!` has to be in the first 256
-  bytes. A script that's saved as UTF-16 is doomed, and no repair of it is proposed.
+  bytes. A file that begins with `#!` in UTF-16, in either byte order and with or without a mark, is
+  a script too. It's doomed, and no repair of it is proposed.
 - A link to a script counts as that script, once, under the script's own path.
 - In a PLACE, each folder that a link leads to is searched as if it had been named too. So a link to
   `/` takes in the whole system.

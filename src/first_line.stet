@@ -24,9 +24,10 @@ pub fn marker_position(head: [u8]) -> Size? {
   if head[at..].starts_with("#!") { at } else { none }
 }
 
-// Some Windows tools save text this way, in either byte order.
+// Some Windows tools save text this way, in either byte order, with or without a byte-order mark.
 pub fn has_utf16_marker(head: [u8]) -> Bool {
-  head.starts_with([0xff, 0xfe, '#', 0, '!', 0]) or head.starts_with([0xfe, 0xff, 0, '#', 0, '!'])
+  (head.strip_prefix([0xff, 0xfe]) else head).starts_with(['#', 0, '!', 0])
+    or (head.strip_prefix([0xfe, 0xff]) else head).starts_with([0, '#', 0, '!'])
 }
 
 // `head` is the start of a file: all of it, its whole first line, or at least the kernel's window.

@@ -111,3 +111,14 @@ put(stage, f"{units}/default.target", b"[Unit]\nWants=a.service\n", 0o644)
 put(stage, f"{units}/a.service", b"[Service]\n" + b"".join(
     b"EnvironmentFile=/etc/%d.env\nExecStart=sh /opt/%d\n" % (n, n) for n in range(50)), 0o644)
 expect(stage, "1 script: 0 will start, 1 won't.", "0  restore the file /etc/0.env", ["--boot"])
+
+# Each init script is linked from four rc folders, and half of them are missing.
+stage = new_stage("rc")
+put(stage, f"{units}/default.target", b"[Unit]\n", 0o644)
+for n in range(0, 10_000, 2):
+    put(stage, f"/etc/init.d/{n}", b"#!/usr/bin/sh -e -u\n" if n % 4 else b"#!/usr/bin/sh -eu\n")
+for level in range(2, 6):
+    os.makedirs(f"{stage}/etc/rc{level}.d")
+    for n in range(10_000):
+        os.symlink(f"../init.d/{n}", f"{stage}/etc/rc{level}.d/S{n}")
+expect(stage, "10,000 scripts: 2,500 will start, 7,500 won't.", "1  leave only the shell in the #! line of /etc/init.d/10", ["--boot"])

@@ -1,7 +1,10 @@
 # Notes
 
 ## Open questions about the spec
-None.
+- Should `#!/bin/bash #start` be doomed? bash takes the one word for its script's name and quits,
+  but the rule asks for several words, so it gets the all-clear.
+- Are rc entries that are hard links to one file one script? A script is known by its path, so each
+  counts, as hard links do in any place.
 
 ## Rules that must always hold
 1. The survey runs nothing and changes nothing.
@@ -57,7 +60,8 @@ None.
   `..`.
 - A carriage return in the interpreter's argument dooms the script, even after `env -S`, and even
   if the interpreter would put up with it, as Perl does.
-- A wrapper that's named as a shell isn't one, so it may be given several words.
+- A wrapper that's named as a shell isn't one, so it may be given several words. Nor is a link to
+  env.
 - With old Mac line endings, a script's first line may be too long for Linux. That ends env's
   search, though other carriage returns don't.
 - Any interpreter whose name or link target is `env` is taken to act as GNU's does. The survey
@@ -106,9 +110,10 @@ None.
   as a PLACE, leads nowhere and isn't the first of them counts again, for that PLACE.
 - An entry of NAME.wants or NAME.requires counts by its name alone, wherever it leads. It isn't a
   Wants=, so a service that it names and that has no entry is doomed.
-- In those folders and in NAME.d, names that begin with a dot are left out. A drop-in that's a broken
-  link, or linked to /dev/null, is empty, and still hides a later one of its name.
-- Within one unit folder, an instance's drop-in hides its template's, and a unit's hides its alias's.
+- In those folders and in NAME.d, names that begin with a dot are left out. A drop-in that's a
+  broken link, or linked to /dev/null, is empty, and still hides a later one of its name.
+- Within one unit folder, an instance's drop-in hides its template's, and a unit's hides its
+  alias's.
 - An alias's target is looked up afresh by its name, and the alias's folders count even if nothing
   pulls it in by that name. A broken link isn't an alias. A link to a file elsewhere keeps its name.
 - A service is a "Missing unit" too if its entry is a folder, or its aliases go round in a circle.

@@ -101,12 +101,13 @@ doesn't search still counts as present.**
 NAME.requires. It looks for units in /etc/systemd/system, /usr/local/lib/systemd/system,
 /usr/lib/systemd/system and /lib/systemd/system, in that order, and heeds templates, aliases, links
 to /dev/null and NAME.d/*.conf. /etc/rc.local and the S entries of /etc/rc2.d to /etc/rc5.d count as
-places. Those that lead to the same missing path count as one script, under the first of their names.
+places. Those that lead to the same missing path count as one script, under the first of their
+names.
 
 Each service counts as one script, listed by its name after any paths. It starts only if all of its
 commands do: ExecCondition=, ExecStartPre=, ExecStart= and ExecStartPost=. One that's marked `-` is
-skipped, unless it's an ExecStart=. A first word with no slash means the first file of that name with
-an execute bit on `--path`. env searches the service's own PATH, from EnvironmentFile=, else
+skipped, unless it's an ExecStart=. A first word with no slash means the first file of that name
+with an execute bit on `--path`. env searches the service's own PATH, from EnvironmentFile=, else
 Environment=, else `--path`. In Environment=, a word with an escape that systemd doesn't know, such
 as `\ ` or `\$`, sets nothing, and nor does the rest of that setting.
 
@@ -147,9 +148,9 @@ covers them all. A service is unknown if it has no ExecStart=, if it has RootDir
 RootImage=, or if its answer rests on a `%`, a `$`, or something unreadable or filled at boot. It's
 a "Missing unit" if its entry is a broken link, or if it has none and more than a Wants= names it.
 
-systemd refuses a file with bytes that aren't UTF-8, outside a comment. Such a unit or drop-in counts
-as unreadable. Such an environment file makes its service unknown, unless something else dooms it.
-If the file is marked `-`, only the service's PATH is unknown.
+systemd refuses a file with bytes that aren't UTF-8, outside a comment. Such a unit or drop-in
+counts as unreadable. Such an environment file makes its service unknown, unless something else
+dooms it. If the file is marked `-`, only the service's PATH is unknown.
 
 **These aren't looked at:** a command's other arguments, relative paths among them. So the script of
 `bash start.sh` or `bash -e /start.sh` may be missing unnoticed. Nor are conditions, User=,
@@ -182,6 +183,8 @@ its own or with unreadable settings is unknown, even if a command or a file is m
   its search path, to a program and any loader that it names, all with execute bits. The loader
   has to be for the program's processor. A start that runs into something unreadable, or filled at
   boot, is unknown. A script that Linux itself would refuse, before any `env` runs, is doomed.
+  No start gets past a shell that's given several words, by the rule above, in any script or wrapper
+  on the way.
 - **Libraries.** No start gets past a program unless its libraries are present, by the rule above,
   and a program that has them isn't stopped for one. The start is unknown if only something unseen
   could supply them. If nothing could, `env` searches no further. The search for them always ends.
@@ -195,16 +198,17 @@ its own or with unreadable settings is unknown, even if a command or a file is m
 - **Circles.** Every prediction ends, even in a circle through `env`, and a script that's doomed by
   a circle wouldn't start.
 - **Finding scripts.** No file with a `#!` in its first 256 bytes, behind nothing but a UTF-8
-  byte-order mark and white space, is taken for anything else. Every script below a place is judged,
-  once, as is each script that a link there leads to, and each place that isn't a folder. A folder
-  that a link there leads to counts as a place too. Nothing else is judged. Broken links and
-  unreadable files there are listed.
+  byte-order mark and white space, is taken for anything else. Nor is one that begins with `#!` in
+  UTF-16. Every script below a place is judged, once, as is each script that a link there leads to,
+  and each place that isn't a folder. A folder that a link there leads to counts as a place too.
+  Nothing else is judged. Broken links and unreadable files there are listed.
 - **Services.** A service is said to start only if each of its commands would. It's doomed if any
   one of them is. A command that would start is said to, unless env searched a PATH that's unknown
   or has a `%` or a `$`.
 - **Given files.** A service is said to start only if its scripts, and the environment files that it
-  must have, lead to files in the stage. That covers just the scripts that the rule above looks at.
-  It's doomed if such an environment file leads nowhere, and has no `%`, `$` or wildcard.
+  must have, lead to files in the stage. That covers just the scripts that the rule above looks at,
+  with `.js` added for node where it says so. It's never said to start if a script's path has a `%`
+  or a `$`. It's doomed if such an environment file leads nowhere, and has no `%`, `$` or wildcard.
 - **Units.** The search for units doesn't stop until it has each one that was found to be pulled in.
   Each service among them is judged, once, unless it was found to be masked, or absent and named
   only by Wants=. Finding a unit's file and what it pulls in is only tested.
@@ -220,8 +224,9 @@ its own or with unreadable settings is unknown, even if a command or a file is m
   repair's path. Every repair in a NEEDS list is ranked, once, and is credited with each script that
   needs nothing else.
 - **Order.** Repairs that are credited with more scripts come first, and no path or service counts
-  twice for a repair. But a missing script counts once for each place that's a link to it, so one
-  that's linked from all four rc folders counts as four.
+  twice for a repair. Of the rc entries that are found to lead to one path, just one is kept as a
+  place. Finding where they lead is only tested. A missing script does count once more for each
+  other link to it that's named as a PLACE.
 
 ## What's only tested
 
@@ -230,8 +235,9 @@ its own or with unreadable settings is unknown, even if a command or a file is m
   test/libraries.py does the same with the real loader, and libraries that gcc links.
 - How `env` reads its words, which the model takes from the code. test/env.py compares 1,000 random
   lines, and each spelling of `-S`, with the real `env`.
-- Whether a start that stops at `env`, or at a carriage return in an argument, is called doomed or
-  unknown. test/shell.py runs each kind of line and line ending with a real shell.
+- Whether a start that stops at `env`, at a carriage return in an argument or at a shell's several
+  words is called doomed or unknown. test/shell.py runs each kind of line and line ending with a
+  real sh and bash.
 - Which files are BusyBox, which the model takes from the code.
 - What a repair would do to the stage, which the model takes from the code too.
 - That a repair changes nothing for the other scripts, and the count of those that it only helps.
@@ -240,12 +246,15 @@ its own or with unreadable settings is unknown, even if a command or a file is m
   test/kernel.py compares each chain in its reports, line by line, with one from test/chains.py.
 - Which library is blamed, and the steps that lead to it.
 - Reading the disk, even a failing one, and programs' headers and lists of libraries. Telling text
-  and UTF-16 scripts from other data. That a link to something below an unreadable folder is listed.
+  from other data. That a link to something below an unreadable folder is listed.
 - That the spellings of a place that leads nowhere count as one script.
 - For `--boot`: finding units, their aliases and drop-ins, reading their commands and PATH, what's
   listed as broken or unreadable, the rc places, and that the search for units ends. test/boot.py
   compares random systems with a plain model of those rules, really starts their commands, and
-  really makes each ranked repair. Nothing is compared with systemd itself.
+  really makes each ranked repair. No test runs systemd itself.
+- That no service is said to start by a setting that systemd throws away for its encoding or its
+  escapes, and which byte-order mark is skipped. The tests draw cases from tables of bytes and
+  escapes, which follow systemd 252.
 - Whether env's search gets as far as a folder with a `%` or a `$`, which the model takes from the
   code. Whether a command that wouldn't start is doomed or unknown, which command is shown, and that
   its chain is whole. The unit files and line numbers in a chain, and a "Missing unit" chain.
@@ -253,13 +262,13 @@ its own or with unreadable settings is unknown, even if a command or a file is m
   that's marked `-`, relative or /dev/null is skipped. The heading, the chain and the repair for
   either kind of file. test/boot.py has a real shell open the scripts.
 - The report's text, that it shows each doomed script once, and the exit codes.
-- Size: test/large.py surveys 40,000 scripts, and boots of 20,000 services. Each takes about two
-  seconds.
+- Size: test/large.py surveys 40,000 scripts, and boots of 20,000 services or 40,000 rc entries.
+  Each takes about two seconds.
 
 ## What it doesn't check
 
 A script "starts" once its interpreter is loaded. The survey doesn't look at the rest of the script,
-at a library's symbols or their versions, at libraries that a program opens as it runs, or at
-whether a program suits the kiosk's processor. Nor does it know about `noexec` mounts,
-`binfmt_misc`, security modules or Linux's limit of 4,096 bytes on a whole path. NOTES.md has the
-finer rules.
+at whether an interpreter knows the option that it's given, at a library's symbols or their
+versions, at libraries that a program opens as it runs, or at whether a program suits the kiosk's
+processor. Nor does it know about `noexec` mounts, `binfmt_misc`, security modules or Linux's limit
+of 4,096 bytes on a whole path. NOTES.md has the finer rules.

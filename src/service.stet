@@ -146,8 +146,7 @@ fn path_from_settings(settings: [Setting]) -> OwnPath {
   var path = OwnPath.unset
   for setting in in_force(settings, "Environment") {
     for word in unit_file.split(setting.value).words {
-      // systemd gives up on the setting at the first of these, but skips just the word at the
-      // second.
+      // An unknown escape loses the rest of the setting, but a bad byte loses just its word.
       if word.has_unknown_escape { break }
       if not encoding.is_valid(word.text) { continue }
 

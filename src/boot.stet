@@ -66,14 +66,11 @@ fn first_of_each(stage: Stage, entries: [Text]) -> List<Text> {
   }
 
   var kept = List<Text>(), seen = Set<Destination>()
-  for done, entry in entries {
-    invariant kept.all_distinct(each => lookup.destination(stage, each))
+  for entry in entries {
     invariant every each in kept { seen.has(lookup.destination(stage, each)) }
     invariant every met in seen {
       any each in kept { lookup.destination(stage, each) == met }
     }
-
-    invariant every earlier in entries[..done] { seen.has(lookup.destination(stage, earlier)) }
 
     destination = lookup.destination(stage, entry)
     if seen.has(destination) { continue }

@@ -159,7 +159,6 @@ fn unmet_names(offers: Offers, is_hopeful: Bool) -> Set<Text> {
     // What a library needs was mostly gathered after it, so this order takes few passes.
     for at, name in reverse names {
       invariant are_ruled_out(offers, unmet, is_hopeful)
-      invariant every ruled_out in unmet { offers.has(ruled_out) }
       invariant unmet.size >= size_before
       invariant if unmet.size == size_before {
         every done in names[at..] {

@@ -202,7 +202,6 @@ fn walk(stage: Stage, path: Str, edit links: List<Link>, edit pending: List<Pend
         spec names = target.parts('/') + names_of(pending)
         prove resolved(stage, path) == walked(stage, from, names, followed)
         pending.append(names_in(target))
-        prove names_of(pending) == names
         if target.starts_with("/") {
           here = "/"
           spec folders = []
@@ -211,7 +210,6 @@ fn walk(stage: Stage, path: Str, edit links: List<Link>, edit pending: List<Pend
     }
   }
 
-  prove folders[..folders.size] == folders
   prove entry_at(stage, path_of(folders)) == :folder
   :found(here, :folder)
 }

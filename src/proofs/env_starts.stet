@@ -151,7 +151,6 @@ proof fn turn_is_possible(stage: Stage, given: [u8], start: EnvStart) {
   if command_in(start.words) is some(command) {
     search_path = if command.search_path is some(set) { set.bytes } else { start.search_path }
     prove possible_words(stage).has(start.words)
-    prove possible_paths(stage, given).has(search_path)
     remainders_go_on(words_at(stage, start.script), start.words)
     loading_is_staged(stage, command.name, [], [])
     search_is_staged(stage, command.name, search_path.parts(':'), [])

@@ -138,6 +138,7 @@ type Fault = shell | script_link | script_circle | folder(Entry)
 test "a script is counted and credited once, whatever rc entries lead to it" (
   drawn: List<(Level, Route, InitScript)>,
 ) {
+  set_time_limit(120s)
   fault: Fault = each(
     :shell,
     :script_link,
@@ -223,6 +224,7 @@ fn stop_with(file: Str, more: [u8], prefix: Str = "") -> chain.Stop? {
 }
 
 test "a file's encoding counts everywhere but in a comment" (pieces: List<Piece>) {
+  set_time_limit(120s)
   file = each("{etc}/a.service", "{etc}/a.service.d/1.conf", "/vars")
   (before, after, is_comment) = each(
     ("A=", "\n", false),

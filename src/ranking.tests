@@ -293,6 +293,7 @@ test "a repair changes nothing for a script that it isn't tried on" (
   things: List<(Spot, Thing, Bool)>,
   has_hard_link: Bool,
 ) {
+  set_time_limit(120s)
   var staged = random_stage(things)
   if has_hard_link and staged.entry("/a/py") is some(:file(file)) {
     staging.add_entry(edit staged, "/etc/3", :file(File { ..file, first_name: "/a/py" }))

@@ -1,35 +1,24 @@
 # Notes
 
-## Open questions about the spec
-- Should `#!/bin/bash #start` be doomed? bash takes the one word for its script's name and quits,
-  but the rule asks for several words, so it gets the all-clear.
-- Are rc entries that are hard links to one file one script? A script is known by its path, so each
-  counts, as hard links do in any place.
-
 ## Rules that must always hold
-1. The survey runs nothing and changes nothing.
-2. Every path is resolved inside the staged folder. What the technician's own machine has makes no
-   difference.
-3. A script that Linux would refuse to start is never said to start. What can't be seen is
-   reported as unknown, and isn't guessed.
+1. The survey runs nothing and changes nothing. Every path is resolved inside the staged folder,
+   those of units, their links and their commands too. What the technician's own machine has makes
+   no difference.
+2. What can't be seen is reported as unknown, and isn't guessed. Nothing is ever said to start:
+   - if Linux would refuse to start it
+   - if a library that its start needs is nowhere in the stage
+   - if its shell is given several words, as README.md describes
+   - if it's a service whose script, or an environment file that it must have, isn't in the stage
+   - on the strength of a setting that systemd throws away for its encoding or its escapes.
+3. The all-clear means that at least one script was found, and that none was passed over: no script
+   in a place, even behind a link to a folder, and with `--boot` no service that's pulled in. Each
+   service's commands will start with its own PATH.
 4. A repair is credited with a script only if the script fails now, and starts after that repair
-   alone. It's credited with each script once.
+   alone. For a service, all of its commands have to. Each script is counted and credited once,
+   however many rc entries lead to it, and whether it's there or missing.
 5. Repairs that bring back more scripts come first.
-6. Every doomed script is shown once, under its cause, with the chain that led there.
-7. A circular chain is reported, and never hangs the survey.
-8. The all-clear means that at least one script was found, and that no script in a place, even
-   behind a link to a folder, was passed over.
-9. A script is never said to start if a library that its start needs is nowhere in the stage.
-10. With `--boot`, the all-clear means that no service that's pulled in was passed over, and that
-    each one's commands will start with its own PATH.
-11. A repair is credited with a service only if all of its commands start after that repair alone.
-12. Units, their links and their commands are resolved inside the stage, and nothing is run.
-13. A service is never said to start if its script, or an environment file that it must have, is
-    missing from the stage.
-14. A script whose shell is given several words, as README.md describes, is never said to start.
-15. A service is never said to start on the strength of a setting that systemd throws away for its
-    encoding or its escapes.
-16. However many rc entries lead to one script, there or missing, it's counted and credited once.
+6. Every doomed script is shown once, under its cause, with the chain that led there. A circular
+   chain is reported too, and never hangs the survey.
 
 ## Other rules
 - A script is a file that begins with `#!`, even behind a byte-order mark or white space, or a text

@@ -272,3 +272,6 @@ at whether an interpreter knows the option that it's given, at a library's symbo
 versions, at libraries that a program opens as it runs, or at whether a program suits the kiosk's
 processor. Nor does it know about `noexec` mounts, `binfmt_misc`, security modules or Linux's limit
 of 4,096 bytes on a whole path. NOTES.md has the finer rules.
+
+`#!/bin/bash #start` is one word, so it's said to start, although bash quits. rc entries that are
+hard links to one file each count as a script.

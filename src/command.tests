@@ -102,6 +102,17 @@ test "a PATH that isn't known matters only as far as env searches it" {
   expect prediction("/gone", entries, hidden).is_doomed_by(:missing, "/gone")
 }
 
+test "the chain shows the whole search of such a PATH, as it's written" {
+  expect prediction("/env py", [("/a/py", program())], :set("%h:/a")).chain.steps[2..]
+    == [:search("py", "%h:/a"), :attempt("/a/py"), :program("/a/py")]
+}
+
+test "$PATH in env's words is unknown for the same reason as the service's PATH" {
+  hidden = OwnPath.unknown(Doubt { reason: :unreadable, subject: "/secret" })
+  expect prediction("/env PATH=$PATH py", [], hidden).stop == unknown(:unreadable, "/secret")
+  expect prediction("/env PATH=%h py", [], hidden).stop == unknown(:placeholder, "PATH=%h")
+}
+
 test "an interpreter's chain goes on to its script, which needs no execute bit or line" {
   result = prediction("sh -u /start -x", [
     ("/a/sh", program()),

@@ -382,8 +382,8 @@ test "a script that was saved as UTF-16 isn't missed" with scenarios {
 
 test "a stage that isn't a folder gives no report" with scenarios {
   with_stage([], () => {
-    expect run_command("x")
-      == CommandResult { exit_code: 2, stderr: "willstart: \"x\": no such file or folder\n" }
+    expect run_command("gone")
+      == CommandResult { exit_code: 2, stderr: "willstart: \"gone\": no such file or folder\n" }
     expect run_command(each("", "stage/bin/sh")).exit_code == 2
   })
 }
@@ -1488,6 +1488,282 @@ test "a script that was saved as UTF-16 with no byte-order mark isn't missed" wi
             FAILS: /etc/a has no execute bit
         /etc/b
             FAILS: /etc/b has no execute bit
+
+        """,
+    }
+  })
+}
+
+test "NEEDS goes past each fault of a first line to what lies behind it" with scenarios {
+  scenarios.run(main, autostart: false, () => {
+    write_file("kiosk/etc/a", "\u{feff}#!/bin/sh\n")
+    write_file("kiosk/etc/b", "#!\n")
+    write_file("kiosk/etc/c", "#!/usr/bin/env python3 -u\r\n")
+    expect run_command("kiosk /etc") == CommandResult {
+      exit_code: 1,
+      stdout: """
+        3 scripts: 0 will start, 3 won't.
+
+        == Repairs, by how many scripts each brings back alone ==
+        0  make /etc/a executable
+             is one of several repairs for 1 script
+        0  make /etc/b executable
+             is one of several repairs for 1 script
+        0  make /etc/c executable
+             is one of several repairs for 1 script
+        0  convert /etc/c to Unix line endings
+             is one of several repairs for 1 script
+        0  remove what comes before the #! in /etc/a
+             is one of several repairs for 1 script
+        0  add -S after env in /etc/c
+             is one of several repairs for 1 script
+        0  put a working program at /bin/sh
+             is one of several repairs for 1 script
+        0  put a working program at /usr/bin/env
+             is one of several repairs for 1 script
+        0  put a working program at /usr/bin/python3
+             is one of several repairs for 1 script
+        0  give /etc/b a #! line that names a working program
+             is one of several repairs for 1 script
+
+        == Missing execute bit (3) ==
+        /etc/a
+            FAILS: /etc/a has no execute bit
+            NEEDS: make /etc/a executable; remove what comes before the #! in /etc/a; put a working program at /bin/sh
+        /etc/b
+            FAILS: /etc/b has no execute bit
+            NEEDS: make /etc/b executable; give /etc/b a #! line that names a working program
+        /etc/c
+            FAILS: /etc/c has no execute bit
+            NEEDS: make /etc/c executable; put a working program at /usr/bin/env; convert /etc/c to Unix line endings; add -S after env in /etc/c; put a working program at /usr/bin/python3
+
+        """,
+    }
+  })
+}
+
+test "a service that the survey can't follow is unknown, with the reason" with scenarios {
+  scenarios.run(main, autostart: false, () => {
+    write_file(
+      "kiosk{etc}/default.target",
+      "[Unit]\nWants=a.service b.service c.service d.service\n",
+    )
+    write_file("kiosk{etc}/a.service", "[Service]\nExecStartPre=/opt/gone\n")
+    write_file("kiosk{etc}/b.service", "[Service]\nRootDirectory=/srv\nExecStart=/opt/gone\n")
+    write_file("kiosk{etc}/c.service", "[Service]\nExecStart=/opt/show \"Main Hall\n")
+    write_file(
+      "kiosk{etc}/d.service",
+      "[Service]\nEnvironmentFile=/etc/*.env\nExecStart=/run/start\n",
+    )
+    expect run_command("kiosk --boot") == CommandResult {
+      exit_code: 3,
+      stdout: """
+        4 scripts: 0 will start, 0 won't, 4 unknown.
+
+        == Can't tell (4) ==
+        a.service
+            UNKNOWN: a.service has no ExecStart=
+        b.service
+            UNKNOWN: b.service has RootDirectory= or RootImage=, which the survey doesn't follow
+        c.service
+            /etc/systemd/system/c.service line 2 starts /opt/show
+            UNKNOWN: /etc/systemd/system/c.service has a quote or a bracket that's never closed
+        d.service
+            /etc/systemd/system/d.service line 2 reads /etc/*.env
+            UNKNOWN: /etc/*.env has a wildcard, which the survey doesn't expand
+
+        """,
+    }
+  })
+}
+
+test "a first word that's relative, a folder, below a file or on no path dooms its service"
+    with scenarios {
+  scenarios.run(main, autostart: false, () => {
+    write_file(
+      "kiosk{etc}/default.target",
+      "[Unit]\nWants=a.service b.service c.service d.service\n",
+    )
+    write_file("kiosk{etc}/a.service", "[Service]\nExecStart=bin/start\n")
+    write_file("kiosk{etc}/b.service", "[Service]\nExecStart=/opt\n")
+    write_file("kiosk{etc}/c.service", "[Service]\nExecStart=/opt/notes/start\n")
+    write_file("kiosk{etc}/d.service", "[Service]\nExecStart=show --full\n")
+    write_file("kiosk/opt/notes", "hello\n")
+    expect run_command("kiosk --boot --path /opt/bin:/bin") == CommandResult {
+      exit_code: 1,
+      stdout: """
+        4 scripts: 0 will start, 4 won't.
+
+        == Repairs, by how many scripts each brings back alone ==
+        1  put a working program at /opt/bin/show
+             brings back d.service
+
+        == File in place of a folder (1) ==
+        c.service
+            /etc/systemd/system/c.service line 2 starts /opt/notes/start
+            FAILS: /opt/notes isn't a folder
+
+        == Not a file (1) ==
+        b.service
+            /etc/systemd/system/b.service line 2 starts /opt
+            FAILS: /opt isn't a regular file
+
+        == Not on the search path (1) ==
+        d.service
+            /etc/systemd/system/d.service line 2 starts show
+            FAILS: show is in no folder of the search path
+            NEEDS: put a working program at /opt/bin/show
+
+        == Relative command (1) ==
+        a.service
+            /etc/systemd/system/a.service line 2 starts bin/start
+            FAILS: bin/start is a relative path, which systemd refuses
+
+        """,
+    }
+  })
+}
+
+test "NEEDS follows the PATH of the last environment file, and gives up if that one is refused"
+    with scenarios {
+  scenarios.run(main, autostart: false, () => {
+    write_file(
+      "kiosk{etc}/default.target",
+      "[Unit]\nWants=a.service b.service c.service d.service e.service\n",
+    )
+    write_file(
+      "kiosk{etc}/a.service",
+      "[Service]\nExecStart=/usr/bin/env py\nEnvironmentFile=/etc/good.env\nEnvironment=PATH=/opt/old\n",
+    )
+    write_file(
+      "kiosk{etc}/b.service",
+      "[Service]\nExecStart=/opt/start\nEnvironmentFile=/etc/bad.env\n",
+    )
+    write_file(
+      "kiosk{etc}/c.service",
+      "[Service]\nExecStart=/opt/start\nEnvironmentFile=-/etc/bad.env\n",
+    )
+    write_file(
+      "kiosk{etc}/d.service",
+      "[Service]\nExecStart=/usr/bin/env py\nEnvironmentFile=-/etc/bad.env\n",
+    )
+    write_file(
+      "kiosk{etc}/e.service",
+      "[Service]\nExecStart=/usr/bin/env py\nEnvironmentFile=-/etc/bad.env\nEnvironmentFile=/etc/good.env\n",
+    )
+    write_file("kiosk/etc/good.env", "PATH=\"/opt/venv/bin\"\n")
+    write_file("kiosk/etc/bad.env", "A\u{0}=\u{0}1\u{0}\n\u{0}")
+    expect run_command("kiosk --boot") == CommandResult {
+      exit_code: 1,
+      stdout: """
+        5 scripts: 0 will start, 5 won't.
+
+        == Repairs, by how many scripts each brings back alone ==
+        1  put a working program at /opt/start
+             brings back c.service
+        0  put a working program at /opt/venv/bin/py
+             is one of several repairs for 2 scripts
+        0  put a working program at /usr/bin/env
+             is one of several repairs for 2 scripts
+
+        == Missing file (5) ==
+        a.service
+            /etc/systemd/system/a.service line 2 starts /usr/bin/env
+            FAILS: /usr/bin/env doesn't exist
+            NEEDS: put a working program at /usr/bin/env; put a working program at /opt/venv/bin/py
+        b.service
+            /etc/systemd/system/b.service line 2 starts /opt/start
+            FAILS: /opt/start doesn't exist
+        c.service
+            /etc/systemd/system/c.service line 2 starts /opt/start
+            FAILS: /opt/start doesn't exist
+            NEEDS: put a working program at /opt/start
+        d.service
+            /etc/systemd/system/d.service line 2 starts /usr/bin/env
+            FAILS: /usr/bin/env doesn't exist
+        e.service
+            /etc/systemd/system/e.service line 2 starts /usr/bin/env
+            FAILS: /usr/bin/env doesn't exist
+            NEEDS: put a working program at /usr/bin/env; put a working program at /opt/venv/bin/py
+
+        """,
+    }
+  })
+}
+
+test "a unit with a damaged header is unknown, and is blamed for its encoding first"
+    with scenarios {
+  scenarios.run(main, autostart: false, () => {
+    write_file("kiosk{etc}/default.target", "[Unit]\nWants=a.service b.service show.target\n")
+    write_file("kiosk{etc}/a.service", "[Unit\n[Service]\nExecStart=/opt/gone\n")
+    write_file(
+      "kiosk{etc}/b.service",
+      "[Unit\nDescription=\u{fdd0}\n[Service]\nExecStart=/opt/gone\n",
+    )
+    write_file("kiosk{etc}/show.target", "[Unit\n")
+    expect run_command("kiosk --boot") == CommandResult {
+      exit_code: 3,
+      stdout: """
+        2 scripts: 0 will start, 0 won't, 2 unknown.
+
+        == Can't tell (2) ==
+        a.service
+            UNKNOWN: /etc/systemd/system/a.service has a quote or a bracket that's never closed
+        b.service
+            UNKNOWN: /etc/systemd/system/b.service isn't UTF-8
+
+        == Unreadable, and may hide scripts (1) ==
+        /etc/systemd/system/show.target
+
+        """,
+    }
+  })
+}
+
+test "an unknown PATH or env matters only as far as it hides the command" with scenarios {
+  scenarios.run(main, autostart: false, () => {
+    write_file(
+      "kiosk{etc}/default.target",
+      "[Unit]\nWants=a.service b.service c.service d.service\n",
+    )
+    write_file(
+      "kiosk{etc}/a.service",
+      "[Service]\nExecStart=/usr/bin/env py\nEnvironment=PATH=%h/bin:/usr/bin\n",
+    )
+    write_file(
+      "kiosk{etc}/b.service",
+      "[Service]\nExecStart=/usr/bin/env /opt/py\nEnvironment=PATH=%h/bin:/usr/bin\n",
+    )
+    write_file("kiosk{etc}/c.service", "[Service]\nExecStart=/run/env MODE=1 sh /opt/gone.sh\n")
+    write_file("kiosk{etc}/d.service", "[Service]\nExecStart=/run/env $OPTIONS sh /opt/gone.sh\n")
+    expect run_command("kiosk --boot") == CommandResult {
+      exit_code: 1,
+      stdout: """
+        4 scripts: 0 will start, 3 won't, 1 unknown.
+
+        == Repairs, by how many scripts each brings back alone ==
+        0  put a working program at /opt/py
+             is one of several repairs for 1 script
+        0  put a working program at /usr/bin/env
+             is one of several repairs for 1 script
+
+        == Missing file (3) ==
+        a.service
+            /etc/systemd/system/a.service line 2 starts /usr/bin/env
+            FAILS: /usr/bin/env doesn't exist
+        b.service
+            /etc/systemd/system/b.service line 2 starts /usr/bin/env
+            FAILS: /usr/bin/env doesn't exist
+            NEEDS: put a working program at /usr/bin/env; put a working program at /opt/py
+        c.service
+            /etc/systemd/system/c.service line 2 starts /run/env
+            sh is given /opt/gone.sh
+            FAILS: /opt/gone.sh doesn't exist
+
+        == Can't tell (1) ==
+        d.service
+            /etc/systemd/system/d.service line 2 starts /run/env
+            UNKNOWN: /run is filled at boot
 
         """,
     }

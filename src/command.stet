@@ -1,6 +1,7 @@
 // Predicts whether one of a service's commands will start.
 import ./chain { Chain, Doubt, Stop, are_true, doomed, unknown }
 import ./env
+import ./expansion { has_placeholder }
 import ./given_file
 import ./interpreter
 import ./kernel { Loaded, are_loaded, as_modeled }
@@ -125,9 +126,6 @@ fn guessed_path(chain: Chain) -> Text? {
 
   none
 }
-
-// A specifier or a variable, which may stand for anything.
-pub fn has_placeholder(text: Str) -> Bool { text.has('%') or text.has('$') }
 
 // Returns the last call too, whose script is still to be checked. This takes each folder of
 // `env_path` literally.

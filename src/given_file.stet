@@ -1,7 +1,7 @@
 // Checks a file that a service is given: a script, or an environment file. Nothing executes it, so
 // it only has to be there.
 import ./chain { Chain, Obstacle, Step, Stop, are_true, stop_at, unknown }
-import ./command { has_placeholder }
+import ./expansion { has_placeholder }
 import ./linux_command { finds_script, is_there, leads_nowhere }
 import ./lookup
 import ./stage { Stage, name_of }

@@ -1,9 +1,10 @@
 // Works out a service's environment files, commands and PATH from its settings, and predicts
 // whether it will start.
 import ./chain { Chain, Doubt, Stop, are_true, unknown }
-import ./command { Command, OwnPath, has_placeholder }
+import ./command { Command, OwnPath }
 import ./encoding
 import ./environment_file
+import ./expansion { has_placeholder, has_wildcard }
 import ./given_file
 import ./launch { Prediction }
 import ./linux_command { is_there, leads_nowhere }
@@ -25,7 +26,6 @@ pub data RequiredFile { origin: Origin, path: Text, flaw: Doubt? = none }
 const command_keys: List<Text> = ["ExecCondition", "ExecStartPre", "ExecStart", "ExecStartPost"]
 
 const prefixes = ascii_set("@-:+!")
-const wildcards = ascii_set("*?[")
 
 pub fn unknown_plan(doubt: Doubt) -> Plan { :stopped(Chain {}, :unknown(doubt)) }
 
@@ -230,8 +230,6 @@ fn predict_file(stage: Stage, file: RequiredFile) -> Prediction {
   if file.flaw is some(doubt) { return Prediction { chain, stop: :unknown(doubt) } }
   Prediction { chain: Chain { visited: chain.visited }, stop: none }
 }
-
-fn has_wildcard(path: Str) -> Bool { path.find_in(wildcards) is not none }
 
 fn combined(predictions: [Prediction]) -> Prediction {
   claim (result.stop is none) == predictions.all(prediction => prediction.stop is none)

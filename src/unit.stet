@@ -1,6 +1,6 @@
 // Gathers one unit's settings from its file and its drop-ins, and finds the units that it pulls in.
 import ./chain { Doubt, Step }
-import ./command { has_placeholder }
+import ./expansion { has_placeholder }
 import ./reading { Hidden, hidden_at }
 import ./stage { child_of }
 import ./unit_file { Setting }

@@ -10,7 +10,6 @@ import ./linux_command {
   command_starts, file_for, first_executable, has_its_script, is_expanded, is_unsure, runs,
 }
 import ./linux_exec { execve }
-import ./linux_search { execvp }
 import ./lookup
 import ./search
 import ./stage { Stage, name_of }
@@ -205,8 +204,9 @@ fn follow(
 
     call = Call { ..call, word: wanted.name, words: wanted.arguments }
     if wanted.uses_split and launch.is_busybox(loaded) { fail unknown(:small_env, file) }
+    if has_placeholder(call.word) { fail unknown(:placeholder, call.word) }
     if wanted.search_path is some(given) { path = given }
-    loaded = execute_for_env(stage, call.word, path, edit chain)
+    loaded = search.execute(stage, call.word, path, edit chain)
   }
 
   launch.follow_lines(stage, path, loaded, edit chain)
@@ -217,21 +217,6 @@ fn is_vague(word: Str) -> Bool {
   claim result == is_unsure(word)
 
   has_placeholder(if word.starts_with("-") { word } else { word.cut('=').0 })
-}
-
-fn execute_for_env(stage: Stage, name: Str, search_path: Str, edit chain: Chain) -> List<Loaded> {
-  spec outcome = execvp(stage, name, search_path).outcome
-  claim succeeds == (not is_expanded(name) and outcome is :loaded(_))
-  claim if succeeds {
-    outcome == :loaded(as_modeled(result)) and are_loaded(stage, result)
-  }
-
-  claim if are_true(stage, old chain.steps) { are_true(stage, chain.steps) }
-
-  if has_placeholder(name) { fail unknown(:placeholder, name) }
-  if name.has('/') { return search.attempt(stage, name, edit chain) }
-  search.execute(stage, name, search_path, edit chain)
-    else fail doomed(:not_on_search_path, name, search.vacancy(stage, name, search_path))
 }
 
 // Returns the path that a first word stands for. Unlike env, systemd settles on the first file with
@@ -271,5 +256,5 @@ fn locate(stage: Stage, word: Str, search_path: Str, edit chain: Chain) -> Text 
     if blamed is none { blamed = path }
   }
 
-  blamed else fail doomed(:not_on_search_path, word, search.vacancy(stage, word, search_path))
+  blamed else fail search.not_found(stage, word, search_path)
 }

@@ -224,7 +224,7 @@ fn run_env(stage: Stage, call: EnvCall, edit chain: Chain) -> EnvCall? {
 
   if command.uses_split and call.is_busybox { fail unknown(:small_env, call.script) }
   search_path = command.search_path else call.search_path
-  loaded = execute_command(stage, call, command.name, search_path, edit chain)
+  loaded = search.execute(stage, command.name, search_path, edit chain, call.mistake_in_line())
   if not is_env(loaded[0]) { return env_call_by_line(loaded, search_path) }
 
   check_env_wrapper(loaded)
@@ -234,38 +234,6 @@ fn run_env(stage: Stage, call: EnvCall, edit chain: Chain) -> EnvCall? {
     search_path,
     is_busybox: is_busybox(loaded),
   }
-}
-
-fn execute_command(
-  stage: Stage,
-  call: EnvCall,
-  name: Str,
-  search_path: Str,
-  edit chain: Chain,
-) -> List<Loaded> {
-  spec made = execvp(stage, name, search_path)
-  claim if succeeds {
-    made.outcome == :loaded(as_modeled(result))
-  } else {
-    made.outcome is :refused(_)
-  }
-
-  claim if made.outcome is :refused(:unseen) { fails :unknown(_) }
-  claim if succeeds or (fails stop and not is_circle(stop)) {
-    trail_of(chain.steps) == trail_of(old chain.steps) + made.trail
-  }
-
-  claim if are_true(stage, old chain.steps) { are_true(stage, chain.steps) }
-
-  if name.has('/') {
-    return search.attempt(stage, name, edit chain) catch stop {
-      is_absent = lookup.resolve(stage, name).end is :missing(_)
-      fail if is_absent { call.mistake_in_line() else stop } else { stop }
-    }
-  }
-
-  search.execute(stage, name, search_path, edit chain) else fail call.mistake_in_line()
-    else doomed(:not_on_search_path, name, search.vacancy(stage, name, search_path))
 }
 
 // When env can't use its argument, this finds the usual reasons in how the line was written.

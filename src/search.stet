@@ -1,14 +1,49 @@
 // Predicts execvp, by which env finds its command on the search path.
-import ./chain { Cause, Chain, Obstacle, Stop, are_true, is_circle, trail_of, unknown }
+import ./chain { Cause, Chain, Obstacle, Stop, are_true, doomed, is_circle, trail_of, unknown }
 import ./kernel { Loaded, are_loaded, as_modeled }
 import ./linux_exec { execve }
-import ./linux_search { holds, moves_on, searched }
+import ./linux_search { execvp, holds, moves_on, searched }
 import ./lookup
 import ./stage { Stage, child_of }
 
+// Starts env's command. Fails with a Stop. If there's nothing by that name, and the caller knows of
+// a `mistake` in how the name was written, that's blamed instead.
+pub fn execute(
+  stage: Stage,
+  name: Str,
+  search_path: Str,
+  edit chain: Chain,
+  mistake: Stop? = none,
+) -> List<Loaded> {
+  spec call = execvp(stage, name, search_path)
+  claim if succeeds {
+    call.outcome == :loaded(as_modeled(result)) and are_loaded(stage, result)
+  } else {
+    call.outcome is :refused(_)
+  }
+
+  claim if call.outcome is :refused(:unseen) { fails :unknown(_) }
+  claim if succeeds or (fails stop and not is_circle(stop)) {
+    trail_of(chain.steps) == trail_of(old chain.steps) + call.trail
+  }
+
+  claim if are_true(stage, old chain.steps) { are_true(stage, chain.steps) }
+  claim terminates
+
+  if name.has('/') {
+    return attempt(stage, name, edit chain) catch stop {
+      blamed = mistake else fail stop
+      fail if lookup.resolve(stage, name).end is :missing(_) { blamed } else { stop }
+    }
+  }
+
+  try_folders(stage, name, search_path, edit chain)
+    else fail mistake else not_found(stage, name, search_path)
+}
+
 // Returns none if no folder has anything by that name. Fails with a Stop if some do, but none
 // starts.
-pub fn execute(stage: Stage, name: Str, search_path: Str, edit chain: Chain) -> List<Loaded>? {
+fn try_folders(stage: Stage, name: Str, search_path: Str, edit chain: Chain) -> List<Loaded>? {
   spec call = searched(stage, name, search_path.parts(':'), [])
 
   // It loads what execvp would, and finds nothing if execvp wouldn't.
@@ -57,7 +92,7 @@ pub fn execute(stage: Stage, name: Str, search_path: Str, edit chain: Chain) -> 
 }
 
 // Tries one path, which is all that env does for a name that has a slash.
-pub fn attempt(stage: Stage, path: Str, edit chain: Chain) -> List<Loaded> {
+fn attempt(stage: Stage, path: Str, edit chain: Chain) -> List<Loaded> {
   spec call = execve(stage, path)
   claim if succeeds {
     call.outcome == :loaded(as_modeled(result)) and are_loaded(stage, result)
@@ -91,9 +126,13 @@ pub fn attempt(stage: Stage, path: Str, edit chain: Chain) -> List<Loaded> {
   }
 }
 
+pub fn not_found(stage: Stage, name: Str, search_path: Str) -> Stop {
+  doomed(:not_on_search_path, name, vacancy(stage, name, search_path))
+}
+
 // Returns where to put a command that's in no folder. /usr/bin is best, as lines without env name
 // it too.
-pub fn vacancy(stage: Stage, name: Str, search_path: Str) -> Text? {
+fn vacancy(stage: Stage, name: Str, search_path: Str) -> Text? {
   folders = search_path.split(':').list().sorted_by(folder => folder != "/usr/bin")
   folders.filter_map(folder => lookup.resolve(stage, "/{folder}/{name}").end.vacancy()).first()
 }

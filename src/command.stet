@@ -11,6 +11,7 @@ import ./linux_command {
 }
 import ./linux_exec { execve }
 import ./lookup
+import ./own_path { OwnPath, unexpanded }
 import ./search
 import ./stage { Stage, name_of }
 import ./unit_file { Origin }
@@ -23,15 +24,9 @@ pub data Command {
   has_open_quote: Bool = false,
 }
 
-// The PATH that a service sets for itself.
-pub type OwnPath = unset | set(Text) | unknown(Doubt)
-
 // A word that systemd or env starts, and its arguments. `later` begins at the first vague one. env
 // is given only the `words` before that, so it runs out of them if it needs another.
 data Call { word: Text, words: List<Text>, later: List<Text> }
-
-// Stands in a chain for a PATH that's unknown.
-const unknown_path = "$PATH"
 
 // systemd looks for a first word on `search_path`, whatever PATH the service sets for env.
 pub fn predict(stage: Stage, search_path: Str, own_path: OwnPath, command: Command) -> Prediction {
@@ -47,20 +42,14 @@ pub fn predict(stage: Stage, search_path: Str, own_path: OwnPath, command: Comma
   claim terminates
 
   (as_written, last) =
-    predict_as_written(stage, search_path, path_for_env(search_path, own_path), command)
+    predict_as_written(stage, search_path, own_path.as_written(search_path), command)
   prediction = without_guess(as_written, own_path)
   if command.has_open_quote { prediction } else { with_script(stage, prediction, last) }
 }
 
 fn without_guess(take prediction: Prediction, own_path: OwnPath) -> Prediction {
-  guessed = guessed_path(prediction.chain) else return prediction
-  stop = if own_path is :unknown(doubt) and guessed == unknown_path {
-    Stop.unknown(doubt)
-  } else {
-    unknown(:placeholder, "PATH={guessed}")
-  }
-
-  Prediction { ..prediction, stop }
+  doubt = own_path.doubt_about(prediction.chain) else return prediction
+  Prediction { ..prediction, stop: :unknown(doubt) }
 }
 
 // Goes on from an interpreter to its script. A missing one dooms the command even if the
@@ -95,35 +84,17 @@ pub spec fn would_start(
   match own_path {
     :unset => command_starts(stage, search_path, search_path, command)
     :set(path) => command_starts(stage, search_path, path, command)
-    :unknown(_) => command_starts(stage, search_path, unknown_path, command)
+    :unknown(_) => command_starts(stage, search_path, unexpanded, command)
   }
 }
 
 spec fn is_guess(stage: Stage, search_path: Str, own_path: OwnPath, command: Command) -> Bool {
-  env_path = path_for_env(search_path, own_path)
+  env_path = own_path.as_written(search_path)
   if predict_as_written(stage, search_path, env_path, command) returns (prediction, _) {
-    return guessed_path(prediction.chain) is not none
+    return own_path.doubt_about(prediction.chain) is not none
   }
 
   true
-}
-
-fn path_for_env(search_path: Str, own_path: OwnPath) -> Text {
-  match own_path {
-    :unset => search_path
-    :set(path) => path
-    :unknown(_) => unknown_path
-  }
-}
-
-// Returns a PATH that env searched as far as a folder with a placeholder.
-fn guessed_path(chain: Chain) -> Text? {
-  if not chain.visited.any(path => has_placeholder(path)) { return none }
-  for step in chain.steps {
-    if step is :search(_, search_path) and has_placeholder(search_path) { return search_path }
-  }
-
-  none
 }
 
 // Returns the last call too, whose script is still to be checked. This takes each folder of

@@ -1,4 +1,4 @@
-import ./chain { Cause }
+import ./chain { Cause, Doubt }
 import ./first_line { Line }
 import ./lookup { Link }
 import ./stage { Entry }

@@ -1,6 +1,6 @@
 import ./boot { Boot }
 import ./chain
-import ./command { OwnPath }
+import ./own_path { OwnPath }
 import ./repair { Action, repair_of }
 import ./service { RequiredFile, Service }
 import ./stage { Entry, File }

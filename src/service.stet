@@ -1,13 +1,14 @@
 // Works out a service's environment files, commands and PATH from its settings, and predicts
 // whether it will start.
 import ./chain { Chain, Doubt, Stop, are_true, unknown }
-import ./command { Command, OwnPath }
+import ./command { Command }
 import ./encoding
 import ./environment_file
 import ./expansion { has_placeholder, has_wildcard }
 import ./given_file
 import ./launch { Prediction }
 import ./linux_command { is_there, leads_nowhere }
+import ./own_path { OwnPath }
 import ./reading
 import ./stage { Stage }
 import ./unit_file { Origin, Setting, Word }

@@ -10,6 +10,12 @@ import ./unit_file { Origin }
 // shown or not.
 pub data Chain { steps: List<Step> = [], visited: List<Text> = [] }
 
+pub fn Chain.then(take self, take later: Chain) -> Chain {
+  @steps.append(take later.steps)
+  @visited.append(take later.visited)
+  self
+}
+
 pub type Step =
   | link(Link)
   | hard_link(path: Text, first_name: Text)

@@ -1,4 +1,5 @@
-// Predicts whether one of a service's commands will start.
+// Predicts whether one of a service's commands will start. That has two parts: its program, which
+// may be reached through env, and the script that the program is given, if it's an interpreter.
 import ./chain { Chain, Doubt, Stop, are_true, doomed, unknown }
 import ./env
 import ./expansion { has_placeholder }
@@ -24,10 +25,6 @@ pub data Command {
   has_open_quote: Bool = false,
 }
 
-// A word that systemd or env starts, and its arguments. `later` begins at the first vague one. env
-// is given only the `words` before that, so it runs out of them if it needs another.
-data Call { word: Text, words: List<Text>, later: List<Text> }
-
 // systemd looks for a first word on `search_path`, whatever PATH the service sets for env.
 pub fn predict(stage: Stage, search_path: Str, own_path: OwnPath, command: Command) -> Prediction {
   claim (result.stop is none) == starts(stage, search_path, own_path, command)
@@ -41,104 +38,63 @@ pub fn predict(stage: Stage, search_path: Str, own_path: OwnPath, command: Comma
   claim are_true(stage, result.chain.steps)
   claim terminates
 
-  (as_written, last) =
-    predict_as_written(stage, search_path, own_path.as_written(search_path), command)
-  prediction = without_guess(as_written, own_path)
-  if command.has_open_quote { prediction } else { with_script(stage, prediction, last) }
+  (program, call) = predict_program(stage, search_path, own_path, command)
+  if program.is_doomed() or command.has_open_quote { return program }
+  script = predict_script(stage, call) else return program
+
+  // A missing script dooms the command even if its interpreter is unknown.
+  if program.stop is not none and not script.is_doomed() { return program }
+  Prediction { chain: program.chain.then(script.chain), stop: script.stop }
 }
 
-fn without_guess(take prediction: Prediction, own_path: OwnPath) -> Prediction {
-  doubt = own_path.doubt_about(prediction.chain) else return prediction
-  Prediction { ..prediction, stop: :unknown(doubt) }
-}
-
-// Goes on from an interpreter to its script. A missing one dooms the command even if the
-// interpreter is unknown.
-fn with_script(stage: Stage, prediction: Prediction, call: Call) -> Prediction {
-  claim (result.stop is none) == (prediction.stop is none and is_given_its_script(stage, call))
-  claim if prediction.stop is not none and is_given_its_script(stage, call) { result == prediction }
-  claim if are_true(stage, prediction.chain.steps) { are_true(stage, result.chain.steps) }
-
-  if prediction.stop is some(:doomed(_)) { return prediction }
-  path = interpreter.script_in(call.word, call.words + call.later) else return prediction
-
-  var further = Prediction { chain: prediction.chain, stop: none }
-  script = given_file.script_for(stage, call.word, path, edit further.chain.visited)
-  further.chain.steps.push(:given(call.word, script))
-  given_file.check(stage, script, edit further.chain) catch stop { further.stop = stop }
-  if prediction.stop is none or further.stop is some(:doomed(_)) { further } else { prediction }
-}
-
-// It would start, and not by a guess at its PATH. What counts as a guess is only tested.
-pub spec fn starts(stage: Stage, search_path: Str, own_path: OwnPath, command: Command) -> Bool {
-  would_start(stage, search_path, own_path, command)
-    and not is_guess(stage, search_path, own_path, command)
-}
-
-pub spec fn would_start(
+// Returns the last call too, which is the one that may have a script.
+fn predict_program(
   stage: Stage,
   search_path: Str,
   own_path: OwnPath,
   command: Command,
-) -> Bool {
-  match own_path {
-    :unset => command_starts(stage, search_path, search_path, command)
-    :set(path) => command_starts(stage, search_path, path, command)
-    :unknown(_) => command_starts(stage, search_path, unexpanded, command)
-  }
-}
-
-spec fn is_guess(stage: Stage, search_path: Str, own_path: OwnPath, command: Command) -> Bool {
-  env_path = own_path.as_written(search_path)
-  if predict_as_written(stage, search_path, env_path, command) returns (prediction, _) {
-    return own_path.doubt_about(prediction.chain) is not none
-  }
-
-  true
-}
-
-// Returns the last call too, whose script is still to be checked. This takes each folder of
-// `env_path` literally.
-fn predict_as_written(
-  stage: Stage,
-  search_path: Str,
-  env_path: Str,
-  command: Command,
 ) -> (Prediction, Call) {
-  claim command_starts(stage, search_path, env_path, command)
-    == (result.0.stop is none and is_given_its_script(stage, result.1))
+  claim if own_path.doubt_about(result.0.chain) is some(doubt) {
+    result.0.stop == :unknown(doubt)
+  } else {
+    would_start(stage, search_path, own_path, command)
+      == (result.0.stop is none and is_given_its_script(stage, result.1))
+  }
+
+  claim if would_start(stage, search_path, own_path, command) {
+    is_given_its_script(stage, result.1)
+  }
+
+  claim if command.has_open_quote { result.0.stop is not none }
   claim are_true(stage, result.0.chain.steps)
 
-  var chain = Chain { steps: [:command(command.origin, command.word)] }, call = first_call(command)
-  follow(stage, search_path, env_path, command, edit call, edit chain) catch stop {
-    return (Prediction { chain, stop }, past_env(call))
+  var chain = Chain { steps: [:command(command.origin, command.word)] }
+  var call = first_call(command), stop: Stop? = none
+  env_path = own_path.as_written(search_path)
+  follow(stage, search_path, env_path, command, edit call, edit chain) catch reached {
+    stop = reached
+    call = past_env(call)
   }
 
-  (Prediction { chain, stop: none }, call)
+  if own_path.doubt_about(chain) is some(doubt) { stop = :unknown(doubt) }
+  (Prediction { chain, stop }, call)
 }
 
-spec fn is_given_its_script(stage: Stage, call: Call) -> Bool {
-  has_its_script(stage, call.word, call.words + call.later)
+// Returns none if the call isn't that of an interpreter with a script.
+fn predict_script(stage: Stage, call: Call) -> Prediction? {
+  claim (result?.stop is none) == is_given_its_script(stage, call)
+  claim if result is some(script) { are_true(stage, script.chain.steps) }
+
+  path = try interpreter.script_in(call.word, call.words + call.later)
+  var chain = Chain {}
+  script = given_file.script_for(stage, call.word, path, edit chain.visited)
+  chain.steps.push(:given(call.word, script))
+  given_file.check(stage, script, edit chain) catch stop { return Prediction { chain, stop } }
+  Prediction { chain, stop: none }
 }
 
-fn first_call(command: Command) -> Call {
-  sure = command.arguments.find_where(word => is_vague(word)) else command.arguments.size
-  Call { word: command.word, words: command.arguments[..sure], later: command.arguments[sure..] }
-}
-
-// If env itself couldn't be followed, its words may still say what it would start.
-fn past_env(take call: Call) -> Call {
-  while name_of(call.word) == "env" {
-    decreases env.length_of(call.words)
-
-    wanted = env.parse(call.words) catch _ { break }
-    call = Call { ..call, word: wanted.name, words: wanted.arguments }
-  }
-
-  call
-}
-
-// Keeps `call` at the word that's been reached.
+// Follows the first word, each env among the words, and then the `#!` lines. Fails with a Stop, and
+// leaves `call` at the word that it has reached.
 fn follow(
   stage: Stage,
   search_path: Str,
@@ -183,13 +139,6 @@ fn follow(
   launch.follow_lines(stage, path, loaded, edit chain)
 }
 
-// A placeholder in a variable's value can't change which word is env's command.
-fn is_vague(word: Str) -> Bool {
-  claim result == is_unsure(word)
-
-  has_placeholder(if word.starts_with("-") { word } else { word.cut('=').0 })
-}
-
 // Returns the path that a first word stands for. Unlike env, systemd settles on the first file with
 // an execute bit, even if that then fails. If there's none, this returns the path to blame.
 fn locate(stage: Stage, word: Str, search_path: Str, edit chain: Chain) -> Text {
@@ -228,4 +177,65 @@ fn locate(stage: Stage, word: Str, search_path: Str, edit chain: Chain) -> Text 
   }
 
   blamed else fail search.not_found(stage, word, search_path)
+}
+
+// A word that systemd or env starts, and its arguments. `later` begins at the first vague one. env
+// is given only the `words` before that, so it runs out of them if it needs another.
+data Call { word: Text, words: List<Text>, later: List<Text> }
+
+fn first_call(command: Command) -> Call {
+  sure = command.arguments.find_where(word => is_vague(word)) else command.arguments.size
+  Call { word: command.word, words: command.arguments[..sure], later: command.arguments[sure..] }
+}
+
+// A placeholder in a variable's value can't change which word is env's command.
+fn is_vague(word: Str) -> Bool {
+  claim result == is_unsure(word)
+
+  has_placeholder(if word.starts_with("-") { word } else { word.cut('=').0 })
+}
+
+// If env itself couldn't be followed, its words may still say what it would start.
+fn past_env(take call: Call) -> Call {
+  while name_of(call.word) == "env" {
+    decreases env.length_of(call.words)
+
+    wanted = env.parse(call.words) catch _ { break }
+    call = Call { ..call, word: wanted.name, words: wanted.arguments }
+  }
+
+  call
+}
+
+// The rest is for claims.
+
+// It would start, and not by a guess at its PATH. What counts as a guess is only tested.
+pub spec fn starts(stage: Stage, search_path: Str, own_path: OwnPath, command: Command) -> Bool {
+  would_start(stage, search_path, own_path, command)
+    and not is_guess(stage, search_path, own_path, command)
+}
+
+pub spec fn would_start(
+  stage: Stage,
+  search_path: Str,
+  own_path: OwnPath,
+  command: Command,
+) -> Bool {
+  match own_path {
+    :unset => command_starts(stage, search_path, search_path, command)
+    :set(path) => command_starts(stage, search_path, path, command)
+    :unknown(_) => command_starts(stage, search_path, unexpanded, command)
+  }
+}
+
+spec fn is_guess(stage: Stage, search_path: Str, own_path: OwnPath, command: Command) -> Bool {
+  if predict_program(stage, search_path, own_path, command) returns (program, _) {
+    return own_path.doubt_about(program.chain) is not none
+  }
+
+  true
+}
+
+spec fn is_given_its_script(stage: Stage, call: Call) -> Bool {
+  has_its_script(stage, call.word, call.words + call.later)
 }

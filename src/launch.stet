@@ -19,6 +19,8 @@ import ./stage { Stage, name_of }
 // The script starts if there's no `stop`.
 pub data Prediction { chain: Chain, stop: Stop? }
 
+pub fn Prediction.is_doomed(self) -> Bool { @stop is some(:doomed(_)) }
+
 pub fn predict(stage: Stage, search_path: Str, script: Str) -> Prediction {
   // A script is said to start just when it would, by way of links, wrappers, env and the loader.
   claim (result.stop is none) == starts(stage, search_path, script)

@@ -238,7 +238,7 @@ fn combined(predictions: [Prediction]) -> Prediction {
     == predictions.any(prediction => prediction.stop is some(:doomed(_)))
 
   visited = predictions.flat_map(prediction => prediction.chain.visited)
-  shown = predictions.first_where(prediction => prediction.stop is some(:doomed(_)))
+  shown = predictions.first_where(prediction => prediction.is_doomed())
     else predictions.first_where(prediction => prediction.stop is not none)
   steps = shown?.chain.steps else predictions.flat_map(prediction => prediction.chain.steps)
   Prediction { chain: Chain { steps, visited }, stop: shown?.stop }

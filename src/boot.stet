@@ -2,7 +2,8 @@
 import ./chain { Chain, Step, doomed }
 import ./lookup { Destination }
 import ./reading { Hidden, Listing }
-import ./service { Plan, Service, unknown_plan }
+import ./service { Service }
+import ./service_plan { Plan, plan_of, unknown_plan }
 import ./stage { Stage }
 import ./unit { Pull, Unit }
 import ./unit_folders { Located, UnitFolders }
@@ -215,7 +216,7 @@ fn plan_for(folders: UnitFolders, loaded: Unit, reason: Pull, read: fn(Str) -> T
     :entry(_) => if (loaded.hidden_settings + folders.hidden()).first() is some(hidden) {
       unknown_plan(hidden.doubt)
     } else {
-      service.plan_of(folders.stage, located.name, loaded.settings, read)
+      plan_of(folders.stage, located.name, loaded.settings, read)
     }
   }
 }

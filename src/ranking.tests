@@ -2,7 +2,8 @@ import ./boot { Boot }
 import ./chain
 import ./own_path { OwnPath }
 import ./repair { Action, repair_of }
-import ./service { RequiredFile, Service }
+import ./service { Service }
+import ./service_plan { RequiredFile }
 import ./stage { Entry, File }
 import ./staging { library, link, program, program_needing, script, stage_of, without_execute_bit }
 

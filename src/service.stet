@@ -1,189 +1,14 @@
-// Works out a service's environment files, commands and PATH from its settings, and predicts
-// whether it will start.
-import ./chain { Chain, Doubt, Stop, are_true, unknown }
-import ./command { Command }
-import ./encoding
-import ./environment_file
-import ./expansion { has_placeholder, has_wildcard }
+// Predicts whether a service will start, from its plan.
+import ./chain { Chain, are_true, unknown }
+import ./command
+import ./expansion { has_wildcard }
 import ./given_file
 import ./launch { Prediction }
 import ./linux_command { is_there, leads_nowhere }
-import ./own_path { OwnPath }
-import ./reading
+import ./service_plan { Plan, RequiredFile }
 import ./stage { Stage }
-import ./unit_file { Origin, Setting, Word }
 
 pub data Service { name: Text, plan: Plan }
-
-pub type Plan =
-  | run(files: List<RequiredFile>, commands: List<Command>, own_path: OwnPath)
-  | stopped(Chain, Stop)  // Its unit settles it, whatever is repaired.
-
-// An environment file that the service can't start without. `flaw` is set if it's there, but
-// systemd may refuse what it holds.
-pub data RequiredFile { origin: Origin, path: Text, flaw: Doubt? = none }
-
-// In the order that they're run.
-const command_keys: List<Text> = ["ExecCondition", "ExecStartPre", "ExecStart", "ExecStartPost"]
-
-const prefixes = ascii_set("@-:+!")
-
-pub fn unknown_plan(doubt: Doubt) -> Plan { :stopped(Chain {}, :unknown(doubt)) }
-
-// `settings` are those of the unit's file, and then those of its drop-ins.
-pub fn plan_of(stage: Stage, name: Str, settings: [Setting], read: fn(Str) -> Text?) -> Plan {
-  // No environment file that systemd would insist on is left out.
-  claim if result is :run(files, _, _) {
-    every at, setting in settings {
-      if is_insisted_on(settings, at) {
-        any file in files { file.path == setting.value }
-      }
-    }
-  }
-
-  if ["RootDirectory", "RootImage"].any(key => not in_force(settings, key).is_empty()) {
-    return unknown_plan(Doubt { reason: :own_root, subject: name })
-  }
-
-  if in_force(settings, "ExecStart").flat_map(commands_in).is_empty() {
-    return unknown_plan(Doubt { reason: :no_start, subject: name })
-  }
-
-  commands = command_keys.flat_map(key => in_force(settings, key).flat_map(commands_in))
-
-  // Files override Environment=, wherever they're named.
-  var files = List<RequiredFile>(), own_path = path_from_settings(settings)
-  named = in_force(settings, "EnvironmentFile")
-  for done, setting in named {
-    invariant every earlier in named[..done] {
-      if is_required(earlier.value) {
-        any file in files { file.path == earlier.value }
-      }
-    }
-
-    from_file = path_from_file(stage, setting.value.trim_prefix("-"), read)
-    if is_required(setting.value) {
-      files.push(RequiredFile {
-        origin: setting.origin,
-        path: setting.value,
-        flaw: flaw_in(from_file),
-      })
-    }
-
-    if from_file is some(given) { own_path = given }
-  }
-
-  :run(files, commands, own_path)
-}
-
-spec fn is_insisted_on(settings: [Setting], at: Int) -> Bool {
-  stands(settings, "EnvironmentFile", at)
-    and settings[at].value.starts_with("/")
-    and settings[at].value != "/dev/null"
-}
-
-// The setting has this key, and neither it nor a later one is empty.
-spec fn stands(settings: [Setting], key: [u8], at: Int) -> Bool {
-  0 <= at < settings.size
-    and settings[at].section == "Service"
-    and settings[at].key == key
-    and every later in at..settings.size {
-      settings[later].section != "Service"
-        or settings[later].key != key
-        or settings[later].value != ""
-    }
-}
-
-// An empty value clears the ones before it.
-fn in_force(settings: [Setting], key: Str) -> List<Setting> {
-  claim every at, setting in settings {
-    if stands(settings, key, at) { result.has(setting) }
-  }
-
-  var kept = List<Setting>()
-  for setting in settings {
-    if setting.section != "Service" or setting.key != key { continue }
-    if setting.value.is_empty() { kept.clear() } else { kept.push(setting) }
-  }
-
-  kept
-}
-
-// One that's marked `-` or is relative isn't. A placeholder may begin an absolute path.
-fn is_required(file: Str) -> Bool { file.get(0) is some('/' | '%' | '$') and file != "/dev/null" }
-
-// Of the reasons that a file's PATH may be unknown, only its encoding is a flaw in what it holds.
-fn flaw_in(from_file: OwnPath?) -> Doubt? {
-  if from_file is some(:unknown(doubt)) and doubt.reason == :not_utf8 { doubt } else { none }
-}
-
-// Leaves out those that the service can do without.
-fn commands_in(setting: Setting) -> List<Command> {
-  line = unit_file.split(setting.value)
-  var commands = List<Command>()
-  groups = line.words.split_where(word => word.is_plain and word.text == ";").list()
-  for index, words in groups {
-    has_open_quote = line.has_open_quote and index == groups.size - 1
-    if words.is_empty() and not has_open_quote { continue }
-
-    first = words.first()?.text else setting.value
-    prefix = first[..first.skip(0, prefixes)]
-    if prefix.has('-') and setting.key != "ExecStart" { continue }
-
-    // After @, the second word is the name that the program is told it has.
-    arguments = words[min(if prefix.has('@') { 2 } else { 1 }, words.size)..]
-    commands.push(Command {
-      origin: setting.origin,
-      word: first[prefix.size..],
-      arguments: arguments.map(word => word.text),
-      has_open_quote,
-    })
-  }
-
-  commands
-}
-
-fn path_from_settings(settings: [Setting]) -> OwnPath {
-  var path = OwnPath.unset
-  for setting in in_force(settings, "Environment") {
-    for word in unit_file.split(setting.value).words {
-      // An unknown escape loses the rest of the setting, but a bad byte loses just its word.
-      if word.has_unknown_escape { break }
-      if not encoding.is_valid(word.text) { continue }
-
-      (variable, value) = word.text.cut('=')
-      if variable == "PATH" and value is some(folders) { path = :set(folders) }
-      if variable.has('%') {
-        path = :unknown(Doubt { reason: :placeholder, subject: word.text })
-      }
-    }
-  }
-
-  path
-}
-
-fn path_from_file(stage: Stage, file: Str, read: fn(Str) -> Text?) -> OwnPath? {
-  if has_placeholder(file) {
-    return :unknown(Doubt { reason: :placeholder, subject: file })
-  }
-
-  // systemd ignores a relative path.
-  if not file.starts_with("/") or file == "/dev/null" { return none }
-  if has_wildcard(file) { return :unknown(Doubt { reason: :wildcard, subject: file }) }
-
-  match reading.read_at(stage, file, read) {
-    :text(found, text) => {
-      parsed = environment_file.parse(text)
-      if parsed.is_utf8 {
-        :set(try parsed.path)
-      } else {
-        :unknown(Doubt { reason: :not_utf8, subject: found })
-      }
-    }
-    :unseen(doubt) => :unknown(doubt)
-    :nothing => none
-  }
-}
 
 // The chain is that of the first doomed file or command, or else of the first unknown one. If the
 // service starts, it has all of the commands.

@@ -1,6 +1,7 @@
 // Reads the file that an EnvironmentFile= names, the way that systemd does. It looks like a shell
 // script, but nothing in it is expanded, and `export` isn't understood.
 import scan { Scanner }
+import ./chain { Doubt }
 import ./encoding
 
 const blanks = ascii_set(" \t")
@@ -9,15 +10,15 @@ const end_of_name = ascii_set("=\n")
 
 // `path` is the last value that the file gives to PATH. systemd refuses the file if it isn't UTF-8
 // outside comments, or has a zero byte anywhere, as UTF-16 does.
-pub data EnvironmentFile { path: Text? = none, is_utf8: Bool }
+pub data EnvironmentFile { path: Text?, refusal: Doubt? }
 
-pub fn parse(text: Str) -> EnvironmentFile {
+pub fn parse(file: Str, text: Str) -> EnvironmentFile {
   // A Windows line ending counts as two, so a backslash doesn't continue a line over it.
   unix_text = text.replace("\r", "\n")
-  var input = scan.new(unix_text), parsed = EnvironmentFile { is_utf8: not text.has(0) }
+  var input = scan.new(unix_text), path: Text? = none, is_utf8 = not text.has(0)
   loop {
     input.skip_while(white_space)
-    if input.is_at_end() { return parsed }
+    if input.is_at_end() { break }
     if input.peek() is some('#' | ';') {
       _ = input.eat_until('\n')
       continue
@@ -27,11 +28,14 @@ pub fn parse(text: Str) -> EnvironmentFile {
     name = input.eat_until_one_of(end_of_name)
     if input.eat("=") {
       value = read_value(edit input)
-      if name.trim() == "PATH" { parsed.path = value }
+      if name.trim() == "PATH" { path = value }
     }
 
-    if not encoding.is_valid(input.text_since(start)) { parsed.is_utf8 = false }
+    if not encoding.is_valid(input.text_since(start)) { is_utf8 = false }
   }
+
+  refusal: Doubt? = if is_utf8 { none } else { Doubt { reason: :not_utf8, subject: file } }
+  EnvironmentFile { path, refusal }
 }
 
 // Quotes count only until the first character that's outside them, and may hold several lines.

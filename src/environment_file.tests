@@ -1,4 +1,4 @@
-fn path_in(text: Str) -> Text? { parse(text).path }
+fn path_in(text: Str) -> Text? { parse("/a", text).path }
 
 test path_in {
   "PATH=/a\nPATH=/b"                        => "/b"

@@ -37,7 +37,7 @@ pub fn predict(stage: Stage, search_path: Str, service: Service) -> Prediction {
 pub spec fn starts(stage: Stage, search_path: Str, service: Service) -> Bool {
   service.plan is :run(files, commands, own_path)
     and (every file in files { is_there(stage, file.path) and not has_wildcard(file.path) })
-    and (every file in files { file.flaw is none })
+    and (every file in files { file.refusal is none })
     and every each in commands { command.starts(stage, search_path, own_path, each) }
 }
 
@@ -53,7 +53,7 @@ fn predict_file(stage: Stage, file: RequiredFile) -> Prediction {
   }
 
   given_file.check(stage, file.path, edit chain) catch stop { return Prediction { chain, stop } }
-  if file.flaw is some(doubt) { return Prediction { chain, stop: :unknown(doubt) } }
+  if file.refusal is some(doubt) { return Prediction { chain, stop: :unknown(doubt) } }
   Prediction { chain: Chain { visited: chain.visited }, stop: none }
 }
 

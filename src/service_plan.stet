@@ -14,9 +14,9 @@ pub type Plan =
   | run(files: List<RequiredFile>, commands: List<Command>, own_path: OwnPath)
   | stopped(Chain, Stop)  // Its unit settles it, whatever is repaired.
 
-// An environment file that the service can't start without. `flaw` is set if it's there, but
-// systemd may refuse what it holds.
-pub data RequiredFile { origin: Origin, path: Text, flaw: Doubt? = none }
+// An environment file that the service can't start without. It has a `refusal` if it's there, but
+// systemd won't accept what it holds.
+pub data RequiredFile { origin: Origin, path: Text, refusal: Doubt? = none }
 
 // In the order that they're run.
 const command_keys: List<Text> = ["ExecCondition", "ExecStartPre", "ExecStart", "ExecStartPost"]
@@ -56,16 +56,17 @@ pub fn plan_of(stage: Stage, name: Str, settings: [Setting], read: fn(Str) -> Te
       }
     }
 
-    from_file = path_from_file(stage, setting.value.trim_prefix("-"), read)
+    variables = variables_in(stage, setting.value.trim_prefix("-"), read)
     if is_required(setting.value) {
-      files.push(RequiredFile {
-        origin: setting.origin,
-        path: setting.value,
-        flaw: flaw_in(from_file),
-      })
+      refusal: Doubt? = if variables is :refused(doubt) { doubt } else { none }
+      files.push(RequiredFile { origin: setting.origin, path: setting.value, refusal })
     }
 
-    if from_file is some(given) { own_path = given }
+    match variables {
+      :with_path(path) => own_path = :set(path)
+      :without_path => {}
+      :refused(doubt) | :unknown(doubt) => own_path = :unknown(doubt)
+    }
   }
 
   :run(files, commands, own_path)
@@ -106,11 +107,6 @@ fn in_force(settings: [Setting], key: Str) -> List<Setting> {
 
 // One that's marked `-` or is relative isn't. A placeholder may begin an absolute path.
 fn is_required(file: Str) -> Bool { file.get(0) is some('/' | '%' | '$') and file != "/dev/null" }
-
-// Of the reasons that a file's PATH may be unknown, only its encoding is a flaw in what it holds.
-fn flaw_in(from_file: OwnPath?) -> Doubt? {
-  if from_file is some(:unknown(doubt)) and doubt.reason == :not_utf8 { doubt } else { none }
-}
 
 // Leaves out those that the service can do without.
 fn commands_in(setting: Setting) -> List<Command> {
@@ -157,25 +153,29 @@ fn path_from_settings(settings: [Setting]) -> OwnPath {
   path
 }
 
-fn path_from_file(stage: Stage, file: Str, read: fn(Str) -> Text?) -> OwnPath? {
+// What an EnvironmentFile= gives the service.
+type Variables =
+  | with_path(Text)
+  | without_path    // This covers a file that's missing or ignored too.
+  | refused(Doubt)  // The file was read, and systemd won't accept it.
+  | unknown(Doubt)  // The file couldn't be read, or the stage can't say which one is meant.
+
+fn variables_in(stage: Stage, file: Str, read: fn(Str) -> Text?) -> Variables {
   if has_placeholder(file) {
     return :unknown(Doubt { reason: :placeholder, subject: file })
   }
 
   // systemd ignores a relative path.
-  if not file.starts_with("/") or file == "/dev/null" { return none }
+  if not file.starts_with("/") or file == "/dev/null" { return :without_path }
   if has_wildcard(file) { return :unknown(Doubt { reason: :wildcard, subject: file }) }
 
   match reading.read_at(stage, file, read) {
     :text(found, text) => {
-      parsed = environment_file.parse(text)
-      if parsed.is_utf8 {
-        :set(try parsed.path)
-      } else {
-        :unknown(Doubt { reason: :not_utf8, subject: found })
-      }
+      parsed = environment_file.parse(found, text)
+      if parsed.refusal is some(doubt) { return :refused(doubt) }
+      :with_path(parsed.path else return :without_path)
     }
     :unseen(doubt) => :unknown(doubt)
-    :nothing => none
+    :nothing => :without_path
   }
 }

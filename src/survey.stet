@@ -139,7 +139,7 @@ fn joined(first: [Text], second: [Text]) -> List<Text> {
 // Its environment files are there and sound, and each of its commands would start, with its script.
 spec fn has_all_it_needs(stage: Stage, search_path: Str, unit: Service) -> Bool {
   unit.plan is :run(files, commands, own_path)
-    and (every file in files { is_there(stage, file.path) and file.flaw is none })
+    and (every file in files { is_there(stage, file.path) and file.refusal is none })
     and every each in commands { command.would_start(stage, search_path, own_path, each) }
 }
 

@@ -36,11 +36,7 @@ fn Unit.add_file(edit self, units: UnitFolders, path: Str, read: fn(Str) -> Text
     :text(file, text) => {
       parsed = unit_file.parse(file, text)
       @settings.extend(parsed.settings)
-      if not parsed.is_utf8 {
-        @hidden_settings.push(hidden_at(path, Doubt { reason: :not_utf8, subject: file }))
-      } else if parsed.is_damaged {
-        @hidden_settings.push(hidden_at(path, Doubt { reason: :unit_syntax, subject: file }))
-      }
+      if parsed.refusal is some(doubt) { @hidden_settings.push(hidden_at(path, doubt)) }
     }
     :unseen(doubt) => @hidden_settings.push(hidden_at(path, doubt))
     :nothing => {}

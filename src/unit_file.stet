@@ -1,5 +1,6 @@
 // Reads the text of a unit file or a drop-in the way that systemd does.
 import system
+import ./chain { Doubt }
 import ./encoding
 
 const white_space = ascii_set(" \t\r\n")
@@ -9,17 +10,21 @@ pub data Origin { file: Text, line: Int }
 
 pub data Setting { origin: Origin, section: Text, key: Text, value: Text }
 
-// systemd refuses the file if a section's header is damaged, or if it isn't UTF-8 outside comments.
-pub data UnitFile { settings: List<Setting> = [], is_damaged: Bool = false, is_utf8: Bool = true }
+// systemd refuses the file if it isn't UTF-8 outside comments, or if a section's header is damaged.
+// If both are so, the `refusal` is for its encoding.
+pub data UnitFile { settings: List<Setting> = [], refusal: Doubt? = none }
 
 pub fn parse(file: Str, text: Str) -> UnitFile {
   var parsed = UnitFile {}, section = ""
   for (number, joined) in joined_lines(text) {
     line = joined.trim()
-    if not encoding.is_valid(line) { parsed.is_utf8 = false }
+    if not encoding.is_valid(line) { parsed.refusal = Doubt { reason: :not_utf8, subject: file } }
     if line.strip_prefix("[") is some(header) {
       section = header.trim_suffix("]")
-      if not header.ends_with("]") { parsed.is_damaged = true }
+      if not header.ends_with("]") and parsed.refusal is none {
+        parsed.refusal = Doubt { reason: :unit_syntax, subject: file }
+      }
+
       continue
     }
 

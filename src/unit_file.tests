@@ -1,7 +1,11 @@
+import ./chain { Reason }
+
 fn settings(text: Str) -> List<Text> {
   parse("/a", text).settings
     .map(setting => "{setting.origin.line} [{setting.section}] {setting.key}={setting.value}")
 }
+
+fn refusal(bytes: [u8]) -> Reason? { parse("/a", system.decode_file_name(bytes)).refusal?.reason }
 
 test "a setting has its section and its line, with any kind of line ending" {
   lines = ["\u{feff}[Unit]", "Wants = a b ", "", "junk", " [Service] ", "\tA=b=c", "B="]
@@ -41,7 +45,7 @@ test "a mark counts only at the very start of a line" {
 test "systemd looks for a comment before it skips a mark" {
   expect settings("\u{feff}# note\n[S]\n\u{feff}[T]\nA=1") == ["4 [S] A=1"]
   expect settings("\u{feff}# note \\\n[S]\nA=1") == ["3 [] A=1"]
-  expect not parse("/a", system.decode_file_name(concat(["\u{feff}# ", [0xe9]]))).is_utf8
+  expect refusal(concat(["\u{feff}# ", [0xe9]])) == :not_utf8
 }
 
 test "a comment takes a whole line, and is never continued" {
@@ -58,8 +62,13 @@ test "a backslash that's escaped, or isn't last, doesn't" {
 }
 
 test "a header has to end with its bracket" {
-  expect parse("/a", each("[Service\n", "[Service] # note\n")).is_damaged
-  expect not parse("/a", "[Service]\r\nA=[\r\n").is_damaged
+  expect refusal(each("[Service\n", "[Service] # note\n")) == :unit_syntax
+  expect refusal("[Service]\r\nA=[\r\n") is none
+}
+
+test "a file is refused for its encoding, wherever a damaged header comes" {
+  (before, after) = each(("[S\nA=", "\n"), ("A=", "\n[S\n"), ("[S", "\n"))
+  expect refusal(concat([before, [0xe9], after])) == :not_utf8
 }
 
 fn words(value: Str) -> List<Text> { split(value).words.map(word => word.text) }

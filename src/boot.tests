@@ -3,10 +3,8 @@ import ./chain { unknown }
 import ./lookup { Link }
 import ./stage { Entry }
 import ./survey
-import ./staging { Config, link, program }
+import ./staging { Config, etc, link, program, usr }
 
-const etc = "/etc/systemd/system"
-const usr = "/usr/lib/systemd/system"
 const runs = "[Service]\nExecStart=/start\n"
 
 fn boot_of(config: Config) -> Boot? { find(config.stage(), path => config.read(path)) }

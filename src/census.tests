@@ -1,4 +1,4 @@
-import ./staging { link, program, script, stage_of, without_execute_bit }
+import ./staging { link, program, script, stage_of, unreadable, without_execute_bit }
 
 fn kiosk() -> Stage {
   stage_of([
@@ -9,7 +9,7 @@ fn kiosk() -> Stage {
     ("/etc/init/net", without_execute_bit(script("#!/bin/sh\n"))),
     ("/etc/motd", without_execute_bit(script("Welcome\n"))),
     ("/etc/mtab", link("/proc/mounts")),
-    ("/etc/shadow", :file(File { is_executable: false, content: :unreadable })),
+    ("/etc/shadow", without_execute_bit(unreadable())),
     ("/bin/sh", program()),
     ("/proc", :unseen),
     ("/root", :unseen),

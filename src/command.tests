@@ -1,5 +1,6 @@
-import ./chain { Cause, Doubt }
+import ./chain { Doubt }
 import ./first_line { Line }
+import ./launch { blame }
 import ./lookup { Link }
 import ./stage { Entry }
 import ./staging { command_of, link, origin, program, script, stage_of, without_execute_bit }
@@ -11,13 +12,9 @@ fn prediction(line: Str, entries: [(Str, Entry)] = [], own_path: OwnPath = :unse
   predict(stage_of(base + entries), "/a:/b", own_path, command_of(line))
 }
 
-fn Prediction.is_doomed_by(self, cause: Cause, subject: Str) -> Bool {
-  @stop is some(:doomed(obstacle)) and obstacle.cause == cause and obstacle.subject == subject
-}
-
 test "the chain begins at the unit's line, and goes on through the word's links" {
   result = prediction("/start -x", [("/start", link("s")), ("/s", script("#!/sh\n"))])
-  expect result.is_doomed_by(:missing, "/sh")
+  expect blame(result) == (:missing, "/sh")
   expect result.chain.steps == [
     :command(origin, "/start"),
     :link(Link { path: "/start", target: "s" }),
@@ -28,43 +25,43 @@ test "the chain begins at the unit's line, and goes on through the word's links"
 test "a word with no slash means the first file with an execute bit, even if that fails" {
   passed_over = each(without_execute_bit(program()), :folder, link("gone"))
   expect prediction("show", [("/a/show", passed_over), ("/b/show", program())]).stop is none
-  expect prediction("show", [("/a/show", script("#!/gone\n")), ("/b/show", program())])
-    .is_doomed_by(:missing, "/gone")
+  expect blame(prediction("show", [("/a/show", script("#!/gone\n")), ("/b/show", program())]))
+    == (:missing, "/gone")
   expect prediction("show", [("/a", :unseen), ("/b/show", program())]).stop
     == unknown(:unreadable, "/a")
 }
 
 test "if no file has one, the first by that name is blamed" {
   unmarked = without_execute_bit(program())
-  expect prediction("show", [("/a/show", :folder), ("/b/show", unmarked)])
-    .is_doomed_by(:no_execute_bit, "/b/show")
-  expect prediction("show", [("/a/show", link("gone")), ("/b/show", unmarked)])
-    .is_doomed_by(:broken_link, "/a/gone")
+  expect blame(prediction("show", [("/a/show", :folder), ("/b/show", unmarked)]))
+    == (:no_execute_bit, "/b/show")
+  expect blame(prediction("show", [("/a/show", link("gone")), ("/b/show", unmarked)]))
+    == (:broken_link, "/a/gone")
   expect prediction("show").stop == doomed(:not_on_search_path, "show", "/a/show")
 }
 
 test "a relative path is refused, even if there's a program there" {
-  expect prediction("a/show", [("/a/show", program())]).is_doomed_by(:relative_command, "a/show")
+  expect blame(prediction("a/show", [("/a/show", program())])) == (:relative_command, "a/show")
 }
 
 test "env searches the service's own PATH, but systemd doesn't" {
   entries = [("/c/py", program())]
   line = each("/app", "/env py", "/env /app", "/env A=1 /env -u B py -u")
   expect prediction(line, entries, :set("/c")).stop is none
-  expect prediction(line, entries).is_doomed_by(:not_on_search_path, "py")
-  expect prediction("py", entries, :set("/c")).is_doomed_by(:not_on_search_path, "py")
+  expect blame(prediction(line, entries)) == (:not_on_search_path, "py")
+  expect blame(prediction("py", entries, :set("/c"))) == (:not_on_search_path, "py")
 }
 
 test "env's own words may change the PATH" {
   expect prediction("/env PATH=/c /app", [("/c/py", program())], :set("/d")).stop is none
-  expect prediction("/env -i /app", [("/c/py", program())], :set("/c"))
-    .is_doomed_by(:not_on_search_path, "py")
+  expect blame(prediction("/env -i /app", [("/c/py", program())], :set("/c")))
+    == (:not_on_search_path, "py")
 }
 
 test "env with no command starts, and one with a strange option is unknown" {
   expect prediction(each("/env", "/env A=1")).stop is none
   expect prediction("/env -C /a /app").stop == unknown(:env_syntax, "/unit")
-  expect prediction("/env -S '/app").is_doomed_by(:unclosed_quote, "/unit")
+  expect blame(prediction("/env -S '/app")) == (:unclosed_quote, "/unit")
   expect prediction("/env -S /app", [("/env", link("busybox")), ("/busybox", program())]).stop
     == unknown(:small_env, "/unit")
 }
@@ -86,7 +83,7 @@ test "a placeholder in the way to the command makes it unknown" {
 test "one that's elsewhere doesn't" {
   line = each("/app %i", "/env A=%i B=$B py $FLAGS", "/env PATH=/a:$PATH py")
   expect prediction(line, [("/a/py", program())]).stop is none
-  expect prediction("/env py $FLAGS").is_doomed_by(:not_on_search_path, "py")
+  expect blame(prediction("/env py $FLAGS")) == (:not_on_search_path, "py")
 }
 
 test "a PATH that isn't known matters only as far as env searches it" {
@@ -99,7 +96,7 @@ test "a PATH that isn't known matters only as far as env searches it" {
   hidden = OwnPath.unknown(Doubt { reason: :unreadable, subject: "/secret" })
   expect prediction("/app", entries, hidden).stop == unknown(:unreadable, "/secret")
   expect prediction(each("py", "/env /a/py", "/env PATH=/a /app"), entries, hidden).stop is none
-  expect prediction("/gone", entries, hidden).is_doomed_by(:missing, "/gone")
+  expect blame(prediction("/gone", entries, hidden)) == (:missing, "/gone")
 }
 
 test "the chain shows the whole search of such a PATH, as it's written" {
@@ -132,7 +129,7 @@ test "env's command has a script too, however env is reached" {
   entries = [("/a/sh", program()), ("/a/run", link("/env"))]
   start = each("/env", "/env -u A B=%i", "/env /env", "run", "/env run", "/env -S")
   expect prediction("{start} sh /app", entries).stop is none
-  expect prediction("{start} sh /gone $FLAGS", entries).is_doomed_by(:missing, "/gone")
+  expect blame(prediction("{start} sh /gone $FLAGS", entries)) == (:missing, "/gone")
   expect prediction("{start} sh -u /%i/app", entries).stop == unknown(:placeholder, "/%i/app")
 }
 
@@ -151,26 +148,26 @@ test "node's script may end in .js, if its path leads nowhere without that" {
 test "no other ending or interpreter will do, and nor will anything but a file" {
   entries = [("/a/node", program()), ("/a/sh", program())]
   other = each(("/s.mjs", program()), ("/s.js", Entry.folder), ("/s.js", link("/run/s.js")))
-  expect prediction("node /s", entries + [other]).is_doomed_by(:missing, "/s")
-  expect prediction("sh /s", entries + [("/s.js", program())]).is_doomed_by(:missing, "/s")
+  expect blame(prediction("node /s", entries + [other])) == (:missing, "/s")
+  expect blame(prediction("sh /s", entries + [("/s.js", program())])) == (:missing, "/s")
 }
 
 test "only the word as it's written makes an interpreter" {
   entries = [("/a/sh", link("box")), ("/a/box", program()), ("/a/show", link("sh"))]
-  expect prediction("sh /gone", entries).is_doomed_by(:missing, "/gone")
+  expect blame(prediction("sh /gone", entries)) == (:missing, "/gone")
   expect prediction("show /gone", entries).stop is none
   expect prediction("/s /gone", entries + [("/s", script("#!/a/sh\n"))]).stop is none
 }
 
 test "a doomed interpreter is shown before its script" {
   result = prediction("/sh " + each("/gone", "/run/app", "/app"))
-  expect result.is_doomed_by(:missing, "/sh") and result.chain.steps == [:command(origin, "/sh")]
+  expect blame(result) == (:missing, "/sh") and result.chain.steps == [:command(origin, "/sh")]
 }
 
 test "a missing script dooms a command whose interpreter is unknown" {
   start = each("/run/sh", "/%i/sh", "/env sh", "/run/env /env A=1 sh")
   own_path = OwnPath.set("%h/bin:/a")
-  expect prediction("{start} /gone", [], own_path).is_doomed_by(:missing, "/gone")
+  expect blame(prediction("{start} /gone", [], own_path)) == (:missing, "/gone")
 
   alone = prediction(start, [], own_path)
   expect alone.stop is some(:unknown(_))

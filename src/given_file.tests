@@ -4,12 +4,12 @@ import ./lookup { Link }
 import ./remedy { repair_for }
 import ./repair { Repair }
 import ./stage { File }
-import ./staging { link, script, stage_of, without_execute_bit }
+import ./staging { link, script, stage_of, unreadable, without_execute_bit }
 
 fn staged() -> Stage {
   stage_of([
     ("/opt/text", without_execute_bit(script("echo hi\r\n"))),
-    ("/opt/secret", :file(File { is_executable: false, content: :unreadable })),
+    ("/opt/secret", without_execute_bit(unreadable())),
     ("/opt/pipe", :special),
     ("/locked", :unseen),
     ("/current", link("opt")),

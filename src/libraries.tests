@@ -1,6 +1,6 @@
 import ./chain { unknown }
 import ./stage { Entry, File }
-import ./staging { library, link, program, script, stage_of }
+import ./staging { library, link, program, script, stage_of, unreadable, without_execute_bit }
 
 // The steps and the stop for a program /py that needs these libraries.
 fn verdict(needs: [Text], entries: [(Str, Entry)]) -> (List<Step>, Stop?) {
@@ -12,7 +12,7 @@ fn verdict(needs: [Text], entries: [(Str, Entry)]) -> (List<Step>, Stop?) {
   (made.steps, none)
 }
 
-fn locked() -> Entry { :file(File { is_executable: false, content: :unreadable }) }
+fn locked() -> Entry { without_execute_bit(unreadable()) }
 
 test "the chain leads past a circle of libraries to the one that's missing" {
   entries = [("/lib/a", link("a.1")), ("/lib/a.1", library(["b"])), ("/b", library(["a", "z"]))]

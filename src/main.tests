@@ -3,7 +3,7 @@ import file_details
 import system
 import server/scenarios { CommandResult, run_command, start_command, write_file }
 import ./stage { parent_of }
-import ./staging { elf_bytes }
+import ./staging { elf_bytes, etc, usr }
 
 // Runs the scene on a machine whose folder `stage` has a shell, and these files with execute bits.
 fn with_stage(files: [(Str, [u8])], scene: fn()) {
@@ -397,8 +397,6 @@ test "a reader that goes away ends the tool with 141" with scenarios {
 }
 
 // The rest is about --boot.
-const etc = "/etc/systemd/system"
-const usr = "/usr/lib/systemd/system"
 
 test "only what's pulled in is surveyed" with scenarios {
   scenarios.run(main, autostart: false, () => {

@@ -2,7 +2,7 @@ import file_details
 import system { FakeDisk }
 import ./boot
 import ./survey
-import ./staging { elf_bytes, link, script, stage_of, without_execute_bit }
+import ./staging { elf_bytes, etc, link, script, stage_of, unreadable, without_execute_bit }
 
 with Fs, Disk, FileInfo, FileControl = FakeDisk.new()
 
@@ -28,11 +28,8 @@ test "what can't be read, or is covered at boot, is marked" {
   file_details.chmod("root/secret", 0o100)
   file_details.chmod("root/private", 0)
 
-  expect read_stage("root") == stage_of([
-    ("/private", :unseen),
-    ("/run", :unseen),
-    ("/secret", :file(File { is_executable: true, content: :unreadable })),
-  ])
+  expect read_stage("root")
+    == stage_of([("/private", :unseen), ("/run", :unseen), ("/secret", unreadable())])
 }
 
 test "a hard link knows the file's first name" {
@@ -112,7 +109,7 @@ test "a failing disk never hides a doomed script behind the all-clear" {
 }
 
 test "nor does it hide a doomed service" {
-  units = "root/etc/systemd/system"
+  units = "root{etc}"
   Fs.files["root/bin/env"] = elf_bytes()
   Fs.files["root/bin/sh"] = elf_bytes()
   Fs.files["root/etc/path"] = "PATH=/gone\n".bytes

@@ -4,6 +4,10 @@ import ./elf { Program }
 import ./stage { Entry, File, Stage, content_of, parent_of }
 import ./unit_file { Origin }
 
+// The first of the unit folders, and the one that packages use.
+pub const etc = "/etc/systemd/system"
+pub const usr = "/usr/lib/systemd/system"
+
 // The folders above each entry are added too.
 pub fn stage_of(entries: [(Str, Entry)]) -> Stage {
   var staged = Map<Text, Entry>()
@@ -57,6 +61,8 @@ pub fn library(libraries: [Text] = []) -> Entry {
 pub fn script(text: Str) -> Entry {
   :file(File { is_executable: true, content: content_of(text) })
 }
+
+pub fn unreadable() -> Entry { :file(File { is_executable: true, content: :unreadable }) }
 
 pub fn link(target: Str) -> Entry { :link(target) }
 

@@ -1,9 +1,6 @@
 import ./chain { doubt_at }
 import ./reading { Listing }
-import ./staging { Config, link, program }
-
-const etc = "/etc/systemd/system"
-const usr = "/usr/lib/systemd/system"
+import ./staging { Config, etc, link, program, usr }
 
 fn loaded(name: Str, config: Config) -> Unit {
   staged = config.stage()

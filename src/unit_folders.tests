@@ -1,9 +1,6 @@
 import ./chain { doubt_at }
 import ./stage { Entry }
-import ./staging { link, script, stage_of }
-
-const etc = "/etc/systemd/system"
-const usr = "/usr/lib/systemd/system"
+import ./staging { etc, link, script, stage_of, usr }
 
 fn file() -> Entry { script("") }
 

@@ -5,28 +5,43 @@ import server/scenarios { CommandResult, run_command, start_command, write_file 
 import ./stage { parent_of }
 import ./staging { elf_bytes, etc, usr }
 
-// Runs the scene on a machine whose folder `stage` has a shell, and these files with execute bits.
-fn with_stage(files: [(Str, [u8])], scene: fn()) {
+// Runs the scene on a machine with an empty folder `stage`. The paths below are inside that.
+pub fn with_stage(scene: fn()) {
   scenarios.run(main, autostart: false, () => {
-    add_executable("stage/bin/sh", elf_bytes())
-    for (path, text) in files { add_executable("stage" + path, text) }
+    io.make_folders("stage")
     scene()
   })
 }
 
-fn add_executable(path: Str, contents: [u8]) {
-  write_file(path, contents)
-  file_details.chmod(system.any_path(path), 0o755)
+pub fn add_file(path: Str, contents: [u8]) { write_file("stage" + path, contents) }
+
+pub fn add_executable(path: Str, contents: [u8]) {
+  add_file(path, contents)
+  file_details.chmod(system.any_path("stage" + path), 0o755)
+}
+
+// It needs no loader and no library.
+pub fn add_program(path: Str) { add_executable(path, elf_bytes()) }
+
+pub fn add_link(path: Str, target: Str) {
+  io.make_folders(system.any_path("stage" + parent_of(path)))
+  file_details.make_symlink(system.any_path(target), system.any_path("stage" + path))
+}
+
+// Adds a default.target that wants these services. Each has the lines that follow its `[Service]`.
+pub fn add_services(services: [(Str, Str)]) {
+  names = services.map(((name, _)) => name).join(" ")
+  add_file("{etc}/default.target", "[Unit]\nWants={names}\n")
+  for (name, lines) in services { add_file("{etc}/{name}", "[Service]\n{lines}\n") }
 }
 
 test "repairs are ranked, and doomed scripts are grouped by cause" with scenarios {
-  files: List<(Str, [u8])> = [
-    ("/a", "#!/bin/sh\r\n"),
-    ("/b", "#!/wrap -x\n"),
-    ("/wrap", "#!/bin/bash\n"),
-    ("/ok", "#!/bin/sh\n"),
-  ]
-  with_stage(files, () => {
+  with_stage(() => {
+    add_program("/bin/sh")
+    add_executable("/a", "#!/bin/sh\r\n")
+    add_executable("/b", "#!/wrap -x\n")
+    add_executable("/wrap", "#!/bin/bash\n")
+    add_executable("/ok", "#!/bin/sh\n")
     write_file("/bin/bash", elf_bytes())  // The technician's own machine has one, which is no help.
     expect run_command("stage") == CommandResult {
       exit_code: 1,
@@ -63,8 +78,12 @@ test "repairs are ranked, and doomed scripts are grouped by cause" with scenario
 }
 
 test "a repair's line says what it wouldn't finish, and what it would stop" with scenarios {
-  with_stage([("/etc/a", "#!/a/sh\n"), ("/etc/b", "#!/env sh\n"), ("/env", elf_bytes())], () => {
-    write_file("stage/a/sh", "#!\n")
+  with_stage(() => {
+    add_program("/bin/sh")
+    add_executable("/etc/a", "#!/a/sh\n")
+    add_executable("/etc/b", "#!/env sh\n")
+    add_program("/env")
+    add_file("/a/sh", "#!\n")
     expect run_command("stage /etc --path /a:/bin").stdout.contains("""
       0  make /a/sh executable
            BUT STOPS /etc/b
@@ -74,7 +93,10 @@ test "a repair's line says what it wouldn't finish, and what it would stop" with
 }
 
 test "places narrow the survey, and --all shows what starts" with scenarios {
-  with_stage([("/etc/ok", "#!/bin/sh\n"), ("/bad", "#!/gone\n")], () => {
+  with_stage(() => {
+    add_program("/bin/sh")
+    add_executable("/etc/ok", "#!/bin/sh\n")
+    add_executable("/bad", "#!/gone\n")
     expect run_command("stage /etc")
       == CommandResult { stdout: "1 script: 1 will start, 0 won't.\n" }
     expect run_command("stage /bin")
@@ -86,19 +108,19 @@ test "places narrow the survey, and --all shows what starts" with scenarios {
 }
 
 test "finding no scripts withholds the all-clear" with scenarios {
-  scenarios.run(main, autostart: false, () => {
+  with_stage(() => {
     nothing = CommandResult { exit_code: 3, stdout: "No scripts were found.\n" }
-    write_file("kiosk/etc/motd", "hello\n")
-    expect run_command("kiosk") == nothing
-    write_file("kiosk/opt/start", "#!/bin/sh\n")
-    expect run_command("kiosk /etc") == nothing
+    add_file("/etc/motd", "hello\n")
+    expect run_command("stage") == nothing
+    add_file("/opt/start", "#!/bin/sh\n")
+    expect run_command("stage /etc") == nothing
   })
 }
 
 test "a missing place counts once, however it's spelled" with scenarios {
-  scenarios.run(main, autostart: false, () => {
-    write_file("kiosk/etc/motd", "hello\n")
-    expect run_command("kiosk /etc/start /etc//start") == CommandResult {
+  with_stage(() => {
+    add_file("/etc/motd", "hello\n")
+    expect run_command("stage /etc/start /etc//start") == CommandResult {
       exit_code: 1,
       stdout: """
         1 script: 0 will start, 1 won't.
@@ -115,7 +137,7 @@ test "a missing place counts once, however it's spelled" with scenarios {
         """,
     }
 
-    expect run_command("kiosk opt/./slides /opt//slides ./opt/slides /etc/start") == CommandResult {
+    expect run_command("stage opt/./slides /opt//slides ./opt/slides /etc/start") == CommandResult {
       exit_code: 1,
       stdout: """
         2 scripts: 0 will start, 2 won't.
@@ -140,10 +162,12 @@ test "a missing place counts once, however it's spelled" with scenarios {
 }
 
 test "a script behind a link to a folder is judged, once" with scenarios {
-  with_stage([("/opt/init/kiosk", "#!/bin/sh\r\n")], () => {
-    write_file("stage/etc/motd", "hello\n")
-    file_details.make_symlink("/opt/init", "stage/etc/init.d")
-    file_details.make_symlink("/etc", "stage/opt/init/again")
+  with_stage(() => {
+    add_program("/bin/sh")
+    add_executable("/opt/init/kiosk", "#!/bin/sh\r\n")
+    add_file("/etc/motd", "hello\n")
+    add_link("/etc/init.d", "/opt/init")
+    add_link("/opt/init/again", "/etc")
     expect run_command("stage /etc") == CommandResult {
       exit_code: 1,
       stdout: """
@@ -165,19 +189,23 @@ test "a script behind a link to a folder is judged, once" with scenarios {
 }
 
 test "env searches the path that's given" with scenarios {
-  with_stage(
-    [("/a", "#!/bin/env py\n"), ("/bin/env", elf_bytes()), ("/opt/py", elf_bytes())],
-    () => {
-      expect run_command("stage --path /bin:/opt").exit_code == 0
-      expect run_command("stage").stdout.contains(
-        `env looks for "py" in /usr/local/sbin:/usr/local/bin:/usr/sbin:/usr/bin:/sbin:/bin`
-      )
-    },
-  )
+  with_stage(() => {
+    add_program("/bin/sh")
+    add_executable("/a", "#!/bin/env py\n")
+    add_program("/bin/env")
+    add_program("/opt/py")
+    expect run_command("stage --path /bin:/opt").exit_code == 0
+    expect run_command("stage").stdout.contains(
+      `env looks for "py" in /usr/local/sbin:/usr/local/bin:/usr/sbin:/usr/bin:/sbin:/bin`
+    )
+  })
 }
 
 test "what can't be judged withholds the all-clear" with scenarios {
-  with_stage([("/a", "#!/run/sh\n"), ("/run/sh", elf_bytes())], () => {
+  with_stage(() => {
+    add_program("/bin/sh")
+    add_executable("/a", "#!/run/sh\n")
+    add_program("/run/sh")
     expect run_command("stage") == CommandResult {
       exit_code: 3,
       stdout: """
@@ -194,13 +222,15 @@ test "what can't be judged withholds the all-clear" with scenarios {
 }
 
 test "so does a broken link or an unreadable file, which is listed" with scenarios {
-  with_stage([("/a", "#!/bin/sh\n")], () => {
+  with_stage(() => {
+    add_program("/bin/sh")
+    add_executable("/a", "#!/bin/sh\n")
     summary = "1 script: 1 will start, 0 won't.\n\n"
     listing = if each(true, false) {
-      file_details.make_symlink("gone", "stage/b")
+      add_link("/b", "gone")
       "== Broken links that may have been scripts (1) ==\n/b\n"
     } else {
-      write_file("stage/b", "#!/gone\n")
+      add_file("/b", "#!/gone\n")
       file_details.chmod("stage/b", 0)
       "== Unreadable, and may hide scripts (1) ==\n/b\n"
     }
@@ -210,14 +240,13 @@ test "so does a broken link or an unreadable file, which is listed" with scenari
 }
 
 test "a chain shows links, hard links, the loader and each of env's attempts" with scenarios {
-  files: List<(Str, [u8])> = [
-    ("/start", "#!/bin/env py\n"),
-    ("/bin/env", elf_bytes()),
-    ("/a/python", elf_bytes("/lib/ld")),
-  ]
-  with_stage(files, () => {
+  with_stage(() => {
+    add_program("/bin/sh")
+    add_executable("/start", "#!/bin/env py\n")
+    add_program("/bin/env")
+    add_executable("/a/python", elf_bytes("/lib/ld"))
     file_details.make_hard_link("stage/a/python", "stage/bin/python")
-    file_details.make_symlink("python", "stage/bin/py")
+    add_link("/bin/py", "python")
     expect run_command("stage --path /a:/bin").stdout.ends_with("""
       == Missing loader (1) ==
       /start
@@ -238,7 +267,10 @@ test "a chain shows links, hard links, the loader and each of env's attempts" wi
 }
 
 test "env -S gets no all-clear if env is a hard link to BusyBox" with scenarios {
-  with_stage([("/start", "#!/bin/env -S sh -e\n"), ("/bin/busybox", elf_bytes())], () => {
+  with_stage(() => {
+    add_program("/bin/sh")
+    add_executable("/start", "#!/bin/env -S sh -e\n")
+    add_program("/bin/busybox")
     file_details.make_hard_link("stage/bin/busybox", "stage/bin/env")
     expect run_command("stage").stdout
       .ends_with("UNKNOWN: /start needs env -S, which BusyBox may not have\n")
@@ -248,7 +280,11 @@ test "env -S gets no all-clear if env is a hard link to BusyBox" with scenarios 
 test "a program for another processor than its loader's doesn't start" with scenarios {
   var arm_program = elf_bytes("/lib/ld")
   arm_program[18] = 183
-  with_stage([("/start", "#!/py\n"), ("/py", arm_program), ("/lib/ld", elf_bytes())], () => {
+  with_stage(() => {
+    add_program("/bin/sh")
+    add_executable("/start", "#!/py\n")
+    add_executable("/py", arm_program)
+    add_program("/lib/ld")
     expect run_command("stage").stdout.ends_with("""
       == Wrong processor (1) ==
       /start
@@ -263,13 +299,11 @@ test "a program for another processor than its loader's doesn't start" with scen
 }
 
 // /bin/sh needs libc.so.6, which is nowhere yet.
-fn with_dynamic_shell(scene: fn()) {
-  files: List<(Str, [u8])> = [("/etc/a", "#!/bin/sh\n"), ("/etc/b", "#!/bin/sh\r\n")]
-  with_stage(files, () => {
-    add_executable("stage/bin/sh", elf_bytes("/lib/ld", libraries: ["libc.so.6"]))
-    add_executable("stage/lib/ld", elf_bytes(kind: :library))
-    scene()
-  })
+fn add_dynamic_shell() {
+  add_executable("/bin/sh", elf_bytes("/lib/ld", libraries: ["libc.so.6"]))
+  add_executable("/lib/ld", elf_bytes(kind: :library))
+  add_executable("/etc/a", "#!/bin/sh\n")
+  add_executable("/etc/b", "#!/bin/sh\r\n")
 }
 
 const without_libc = """
@@ -299,15 +333,17 @@ const without_libc = """
   """
 
 test "an interpreter that lacks a library doesn't start" with scenarios {
-  with_dynamic_shell(() => {
+  with_stage(() => {
+    add_dynamic_shell()
     expect run_command("stage /etc") == CommandResult { exit_code: 1, stdout: without_libc }
   })
 }
 
 test "a link anywhere will do, if it leads to a library for the same processor" with scenarios {
-  with_dynamic_shell(() => {
-    write_file("stage/opt/lib/README", "")
-    file_details.make_symlink("/opt/lib/libc-2.so", "stage/opt/lib/libc.so.6")
+  with_stage(() => {
+    add_dynamic_shell()
+    add_file("/opt/lib/README", "")
+    add_link("/opt/lib/libc.so.6", "/opt/lib/libc-2.so")
     expect run_command("stage /etc").stdout == without_libc
 
     unsuitable: List<List<u8>> = [
@@ -318,25 +354,24 @@ test "a link anywhere will do, if it leads to a library for the same processor" 
       elf_bytes(kind: :movable),
     ]
     for contents in unsuitable {
-      write_file("stage/opt/lib/libc-2.so", contents)
+      add_file("/opt/lib/libc-2.so", contents)
       expect run_command("stage /etc") == CommandResult { exit_code: 1, stdout: without_libc }
     }
 
-    write_file("stage/opt/lib/libc-2.so", elf_bytes(kind: :library))
+    add_file("/opt/lib/libc-2.so", elf_bytes(kind: :library))
     expect run_command("stage /etc").stdout.starts_with("2 scripts: 1 will start, 1 won't.")
     expect run_command("stage /etc/a").exit_code == 0
   })
 }
 
 test "a library's own needs count, and libraries may need each other" with scenarios {
-  files: List<(Str, [u8])> = [
-    ("/etc/a", "#!/usr/bin/env py\n"),
-    ("/usr/bin/env", elf_bytes()),
-    ("/usr/bin/py", elf_bytes()),
-    ("/usr/local/bin/py", elf_bytes(libraries: ["libpy.so"])),
-    ("/lib/libpy.so", elf_bytes(libraries: ["libz.so.1"], kind: :library)),
-  ]
-  with_stage(files, () => {
+  with_stage(() => {
+    add_program("/bin/sh")
+    add_executable("/etc/a", "#!/usr/bin/env py\n")
+    add_program("/usr/bin/env")
+    add_program("/usr/bin/py")
+    add_executable("/usr/local/bin/py", elf_bytes(libraries: ["libpy.so"]))
+    add_executable("/lib/libpy.so", elf_bytes(libraries: ["libz.so.1"], kind: :library))
     report = run_command("stage /etc").stdout
     expect report.contains("1  add the library libz.so.1\n     brings back /etc/a\n")
     expect report.ends_with("""
@@ -348,40 +383,41 @@ test "a library's own needs count, and libraries may need each other" with scena
 
       """)
 
-    write_file("stage/lib/libz.so.1", elf_bytes(libraries: ["libpy.so"], kind: :library))
+    add_file("/lib/libz.so.1", elf_bytes(libraries: ["libpy.so"], kind: :library))
     expect run_command("stage /etc").exit_code == 0
   })
 }
 
 test "a missing loader takes one repair, though libc names it as a library" with scenarios {
-  with_dynamic_shell(() => {
-    write_file("stage/lib/libc.so.6", elf_bytes(libraries: ["ld"], kind: :library))
+  with_stage(() => {
+    add_dynamic_shell()
+    add_file("/lib/libc.so.6", elf_bytes(libraries: ["ld"], kind: :library))
     io.remove("stage/lib/ld")
     expect run_command("stage /etc/a").stdout.ends_with("NEEDS: put a working program at /lib/ld\n")
   })
 }
 
 test "a script that was saved as UTF-16 isn't missed" with scenarios {
-  with_stage(
-    [("/a", concat([[0xff, 0xfe], "#!/bin/sh\n".bytes.flat_map(byte => [byte, 0])]))],
-    () => {
-      expect run_command("stage") == CommandResult {
-        exit_code: 1,
-        stdout: """
-          1 script: 0 will start, 1 won't.
+  with_stage(() => {
+    add_program("/bin/sh")
+    add_executable("/a", concat([[0xff, 0xfe], "#!/bin/sh\n".bytes.flat_map(byte => [byte, 0])]))
+    expect run_command("stage") == CommandResult {
+      exit_code: 1,
+      stdout: """
+        1 script: 0 will start, 1 won't.
 
-          == Saved as UTF-16 (1) ==
-          /a
-              FAILS: /a is saved as UTF-16, in which Linux sees no #!
+        == Saved as UTF-16 (1) ==
+        /a
+            FAILS: /a is saved as UTF-16, in which Linux sees no #!
 
-          """,
-      }
-    },
-  )
+        """,
+    }
+  })
 }
 
 test "a stage that isn't a folder gives no report" with scenarios {
-  with_stage([], () => {
+  with_stage(() => {
+    add_program("/bin/sh")
     expect run_command("gone")
       == CommandResult { exit_code: 2, stderr: "willstart: \"gone\": no such file or folder\n" }
     expect run_command(each("", "stage/bin/sh")).exit_code == 2
@@ -389,32 +425,31 @@ test "a stage that isn't a folder gives no report" with scenarios {
 }
 
 test "a reader that goes away ends the tool with 141" with scenarios {
-  with_stage([], () => {
+  with_stage(() => {
+    add_program("/bin/sh")
     process = start_command("stage")
     process.close_output()
     expect process.wait_for_exit(1m) == 141
   })
 }
 
-// The rest is about --boot.
-
 test "only what's pulled in is surveyed" with scenarios {
-  scenarios.run(main, autostart: false, () => {
-    write_file(
-      "kiosk{etc}/default.target",
+  with_stage(() => {
+    add_file(
+      "{etc}/default.target",
       "[Unit]\nWants=kiosk.service display-manager.service\nRequires=data.mount\n",
     )
-    write_file(
-      "kiosk{etc}/kiosk.service",
+    add_file(
+      "{etc}/kiosk.service",
       "[Unit]\nDescription=Kiosk\n\n"
         + "[Service]\nExecStart=/opt/kiosk/start --full\nExecStop=/opt/kiosk/stop\n",
     )
-    write_file(
-      "kiosk{etc}/spare.service",
+    add_file(
+      "{etc}/spare.service",
       "[Service]\nExecStart=/opt/spare\n[Install]\nWantedBy=default.target\n",
     )
-    write_file("kiosk/opt/junk.pl", "#!perl\n")
-    expect run_command("kiosk --boot") == CommandResult {
+    add_file("/opt/junk.pl", "#!perl\n")
+    expect run_command("stage --boot") == CommandResult {
       exit_code: 1,
       stdout: """
         1 script: 0 will start, 1 won't.
@@ -435,15 +470,15 @@ test "only what's pulled in is surveyed" with scenarios {
 }
 
 test "a service shows its first doomed command, and needs them all" with scenarios {
-  scenarios.run(main, autostart: false, () => {
-    write_file("kiosk{etc}/default.target", "[Unit]\nWants=sound.service\nWants=kiosk.service\n")
-    write_file(
-      "kiosk{etc}/kiosk.service",
+  with_stage(() => {
+    add_file("{etc}/default.target", "[Unit]\nWants=sound.service\nWants=kiosk.service\n")
+    add_file(
+      "{etc}/kiosk.service",
       "[Service]\nExecStart=/opt/start\n"
         + "ExecStartPre=-/opt/optional\nExecStartPre=+/opt/calibrate\n",
     )
-    write_file("kiosk{etc}/sound.service", "[Service]\nExecStart=-/opt/start sound\n")
-    expect run_command("kiosk --boot") == CommandResult {
+    add_file("{etc}/sound.service", "[Service]\nExecStart=-/opt/start sound\n")
+    expect run_command("stage --boot") == CommandResult {
       exit_code: 1,
       stdout: """
         2 scripts: 0 will start, 2 won't.
@@ -471,18 +506,18 @@ test "a service shows its first doomed command, and needs them all" with scenari
 }
 
 test "drop-ins are read as systemd reads them" with scenarios {
-  scenarios.run(main, autostart: false, () => {
-    write_file("kiosk{usr}/default.target", "[Unit]\nWants=kiosk.service\n")
-    write_file("kiosk{usr}/kiosk.service", "[Service]\nExecStart=/opt/old\n")
-    write_file("kiosk{usr}/kiosk.service.d/10-first.conf", "[Service]\nExecStartPre=/opt/early\n")
-    write_file("kiosk{usr}/kiosk.service.d/20-local.conf", "[Service]\nExecStartPost=/opt/hidden\n")
-    write_file(
-      "kiosk{etc}/kiosk.service.d/20-local.conf",
+  with_stage(() => {
+    add_file("{usr}/default.target", "[Unit]\nWants=kiosk.service\n")
+    add_file("{usr}/kiosk.service", "[Service]\nExecStart=/opt/old\n")
+    add_file("{usr}/kiosk.service.d/10-first.conf", "[Service]\nExecStartPre=/opt/early\n")
+    add_file("{usr}/kiosk.service.d/20-local.conf", "[Service]\nExecStartPost=/opt/hidden\n")
+    add_file(
+      "{etc}/kiosk.service.d/20-local.conf",
       "[Service]\r\n# ExecStartPost=/opt/comment\r\nExecStartPre=\r\n"
         + "ExecStart=\r\nExecStart=\"/opt/new start\" \\\r\n  --full\r\n",
     )
-    write_file("kiosk{etc}/kiosk.service.d/30-notes.txt", "[Service]\nExecStartPost=/opt/notes\n")
-    expect run_command("kiosk --boot") == CommandResult {
+    add_file("{etc}/kiosk.service.d/30-notes.txt", "[Service]\nExecStartPost=/opt/notes\n")
+    expect run_command("stage --boot") == CommandResult {
       exit_code: 1,
       stdout: """
         1 script: 0 will start, 1 won't.
@@ -503,19 +538,19 @@ test "drop-ins are read as systemd reads them" with scenarios {
 }
 
 test "instances fall back on their template, and a required unit has to be there" with scenarios {
-  scenarios.run(main, autostart: false, () => {
-    write_file("kiosk{usr}/default.target", "[Unit]\nWants=show.target\n")
-    write_file(
-      "kiosk{usr}/show.target",
+  with_stage(() => {
+    add_file("{usr}/default.target", "[Unit]\nWants=show.target\n")
+    add_file(
+      "{usr}/show.target",
       "[Unit]\n"
         + "Wants=screen@left.service screen@right.service default.target\nRequires=touch.service\n",
     )
-    write_file("kiosk{usr}/screen@.service", "[Service]\nExecStart=/opt/vendor %i\n")
-    write_file(
-      "kiosk{etc}/screen@.service",
+    add_file("{usr}/screen@.service", "[Service]\nExecStart=/opt/vendor %i\n")
+    add_file(
+      "{etc}/screen@.service",
       "[Unit]\nRequires=show.target\n[Service]\nExecStart=/opt/screen %i\n",
     )
-    expect run_command("kiosk --boot") == CommandResult {
+    expect run_command("stage --boot") == CommandResult {
       exit_code: 1,
       stdout: """
         3 scripts: 0 will start, 3 won't.
@@ -546,23 +581,23 @@ test "instances fall back on their template, and a required unit has to be there
 }
 
 test "a boot that starts nothing gets no all-clear" with scenarios {
-  scenarios.run(main, autostart: false, () => {
-    write_file(
-      "kiosk{etc}/default.target",
+  with_stage(() => {
+    add_file(
+      "{etc}/default.target",
       "[Unit]\nDescription=Nothing\n[Install]\nWants=kiosk.service\n",
     )
-    write_file("kiosk{etc}/kiosk.service", "[Service]\nExecStart=/opt/start\n")
-    write_file("kiosk/opt/start", "#!/bin/sh\n")
-    expect run_command("kiosk --boot")
+    add_file("{etc}/kiosk.service", "[Service]\nExecStart=/opt/start\n")
+    add_file("/opt/start", "#!/bin/sh\n")
+    expect run_command("stage --boot")
       == CommandResult { exit_code: 3, stdout: "No scripts were found.\n" }
   })
 }
 
 test "there's no report without a default.target" with scenarios {
-  scenarios.run(main, autostart: false, () => {
-    write_file("kiosk{etc}/kiosk.service", "[Service]\nExecStart=/opt/start\n")
-    write_file("kiosk/etc/rc.local", "#!/bin/sh\n")
-    expect run_command("kiosk --boot") == CommandResult {
+  with_stage(() => {
+    add_file("{etc}/kiosk.service", "[Service]\nExecStart=/opt/start\n")
+    add_file("/etc/rc.local", "#!/bin/sh\n")
+    expect run_command("stage --boot") == CommandResult {
       exit_code: 2,
       stderr: "willstart: the stage has no default.target to boot from\n",
     }
@@ -570,11 +605,10 @@ test "there's no report without a default.target" with scenarios {
 }
 
 test "rc.local and the places that are given come before the services" with scenarios {
-  scenarios.run(main, autostart: false, () => {
-    write_file("kiosk{etc}/default.target", "[Unit]\nWants=kiosk.service\n")
-    write_file("kiosk{etc}/kiosk.service", "[Service]\nExecStart=/opt/start\n")
-    write_file("kiosk/etc/rc.local", "#!/bin/sh\n")
-    expect run_command("kiosk /opt/start --boot") == CommandResult {
+  with_stage(() => {
+    add_services([("kiosk.service", "ExecStart=/opt/start")])
+    add_file("/etc/rc.local", "#!/bin/sh\n")
+    expect run_command("stage /opt/start --boot") == CommandResult {
       exit_code: 1,
       stdout: """
         3 scripts: 0 will start, 3 won't.
@@ -607,14 +641,10 @@ test "rc.local and the places that are given come before the services" with scen
   })
 }
 
-fn add_link(path: Str, target: Str) {
-  io.make_folders(system.any_path("stage" + parent_of(path)))
-  file_details.make_symlink(system.any_path(target), system.any_path("stage" + path))
-}
-
 test "an rc folder's S entries are judged as named places, and its others aren't" with scenarios {
-  with_stage([], () => {
-    write_file("stage{etc}/default.target", "[Unit]\n")
+  with_stage(() => {
+    add_program("/bin/sh")
+    add_file("{etc}/default.target", "[Unit]\n")
     add_link("/etc/rc2.d/K01old", "../init.d/old")
     add_link("/etc/rc2.d/S99kiosk", "../init.d/kiosk")
     expect run_command("stage --boot") == CommandResult {
@@ -643,22 +673,13 @@ test "an rc folder's S entries are judged as named places, and its others aren't
   })
 }
 
-// Runs the scene on a stage that has env too, and whose default.target wants these services. Each
-// has the lines that follow its `[Service]`.
-fn with_services(services: [(Str, Str)], scene: fn()) {
-  with_stage([("/usr/bin/env", elf_bytes())], () => {
-    names = services.map(((name, _)) => name).join(" ")
-    write_file("stage{etc}/default.target", "[Unit]\nWants={names}\n")
-    for (name, lines) in services { write_file("stage{etc}/{name}", "[Service]\n{lines}\n") }
-    scene()
-  })
-}
-
 test "env searches each service's own PATH" with scenarios {
   own = "ExecStart=/opt/app\nEnvironment=\"PATH=/opt/venv/bin:/usr/bin\""
-  with_services([("a.service", own), ("b.service", "ExecStart=/opt/app")], () => {
-    add_executable("stage/opt/app", "#!/usr/bin/env py\n")
-    add_executable("stage/opt/venv/bin/py", elf_bytes())
+  with_stage(() => {
+    add_program("/usr/bin/env")
+    add_services([("a.service", own), ("b.service", "ExecStart=/opt/app")])
+    add_executable("/opt/app", "#!/usr/bin/env py\n")
+    add_program("/opt/venv/bin/py")
     expect run_command("stage --boot") == CommandResult {
       exit_code: 1,
       stdout: """
@@ -680,11 +701,11 @@ test "env searches each service's own PATH" with scenarios {
         """,
     }
 
-    write_file("stage{etc}/a.service", "[Service]\n{own}\nEnvironmentFile=-/etc/kiosk.env\n")
+    add_file("{etc}/a.service", "[Service]\n{own}\nEnvironmentFile=-/etc/kiosk.env\n")
     write_file("/etc/kiosk.env", `PATH="/usr/bin"`)  // The technician's own isn't read.
     expect run_command("stage --boot").stdout.starts_with("2 scripts: 1 will start, 1 won't.")
 
-    write_file("stage/etc/kiosk.env", `PATH="/usr/bin"`)
+    add_file("/etc/kiosk.env", `PATH="/usr/bin"`)
     expect run_command("stage --boot").stdout.contains("""
       2  put a working program at /usr/bin/py
            brings back a.service
@@ -701,7 +722,8 @@ test "env searches each service's own PATH" with scenarios {
 }
 
 test "an alias is one unit, and a masked one is left out" with scenarios {
-  with_stage([], () => {
+  with_stage(() => {
+    add_program("/bin/sh")
     add_link("/lib", "usr/lib")
     add_link("{etc}/default.target", "/lib/systemd/system/graphical.target")
     add_link("{etc}/display-manager.service", "/lib/systemd/system/lightdm.service")
@@ -710,8 +732,8 @@ test "an alias is one unit, and a masked one is left out" with scenarios {
       add_link("{etc}/graphical.target.wants/{name}", "/lib/systemd/system/{name}")
     }
 
-    write_file("stage{usr}/graphical.target", "[Unit]\nWants=display-manager.service\n")
-    write_file("stage{usr}/lightdm.service", "[Service]\nExecStart=/bin/sh\n")
+    add_file("{usr}/graphical.target", "[Unit]\nWants=display-manager.service\n")
+    add_file("{usr}/lightdm.service", "[Service]\nExecStart=/bin/sh\n")
     expect run_command("stage --boot --all") == CommandResult {
       stdout: """
         1 script: 1 will start, 0 won't.
@@ -746,27 +768,31 @@ test "an alias is one unit, and a masked one is left out" with scenarios {
 }
 
 test "a word with no slash means the first file with an execute bit" with scenarios {
-  with_services([("a.service", "ExecStart=show --full")], () => {
-    write_file("stage/usr/local/bin/show", "#!/gone\n")
-    add_executable("stage/usr/bin/show", elf_bytes())
+  with_stage(() => {
+    add_services([("a.service", "ExecStart=show --full")])
+    add_file("/usr/local/bin/show", "#!/gone\n")
+    add_program("/usr/bin/show")
     expect run_command("stage --boot").exit_code == 0
 
-    add_executable("stage/usr/local/bin/show", "#!/gone\n")
+    add_executable("/usr/local/bin/show", "#!/gone\n")
     result = run_command("stage --boot")
     expect result.exit_code == 1 and result.stdout.contains("FAILS: /gone doesn't exist")
   })
 }
 
 test "env is followed to its command, whatever comes after that" with scenarios {
-  with_services([("b.service", "ExecStart=/usr/bin/env MODE=1 node app.js $FLAGS")], () => {
+  with_stage(() => {
+    add_program("/usr/bin/env")
+    add_services([("b.service", "ExecStart=/usr/bin/env MODE=1 node app.js $FLAGS")])
     expect run_command("stage --boot").exit_code == 1
-    add_executable("stage/usr/bin/node", elf_bytes())
+    add_program("/usr/bin/node")
     expect run_command("stage --boot").exit_code == 0
   })
 }
 
 test "a service with an unknown command can be doomed, but not brought back" with scenarios {
-  with_services([("a.service", "ExecStartPre=/run/setup\nExecStart=/opt/start")], () => {
+  with_stage(() => {
+    add_services([("a.service", "ExecStartPre=/run/setup\nExecStart=/opt/start")])
     expect run_command("stage --boot") == CommandResult {
       exit_code: 1,
       stdout: """
@@ -780,22 +806,26 @@ test "a service with an unknown command can be doomed, but not brought back" wit
         """,
     }
 
-    add_executable("stage/opt/start", elf_bytes())
+    add_program("/opt/start")
     expect run_command("stage --boot").exit_code == 3
   })
 }
 
 test "a specifier makes a service unknown only if it's in the way" with scenarios {
   (line, exit_code) = each(("/opt/%i/start", 3), ("/opt/start %i", 0))
-  with_stage([("/opt/start", elf_bytes())], () => {
-    write_file("stage{etc}/default.target", "[Unit]\nWants=b@1.service\n")
-    write_file("stage{etc}/b@.service", "[Service]\nExecStart={line}\n")
+  with_stage(() => {
+    add_program("/bin/sh")
+    add_program("/opt/start")
+    add_file("{etc}/default.target", "[Unit]\nWants=b@1.service\n")
+    add_file("{etc}/b@.service", "[Service]\nExecStart={line}\n")
     expect run_command("stage --boot").exit_code == exit_code
   })
 }
 
 test "an unreadable or broken target withholds the all-clear, and is listed once" with scenarios {
-  with_services([("a.service", "ExecStart=/bin/sh"), ("b.target", "")], () => {
+  with_stage(() => {
+    add_program("/bin/sh")
+    add_services([("a.service", "ExecStart=/bin/sh"), ("b.target", "")])
     heading = if each(true, false) {
       file_details.chmod("stage/etc/systemd/system/b.target", 0)
       "Unreadable, and may hide scripts"
@@ -814,19 +844,19 @@ test "an unreadable or broken target withholds the all-clear, and is listed once
 
 test "a service needs each environment file that isn't marked -, before its commands"
     with scenarios {
-  scenarios.run(main, autostart: false, () => {
-    write_file("kiosk{etc}/default.target", "[Unit]\nWants=kiosk.service\n")
-    write_file(
-      "kiosk{etc}/kiosk.service",
-      """
-        [Service]
-        ExecStart=/opt/start
-        EnvironmentFile=-/etc/optional.env
-        EnvironmentFile=/etc/kiosk.env
-        EnvironmentFile=/etc/display.env
-        """,
-    )
-    expect run_command("kiosk --boot") == CommandResult {
+  with_stage(() => {
+    add_services([
+      (
+        "kiosk.service",
+        """
+          ExecStart=/opt/start
+          EnvironmentFile=-/etc/optional.env
+          EnvironmentFile=/etc/kiosk.env
+          EnvironmentFile=/etc/display.env
+          """,
+      ),
+    ])
+    expect run_command("stage --boot") == CommandResult {
       exit_code: 1,
       stdout: """
         1 script: 0 will start, 1 won't.
@@ -851,23 +881,14 @@ test "a service needs each environment file that isn't marked -, before its comm
 }
 
 test "an environment file that's cleared or relative isn't needed" with scenarios {
-  scenarios.run(main, autostart: false, () => {
-    write_file("kiosk{etc}/default.target", "[Unit]\nWants=kiosk.service\n")
-    write_file(
-      "kiosk{etc}/kiosk.service",
-      "[Service]\nEnvironmentFile=/etc/old.env\nExecStart=/opt/start\n",
+  with_stage(() => {
+    add_services([("kiosk.service", "EnvironmentFile=/etc/old.env\nExecStart=/opt/start")])
+    add_file(
+      "{etc}/kiosk.service.d/local.conf",
+      "[Service]\nEnvironmentFile=\nEnvironmentFile=/etc/kiosk.env\nEnvironmentFile=relative.env\n",
     )
-    write_file(
-      "kiosk{etc}/kiosk.service.d/local.conf",
-      """
-        [Service]
-        EnvironmentFile=
-        EnvironmentFile=/etc/kiosk.env
-        EnvironmentFile=relative.env
-        """,
-    )
-    write_file("kiosk/etc/kiosk.env", "MODE=full\n")
-    expect run_command("kiosk --boot") == CommandResult {
+    add_file("/etc/kiosk.env", "MODE=full\n")
+    expect run_command("stage --boot") == CommandResult {
       exit_code: 1,
       stdout: """
         1 script: 0 will start, 1 won't.
@@ -888,8 +909,9 @@ test "an environment file that's cleared or relative isn't needed" with scenario
 }
 
 test "a missing environment file is all that stops a service" with scenarios {
-  with_services([("a.service", "EnvironmentFile=/etc/kiosk.env\nExecStart=/opt/start")], () => {
-    add_executable("stage/opt/start", elf_bytes())
+  with_stage(() => {
+    add_services([("a.service", "EnvironmentFile=/etc/kiosk.env\nExecStart=/opt/start")])
+    add_program("/opt/start")
     write_file("/etc/kiosk.env", "")  // The technician's own is no help.
     result = run_command("stage --boot")
     expect result.exit_code == 1
@@ -897,27 +919,24 @@ test "a missing environment file is all that stops a service" with scenarios {
       "1  restore the file /etc/kiosk.env\n     brings back a.service\n"
     )
 
-    write_file("stage/etc/kiosk.env", "")
+    add_file("/etc/kiosk.env", "")
     expect run_command("stage --boot").exit_code == 0
   })
 }
 
 test "a file that's marked - may be missing, or filled at boot" with scenarios {
   (file, exit_code) = each(("-/etc/kiosk.env", 0), ("/run/kiosk.env", 3), ("-/run/kiosk.env", 0))
-  with_services([("a.service", "EnvironmentFile={file}\nExecStart=/opt/start")], () => {
-    add_executable("stage/opt/start", elf_bytes())
+  with_stage(() => {
+    add_services([("a.service", "EnvironmentFile={file}\nExecStart=/opt/start")])
+    add_program("/opt/start")
     expect run_command("stage --boot").exit_code == exit_code
   })
 }
 
 test "a service needs its script as well as its interpreter" with scenarios {
-  scenarios.run(main, autostart: false, () => {
-    write_file("kiosk{etc}/default.target", "[Unit]\nWants=kiosk.service\n")
-    write_file(
-      "kiosk{etc}/kiosk.service",
-      "[Service]\nExecStart=/bin/bash /home/kiosk/start.sh --full\n",
-    )
-    expect run_command("kiosk --boot") == CommandResult {
+  with_stage(() => {
+    add_services([("kiosk.service", "ExecStart=/bin/bash /home/kiosk/start.sh --full")])
+    expect run_command("stage --boot") == CommandResult {
       exit_code: 1,
       stdout: """
         1 script: 0 will start, 1 won't.
@@ -940,23 +959,15 @@ test "a service needs its script as well as its interpreter" with scenarios {
 }
 
 test "a script is the first argument, past any -u, if that's an absolute path" with scenarios {
-  scenarios.run(main, autostart: false, () => {
-    write_file(
-      "kiosk{etc}/default.target",
-      "[Unit]\nWants=a.service b.service c.service d.service\n",
-    )
-    write_file("kiosk{etc}/a.service", "[Service]\nExecStart=/usr/bin/python3.11 -u /opt/app.py\n")
-    write_file(
-      "kiosk{etc}/b.service",
-      "[Service]\nExecStart=/usr/bin/python3.11 -m slides /opt/gone\n",
-    )
-    write_file(
-      "kiosk{etc}/c.service",
-      "[Service]\nExecStart=/usr/bin/python3.11 -u \"/opt/old app.py\"\n",
-    )
-    write_file("kiosk{etc}/d.service", "[Service]\nExecStart=/usr/bin/python3.11 gone.py\n")
-    write_file("kiosk/opt/app.py", "print(1)\r\n")
-    expect run_command("kiosk --boot") == CommandResult {
+  with_stage(() => {
+    add_services([
+      ("a.service", "ExecStart=/usr/bin/python3.11 -u /opt/app.py"),
+      ("b.service", "ExecStart=/usr/bin/python3.11 -m slides /opt/gone"),
+      ("c.service", "ExecStart=/usr/bin/python3.11 -u \"/opt/old app.py\""),
+      ("d.service", "ExecStart=/usr/bin/python3.11 gone.py"),
+    ])
+    add_file("/opt/app.py", "print(1)\r\n")
+    expect run_command("stage --boot") == CommandResult {
       exit_code: 1,
       stdout: """
         4 scripts: 0 will start, 4 won't.
@@ -994,18 +1005,18 @@ test "a script is the first argument, past any -u, if that's an absolute path" w
 }
 
 test "only a judged command that's an interpreter has a script" with scenarios {
-  scenarios.run(main, autostart: false, () => {
-    write_file("kiosk{etc}/default.target", "[Unit]\nWants=kiosk.service\n")
-    write_file(
-      "kiosk{etc}/kiosk.service",
-      """
-        [Service]
-        ExecStartPre=-/bin/sh /opt/optional.sh
-        ExecStart=/opt/python-viewer /opt/gone.pdf
-        ExecStop=/bin/sh /opt/stop.sh
-        """,
-    )
-    expect run_command("kiosk --boot") == CommandResult {
+  with_stage(() => {
+    add_services([
+      (
+        "kiosk.service",
+        """
+          ExecStartPre=-/bin/sh /opt/optional.sh
+          ExecStart=/opt/python-viewer /opt/gone.pdf
+          ExecStop=/bin/sh /opt/stop.sh
+          """,
+      ),
+    ])
+    expect run_command("stage --boot") == CommandResult {
       exit_code: 1,
       stdout: """
         1 script: 0 will start, 1 won't.
@@ -1026,8 +1037,9 @@ test "only a judged command that's an interpreter has a script" with scenarios {
 }
 
 test "a script has to be a file, but needs no execute bit or line" with scenarios {
-  with_services([("kiosk.service", "ExecStart=/bin/bash /home/kiosk/start.sh")], () => {
-    add_executable("stage/bin/bash", elf_bytes())
+  with_stage(() => {
+    add_services([("kiosk.service", "ExecStart=/bin/bash /home/kiosk/start.sh")])
+    add_program("/bin/bash")
     expect run_command("stage --boot") == CommandResult {
       exit_code: 1,
       stdout: """
@@ -1048,7 +1060,7 @@ test "a script has to be a file, but needs no execute bit or line" with scenario
         """,
     }
 
-    write_file("stage/home/kiosk/start.sh", "echo hi\n")
+    add_file("/home/kiosk/start.sh", "echo hi\n")
     expect run_command("stage --boot").exit_code == 0
 
     io.remove("stage/home/kiosk/start.sh")
@@ -1060,12 +1072,13 @@ test "a script has to be a file, but needs no execute bit or line" with scenario
 }
 
 test "one restored file brings back each service whose script leads there" with scenarios {
-  services: List<(Str, Str)> = [
-    ("a.service", "ExecStart=/usr/bin/env MODE=1 node /opt/app.js"),
-    ("b.service", "ExecStart=node /opt/v2/app.js"),
-  ]
-  with_services(services, () => {
-    add_executable("stage/usr/bin/node", elf_bytes())
+  with_stage(() => {
+    add_program("/usr/bin/env")
+    add_services([
+      ("a.service", "ExecStart=/usr/bin/env MODE=1 node /opt/app.js"),
+      ("b.service", "ExecStart=node /opt/v2/app.js"),
+    ])
+    add_program("/usr/bin/node")
     add_link("/opt/app.js", "v2/app.js")
     expect run_command("stage --boot --path /usr/bin") == CommandResult {
       exit_code: 1,
@@ -1100,14 +1113,17 @@ test "one restored file brings back each service whose script leads there" with 
         """,
     }
 
-    write_file("stage{etc}/b.service", "[Service]\nExecStart=node /opt/%i/app.js\n")
+    add_file("{etc}/b.service", "[Service]\nExecStart=node /opt/%i/app.js\n")
     expect run_command("stage --boot").stdout.contains("== Can't tell (1) ==\nb.service\n")
   })
 }
 
 test "a shell that's given several words doesn't start" with scenarios {
   line = "#!/bin/bash " + each("-euo pipefail", "-e -u", "# start")
-  with_stage([("/bin/bash", elf_bytes()), ("/etc/start", line + "\n")], () => {
+  with_stage(() => {
+    add_program("/bin/sh")
+    add_program("/bin/bash")
+    add_executable("/etc/start", line + "\n")
     expect run_command("stage /etc") == CommandResult {
       exit_code: 1,
       stdout: """
@@ -1131,14 +1147,20 @@ test "a shell that's given several words doesn't start" with scenarios {
 
 test "one word will do for a shell, and so will env -S" with scenarios {
   line = each("#!/bin/bash -eu\n", "#!/bin/bash -eu \n", "#!/usr/bin/env -S bash -euo pipefail\n")
-  with_stage(
-    [("/bin/bash", elf_bytes()), ("/usr/bin/env", elf_bytes()), ("/etc/start", line)],
-    () => { expect run_command("stage /etc").exit_code == 0 },
-  )
+  with_stage(() => {
+    add_program("/bin/sh")
+    add_program("/bin/bash")
+    add_program("/usr/bin/env")
+    add_executable("/etc/start", line)
+    expect run_command("stage /etc").exit_code == 0
+  })
 }
 
 test "several words for a shell and Windows line endings take a repair each" with scenarios {
-  with_stage([("/bin/bash", elf_bytes()), ("/etc/a", "#!/bin/bash -e -u\r\n")], () => {
+  with_stage(() => {
+    add_program("/bin/sh")
+    add_program("/bin/bash")
+    add_executable("/etc/a", "#!/bin/bash -e -u\r\n")
     expect run_command("stage /etc") == CommandResult {
       exit_code: 1,
       stdout: """
@@ -1163,11 +1185,11 @@ test "several words for a shell and Windows line endings take a repair each" wit
 }
 
 test "a shell's own obstacles come before its words" with scenarios {
-  scenarios.run(main, autostart: false, () => {
-    write_file("kiosk/etc/a", "#!/bin/bash -euo pipefail\n")
-    write_file("kiosk/etc/b", "#!/bin/bash -eu \n")
-    write_file("kiosk/etc/c", "#!/usr/bin/perl -w -T\n")
-    expect run_command("kiosk /etc") == CommandResult {
+  with_stage(() => {
+    add_file("/etc/a", "#!/bin/bash -euo pipefail\n")
+    add_file("/etc/b", "#!/bin/bash -eu \n")
+    add_file("/etc/c", "#!/usr/bin/perl -w -T\n")
+    expect run_command("stage /etc") == CommandResult {
       exit_code: 1,
       stdout: """
         3 scripts: 0 will start, 3 won't.
@@ -1205,7 +1227,9 @@ test "a shell's own obstacles come before its words" with scenarios {
 test "a line keeps its ending when only the shell is left, however long it was" with scenarios {
   (ending, more) = each(("\n", ""), ("", ""), ("\r\n", "; convert /a to Unix line endings"))
   text = "#!/bin/sh # " + "x".repeat(each(300, 499, 500, 9000)) + ending
-  with_stage([("/a", text + if ending.is_empty() { "" } else { "echo '\r'\n" })], () => {
+  with_stage(() => {
+    add_program("/bin/sh")
+    add_executable("/a", text + if ending.is_empty() { "" } else { "echo '\r'\n" })
     expect run_command("stage").stdout
       .ends_with("NEEDS: leave only the shell in the #! line of /a{more}\n")
   })
@@ -1214,9 +1238,11 @@ test "a line keeps its ending when only the shell is left, however long it was" 
 const latin1_museum = concat(["Mus", [0xe9], "e"])
 
 test "a unit that isn't UTF-8 is unknown" with scenarios {
-  with_services([("k.service", "")], () => {
+  with_stage(() => {
+    add_program("/bin/sh")
+    add_services([("k.service", "")])
     rest = "\n[Service]\nExecStart=/bin/sh\n"
-    write_file("stage{etc}/k.service", concat(["[Unit]\nDescription=", latin1_museum, rest]))
+    add_file("{etc}/k.service", concat(["[Unit]\nDescription=", latin1_museum, rest]))
     expect run_command("stage --boot") == CommandResult {
       exit_code: 3,
       stdout: """
@@ -1230,14 +1256,16 @@ test "a unit that isn't UTF-8 is unknown" with scenarios {
     }
 
     line = each(concat(["Description=", "Musée"]), concat(["# ", latin1_museum]))
-    write_file("stage{etc}/k.service", concat(["[Unit]\n", line, rest]))
+    add_file("{etc}/k.service", concat(["[Unit]\n", line, rest]))
     expect run_command("stage --boot").exit_code == 0
   })
 }
 
 test "a target that isn't UTF-8 is listed as unreadable" with scenarios {
-  with_services([("k.service", "ExecStart=/bin/sh"), ("b.target", "")], () => {
-    write_file("stage{etc}/b.target", concat(["[Unit]\nDescription=", latin1_museum]))
+  with_stage(() => {
+    add_program("/bin/sh")
+    add_services([("k.service", "ExecStart=/bin/sh"), ("b.target", "")])
+    add_file("{etc}/b.target", concat(["[Unit]\nDescription=", latin1_museum]))
     result = run_command("stage --boot")
     expect result.exit_code == 3
     expect result.stdout.ends_with("== Unreadable, and may hide scripts (1) ==\n{etc}/b.target\n")
@@ -1246,8 +1274,11 @@ test "a target that isn't UTF-8 is listed as unreadable" with scenarios {
 
 test "an environment file that isn't UTF-8 makes its service unknown, unless it's marked -"
     with scenarios {
-  with_services([("k.service", "EnvironmentFile=/etc/k.env\nExecStart=/bin/sh")], () => {
-    write_file("stage/etc/k.env", concat(["TITLE=", latin1_museum, "\n"]))
+  with_stage(() => {
+    add_program("/bin/sh")
+    add_program("/usr/bin/env")
+    add_services([("k.service", "EnvironmentFile=/etc/k.env\nExecStart=/bin/sh")])
+    add_file("/etc/k.env", concat(["TITLE=", latin1_museum, "\n"]))
     expect run_command("stage --boot") == CommandResult {
       exit_code: 3,
       stdout: """
@@ -1267,35 +1298,24 @@ test "an environment file that isn't UTF-8 makes its service unknown, unless it'
       ("EnvironmentFile=/etc/k.env\nExecStart=env gone", 3),
       ("EnvironmentFile=/etc/k.env\nExecStart=/gone", 1),
     )
-    write_file("stage{etc}/k.service", "[Service]\n{lines}\n")
+    add_file("{etc}/k.service", "[Service]\n{lines}\n")
     expect run_command("stage --boot").exit_code == exit_code
   })
 }
 
 test "a word of Environment= with an unknown escape sets nothing, and nor do those after it"
     with scenarios {
-  scenarios.run(main, autostart: false, () => {
-    write_file(
-      "kiosk{etc}/default.target",
-      "[Unit]\nWants=a.service b.service c.service d.service\n",
-    )
-    write_file(
-      "kiosk{etc}/a.service",
-      "[Service]\nEnvironment=TITLE=Main\\ Hall PATH=/opt/venv/bin\nExecStart=/usr/bin/env py\n",
-    )
-    write_file(
-      "kiosk{etc}/b.service",
-      "[Service]\nEnvironment=PATH=/opt/venv/bin:\\$PATH\nExecStart=/usr/bin/env py\n",
-    )
-    write_file(
-      "kiosk{etc}/c.service",
-      "[Service]\nEnvironment=PATH=/opt/venv/bin TITLE=Main\\ Hall\nExecStart=/usr/bin/env py\n",
-    )
-    write_file(
-      "kiosk{etc}/d.service",
-      "[Service]\nEnvironment=\"TITLE=Main Hall\" GAP=a\\tb PATH=/opt/venv/bin\nExecStart=/usr/bin/env py\n",
-    )
-    expect run_command("kiosk --boot") == CommandResult {
+  with_stage(() => {
+    add_services([
+      ("a.service", "Environment=TITLE=Main\\ Hall PATH=/opt/venv/bin\nExecStart=/usr/bin/env py"),
+      ("b.service", "Environment=PATH=/opt/venv/bin:\\$PATH\nExecStart=/usr/bin/env py"),
+      ("c.service", "Environment=PATH=/opt/venv/bin TITLE=Main\\ Hall\nExecStart=/usr/bin/env py"),
+      (
+        "d.service",
+        "Environment=\"TITLE=Main Hall\" GAP=a\\tb PATH=/opt/venv/bin\nExecStart=/usr/bin/env py",
+      ),
+    ])
+    expect run_command("stage --boot") == CommandResult {
       exit_code: 1,
       stdout: """
         4 scripts: 0 will start, 4 won't.
@@ -1333,22 +1353,24 @@ test "a word of Environment= with an unknown escape sets nothing, and nor do tho
 
 test "an environment file's PATH isn't continued over a Windows line ending" with scenarios {
   (ending, exit_code) = each(("\n", 0), ("\r\n", 1))
-  with_services([("k.service", "EnvironmentFile=/etc/k.env\nExecStart=env py")], () => {
-    add_executable("stage/opt/venv/bin/py", elf_bytes())
-    write_file("stage/etc/k.env", "PATH=/usr/bin:\\{ending}/opt/venv/bin{ending}")
+  with_stage(() => {
+    add_program("/usr/bin/env")
+    add_services([("k.service", "EnvironmentFile=/etc/k.env\nExecStart=env py")])
+    add_program("/opt/venv/bin/py")
+    add_file("/etc/k.env", "PATH=/usr/bin:\\{ending}/opt/venv/bin{ending}")
     expect run_command("stage --boot").exit_code == exit_code
   })
 }
 
 test "a byte-order mark is skipped even if a comment comes before it" with scenarios {
-  scenarios.run(main, autostart: false, () => {
-    write_file("kiosk{etc}/default.target", "# Local change\n\u{feff}[Unit]\nWants=k.service\n")
-    write_file("kiosk{etc}/k.service", "[Service]\nExecStart=/opt/old\n")
-    write_file(
-      "kiosk{etc}/k.service.d/o.conf",
+  with_stage(() => {
+    add_file("{etc}/default.target", "# Local change\n\u{feff}[Unit]\nWants=k.service\n")
+    add_file("{etc}/k.service", "[Service]\nExecStart=/opt/old\n")
+    add_file(
+      "{etc}/k.service.d/o.conf",
       "# Local change\n\u{feff}[Service]\r\nExecStart=\r\nExecStart=/opt/new\r\n",
     )
-    expect run_command("kiosk --boot") == CommandResult {
+    expect run_command("stage --boot") == CommandResult {
       exit_code: 1,
       stdout: """
         1 script: 0 will start, 1 won't.
@@ -1369,9 +1391,9 @@ test "a byte-order mark is skipped even if a comment comes before it" with scena
 }
 
 test "a missing init script counts once, however many rc folders link to it" with scenarios {
-  scenarios.run(main, autostart: false, () => {
-    write_file("stage{etc}/default.target", "[Unit]\n")
-    for name in ["b", "c", "d"] { add_executable("stage/etc/init.d/{name}", "#!/bin/sh\n") }
+  with_stage(() => {
+    add_file("{etc}/default.target", "[Unit]\n")
+    for name in ["b", "c", "d"] { add_executable("/etc/init.d/{name}", "#!/bin/sh\n") }
     for level in 2..=5 {
       for name in ["S01a", "S02b", "S02c", "S02d"] {
         add_link("/etc/rc{level}.d/{name}", "../init.d/{name[3..]}")
@@ -1410,7 +1432,10 @@ test "a missing init script counts once, however many rc folders link to it" wit
 test "a script that begins with a specifier or a variable is unknown" with scenarios {
   script = each("%h/start.sh", "$SCRIPT", `${SCRIPT}`)
   start = each("/bin/sh", "/bin/sh -u", "env A=1 sh")
-  with_services([("k.service", "ExecStart={start} {script}")], () => {
+  with_stage(() => {
+    add_program("/bin/sh")
+    add_program("/usr/bin/env")
+    add_services([("k.service", "ExecStart={start} {script}")])
     result = run_command("stage --boot")
     expect result.exit_code == 3
     expect result.stdout.ends_with(
@@ -1423,17 +1448,15 @@ test "a script that begins with a specifier or a variable is unknown" with scena
 }
 
 test "node finds its script once .js is added" with scenarios {
-  scenarios.run(main, autostart: false, () => {
-    write_file(
-      "kiosk{etc}/default.target",
-      "[Unit]\nWants=a.service b.service c.service d.service\n",
-    )
-    write_file("kiosk{etc}/a.service", "[Service]\nExecStart=/usr/bin/node /opt/app\n")
-    write_file("kiosk{etc}/b.service", "[Service]\nExecStart=/usr/bin/node /opt/gone\n")
-    write_file("kiosk{etc}/c.service", "[Service]\nExecStart=/usr/bin/python3 /opt/app\n")
-    write_file("kiosk{etc}/d.service", "[Service]\nExecStart=/usr/bin/node %h/app.js\n")
-    write_file("kiosk/opt/app.js", "console.log(1)\n")
-    expect run_command("kiosk --boot") == CommandResult {
+  with_stage(() => {
+    add_services([
+      ("a.service", "ExecStart=/usr/bin/node /opt/app"),
+      ("b.service", "ExecStart=/usr/bin/node /opt/gone"),
+      ("c.service", "ExecStart=/usr/bin/python3 /opt/app"),
+      ("d.service", "ExecStart=/usr/bin/node %h/app.js"),
+    ])
+    add_file("/opt/app.js", "console.log(1)\n")
+    expect run_command("stage --boot") == CommandResult {
       exit_code: 1,
       stdout: """
         4 scripts: 0 will start, 4 won't.
@@ -1472,11 +1495,11 @@ test "node finds its script once .js is added" with scenarios {
 }
 
 test "a script that was saved as UTF-16 with no byte-order mark isn't missed" with scenarios {
-  scenarios.run(main, autostart: false, () => {
-    write_file("kiosk/etc/a", "#\u{0}!\u{0}/\u{0}b\u{0}i\u{0}n\u{0}/\u{0}s\u{0}h\u{0}\n\u{0}")
-    write_file("kiosk/etc/b", "\u{0}#\u{0}!\u{0}/\u{0}b\u{0}i\u{0}n\u{0}/\u{0}s\u{0}h\u{0}\n")
-    write_file("kiosk/etc/notes", "#\u{0} \u{0}n\u{0}o\u{0}t\u{0}e\u{0}s\u{0}\n\u{0}")
-    expect run_command("kiosk") == CommandResult {
+  with_stage(() => {
+    add_file("/etc/a", "#\u{0}!\u{0}/\u{0}b\u{0}i\u{0}n\u{0}/\u{0}s\u{0}h\u{0}\n\u{0}")
+    add_file("/etc/b", "\u{0}#\u{0}!\u{0}/\u{0}b\u{0}i\u{0}n\u{0}/\u{0}s\u{0}h\u{0}\n")
+    add_file("/etc/notes", "#\u{0} \u{0}n\u{0}o\u{0}t\u{0}e\u{0}s\u{0}\n\u{0}")
+    expect run_command("stage") == CommandResult {
       exit_code: 1,
       stdout: """
         2 scripts: 0 will start, 2 won't.
@@ -1493,11 +1516,11 @@ test "a script that was saved as UTF-16 with no byte-order mark isn't missed" wi
 }
 
 test "NEEDS goes past each fault of a first line to what lies behind it" with scenarios {
-  scenarios.run(main, autostart: false, () => {
-    write_file("kiosk/etc/a", "\u{feff}#!/bin/sh\n")
-    write_file("kiosk/etc/b", "#!\n")
-    write_file("kiosk/etc/c", "#!/usr/bin/env python3 -u\r\n")
-    expect run_command("kiosk /etc") == CommandResult {
+  with_stage(() => {
+    add_file("/etc/a", "\u{feff}#!/bin/sh\n")
+    add_file("/etc/b", "#!\n")
+    add_file("/etc/c", "#!/usr/bin/env python3 -u\r\n")
+    expect run_command("stage /etc") == CommandResult {
       exit_code: 1,
       stdout: """
         3 scripts: 0 will start, 3 won't.
@@ -1541,19 +1564,14 @@ test "NEEDS goes past each fault of a first line to what lies behind it" with sc
 }
 
 test "a service that the survey can't follow is unknown, with the reason" with scenarios {
-  scenarios.run(main, autostart: false, () => {
-    write_file(
-      "kiosk{etc}/default.target",
-      "[Unit]\nWants=a.service b.service c.service d.service\n",
-    )
-    write_file("kiosk{etc}/a.service", "[Service]\nExecStartPre=/opt/gone\n")
-    write_file("kiosk{etc}/b.service", "[Service]\nRootDirectory=/srv\nExecStart=/opt/gone\n")
-    write_file("kiosk{etc}/c.service", "[Service]\nExecStart=/opt/show \"Main Hall\n")
-    write_file(
-      "kiosk{etc}/d.service",
-      "[Service]\nEnvironmentFile=/etc/*.env\nExecStart=/run/start\n",
-    )
-    expect run_command("kiosk --boot") == CommandResult {
+  with_stage(() => {
+    add_services([
+      ("a.service", "ExecStartPre=/opt/gone"),
+      ("b.service", "RootDirectory=/srv\nExecStart=/opt/gone"),
+      ("c.service", "ExecStart=/opt/show \"Main Hall"),
+      ("d.service", "EnvironmentFile=/etc/*.env\nExecStart=/run/start"),
+    ])
+    expect run_command("stage --boot") == CommandResult {
       exit_code: 3,
       stdout: """
         4 scripts: 0 will start, 0 won't, 4 unknown.
@@ -1577,17 +1595,15 @@ test "a service that the survey can't follow is unknown, with the reason" with s
 
 test "a first word that's relative, a folder, below a file or on no path dooms its service"
     with scenarios {
-  scenarios.run(main, autostart: false, () => {
-    write_file(
-      "kiosk{etc}/default.target",
-      "[Unit]\nWants=a.service b.service c.service d.service\n",
-    )
-    write_file("kiosk{etc}/a.service", "[Service]\nExecStart=bin/start\n")
-    write_file("kiosk{etc}/b.service", "[Service]\nExecStart=/opt\n")
-    write_file("kiosk{etc}/c.service", "[Service]\nExecStart=/opt/notes/start\n")
-    write_file("kiosk{etc}/d.service", "[Service]\nExecStart=show --full\n")
-    write_file("kiosk/opt/notes", "hello\n")
-    expect run_command("kiosk --boot --path /opt/bin:/bin") == CommandResult {
+  with_stage(() => {
+    add_services([
+      ("a.service", "ExecStart=bin/start"),
+      ("b.service", "ExecStart=/opt"),
+      ("c.service", "ExecStart=/opt/notes/start"),
+      ("d.service", "ExecStart=show --full"),
+    ])
+    add_file("/opt/notes", "hello\n")
+    expect run_command("stage --boot --path /opt/bin:/bin") == CommandResult {
       exit_code: 1,
       stdout: """
         4 scripts: 0 will start, 4 won't.
@@ -1624,34 +1640,23 @@ test "a first word that's relative, a folder, below a file or on no path dooms i
 
 test "NEEDS follows the PATH of the last environment file, and gives up if that one is refused"
     with scenarios {
-  scenarios.run(main, autostart: false, () => {
-    write_file(
-      "kiosk{etc}/default.target",
-      "[Unit]\nWants=a.service b.service c.service d.service e.service\n",
-    )
-    write_file(
-      "kiosk{etc}/a.service",
-      "[Service]\nExecStart=/usr/bin/env py\nEnvironmentFile=/etc/good.env\nEnvironment=PATH=/opt/old\n",
-    )
-    write_file(
-      "kiosk{etc}/b.service",
-      "[Service]\nExecStart=/opt/start\nEnvironmentFile=/etc/bad.env\n",
-    )
-    write_file(
-      "kiosk{etc}/c.service",
-      "[Service]\nExecStart=/opt/start\nEnvironmentFile=-/etc/bad.env\n",
-    )
-    write_file(
-      "kiosk{etc}/d.service",
-      "[Service]\nExecStart=/usr/bin/env py\nEnvironmentFile=-/etc/bad.env\n",
-    )
-    write_file(
-      "kiosk{etc}/e.service",
-      "[Service]\nExecStart=/usr/bin/env py\nEnvironmentFile=-/etc/bad.env\nEnvironmentFile=/etc/good.env\n",
-    )
-    write_file("kiosk/etc/good.env", "PATH=\"/opt/venv/bin\"\n")
-    write_file("kiosk/etc/bad.env", "A\u{0}=\u{0}1\u{0}\n\u{0}")
-    expect run_command("kiosk --boot") == CommandResult {
+  with_stage(() => {
+    add_services([
+      (
+        "a.service",
+        "ExecStart=/usr/bin/env py\nEnvironmentFile=/etc/good.env\nEnvironment=PATH=/opt/old",
+      ),
+      ("b.service", "ExecStart=/opt/start\nEnvironmentFile=/etc/bad.env"),
+      ("c.service", "ExecStart=/opt/start\nEnvironmentFile=-/etc/bad.env"),
+      ("d.service", "ExecStart=/usr/bin/env py\nEnvironmentFile=-/etc/bad.env"),
+      (
+        "e.service",
+        "ExecStart=/usr/bin/env py\nEnvironmentFile=-/etc/bad.env\nEnvironmentFile=/etc/good.env",
+      ),
+    ])
+    add_file("/etc/good.env", "PATH=\"/opt/venv/bin\"\n")
+    add_file("/etc/bad.env", "A\u{0}=\u{0}1\u{0}\n\u{0}")
+    expect run_command("stage --boot") == CommandResult {
       exit_code: 1,
       stdout: """
         5 scripts: 0 will start, 5 won't.
@@ -1691,15 +1696,12 @@ test "NEEDS follows the PATH of the last environment file, and gives up if that 
 
 test "a unit with a damaged header is unknown, and is blamed for its encoding first"
     with scenarios {
-  scenarios.run(main, autostart: false, () => {
-    write_file("kiosk{etc}/default.target", "[Unit]\nWants=a.service b.service show.target\n")
-    write_file("kiosk{etc}/a.service", "[Unit\n[Service]\nExecStart=/opt/gone\n")
-    write_file(
-      "kiosk{etc}/b.service",
-      "[Unit\nDescription=\u{fdd0}\n[Service]\nExecStart=/opt/gone\n",
-    )
-    write_file("kiosk{etc}/show.target", "[Unit\n")
-    expect run_command("kiosk --boot") == CommandResult {
+  with_stage(() => {
+    add_file("{etc}/default.target", "[Unit]\nWants=a.service b.service show.target\n")
+    add_file("{etc}/a.service", "[Unit\n[Service]\nExecStart=/opt/gone\n")
+    add_file("{etc}/b.service", "[Unit\nDescription=\u{fdd0}\n[Service]\nExecStart=/opt/gone\n")
+    add_file("{etc}/show.target", "[Unit\n")
+    expect run_command("stage --boot") == CommandResult {
       exit_code: 3,
       stdout: """
         2 scripts: 0 will start, 0 won't, 2 unknown.
@@ -1719,22 +1721,14 @@ test "a unit with a damaged header is unknown, and is blamed for its encoding fi
 }
 
 test "an unknown PATH or env matters only as far as it hides the command" with scenarios {
-  scenarios.run(main, autostart: false, () => {
-    write_file(
-      "kiosk{etc}/default.target",
-      "[Unit]\nWants=a.service b.service c.service d.service\n",
-    )
-    write_file(
-      "kiosk{etc}/a.service",
-      "[Service]\nExecStart=/usr/bin/env py\nEnvironment=PATH=%h/bin:/usr/bin\n",
-    )
-    write_file(
-      "kiosk{etc}/b.service",
-      "[Service]\nExecStart=/usr/bin/env /opt/py\nEnvironment=PATH=%h/bin:/usr/bin\n",
-    )
-    write_file("kiosk{etc}/c.service", "[Service]\nExecStart=/run/env MODE=1 sh /opt/gone.sh\n")
-    write_file("kiosk{etc}/d.service", "[Service]\nExecStart=/run/env $OPTIONS sh /opt/gone.sh\n")
-    expect run_command("kiosk --boot") == CommandResult {
+  with_stage(() => {
+    add_services([
+      ("a.service", "ExecStart=/usr/bin/env py\nEnvironment=PATH=%h/bin:/usr/bin"),
+      ("b.service", "ExecStart=/usr/bin/env /opt/py\nEnvironment=PATH=%h/bin:/usr/bin"),
+      ("c.service", "ExecStart=/run/env MODE=1 sh /opt/gone.sh"),
+      ("d.service", "ExecStart=/run/env $OPTIONS sh /opt/gone.sh"),
+    ])
+    expect run_command("stage --boot") == CommandResult {
       exit_code: 1,
       stdout: """
         4 scripts: 0 will start, 3 won't, 1 unknown.

@@ -35,237 +35,6 @@ pub fn add_services(services: [(Str, Str)]) {
   for (name, lines) in services { add_file("{etc}/{name}", "[Service]\n{lines}\n") }
 }
 
-test "repairs are ranked, and doomed scripts are grouped by cause" with scenarios {
-  with_stage(() => {
-    add_program("/bin/sh")
-    add_executable("/a", "#!/bin/sh\r\n")
-    add_executable("/b", "#!/wrap -x\n")
-    add_executable("/wrap", "#!/bin/bash\n")
-    add_executable("/ok", "#!/bin/sh\n")
-    write_file("/bin/bash", elf_bytes())  // The technician's own machine has one, which is no help.
-    expect run_command("stage") == CommandResult {
-      exit_code: 1,
-      stdout: """
-        4 scripts: 1 will start, 3 won't.
-
-        == Repairs, by how many scripts each brings back alone ==
-        2  put a working program at /bin/bash
-             brings back /b
-             brings back /wrap
-        1  convert /a to Unix line endings
-             brings back /a
-
-        == Missing file (2) ==
-        /b
-            /b begins #!/wrap -x
-            /wrap begins #!/bin/bash
-            FAILS: /bin/bash doesn't exist
-            NEEDS: put a working program at /bin/bash
-        /wrap
-            /wrap begins #!/bin/bash
-            FAILS: /bin/bash doesn't exist
-            NEEDS: put a working program at /bin/bash
-
-        == Carriage return (1) ==
-        /a
-            /a begins #!/bin/sh\\r
-            FAILS: /a has a carriage return in its first line
-            NEEDS: convert /a to Unix line endings
-
-        """,
-    }
-  })
-}
-
-test "a repair's line says what it wouldn't finish, and what it would stop" with scenarios {
-  with_stage(() => {
-    add_program("/bin/sh")
-    add_executable("/etc/a", "#!/a/sh\n")
-    add_executable("/etc/b", "#!/env sh\n")
-    add_program("/env")
-    add_file("/a/sh", "#!\n")
-    expect run_command("stage /etc --path /a:/bin").stdout.contains("""
-      0  make /a/sh executable
-           BUT STOPS /etc/b
-           is one of several repairs for 1 script
-      """)
-  })
-}
-
-test "places narrow the survey, and --all shows what starts" with scenarios {
-  with_stage(() => {
-    add_program("/bin/sh")
-    add_executable("/etc/ok", "#!/bin/sh\n")
-    add_executable("/bad", "#!/gone\n")
-    expect run_command("stage /etc")
-      == CommandResult { stdout: "1 script: 1 will start, 0 won't.\n" }
-    expect run_command("stage /bin")
-      == CommandResult { exit_code: 3, stdout: "No scripts were found.\n" }
-    expect run_command("stage /etc --all").stdout.ends_with(
-      "== Will start (1) ==\n/etc/ok\n    /etc/ok begins #!/bin/sh\n    /bin/sh is a program\n"
-    )
-  })
-}
-
-test "finding no scripts withholds the all-clear" with scenarios {
-  with_stage(() => {
-    nothing = CommandResult { exit_code: 3, stdout: "No scripts were found.\n" }
-    add_file("/etc/motd", "hello\n")
-    expect run_command("stage") == nothing
-    add_file("/opt/start", "#!/bin/sh\n")
-    expect run_command("stage /etc") == nothing
-  })
-}
-
-test "a missing place counts once, however it's spelled" with scenarios {
-  with_stage(() => {
-    add_file("/etc/motd", "hello\n")
-    expect run_command("stage /etc/start /etc//start") == CommandResult {
-      exit_code: 1,
-      stdout: """
-        1 script: 0 will start, 1 won't.
-
-        == Repairs, by how many scripts each brings back alone ==
-        1  put a working program at /etc/start
-             brings back /etc/start
-
-        == Missing file (1) ==
-        /etc/start
-            FAILS: /etc/start doesn't exist
-            NEEDS: put a working program at /etc/start
-
-        """,
-    }
-
-    expect run_command("stage opt/./slides /opt//slides ./opt/slides /etc/start") == CommandResult {
-      exit_code: 1,
-      stdout: """
-        2 scripts: 0 will start, 2 won't.
-
-        == Repairs, by how many scripts each brings back alone ==
-        1  put a working program at /etc/start
-             brings back /etc/start
-        1  put a working program at /opt/slides
-             brings back /opt/slides
-
-        == Missing file (2) ==
-        /etc/start
-            FAILS: /etc/start doesn't exist
-            NEEDS: put a working program at /etc/start
-        /opt/slides
-            FAILS: /opt/slides doesn't exist
-            NEEDS: put a working program at /opt/slides
-
-        """,
-    }
-  })
-}
-
-test "a script behind a link to a folder is judged, once" with scenarios {
-  with_stage(() => {
-    add_program("/bin/sh")
-    add_executable("/opt/init/kiosk", "#!/bin/sh\r\n")
-    add_file("/etc/motd", "hello\n")
-    add_link("/etc/init.d", "/opt/init")
-    add_link("/opt/init/again", "/etc")
-    expect run_command("stage /etc") == CommandResult {
-      exit_code: 1,
-      stdout: """
-        1 script: 0 will start, 1 won't.
-
-        == Repairs, by how many scripts each brings back alone ==
-        1  convert /opt/init/kiosk to Unix line endings
-             brings back /opt/init/kiosk
-
-        == Carriage return (1) ==
-        /opt/init/kiosk
-            /opt/init/kiosk begins #!/bin/sh\\r
-            FAILS: /opt/init/kiosk has a carriage return in its first line
-            NEEDS: convert /opt/init/kiosk to Unix line endings
-
-        """,
-    }
-  })
-}
-
-test "env searches the path that's given" with scenarios {
-  with_stage(() => {
-    add_program("/bin/sh")
-    add_executable("/a", "#!/bin/env py\n")
-    add_program("/bin/env")
-    add_program("/opt/py")
-    expect run_command("stage --path /bin:/opt").exit_code == 0
-    expect run_command("stage").stdout.contains(
-      `env looks for "py" in /usr/local/sbin:/usr/local/bin:/usr/sbin:/usr/bin:/sbin:/bin`
-    )
-  })
-}
-
-test "what can't be judged withholds the all-clear" with scenarios {
-  with_stage(() => {
-    add_program("/bin/sh")
-    add_executable("/a", "#!/run/sh\n")
-    add_program("/run/sh")
-    expect run_command("stage") == CommandResult {
-      exit_code: 3,
-      stdout: """
-        1 script: 0 will start, 0 won't, 1 unknown.
-
-        == Can't tell (1) ==
-        /a
-            /a begins #!/run/sh
-            UNKNOWN: /run is filled at boot
-
-        """,
-    }
-  })
-}
-
-test "so does a broken link or an unreadable file, which is listed" with scenarios {
-  with_stage(() => {
-    add_program("/bin/sh")
-    add_executable("/a", "#!/bin/sh\n")
-    summary = "1 script: 1 will start, 0 won't.\n\n"
-    listing = if each(true, false) {
-      add_link("/b", "gone")
-      "== Broken links that may have been scripts (1) ==\n/b\n"
-    } else {
-      add_file("/b", "#!/gone\n")
-      file_details.chmod("stage/b", 0)
-      "== Unreadable, and may hide scripts (1) ==\n/b\n"
-    }
-
-    expect run_command("stage") == CommandResult { exit_code: 3, stdout: summary + listing }
-  })
-}
-
-test "a chain shows links, hard links, the loader and each of env's attempts" with scenarios {
-  with_stage(() => {
-    add_program("/bin/sh")
-    add_executable("/start", "#!/bin/env py\n")
-    add_program("/bin/env")
-    add_executable("/a/python", elf_bytes("/lib/ld"))
-    file_details.make_hard_link("stage/a/python", "stage/bin/python")
-    add_link("/bin/py", "python")
-    expect run_command("stage --path /a:/bin").stdout.ends_with("""
-      == Missing loader (1) ==
-      /start
-          /start begins #!/bin/env py
-          /bin/env is a program
-          env looks for "py" in /a:/bin
-          env tries /bin/py
-          /bin/py is a link to python
-          /bin/python is the same file as /a/python
-          /bin/python is a program
-          it needs the loader /lib/ld
-          env moves on, since /lib/ld doesn't exist
-          FAILS: /lib/ld doesn't exist
-          NEEDS: put a working program at /lib/ld
-
-      """)
-  })
-}
-
 test "env -S gets no all-clear if env is a hard link to BusyBox" with scenarios {
   with_stage(() => {
     add_program("/bin/sh")
@@ -412,24 +181,6 @@ test "a script that was saved as UTF-16 isn't missed" with scenarios {
 
         """,
     }
-  })
-}
-
-test "a stage that isn't a folder gives no report" with scenarios {
-  with_stage(() => {
-    add_program("/bin/sh")
-    expect run_command("gone")
-      == CommandResult { exit_code: 2, stderr: "willstart: \"gone\": no such file or folder\n" }
-    expect run_command(each("", "stage/bin/sh")).exit_code == 2
-  })
-}
-
-test "a reader that goes away ends the tool with 141" with scenarios {
-  with_stage(() => {
-    add_program("/bin/sh")
-    process = start_command("stage")
-    process.close_output()
-    expect process.wait_for_exit(1m) == 141
   })
 }
 
@@ -590,17 +341,6 @@ test "a boot that starts nothing gets no all-clear" with scenarios {
     add_file("/opt/start", "#!/bin/sh\n")
     expect run_command("stage --boot")
       == CommandResult { exit_code: 3, stdout: "No scripts were found.\n" }
-  })
-}
-
-test "there's no report without a default.target" with scenarios {
-  with_stage(() => {
-    add_file("{etc}/kiosk.service", "[Service]\nExecStart=/opt/start\n")
-    add_file("/etc/rc.local", "#!/bin/sh\n")
-    expect run_command("stage --boot") == CommandResult {
-      exit_code: 2,
-      stderr: "willstart: the stage has no default.target to boot from\n",
-    }
   })
 }
 

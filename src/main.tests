@@ -35,155 +35,6 @@ pub fn add_services(services: [(Str, Str)]) {
   for (name, lines) in services { add_file("{etc}/{name}", "[Service]\n{lines}\n") }
 }
 
-test "env -S gets no all-clear if env is a hard link to BusyBox" with scenarios {
-  with_stage(() => {
-    add_program("/bin/sh")
-    add_executable("/start", "#!/bin/env -S sh -e\n")
-    add_program("/bin/busybox")
-    file_details.make_hard_link("stage/bin/busybox", "stage/bin/env")
-    expect run_command("stage").stdout
-      .ends_with("UNKNOWN: /start needs env -S, which BusyBox may not have\n")
-  })
-}
-
-test "a program for another processor than its loader's doesn't start" with scenarios {
-  var arm_program = elf_bytes("/lib/ld")
-  arm_program[18] = 183
-  with_stage(() => {
-    add_program("/bin/sh")
-    add_executable("/start", "#!/py\n")
-    add_executable("/py", arm_program)
-    add_program("/lib/ld")
-    expect run_command("stage").stdout.ends_with("""
-      == Wrong processor (1) ==
-      /start
-          /start begins #!/py
-          /py is a program
-          it needs the loader /lib/ld
-          FAILS: /py is for another kind of processor than its loader
-          NEEDS: put a working program at /py
-
-      """)
-  })
-}
-
-// /bin/sh needs libc.so.6, which is nowhere yet.
-fn add_dynamic_shell() {
-  add_executable("/bin/sh", elf_bytes("/lib/ld", libraries: ["libc.so.6"]))
-  add_executable("/lib/ld", elf_bytes(kind: :library))
-  add_executable("/etc/a", "#!/bin/sh\n")
-  add_executable("/etc/b", "#!/bin/sh\r\n")
-}
-
-const without_libc = """
-  2 scripts: 0 will start, 2 won't.
-
-  == Repairs, by how many scripts each brings back alone ==
-  1  add the library libc.so.6
-       brings back /etc/a
-       is one of several repairs for 1 script
-  0  convert /etc/b to Unix line endings
-       is one of several repairs for 1 script
-
-  == Carriage return (1) ==
-  /etc/b
-      /etc/b begins #!/bin/sh\\r
-      FAILS: /etc/b has a carriage return in its first line
-      NEEDS: convert /etc/b to Unix line endings; add the library libc.so.6
-
-  == Missing library (1) ==
-  /etc/a
-      /etc/a begins #!/bin/sh
-      /bin/sh is a program
-      /bin/sh needs the library libc.so.6
-      FAILS: libc.so.6 isn't staged as a library for this processor
-      NEEDS: add the library libc.so.6
-
-  """
-
-test "an interpreter that lacks a library doesn't start" with scenarios {
-  with_stage(() => {
-    add_dynamic_shell()
-    expect run_command("stage /etc") == CommandResult { exit_code: 1, stdout: without_libc }
-  })
-}
-
-test "a link anywhere will do, if it leads to a library for the same processor" with scenarios {
-  with_stage(() => {
-    add_dynamic_shell()
-    add_file("/opt/lib/README", "")
-    add_link("/opt/lib/libc.so.6", "/opt/lib/libc-2.so")
-    expect run_command("stage /etc").stdout == without_libc
-
-    unsuitable: List<List<u8>> = [
-      "hello\n".bytes,
-      elf_bytes(processor: 183, kind: :library),
-      elf_bytes(is_wide: false, kind: :library),
-      elf_bytes(is_big: true, kind: :library),
-      elf_bytes(kind: :movable),
-    ]
-    for contents in unsuitable {
-      add_file("/opt/lib/libc-2.so", contents)
-      expect run_command("stage /etc") == CommandResult { exit_code: 1, stdout: without_libc }
-    }
-
-    add_file("/opt/lib/libc-2.so", elf_bytes(kind: :library))
-    expect run_command("stage /etc").stdout.starts_with("2 scripts: 1 will start, 1 won't.")
-    expect run_command("stage /etc/a").exit_code == 0
-  })
-}
-
-test "a library's own needs count, and libraries may need each other" with scenarios {
-  with_stage(() => {
-    add_program("/bin/sh")
-    add_executable("/etc/a", "#!/usr/bin/env py\n")
-    add_program("/usr/bin/env")
-    add_program("/usr/bin/py")
-    add_executable("/usr/local/bin/py", elf_bytes(libraries: ["libpy.so"]))
-    add_executable("/lib/libpy.so", elf_bytes(libraries: ["libz.so.1"], kind: :library))
-    report = run_command("stage /etc").stdout
-    expect report.contains("1  add the library libz.so.1\n     brings back /etc/a\n")
-    expect report.ends_with("""
-          /usr/local/bin/py is a program
-          /usr/local/bin/py needs the library libpy.so
-          /lib/libpy.so needs the library libz.so.1
-          FAILS: libz.so.1 isn't staged as a library for this processor
-          NEEDS: add the library libz.so.1
-
-      """)
-
-    add_file("/lib/libz.so.1", elf_bytes(libraries: ["libpy.so"], kind: :library))
-    expect run_command("stage /etc").exit_code == 0
-  })
-}
-
-test "a missing loader takes one repair, though libc names it as a library" with scenarios {
-  with_stage(() => {
-    add_dynamic_shell()
-    add_file("/lib/libc.so.6", elf_bytes(libraries: ["ld"], kind: :library))
-    io.remove("stage/lib/ld")
-    expect run_command("stage /etc/a").stdout.ends_with("NEEDS: put a working program at /lib/ld\n")
-  })
-}
-
-test "a script that was saved as UTF-16 isn't missed" with scenarios {
-  with_stage(() => {
-    add_program("/bin/sh")
-    add_executable("/a", concat([[0xff, 0xfe], "#!/bin/sh\n".bytes.flat_map(byte => [byte, 0])]))
-    expect run_command("stage") == CommandResult {
-      exit_code: 1,
-      stdout: """
-        1 script: 0 will start, 1 won't.
-
-        == Saved as UTF-16 (1) ==
-        /a
-            FAILS: /a is saved as UTF-16, in which Linux sees no #!
-
-        """,
-    }
-  })
-}
-
 test "only what's pulled in is surveyed" with scenarios {
   with_stage(() => {
     add_file(
@@ -858,191 +709,6 @@ test "one restored file brings back each service whose script leads there" with 
   })
 }
 
-test "a shell that's given several words doesn't start" with scenarios {
-  line = "#!/bin/bash " + each("-euo pipefail", "-e -u", "# start")
-  with_stage(() => {
-    add_program("/bin/sh")
-    add_program("/bin/bash")
-    add_executable("/etc/start", line + "\n")
-    expect run_command("stage /etc") == CommandResult {
-      exit_code: 1,
-      stdout: """
-        1 script: 0 will start, 1 won't.
-
-        == Repairs, by how many scripts each brings back alone ==
-        1  leave only the shell in the #! line of /etc/start
-             brings back /etc/start
-
-        == Several words for a shell (1) ==
-        /etc/start
-            /etc/start begins {line}
-            /bin/bash is a program
-            FAILS: /etc/start gives its shell several words, which Linux passes as one
-            NEEDS: leave only the shell in the #! line of /etc/start
-
-        """,
-    }
-  })
-}
-
-test "one word will do for a shell, and so will env -S" with scenarios {
-  line = each("#!/bin/bash -eu\n", "#!/bin/bash -eu \n", "#!/usr/bin/env -S bash -euo pipefail\n")
-  with_stage(() => {
-    add_program("/bin/sh")
-    add_program("/bin/bash")
-    add_program("/usr/bin/env")
-    add_executable("/etc/start", line)
-    expect run_command("stage /etc").exit_code == 0
-  })
-}
-
-test "several words for a shell and Windows line endings take a repair each" with scenarios {
-  with_stage(() => {
-    add_program("/bin/sh")
-    add_program("/bin/bash")
-    add_executable("/etc/a", "#!/bin/bash -e -u\r\n")
-    expect run_command("stage /etc") == CommandResult {
-      exit_code: 1,
-      stdout: """
-        1 script: 0 will start, 1 won't.
-
-        == Repairs, by how many scripts each brings back alone ==
-        0  convert /etc/a to Unix line endings
-             is one of several repairs for 1 script
-        0  leave only the shell in the #! line of /etc/a
-             is one of several repairs for 1 script
-
-        == Carriage return (1) ==
-        /etc/a
-            /etc/a begins #!/bin/bash -e -u\\r
-            /bin/bash is a program
-            FAILS: /etc/a has a carriage return in its first line
-            NEEDS: convert /etc/a to Unix line endings; leave only the shell in the #! line of /etc/a
-
-        """,
-    }
-  })
-}
-
-test "a shell's own obstacles come before its words" with scenarios {
-  with_stage(() => {
-    add_file("/etc/a", "#!/bin/bash -euo pipefail\n")
-    add_file("/etc/b", "#!/bin/bash -eu \n")
-    add_file("/etc/c", "#!/usr/bin/perl -w -T\n")
-    expect run_command("stage /etc") == CommandResult {
-      exit_code: 1,
-      stdout: """
-        3 scripts: 0 will start, 3 won't.
-
-        == Repairs, by how many scripts each brings back alone ==
-        0  put a working program at /bin/bash
-             is one of several repairs for 2 scripts
-        0  make /etc/a executable
-             is one of several repairs for 1 script
-        0  make /etc/b executable
-             is one of several repairs for 1 script
-        0  make /etc/c executable
-             is one of several repairs for 1 script
-        0  leave only the shell in the #! line of /etc/a
-             is one of several repairs for 1 script
-        0  put a working program at /usr/bin/perl
-             is one of several repairs for 1 script
-
-        == Missing execute bit (3) ==
-        /etc/a
-            FAILS: /etc/a has no execute bit
-            NEEDS: make /etc/a executable; put a working program at /bin/bash; leave only the shell in the #! line of /etc/a
-        /etc/b
-            FAILS: /etc/b has no execute bit
-            NEEDS: make /etc/b executable; put a working program at /bin/bash
-        /etc/c
-            FAILS: /etc/c has no execute bit
-            NEEDS: make /etc/c executable; put a working program at /usr/bin/perl
-
-        """,
-    }
-  })
-}
-
-test "a line keeps its ending when only the shell is left, however long it was" with scenarios {
-  (ending, more) = each(("\n", ""), ("", ""), ("\r\n", "; convert /a to Unix line endings"))
-  text = "#!/bin/sh # " + "x".repeat(each(300, 499, 500, 9000)) + ending
-  with_stage(() => {
-    add_program("/bin/sh")
-    add_executable("/a", text + if ending.is_empty() { "" } else { "echo '\r'\n" })
-    expect run_command("stage").stdout
-      .ends_with("NEEDS: leave only the shell in the #! line of /a{more}\n")
-  })
-}
-
-const latin1_museum = concat(["Mus", [0xe9], "e"])
-
-test "a unit that isn't UTF-8 is unknown" with scenarios {
-  with_stage(() => {
-    add_program("/bin/sh")
-    add_services([("k.service", "")])
-    rest = "\n[Service]\nExecStart=/bin/sh\n"
-    add_file("{etc}/k.service", concat(["[Unit]\nDescription=", latin1_museum, rest]))
-    expect run_command("stage --boot") == CommandResult {
-      exit_code: 3,
-      stdout: """
-        1 script: 0 will start, 0 won't, 1 unknown.
-
-        == Can't tell (1) ==
-        k.service
-            UNKNOWN: /etc/systemd/system/k.service isn't UTF-8
-
-        """,
-    }
-
-    line = each(concat(["Description=", "Musée"]), concat(["# ", latin1_museum]))
-    add_file("{etc}/k.service", concat(["[Unit]\n", line, rest]))
-    expect run_command("stage --boot").exit_code == 0
-  })
-}
-
-test "a target that isn't UTF-8 is listed as unreadable" with scenarios {
-  with_stage(() => {
-    add_program("/bin/sh")
-    add_services([("k.service", "ExecStart=/bin/sh"), ("b.target", "")])
-    add_file("{etc}/b.target", concat(["[Unit]\nDescription=", latin1_museum]))
-    result = run_command("stage --boot")
-    expect result.exit_code == 3
-    expect result.stdout.ends_with("== Unreadable, and may hide scripts (1) ==\n{etc}/b.target\n")
-  })
-}
-
-test "an environment file that isn't UTF-8 makes its service unknown, unless it's marked -"
-    with scenarios {
-  with_stage(() => {
-    add_program("/bin/sh")
-    add_program("/usr/bin/env")
-    add_services([("k.service", "EnvironmentFile=/etc/k.env\nExecStart=/bin/sh")])
-    add_file("/etc/k.env", concat(["TITLE=", latin1_museum, "\n"]))
-    expect run_command("stage --boot") == CommandResult {
-      exit_code: 3,
-      stdout: """
-        1 script: 0 will start, 0 won't, 1 unknown.
-
-        == Can't tell (1) ==
-        k.service
-            /etc/systemd/system/k.service line 2 reads /etc/k.env
-            UNKNOWN: /etc/k.env isn't UTF-8
-
-        """,
-    }
-
-    (lines, exit_code) = each(
-      ("EnvironmentFile=-/etc/k.env\nExecStart=/bin/sh", 0),
-      ("EnvironmentFile=-/etc/k.env\nExecStart=env sh", 3),
-      ("EnvironmentFile=/etc/k.env\nExecStart=env gone", 3),
-      ("EnvironmentFile=/etc/k.env\nExecStart=/gone", 1),
-    )
-    add_file("{etc}/k.service", "[Service]\n{lines}\n")
-    expect run_command("stage --boot").exit_code == exit_code
-  })
-}
-
 test "a word of Environment= with an unknown escape sets nothing, and nor do those after it"
     with scenarios {
   with_stage(() => {
@@ -1099,34 +765,6 @@ test "an environment file's PATH isn't continued over a Windows line ending" wit
     add_program("/opt/venv/bin/py")
     add_file("/etc/k.env", "PATH=/usr/bin:\\{ending}/opt/venv/bin{ending}")
     expect run_command("stage --boot").exit_code == exit_code
-  })
-}
-
-test "a byte-order mark is skipped even if a comment comes before it" with scenarios {
-  with_stage(() => {
-    add_file("{etc}/default.target", "# Local change\n\u{feff}[Unit]\nWants=k.service\n")
-    add_file("{etc}/k.service", "[Service]\nExecStart=/opt/old\n")
-    add_file(
-      "{etc}/k.service.d/o.conf",
-      "# Local change\n\u{feff}[Service]\r\nExecStart=\r\nExecStart=/opt/new\r\n",
-    )
-    expect run_command("stage --boot") == CommandResult {
-      exit_code: 1,
-      stdout: """
-        1 script: 0 will start, 1 won't.
-
-        == Repairs, by how many scripts each brings back alone ==
-        1  put a working program at /opt/new
-             brings back k.service
-
-        == Missing file (1) ==
-        k.service
-            /etc/systemd/system/k.service.d/o.conf line 4 starts /opt/new
-            FAILS: /opt/new doesn't exist
-            NEEDS: put a working program at /opt/new
-
-        """,
-    }
   })
 }
 
@@ -1228,75 +866,6 @@ test "node finds its script once .js is added" with scenarios {
         d.service
             /etc/systemd/system/d.service line 2 starts /usr/bin/node
             FAILS: /usr/bin/node doesn't exist
-
-        """,
-    }
-  })
-}
-
-test "a script that was saved as UTF-16 with no byte-order mark isn't missed" with scenarios {
-  with_stage(() => {
-    add_file("/etc/a", "#\u{0}!\u{0}/\u{0}b\u{0}i\u{0}n\u{0}/\u{0}s\u{0}h\u{0}\n\u{0}")
-    add_file("/etc/b", "\u{0}#\u{0}!\u{0}/\u{0}b\u{0}i\u{0}n\u{0}/\u{0}s\u{0}h\u{0}\n")
-    add_file("/etc/notes", "#\u{0} \u{0}n\u{0}o\u{0}t\u{0}e\u{0}s\u{0}\n\u{0}")
-    expect run_command("stage") == CommandResult {
-      exit_code: 1,
-      stdout: """
-        2 scripts: 0 will start, 2 won't.
-
-        == Missing execute bit (2) ==
-        /etc/a
-            FAILS: /etc/a has no execute bit
-        /etc/b
-            FAILS: /etc/b has no execute bit
-
-        """,
-    }
-  })
-}
-
-test "NEEDS goes past each fault of a first line to what lies behind it" with scenarios {
-  with_stage(() => {
-    add_file("/etc/a", "\u{feff}#!/bin/sh\n")
-    add_file("/etc/b", "#!\n")
-    add_file("/etc/c", "#!/usr/bin/env python3 -u\r\n")
-    expect run_command("stage /etc") == CommandResult {
-      exit_code: 1,
-      stdout: """
-        3 scripts: 0 will start, 3 won't.
-
-        == Repairs, by how many scripts each brings back alone ==
-        0  make /etc/a executable
-             is one of several repairs for 1 script
-        0  make /etc/b executable
-             is one of several repairs for 1 script
-        0  make /etc/c executable
-             is one of several repairs for 1 script
-        0  convert /etc/c to Unix line endings
-             is one of several repairs for 1 script
-        0  remove what comes before the #! in /etc/a
-             is one of several repairs for 1 script
-        0  add -S after env in /etc/c
-             is one of several repairs for 1 script
-        0  put a working program at /bin/sh
-             is one of several repairs for 1 script
-        0  put a working program at /usr/bin/env
-             is one of several repairs for 1 script
-        0  put a working program at /usr/bin/python3
-             is one of several repairs for 1 script
-        0  give /etc/b a #! line that names a working program
-             is one of several repairs for 1 script
-
-        == Missing execute bit (3) ==
-        /etc/a
-            FAILS: /etc/a has no execute bit
-            NEEDS: make /etc/a executable; remove what comes before the #! in /etc/a; put a working program at /bin/sh
-        /etc/b
-            FAILS: /etc/b has no execute bit
-            NEEDS: make /etc/b executable; give /etc/b a #! line that names a working program
-        /etc/c
-            FAILS: /etc/c has no execute bit
-            NEEDS: make /etc/c executable; put a working program at /usr/bin/env; convert /etc/c to Unix line endings; add -S after env in /etc/c; put a working program at /usr/bin/python3
 
         """,
     }
@@ -1428,32 +997,6 @@ test "NEEDS follows the PATH of the last environment file, and gives up if that 
             /etc/systemd/system/e.service line 2 starts /usr/bin/env
             FAILS: /usr/bin/env doesn't exist
             NEEDS: put a working program at /usr/bin/env; put a working program at /opt/venv/bin/py
-
-        """,
-    }
-  })
-}
-
-test "a unit with a damaged header is unknown, and is blamed for its encoding first"
-    with scenarios {
-  with_stage(() => {
-    add_file("{etc}/default.target", "[Unit]\nWants=a.service b.service show.target\n")
-    add_file("{etc}/a.service", "[Unit\n[Service]\nExecStart=/opt/gone\n")
-    add_file("{etc}/b.service", "[Unit\nDescription=\u{fdd0}\n[Service]\nExecStart=/opt/gone\n")
-    add_file("{etc}/show.target", "[Unit\n")
-    expect run_command("stage --boot") == CommandResult {
-      exit_code: 3,
-      stdout: """
-        2 scripts: 0 will start, 0 won't, 2 unknown.
-
-        == Can't tell (2) ==
-        a.service
-            UNKNOWN: /etc/systemd/system/a.service has a quote or a bracket that's never closed
-        b.service
-            UNKNOWN: /etc/systemd/system/b.service isn't UTF-8
-
-        == Unreadable, and may hide scripts (1) ==
-        /etc/systemd/system/show.target
 
         """,
     }

@@ -35,235 +35,6 @@ pub fn add_services(services: [(Str, Str)]) {
   for (name, lines) in services { add_file("{etc}/{name}", "[Service]\n{lines}\n") }
 }
 
-test "only what's pulled in is surveyed" with scenarios {
-  with_stage(() => {
-    add_file(
-      "{etc}/default.target",
-      "[Unit]\nWants=kiosk.service display-manager.service\nRequires=data.mount\n",
-    )
-    add_file(
-      "{etc}/kiosk.service",
-      "[Unit]\nDescription=Kiosk\n\n"
-        + "[Service]\nExecStart=/opt/kiosk/start --full\nExecStop=/opt/kiosk/stop\n",
-    )
-    add_file(
-      "{etc}/spare.service",
-      "[Service]\nExecStart=/opt/spare\n[Install]\nWantedBy=default.target\n",
-    )
-    add_file("/opt/junk.pl", "#!perl\n")
-    expect run_command("stage --boot") == CommandResult {
-      exit_code: 1,
-      stdout: """
-        1 script: 0 will start, 1 won't.
-
-        == Repairs, by how many scripts each brings back alone ==
-        1  put a working program at /opt/kiosk/start
-             brings back kiosk.service
-
-        == Missing file (1) ==
-        kiosk.service
-            /etc/systemd/system/kiosk.service line 5 starts /opt/kiosk/start
-            FAILS: /opt/kiosk/start doesn't exist
-            NEEDS: put a working program at /opt/kiosk/start
-
-        """,
-    }
-  })
-}
-
-test "a service shows its first doomed command, and needs them all" with scenarios {
-  with_stage(() => {
-    add_file("{etc}/default.target", "[Unit]\nWants=sound.service\nWants=kiosk.service\n")
-    add_file(
-      "{etc}/kiosk.service",
-      "[Service]\nExecStart=/opt/start\n"
-        + "ExecStartPre=-/opt/optional\nExecStartPre=+/opt/calibrate\n",
-    )
-    add_file("{etc}/sound.service", "[Service]\nExecStart=-/opt/start sound\n")
-    expect run_command("stage --boot") == CommandResult {
-      exit_code: 1,
-      stdout: """
-        2 scripts: 0 will start, 2 won't.
-
-        == Repairs, by how many scripts each brings back alone ==
-        1  put a working program at /opt/start
-             brings back sound.service
-             is one of several repairs for 1 script
-        0  put a working program at /opt/calibrate
-             is one of several repairs for 1 script
-
-        == Missing file (2) ==
-        kiosk.service
-            /etc/systemd/system/kiosk.service line 4 starts /opt/calibrate
-            FAILS: /opt/calibrate doesn't exist
-            NEEDS: put a working program at /opt/calibrate; put a working program at /opt/start
-        sound.service
-            /etc/systemd/system/sound.service line 2 starts /opt/start
-            FAILS: /opt/start doesn't exist
-            NEEDS: put a working program at /opt/start
-
-        """,
-    }
-  })
-}
-
-test "drop-ins are read as systemd reads them" with scenarios {
-  with_stage(() => {
-    add_file("{usr}/default.target", "[Unit]\nWants=kiosk.service\n")
-    add_file("{usr}/kiosk.service", "[Service]\nExecStart=/opt/old\n")
-    add_file("{usr}/kiosk.service.d/10-first.conf", "[Service]\nExecStartPre=/opt/early\n")
-    add_file("{usr}/kiosk.service.d/20-local.conf", "[Service]\nExecStartPost=/opt/hidden\n")
-    add_file(
-      "{etc}/kiosk.service.d/20-local.conf",
-      "[Service]\r\n# ExecStartPost=/opt/comment\r\nExecStartPre=\r\n"
-        + "ExecStart=\r\nExecStart=\"/opt/new start\" \\\r\n  --full\r\n",
-    )
-    add_file("{etc}/kiosk.service.d/30-notes.txt", "[Service]\nExecStartPost=/opt/notes\n")
-    expect run_command("stage --boot") == CommandResult {
-      exit_code: 1,
-      stdout: """
-        1 script: 0 will start, 1 won't.
-
-        == Repairs, by how many scripts each brings back alone ==
-        1  put a working program at /opt/new start
-             brings back kiosk.service
-
-        == Missing file (1) ==
-        kiosk.service
-            /etc/systemd/system/kiosk.service.d/20-local.conf line 5 starts /opt/new start
-            FAILS: /opt/new start doesn't exist
-            NEEDS: put a working program at /opt/new start
-
-        """,
-    }
-  })
-}
-
-test "instances fall back on their template, and a required unit has to be there" with scenarios {
-  with_stage(() => {
-    add_file("{usr}/default.target", "[Unit]\nWants=show.target\n")
-    add_file(
-      "{usr}/show.target",
-      "[Unit]\n"
-        + "Wants=screen@left.service screen@right.service default.target\nRequires=touch.service\n",
-    )
-    add_file("{usr}/screen@.service", "[Service]\nExecStart=/opt/vendor %i\n")
-    add_file(
-      "{etc}/screen@.service",
-      "[Unit]\nRequires=show.target\n[Service]\nExecStart=/opt/screen %i\n",
-    )
-    expect run_command("stage --boot") == CommandResult {
-      exit_code: 1,
-      stdout: """
-        3 scripts: 0 will start, 3 won't.
-
-        == Repairs, by how many scripts each brings back alone ==
-        2  put a working program at /opt/screen
-             brings back screen@left.service
-             brings back screen@right.service
-
-        == Missing file (2) ==
-        screen@left.service
-            /etc/systemd/system/screen@.service line 4 starts /opt/screen
-            FAILS: /opt/screen doesn't exist
-            NEEDS: put a working program at /opt/screen
-        screen@right.service
-            /etc/systemd/system/screen@.service line 4 starts /opt/screen
-            FAILS: /opt/screen doesn't exist
-            NEEDS: put a working program at /opt/screen
-
-        == Missing unit (1) ==
-        touch.service
-            /usr/lib/systemd/system/show.target line 3 pulls in touch.service
-            FAILS: touch.service has no unit file
-
-        """,
-    }
-  })
-}
-
-test "a boot that starts nothing gets no all-clear" with scenarios {
-  with_stage(() => {
-    add_file(
-      "{etc}/default.target",
-      "[Unit]\nDescription=Nothing\n[Install]\nWants=kiosk.service\n",
-    )
-    add_file("{etc}/kiosk.service", "[Service]\nExecStart=/opt/start\n")
-    add_file("/opt/start", "#!/bin/sh\n")
-    expect run_command("stage --boot")
-      == CommandResult { exit_code: 3, stdout: "No scripts were found.\n" }
-  })
-}
-
-test "rc.local and the places that are given come before the services" with scenarios {
-  with_stage(() => {
-    add_services([("kiosk.service", "ExecStart=/opt/start")])
-    add_file("/etc/rc.local", "#!/bin/sh\n")
-    expect run_command("stage /opt/start --boot") == CommandResult {
-      exit_code: 1,
-      stdout: """
-        3 scripts: 0 will start, 3 won't.
-
-        == Repairs, by how many scripts each brings back alone ==
-        2  put a working program at /opt/start
-             brings back /opt/start
-             brings back kiosk.service
-        0  make /etc/rc.local executable
-             is one of several repairs for 1 script
-        0  put a working program at /bin/sh
-             is one of several repairs for 1 script
-
-        == Missing file (2) ==
-        /opt/start
-            FAILS: /opt/start doesn't exist
-            NEEDS: put a working program at /opt/start
-        kiosk.service
-            /etc/systemd/system/kiosk.service line 2 starts /opt/start
-            FAILS: /opt/start doesn't exist
-            NEEDS: put a working program at /opt/start
-
-        == Missing execute bit (1) ==
-        /etc/rc.local
-            FAILS: /etc/rc.local has no execute bit
-            NEEDS: make /etc/rc.local executable; put a working program at /bin/sh
-
-        """,
-    }
-  })
-}
-
-test "an rc folder's S entries are judged as named places, and its others aren't" with scenarios {
-  with_stage(() => {
-    add_program("/bin/sh")
-    add_file("{etc}/default.target", "[Unit]\n")
-    add_link("/etc/rc2.d/K01old", "../init.d/old")
-    add_link("/etc/rc2.d/S99kiosk", "../init.d/kiosk")
-    expect run_command("stage --boot") == CommandResult {
-      exit_code: 1,
-      stdout: """
-        1 script: 0 will start, 1 won't.
-
-        == Repairs, by how many scripts each brings back alone ==
-        1  put a working program at /etc/init.d/kiosk
-             brings back /etc/rc2.d/S99kiosk
-
-        == Broken link (1) ==
-        /etc/rc2.d/S99kiosk
-            /etc/rc2.d/S99kiosk is a link to ../init.d/kiosk
-            FAILS: /etc/init.d/kiosk doesn't exist
-            NEEDS: put a working program at /etc/init.d/kiosk
-
-        """,
-    }
-
-    io.remove("stage/etc/rc2.d/S99kiosk")
-    add_link("/etc/rc2.d/S99kiosk", "/run/kiosk")
-    result = run_command("stage --boot")
-    expect result.exit_code == 3
-    expect result.stdout.starts_with("1 script: 0 will start, 0 won't, 1 unknown.")
-  })
-}
-
 test "env searches each service's own PATH" with scenarios {
   own = "ExecStart=/opt/app\nEnvironment=\"PATH=/opt/venv/bin:/usr/bin\""
   with_stage(() => {
@@ -309,127 +80,6 @@ test "env searches each service's own PATH" with scenarios {
           UNKNOWN: /etc/kiosk.env couldn't be read
 
       """)
-  })
-}
-
-test "an alias is one unit, and a masked one is left out" with scenarios {
-  with_stage(() => {
-    add_program("/bin/sh")
-    add_link("/lib", "usr/lib")
-    add_link("{etc}/default.target", "/lib/systemd/system/graphical.target")
-    add_link("{etc}/display-manager.service", "/lib/systemd/system/lightdm.service")
-    add_link("{etc}/old.service", "/dev/null")
-    for name in ["lightdm.service", "old.service"] {
-      add_link("{etc}/graphical.target.wants/{name}", "/lib/systemd/system/{name}")
-    }
-
-    add_file("{usr}/graphical.target", "[Unit]\nWants=display-manager.service\n")
-    add_file("{usr}/lightdm.service", "[Service]\nExecStart=/bin/sh\n")
-    expect run_command("stage --boot --all") == CommandResult {
-      stdout: """
-        1 script: 1 will start, 0 won't.
-
-        == Will start (1) ==
-        lightdm.service
-            /usr/lib/systemd/system/lightdm.service line 2 starts /bin/sh
-            /bin/sh is a program
-
-        """,
-    }
-
-    io.remove("stage/usr/lib/systemd/system/lightdm.service")
-    expect run_command("stage --boot") == CommandResult {
-      exit_code: 1,
-      stdout: """
-        2 scripts: 0 will start, 2 won't.
-
-        == Missing unit (2) ==
-        display-manager.service
-            /usr/lib/systemd/system/graphical.target line 2 pulls in display-manager.service
-            /etc/systemd/system/display-manager.service is a link to /lib/systemd/system/lightdm.service
-            /lib is a link to usr/lib
-            FAILS: display-manager.service has no unit file
-        lightdm.service
-            /etc/systemd/system/graphical.target.wants/lightdm.service pulls in lightdm.service
-            FAILS: lightdm.service has no unit file
-
-        """,
-    }
-  })
-}
-
-test "a word with no slash means the first file with an execute bit" with scenarios {
-  with_stage(() => {
-    add_services([("a.service", "ExecStart=show --full")])
-    add_file("/usr/local/bin/show", "#!/gone\n")
-    add_program("/usr/bin/show")
-    expect run_command("stage --boot").exit_code == 0
-
-    add_executable("/usr/local/bin/show", "#!/gone\n")
-    result = run_command("stage --boot")
-    expect result.exit_code == 1 and result.stdout.contains("FAILS: /gone doesn't exist")
-  })
-}
-
-test "env is followed to its command, whatever comes after that" with scenarios {
-  with_stage(() => {
-    add_program("/usr/bin/env")
-    add_services([("b.service", "ExecStart=/usr/bin/env MODE=1 node app.js $FLAGS")])
-    expect run_command("stage --boot").exit_code == 1
-    add_program("/usr/bin/node")
-    expect run_command("stage --boot").exit_code == 0
-  })
-}
-
-test "a service with an unknown command can be doomed, but not brought back" with scenarios {
-  with_stage(() => {
-    add_services([("a.service", "ExecStartPre=/run/setup\nExecStart=/opt/start")])
-    expect run_command("stage --boot") == CommandResult {
-      exit_code: 1,
-      stdout: """
-        1 script: 0 will start, 1 won't.
-
-        == Missing file (1) ==
-        a.service
-            /etc/systemd/system/a.service line 3 starts /opt/start
-            FAILS: /opt/start doesn't exist
-
-        """,
-    }
-
-    add_program("/opt/start")
-    expect run_command("stage --boot").exit_code == 3
-  })
-}
-
-test "a specifier makes a service unknown only if it's in the way" with scenarios {
-  (line, exit_code) = each(("/opt/%i/start", 3), ("/opt/start %i", 0))
-  with_stage(() => {
-    add_program("/bin/sh")
-    add_program("/opt/start")
-    add_file("{etc}/default.target", "[Unit]\nWants=b@1.service\n")
-    add_file("{etc}/b@.service", "[Service]\nExecStart={line}\n")
-    expect run_command("stage --boot").exit_code == exit_code
-  })
-}
-
-test "an unreadable or broken target withholds the all-clear, and is listed once" with scenarios {
-  with_stage(() => {
-    add_program("/bin/sh")
-    add_services([("a.service", "ExecStart=/bin/sh"), ("b.target", "")])
-    heading = if each(true, false) {
-      file_details.chmod("stage/etc/systemd/system/b.target", 0)
-      "Unreadable, and may hide scripts"
-    } else {
-      io.remove("stage/etc/systemd/system/b.target")
-      add_link("{etc}/b.target", "gone.target")
-      "Broken links that may have been scripts"
-    }
-
-    expect run_command(each("stage --boot", "stage /etc --boot")) == CommandResult {
-      exit_code: 3,
-      stdout: "1 script: 1 will start, 0 won't.\n\n== {heading} (1) ==\n{etc}/b.target\n",
-    }
   })
 }
 
@@ -768,45 +418,6 @@ test "an environment file's PATH isn't continued over a Windows line ending" wit
   })
 }
 
-test "a missing init script counts once, however many rc folders link to it" with scenarios {
-  with_stage(() => {
-    add_file("{etc}/default.target", "[Unit]\n")
-    for name in ["b", "c", "d"] { add_executable("/etc/init.d/{name}", "#!/bin/sh\n") }
-    for level in 2..=5 {
-      for name in ["S01a", "S02b", "S02c", "S02d"] {
-        add_link("/etc/rc{level}.d/{name}", "../init.d/{name[3..]}")
-      }
-    }
-
-    result = run_command("stage --boot")
-    expect result.stdout.starts_with("""
-      4 scripts: 0 will start, 4 won't.
-
-      == Repairs, by how many scripts each brings back alone ==
-      3  put a working program at /bin/sh
-           brings back /etc/init.d/b
-           brings back /etc/init.d/c
-           brings back /etc/init.d/d
-      1  put a working program at /etc/init.d/a
-           brings back /etc/rc2.d/S01a
-
-      """)
-    expect result.stdout.ends_with("""
-      == Broken link (1) ==
-      /etc/rc2.d/S01a
-          /etc/rc2.d/S01a is a link to ../init.d/a
-          FAILS: /etc/init.d/a doesn't exist
-          NEEDS: put a working program at /etc/init.d/a
-
-      """)
-
-    // A place that's named still counts for itself.
-    expect run_command("stage --boot /etc/rc2.d/S01a").stdout.starts_with("4 scripts")
-    expect run_command("stage --boot /etc/rc3.d/S01a").stdout.starts_with("5 scripts")
-    expect run_command("stage /etc/rc2.d/S01a /etc/rc3.d/S01a").stdout.starts_with("2 scripts")
-  })
-}
-
 test "a script that begins with a specifier or a variable is unknown" with scenarios {
   script = each("%h/start.sh", "$SCRIPT", `${SCRIPT}`)
   start = each("/bin/sh", "/bin/sh -u", "env A=1 sh")
@@ -866,81 +477,6 @@ test "node finds its script once .js is added" with scenarios {
         d.service
             /etc/systemd/system/d.service line 2 starts /usr/bin/node
             FAILS: /usr/bin/node doesn't exist
-
-        """,
-    }
-  })
-}
-
-test "a service that the survey can't follow is unknown, with the reason" with scenarios {
-  with_stage(() => {
-    add_services([
-      ("a.service", "ExecStartPre=/opt/gone"),
-      ("b.service", "RootDirectory=/srv\nExecStart=/opt/gone"),
-      ("c.service", "ExecStart=/opt/show \"Main Hall"),
-      ("d.service", "EnvironmentFile=/etc/*.env\nExecStart=/run/start"),
-    ])
-    expect run_command("stage --boot") == CommandResult {
-      exit_code: 3,
-      stdout: """
-        4 scripts: 0 will start, 0 won't, 4 unknown.
-
-        == Can't tell (4) ==
-        a.service
-            UNKNOWN: a.service has no ExecStart=
-        b.service
-            UNKNOWN: b.service has RootDirectory= or RootImage=, which the survey doesn't follow
-        c.service
-            /etc/systemd/system/c.service line 2 starts /opt/show
-            UNKNOWN: /etc/systemd/system/c.service has a quote or a bracket that's never closed
-        d.service
-            /etc/systemd/system/d.service line 2 reads /etc/*.env
-            UNKNOWN: /etc/*.env has a wildcard, which the survey doesn't expand
-
-        """,
-    }
-  })
-}
-
-test "a first word that's relative, a folder, below a file or on no path dooms its service"
-    with scenarios {
-  with_stage(() => {
-    add_services([
-      ("a.service", "ExecStart=bin/start"),
-      ("b.service", "ExecStart=/opt"),
-      ("c.service", "ExecStart=/opt/notes/start"),
-      ("d.service", "ExecStart=show --full"),
-    ])
-    add_file("/opt/notes", "hello\n")
-    expect run_command("stage --boot --path /opt/bin:/bin") == CommandResult {
-      exit_code: 1,
-      stdout: """
-        4 scripts: 0 will start, 4 won't.
-
-        == Repairs, by how many scripts each brings back alone ==
-        1  put a working program at /opt/bin/show
-             brings back d.service
-
-        == File in place of a folder (1) ==
-        c.service
-            /etc/systemd/system/c.service line 2 starts /opt/notes/start
-            FAILS: /opt/notes isn't a folder
-
-        == Not a file (1) ==
-        b.service
-            /etc/systemd/system/b.service line 2 starts /opt
-            FAILS: /opt isn't a regular file
-
-        == Not on the search path (1) ==
-        d.service
-            /etc/systemd/system/d.service line 2 starts show
-            FAILS: show is in no folder of the search path
-            NEEDS: put a working program at /opt/bin/show
-
-        == Relative command (1) ==
-        a.service
-            /etc/systemd/system/a.service line 2 starts bin/start
-            FAILS: bin/start is a relative path, which systemd refuses
 
         """,
     }

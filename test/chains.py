@@ -18,10 +18,10 @@ class Tracer:
         self.lines = []
         self.files = {"": ("folder", "", 0)}
         for path, (kind, contents, mode) in system.items():
-            text = contents.decode("latin-1")
-            self.files[path.decode()] = (kind, text if kind == "program" else text.replace("@", ""), mode)
-            for slash in re.finditer(b"/", path):
-                self.files[path[:slash.start()].decode()] = ("folder", "", 0)
+            text = contents.decode("latin-1") if kind == "program" else contents.replace("~", "")
+            self.files[path] = (kind, text, mode)
+            for slash in re.finditer("/", path):
+                self.files[path[:slash.start()]] = ("folder", "", 0)
 
     def look_up(self, name):
         links = []

@@ -1,23 +1,21 @@
 #!/usr/bin/env python3
 """Checks the survey against the real kernel and the real env, on random systems.
 
-Each system is built twice. The copy in stage/ is surveyed. The copy in live/ has its own location
-in front of every absolute path, and its scripts are really started. Then each ranked repair is
-really made, to see which scripts come back, and so is each script's list of needs. Every chain is
-compared, line by line, with the one that chains.py works out.
+Each system's scripts are really started. Then each ranked repair is really made, to see which
+scripts come back, and so is each script's list of needs. Every chain is compared, line by line,
+with the one that chains.py works out.
 
 Usage: kernel.py [number of systems]
 """
-import collections, errno, functools, os, random, re, shutil, subprocess, sys
+import collections, errno, functools, random, re, subprocess, sys
 import chains
-from host import RUNTIME
+from host import ENV, TRUE
+from reports import Report
+from systems import FOLDER, LIVE, build_live, build_stage, link, program, script
 
-PROGRAM = os.environ["PROGRAM"]
-LIVE = os.path.abspath("live").encode()
-TRUE, ENV = (open(shutil.which(name), "rb").read() for name in ("true", "env"))
 LOADER = re.search(rb"/lib[^\0]*/ld-[^\0]*", TRUE).group()
-BASE = {b"/true": ("program", TRUE, 0o755), b"/env": ("program", ENV, 0o755)}
-SPOTS = [b"/s/1", b"/s/2", b"/s/3", b"/s/4", b"/a/py", b"/b/py", b"/a/sh", b"/b/sh"]
+BASE = {"/true": program(TRUE), "/env": program(ENV)}
+SPOTS = ["/s/1", "/s/2", "/s/3", "/s/4", "/a/py", "/b/py", "/a/sh", "/b/sh"]
 
 ERRORS = {
     errno.EACCES: ["Missing execute bit", "Not a file"],
@@ -29,40 +27,39 @@ ERRORS = {
 }
 
 
-# A system maps each path to (kind, bytes, mode). In a link or a script, @ stands for the root.
 def random_name(rng):
-    spot = rng.choice(SPOTS + [b"/true"] * 3)
-    return rng.choice([b"@" + spot] * 6 + [spot[1:], b"@/s/.." + spot, b"@" + spot + b"/", b"@/to_a/py"])
+    spot = rng.choice(SPOTS + ["/true"] * 3)
+    return rng.choice(["~" + spot] * 6 + [spot[1:], "~/s/.." + spot, "~" + spot + "/", "~/to_a/py"])
 
 
 def random_line(rng):
-    name, command = random_name(rng), rng.choice([b"py", b"sh"])
-    ending = rng.choice([b"\n"] * 5 + [b"\r\n"])
-    return rng.choice([b"#!" + name + ending] * 8 + [b"#!@/env " + command + ending] * 6 + [
-        b"#! \t" + name + b" -x y \n",
-        b"#!@/env " + command + b" -u" + ending,
-        b"#!@/env -S '" + command + b"' -u" + ending,
-        b"#!@/env -S PATH=@/b " + command + ending,
-        b"#!@/env " + name + ending,
-        b"#!@/env\n",
-        b"\xef\xbb\xbf#!" + name + ending,
-        b"#!\n",
-        b"",
+    name, command = random_name(rng), rng.choice(["py", "sh"])
+    ending = rng.choice(["\n"] * 5 + ["\r\n"])
+    return rng.choice(["#!" + name + ending] * 8 + ["#!~/env " + command + ending] * 6 + [
+        "#! \t" + name + " -x y \n",
+        "#!~/env " + command + " -u" + ending,
+        "#!~/env -S '" + command + "' -u" + ending,
+        "#!~/env -S PATH=~/b " + command + ending,
+        "#!~/env " + name + ending,
+        "#!~/env\n",
+        "\ufeff#!" + name + ending,
+        "#!\n",
+        "",
     ])
 
 
 def random_system(rng):
-    system = {b"/to_a": ("link", b"a", 0)}
+    system = {"/to_a": link("a")}
     for spot in SPOTS:
         mode = rng.choice([0o755] * 5 + [0o644])
-        entry = rng.choice([("script", random_line(rng) + b"exit 7\n", mode)] * 9 + [
-            ("program", TRUE, mode),
-            ("program", TRUE, mode),
-            ("program", TRUE.replace(LOADER, b"ld".ljust(len(LOADER), b"\0")), mode),
-            ("link", b"@" + rng.choice(SPOTS), 0),
-            ("link", b".." + rng.choice(SPOTS), 0),
-            ("link", b"gone", 0),
-            ("folder", b"", 0),
+        entry = rng.choice([script(random_line(rng) + "exit 7\n", mode)] * 9 + [
+            program(TRUE, mode),
+            program(TRUE, mode),
+            program(TRUE.replace(LOADER, b"ld".ljust(len(LOADER), b"\0")), mode),
+            link("~" + rng.choice(SPOTS)),
+            link(".." + rng.choice(SPOTS)),
+            link("gone"),
+            FOLDER,
             None,
         ])
         if entry:
@@ -71,78 +68,58 @@ def random_system(rng):
 
 
 def system_at_the_limits():
-    lines = {b"/s/depth0": b"#!true\n", b"/s/40": b"#!link39\n", b"/s/41": b"#!link40\n",
-             b"/s/unended": b"#!env ./true ", b"/s/zero": b"#!true\0junk\n", b"/s/no_folder": b"#!gone/bin/./sh\n"}
-    lines.update({b"/s/depth%d" % n: b"#!s/depth%d\n" % (n - 1) for n in range(1, 7)})
+    lines = {"/s/depth0": "#!true\n", "/s/40": "#!link39\n", "/s/41": "#!link40\n",
+             "/s/unended": "#!env ./true ", "/s/zero": "#!true\0junk\n", "/s/no_folder": "#!gone/bin/./sh\n"}
+    lines.update({"/s/depth%d" % n: "#!s/depth%d\n" % (n - 1) for n in range(1, 7)})
     for slashes in range(246, 252):
-        for index, ending in enumerate([b"", b"\n", b" -x\n"]):
-            lines[b"/s/long%d_%d" % (slashes, index)] = b"#!." + b"/" * slashes + b"true" + ending
-    system = {path: ("script", line, 0o755) for path, line in lines.items()}
-    system.update({b"/link%d" % n: ("link", b"link%d" % (n - 1) if n else b"true", 0) for n in range(41)})
+        for index, ending in enumerate(["", "\n", " -x\n"]):
+            lines["/s/long%d_%d" % (slashes, index)] = "#!." + "/" * slashes + "true" + ending
+    system = {path: script(line) for path, line in lines.items()}
+    system.update({"/link%d" % n: link("link%d" % (n - 1) if n else "true") for n in range(41)})
     return system
 
 
-def put(top, root, path, entry):
-    kind, contents, mode = entry
-    contents = contents if kind == "program" else contents.replace(b"@", root)
-    if root and kind == "script":
-        # `true` never reads its script, so `-S absent` stands in for a shell that trips over the line
-        # endings. shell.py tries a real one.
-        contents = re.sub(rb"-S .*\r\n", b"-S absent\n", contents)
-    os.makedirs(os.path.dirname(top + path), exist_ok=True)
-    if kind == "folder":
-        os.mkdir(top + path)
-    elif kind == "link":
-        os.symlink(contents, top + path)
-    else:
-        with open(top + path, "wb") as file:
-            file.write(contents)
-        os.chmod(top + path, mode)
-
-
-def build(top, root, system):
-    shutil.rmtree(top, ignore_errors=True)
-    for path, entry in {**BASE, **system}.items():
-        put(top, root, path, entry)
+def go_live(system):
+    # `true` never reads its script, so `-S absent` stands in for a shell that trips over the line
+    # endings. shell.py tries a real one.
+    tripped = {path: entry._replace(contents=re.sub(r"-S .*\r\n", "-S absent\n", entry.contents))
+               for path, entry in system.items() if entry.kind == "script"}
+    build_live({**system, **tripped})
 
 
 def after_repair(system, words):
-    path = re.search(r"/\S*", words).group().encode()
+    path = re.search(r"/\S*", words).group()
     if words.startswith("put "):
-        return {**system, path: ("program", open(LOADER, "rb").read() if path == b"/ld" else TRUE, 0o755)}
-    kind, text, mode = system[path]
-    return {**system, path: {
-        "make": (kind, text, 0o755),
-        "convert": (kind, text.replace(b"\r\n", b"\n"), mode),
-        "remove": (kind, text.removeprefix(b"\xef\xbb\xbf"), mode),
-        "add": (kind, text.replace(b"env ", b"env -S ", 1), mode),
-        "give": (kind, b"#!@/true\n", mode),
-    }[words.split()[0]]}
+        return {**system, path: program(open(LOADER, "rb").read() if path == "/ld" else TRUE)}
+    entry = system[path]
+    if words.startswith("make "):
+        return {**system, path: entry._replace(mode=0o755)}
+    edit = {
+        "convert": lambda text: text.replace("\r\n", "\n"),
+        "remove": lambda text: text.removeprefix("\ufeff"),
+        "add": lambda text: text.replace("env ", "env -S ", 1),
+        "give": lambda text: "#!~/true\n",
+    }[words.split()[0]]
+    return {**system, path: entry._replace(contents=edit(entry.contents))}
 
 
 def survey(system):
-    """Returns each script's heading and chain, and each repair's scripts."""
-    build(b"stage", b"", {**system, **{path.encode(): ("program", file, 0o755) for path, file in RUNTIME.items()}})
-    run = subprocess.run([PROGRAM, "stage", "--all", "--path", "/a:/b"], capture_output=True, text=True)
-    assert run.returncode in (0, 1, 3) and not run.stderr, run
-    scripts, repairs = {}, {}
-    for section in run.stdout.split("\n== ")[1:]:
-        heading, body = section.split(" ==\n")
-        if heading.startswith("Repairs"):
-            repairs = dict(re.findall(r"^ *\d+  (.*)\n((?: +[a-zA-Z].*\n)*)", body, re.M))
-        for script, chain in re.findall(r"^(/.*)\n((?:    .*\n)+)", body, re.M):
-            assert script not in scripts and script in chain, run.stdout
-            scripts[script] = (heading.rsplit(" (")[0], chain)
-    staged = [path.decode() for path, (kind, text, mode) in system.items()
-              if kind == "script" and (b"#!" in text or mode == 0o755)]
-    assert sorted(scripts) == sorted(staged), run.stdout
-    return run.stdout, scripts, repairs
+    """Returns the report, and its findings for the scripts."""
+    build_stage(system)
+    report = Report("--path", "/a:/b")
+    assert report.run.returncode in (0, 1, 3) and not report.run.stderr, report
+    scripts = {path: finding for path, finding in report.findings.items() if finding.chain}
+    assert all(path in "\n".join(finding.chain) for path, finding in scripts.items()), report
+    staged = [path for path, (kind, text, mode) in system.items()
+              if kind == "script" and ("#!" in text or mode == 0o755)]
+    assert sorted(scripts) == sorted(staged), report
+    return report, scripts
 
 
-def start(script, should_start):
+def start(path, should_start):
     """Returns "started", "failed" or execve's error. A circle through env never ends by itself."""
     try:
-        run = subprocess.run([LIVE + script.encode()], cwd=LIVE, env={"PATH": LIVE + b"/a:" + LIVE + b"/b"},
+        run = subprocess.run([LIVE + path], cwd=LIVE, env={"PATH": f"{LIVE}/a:{LIVE}/b"},
                              stdin=subprocess.DEVNULL, capture_output=True, timeout=30 if should_start else 0.05)
         return "started" if run.returncode == 0 else "failed"
     except subprocess.TimeoutExpired:
@@ -152,39 +129,37 @@ def start(script, should_start):
 
 
 def shown_lines(chain):
-    """Leaves out the needs, and the words that follow the name of what's blamed."""
-    lines = [line[4:] for line in chain.splitlines() if not line.startswith("    NEEDS: ")]
-    return [re.sub(r"^((?:FAILS:|UNKNOWN:|env moves on, since) \S+) .*", r"\1", line) for line in lines]
+    """Leaves out the words that follow the name of what's blamed."""
+    return [re.sub(r"^((?:FAILS:|UNKNOWN:|env moves on, since) \S+) .*", r"\1", line) for line in chain]
 
 
-def check(label, system, tally):
-    report, scripts, repairs = survey(system)
-    for script, (heading, chain) in scripts.items():
-        expected = chains.expected({**BASE, **system}, script, "/a:/b")
-        assert (heading, shown_lines(chain)) == expected, f"{label}: {script} should be {expected}\n{report}"
+def check(label, drawn, tally):
+    system = {**BASE, **drawn}
+    report, scripts = survey(system)
+    for path, (heading, chain, _) in scripts.items():
+        expected = chains.expected(system, path, "/a:/b")
+        assert (heading, shown_lines(chain)) == expected, f"{label}: {path} should be {expected}\n{report}"
 
-    known = {script: found for script, found in scripts.items() if found[0] != "Can't tell"}
-    build(LIVE, LIVE, system)
-    for script, (heading, chain) in known.items():
-        outcome = start(script, heading == "Will start")
-        assert (outcome == "started") == (heading == "Will start"), f"{label}: {script} {outcome}\n{report}"
-        assert outcome not in ERRORS or heading in ERRORS[outcome], f"{label}: {script} {outcome}\n{report}"
+    known = {path: finding for path, finding in scripts.items() if finding.heading != "Can't tell"}
+    go_live(system)
+    for path, (heading, _, _) in known.items():
+        outcome = start(path, heading == "Will start")
+        assert (outcome == "started") == (heading == "Will start"), f"{label}: {path} {outcome}\n{report}"
+        assert outcome not in ERRORS or heading in ERRORS[outcome], f"{label}: {path} {outcome}\n{report}"
         tally[heading] += 1
 
-    for words, effects in repairs.items():
-        repaired = after_repair(system, words)
-        build(LIVE, LIVE, repaired)
-        for script, (heading, chain) in known.items():
-            should_start = f"brings back {script}\n" in effects or (
-                heading == "Will start" and f"BUT STOPS {script}\n" not in effects)
-            outcome = start(script, should_start)
-            assert (outcome == "started") == should_start, f"{label}: {words}: {script} {outcome}\n{report}"
-        tally[words.split()[0]] += 1
+    for repair in report.repairs:
+        go_live(after_repair(system, repair.words))
+        for path, (heading, _, _) in known.items():
+            should_start = repair.should_start(path, heading == "Will start")
+            outcome = start(path, should_start)
+            assert (outcome == "started") == should_start, f"{label}: {repair.words}: {path} {outcome}\n{report}"
+        tally[repair.words.split()[0]] += 1
 
-    for script, (heading, chain) in known.items():
-        for needs in re.findall(r"^    NEEDS: (.*; .*)", chain, re.M):
-            build(LIVE, LIVE, functools.reduce(after_repair, needs.split("; "), system))
-            assert start(script, True) == "started", f"{label}: {script} needs more\n{report}"
+    for path, (_, _, needs) in known.items():
+        if len(needs) > 1:
+            go_live(functools.reduce(after_repair, needs, system))
+            assert start(path, True) == "started", f"{label}: {path} needs more\n{report}"
             tally["several needs"] += 1
 
 

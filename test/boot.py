@@ -2,17 +2,16 @@
 """Checks --boot against a plain model of systemd's units, and the real kernel and env.
 
 The model works from the settings that were drawn, and never reads a unit's text. Each service's
-commands are really started, with its own PATH, in a copy of the system that has its own location in
-front of every absolute path. A real shell opens their scripts. Then each ranked repair is really
-made, to see which come back.
+commands are really started, with its own PATH, and a real shell opens their scripts. Then each
+ranked repair is really made, to see which come back.
 
 Usage: boot.py [number of systems]
 """
-import collections, os, random, re, shutil, subprocess, sys
-from host import RUNTIME
+import collections, os, random, re, subprocess, sys
+from host import ENV, SH, TRUE
+from reports import Report
+from systems import LIVE, build_live, build_stage, link, program, script, text
 
-LIVE = os.path.abspath("live")
-TRUE, ENV, SH = (open(shutil.which(name), "rb").read() for name in ("true", "env", "sh"))
 FOLDERS = ["/etc/systemd/system", "/usr/local/lib/systemd/system", "/usr/lib/systemd/system"]
 TARGETS = ["default.target", "more.target"]
 SERVICES = ["a.service", "b.service", "c.service"]
@@ -22,23 +21,23 @@ KEYS = ["ExecCondition", "ExecStartPre", "ExecStart", "ExecStartPost"]
 ENVIRONMENT_FILES = {"/etc/one": "~/c", "/etc/two": "~/b:~/c"}
 GIVEN = ["/opt/one", "/opt/two", "/opt/v2/one"]
 
-# In a path, ~ stands for the root. Files map each path to (contents, mode), where a link has no
-# mode. Units map each path to a list of settings, or to a link's target.
+# Units map each path to a list of settings, or to a link's target.
 
 
 def random_files(rng):
-    files = {"/env": (ENV, 0o755), "/true": (TRUE, 0o755)}
-    files.update({path: (f'A=1\nPATH="{value}"\n', 0o644) for path, value in ENVIRONMENT_FILES.items()})
+    files = {"/env": program(ENV), "/true": program(TRUE)}
+    files.update({path: text(f'A=1\nPATH="{value}"\n') for path, value in ENVIRONMENT_FILES.items()})
     for path in ["/a/py", "/b/py", "/c/py", "/a/show", "/b/show", "/app"]:
         lines = ["#!~/true\n", "#!~/gone\n", "#!~/true\r\n"] + ["#!~/env py\n"] * (0 if "py" in path else 3)
         if rng.random() < 0.7:
-            files[path] = (rng.choice([TRUE, TRUE] + lines), rng.choice([0o755] * 4 + [0o644]))
+            entry = rng.choice([program(TRUE)] * 2 + [script(line) for line in lines])
+            files[path] = entry._replace(mode=rng.choice([0o755] * 4 + [0o644]))
     for path in ["/a/sh", "/c/sh"]:
         if rng.random() < 0.9:
-            files[path] = (SH, rng.choice([0o755] * 8 + [0o644]))
+            files[path] = program(SH, rng.choice([0o755] * 8 + [0o644]))
     for path in GIVEN:
         if rng.random() < 0.75:
-            files[path] = rng.choice([("A=1\n", 0o644)] * 4 + [(link, None) for link in ("one", "v2/one", ".")])
+            files[path] = rng.choice([text("A=1\n")] * 4 + [link(target) for target in ("one", "v2/one", ".")])
     return files
 
 
@@ -77,7 +76,7 @@ def unit_text(rng, settings):
     lines = []
     for key, value in settings:
         is_pull = key in ("Wants", "Requires")
-        words = value.replace("~", "").split()
+        words = value.split()
         if not is_pull and key != "EnvironmentFile":
             words = [rng.choice(["%s", '"%s"', "'%s'"]) % word for word in words]
         lines += ["[Install]", "Wants=c.service", "[Unit]" if is_pull else "[Service]", "# ExecStart=/comment",
@@ -176,62 +175,42 @@ def verdict(settings):
     return min(verdicts, key=["Doomed", "Can't tell", "Will start"].index)
 
 
-def build(top, root, files):
-    shutil.rmtree(top, ignore_errors=True)
-    for path, (contents, mode) in files.items():
-        os.makedirs(os.path.dirname(top + path), exist_ok=True)
-        if mode is None:
-            os.symlink(contents, top + path)
-            continue
-        with open(top + path, "wb") as file:
-            file.write(contents if isinstance(contents, bytes) else contents.replace("~", root).encode())
-        os.chmod(top + path, mode)
-
-
 def after_repair(files, words):
     path = re.search(r"/\S*", words).group()
-    contents, mode = files.get(path, (None, None))
     if words.startswith("restore "):
-        return {**files, path: ("", 0o644)}
-    return {**files, path: (SH if path.endswith("/sh") else TRUE, 0o755) if words.startswith("put ") else (contents, 0o755)
-            if words.startswith("make ") else (contents.replace("\r", ""), mode)}
+        return {**files, path: text("")}
+    if words.startswith("put "):
+        return {**files, path: program(SH if path.endswith("/sh") else TRUE)}
+    entry = files[path]
+    if words.startswith("make "):
+        return {**files, path: entry._replace(mode=0o755)}
+    return {**files, path: entry._replace(contents=entry.contents.replace("\r", ""))}
 
 
 def check(seed, tally):
     rng = random.Random(seed)
     files, units = random_files(rng), random_units(rng)
-    build("stage", "", {
-        **files,
-        **{path: (contents, 0o755) for path, contents in RUNTIME.items()},
-        **{path: (unit, None) if isinstance(unit, str) else (unit_text(rng, unit), 0o644)
-           for path, unit in units.items()},
-    })
-    run = subprocess.run([os.environ["PROGRAM"], "stage", "--boot", "--all", "--path", "/a:/b"],
-                         capture_output=True, text=True)
-    context = f"seed {seed}\n{run.stdout}{run.stderr}"
-    assert (run.returncode == 2) == isinstance(locate(units, "default.target")[1], str), context
-
-    reported, repairs = {}, {}
-    for heading, body in re.findall(r"^== (.*?)(?: \(\d+\))? ==\n((?:.+\n)*)", run.stdout, re.M):
-        if heading.startswith("Repairs"):
-            repairs = dict(re.findall(r"^ *\d+  (.*)\n((?: +[a-zA-Z].*\n)*)", body, re.M))
-        for name in re.findall(r"^\S+\.service$", body, re.M):
-            reported[name] = heading if heading in ("Will start", "Can't tell", "Missing unit") else "Doomed"
+    build_stage({**files, **{path: link(unit) if isinstance(unit, str) else text(unit_text(rng, unit))
+                             for path, unit in units.items()}})
+    report = Report("--boot", "--path", "/a:/b")
+    context = f"seed {seed}\n{report}"
+    assert (report.run.returncode == 2) == isinstance(locate(units, "default.target")[1], str), context
+    reported = {name: heading if heading in ("Will start", "Can't tell", "Missing unit") else "Doomed"
+                for name, (heading, _, _) in report.findings.items() if name.endswith(".service")}
 
     services = services_of(units)
-    build(LIVE, LIVE, files)
+    build_live(files)
     expected = {name: verdict(settings) for name, settings in services.items()}
     assert reported == expected, f"expected {expected}, {context}"
-    assert run.returncode != 0 or set(expected.values()) == {"Will start"}, context
+    assert report.run.returncode != 0 or set(expected.values()) == {"Will start"}, context
     tally.update(expected.values())
 
-    for words, effects in repairs.items():
-        build(LIVE, LIVE, after_repair(files, words))
+    for repair in report.repairs:
+        build_live(after_repair(files, repair.words))
         for name, settings in services.items():
-            should_start = f"brings back {name}\n" in effects or (
-                expected[name] == "Will start" and f"BUT STOPS {name}\n" not in effects)
-            assert (verdict(settings) == "Will start") == should_start, f"{words}: {name}, {context}"
-        tally[words.split()[0]] += 1
+            should_start = repair.should_start(name, expected[name] == "Will start")
+            assert (verdict(settings) == "Will start") == should_start, f"{repair.words}: {name}, {context}"
+        tally[repair.words.split()[0]] += 1
 
 
 tally = collections.Counter()

@@ -7,7 +7,7 @@ import ./stage { Stage, is_filled_at_boot }
 import ./unit_file { Origin }
 
 // `visited` has every link, file, missing path and library's name that the outcome depended on,
-// shown or not.
+// shown or not. `lookup.visit` notes the paths.
 pub data Chain { steps: List<Step> = [], visited: List<Text> = [] }
 
 pub fn Chain.then(take self, take later: Chain) -> Chain {

@@ -161,14 +161,10 @@ fn locate(stage: Stage, word: Str, search_path: Str, edit chain: Chain) -> Text 
     invariant if blamed is some(earlier) { execve(stage, earlier).outcome is :refused(_) }
 
     path = "/{folder}/{word}"
-    found = lookup.resolve(stage, path)
-    chain.visited.append(found.visited())
+    found = lookup.visit(stage, path, edit chain.visited)
     match found.end {
       :unseen(_) => return path
-      :found(_, :file(file)) => {
-        if file.is_executable { return path }
-        if file.first_name is some(first_name) { chain.visited.push(first_name) }
-      }
+      :found(_, :file(file)) => if file.is_executable { return path }
       :found(_, _) => continue
       else => if not search.has_name(stage, folder, word) { continue }
     }

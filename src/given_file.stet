@@ -15,9 +15,8 @@ pub fn check(stage: Stage, path: Str, edit chain: Chain) {
 
   if has_placeholder(path) { fail unknown(:placeholder, path) }
 
-  found = lookup.resolve(stage, path)
+  found = lookup.visit(stage, path, edit chain.visited)
   chain.steps.append(found.links.map(link => Step.link(link)))
-  chain.visited.append(found.visited())
   match found.end {
     :found(_, :file(_)) => {}
     :found(other, _) => fail unknown(:not_file, other)
@@ -37,11 +36,10 @@ pub fn script_for(stage: Stage, word: Str, path: Str, edit visited: List<Text>) 
   claim terminates
 
   if name_of(word) != "node" or has_placeholder(path) { return path }
-  plain = lookup.resolve(stage, path)
+  plain = lookup.visit(stage, path, edit visited)
   if plain.end is :found(_, _) | :unseen(_) { return path }
 
   longer = path + ".js"
-  found = lookup.resolve(stage, longer)
-  visited.append(plain.visited() + found.visited())
+  found = lookup.visit(stage, longer, edit visited)
   if found.end is :found(_, :file(_)) { longer } else { path }
 }

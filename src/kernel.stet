@@ -205,7 +205,7 @@ fn open(stage: Stage, name: Str, named_by: Source, edit chain: Chain) -> (Text, 
   claim (old chain.steps).is_prefix_of(chain.steps)
   claim if are_true(stage, old chain.steps) { are_true(stage, chain.steps) }
 
-  found = lookup.resolve(stage, name)
+  found = lookup.visit(stage, name, edit chain.visited)
   for done, link in found.links {
     invariant trail_of(chain.steps)
       == trail_of(old chain.steps) + found.links[..done].map(passed => passed.path.bytes)
@@ -213,10 +213,8 @@ fn open(stage: Stage, name: Str, named_by: Source, edit chain: Chain) -> (Text, 
     chain.steps.push(:link(link))
   }
 
-  chain.visited.append(found.visited())
   if found.end is :found(path, :file(file)) and file.first_name is some(first_name) {
     chain.steps.push(:hard_link(path, first_name))
-    chain.visited.push(first_name)
   }
 
   match found.end {

@@ -113,11 +113,9 @@ fn look_for(stage: Stage, machine: Machine?, name: Str, edit visited: List<Text>
     invariant (offer.doubt is not none)
       == any earlier in paths[..done] { is_hidden(stage, earlier) }
 
-    found = lookup.resolve(stage, path)
-    visited.append(found.visited())
+    found = lookup.visit(stage, path, edit visited)
     match found.end {
       :found(target, :file(file)) => {
-        if file.first_name is some(first_name) { visited.push(first_name) }
         if file.content is :unreadable { offer.doubt = doubt_at(target) }
         if file.content is :program(library) and library.is_library and library.suits(machine) {
           offer.copies.push(Binary { path, needs: library.libraries })

@@ -34,7 +34,7 @@ pub data Circle {
 }
 
 // Returns the links that were followed, and the path where the lookup ended or was heading.
-pub fn Lookup.visited(self) -> List<Text> {
+pub fn Lookup.paths(self) -> List<Text> {
   var paths = @links.map(link => link.path)
   match @end {
     :found(path, _) | :not_folder(path) | :too_many_links(path) | :unseen(path) => paths.push(path)
@@ -75,6 +75,26 @@ pub fn resolve(stage: Stage, path: Str) -> Lookup {
   var links = List<Link>(), pending = List<Pending>()
   end = walk(stage, path, edit links, edit pending)
   Lookup { links, end }
+}
+
+// Resolves a path for a prediction, and notes each path at which a repair could change what's
+// found. A repair is only tried on the predictions that noted its path, so every credit rests on
+// this. An edit reaches all of a file's hard links, and goes by the first of their names.
+pub fn visit(stage: Stage, path: Str, edit visited: List<Text>) -> Lookup {
+  claim result == resolve(stage, path)
+  claim (old visited).is_prefix_of(visited)
+  claim every link in result.links { visited.has(link.path) }
+  claim if result.end is :found(at, entry) {
+    visited.has(at) and if entry is :file(file) { visited.has(file.first_name else at) }
+  }
+
+  found = resolve(stage, path)
+  visited.append(found.paths())
+  if found.end is :found(_, :file(file)) and file.first_name is some(first_name) {
+    visited.push(first_name)
+  }
+
+  found
 }
 
 // Paths with the same destination mean the same file, even if it can't be reached.

@@ -1,3 +1,4 @@
+import ./stage { File }
 import ./staging { link, program, stage_of }
 
 fn merged_usr() -> Stage {
@@ -22,6 +23,18 @@ test "every link on the way is recorded, and one may be passed twice" {
     ],
     end: :found("/usr/bin/dash", program()),
   }
+}
+
+test "a visit notes each link, where it ended, and a hard link's first name" {
+  :file(shell) = program() else panic("a program is a file")
+  staged = stage_of([
+    ("/ash", :file(shell)),
+    ("/dash", :file(File { ..shell, first_name: "/ash" })),
+    ("/sh", link("dash")),
+  ])
+  var visited = List<Text>()
+  for path in ["/sh", "/opt/gone"] { _ = visit(staged, path, edit visited) }
+  expect visited == ["/sh", "/dash", "/ash", "/opt/gone"]
 }
 
 test "no spelling leaves the stage" {

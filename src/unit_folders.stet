@@ -116,7 +116,7 @@ fn UnitFolders.first_entry(self, name: Str, edit doubt: Doubt?) -> Text? {
 
 // Returns the first other unit of the same kind that an entry's links lead to.
 fn UnitFolders.other_unit(self, found: Lookup, name: Str) -> Text? {
-  for path in found.visited() {
+  for path in found.paths() {
     other = name_of(path)
     is_unit = @folders.any(folder => folder is :names(own, _) and own == parent_of(path))
     if is_unit and other != name and kind_of(other) == kind_of(name) { return other }

@@ -63,7 +63,8 @@ fn read_content(found: WalkEntry) -> Content {
 
   content = stage.content_of(head[..size])
 
-  // A repair may cut a long line short, and then its ending matters.
+  // Linux never reads as far as a long line's ending, but will once a repair has shortened the
+  // line. So a carriage return there is kept.
   if content is :script(kept)
       and kept.find_in(line_ends) is none
       and next_line_end(file, size) == '\r' {

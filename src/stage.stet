@@ -22,8 +22,11 @@ pub data File {
   is_busybox: Bool = false,  // This name of the file, or another, is one of BusyBox's.
 }
 
+// A `script` has the file's bytes, up to the end of its `#!` line or else of its head. If that cuts
+// the line short, and the whole line ends in a carriage return, the scan adds "\r\n" to them. So
+// they aren't always a prefix of the file.
 pub type Content =
-  | script(List<u8>)  // The file's bytes, up to the end of its `#!` line, which may be cut short.
+  | script(List<u8>)
   | program(elf.Program)
   | utf16_script
   | plain_text

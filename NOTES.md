@@ -21,135 +21,141 @@
    chain is reported too, and never hangs the survey.
 
 ## Other rules
+README.md gives the main ones, and the limits.
+
+### Finding scripts
 - A script is a file that begins with `#!`, even behind a byte-order mark or white space, or a text
   file with an execute bit, or any file that's named as a PLACE. The `#!` has to be in the first 256
   bytes. A file that begins with `#!` in UTF-16, in either byte order and with or without a mark, is
   a script too. It's doomed, and no repair of it is proposed.
-- A link to a script counts as that script, once, under the script's own path.
-- In a PLACE, each folder that a link leads to is searched as if it had been named too. So a link to
-  `/` takes in the whole system.
-- A link into /dev, /proc, /run or /sys doesn't withhold the all-clear, since nearly every system
-  has some, such as /etc/mtab. It's judged only if it's named as a PLACE, and is then unknown.
+- A link to a script counts as that script, once, under the script's own path. A folder that a link
+  leads to is searched as if it had been named too, so a link to `/` takes in the whole system.
 - A broken link is listed but isn't counted as a script. Name it as a PLACE to get its chain and its
   repair.
 - A PLACE that leads nowhere counts as one script. It's shown with a leading slash, and without
   doubled slashes or `./` steps. Spellings that still differ, by `..`, a final `/` or `/.`, or a
   link on the way, are separate places. An empty PLACE is missing, and isn't the root.
-- Scripts are started directly, as systemd does it. So one with no `#!` line fails, although a shell
-  would have run it.
-- Scripts are started by root, in the folder `/`, as at boot. So any one execute bit will do, and
-  owners and folders' modes don't matter.
+- rc entries, /etc/rc.local among them, count once too if they lead to the same path in a circle of
+  links, below a file, or below a folder that's unreadable or filled at boot.
+- /dev, /proc, /run and /sys are filled at boot, so they aren't read, and a chain into one is
+  unknown, even if the stage has nothing there, or a link. A link into one doesn't withhold the
+  all-clear, since nearly every system has some, such as /etc/mtab. It's judged only if it's named
+  as a PLACE.
+
+### Starting a script
+- Scripts are started as at boot: directly, by root, in the folder `/`. So one with no `#!` line
+  fails, although a shell would have run it. Any one execute bit will do, and owners and folders'
+  modes don't matter.
 - A wrapper is an interpreter that is itself a script. Only its first line is followed, and not an
   `exec` further down.
 - The limits are those of Linux 5.1 and later: 256 bytes of first line, five scripts in a row, and
-  40 links in a path. The limit of 4,096 bytes on a whole path isn't applied.
-- A script is grouped under the first obstacle that it meets. On the search path, that's the
-  obstacle of the first file by that name, unless a later one ends the search.
-- If a folder is missing, the report names the whole path that was wanted below it, as far as any
-  `..`.
+  40 links in a path.
 - A carriage return in the interpreter's argument dooms the script, even after `env -S`, and even
   if the interpreter would put up with it, as Perl does.
 - A wrapper that's named as a shell isn't one, so it may be given several words. Nor is a link to
   env.
-- With old Mac line endings, a script's first line may be too long for Linux. That ends env's
-  search, though other carriage returns don't.
+
+### env
 - Any interpreter whose name or link target is `env` is taken to act as GNU's does. The survey
   follows `-S` with quotes, `-i`, `-u`, `-v` and `NAME=VALUE`. Other options or spellings, such as
   `-iS`, make the script unknown. So do escapes, variables, `-u` with a name that's empty or has
   `=`, `-S` with a link to BusyBox, and an `env` that's a script whose own line goes through `env`.
+- BusyBox is any file with a name that begins with `busybox`, under all of its hard links. A copy
+  under another name isn't recognized.
 - If env's command has no `#!` line, or one that's misplaced, empty or too long, the script is
   unknown, since glibc then runs the command with /bin/sh. If it's the command's interpreter that
   Linux can't read, the script is doomed, even though /bin/sh might manage in its place.
-- BusyBox is any file with a name that begins with `busybox`, under all of its hard links. A copy
-  under another name isn't recognized.
-- /dev, /proc, /run and /sys are filled at boot, so they aren't read, and a chain into one is
-  unknown, even if the stage has nothing there, or a link.
+- With old Mac line endings, a script's first line may be too long for Linux. That ends env's
+  search, though other carriage returns don't.
+
+### Programs and libraries
 - A program and its loader have to be for the same processor, width and byte order. If they aren't,
-  the program is blamed. The kiosk's own processor isn't known, so a static program suits any.
+  the program is blamed. A static program suits any processor.
 - A library is a whole ELF shared object. An executable isn't one, even if it's
   position-independent, and nor is a file of debugging symbols. A program whose list of libraries is
   damaged isn't a program. The loader's own list counts only if it's named as a library too.
 - A library's path is taken as it's written, from `/`, so `$ORIGIN` in it is just a folder's name.
-- A library's name that leads into /dev, /proc, /run or /sys is unknown, but those folders aren't
-  taken to hold any other library. One that's surely missing dooms a script, even if another is
-  unknown.
+- A library's name that leads into a folder that's filled at boot is unknown, but those folders
+  aren't taken to hold any other library. One that's surely missing dooms a script, even if another
+  is unknown.
 - A program's libraries are checked after its loader, and before it can mind its argument. If every
   copy of a library lacks something, the chain follows one of them.
-- A script with two obstacles counts for neither repair, and the report lists all that it needs.
-- "A working program" is one that starts and needs nothing else. It can serve as a library, as a
-  loader does.
-- A library that's added needs nothing else, and suits any processor. If it's named by a path, it
-  goes where that leads, in place of any file there. Otherwise it mends no link and no path.
-- Every other repair edits a file in place, so it reaches all of the file's hard links, and is
-  listed under the first of their names.
-- A NEEDS list has nothing spare, but it needn't be the shortest one. BUT STOPS also names a script
-  that would become unknown.
-- A command that's nowhere on the search path is proposed for /usr/bin if that's searched, or else
-  for the first folder that could hold it.
-- Among repairs that bring back as many scripts, those that stop fewer come first, then those that
-  more scripts need along with others, then the smaller jobs. Restoring a file is the largest.
-- In the report, a backslash, a control character or a byte that isn't UTF-8 is shown as an escape,
-  such as `\r` or `\xff`.
 
-### With `--boot`
+### Units
 - A default.target that's a broken link, or linked to /dev/null, is refused as a missing one is. One
   that's unreadable, or may be in an unreadable folder, is listed.
-- rc entries, /etc/rc.local among them, count once too if they lead to the same path in a circle of
-  links, below a file, or below a folder that's unreadable or filled at boot. One that's also named
-  as a PLACE, leads nowhere and isn't the first of them counts again, for that PLACE.
 - An entry of NAME.wants or NAME.requires counts by its name alone, wherever it leads. It isn't a
   Wants=, so a service that it names and that has no entry is doomed.
 - In those folders and in NAME.d, names that begin with a dot are left out. A drop-in that's a
-  broken link, or linked to /dev/null, is empty, and still hides a later one of its name.
-- Within one unit folder, an instance's drop-in hides its template's, and a unit's hides its
-  alias's.
+  broken link, or linked to /dev/null, is empty, and still hides a later one of its name. Within one
+  unit folder, an instance's drop-in hides its template's, and a unit's hides its alias's.
 - An alias's target is looked up afresh by its name, and the alias's folders count even if nothing
   pulls it in by that name. A broken link isn't an alias. A link to a file elsewhere keeps its name.
 - A service is a "Missing unit" too if its entry is a folder, or its aliases go round in a circle.
-  Another kind of unit with such an entry, or a broken link, is listed as a broken link.
-- A missing unit's chain shows one thing that pulls it in, which is a Wants= only if they all are.
-- An empty unit file isn't taken for a link to /dev/null.
+  Its chain shows one thing that pulls it in, which is a Wants= only if they all are. Another kind
+  of unit with such an entry, or a broken link, is listed as a broken link.
 - A template that's pulled in as `a@.service` takes the instance of the unit that pulls it in, or
   else that unit's name.
 - A service that's pulled in by a name with a `%` is unknown. Another kind of unit is listed as
   unreadable, if any entry could be the one that's meant.
 - If one of the four unit folders can't be read, it's listed, and every service that it could
   change is unknown. A unit or a folder that leads to something filled at boot counts as unreadable.
-- A lone `;` separates commands on one line. After `@`, the second word isn't an argument.
-- A first word such as `bin/start` is doomed, with no repair, since systemd refuses a relative path.
-  A command with a quote that's never closed is unknown. A unit with a damaged `[Section]` line
-  counts as unreadable.
+  So does a unit with a damaged `[Section]` line, but if it isn't UTF-8 either, that's reported.
 - The first byte-order mark that begins any line of a unit or a drop-in is skipped. As in systemd, a
   `#` that follows it doesn't begin a comment, so that line has to be UTF-8, and may be continued.
 - As in systemd, Unicode's noncharacters, such as U+FFFE, aren't UTF-8. Nor is an environment file
-  with a zero byte, even in a comment. A unit that's also damaged is reported as not UTF-8.
-- A word of Environment= whose escapes make bytes that aren't UTF-8, as `\xe9` does, sets nothing,
-  but the words after it stand. In a command, an unknown escape stays as it's written.
-- In an environment file, unlike a unit, a backslash doesn't continue a line over a Windows ending.
-- An environment file that isn't UTF-8 leaves PATH unknown, even if it has no PATH line, unless a
-  later one sets it.
-- If no file on `--path` by a command's name has an execute bit, the first file or broken link of
+  with a zero byte, even in a comment.
+
+### A service's commands
+- A lone `;` separates commands on one line. After `@`, the second word isn't an argument. An escape
+  that systemd doesn't know is passed on as it's written. A command with a quote that's never closed
+  is unknown.
+- A first word such as `bin/start` is doomed, with no repair, since systemd refuses a relative path.
+  If no file on `--path` by a command's name has an execute bit, the first file or broken link of
   that name is blamed.
 - A command that's just env, with nothing for it to run, starts.
-- A `%` or a `$` matters in the first word, in env's words as far as its command, and in a folder of
-  PATH that env's search gets to. It matters in a script's path too. It doesn't in the value of
-  another variable. None is expanded.
-- An EnvironmentFile= that's unreadable or filled at boot, or has a `%`, a `$` or a wildcard in its
-  path, leaves PATH unknown unless a later one sets it. That matters only if env searches PATH.
-  One with a relative path sets no PATH, and nor does a missing one.
-- An EnvironmentFile= with no `-` must be there, unless it's relative or is written as /dev/null.
-  One that begins with a `%` or a `$` isn't taken for relative. A `%`, a `$`, a wildcard or a link
-  to /dev/null makes its service unknown.
+- A `%` or a `$` matters in the first word, in env's words as far as its command, in a script's
+  path, and in a folder of PATH that env's search gets to. It doesn't in the value of another
+  variable. None is expanded.
+- A missing script dooms its service even if the interpreter is unknown. It isn't looked for if
+  env's command can't be told, or if the command has a quote that's never closed. If env's command
+  is env again, the script is that of the last command.
 - A script or an environment file that's there counts, even if it can't be read. A wildcard in a
   script's path is just part of a name.
-- If node's script is found with `.js` added, the chain gives it by that path.
-- A missing script dooms its service even if the interpreter is unknown. It isn't looked for if
-  env's command can't be told, or if the command has a quote that's never closed.
-- If env's command is env again, the script is that of the last command.
-- A service with no ExecStart=, with a root of its own or with an unreadable drop-in is unknown even
-  if one of its commands is doomed, or one of its files is missing.
+
+### A service's environment
+- A word of Environment= whose escapes make bytes that aren't UTF-8, as `\xe9` does, sets nothing,
+  but the words after it stand.
+- An EnvironmentFile= that's unreadable, filled at boot or not UTF-8, or has a `%`, a `$` or a
+  wildcard in its path, leaves PATH unknown unless a later one sets it. That's so even if it has no
+  PATH line, and matters only if env searches PATH. One that's missing or relative sets no PATH.
+- If it has no `-`, then a `%`, a `$`, a wildcard or a link to /dev/null makes its service unknown.
+  One that begins with a `%` or a `$` isn't taken for relative.
+- In an environment file, unlike a unit, a backslash doesn't continue a line over a Windows ending.
+
+### Repairs
+- "A working program" is one that starts and needs nothing else. It can serve as a library, as a
+  loader does. For a command that's nowhere on the search path, it's proposed for /usr/bin if that's
+  searched, or else for the first folder that could hold it.
+- A library that's added suits any processor. If it's named by a path, it goes where that leads, in
+  place of any file there. Otherwise it mends no link and no path.
+- A restored file has no execute bit, so it's no help as a command. In a circle of links, it
+  replaces the first by name. Any repair that puts a file at that path will do as well.
+- Every other repair edits a file in place, so it reaches all of the file's hard links, and is
+  listed under the first of their names. None is supposed to change a unit, or what an environment
+  file says.
+- A NEEDS list has nothing spare, but it needn't be the shortest one. BUT STOPS also names a script
+  that would become unknown.
+- Among repairs that bring back as many scripts, those that stop fewer come first, then those that
+  more scripts need along with others, then the smaller jobs. Restoring a file is the largest.
+
+### The report
+- A script is grouped under the first obstacle that it meets. On the search path, that's the
+  obstacle of the first file by that name, unless a later one ends the search.
+- If a folder is missing, the report names the whole path that was wanted below it, as far as any
+  `..`.
 - `--all` shows the chain of each command of a service that will start, with its script. An
-  environment file that's there isn't shown.
-- A restored file has no execute bit and sets no PATH, so it's no help as a command. In a circle of
-  links, it replaces the first by name. Any repair that puts a file at that path will do as well.
-- No repair is supposed to change a unit, or what an environment file says.
+  environment file that's there isn't shown. If node's script is found with `.js` added, the chain
+  gives it by that path.
+- A backslash, a control character or a byte that isn't UTF-8 is shown as an escape, such as `\r` or
+  `\xff`.

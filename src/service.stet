@@ -47,6 +47,8 @@ spec fn is_missing(stage: Stage, file: RequiredFile) -> Bool {
 
 // A file that's there is left out of the chain, as a loader that works is.
 fn predict_file(stage: Stage, file: RequiredFile) -> Prediction {
+  claim are_true(stage, result.chain.steps)
+
   var chain = Chain { steps: [:environment_file(file.origin, file.path)] }
   if has_wildcard(file.path) {
     return Prediction { chain, stop: unknown(:wildcard, file.path) }
@@ -61,6 +63,9 @@ fn combined(predictions: [Prediction]) -> Prediction {
   claim (result.stop is none) == predictions.all(prediction => prediction.stop is none)
   claim (result.stop is some(:doomed(_)))
     == predictions.any(prediction => prediction.stop is some(:doomed(_)))
+  claim every step in result.chain.steps {
+    any prediction in predictions { prediction.chain.steps.has(step) }
+  }
 
   visited = predictions.flat_map(prediction => prediction.chain.visited)
   shown = predictions.first_where(prediction => prediction.is_doomed())

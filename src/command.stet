@@ -1,11 +1,11 @@
 // Predicts whether one of a service's commands will start. That has two parts: its program, which
 // may be reached through env, and the script that the program is given, if it's an interpreter.
-import ./chain { Chain, Doubt, Stop, are_true, doomed, unknown }
+import ./chain { Chain, Stop, are_true, doomed, unknown }
 import ./env
 import ./expansion { has_placeholder }
 import ./given_file
 import ./interpreter
-import ./kernel { Loaded, are_loaded, as_modeled }
+import ./kernel { as_modeled }
 import ./launch { Prediction }
 import ./linux_command {
   command_starts, file_for, first_executable, has_its_script, is_expanded, is_unsure, runs,

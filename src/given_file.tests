@@ -3,7 +3,6 @@ import ./kernel
 import ./lookup { Link }
 import ./remedy { repair_for }
 import ./repair { Repair }
-import ./stage { File }
 import ./staging { link, script, stage_of, unreadable, without_execute_bit }
 
 fn staged() -> Stage {

@@ -1,5 +1,5 @@
 import ./chain { unknown }
-import ./stage { Entry, File }
+import ./stage { Entry }
 import ./staging { library, link, program, script, stage_of, unreadable, without_execute_bit }
 
 // The steps and the stop for a program /py that needs these libraries.
